@@ -1,0 +1,36 @@
+// What excavators write down. Each value's form is part of its type, so it's checked once, where
+// it's read from a line or from the disk.
+
+pub const max_name_size = 32
+pub const max_description_size = 500
+
+// A trench and a name within it, in capitals, as in "A/101".
+pub type Deposit = Text where is_deposit(it)
+
+pub type Description = Text where is_description(it)
+
+pub type Finding = | description(Description)
+
+// One thing that was recorded on a deposit's sheet.
+pub data Record { deposit: Deposit, finding: Finding }
+
+fn is_name(text: Str) -> Bool {
+  1 <= text.size <= max_name_size
+    and text.bytes.all(c => c is 'A'..='Z' | '0'..='9' | '-' | '_' | '.')
+}
+
+fn is_deposit(text: Str) -> Bool {
+  (trench, rest) = text.cut('/')
+  is_name(trench) and rest is some(name) and is_name(name)
+}
+
+// A description is shown on other people's terminals, so it can't have control characters.
+fn is_description(text: Str) -> Bool {
+  1 <= text.size <= max_description_size and not text.chars.any(c => c.is_unsafe_to_print())
+}
+
+pub fn Record.text(self) -> Text {
+  match @finding {
+    :description(words) => "{@deposit} is described as: {words}"
+  }
+}
