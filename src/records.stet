@@ -9,10 +9,23 @@ pub type Deposit = Text where is_deposit(it)
 
 pub type Description = Text where is_description(it)
 
-pub type Finding = | description(Description)
+// A deposit is younger than one that it lies above or cuts, and is the same as one that it matches.
+pub table Relation | phrase: Str {
+  above            | "lies above"
+  cuts             | "cuts"
+  matches          | "matches"
+}
+
+pub type Finding = description(Description) | relationship(Relation, Deposit)
 
 // One thing that was recorded on a deposit's sheet.
 pub data Record { deposit: Deposit, finding: Finding }
+
+// An accepted record is known by its number, as "#12", and one that's still on a sheet by its line,
+// as "+2".
+pub type Label = filed(Int) | line(Int)
+
+pub data Entry { label: Label, record: Record }
 
 fn is_name(text: Str) -> Bool {
   1 <= text.size <= max_name_size
@@ -32,5 +45,15 @@ fn is_description(text: Str) -> Bool {
 pub fn Record.text(self) -> Text {
   match @finding {
     :description(words) => "{@deposit} is described as: {words}"
+    :relationship(relation, other) => "{@deposit} {relation.phrase} {other}"
   }
 }
+
+pub fn Label.text(self) -> Text {
+  match self {
+    :filed(number) => "#{number}"
+    :line(number) => "+{number}"
+  }
+}
+
+pub fn Entry.text(self) -> Text { "{@label.text()} {@record.text()}" }
