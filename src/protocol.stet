@@ -1,22 +1,54 @@
 // Parses a line into a command.
-import ./records { Deposit, Description }
+import ./records { Deposit, Description, Finding, Label }
 import ./refusal { Refusal }
 
-pub type Command = sheet(Deposit, Description) | show(Deposit)
+pub type Command =
+  | sheet(Deposit, Description?)
+  | write(Finding)
+  | drop(Label)
+  | review
+  | submit
+  | cancel
+  | show(Deposit)
+  | help
+  | quit
 
-table Verb | form: Str {
-  sheet    | "SHEET deposit description"
-  show     | "SHOW deposit"
+table Verb | form: Str                         | purpose: Str {
+  sheet    | "SHEET trench/name [description]" | "opens a deposit's recording sheet"
+  above    | "ABOVE deposit"                   | "adds that it lies above another"
+  cuts     | "CUTS deposit"                    | "adds that it cuts through another"
+  matches  | "MATCHES deposit"                 | "adds that it's the same as one in another trench"
+  review   | "REVIEW"                          | "lists what you haven't yet had accepted"
+  drop     | "DROP label"                      | "takes a line off the sheet"
+  submit   | "SUBMIT"                          | "hands in the sheet"
+  cancel   | "CANCEL"                          | "abandons the sheet"
+  show     | "SHOW deposit"                    | "prints all that's known of a deposit"
+  help     | "HELP"                            | "prints this list"
+  quit     | "QUIT"                            | "ends the dialogue"
+}
+
+pub fn help() -> List<Text> {
+  Verb.all.map(verb => "{verb.form.pad_end(33)}{verb.purpose}")
 }
 
 pub fn parse(line: [u8]) -> Command {
-  text = line.utf8() else fail Refusal.unknown_command
+  text = line.utf8() else fail Refusal.not_text
   words = text.words().list()
   first = words.first() else fail Refusal.unknown_command
   verb = Verb.from_name(first.lower_ascii()) else fail Refusal.unknown_command
   match (verb, words[1..]) {
-    (:sheet, [deposit, _, ..]) => :sheet(parse_deposit(deposit), parse_description(words[2..]))
+    (:sheet, [deposit]) => :sheet(parse_deposit(deposit), none)
+    (:sheet, [deposit, ..]) => :sheet(parse_deposit(deposit), parse_description(words[2..]))
+    (:above, [other]) => :write(:relationship(:above, parse_deposit(other)))
+    (:cuts, [other]) => :write(:relationship(:cuts, parse_deposit(other)))
+    (:matches, [other]) => :write(:relationship(:matches, parse_deposit(other)))
+    (:review, []) => :review
+    (:drop, [label]) => :drop(parse_label(label) else fail Refusal.bad_label)
+    (:submit, []) => :submit
+    (:cancel, []) => :cancel
     (:show, [deposit]) => :show(parse_deposit(deposit))
+    (:help, []) => :help
+    (:quit, []) => :quit
     else => fail Refusal.usage(verb.form)
   }
 }
@@ -27,4 +59,9 @@ fn parse_deposit(word: Str) -> Deposit {
 
 fn parse_description(words: [Str]) -> Description {
   Description.of(words.join(" ")) else fail Refusal.bad_description
+}
+
+fn parse_label(word: Str) -> Label? {
+  if word.strip_prefix("+") is some(digits) { return :line(try digits.parse_digits(10)) }
+  :filed(try (try word.strip_prefix("#")).parse_digits(10))
 }

@@ -42,6 +42,8 @@ fn is_description(text: Str) -> Bool {
   1 <= text.size <= max_description_size and not text.chars.any(c => c.is_unsafe_to_print())
 }
 
+pub fn trench(deposit: Str) -> Str { deposit.cut('/').0 }
+
 pub fn Record.text(self) -> Text {
   match @finding {
     :description(words) => "{@deposit} is described as: {words}"

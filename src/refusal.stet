@@ -1,26 +1,42 @@
-// Why a command was refused. A refused command changes nothing that's saved.
-import ./records { Deposit }
+// Why a command was refused. Nothing was saved, though with `:not_saved` that isn't certain.
+import ./records { Deposit, Label }
 
 pub type Refusal =
   | unknown_command
   | line_too_long
+  | not_text
   | usage(Text)
   | bad_deposit
   | bad_description
+  | bad_label
+  | no_sheet
+  | sheet_is_open
+  | sheet_is_full(Int)
+  | not_on_sheet(Label)
+  | match_in_one_trench
   | no_such_deposit(Deposit)
   | cave_is_full
+  | not_saved
 
 pub fn Refusal.explain(self) -> Text {
   match self {
-    :unknown_command => "That isn't a command."
+    :unknown_command => "That isn't a command. HELP lists them."
     :line_too_long => "That line is too long."
+    :not_text => "That line isn't UTF-8 text."
     :usage(form) => "Write it as: {form}"
     :bad_deposit =>
       "Name a deposit as TRENCH/NAME, such as A/101. Each part has up to {records.max_name_size} "
         + "letters, digits, dots, hyphens or underscores."
     :bad_description =>
       "A description has up to {records.max_description_size} bytes, and no control characters."
+    :bad_label => "Give a label, such as #12 for an accepted record or +2 for a line of your sheet."
+    :no_sheet => "No sheet is open. Begin one with SHEET."
+    :sheet_is_open => "SUBMIT or CANCEL the open sheet first."
+    :sheet_is_full(limit) => "A sheet holds {limit} lines. Submit it, and go on with another."
+    :not_on_sheet(label) => "The sheet has no line {label.text()}."
+    :match_in_one_trench => "A deposit can only match one in another trench."
     :no_such_deposit(deposit) => "No record mentions {deposit}."
     :cave_is_full => "The server has no room for that many more records."
+    :not_saved => "The server couldn't confirm that this was saved. It's safe to send it again."
   }
 }

@@ -1,11 +1,15 @@
-// Handles one connection. A reply is any number of indented lines, and then one that isn't.
+// Handles one connection. A sheet is acknowledged only once it's safely on disk, and a report shows
+// only what's on disk.
 import error
 import net
 import server/listener
 import server/rules
+import ./dialogue { Dialogue }
+import ./drafts { Draft }
 import ./protocol { Command }
-import ./records { Record }
+import ./records { Deposit }
 import ./refusal { Refusal }
+import ./reply
 import ./state { database }
 
 const max_line_size = 1_024
@@ -19,62 +23,68 @@ pub const options: listener.Options = listener.Options {
 }
 
 pub fn handle_connection(edit connection: listener.Connection) {
-  connection.send("OK Cave layer recording.\n")
-  var has_given_command = false
+  connection.send(reply.ok("Cave layer recording. HELP lists the commands."))
+  var dialogue = Dialogue(), has_given_command = false
   loop {
     connection.mark_idle()  // A shutdown doesn't wait for a connection that is between commands.
-    command = read_command(edit connection) catch Refusal(reason) {
-      connection.send("ERR {reason.explain()}\n")
+    {
+      command = read_command(edit connection)
+      has_given_command = true
+      match dialogue.answer(command) {
+        :say(text) => connection.send(text)
+        :submit(draft) => connection.send(submit(edit dialogue, draft))
+        :show(deposit) => connection.send(show(deposit))
+        :quit => return connection.send(reply.bye("Goodbye."))
+      }
+    } catch Refusal(reason) {
+      connection.send(reply.refused(reason.explain()))
 
       // A stranger may be speaking another protocol, so its later lines mustn't run as commands.
-      if not has_given_command and reason is :unknown_command | :line_too_long { return }
-      continue
-    }
-
-    has_given_command = true
-    reply = respond(command) catch e {
-      match e {
-        Refusal(reason) => "ERR {reason.explain()}"
-        error.Error(failure) => {
-          Log.line("can't save a change: {failure}")
-          "ERR The server couldn't confirm that this was saved."
-        }
+      if not has_given_command and reason is :unknown_command | :line_too_long | :not_text {
+        return
       }
     }
-
-    connection.send("{reply}\n")
   }
 }
 
+// Skips blank lines, which may divide the sheets of a file.
 fn read_command(edit connection: listener.Connection) -> Command {
-  line = connection.read_line(max_line_size) catch :too_long {
-    connection.skip_line()
-    fail Refusal.line_too_long
-  }
+  loop {
+    line = connection.read_line(max_line_size) catch :too_long {
+      connection.skip_line()
+      fail Refusal.line_too_long
+    }
 
-  protocol.parse(line)
+    if not line.trim().is_empty() { return protocol.parse(line) }
+    connection.mark_idle()
+  }
 }
 
-fn respond(command: Command) -> Text {
-  match command {
-    :sheet(deposit, words) => {
-      record = Record { deposit, finding: :description(words) }
-      number = database.change(rules.no_caller(), (state, _) => state.file(record))
-      "  #{number} {record.text()}\nOK Accepted."
-    }
-    :show(deposit) => {
-      own = database.state().filed.all().to_list().filter(((_, it)) => it.record.deposit == deposit)
-      if own.is_empty() { fail Refusal.no_such_deposit(deposit) }
-      own.map(((number, it)) => "  #{number} {it.record.text()}\n").join("") + "OK"
-    }
+fn submit(edit dialogue: Dialogue, draft: Draft) -> Text {
+  outcome = database.change(
+    rules.no_caller(),
+    (state, _) => drafts.submit(edit state, draft),
+  ) catch error.Error(failure) {
+    Log.line("can't save a change: {failure}")
+    fail Refusal.not_saved
   }
+
+  dialogue.conclude(outcome)
+}
+
+fn show(deposit: Deposit) -> Text {
+  own = database.state().standing().filter(entry => entry.record.deposit == deposit)
+  if own.is_empty() { fail Refusal.no_such_deposit(deposit) }
+  reply.ok("That's all on {deposit}.", own.map(entry => entry.text()))
 }
 
 pub fn send_goodbye(socket: net.Conn, reason: listener.EndReason) {
-  match reason {
-    :full => _ = Net.write(socket, "BYE The server is too busy.\n")
-    :idle => _ = Net.write(socket, "BYE The connection was silent for too long.\n")
-    :draining => _ = Net.write(socket, "BYE The server is shutting down.\n")
-    :too_long | :stopped(_) | :closed | :aborted => {}
+  message = match reason {
+    :full => "The server is too busy."
+    :idle => "The connection was silent for too long."
+    :draining => "The server is shutting down."
+    :too_long | :stopped(_) | :closed | :aborted => return
   }
+
+  _ = Net.write(socket, reply.bye(message))
 }

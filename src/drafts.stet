@@ -1,0 +1,60 @@
+// A change that's being prepared on one connection. Nobody else sees it until it's accepted whole.
+import ./order
+import ./records { Deposit, Entry, Finding, Record }
+import ./refusal { Refusal }
+import ./site { Site }
+import ./state { State }
+
+pub const max_lines = 200
+
+pub type Subject = | sheet(Deposit)
+
+pub type Draft {
+  pub readonly subject: Subject,
+  pub readonly lines: List<Entry> = [],
+  lines_written: Int = 0,  // This counts dropped lines too, so that a label is never used twice.
+}
+
+// `unchanged` has the accepted records that a line only repeated.
+pub data Receipt { filed: List<Entry> = [], unchanged: List<Entry> = [] }
+
+pub type Outcome = accepted(Receipt) | contradictory
+
+pub fn Draft.new(take subject: Subject) -> Draft { Draft { subject } }
+
+// Adds a line to a sheet, and returns it. If the sheet has that line already, it's left as it is.
+pub fn Draft.write(edit self, take finding: Finding) -> Entry {
+  :sheet(deposit) = @subject
+  if finding is :relationship(:matches, other)
+      and records.trench(other) == records.trench(deposit) {
+    fail Refusal.match_in_one_trench
+  }
+
+  record = Record { deposit, finding }
+  if @lines.first_where(line => line.record == record) is some(line) { return line }
+  if @lines.size >= max_lines { fail Refusal.sheet_is_full(max_lines) }
+  @lines_written += 1
+  line = Entry { label: :line(@lines_written), record }
+  @lines.push(line)
+  line
+}
+
+pub fn Draft.drop(edit self, label: records.Label) -> Entry {
+  at = @lines.find_where(line => line.label == label) else fail Refusal.not_on_sheet(label)
+  @lines.remove(at)
+}
+
+// Applies the draft, unless it contradicts the accepted records or itself. A line that repeats an
+// accepted record adds nothing, so it's safe to submit a draft again after a lost reply.
+pub fn submit(edit state: State, draft: Draft) -> Outcome {
+  standing = state.standing()
+  :sheet(deposit) = draft.subject
+  unchanged = standing.filter(entry => {
+    entry.record.deposit == deposit and draft.lines.any(line => line.record == entry.record)
+  })
+
+  added = draft.lines.filter(line => not unchanged.any(entry => entry.record == line.record))
+  if order.ranks(Site.of(standing + added)) is none { return :contradictory }
+
+  :accepted(Receipt { filed: state.file(added.map(line => line.record)), unchanged })
+}
