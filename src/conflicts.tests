@@ -1,0 +1,26 @@
+import ./helpers { site_of }
+
+// The labels of the conflict that passes through A/1, or "" if there's none.
+fn shown(lines: [Str]) -> Text {
+  conflict = through(site_of(lines), "A/1") else return ""
+  conflict.entries.map(entry => entry.label.text()).join(" ")
+}
+
+test "a loop is listed in order, from the sheet's deposit" {
+  expect shown(["A/1 above A/1"]) == "#1"
+  expect shown(["A/3 above A/1", "A/2 cuts A/3", "A/1 above A/2"]) == "#3 #2 #1"
+}
+
+test "a match can be followed either way, but matches alone make no loop" {
+  expect shown(["A/1 matches B/1", "B/1 matches C/1", "C/1 matches A/1"]) == ""
+  expect shown(["B/1 matches A/1", "B/1 above B/2", "A/1 matches B/2"]) == "#1 #2 #3"
+}
+
+test "matches count toward a loop's length" {
+  by_matches = ["A/1 matches B/1", "B/1 matches C/1", "C/1 matches D/1", "D/1 above A/1"]
+  expect shown(by_matches + ["A/1 above A/2", "A/2 above A/3", "A/3 above A/1"]) == "#5 #6 #7"
+}
+
+test "two routes down to one deposit aren't a loop" {
+  expect shown(["A/1 above A/2", "A/2 above A/3", "A/1 cuts A/3"]) == ""
+}
