@@ -1,8 +1,9 @@
 // The modes of one connection's dialogue. Nothing here waits or saves: a command turns into an
 // Action, which talk.stet carries out.
+import ./conflicts { Conflict }
 import ./drafts { Draft, Outcome, Receipt }
 import ./protocol { Command }
-import ./records { Deposit, Description }
+import ./records { Deposit, Description, Label }
 import ./refusal { Refusal }
 import ./reply
 
@@ -12,6 +13,7 @@ type Mode =
   // A second SHEET was refused. The lines that follow it were meant for another deposit, so this
   // sheet takes no more.
   | closed(Draft)
+  | resolving(Draft, Conflict)
 
 pub type Action = say(Text) | submit(Draft) | show(Deposit) | quit
 
@@ -25,8 +27,8 @@ pub fn Dialogue.answer(edit self, take command: Command) -> Action {
   match take command {
     :sheet(deposit, description) => :say(@open_sheet(deposit, description))
     :write(finding) => :say(reply.ok(@sheet_to_edit().write(finding).text()))
-    :drop(label) => :say(reply.ok("Dropped {@sheet_to_edit().drop(label).text()}"))
-    :review => :say(review(@draft() else fail Refusal.no_sheet))
+    :drop(label) => @drop(label)
+    :review => :say(@review())
     :submit => :submit(@draft() else fail Refusal.no_sheet)
     :cancel => {
       if @draft() is none { fail Refusal.no_sheet }
@@ -40,20 +42,23 @@ pub fn Dialogue.answer(edit self, take command: Command) -> Action {
 }
 
 // Takes the outcome of a `:submit`, and returns the reply.
-pub fn Dialogue.conclude(edit self, outcome: Outcome) -> Text {
-  match outcome {
+pub fn Dialogue.conclude(edit self, take draft: Draft, take outcome: Outcome) -> Text {
+  match take outcome {
     :accepted(receipt) => {
       @mode = :idle
       acknowledge(receipt)
     }
-    :contradictory => reply.refused("This would make a deposit older than itself.")
+    :conflict(conflict) => {
+      @mode = :resolving(draft, conflict)
+      @review()
+    }
   }
 }
 
 fn Dialogue.draft(self) -> Draft? {
   match @mode {
     :idle => none
-    :writing(draft) | :closed(draft) => draft
+    :writing(draft) | :closed(draft) | :resolving(draft, _) => draft
   }
 }
 
@@ -62,10 +67,12 @@ fn Dialogue.sheet_to_edit(edit self) -> edit Draft fails Refusal {
     :idle => fail Refusal.no_sheet
     :writing(draft) => draft
     :closed(_) => fail Refusal.sheet_is_open
+    :resolving(_, _) => fail Refusal.in_resolution
   }
 }
 
 fn Dialogue.open_sheet(edit self, deposit: Deposit, description: Description?) -> Text {
+  if @mode is :resolving(_, _) { fail Refusal.in_resolution }
   if @draft() is some(draft) {
     @mode = :closed(draft)
     fail Refusal.sheet_is_open
@@ -78,12 +85,44 @@ fn Dialogue.open_sheet(edit self, deposit: Deposit, description: Description?) -
   opened
 }
 
+// In resolution mode, this submits the draft again without what was dropped.
+fn Dialogue.drop(edit self, label: Label) -> Action {
+  :resolving(draft, conflict) =
+    @mode else return :say(reply.ok("Dropped {@sheet_to_edit().drop(label).text()}"))
+
+  entry =
+    conflict.entries.first_where(it => it.label == label) else fail Refusal.not_in_conflict(label)
+  var revised = copy draft
+  revised.give_up(entry)
+  :submit(revised)
+}
+
+fn Dialogue.review(self) -> Text {
+  match @mode {
+    :idle => fail Refusal.no_sheet
+    :writing(draft) | :closed(draft) => reply.ok("SUBMIT or CANCEL this.", pending(draft))
+    :resolving(draft, conflict) => reply.conflict(
+      "{problem(conflict.kind)} DROP one of these, or CANCEL.",
+      withdrawals(draft) + conflict.entries.map(entry => entry.text()),
+    )
+  }
+}
+
+fn problem(kind: conflicts.Kind) -> Text {
+  match kind {
+    :order(deposit) => "{deposit} would be older than itself."
+  }
+}
+
 fn pending(draft: Draft) -> List<Text> { draft.lines.map(line => line.text()) }
 
-fn review(draft: Draft) -> Text { reply.ok("SUBMIT or CANCEL this.", pending(draft)) }
+fn withdrawals(draft: Draft) -> List<Text> {
+  draft.withdrawals.map(entry => "To be withdrawn once this is resolved: {entry.text()}")
+}
 
 fn acknowledge(receipt: Receipt) -> Text {
-  lines = receipt.filed.map(entry => entry.text())
-    + receipt.unchanged.map(entry => "Already recorded: {entry.text()}")
-  reply.ok(if receipt.filed.is_empty() { "Nothing changed." } else { "Accepted." }, lines)
+  changes = receipt.filed.map(entry => entry.text())
+    + receipt.withdrawn.map(entry => "Withdrawn: {entry.text()}")
+  repeats = receipt.unchanged.map(entry => "Already recorded: {entry.text()}")
+  reply.ok(if changes.is_empty() { "Nothing changed." } else { "Accepted." }, changes + repeats)
 }

@@ -1,6 +1,6 @@
 // A change that's being prepared on one connection. Nobody else sees it until it's accepted whole.
-import ./order
-import ./records { Deposit, Entry, Finding, Record }
+import ./conflicts { Conflict }
+import ./records { Deposit, Entry, Finding, Label, Record }
 import ./refusal { Refusal }
 import ./site { Site }
 import ./state { State }
@@ -12,13 +12,18 @@ pub type Subject = | sheet(Deposit)
 pub type Draft {
   pub readonly subject: Subject,
   pub readonly lines: List<Entry> = [],
+  pub readonly withdrawals: List<Entry> = [],  // accepted records that were dropped from a conflict
   lines_written: Int = 0,  // This counts dropped lines too, so that a label is never used twice.
 }
 
 // `unchanged` has the accepted records that a line only repeated.
-pub data Receipt { filed: List<Entry> = [], unchanged: List<Entry> = [] }
+pub data Receipt {
+  filed: List<Entry> = [],
+  withdrawn: List<Entry> = [],
+  unchanged: List<Entry> = [],
+}
 
-pub type Outcome = accepted(Receipt) | contradictory
+pub type Outcome = accepted(Receipt) | conflict(Conflict)
 
 pub fn Draft.new(take subject: Subject) -> Draft { Draft { subject } }
 
@@ -39,22 +44,42 @@ pub fn Draft.write(edit self, take finding: Finding) -> Entry {
   line
 }
 
-pub fn Draft.drop(edit self, label: records.Label) -> Entry {
+pub fn Draft.drop(edit self, label: Label) -> Entry {
   at = @lines.find_where(line => line.label == label) else fail Refusal.not_on_sheet(label)
   @lines.remove(at)
+}
+
+// Gives up one entry of a conflict, which is either a line or an accepted record.
+pub fn Draft.give_up(edit self, take entry: Entry) {
+  match entry.label {
+    :line(_) => _ = @drop(entry.label)
+    :filed(_) => @withdrawals.push(entry)
+  }
 }
 
 // Applies the draft, unless it contradicts the accepted records or itself. A line that repeats an
 // accepted record adds nothing, so it's safe to submit a draft again after a lost reply.
 pub fn submit(edit state: State, draft: Draft) -> Outcome {
-  standing = state.standing()
   :sheet(deposit) = draft.subject
-  unchanged = standing.filter(entry => {
+  given_up = Set.of(draft.withdrawals.map(entry => entry.label))
+  (withdrawn, kept) = divide(state.standing(), entry => given_up.has(entry.label))
+  unchanged = kept.filter(entry => {
     entry.record.deposit == deposit and draft.lines.any(line => line.record == entry.record)
   })
 
   added = draft.lines.filter(line => not unchanged.any(entry => entry.record == line.record))
-  if order.ranks(Site.of(standing + added)) is none { return :contradictory }
+  if conflicts.through(Site.of(kept + added), deposit) is some(found) { return :conflict(found) }
 
-  :accepted(Receipt { filed: state.file(added.map(line => line.record)), unchanged })
+  for entry in withdrawn { state.withdraw(entry.label) }
+  :accepted(Receipt { filed: state.file(added.map(line => line.record)), withdrawn, unchanged })
+}
+
+// Returns the entries that pass the test, and then the rest.
+fn divide(take entries: List<Entry>, test: fn(Entry) -> Bool) -> (List<Entry>, List<Entry>) {
+  var passed = List<Entry>(), rest = List<Entry>()
+  for entry in take entries {
+    if test(entry) { passed.push(entry) } else { rest.push(entry) }
+  }
+
+  (passed, rest)
 }

@@ -1,4 +1,5 @@
 // These tests run the real main on a simulated network, disk and clock.
+import tasks
 import server/scenarios { power_loss, start, write_bytes }
 
 with scenarios
@@ -89,10 +90,72 @@ test "lines meant for a second sheet never land on one that was left open" {
   })
 }
 
-test "a sheet that makes a deposit older than itself isn't accepted" {
+// A/3 can't lie above A/1, for two reasons.
+fn meet_two_loops() {
+  expect submit("ann", ["SHEET A/1", "ABOVE A/2", "CUTS A/3"]) == "OK Accepted."
+  expect submit("ann", ["SHEET A/2", "ABOVE A/3"]) == "OK Accepted."
+  expect submit("bo", ["SHEET A/3", "ABOVE A/1", "ABOVE A/4"]).starts_with("CONFLICT")
+}
+
+test "resolution mode shows one loop after another, shortest first" {
   with_server(() => {
-    expect submit("ann", ["SHEET A/1", "ABOVE A/2"]) == "OK Accepted."
-    expect submit("ann", ["SHEET A/2", "ABOVE A/1"]).starts_with("ERR")
+    meet_two_loops()
+    play(
+      "bo",
+      """
+        > REVIEW
+          +1 A/3 lies above A/1
+          #2 A/1 cuts A/3
+        CONFLICT A/3 would be older than itself. DROP one of these, or CANCEL.
+        > ABOVE A/9
+        ERR Resolve the conflict first, with DROP or CANCEL. REVIEW shows it again.
+        > DROP #3
+        ERR #3 isn't part of this conflict.
+        > DROP #2
+          To be withdrawn once this is resolved: #2 A/1 cuts A/3
+          +1 A/3 lies above A/1
+          #1 A/1 lies above A/2
+          #3 A/2 lies above A/3
+        CONFLICT A/3 would be older than itself. DROP one of these, or CANCEL.
+        > DROP #3
+          #4 A/3 lies above A/1
+          #5 A/3 lies above A/4
+          Withdrawn: #2 A/1 cuts A/3
+          Withdrawn: #3 A/2 lies above A/3
+        OK Accepted.
+        """,
+    )
+    expect send("ann", "SHOW A/1").contains("Withdrawn: #2 A/1 cuts A/3")
+  })
+}
+
+test "dropping the sheet's own line keeps the rest of the sheet" {
+  with_server(() => {
+    meet_two_loops()
+    expect send("bo", "DROP +1") == "  #4 A/3 lies above A/4\nOK Accepted."
+  })
+}
+
+test "a resolution that's canceled withdraws nothing" {
+  with_server(() => {
+    meet_two_loops()
+    before = send("ann", "SHOW A/1")
+    expect send("bo", "DROP #2").contains("CONFLICT")
+    expect send("ann", "SHOW A/1") == before
+    expect send("bo", "CANCEL") == "OK Canceled."
+    expect submit("bo", ["SHEET A/3", "ABOVE A/4"]) == "OK Accepted."
+    expect send("ann", "SHOW A/1") == before
+  })
+}
+
+test "when three excavators close a loop at once, exactly one is turned back" {
+  with_server(() => {
+    verdicts = simulate(only: [], () => tasks.map_index(3, i => {
+      submit("digger-{i}", ["SHEET A/{i}", "ABOVE A/{(i + 1) % 3}"])
+    }))
+
+    expect verdicts.count(verdict => verdict == "OK Accepted.") == 2
+    expect verdicts.count(verdict => verdict.starts_with("CONFLICT")) == 1
   })
 }
 

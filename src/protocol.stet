@@ -19,9 +19,9 @@ table Verb | form: Str                         | purpose: Str {
   cuts     | "CUTS deposit"                    | "adds that it cuts through another"
   matches  | "MATCHES deposit"                 | "adds that it's the same as one in another trench"
   review   | "REVIEW"                          | "lists what you haven't yet had accepted"
-  drop     | "DROP label"                      | "takes a line off the sheet"
+  drop     | "DROP label"                      | "takes a line off the sheet, or a record out of a conflict"
   submit   | "SUBMIT"                          | "hands in the sheet"
-  cancel   | "CANCEL"                          | "abandons the sheet"
+  cancel   | "CANCEL"                          | "abandons the sheet or the conflict"
   show     | "SHOW deposit"                    | "prints all that's known of a deposit"
   help     | "HELP"                            | "prints this list"
   quit     | "QUIT"                            | "ends the dialogue"

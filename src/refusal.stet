@@ -13,6 +13,8 @@ pub type Refusal =
   | sheet_is_open
   | sheet_is_full(Int)
   | not_on_sheet(Label)
+  | in_resolution
+  | not_in_conflict(Label)
   | match_in_one_trench
   | no_such_deposit(Deposit)
   | cave_is_full
@@ -34,6 +36,8 @@ pub fn Refusal.explain(self) -> Text {
     :sheet_is_open => "SUBMIT or CANCEL the open sheet first."
     :sheet_is_full(limit) => "A sheet holds {limit} lines. Submit it, and go on with another."
     :not_on_sheet(label) => "The sheet has no line {label.text()}."
+    :in_resolution => "Resolve the conflict first, with DROP or CANCEL. REVIEW shows it again."
+    :not_in_conflict(label) => "{label.text()} isn't part of this conflict."
     :match_in_one_trench => "A deposit can only match one in another trench."
     :no_such_deposit(deposit) => "No record mentions {deposit}."
     :cave_is_full => "The server has no room for that many more records."

@@ -2,13 +2,14 @@
 import server/saved_state
 import server/store
 import ./order
-import ./records { Entry, Record }
+import ./records { Deposit, Entry, Record }
 import ./refusal { Refusal }
 import ./site { Site }
 
 pub const max_records = 50_000
 
-pub data Filed { record: Record }
+// A withdrawn record stays on file, but no longer counts.
+pub data Filed { record: Record, is_withdrawn: Bool = false }
 
 // Records are numbered from 1, in the order in which they were accepted.
 pub type State { pub readonly filed: store.Table<Int, Filed> = store.Table(max_rows: max_records) }
@@ -20,7 +21,11 @@ pub const database = saved_state.Database<State>.new()
 pub State is saved_state.Stored {
   // This runs after every change, and nothing is saved if a rule is broken.
   fn rules(before: State, after: State, edit tx: saved_state.Tx) {
-    are_kept = after.filed.all_old_rows(before.filed, _ => false)
+    are_kept = after.filed.all_changes(before.filed, (_, was, now) => {
+      earlier = was else return true
+      now is some(later) and later.record == earlier.record
+    })
+
     tx.guard_rule("a record is never altered or erased", are_kept)
 
     has_order = order.ranks(Site.of(after.standing())) is not none
@@ -29,10 +34,19 @@ pub State is saved_state.Stored {
 }
 
 // The records that count, oldest first.
-pub fn State.standing(self) -> List<Entry> {
+pub fn State.standing(self) -> List<Entry> { @entries_where(filed => not filed.is_withdrawn) }
+
+pub fn State.withdrawn_from(self, deposit: Deposit) -> List<Entry> {
+  @entries_where(filed => filed.is_withdrawn and filed.record.deposit == deposit)
+}
+
+fn State.entries_where(self, is_wanted: fn(Filed) -> Bool) -> List<Entry> {
   var entries = List<Entry>()
   for row in @filed.all() {
-    entries.push(Entry { label: :filed(row.key()), record: row.value().record })
+    filed = row.value()
+    if is_wanted(filed) {
+      entries.push(Entry { label: :filed(row.key()), record: filed.record })
+    }
   }
 
   entries
@@ -49,4 +63,10 @@ pub fn State.file(edit self, added: [Record]) -> List<Entry> {
   }
 
   entries
+}
+
+pub fn State.withdraw(edit self, label: records.Label) {
+  :filed(number) = label else panic("only an accepted record is withdrawn")
+  edit filed = @filed.get_to_edit(number) else panic("a record is never erased")
+  filed.is_withdrawn = true
 }

@@ -69,13 +69,15 @@ fn submit(edit dialogue: Dialogue, draft: Draft) -> Text {
     fail Refusal.not_saved
   }
 
-  dialogue.conclude(outcome)
+  dialogue.conclude(draft, outcome)
 }
 
 fn show(deposit: Deposit) -> Text {
-  own = database.state().standing().filter(entry => entry.record.deposit == deposit)
+  saved = database.state()
+  own = saved.standing().filter(entry => entry.record.deposit == deposit).map(entry => entry.text())
+    + saved.withdrawn_from(deposit).map(entry => "Withdrawn: {entry.text()}")
   if own.is_empty() { fail Refusal.no_such_deposit(deposit) }
-  reply.ok("That's all on {deposit}.", own.map(entry => entry.text()))
+  reply.ok("That's all on {deposit}.", own)
 }
 
 pub fn send_goodbye(socket: net.Conn, reason: listener.EndReason) {
