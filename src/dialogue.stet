@@ -15,7 +15,7 @@ type Mode =
   | closed(Draft)
   | resolving(Draft, Conflict)
 
-pub type Action = say(Text) | submit(Draft) | show(Deposit) | quit
+pub type Action = say(Text) | submit(Draft) | sequence | show(Deposit) | quit
 
 pub type Dialogue { mode: Mode = :idle }
 
@@ -35,6 +35,7 @@ pub fn Dialogue.answer(edit self, take command: Command) -> Action {
       @mode = :idle
       :say(reply.ok("Canceled."))
     }
+    :sequence => :sequence
     :show(deposit) => :show(deposit)
     :help => :say(reply.ok("Ages are in years before the present.", protocol.help()))
     :quit => :quit

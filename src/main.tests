@@ -159,6 +159,34 @@ test "when three excavators close a loop at once, exactly one is turned back" {
   })
 }
 
+test "the sequence lists deposits oldest first, and matched ones under one number" {
+  with_server(() => {
+    expect send("ann", "SEQUENCE") == "OK Nothing is recorded yet."
+    expect submit("ann", ["SHEET A/1 Pit", "CUTS A/2"]) == "OK Accepted."
+    expect submit("bo", ["SHEET B/1", "MATCHES A/2", "ABOVE B/2"]) == "OK Accepted."
+    play(
+      "ann",
+      """
+        > SEQUENCE
+          1. B/2 (no sheet yet)
+          2. A/2 (no sheet yet)
+          2. B/1
+              #3 B/1 matches A/2
+              #4 B/1 lies above B/2
+          3. A/1
+              #1 A/1 is described as: Pit
+              #2 A/1 cuts A/2
+        OK 3 deposits, oldest first.
+        > SHOW A/2
+          On another sheet: #2 A/1 cuts A/2
+          On another sheet: #3 B/1 matches A/2
+          The same deposit as B/1
+        OK A/2 (no sheet yet)
+        """,
+    )
+  })
+}
+
 test "a stranger's first line has to be a command, but an excavator's slip is forgiven" {
   with_server(() => {
     reply = write_bytes("stranger", "EHLO cave\nSHOW A/1\n", 1s)

@@ -9,6 +9,7 @@ pub type Command =
   | review
   | submit
   | cancel
+  | sequence
   | show(Deposit)
   | help
   | quit
@@ -22,6 +23,7 @@ table Verb | form: Str                         | purpose: Str {
   drop     | "DROP label"                      | "takes a line off the sheet, or a record out of a conflict"
   submit   | "SUBMIT"                          | "hands in the sheet"
   cancel   | "CANCEL"                          | "abandons the sheet or the conflict"
+  sequence | "SEQUENCE"                        | "prints the deposits, oldest first"
   show     | "SHOW deposit"                    | "prints all that's known of a deposit"
   help     | "HELP"                            | "prints this list"
   quit     | "QUIT"                            | "ends the dialogue"
@@ -46,6 +48,7 @@ pub fn parse(line: [u8]) -> Command {
     (:drop, [label]) => :drop(parse_label(label) else fail Refusal.bad_label)
     (:submit, []) => :submit
     (:cancel, []) => :cancel
+    (:sequence, []) => :sequence
     (:show, [deposit]) => :show(parse_deposit(deposit))
     (:help, []) => :help
     (:quit, []) => :quit

@@ -12,6 +12,7 @@ pub type Site {
   pub readonly deposits: List<Deposit>,
   pub readonly links: List<Link>,
   numbers: Map<Deposit, Size>,
+  sheets: List<List<Size>>,  // the positions of each deposit's own entries
 }
 
 pub fn Site.of(take entries: List<Entry>) -> Site {
@@ -31,7 +32,12 @@ pub fn Site.of(take entries: List<Entry>) -> Site {
     }
   }
 
-  Site { entries, deposits, links, numbers }
+  var sheets = List.filled(deposits.size, List<Size>())
+  for at, entry in entries {
+    sheets[numbers.get(entry.record.deposit) else panic("it was numbered above")].push(at)
+  }
+
+  Site { entries, deposits, links, numbers, sheets }
 }
 
 fn number_for(
@@ -48,3 +54,9 @@ fn number_for(
 
 // Returns none if no record mentions the deposit.
 pub fn Site.number_of(self, deposit: Deposit) -> Size? { @numbers.get(deposit) }
+
+// What was recorded on the deposit's own sheets.
+pub fn Site.sheet(self, deposit: Size) -> List<Entry> { @sheets[deposit].map(at => @entries[at]) }
+
+// Excavators dig downward, so a deposit is often mentioned before it has a sheet.
+pub fn Site.has_sheet(self, deposit: Size) -> Bool { not @sheets[deposit].is_empty() }

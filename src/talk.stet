@@ -1,5 +1,6 @@
 // Handles one connection. A sheet is acknowledged only once it's safely on disk, and a report shows
 // only what's on disk.
+import cores
 import error
 import net
 import server/listener
@@ -10,9 +11,13 @@ import ./protocol { Command }
 import ./records { Deposit }
 import ./refusal { Refusal }
 import ./reply
-import ./state { database }
+import ./report
+import ./state { database, State }
 
 const max_line_size = 1_024
+
+// About the most memory that a report takes, for each record on file.
+const report_bytes_per_record = 1_500
 
 // People type into this dialogue between spells of digging, so they may be silent for a long time.
 pub const options: listener.Options = listener.Options {
@@ -33,7 +38,8 @@ pub fn handle_connection(edit connection: listener.Connection) {
       match dialogue.answer(command) {
         :say(text) => connection.send(text)
         :submit(draft) => connection.send(submit(edit dialogue, draft))
-        :show(deposit) => connection.send(show(deposit))
+        :sequence => send_sequence(edit connection)
+        :show(deposit) => send_deposit(edit connection, deposit)
         :quit => return connection.send(reply.bye("Goodbye."))
       }
     } catch Refusal(reason) {
@@ -72,12 +78,26 @@ fn submit(edit dialogue: Dialogue, draft: Draft) -> Text {
   dialogue.conclude(draft, outcome)
 }
 
-fn show(deposit: Deposit) -> Text {
+// The reply is sent a deposit at a time, since all of it may be far larger than the records.
+fn send_sequence(edit connection: listener.Connection) {
+  sequence = work_out(edit connection, state => Frozen.of(report.accepted_sequence(state)))
+  for deposit in sequence.oldest_first { connection.send(report.in_sequence(sequence, deposit)) }
+  connection.send(report.end_of_sequence(sequence))
+}
+
+fn send_deposit(edit connection: listener.Connection, deposit: Deposit) {
+  text = work_out(edit connection, state => report.show(state, deposit))
+  connection.send(text)
+}
+
+// Works something out from the saved records, while other connections carry on.
+fn work_out<T: Copy + Owned>(
+  edit connection: listener.Connection,
+  work: pure fn(State) -> T fails Refusal uses nothing,
+) -> T {
+  connection.reserve_memory(database.state().filed.size() * report_bytes_per_record)
   saved = database.state()
-  own = saved.standing().filter(entry => entry.record.deposit == deposit).map(entry => entry.text())
-    + saved.withdrawn_from(deposit).map(entry => "Withdrawn: {entry.text()}")
-  if own.is_empty() { fail Refusal.no_such_deposit(deposit) }
-  reply.ok("That's all on {deposit}.", own)
+  cores.compute(() => work(saved)) else fail listener.EndReason.aborted
 }
 
 pub fn send_goodbye(socket: net.Conn, reason: listener.EndReason) {
