@@ -6,7 +6,10 @@ import graph { Network }
 import ./records { Deposit, Entry }
 import ./site { Link, Site }
 
-pub type Kind = | order(Deposit)
+pub type Kind =
+  | order(Deposit)  // The relationships make a loop.
+  // Two deposits are to be separated, but matches still join them.
+  | still_matched(Deposit, Deposit)
 
 // The entries are in the order of the loop, from younger deposits to older ones.
 pub data Conflict { kind: Kind, entries: List<Entry> }
@@ -29,6 +32,17 @@ fn shortest_loop(site: Site, start: Size) -> List<Link>? {
   network = network_of(2 * site.deposits.size, edges)
   path = try network.shortest_path(2 * start, 2 * start + 1, equal_costs(network))
   path.edges.map(edge => site.links[edge / 2])
+}
+
+// The shortest chain of matches that joins two different deposits.
+pub fn matches_between(site: Site, one: Deposit, other: Deposit) -> Conflict? {
+  from = try site.number_of(one)
+  to = try site.number_of(other)
+  matches = site.links.filter(link => link.is_match)
+  network = network_of(site.deposits.size, matches.map(link => (link.younger, link.older)))
+  path = try network.shortest_path(from, to, equal_costs(network))
+  entries = path.edges.map(edge => site.entries[matches[edge].entry])
+  Conflict { kind: :still_matched(one, other), entries }
 }
 
 fn network_of(node_count: Size, edges: [(Int, Int)]) -> Network {

@@ -1,7 +1,7 @@
 // The modes of one connection's dialogue. Nothing here waits or saves: a command turns into an
 // Action, which talk.stet carries out.
 import ./conflicts { Conflict }
-import ./drafts { Draft, Outcome, Receipt }
+import ./drafts { Draft, Outcome, Receipt, Subject }
 import ./protocol { Command }
 import ./records { Deposit, Description, Label }
 import ./refusal { Refusal }
@@ -35,6 +35,8 @@ pub fn Dialogue.answer(edit self, take command: Command) -> Action {
       @mode = :idle
       :say(reply.ok("Canceled."))
     }
+    :separate(one, other) => :submit(@begin(:separation(one, other)))
+    :withdraw(number) => :submit(@begin(:withdrawal(number)))
     :sequence => :sequence
     :show(deposit) => :show(deposit)
     :help => :say(reply.ok("Ages are in years before the present.", protocol.help()))
@@ -72,14 +74,18 @@ fn Dialogue.sheet_to_edit(edit self) -> edit Draft fails Refusal {
   }
 }
 
-fn Dialogue.open_sheet(edit self, deposit: Deposit, description: Description?) -> Text {
-  if @mode is :resolving(_, _) { fail Refusal.in_resolution }
-  if @draft() is some(draft) {
-    @mode = :closed(draft)
-    fail Refusal.sheet_is_open
+// A connection prepares one change at a time.
+fn Dialogue.begin(self, take subject: Subject) -> Draft {
+  match @mode {
+    :idle => Draft(subject)
+    :writing(_) | :closed(_) => fail Refusal.sheet_is_open
+    :resolving(_, _) => fail Refusal.in_resolution
   }
+}
 
-  var draft = Draft(:sheet(deposit))
+fn Dialogue.open_sheet(edit self, deposit: Deposit, description: Description?) -> Text {
+  if @mode is :writing(open) { @mode = :closed(open) }
+  var draft = @begin(:sheet(deposit))
   if description is some(words) { _ = draft.write(:description(words)) }
   opened = reply.ok("The sheet for {deposit} is open.", pending(draft))
   @mode = :writing(draft)
@@ -112,6 +118,7 @@ fn Dialogue.review(self) -> Text {
 fn problem(kind: conflicts.Kind) -> Text {
   match kind {
     :order(deposit) => "{deposit} would be older than itself."
+    :still_matched(one, other) => "Other matches would still join {one} and {other}."
   }
 }
 

@@ -7,7 +7,7 @@ import ./state { State }
 
 pub const max_lines = 200
 
-pub type Subject = | sheet(Deposit)
+pub type Subject = sheet(Deposit) | separation(Deposit, Deposit) | withdrawal(Int)
 
 pub type Draft {
   pub readonly subject: Subject,
@@ -29,7 +29,7 @@ pub fn Draft.new(take subject: Subject) -> Draft { Draft { subject } }
 
 // Adds a line to a sheet, and returns it. If the sheet has that line already, it's left as it is.
 pub fn Draft.write(edit self, take finding: Finding) -> Entry {
-  :sheet(deposit) = @subject
+  :sheet(deposit) = @subject else panic("only a sheet is written on")
   if finding is :relationship(:matches, other)
       and records.trench(other) == records.trench(deposit) {
     fail Refusal.match_in_one_trench
@@ -60,18 +60,42 @@ pub fn Draft.give_up(edit self, take entry: Entry) {
 // Applies the draft, unless it contradicts the accepted records or itself. A line that repeats an
 // accepted record adds nothing, so it's safe to submit a draft again after a lost reply.
 pub fn submit(edit state: State, draft: Draft) -> Outcome {
-  :sheet(deposit) = draft.subject
-  given_up = Set.of(draft.withdrawals.map(entry => entry.label))
-  (withdrawn, kept) = divide(state.standing(), entry => given_up.has(entry.label))
-  unchanged = kept.filter(entry => {
-    entry.record.deposit == deposit and draft.lines.any(line => line.record == entry.record)
-  })
+  standing = state.standing()
+  match draft.subject {
+    :sheet(_) => {}
+    :separation(one, other) => if conflicts.matches_between(Site.of(standing), one, other) is none {
+      fail Refusal.not_matched(one, other)
+    }
+    :withdrawal(number) => if not state.filed.has(number) { fail Refusal.no_such_record(number) }
+  }
 
+  given_up = Set.of(draft.withdrawals.map(entry => entry.label))
+  (withdrawn, kept) =
+    divide(standing, entry => given_up.has(entry.label) or draft.subject.withdraws(entry))
+  written = Set.of(draft.lines.map(line => line.record))
+  unchanged = kept.filter(entry => written.has(entry.record))
   added = draft.lines.filter(line => not unchanged.any(entry => entry.record == line.record))
-  if conflicts.through(Site.of(kept + added), deposit) is some(found) { return :conflict(found) }
+  if draft.subject.conflict_in(Site.of(kept + added)) is some(found) { return :conflict(found) }
 
   for entry in withdrawn { state.withdraw(entry.label) }
   :accepted(Receipt { filed: state.file(added.map(line => line.record)), withdrawn, unchanged })
+}
+
+fn Subject.withdraws(self, entry: Entry) -> Bool {
+  match self {
+    :sheet(_) => false
+    :separation(one, other) => entry.record.is_match_of(one, other)
+    :withdrawal(number) => entry.label == :filed(number)
+  }
+}
+
+// What's wrong with the site that this change would leave.
+fn Subject.conflict_in(self, site: Site) -> Conflict? {
+  match self {
+    :sheet(deposit) => conflicts.through(site, deposit)
+    :separation(one, other) => conflicts.matches_between(site, one, other)
+    :withdrawal(_) => none  // Fewer records can't make a contradiction.
+  }
 }
 
 // Returns the entries that pass the test, and then the rest.

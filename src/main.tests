@@ -187,6 +187,84 @@ test "the sequence lists deposits oldest first, and matched ones under one numbe
   })
 }
 
+test "separating two deposits leaves each with its own observations and no more" {
+  with_server(() => {
+    expect submit("ann", ["SHEET A/1", "ABOVE A/2"]) == "OK Accepted."
+    expect submit("bo", ["SHEET B/1", "ABOVE B/2"]) == "OK Accepted."
+    before = send("ann", "SEQUENCE")
+    expect submit("ann", ["SHEET A/2", "MATCHES B/1"]) == "OK Accepted."
+    expect submit("bo", ["SHEET B/1", "MATCHES A/2"]) == "OK Accepted."
+    expect submit("bo", ["SHEET B/2", "ABOVE A/1"]).starts_with("CONFLICT")
+    play(
+      "ann",
+      """
+        > SEPARATE B/1 A/2
+          Withdrawn: #3 A/2 matches B/1
+          Withdrawn: #4 B/1 matches A/2
+        OK Accepted.
+        > SEPARATE B/1 A/2
+        ERR B/1 and A/2 aren't matched.
+        > SEPARATE B/1 b/1
+        ERR Name two different deposits.
+        """,
+    )
+    expect send("ann", "SEQUENCE") == before
+
+    // Bo's loop depended on the match.
+    expect send("bo", "SUBMIT") == "  #5 B/2 lies above A/1\nOK Accepted."
+  })
+}
+
+test "deposits that other matches still join aren't separated until one of those is dropped" {
+  with_server(() => {
+    expect submit("ann", ["SHEET A/1", "MATCHES B/1", "MATCHES C/1"]) == "OK Accepted."
+    expect submit("ann", ["SHEET B/1", "MATCHES C/1"]) == "OK Accepted."
+    play(
+      "ann",
+      """
+        > SEPARATE A/1 B/1
+          #2 A/1 matches C/1
+          #3 B/1 matches C/1
+        CONFLICT Other matches would still join A/1 and B/1. DROP one of these, or CANCEL.
+        > DROP #3
+          Withdrawn: #1 A/1 matches B/1
+          Withdrawn: #3 B/1 matches C/1
+        OK Accepted.
+        > SHOW A/1
+          #2 A/1 matches C/1
+          The same deposit as C/1
+          Withdrawn: #1 A/1 matches B/1
+        OK A/1
+        """,
+    )
+  })
+}
+
+test "a withdrawn record stops counting, and stays on file" {
+  with_server(() => {
+    expect submit("ann", ["SHEET A/1", "ABOVE A/22"]) == "OK Accepted."
+    play(
+      "ann",
+      """
+        > WITHDRAW #1
+          Withdrawn: #1 A/1 lies above A/22
+        OK Accepted.
+        > WITHDRAW #1
+        OK Nothing changed.
+        > WITHDRAW #2
+        ERR There's no record #2.
+        > WITHDRAW +1
+        ERR Write it as: WITHDRAW #number
+        > SEQUENCE
+        OK Nothing is recorded yet.
+        > SHOW A/1
+          Withdrawn: #1 A/1 lies above A/22
+        OK A/1 is no longer in the sequence.
+        """,
+    )
+  })
+}
+
 test "a stranger's first line has to be a command, but an excavator's slip is forgiven" {
   with_server(() => {
     reply = write_bytes("stranger", "EHLO cave\nSHOW A/1\n", 1s)

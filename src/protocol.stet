@@ -9,6 +9,8 @@ pub type Command =
   | review
   | submit
   | cancel
+  | separate(Deposit, Deposit)
+  | withdraw(Int)
   | sequence
   | show(Deposit)
   | help
@@ -23,6 +25,8 @@ table Verb | form: Str                         | purpose: Str {
   drop     | "DROP label"                      | "takes a line off the sheet, or a record out of a conflict"
   submit   | "SUBMIT"                          | "hands in the sheet"
   cancel   | "CANCEL"                          | "abandons the sheet or the conflict"
+  separate | "SEPARATE deposit deposit"        | "undoes the match between two deposits"
+  withdraw | "WITHDRAW #number"                | "withdraws an accepted record"
   sequence | "SEQUENCE"                        | "prints the deposits, oldest first"
   show     | "SHOW deposit"                    | "prints all that's known of a deposit"
   help     | "HELP"                            | "prints this list"
@@ -48,6 +52,8 @@ pub fn parse(line: [u8]) -> Command {
     (:drop, [label]) => :drop(parse_label(label) else fail Refusal.bad_label)
     (:submit, []) => :submit
     (:cancel, []) => :cancel
+    (:separate, [one, other]) => parse_separation(parse_deposit(one), parse_deposit(other))
+    (:withdraw, [label]) if parse_label(label) is some(:filed(number)) => :withdraw(number)
     (:sequence, []) => :sequence
     (:show, [deposit]) => :show(parse_deposit(deposit))
     (:help, []) => :help
@@ -62,6 +68,11 @@ fn parse_deposit(word: Str) -> Deposit {
 
 fn parse_description(words: [Str]) -> Description {
   Description.of(words.join(" ")) else fail Refusal.bad_description
+}
+
+fn parse_separation(take one: Deposit, take other: Deposit) -> Command {
+  if one == other { fail Refusal.same_deposit }
+  :separate(one, other)
 }
 
 fn parse_label(word: Str) -> Label? {

@@ -44,6 +44,12 @@ fn is_description(text: Str) -> Bool {
 
 pub fn trench(deposit: Str) -> Str { deposit.cut('/').0 }
 
+// The match may be on either deposit's sheet.
+pub fn Record.is_match_of(self, one: Deposit, other: Deposit) -> Bool {
+  :relationship(:matches, target) = @finding else return false
+  (@deposit == one and target == other) or (@deposit == other and target == one)
+}
+
 pub fn Record.text(self) -> Text {
   match @finding {
     :description(words) => "{@deposit} is described as: {words}"

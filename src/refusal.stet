@@ -16,6 +16,9 @@ pub type Refusal =
   | in_resolution
   | not_in_conflict(Label)
   | match_in_one_trench
+  | same_deposit
+  | not_matched(Deposit, Deposit)
+  | no_such_record(Int)
   | no_such_deposit(Deposit)
   | cave_is_full
   | not_saved
@@ -39,6 +42,9 @@ pub fn Refusal.explain(self) -> Text {
     :in_resolution => "Resolve the conflict first, with DROP or CANCEL. REVIEW shows it again."
     :not_in_conflict(label) => "{label.text()} isn't part of this conflict."
     :match_in_one_trench => "A deposit can only match one in another trench."
+    :same_deposit => "Name two different deposits."
+    :not_matched(one, other) => "{one} and {other} aren't matched."
+    :no_such_record(number) => "There's no record #{number}."
     :no_such_deposit(deposit) => "No record mentions {deposit}."
     :cave_is_full => "The server has no room for that many more records."
     :not_saved => "The server couldn't confirm that this was saved. It's safe to send it again."
