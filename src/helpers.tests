@@ -1,10 +1,12 @@
 // Builds sites for the tests.
-import ./records { Deposit, Entry, Finding, Record, Relation }
+import ./records { AgeRange, Deposit, Entry, Finding, Record, Relation, Sample, SampleCode, Years }
 import ./site { Site }
 
 fn deposit(name: Str) -> Deposit { Deposit.of(name) else panic("{name} isn't a deposit") }
 
-// Takes lines such as "A/1 above A/2", and numbers them from #1.
+fn years(digits: Str) -> Years { Years(digits.to_int() else panic("{digits} isn't a number")) }
+
+// Takes lines such as "A/1 above A/2" or "A/1 sample S 40 50", and numbers them from #1.
 pub fn site_of(lines: [Str]) -> Site {
   Site.of(List.filled_by(lines.size, at => Entry {
     label: :filed(at + 1),
@@ -17,6 +19,10 @@ fn record_of(line: Str) -> Record {
   finding: Finding = match words[1..] {
     [relation, other] =>
       :relationship(Relation.from_name(relation) else panic("no such relation"), deposit(other))
+    ["sample", code, youngest, oldest] => :sample(Sample {
+      code: SampleCode(code),
+      range: AgeRange { youngest: years(youngest), oldest: years(oldest) },
+    })
     else => panic("can't read {line}")
   }
 

@@ -3,11 +3,23 @@
 
 pub const max_name_size = 32
 pub const max_description_size = 500
+pub const max_years = 4_600_000_000  // the age of the Earth
 
 // A trench and a name within it, in capitals, as in "A/101".
 pub type Deposit = Text where is_deposit(it)
 
 pub type Description = Text where is_description(it)
+
+// Years before the present.
+pub type Years = Int where 0 <= it <= max_years
+
+// Both ends are included.
+pub data AgeRange { youngest: Years, oldest: Years } where youngest <= oldest
+
+// The laboratory's name for a sample, in capitals, as in "OXA-1234".
+pub type SampleCode = Text where is_name(it)
+
+pub data Sample { code: SampleCode, range: AgeRange }
 
 // A deposit is younger than one that it lies above or cuts, and is the same as one that it matches.
 pub table Relation | phrase: Str {
@@ -16,7 +28,7 @@ pub table Relation | phrase: Str {
   matches          | "matches"
 }
 
-pub type Finding = description(Description) | relationship(Relation, Deposit)
+pub type Finding = description(Description) | relationship(Relation, Deposit) | sample(Sample)
 
 // One thing that was recorded on a deposit's sheet.
 pub data Record { deposit: Deposit, finding: Finding }
@@ -50,10 +62,16 @@ pub fn Record.is_match_of(self, one: Deposit, other: Deposit) -> Bool {
   (@deposit == one and target == other) or (@deposit == other and target == one)
 }
 
+pub fn AgeRange.text(self) -> Text {
+  if @youngest == @oldest { return @oldest.with_commas() }
+  "{@youngest.with_commas()}-{@oldest.with_commas()}"
+}
+
 pub fn Record.text(self) -> Text {
   match @finding {
     :description(words) => "{@deposit} is described as: {words}"
     :relationship(relation, other) => "{@deposit} {relation.phrase} {other}"
+    :sample(sample) => "{@deposit} is dated to {sample.range.text()} years by sample {sample.code}"
   }
 }
 

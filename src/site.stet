@@ -1,26 +1,33 @@
 // A list of records, seen as a graph whose nodes are deposits. Matched deposits are never merged.
 // Each keeps its own observations, and a match is just a link in each direction.
-import ./records { Deposit, Entry }
+import ./records { AgeRange, Deposit, Entry, SampleCode }
 
 // Says that one deposit is no older than another. Unless it's a match, it's strictly younger.
 // `entry` is the position of the observation that says so.
 pub data Link { younger: Size, older: Size, is_match: Bool, entry: Size }
+
+// A sample's result. `entry` is the position of its record.
+pub data Dating { deposit: Size, code: SampleCode, range: AgeRange, entry: Size }
 
 // Deposits are numbered from 0, in the order in which they're first mentioned.
 pub type Site {
   pub readonly entries: List<Entry>,
   pub readonly deposits: List<Deposit>,
   pub readonly links: List<Link>,
+  pub readonly datings: List<Dating>,
   numbers: Map<Deposit, Size>,
   sheets: List<List<Size>>,  // the positions of each deposit's own entries
 }
 
 pub fn Site.of(take entries: List<Entry>) -> Site {
-  var deposits = List<Deposit>(), numbers = Map<Deposit, Size>(), links = List<Link>()
+  var deposits = List<Deposit>(), numbers = Map<Deposit, Size>()
+  var links = List<Link>(), datings = List<Dating>()
   for at, entry in entries {
     own = number_for(entry.record.deposit, edit deposits, edit numbers)
     match entry.record.finding {
       :description(_) => {}
+      :sample(sample) =>
+        datings.push(Dating { deposit: own, code: sample.code, range: sample.range, entry: at })
       :relationship(relation, name) => {
         other = number_for(name, edit deposits, edit numbers)
         is_match = relation is :matches
@@ -37,7 +44,7 @@ pub fn Site.of(take entries: List<Entry>) -> Site {
     sheets[numbers.get(entry.record.deposit) else panic("it was numbered above")].push(at)
   }
 
-  Site { entries, deposits, links, numbers, sheets }
+  Site { entries, deposits, links, datings, numbers, sheets }
 }
 
 fn number_for(

@@ -1,0 +1,28 @@
+import ./helpers { site_of }
+
+fn years(lines: [Str], side: Side) -> List<Int?> {
+  limits(site_of(lines), side).map(limit => limit.map(it => Int(it.years)))
+}
+
+test "a minimum goes down and a maximum goes up" {
+  lines = ["A/1 above A/2", "A/2 cuts A/3", "A/2 sample S 40 50"]
+  expect years(lines, :at_least) == [none, 40, 40]
+  expect years(lines, :at_most) == [50, 50, none]
+}
+
+test "both limits cross a match, but neither goes sideways through a shared neighbor" {
+  lines = ["A/1 matches B/1", "A/1 above A/3", "A/2 above A/3", "B/1 sample S 40 50"]
+  expect years(lines, :at_least) == [40, 40, 40, none]
+  expect years(lines, :at_most) == [50, 50, none, none]
+}
+
+test "the tightest sample wins, even over a deposit's own" {
+  lines = ["A/1 above A/2", "A/2 sample WIDE 0 900", "A/1 sample NARROW 70 80"]
+  expect years(lines, :at_least) == [70, 70]
+  expect years(lines, :at_most) == [80, 900]
+}
+
+test "of two samples that tie, the nearer one is named" {
+  site = site_of(["A/1 above A/2", "A/2 above A/3", "A/1 sample S 40 50", "A/2 sample T 40 60"])
+  expect limits(site, :at_least)[2] == Limit { years: 40, dating: 1, link: 1, distance: 1 }
+}
