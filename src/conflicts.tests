@@ -24,3 +24,24 @@ test "matches count toward a loop's length" {
 test "two routes down to one deposit aren't a loop" {
   expect shown(["A/1 above A/2", "A/2 above A/3", "A/1 cuts A/3"]) == ""
 }
+
+test "samples clash only if the one above is wholly older" {
+  expect shown(["A/1 above A/2", "A/1 sample S 51 60", "A/2 sample T 40 50"]) == "#2 #1 #3"
+  expect shown(["A/1 above A/2", "A/1 sample S 50 60", "A/2 sample T 40 50"]) == ""
+  expect shown(["A/1 above A/2", "A/1 sample S 10 20", "A/2 sample T 40 50"]) == ""
+}
+
+test "samples of one deposit, or of matched ones, have to overlap" {
+  expect shown(["A/1 sample S 10 20", "A/1 sample T 40 50"]) == "#2 #1"
+  expect shown(["A/1 sample S 10 20", "B/1 sample T 40 50", "A/1 matches B/1"]) == "#2 #3 #1"
+}
+
+test "the nearest clash is shown, and not the widest" {
+  layers = ["B/1 above B/2", "B/2 above A/1", "A/1 above A/2", "A/2 above A/3"]
+  samples = ["B/1 sample W 90 99", "B/2 sample X 51 99", "A/2 sample Y 0 50", "A/3 sample Z 0 9"]
+  expect shown(layers[..] + samples) == "#6 #2 #3 #7"
+}
+
+test "a sample can't be recorded in two ways" {
+  expect shown(["B/1 sample S 10 20", "A/1 sample S 10 20"]) == "#1 #2"
+}

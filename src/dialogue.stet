@@ -118,6 +118,13 @@ fn Dialogue.review(self) -> Text {
 fn problem(kind: conflicts.Kind) -> Text {
   match kind {
     :order(deposit) => "{deposit} would be older than itself."
+    :ages(younger, at_least, older, at_most) => {
+      minimum = "{younger} would be at least {at_least.with_commas()} years old"
+      maximum = "at most {at_most.with_commas()}"
+      if younger == older { return "{minimum}, and {maximum}." }
+      "{minimum}, but is no older than {older}, which is {maximum}."
+    }
+    :repeated_sample(code) => "Sample {code} would be recorded in two different ways."
     :still_matched(one, other) => "Other matches would still join {one} and {other}."
   }
 }

@@ -168,12 +168,12 @@ test "the sequence lists deposits oldest first, and matched ones under one numbe
       "ann",
       """
         > SEQUENCE
-          1. B/2 (no sheet yet)
-          2. A/2 (no sheet yet)
-          2. B/1
+          1. B/2 (no sheet yet): age unknown
+          2. A/2 (no sheet yet): age unknown
+          2. B/1: age unknown
               #3 B/1 matches A/2
               #4 B/1 lies above B/2
-          3. A/1
+          3. A/1: age unknown
               #1 A/1 is described as: Pit
               #2 A/1 cuts A/2
         OK 3 deposits, oldest first.
@@ -181,7 +181,7 @@ test "the sequence lists deposits oldest first, and matched ones under one numbe
           On another sheet: #2 A/1 cuts A/2
           On another sheet: #3 B/1 matches A/2
           The same deposit as B/1
-        OK A/2 (no sheet yet)
+        OK A/2 (no sheet yet): age unknown
         """,
     )
   })
@@ -234,7 +234,7 @@ test "deposits that other matches still join aren't separated until one of those
           #2 A/1 matches C/1
           The same deposit as C/1
           Withdrawn: #1 A/1 matches B/1
-        OK A/1
+        OK A/1: age unknown
         """,
     )
   })
@@ -262,6 +262,89 @@ test "a withdrawn record stops counting, and stays on file" {
         OK A/1 is no longer in the sequence.
         """,
     )
+  })
+}
+
+test "each inferred limit is explained, and goes when the match behind it does" {
+  with_server(() => {
+    expect submit("ann", ["SHEET A/1", "ABOVE A/2", "SAMPLE OxA-1 12000 12400"]) == "OK Accepted."
+    expect submit("bo", ["SHEET B/2", "SAMPLE UP-7 58000 62000"]) == "OK Accepted."
+    expect submit("bo", ["SHEET B/1", "CUTS B/2", "MATCHES A/2"]) == "OK Accepted."
+    play(
+      "ann",
+      """
+        > SHOW B/1
+          #4 B/1 cuts B/2
+          #5 B/1 matches A/2
+          The same deposit as A/2
+          At least 12,000 years old, because:
+              #5 B/1 matches A/2
+              #1 A/1 lies above A/2
+              #2 A/1 is dated to 12,000-12,400 years by sample OXA-1
+          At most 62,000 years old, because:
+              #4 B/1 cuts B/2
+              #3 B/2 is dated to 58,000-62,000 years by sample UP-7
+        OK B/1: 12,000-62,000 years old
+        > SEPARATE A/2 B/1
+          Withdrawn: #5 B/1 matches A/2
+        OK Accepted.
+        > SEQUENCE
+          1. B/2: 58,000-62,000 years old
+              #3 B/2 is dated to 58,000-62,000 years by sample UP-7
+          2. A/2 (no sheet yet): at least 12,000 years old
+              At least 12,000 years old, because:
+                  #1 A/1 lies above A/2
+                  #2 A/1 is dated to 12,000-12,400 years by sample OXA-1
+          3. A/1: 12,000-12,400 years old
+              #1 A/1 lies above A/2
+              #2 A/1 is dated to 12,000-12,400 years by sample OXA-1
+          4. B/1: at most 62,000 years old
+              #4 B/1 cuts B/2
+              At most 62,000 years old, because:
+                  #4 B/1 cuts B/2
+                  #3 B/2 is dated to 58,000-62,000 years by sample UP-7
+        OK 4 deposits, oldest first.
+        """,
+    )
+  })
+}
+
+test "a long explanation is whole in SHOW, and goes on under another deposit in SEQUENCE" {
+  with_server(() => {
+    for i in 1..=6 {
+      expect submit("ann", ["SHEET A/{i}", "ABOVE A/{i + 1}"]) == "OK Accepted."
+    }
+
+    expect submit("ann", ["SHEET A/7", "SAMPLE S 5 9"]) == "OK Accepted."
+    expect send("ann", "SHOW A/1").lines().last_items(3).map(line => line.trim()) == [
+      "#6 A/6 lies above A/7",
+      "#7 A/7 is dated to 5-9 years by sample S",
+      "OK A/1: at most 9 years old",
+    ]
+    printed = send("ann", "SEQUENCE")
+    expect printed.count("then as explained") == 1
+    expect printed.lines().last_items(4)[..3].map(line => line.trim()) == [
+      "#5 A/5 lies above A/6",
+      "then as explained for A/6",
+      "#7 A/7 is dated to 5-9 years by sample S",
+    ]
+  })
+}
+
+test "dates that contradict the layers or each other are resolved like any loop" {
+  with_server(() => {
+    expect submit("ann", ["SHEET A/1", "ABOVE A/2", "SAMPLE S 70 80"]) == "OK Accepted."
+    expect submit("ann", ["SHEET A/2", "SAMPLE T 40 50"])
+      == "CONFLICT A/1 would be at least 70 years old, but is no older than A/2, which is at most 50. "
+        + "DROP one of these, or CANCEL."
+    expect send("ann", "DROP #2").ends_with("by sample S\nOK Accepted.")
+    expect submit("ann", ["SHEET A/2", "SAMPLE U 51 52"])
+      .starts_with("CONFLICT A/2 would be at least 51 years old, and at most 50.")
+    expect send("ann", "DROP +1") == "OK Nothing changed."
+    expect submit("ann", ["SHEET A/2", "SAMPLE t 41 49"])
+      .starts_with("CONFLICT Sample T would be recorded in two different ways.")
+    expect send("ann", "DROP #3").ends_with("OK Accepted.")
+    expect send("ann", "SHOW A/1").ends_with("OK A/1: at most 49 years old")
   })
 }
 

@@ -1,5 +1,5 @@
 // Parses a line into a command.
-import ./records { Deposit, Description, Finding, Label }
+import ./records { AgeRange, Deposit, Description, Finding, Label, Sample, SampleCode, Years }
 import ./refusal { Refusal }
 
 pub type Command =
@@ -21,13 +21,14 @@ table Verb | form: Str                         | purpose: Str {
   above    | "ABOVE deposit"                   | "adds that it lies above another"
   cuts     | "CUTS deposit"                    | "adds that it cuts through another"
   matches  | "MATCHES deposit"                 | "adds that it's the same as one in another trench"
+  sample   | "SAMPLE code youngest oldest"     | "adds a laboratory's age range for it"
   review   | "REVIEW"                          | "lists what you haven't yet had accepted"
   drop     | "DROP label"                      | "takes a line off the sheet, or a record out of a conflict"
   submit   | "SUBMIT"                          | "hands in the sheet"
   cancel   | "CANCEL"                          | "abandons the sheet or the conflict"
   separate | "SEPARATE deposit deposit"        | "undoes the match between two deposits"
   withdraw | "WITHDRAW #number"                | "withdraws an accepted record"
-  sequence | "SEQUENCE"                        | "prints the deposits, oldest first"
+  sequence | "SEQUENCE"                        | "prints the deposits, oldest first, with their ages"
   show     | "SHOW deposit"                    | "prints all that's known of a deposit"
   help     | "HELP"                            | "prints this list"
   quit     | "QUIT"                            | "ends the dialogue"
@@ -48,6 +49,7 @@ pub fn parse(line: [u8]) -> Command {
     (:above, [other]) => :write(:relationship(:above, parse_deposit(other)))
     (:cuts, [other]) => :write(:relationship(:cuts, parse_deposit(other)))
     (:matches, [other]) => :write(:relationship(:matches, parse_deposit(other)))
+    (:sample, [code, youngest, oldest]) => :write(:sample(parse_sample(code, youngest, oldest)))
     (:review, []) => :review
     (:drop, [label]) => :drop(parse_label(label) else fail Refusal.bad_label)
     (:submit, []) => :submit
@@ -69,6 +71,18 @@ fn parse_deposit(word: Str) -> Deposit {
 fn parse_description(words: [Str]) -> Description {
   Description.of(words.join(" ")) else fail Refusal.bad_description
 }
+
+fn parse_sample(code: Str, from: Str, to: Str) -> Sample {
+  youngest = parse_years(from) else fail Refusal.bad_years
+  oldest = parse_years(to) else fail Refusal.bad_years
+  if youngest > oldest { fail Refusal.ages_reversed }
+  Sample {
+    code: SampleCode.of(code.upper_ascii()) else fail Refusal.bad_sample_code,
+    range: AgeRange { youngest, oldest },
+  }
+}
+
+fn parse_years(word: Str) -> Years? { Years.of(try word.parse_digits(10)) }
 
 fn parse_separation(take one: Deposit, take other: Deposit) -> Command {
   if one == other { fail Refusal.same_deposit }

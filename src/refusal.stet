@@ -8,6 +8,9 @@ pub type Refusal =
   | usage(Text)
   | bad_deposit
   | bad_description
+  | bad_sample_code
+  | bad_years
+  | ages_reversed
   | bad_label
   | no_sheet
   | sheet_is_open
@@ -34,6 +37,9 @@ pub fn Refusal.explain(self) -> Text {
         + "letters, digits, dots, hyphens or underscores."
     :bad_description =>
       "A description has up to {records.max_description_size} bytes, and no control characters."
+    :bad_sample_code => "A sample's code has up to {records.max_name_size} letters, digits, dots, hyphens or underscores."
+    :bad_years => "Give an age in whole years, from 0 to {records.max_years}, with no commas."
+    :ages_reversed => "Give the youngest age first, and then the oldest."
     :bad_label => "Give a label, such as #12 for an accepted record or +2 for a line of your sheet."
     :no_sheet => "No sheet is open. Begin one with SHEET."
     :sheet_is_open => "SUBMIT or CANCEL the open sheet first."

@@ -1,10 +1,15 @@
 // Words the replies to SEQUENCE and SHOW.
-import ./records { Deposit, Entry }
+import ./ages { Side }
+import ./records { AgeRange, Deposit }
 import ./refusal { Refusal }
 import ./reply
 import ./sequence { Sequence }
 import ./site { Site }
 import ./state { State }
+
+// In SEQUENCE, a longer explanation ends by naming the deposit where it goes on. Otherwise the
+// reply would grow with the square of the number of layers.
+const max_links_in_sequence = 5
 
 pub fn accepted_sequence(state: State) -> Sequence {
   Sequence.of(Site.of(state.standing())) else panic("the store refuses contradictory records")
@@ -13,6 +18,7 @@ pub fn accepted_sequence(state: State) -> Sequence {
 // One deposit's part of the reply to SEQUENCE.
 pub fn in_sequence(sequence: Sequence, deposit: Size) -> Text {
   details = sequence.site.sheet(deposit).map(entry => entry.text())
+    + explanations(sequence, deposit, max_links_in_sequence)
   reply.body(["{sequence.places[deposit]}. {heading(sequence, deposit)}"] + indented(details))
 }
 
@@ -36,13 +42,51 @@ pub fn show(state: State, name: Deposit) -> Text {
   lines = site.sheet(deposit).map(entry => entry.text())
     + elsewhere.map(entry => "On another sheet: {entry.text()}")
     + same_as(sequence, deposit)
+    + explanations(sequence, deposit, site.links.size)
     + withdrawn
   reply.ok(heading(sequence, deposit), lines)
 }
 
 fn heading(sequence: Sequence, deposit: Size) -> Text {
   remark = if sequence.site.has_sheet(deposit) { "" } else { " (no sheet yet)" }
-  "{sequence.site.deposits[deposit]}{remark}"
+  "{sequence.site.deposits[deposit]}{remark}: {age(sequence, deposit)}"
+}
+
+fn age(sequence: Sequence, deposit: Size) -> Text {
+  match (sequence.limit(deposit, :at_least), sequence.limit(deposit, :at_most)) {
+    (some(low), some(high)) =>
+      "{AgeRange { youngest: low.years, oldest: high.years }.text()} years old"
+    (some(low), none) => "at least {low.years.with_commas()} years old"
+    (none, some(high)) => "at most {high.years.with_commas()} years old"
+    (none, none) => "age unknown"
+  }
+}
+
+fn explanations(sequence: Sequence, deposit: Size, max_links: Size) -> List<Text> {
+  Side.all.flat_map(side => explain(sequence, deposit, side, max_links))
+}
+
+// Follows an inferred limit back to its sample. A limit from the deposit's own sample needs no
+// explaining, since that's on its sheet.
+fn explain(sequence: Sequence, deposit: Size, side: Side, max_links: Size) -> List<Text> {
+  site = sequence.site
+  limit = sequence.limit(deposit, side) else return []
+  if limit.link is none { return [] }
+
+  var reasons = List<Text>(), reached = deposit
+  while sequence.limit(reached, side)?.link is some(at) {
+    if reasons.size == max_links {
+      reasons.push("then as explained for {site.deposits[reached]}")
+      break
+    }
+
+    reasons.push(site.entries[site.links[at].entry].text())
+    reached = side.source(site.links[at])
+  }
+
+  reasons.push(site.entries[site.datings[limit.dating].entry].text())
+  bound = if side is :at_least { "At least" } else { "At most" }
+  ["{bound} {limit.years.with_commas()} years old, because:"] + indented(reasons)
 }
 
 fn same_as(sequence: Sequence, deposit: Size) -> List<Text> {

@@ -1,5 +1,7 @@
 // All that follows from the records. It's worked out afresh each time, and never saved.
+import ./ages { Limit, Side }
 import ./order
+import ./records
 import ./site { Site }
 
 pub type Sequence {
@@ -7,16 +9,36 @@ pub type Sequence {
   pub readonly oldest_first: List<Size>,
   // Each deposit's place in that order, from 1. Matched deposits share one.
   pub readonly places: List<Int>,
+  minimums: List<Limit?>,
+  maximums: List<Limit?>,
 }
 
 // Returns none if the records contradict each other.
 pub fn Sequence.of(take site: Site) -> Sequence? {
   ranks = try order.ranks(site)
+  minimums = ages.limits(site, :at_least)
+  maximums = ages.limits(site, :at_most)
+  for deposit in 0..site.deposits.size {
+    if minimum(minimums[deposit]) > maximum(maximums[deposit]) { return none }
+  }
+
+  // Neither limit falls on the way down through the layers, so sorting by them keeps to the
+  // relationships. It also orders unrelated deposits whose dates tell them apart.
   oldest_first = List
     .filled_by(site.deposits.size, deposit => Size(deposit))
-    .sorted_by(deposit => ranks[deposit])
-  Sequence { site, places: places_in(oldest_first, ranks), oldest_first }
+    .sorted_by(
+      deposit => (-minimum(minimums[deposit]), -maximum(maximums[deposit]), ranks[deposit])
+    )
+  Sequence { site, places: places_in(oldest_first, ranks), oldest_first, minimums, maximums }
 }
+
+pub fn Sequence.limit(self, deposit: Size, side: Side) -> Limit? {
+  if side is :at_least { @minimums[deposit] } else { @maximums[deposit] }
+}
+
+fn minimum(limit: Limit?) -> Int { limit?.years else 0 }
+
+fn maximum(limit: Limit?) -> Int { limit?.years else records.max_years }
 
 fn places_in(oldest_first: [Size], ranks: [u32]) -> List<Int> {
   var places = List.filled(ranks.size, 0), place = 0

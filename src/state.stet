@@ -1,9 +1,9 @@
 // The saved records. Only what excavators wrote is saved, and never a conclusion drawn from it.
 import server/saved_state
 import server/store
-import ./order
 import ./records { Deposit, Entry, Record }
 import ./refusal { Refusal }
+import ./sequence { Sequence }
 import ./site { Site }
 
 pub const max_records = 50_000
@@ -28,8 +28,8 @@ pub State is saved_state.Stored {
 
     tx.guard_rule("a record is never altered or erased", are_kept)
 
-    has_order = order.ranks(Site.of(after.standing())) is not none
-    tx.guard_rule("no deposit is older than itself", has_order)
+    has_sequence = Sequence.of(Site.of(after.standing())) is not none
+    tx.guard_rule("no deposit is older than itself", has_sequence)
   }
 }
 
