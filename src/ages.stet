@@ -26,21 +26,88 @@ fn Side.slack(self, years: Years) -> Int {
   if self is :at_least { -years } else { years }
 }
 
+// Each limit is a sample's own, or came along one link from a deposit that's nearer to that sample.
+// So following the links back always ends at the sample that's named.
+pub spec fn are_explained(site: Site, side: Side, found: [Limit?]) -> Bool {
+  found.size == site.deposits.size
+    and every deposit in 0..found.size { is_explained(site, side, found, deposit) }
+}
+
+spec fn is_explained(site: Site, side: Side, found: [Limit?], deposit: Int) -> Bool {
+  limit = found[deposit] else return true
+  dating = site.datings.get(limit.dating) else return false
+  if limit.years != side.bound(dating) { return false }
+  at = limit.link else return dating.deposit == deposit
+  link = site.links.get(at) else return false
+  side.target(link) == deposit
+    and found[side.source(link)] is some(nearer)
+    and nearer.dating == limit.dating
+    and nearer.years == limit.years
+    and nearer.distance < limit.distance
+}
+
+// No sample or link gives a tighter limit than the one that was found.
+pub spec fn are_tightest(site: Site, side: Side, found: [Limit?]) -> Bool {
+  found.size == site.deposits.size
+    and (every dating in site.datings {
+      is_within(side, found[dating.deposit], side.bound(dating))
+    })
+    and every link in site.links { is_carried(side, found, link) }
+}
+
+spec fn is_carried(side: Side, found: [Limit?], link: Link) -> Bool {
+  limit = found[side.source(link)] else return true
+  is_within(side, found[side.target(link)], limit.years)
+}
+
+// Whether there's a limit, and it's at least as tight as `years`.
+spec fn is_within(side: Side, limit: Limit?, years: Int) -> Bool {
+  limit is some(it) and if side is :at_least { it.years >= years } else { it.years <= years }
+}
+
+pub spec fn admits(side: Side, limit: Limit?, age: Int) -> Bool {
+  it = limit else return true
+  if side is :at_least { age >= it.years } else { age <= it.years }
+}
+
 // Returns each deposit's limit, or none where no sample limits it.
 //
 // The tightest samples go first, so the first limit to reach a deposit is final. Samples that tie
 // spread together, so each deposit is explained by the nearest of them.
 pub fn limits(site: Site, side: Side) -> List<Limit?> {
+  // **Explained.** Every limit leads back through recorded relationships to a sample.
+  claim are_explained(site, side, result)
+
+  // **Carried through.** A sample limits every deposit that it can reach.
+  claim are_tightest(site, side, result)
+
   leaving = links_leaving(site, side)
   tightest_first = List
     .filled_by(site.datings.size, at => Size(at))
     .sorted_by(at => side.slack(side.bound(site.datings[at])))
   var found = List<Limit?>.filled(site.deposits.size, none), frontier = List<Size>()
-  var spreading: Years? = none
-  for at in tightest_first {
+  var spreading: Years = if side is :at_least { records.max_years } else { 0 }
+  for turn, at in tightest_first {
+    invariant are_explained(site, side, found)
+    invariant is_spreading(site, side, found, frontier, 0, spreading)
+    invariant every later in turn..tightest_first.size {
+      side.slack(spreading) <= side.slack(side.bound(site.datings[tightest_first[later]]))
+    }
+
+    invariant every done in 0..turn {
+      is_within(
+        side,
+        found[site.datings[tightest_first[done]].deposit],
+        side.bound(site.datings[tightest_first[done]]),
+      )
+    }
+
     dating = site.datings[at]
     years = side.bound(dating)
-    if spreading != years { spread(site, side, leaving, edit found, edit frontier) }
+    if spreading != years {
+      spread(site, side, leaving, spreading, edit found, edit frontier)
+    }
+
     spreading = years
     if found[dating.deposit] is none {
       found[dating.deposit] = Limit { years, dating: at, link: none, distance: 0 }
@@ -48,14 +115,27 @@ pub fn limits(site: Site, side: Side) -> List<Limit?> {
     }
   }
 
-  spread(site, side, leaving, edit found, edit frontier)
+  spread(site, side, leaving, spreading, edit found, edit frontier)
   found
 }
 
 // For each deposit, the positions of the links that carry its limit onward.
 fn links_leaving(site: Site, side: Side) -> List<List<Size>> {
+  claim is_index(site, side, result)
+
   var leaving = List.filled(site.deposits.size, List<Size>())
-  for at, link in site.links { leaving[side.source(link)].push(at) }
+  for at, link in site.links {
+    invariant leaving.size == site.deposits.size
+    invariant every done in 0..at { leaving[side.source(site.links[done])].has(done) }
+    invariant every deposit, onward in leaving {
+      every it in onward {
+        it < site.links.size and side.source(site.links[it]) == deposit
+      }
+    }
+
+    leaving[side.source(link)].push(at)
+  }
+
   leaving
 }
 
@@ -64,17 +144,39 @@ fn spread(
   site: Site,
   side: Side,
   leaving: [List<Size>],
+  years: Years,
   edit found: List<Limit?>,
   edit frontier: List<Size>,
 ) {
+  proved require is_index(site, side, leaving), are_explained(site, side, found)
+  proved require is_spreading(site, side, found, frontier, 0, years)
+  claim are_explained(site, side, found), keeps(old found, found)
+  claim frontier.size == 0 and is_spreading(site, side, found, frontier, 0, years)
+
   var done = 0
   while done < frontier.size {
+    invariant are_explained(site, side, found), keeps(old found, found)
+    invariant is_spreading(site, side, found, frontier, done, years)
+
     deposit = frontier[done]
     limit = found[deposit] else panic("the frontier's deposits have limits")
-    for at in leaving[deposit] {
+    for turn, at in leaving[deposit] {
+      invariant are_explained(site, side, found), keeps(old found, found)
+      invariant is_spreading(site, side, found, frontier, done, years)
+      invariant done < frontier.size and frontier[done] == deposit and found[deposit] == limit
+      invariant every earlier in 0..turn {
+        found[side.target(site.links[leaving[deposit][earlier]])] is not none
+      }
+
       target = side.target(site.links[at])
       if found[target] is none {
-        found[target] = Limit { ..limit, link: at, distance: limit.distance + 1 }
+        found[target] = Limit {
+          years,
+          dating: limit.dating,
+          link: at,
+          distance: limit.distance + 1,
+        }
+
         frontier.push(target)
       }
     }
@@ -83,4 +185,54 @@ fn spread(
   }
 
   frontier.clear()
+}
+
+// ## Proofs
+
+spec fn is_index(site: Site, side: Side, leaving: [List<Size>]) -> Bool {
+  leaving.size == site.deposits.size
+    and (every at, link in site.links { leaving[side.source(link)].has(at) })
+    and every deposit, onward in leaving {
+      every at in onward {
+        at < site.links.size and side.source(site.links[at]) == deposit
+      }
+    }
+}
+
+// No limit so far is looser than `years`, which is that of the frontier. Every deposit has passed
+// its limit on, apart from those of the frontier from `done` on.
+spec fn is_spreading(
+  site: Site,
+  side: Side,
+  found: [Limit?],
+  frontier: [Size],
+  done: Int,
+  years: Int,
+) -> Bool {
+  found.size == site.deposits.size
+    and 0 <= done <= frontier.size
+    and (every limit in found { limit is none or is_within(side, limit, years) })
+    and (every deposit in frontier {
+      deposit < found.size and found[deposit] is some(it) and it.years == years
+    })
+    and every link in site.links {
+      is_carried(side, found, link)
+        or any at in done..frontier.size { frontier[at] == side.source(link) }
+    }
+}
+
+// A limit is never replaced.
+spec fn keeps(before: [Limit?], after: [Limit?]) -> Bool {
+  before.size == after.size
+    and every deposit, limit in before { limit is none or after[deposit] == limit }
+}
+
+pub proof fn limit_is_sound(site: Site, side: Side, found: [Limit?], ages: [Int], deposit: Int) {
+  require are_explained(site, side, found), site.allows(ages), 0 <= deposit < found.size
+  claim admits(side, found[deposit], ages[deposit])
+  decreases found[deposit]?.distance else 0
+
+  if found[deposit] is some(limit) and limit.link is some(at) {
+    limit_is_sound(site, side, found, ages, side.source(site.links[at]))
+  }
 }

@@ -60,6 +60,9 @@ pub fn Draft.give_up(edit self, take entry: Entry) {
 // Applies the draft, unless it contradicts the accepted records or itself. A line that repeats an
 // accepted record adds nothing, so it's safe to submit a draft again after a lost reply.
 pub fn submit(edit state: State, draft: Draft) -> Outcome {
+  // **All or nothing.** A draft that meets a conflict files nothing and withdraws nothing.
+  claim if succeeds and result is :conflict(_) { identical(state, old state) }
+
   standing = state.standing()
   match draft.subject {
     :sheet(_) => {}

@@ -2,7 +2,7 @@
 import ./ages { Limit, Side }
 import ./order
 import ./records
-import ./site { Site }
+import ./site { Link, Site }
 
 pub type Sequence {
   pub readonly site: Site,
@@ -12,9 +12,28 @@ pub type Sequence {
   minimums: List<Limit?>,
   maximums: List<Limit?>,
 }
+  // **Never older than itself,** by its relationships or by its dates.
+  claim every chain: [Link] { not order.is_loop(chain, @site.links) }
+  claim ages.are_explained(@site, :at_least, @minimums)
+    and ages.are_tightest(@site, :at_least, @minimums)
+  claim ages.are_explained(@site, :at_most, @maximums)
+    and ages.are_tightest(@site, :at_most, @maximums)
+  claim @site.allows(@minimums.map(limit => minimum(limit)))
+  // **In order.** A deposit is listed after all that it lies above or cuts.
+  claim every i in 0..@oldest_first.size {
+    every j in i..@oldest_first.size {
+      not any link in @site.links {
+        not link.is_match and link.younger == @oldest_first[i] and link.older == @oldest_first[j]
+      }
+    }
+  }
+  claim @oldest_first.size == @site.deposits.size
+    and every deposit in 0..@site.deposits.size { @oldest_first.has(deposit) }
 
 // Returns none if the records contradict each other.
 pub fn Sequence.of(take site: Site) -> Sequence? {
+  claim if result is some(sequence) { identical(sequence.site, old site) }
+
   ranks = try order.ranks(site)
   minimums = ages.limits(site, :at_least)
   maximums = ages.limits(site, :at_most)
@@ -33,6 +52,19 @@ pub fn Sequence.of(take site: Site) -> Sequence? {
 }
 
 pub fn Sequence.limit(self, deposit: Size, side: Side) -> Limit? {
+  // **No false limit.** A limit never rules out an age that the records allow.
+  claim every true_ages: [Int] {
+    if @site.allows(true_ages) { ages.admits(side, result, true_ages[deposit]) }
+  } by {
+    ages.limit_is_sound(
+      @site,
+      side,
+      if side is :at_least { @minimums } else { @maximums },
+      true_ages,
+      deposit,
+    )
+  }
+
   if side is :at_least { @minimums[deposit] } else { @maximums[deposit] }
 }
 

@@ -67,6 +67,15 @@ spec fn is_included(at: Int, record: Record, links: [Link], datings: [Dating]) -
   }
 }
 
+// Whether the deposits could have these ages, in years, with every record true.
+pub spec fn Site.allows(self, ages: [Int]) -> Bool {
+  ages.size == @deposits.size
+    and (every link in @links { ages[link.younger] <= ages[link.older] })
+    and every dating in @datings {
+      dating.range.youngest <= ages[dating.deposit] <= dating.range.oldest
+    }
+}
+
 pub fn Site.of(take entries: List<Entry>) -> Site {
   claim result.entries == old entries
 
