@@ -14,7 +14,7 @@ pub fn site_of(lines: [Str]) -> Site {
   }))
 }
 
-fn record_of(line: Str) -> Record {
+pub fn record_of(line: Str) -> Record {
   words = line.words().list()
   finding: Finding = match words[1..] {
     [relation, other] =>

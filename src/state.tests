@@ -1,0 +1,27 @@
+// These tests break the store's rules on purpose, which no command does.
+import ./helpers { record_of }
+
+// Whether the rules allow this edit, once A/1 is 40 to 50 years old and lies above A/2.
+fn is_allowed(make_edit: fn(edit State) fails Refusal) -> Bool {
+  var before = State.new()
+  _ = before.file([record_of("A/1 above A/2"), record_of("A/1 sample S 40 50")])
+  var after = copy before, tx = saved_state.fake_tx("", Moment.epoch())
+  make_edit(edit after)
+  saved_state.run_rules(before, after, edit tx)
+  tx.broken_rule is none
+}
+
+fn may_file(line: Str) -> Bool {
+  is_allowed(state => { _ = state.file([record_of(line)]) })
+}
+
+test "a contradiction can't be saved, even if no search finds it" {
+  expect may_file("A/2 above A/3") and may_file("A/2 sample T 0 40")
+  expect not may_file("A/2 above A/1") and not may_file("A/2 sample T 0 39")
+}
+
+test "a record can be withdrawn, but not altered or erased" {
+  expect is_allowed(state => state.withdraw(:filed(1)))
+  expect not is_allowed(state => state.filed.remove(2))
+  expect not is_allowed(state => state.filed.put(1, Filed { record: record_of("A/1 cuts A/2") }))
+}
