@@ -1,6 +1,6 @@
 // These tests run the real main on a simulated network, disk and clock.
 import tasks
-import server/scenarios { power_loss, start, write_bytes }
+import server/scenarios { power_loss, send_sigterm, set_disk_fault, start, wait, write_bytes }
 
 with scenarios
 
@@ -358,5 +358,55 @@ test "a stranger's first line has to be a command, but an excavator's slip is fo
     expect send("ann", "SHWO A/1") == "ERR That isn't a command. HELP lists them."
     expect send("ann", "x".repeat(2_000)) == "ERR That line is too long."
     expect send("ann", "SHOW") == "ERR Write it as: SHOW deposit"
+  })
+}
+
+test "a sheet that can't be saved stays open, and can be submitted again" {
+  with_server(() => {
+    set_disk_fault(:full)
+    expect submit("ann", ["SHEET A/1", "ABOVE A/2"]).starts_with("ERR The server couldn't confirm")
+    expect send("bo", "SEQUENCE") == "OK Nothing is recorded yet."
+    set_disk_fault(:ok)
+    expect send("ann", "SUBMIT") == "  #1 A/1 lies above A/2\nOK Accepted."
+  })
+}
+
+// This runs many times, with a crash, a power loss or a bad disk at each write in turn.
+test "whatever fails, a resolution is saved whole or not at all, and a confirmed one is kept" {
+  with_server(() => {
+    expect submit("ann", ["SHEET A/1", "ABOVE A/2"]) == "OK Accepted."
+    before = send("ann", "SHOW A/1")
+    expect submit("ann", ["SHEET A/2", "ABOVE A/1", "CUTS A/1"]).starts_with("CONFLICT")
+    reply = simulate(() => send("ann", "DROP #1"))
+
+    after = send("reader", "SHOW A/1")
+    was_saved = after == """
+        On another sheet: #2 A/2 lies above A/1
+        On another sheet: #3 A/2 cuts A/1
+        Withdrawn: #1 A/1 lies above A/2
+      OK A/1 (no sheet yet): age unknown
+      """
+    expect was_saved or (after == before and not reply.contains("OK"))
+  })
+}
+
+test "a resolution is checked against what others have recorded meanwhile" {
+  with_server(() => {
+    expect submit("ann", ["SHEET A/1", "ABOVE A/2"]) == "OK Accepted."
+    expect submit("bo", ["SHEET A/2", "ABOVE A/1"]).starts_with("CONFLICT")
+    expect submit("ann", ["SHEET A/1", "CUTS A/2"]) == "OK Accepted."
+    expect send("bo", "DROP #1").contains("  #2 A/1 cuts A/2\nCONFLICT")
+  })
+}
+
+test "a silent client is told why it's sent away, and its open sheet isn't accepted" {
+  with_server(() => {
+    expect send("ann", "SHEET A/1\nABOVE A/2").ends_with("OK +1 A/1 lies above A/2")
+    wait(61m, jumps: 10)
+    expect write_bytes("ann", "", 1s).bytes() == "BYE The connection was silent for too long.\n"
+
+    expect send("bo", "SEQUENCE") == "OK Nothing is recorded yet."
+    send_sigterm()
+    expect write_bytes("bo", "", 1s).bytes() == "BYE The server is shutting down.\n"
   })
 }
