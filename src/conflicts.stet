@@ -98,6 +98,8 @@ fn nearest_clashing_samples(site: Site, start: Size) -> Conflict? {
 
 fn paths_from(site: Site, start: Size, edges: [(Int, Int)]) -> ShortestPaths {
   network = network_of(site.deposits.size, edges)
+
+  // allow(slow-guard): the list that it checks has one item.
   network.shortest_paths([start], equal_costs(network))
 }
 

@@ -45,3 +45,9 @@ test "the nearest clash is shown, and not the widest" {
 test "a sample can't be recorded in two ways" {
   expect shown(["B/1 sample S 10 20", "A/1 sample S 10 20"]) == "#1 #2"
 }
+
+test "a clash's length counts the layers both above and below the sheet's deposit" {
+  layers = ["B/1 above B/2", "B/2 above A/1", "A/1 above A/2"]
+  samples = ["B/1 sample W 90 99", "A/1 sample X 40 60", "A/2 sample Y 0 30"]
+  expect shown(layers[..] + samples) == "#5 #3 #6"
+}

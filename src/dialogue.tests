@@ -1,6 +1,7 @@
 // Plays random dialogues against a slow, plain model of the spec. The model knows the server only
 // by the lines that it sends and receives.
 import random
+import ./helpers
 import ./report
 import ./state { State }
 
@@ -246,4 +247,18 @@ test "random dialogues agree with a plain model" (seed: u64) {
   }
 
   game.check_sequence()
+}
+
+// ## The deepest cave
+
+test "a stack of as many layers as there's room for is explained, and its loop is shown" {
+  set_time_limit(120s)
+  depth = state.max_records - 1
+  var game = Game { rng: random.new(0) }
+  _ = game.state.file(List.filled_by(depth, i => helpers.record_of("A/{i} above A/{i + 1}")))
+  for line in ["SHEET A/{depth}", "ABOVE A/0", "SAMPLE S 5 9"] { _ = game.say(line) }
+  expect game.say("SUBMIT").size == depth + 2
+  expect game.say("DROP +1").last() == "OK Accepted."
+  expect game.say("SHOW A/0").count(line => line.contains("lies above")) == 1 + depth
+  expect game.say("SEQUENCE").size <= 10 * depth
 }
