@@ -176,7 +176,7 @@ test "the sequence lists deposits oldest first, and matched ones under one numbe
           3. A/1: age unknown
               #1 A/1 is described as: Pit
               #2 A/1 cuts A/2
-        OK 3 deposits, oldest first.
+        OK 3 deposits, oldest first. Where no record decides, either order is possible.
         > SHOW A/2
           On another sheet: #2 A/1 cuts A/2
           On another sheet: #3 B/1 matches A/2
@@ -303,7 +303,7 @@ test "each inferred limit is explained, and goes when the match behind it does" 
               At most 62,000 years old, because:
                   #4 B/1 cuts B/2
                   #3 B/2 is dated to 58,000-62,000 years by sample UP-7
-        OK 4 deposits, oldest first.
+        OK 4 deposits, oldest first. Where no record decides, either order is possible.
         """,
     )
   })

@@ -25,7 +25,8 @@ pub fn in_sequence(sequence: Sequence, deposit: Size) -> Text {
 pub fn end_of_sequence(sequence: Sequence) -> Text {
   oldest_first = sequence.oldest_first
   youngest = oldest_first.last() else return reply.ok("Nothing is recorded yet.")
-  reply.ok("{sequence.places[youngest].with_noun("deposit", "deposits")}, oldest first.")
+  count = sequence.places[youngest].with_noun("deposit", "deposits")
+  reply.ok("{count}, oldest first. Where no record decides, either order is possible.")
 }
 
 pub fn show(state: State, name: Deposit) -> Text {
