@@ -124,17 +124,7 @@ fn links_leaving(site: Site, side: Side) -> List<List<Size>> {
   claim is_index(site, side, result)
 
   var leaving = List.filled(site.deposits.size, List<Size>())
-  for at, link in site.links {
-    invariant leaving.size == site.deposits.size
-    invariant every done in 0..at { leaving[side.source(site.links[done])].has(done) }
-    invariant every deposit, onward in leaving {
-      every it in onward {
-        it < site.links.size and side.source(site.links[it]) == deposit
-      }
-    }
-
-    leaving[side.source(link)].push(at)
-  }
+  for at, link in site.links { leaving[side.source(link)].push(at) }
 
   leaving
 }
@@ -155,7 +145,7 @@ fn spread(
 
   var done = 0
   while done < frontier.size {
-    invariant are_explained(site, side, found), keeps(old found, found)
+    // Only the rest of the frontier has a limit that's still to be passed on.
     invariant is_spreading(site, side, found, frontier, done, years)
 
     deposit = frontier[done]

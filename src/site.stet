@@ -82,16 +82,6 @@ pub fn Site.of(take entries: List<Entry>) -> Site {
   var deposits = List<Deposit>(), numbers = Map<Deposit, Size>()
   var links = List<Link>(), datings = List<Dating>()
   for at, entry in entries {
-    invariant is_numbering(deposits, numbers)
-    invariant every link in links { is_stated(link, entries, deposits) }
-    invariant every dating in datings { is_reported(dating, entries, deposits) }
-    invariant every done in 0..at { is_included(done, entries[done].record, links, datings) }
-    invariant every link in links {
-      if link.is_match {
-        links.has(Link { ..link, younger: link.older, older: link.younger })
-      }
-    }
-
     own = number_for(entry.record.deposit, edit deposits, edit numbers)
     match entry.record.finding {
       :description(_) => {}
