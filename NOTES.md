@@ -13,3 +13,19 @@
 4. Separating two deposits gives each its own observations back, and leaves no conclusion that depended on the match.
 5. A sheet is accepted whole or not at all. Once I'm told that it's accepted, it survives a crash.
 6. Nothing that I recorded is ever altered or erased, and it stops counting only when someone withdraws it.
+
+## Other rules
+- Case doesn't matter in commands, deposits or sample codes, and names are printed in capitals. A trench, a name or a code has up to 32 letters, digits, dots, hyphens or underscores.
+- A sheet may mention a deposit that has no sheet yet. It's in the sequence, marked so, for as long as a record mentions it.
+- ABOVE and CUTS may cross trenches. Matches may join two deposits of one trench by way of another trench.
+- A line that repeats an accepted record adds nothing, so a sheet can be sent twice. If that record is dropped in the same resolution, the line stands in for it until it's dropped too.
+- A loop's length is its number of observations, matches included. Loops of relationships are shown first, then a sample code with two different records, and then clashing dates.
+- An accepted record that's dropped in resolution mode is withdrawn when the change is accepted, even if a later DROP made that unnecessary.
+- SEPARATE withdraws the direct matches on both deposits' sheets. If others still join the two, it enters resolution mode with the shortest chain of them.
+- A withdrawn record is listed by SHOW. To restore it, record it again, and it gets a new number.
+- SEQUENCE puts unrelated deposits in the order of their dates, where those decide it.
+- A limit from another deposit's sample is given even to a dated deposit, if it's tighter. Of samples that tie, the nearest is named.
+- SEQUENCE gives the nearest five relationships behind a limit and the sample, and names the deposit under which the rest are listed. SHOW gives them all.
+- A refused line leaves the sheet open without it. But once a second SHEET is refused because one is open, the open one takes no more lines, and has to be submitted or canceled.
+- An open sheet or a resolution is lost when its connection ends. A connection is closed after an hour's silence, or if it begins with a line that isn't a command. Blank lines get no reply.
+- A line has up to 1,024 bytes, a description 500 bytes, a sheet 200 lines, and the cave 50,000 records, withdrawn ones included. An age is at most 4,600,000,000 years.
