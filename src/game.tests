@@ -1,0 +1,301 @@
+// Three excavators take turns at random, a command at a time, and each reply is compared with the
+// model. A game knows the server only by the lines that it sends and receives.
+import random
+import ./model { Fact, names, Problem, Says }
+
+pub const excavators = 3
+
+type Subject = sheet(Int) | separation(Int, Int) | withdrawal(Text)
+
+// What one excavator has in hand. `shown` is the conflict that they're resolving, if any.
+data Change {
+  subject: Subject,
+  lines: List<Fact> = [],
+  lines_written: Int = 0,
+  given_up: List<Fact> = [],
+  shown: List<Fact> = [],
+}
+
+pub type Game {
+  rng: random.Rng,
+  changes: List<Change?> = List.filled(excavators, none),
+  filed: List<Fact> = [],
+  facts: List<Fact> = [],  // those that stand
+}
+
+pub fn Game.new(seed: u64) -> Game { Game { rng: random.new(seed) } }
+
+// `say` sends a line on one excavator's connection, and returns the reply.
+pub fn Game.play(edit self, turns: Int, say: fn(Int, Str) -> Text) {
+  for _ in 0..turns {
+    who = @rng.below(excavators)
+    if @take_turn(who, line => trimmed(say(who, line))) {
+      @check_deposit(@rng.below(names.size), line => trimmed(say(who, line)))
+    }
+  }
+
+  @check_sequence(trimmed(say(0, "SEQUENCE")))
+}
+
+fn trimmed(reply: Str) -> List<Text> { reply.lines().map(line => Text(line.trim())) }
+
+// ## Making changes
+
+// Returns true if the excavator has nothing in hand afterward.
+fn Game.take_turn(edit self, who: Int, say: fn(Str) -> List<Text>) -> Bool {
+  next = match @changes[who] {
+    none => @begin(say)
+    some(change) if change.shown.is_empty() => @fill_in(change, say)
+    some(change) => @resolve(change, say)
+  }
+
+  @changes[who] = next
+  @changes[who] is none
+}
+
+fn Game.begin(edit self, say: fn(Str) -> List<Text>) -> Change? {
+  one = @rng.below(names.size)
+  match @rng.below(8) {
+    0 => {
+      label = "#{@rng.below(@filed.size + 2)}"
+      @submit(Change { subject: :withdrawal(label) }, say("WITHDRAW {label}"))
+    }
+    1 | 2 => {
+      joined = List
+        .filled_by(names.size, i => Int(i))
+        .filter(i => i != one and model.matches_apart(@facts, one, i) is not none)
+      other = @rng.choice(joined) else (one + 1) % names.size
+      @submit(
+        Change { subject: :separation(one, other) },
+        say("SEPARATE {names[one]} {names[other]}"),
+      )
+    }
+    3 => {
+      line = Fact { label: "+1", deposit: one, says: :described("Sand") }
+      expect say("SHEET {names[one]} Sand")
+        == [line.text(), "OK The sheet for {names[one]} is open."]
+      Change { subject: :sheet(one), lines: [line], lines_written: 1 }
+    }
+    else => {
+      expect say("SHEET {names[one]}") == ["OK The sheet for {names[one]} is open."]
+      Change { subject: :sheet(one) }
+    }
+  }
+}
+
+fn Game.fill_in(edit self, take change: Change, say: fn(Str) -> List<Text>) -> Change? {
+  :sheet(deposit) = change.subject else panic("only a sheet is filled in")
+  if @rng.below(4) < change.lines.size { return @submit(change, say("SUBMIT")) }
+  if @rng.below(10) == 0 and change.lines.size > 0 {
+    dropped = change.lines.remove(@rng.below(change.lines.size))
+    expect say("DROP {dropped.label}") == ["OK Dropped {dropped.text()}"]
+    return change
+  }
+
+  // A line may repeat one on this sheet, or a record that stands or was withdrawn.
+  earlier =
+    (change.lines + @filed).filter(it => it.deposit == deposit and it.says is not :described(_))
+  says = if @rng.below(4) == 0 and @rng.choice(earlier) is some(it) {
+    it.says
+  } else {
+    @observe(deposit)
+  }
+
+  line = Fact { label: "+{change.lines_written + 1}", deposit, says }
+  reply = say(command(says))
+  if change.lines.first_where(it => it.repeats(line)) is some(first) {
+    expect reply == ["OK {first.text()}"]
+    return change
+  }
+
+  expect reply == ["OK {line.text()}"]
+  change.lines.push(line)
+  change.lines_written += 1
+  change
+}
+
+fn Game.observe(edit self, deposit: Int) -> Says {
+  other = @rng.below(names.size)
+  youngest = @rng.below(9)
+  match @rng.below(3) {
+    0 => :dated(@rng.below(20), youngest, youngest + @rng.below(5))
+    1 if other % 3 != deposit % 3 => :same_as(other)
+    else => :younger_than(other, @rng.below(2) == 0)
+  }
+}
+
+fn command(says: Says) -> Text {
+  match says {
+    :younger_than(other, is_cut) => "{if is_cut { "CUTS" } else { "ABOVE" }} {names[other]}"
+    :same_as(other) => "MATCHES {names[other]}"
+    :dated(code, youngest, oldest) => "SAMPLE S{code} {youngest} {oldest}"
+    :described(_) => panic("a description goes on the SHEET line")
+  }
+}
+
+// The conflict that was shown may be out of date by now.
+fn Game.resolve(edit self, change: Change, say: fn(Str) -> List<Text>) -> Change? {
+  var revised = copy change
+  reply = match @rng.below(8) {
+    0 | 1 => {
+      expect say("CANCEL") == ["OK Canceled."]
+      return none
+    }
+    2 => say("SUBMIT")
+    else => {
+      fact = change.shown[@rng.below(change.shown.size)]
+      revised.lines.retain(line => line != fact)
+      if fact.label.starts_with("#") { revised.given_up.push(fact) }
+      say("DROP {fact.label}")
+    }
+  }
+
+  // A refused command leaves the excavator where they were.
+  if @refusal(change.subject) is some(refusal) {
+    expect reply == [refusal]
+    return change
+  }
+
+  @submit(revised, reply)
+}
+
+fn Game.refusal(self, subject: Subject) -> Text? {
+  match subject {
+    :separation(one, other) if model.matches_apart(@facts, one, other) is none =>
+      "ERR {names[one]} and {names[other]} aren't matched."
+    :withdrawal(label) if not @filed.any(it => it.label == label) =>
+      "ERR There's no record {label}."
+    else => none
+  }
+}
+
+fn Change.withdraws(self, fact: Fact) -> Bool {
+  @given_up.has(fact) or match @subject {
+    :sheet(_) => false
+    :separation(one, other) => fact.says is :same_as(_) and fact.leads(one, other)
+    :withdrawal(label) => fact.label == label
+  }
+}
+
+// Checks the reply to a submission, and returns what the excavator still has in hand.
+fn Game.submit(edit self, take change: Change, reply: [Text]) -> Change? {
+  if @refusal(change.subject) is some(refusal) {
+    expect reply == [refusal]
+    return none
+  }
+
+  withdrawn = @facts.filter(fact => change.withdraws(fact))
+  kept = @facts.filter(fact => not change.withdraws(fact))
+  repeated = kept.filter(fact => change.lines.any(line => line.repeats(fact)))
+  var added = change.lines.filter(line => not kept.any(fact => fact.repeats(line)))
+  proposed = kept + added
+  problem = match change.subject {
+    :separation(one, other) =>
+      model.matches_apart(proposed, one, other).map(size => Problem.still_matched(size))
+    else => model.contradiction(proposed)
+  }
+
+  if problem is some(found) {
+    pending = change.given_up.map(it => "To be withdrawn once this is resolved: {it.text()}")
+    expect reply.first_items(pending.size) == pending
+    change.shown = cited(reply[pending.size..reply.size - 1], proposed)
+    expect reply.last()
+      == "CONFLICT {checked_conflict(found, change.subject, change.shown)} DROP one of these, or CANCEL."
+    return change
+  }
+
+  for at, edit fact in added { fact.label = "#{@filed.size + at + 1}" }
+  changes = added.map(it => it.text()) + withdrawn.map(it => "Withdrawn: {it.text()}")
+  verdict: Text = if changes.is_empty() { "OK Nothing changed." } else { "OK Accepted." }
+  expect reply == changes + repeated.map(it => "Already recorded: {it.text()}") + [verdict]
+  @filed += added
+  @facts = kept + added
+  none
+}
+
+// The facts that these lines cite. Each has to be among those given, word for word.
+fn cited(lines: [Text], facts: [Fact]) -> List<Fact> {
+  lines.map(
+    line => facts.first_where(fact => fact.text() == line) else panic("{line} doesn't stand")
+  )
+}
+
+// Checks that the facts shown make the problem, in order and with none to spare, and words it.
+fn checked_conflict(problem: Problem, subject: Subject, shown: [Fact]) -> Text {
+  match (problem, subject, shown) {
+    (:ring(size), :sheet(deposit), _) => {
+      expect shown.size == size and model.follow(shown, deposit) == deposit
+      expect shown.any(fact => fact.says is :younger_than(_, _))
+      "{names[deposit]} would be older than itself."
+    }
+    (:code_twice, _, [first, second]) => {
+      (:dated(code, _, _), :dated(other_code, _, _)) =
+        (first.says, second.says) else panic("not samples")
+      expect code == other_code and not first.repeats(second)
+      "Sample S{code} would be recorded in two different ways."
+    }
+    (:clash(size), _, _) => {
+      (upper, lower) = (shown[0], shown[shown.size - 1])
+      (:dated(_, least, _), :dated(_, _, most)) = (upper.says, lower.says) else panic("not samples")
+      expect shown.size == size and least > most
+      expect model.follow(shown[1..size - 1], upper.deposit) == lower.deposit
+      minimum = "{names[upper.deposit]} would be at least {least} years old"
+      if upper.deposit == lower.deposit { return "{minimum}, and at most {most}." }
+      "{minimum}, but is no older than {names[lower.deposit]}, which is at most {most}."
+    }
+    (:still_matched(size), :separation(one, other), _) => {
+      expect shown.size == size and model.follow(shown, one) == other
+      expect shown.all(fact => fact.says is :same_as(_))
+      "Other matches would still join {names[one]} and {names[other]}."
+    }
+    else => panic("{shown.size} facts can't show {problem}")
+  }
+}
+
+// ## Reading reports
+
+fn Game.check_sequence(self, lines: [Text]) {
+  far = model.distances(@facts)
+  places = names.map(name => {
+    heading = try lines.first_where(line => line.contains(". {name}"))
+    heading.cut('.').0.to_int()
+  })
+
+  for i in 0..names.size {
+    expect (places[i] is not none) == model.is_mentioned(@facts, i)
+    for j in 0..names.size {
+      (some(one), some(other)) = (places[i], places[j]) else continue
+      expect (one == other) == (model.matches_apart(@facts, i, j) is not none)
+      if far[i][j] < model.unreachable { expect one >= other }
+      if model.age_limits(@facts, i).1 is some(most)
+          and model.age_limits(@facts, j).0 is some(least)
+          and most < least {
+        expect one > other
+      }
+    }
+  }
+}
+
+fn Game.check_deposit(self, deposit: Int, say: fn(Str) -> List<Text>) {
+  if not model.is_mentioned(@facts, deposit) { return }
+  lines = say("SHOW {names[deposit]}")
+  (least, most) = model.age_limits(@facts, deposit)
+  expect lines[lines.size - 1].cut_text(": ").1 == match (least, most) {
+    (some(low), some(high)) => "{model.range(low, high)} years old"
+    (some(low), none) => "at least {low} years old"
+    (none, some(high)) => "at most {high} years old"
+    (none, none) => "age unknown"
+  }
+
+  // The reasons that are given have to be enough by themselves.
+  expect model.age_limits(@reasons(lines, "At least", deposit), deposit).0 == least
+  expect model.age_limits(@reasons(lines, "At most", deposit), deposit).1 == most
+}
+
+// With no explanation, a limit has to come from the deposit's own samples.
+fn Game.reasons(self, lines: [Text], opening: Str, deposit: Int) -> List<Fact> {
+  at = lines.find_where(line => line.starts_with(opening))
+    else return @facts.filter(fact => fact.deposit == deposit and fact.says is :dated(_, _, _))
+  rest = lines[at + 1..]
+  cited(rest[..rest.find_where(line => not line.starts_with("#")) else rest.size], @facts)
+}
