@@ -2,6 +2,7 @@
 // model. A game knows the server only by the lines that it sends and receives.
 import random
 import ./model { Fact, names, Problem, Says }
+import ./reading
 
 pub const excavators = 3
 
@@ -27,19 +28,34 @@ pub fn Game.new(seed: u64) -> Game { Game { rng: random.new(seed) } }
 
 // `say` sends a line on one excavator's connection, and returns the reply.
 pub fn Game.play(edit self, turns: Int, say: fn(Int, Str) -> Text) {
+  if @rng.below(4) == 0 { @dig_deep(line => trimmed(say(0, line))) }
   for _ in 0..turns {
     who = @rng.below(excavators)
-    if @take_turn(who, line => trimmed(say(who, line))) {
-      @check_deposit(@rng.below(names.size), line => trimmed(say(who, line)))
+    if not @take_turn(who, line => trimmed(say(who, line))) { continue }
+    deposit = @rng.below(names.size)
+    withdrawn = @filed.filter(fact => fact.deposit == deposit and not @facts.has(fact))
+    reading.check_show(trimmed(say(who, "SHOW {names[deposit]}")), deposit, @facts, withdrawn)
+    if @rng.below(4) == 0 {
+      reading.check_sequence(trimmed(say(who, "SEQUENCE")), @facts)
     }
   }
 
-  @check_sequence(trimmed(say(0, "SEQUENCE")))
+  reading.check_sequence(trimmed(say(0, "SEQUENCE")), @facts)
 }
 
 fn trimmed(reply: Str) -> List<Text> { reply.lines().map(line => Text(line.trim())) }
 
-// ## Making changes
+// Stacks all the deposits and dates one end, since chance seldom makes an explanation that long.
+fn Game.dig_deep(edit self, say: fn(Str) -> List<Text>) {
+  var stack = List.filled_by(names.size - 1, i => (Int(i), Says.younger_than(i + 1, false)))
+  stack.push((@rng.below(2) * (names.size - 1), :dated(0, 4, 5)))
+  for (deposit, says) in stack {
+    _ = say("SHEET {names[deposit]}")
+    _ = say(command(says))
+    change = Change { subject: :sheet(deposit), lines: [Fact { label: "+1", deposit, says }] }
+    expect @submit(change, say("SUBMIT")) is none
+  }
+}
 
 // Returns true if the excavator has nothing in hand afterward.
 fn Game.take_turn(edit self, who: Int, say: fn(Str) -> List<Text>) -> Bool {
@@ -198,7 +214,7 @@ fn Game.submit(edit self, take change: Change, reply: [Text]) -> Change? {
   if problem is some(found) {
     pending = change.given_up.map(it => "To be withdrawn once this is resolved: {it.text()}")
     expect reply.first_items(pending.size) == pending
-    change.shown = cited(reply[pending.size..reply.size - 1], proposed)
+    change.shown = model.cited(reply[pending.size..reply.size - 1], proposed)
     expect reply.last()
       == "CONFLICT {checked_conflict(found, change.subject, change.shown)} DROP one of these, or CANCEL."
     return change
@@ -211,13 +227,6 @@ fn Game.submit(edit self, take change: Change, reply: [Text]) -> Change? {
   @filed += added
   @facts = kept + added
   none
-}
-
-// The facts that these lines cite. Each has to be among those given, word for word.
-fn cited(lines: [Text], facts: [Fact]) -> List<Fact> {
-  lines.map(
-    line => facts.first_where(fact => fact.text() == line) else panic("{line} doesn't stand")
-  )
 }
 
 // Checks that the facts shown make the problem, in order and with none to spare, and words it.
@@ -250,52 +259,4 @@ fn checked_conflict(problem: Problem, subject: Subject, shown: [Fact]) -> Text {
     }
     else => panic("{shown.size} facts can't show {problem}")
   }
-}
-
-// ## Reading reports
-
-fn Game.check_sequence(self, lines: [Text]) {
-  far = model.distances(@facts)
-  places = names.map(name => {
-    heading = try lines.first_where(line => line.contains(". {name}"))
-    heading.cut('.').0.to_int()
-  })
-
-  for i in 0..names.size {
-    expect (places[i] is not none) == model.is_mentioned(@facts, i)
-    for j in 0..names.size {
-      (some(one), some(other)) = (places[i], places[j]) else continue
-      expect (one == other) == (model.matches_apart(@facts, i, j) is not none)
-      if far[i][j] < model.unreachable { expect one >= other }
-      if model.age_limits(@facts, i).1 is some(most)
-          and model.age_limits(@facts, j).0 is some(least)
-          and most < least {
-        expect one > other
-      }
-    }
-  }
-}
-
-fn Game.check_deposit(self, deposit: Int, say: fn(Str) -> List<Text>) {
-  if not model.is_mentioned(@facts, deposit) { return }
-  lines = say("SHOW {names[deposit]}")
-  (least, most) = model.age_limits(@facts, deposit)
-  expect lines[lines.size - 1].cut_text(": ").1 == match (least, most) {
-    (some(low), some(high)) => "{model.range(low, high)} years old"
-    (some(low), none) => "at least {low} years old"
-    (none, some(high)) => "at most {high} years old"
-    (none, none) => "age unknown"
-  }
-
-  // The reasons that are given have to be enough by themselves.
-  expect model.age_limits(@reasons(lines, "At least", deposit), deposit).0 == least
-  expect model.age_limits(@reasons(lines, "At most", deposit), deposit).1 == most
-}
-
-// With no explanation, a limit has to come from the deposit's own samples.
-fn Game.reasons(self, lines: [Text], opening: Str, deposit: Int) -> List<Fact> {
-  at = lines.find_where(line => line.starts_with(opening))
-    else return @facts.filter(fact => fact.deposit == deposit and fact.says is :dated(_, _, _))
-  rest = lines[at + 1..]
-  cited(rest[..rest.find_where(line => not line.starts_with("#")) else rest.size], @facts)
 }

@@ -118,3 +118,10 @@ pub fn Fact.points_to(self, deposit: Int) -> Bool {
 pub fn is_mentioned(facts: [Fact], deposit: Int) -> Bool {
   facts.any(fact => fact.deposit == deposit or fact.points_to(deposit))
 }
+
+// The facts that these lines cite. Each has to be among those given, word for word.
+pub fn cited(lines: [Text], facts: [Fact]) -> List<Fact> {
+  lines.map(
+    line => facts.first_where(fact => fact.text() == line) else panic("{line} doesn't stand")
+  )
+}
