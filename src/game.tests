@@ -28,7 +28,7 @@ pub fn Game.new(seed: u64) -> Game { Game { rng: random.new(seed) } }
 
 // `say` sends a line on one excavator's connection, and returns the reply.
 pub fn Game.play(edit self, turns: Int, say: fn(Int, Str) -> Text) {
-  if @rng.below(4) == 0 { @dig_deep(line => trimmed(say(0, line))) }
+  if @filed.is_empty() and @rng.below(4) == 0 { @dig_deep(line => trimmed(say(0, line))) }
   for _ in 0..turns {
     who = @rng.below(excavators)
     if not @take_turn(who, line => trimmed(say(who, line))) { continue }
@@ -42,6 +42,9 @@ pub fn Game.play(edit self, turns: Int, say: fn(Int, Str) -> Text) {
 
   reading.check_sequence(trimmed(say(0, "SEQUENCE")), @facts)
 }
+
+// What wasn't accepted is lost with its connection.
+pub fn Game.disconnect(edit self) { @changes = List.filled(excavators, none) }
 
 fn trimmed(reply: Str) -> List<Text> { reply.lines().map(line => Text(line.trim())) }
 

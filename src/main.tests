@@ -1,6 +1,7 @@
 // These tests run the real main on a simulated network, disk and clock.
 import tasks
 import server/scenarios { power_loss, send_sigterm, set_disk_fault, start, wait, write_bytes }
+import ./game { Game }
 
 with scenarios
 
@@ -408,5 +409,17 @@ test "a silent client is told why it's sent away, and its open sheet isn't accep
     expect send("bo", "SEQUENCE") == "OK Nothing is recorded yet."
     send_sigterm()
     expect write_bytes("bo", "", 1s).bytes() == "BYE The server is shutting down.\n"
+  })
+}
+
+test "random dialogues agree with a plain model, across a power failure" (seed: u64) {
+  set_time_limit(120s)
+  with_server(() => {
+    var played = Game(seed)
+    played.play(40, (who, line) => send("before-{who}", line))
+    power_loss()
+    start([])
+    played.disconnect()
+    played.play(20, (who, line) => send("after-{who}", line))
   })
 }
