@@ -7,8 +7,14 @@ import system
 import tasks
 import server/listener
 import server/saved_state
+import ./drafts
 import ./state { database }
 import ./talk
+
+// **One way in.** The records change only when an excavator submits something.
+claim never uses saved_state.Database.change except [talk.submit]
+claim never uses state.State.file except [drafts.submit]
+claim never uses state.State.withdraw except [drafts.submit]
 
 data Options is cli.Cli {
   listen: net.Address,  // where excavators connect

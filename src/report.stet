@@ -1,6 +1,6 @@
 // Words the replies to SEQUENCE and SHOW.
 import ./ages { Side }
-import ./records { AgeRange, Deposit }
+import ./records { AgeRange, Deposit, Entry }
 import ./refusal { Refusal }
 import ./reply
 import ./sequence { Sequence }
@@ -12,6 +12,10 @@ import ./state { State }
 const max_links_in_sequence = 5
 
 pub fn accepted_sequence(state: State) -> Sequence {
+  // **Nothing outlives a withdrawal.** The sequence comes from the records that stand, and no
+  // others.
+  claim every entry: Entry { result.site.entries.has(entry) == state.stands(entry) }
+
   Sequence.of(Site.of(state.standing())) else panic("the store refuses contradictory records")
 }
 

@@ -1,7 +1,7 @@
 // The saved records. Only what excavators wrote is saved, and never a conclusion drawn from it.
 import server/saved_state
 import server/store
-import ./records { Deposit, Entry, Record }
+import ./records { Deposit, Entry, Label, Record }
 import ./refusal { Refusal }
 import ./sequence { Sequence }
 import ./site { Site }
@@ -28,25 +28,66 @@ pub State is saved_state.Stored {
       now is some(later) and later.record == earlier.record
     })
 
-    tx.guard_rule("a record is never altered or erased", are_kept)
+    kept_records = tx.keeps_rule("a record is never altered or erased", are_kept)
+    proved require kept_records
+
+    are_one_way = after.filed.all_changes(before.filed, (_, was, now) => {
+      later = now else return true
+      if was is some(earlier) {
+        later.is_withdrawn or not earlier.is_withdrawn
+      } else {
+        not later.is_withdrawn
+      }
+    })
+
+    kept_one_way =
+      tx.keeps_rule("a record is filed standing, and is withdrawn for good", are_one_way)
+    proved require kept_one_way
 
     has_sequence = Sequence.of(Site.of(after.standing())) is not none
     tx.guard_rule("no deposit is older than itself", has_sequence)
   }
 }
 
-// The records that count, oldest first.
-pub fn State.standing(self) -> List<Entry> { @entries_where(filed => not filed.is_withdrawn) }
+// Whether this is a record on file, under its own number, that hasn't been withdrawn.
+pub spec fn State.stands(self, entry: Entry) -> Bool { @has(entry, false) }
 
-pub fn State.withdrawn_from(self, deposit: Deposit) -> List<Entry> {
-  @entries_where(filed => filed.is_withdrawn and filed.record.deposit == deposit)
+spec fn State.has(self, entry: Entry, is_withdrawn: Bool) -> Bool {
+  entry.label is :filed(number)
+    and @filed.row(number) is some(filed)
+    and filed.record == entry.record
+    and filed.is_withdrawn == is_withdrawn
 }
 
-fn State.entries_where(self, is_wanted: fn(Filed) -> Bool) -> List<Entry> {
+// The records that count, oldest first.
+pub fn State.standing(self) -> List<Entry> {
+  // **Just those that stand.** No withdrawn record is in the list, and no other is left out.
+  claim every entry: Entry { result.has(entry) == @stands(entry) }
+
+  @entries(is_withdrawn: false)
+}
+
+pub fn State.withdrawn_from(self, deposit: Deposit) -> List<Entry> {
+  @entries(is_withdrawn: true).filter(entry => entry.record.deposit == deposit)
+}
+
+fn State.entries(self, is_withdrawn: Bool) -> List<Entry> {
+  claim every entry in result { @has(entry, is_withdrawn) }
+  claim every entry: Entry {
+    if @has(entry, is_withdrawn) { result.has(entry) }
+  }
+
   var entries = List<Entry>()
   for row in @filed.all() {
+    invariant every number: Int {
+      if @filed.row(number) is some(listed) and listed.is_withdrawn == is_withdrawn {
+        _rest.rows_left().has(number)
+          or entries.has(Entry { label: :filed(number), record: listed.record })
+      }
+    }
+
     filed = row.value()
-    if is_wanted(filed) {
+    if filed.is_withdrawn == is_withdrawn {
       entries.push(Entry { label: :filed(row.key()), record: filed.record })
     }
   }
@@ -56,6 +97,14 @@ fn State.entries_where(self, is_wanted: fn(Filed) -> Bool) -> List<Entry> {
 
 // Returns the records with their new numbers.
 pub fn State.file(edit self, added: [Record]) -> List<Entry> {
+  claim fails == (old @filed.size() + added.size > max_records)
+  claim if succeeds { result.map(entry => entry.record) == added }
+  claim if succeeds {
+    every entry: Entry {
+      @stands(entry) == ((old self).stands(entry) or result.has(entry))
+    }
+  }
+
   if added.size > max_records - @filed.size() { fail Refusal.cave_is_full }
   var entries = List<Entry>()
   for record in added {
@@ -67,8 +116,12 @@ pub fn State.file(edit self, added: [Record]) -> List<Entry> {
   entries
 }
 
-pub fn State.withdraw(edit self, label: records.Label) {
+pub fn State.withdraw(edit self, label: Label) {
+  claim every entry: Entry {
+    @stands(entry) == ((old self).stands(entry) and entry.label != label)
+  }
+
   :filed(number) = label else panic("only an accepted record is withdrawn")
-  edit filed = @filed.get_to_edit(number) else panic("a record is never erased")
-  filed.is_withdrawn = true
+  is_on_file = @filed.update(number, filed => filed.is_withdrawn = true)
+  if not is_on_file { panic("a record is never erased") }
 }
