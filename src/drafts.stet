@@ -1,9 +1,9 @@
 // A change that's being prepared on one connection. Nobody else sees it until it's accepted whole.
 import ./conflicts { Conflict }
-import ./records { Deposit, Entry, Finding, Label, Record }
+import ./records { Deposit, Entry, Finding, is_recorded, Label, Record }
 import ./refusal { Refusal }
 import ./site { Site }
-import ./state { State }
+import ./state { max_records, State }
 
 pub const max_lines = 200
 
@@ -63,6 +63,12 @@ pub fn submit(edit state: State, draft: Draft) -> Outcome {
   // **All or nothing.** A draft that meets a conflict files nothing and withdraws nothing.
   claim if succeeds and result is :conflict(_) { identical(state, old state) }
 
+  // **Just what was asked for,** and the receipt tells of all of it.
+  claim if succeeds and result is :accepted(receipt) {
+    withdraws_as_asked(old state, state, draft, receipt)
+      and files_as_asked(old state, state, draft, receipt)
+  }
+
   standing = state.standing()
   match draft.subject {
     :sheet(_) => {}
@@ -72,16 +78,72 @@ pub fn submit(edit state: State, draft: Draft) -> Outcome {
     :withdrawal(number) => if not state.filed.has(number) { fail Refusal.no_such_record(number) }
   }
 
-  given_up = Set.of(draft.withdrawals.map(entry => entry.label))
-  (withdrawn, kept) =
-    divide(standing, entry => given_up.has(entry.label) or draft.subject.withdraws(entry))
-  written = Set.of(draft.lines.map(line => line.record))
-  unchanged = kept.filter(entry => written.has(entry.record))
-  added = draft.lines.filter(line => not unchanged.any(entry => entry.record == line.record))
-  if draft.subject.conflict_in(Site.of(kept + added)) is some(found) { return :conflict(found) }
+  Plan { withdrawn, unchanged, added, proposed } = draft.plan(standing)
+  if draft.subject.conflict_in(Site.of(proposed)) is some(found) { return :conflict(found) }
 
-  for entry in withdrawn { state.withdraw(entry.label) }
-  :accepted(Receipt { filed: state.file(added.map(line => line.record)), withdrawn, unchanged })
+  :accepted(Receipt { filed: carry_out(edit state, withdrawn, added), withdrawn, unchanged })
+}
+
+// Returns the added lines under their new numbers.
+fn carry_out(edit state: State, withdrawn: [Entry], added: [Entry]) -> List<Entry> {
+  proved require every entry in withdrawn { state.stands(entry) }
+  claim fails == (old state.filed.size() + added.size > max_records)
+  claim if succeeds {
+    every entry: Entry {
+      state.stands(entry)
+        == if (old state).stands(entry) { not withdrawn.has(entry) } else { result.has(entry) }
+    }
+  }
+
+  claim if succeeds {
+    every entry in result { not (old state).stands(entry) }
+  }
+
+  claim if succeeds {
+    every record: Record { is_recorded(result, record) == is_recorded(added, record) }
+  }
+
+  state.withdraw(withdrawn.map(entry => entry.label))
+  state.file(added.map(line => line.record))
+}
+
+// What a draft would do. `proposed` is all that would stand afterward.
+data Plan {
+  withdrawn: List<Entry>,
+  unchanged: List<Entry>,
+  added: List<Entry>,
+  proposed: List<Entry>,
+}
+
+fn Draft.plan(self, take standing: List<Entry>) -> Plan {
+  claim every entry: Entry {
+    result.withdrawn.has(entry) == ((old standing).has(entry) and @asks_to_withdraw(entry))
+  }
+
+  claim every entry: Entry {
+    result.unchanged.has(entry)
+      == ((old standing).has(entry)
+        and not @asks_to_withdraw(entry)
+        and is_recorded(@lines, entry.record))
+  }
+
+  claim every entry: Entry {
+    result.added.has(entry)
+      == (@lines.has(entry) and not is_recorded(result.unchanged, entry.record))
+  }
+
+  claim every entry: Entry {
+    result.proposed.has(entry)
+      == (((old standing).has(entry) and not @asks_to_withdraw(entry)) or result.added.has(entry))
+  }
+
+  given_up = Set.of(@withdrawals.map(entry => entry.label))
+  (withdrawn, kept) =
+    divide(standing, entry => given_up.has(entry.label) or @subject.withdraws(entry))
+  written = Set.of(@lines.map(line => line.record))
+  unchanged = kept.filter(entry => written.has(entry.record))
+  added = @lines.filter(line => not unchanged.any(entry => entry.record == line.record))
+  Plan { withdrawn, unchanged, proposed: kept + added, added }
 }
 
 fn Subject.withdraws(self, entry: Entry) -> Bool {
@@ -103,10 +165,53 @@ fn Subject.conflict_in(self, site: Site) -> Conflict? {
 
 // Returns the entries that pass the test, and then the rest.
 fn divide(take entries: List<Entry>, test: fn(Entry) -> Bool) -> (List<Entry>, List<Entry>) {
+  claim result.0 == (old entries).filter(entry => test(entry))
+  claim result.1 == (old entries).filter(entry => not test(entry))
+
   var passed = List<Entry>(), rest = List<Entry>()
   for entry in take entries {
     if test(entry) { passed.push(entry) } else { rest.push(entry) }
   }
 
   (passed, rest)
+}
+
+// ## What the claims mean
+
+// The record was dropped from a conflict, or named in WITHDRAW, or is a match of the two deposits
+// that were named in SEPARATE.
+spec fn Draft.asks_to_withdraw(self, entry: Entry) -> Bool {
+  opaque
+  (any dropped in @withdrawals { dropped.label == entry.label }) or match @subject {
+    :sheet(_) => false
+    :withdrawal(number) => entry.label == :filed(number)
+    :separation(one, other) => entry.record.finding is :relationship(:matches, target)
+      and ((entry.record.deposit == one and target == other)
+        or (entry.record.deposit == other and target == one))
+  }
+}
+
+pub spec fn withdraws_as_asked(
+  before: State,
+  after: State,
+  draft: Draft,
+  receipt: Receipt,
+) -> Bool {
+  every entry: Entry {
+    receipt.withdrawn.has(entry) == (before.stands(entry) and draft.asks_to_withdraw(entry))
+      and (if before.stands(entry) { after.stands(entry) == not draft.asks_to_withdraw(entry) })
+  }
+}
+
+// Each line stands afterward, as a new record unless one said the same already. Nothing else is
+// new.
+pub spec fn files_as_asked(before: State, after: State, draft: Draft, receipt: Receipt) -> Bool {
+  (every entry: Entry {
+    receipt.filed.has(entry) == (after.stands(entry) and not before.stands(entry))
+  })
+    and (every entry in receipt.filed { is_recorded(draft.lines, entry.record) })
+    and (every entry in receipt.unchanged { before.stands(entry) and after.stands(entry) })
+    and every line in draft.lines {
+      is_recorded(receipt.filed, line.record) != is_recorded(receipt.unchanged, line.record)
+    }
 }

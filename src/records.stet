@@ -39,6 +39,10 @@ pub type Label = filed(Int) | line(Int)
 
 pub data Entry { label: Label, record: Record }
 
+pub spec fn is_recorded(entries: [Entry], record: Record) -> Bool {
+  any entry in entries { entry.record == record }
+}
+
 fn is_name(text: Str) -> Bool {
   1 <= text.size <= max_name_size
     and text.bytes.all(c => c is 'A'..='Z' | '0'..='9' | '-' | '_' | '.')

@@ -1,7 +1,7 @@
 // The saved records. Only what excavators wrote is saved, and never a conclusion drawn from it.
 import server/saved_state
 import server/store
-import ./records { Deposit, Entry, Label, Record }
+import ./records { Deposit, Entry, is_recorded, Label, Record }
 import ./refusal { Refusal }
 import ./sequence { Sequence }
 import ./site { Site }
@@ -100,14 +100,32 @@ pub fn State.file(edit self, added: [Record]) -> List<Entry> {
   claim fails == (old @filed.size() + added.size > max_records)
   claim if succeeds { result.map(entry => entry.record) == added }
   claim if succeeds {
+    every record: Record { is_recorded(result, record) == added.has(record) }
+  }
+
+  claim if succeeds {
     every entry: Entry {
       @stands(entry) == ((old self).stands(entry) or result.has(entry))
+    }
+  }
+
+  claim if succeeds {
+    every entry in result {
+      entry.label is :filed(number) and (old @filed).row(number) is none
     }
   }
 
   if added.size > max_records - @filed.size() { fail Refusal.cave_is_full }
   var entries = List<Entry>()
   for record in added {
+    invariant every number: Int {
+      @filed.row(number) is not none or (old @filed).row(number) is none
+    }
+
+    invariant every entry in entries {
+      entry.label is :filed(given) and (old @filed).row(given) is none
+    }
+
     number = @filed.size() + 1
     @filed.insert(number, Filed { record })
     entries.push(Entry { label: :filed(number), record })
@@ -116,12 +134,19 @@ pub fn State.file(edit self, added: [Record]) -> List<Entry> {
   entries
 }
 
-pub fn State.withdraw(edit self, label: Label) {
+pub fn State.withdraw(edit self, labels: [Label]) {
+  claim @filed.size() == old @filed.size()
   claim every entry: Entry {
-    @stands(entry) == ((old self).stands(entry) and entry.label != label)
+    @stands(entry) == ((old self).stands(entry) and not labels.has(entry.label))
   }
 
-  :filed(number) = label else panic("only an accepted record is withdrawn")
-  is_on_file = @filed.update(number, filed => filed.is_withdrawn = true)
-  if not is_on_file { panic("a record is never erased") }
+  claim every number: Int {
+    (@filed.row(number) is none) == ((old @filed).row(number) is none)
+  }
+
+  for label in labels {
+    :filed(number) = label else panic("only an accepted record is withdrawn")
+    is_on_file = @filed.update(number, filed => filed.is_withdrawn = true)
+    if not is_on_file { panic("a record is never erased") }
+  }
 }

@@ -10,7 +10,7 @@ fn is_allowed(make_edit: fn(edit State) fails Refusal) -> Bool {
     record_of("A/1 sample S 40 50"),
     record_of("A/1 cuts A/9"),
   ])
-  before.withdraw(:filed(3))
+  before.withdraw([:filed(3)])
   var after = copy before, tx = saved_state.fake_tx("", Moment.epoch())
   make_edit(edit after)
   saved_state.run_rules(before, after, edit tx)
@@ -27,7 +27,7 @@ test "a contradiction can't be saved, even if no search finds it" {
 }
 
 test "a record can be withdrawn, but not altered or erased" {
-  expect is_allowed(state => state.withdraw(:filed(1)))
+  expect is_allowed(state => state.withdraw([:filed(1)]))
   expect not is_allowed(state => state.filed.remove(2))
   expect not is_allowed(state => state.filed.put(1, Filed { record: record_of("A/1 cuts A/2") }))
 }
