@@ -3,7 +3,7 @@
 import ./conflicts { Conflict }
 import ./drafts { Draft, Outcome, Receipt, Subject }
 import ./protocol { Command }
-import ./records { Deposit, Description, Label }
+import ./records { Deposit, Description, Entry, Label }
 import ./refusal { Refusal }
 import ./reply
 
@@ -19,11 +19,44 @@ pub type Action = say(Text) | submit(Draft) | sequence | show(Deposit) | quit
 
 pub type Dialogue { mode: Mode = :idle }
 
-pub fn Dialogue.new() -> Dialogue { Dialogue {} }
+pub fn Dialogue.new() -> Dialogue {
+  claim result.mode is :idle
+
+  Dialogue {}
+}
+
+spec fn Dialogue.is_withdrawing(self, entry: Entry) -> Bool {
+  @mode is :writing(draft) | :closed(draft) | :resolving(draft, _) and draft.asks_to_withdraw(entry)
+}
+
+spec fn names(command: Command, entry: Entry) -> Bool {
+  match command {
+    :drop(label) => entry.label == label
+    :withdraw(number) => entry.label == :filed(number)
+    :separate(one, other) => entry.record.is_match_of(one, other)
+    else => false
+  }
+}
 
 // After a `:submit`, the mode stays as it was until `conclude`. So if the draft can't be saved, the
 // same command can be sent again.
 pub fn Dialogue.answer(edit self, take command: Command) -> Action {
+  // **Only when someone withdraws it.** A draft asks to withdraw a record only if this command
+  // names it, or an earlier one did and that change is still being resolved.
+  claim if succeeds and result is :submit(draft) {
+    every entry: Entry {
+      if draft.asks_to_withdraw(entry) {
+        names(old command, entry) or (old self).is_withdrawing(entry)
+      }
+    }
+  }
+
+  claim every entry: Entry {
+    if @is_withdrawing(entry) { (old self).is_withdrawing(entry) }
+  }
+
+  claim if old command is :cancel { @mode is :idle }
+
   match take command {
     :sheet(deposit, description) => :say(@open_sheet(deposit, description))
     :write(finding) => :say(reply.ok(@sheet_to_edit().write(finding).text()))
@@ -46,6 +79,10 @@ pub fn Dialogue.answer(edit self, take command: Command) -> Action {
 
 // Takes the outcome of a `:submit`, and returns the reply.
 pub fn Dialogue.conclude(edit self, take draft: Draft, take outcome: Outcome) -> Text {
+  claim every entry: Entry {
+    @is_withdrawing(entry) == (old outcome is :conflict(_) and (old draft).asks_to_withdraw(entry))
+  }
+
   match take outcome {
     :accepted(receipt) => {
       @mode = :idle

@@ -180,7 +180,7 @@ fn divide(take entries: List<Entry>, test: fn(Entry) -> Bool) -> (List<Entry>, L
 
 // The record was dropped from a conflict, or named in WITHDRAW, or is a match of the two deposits
 // that were named in SEPARATE.
-spec fn Draft.asks_to_withdraw(self, entry: Entry) -> Bool {
+pub spec fn Draft.asks_to_withdraw(self, entry: Entry) -> Bool {
   opaque
   (any dropped in @withdrawals { dropped.label == entry.label }) or match @subject {
     :sheet(_) => false

@@ -67,10 +67,18 @@ fn read_command(edit connection: listener.Connection) -> Command {
 }
 
 fn submit(edit dialogue: Dialogue, draft: Draft) -> Text {
-  outcome = database.change(
-    rules.no_caller(),
-    (state, _) => drafts.submit(edit state, draft),
-  ) catch error.Error(failure) {
+  outcome = database.change(rules.no_caller(), (state, _) => {
+    // The change does nothing but what the draft asks for.
+    claim if succeeds {
+      match result {
+        :conflict(_) => identical(state, old state)
+        :accepted(receipt) => drafts.withdraws_as_asked(old state, state, draft, receipt)
+          and drafts.files_as_asked(old state, state, draft, receipt)
+      }
+    }
+
+    drafts.submit(edit state, draft)
+  }) catch error.Error(failure) {
     Log.line("can't save a change: {failure}")
     fail Refusal.not_saved
   }
