@@ -3,6 +3,8 @@
 // The accepted records never conflict, and every line of a sheet is about the sheet's deposit. So
 // any new contradiction passes through that deposit, and each search starts there.
 import graph { Network, ShortestPaths }
+import ./chains { are_matches, Chain, end_of, is_among, joins }
+import ./network { Arrival, Edge, is_within }
 import ./records { Deposit, Entry, SampleCode, Years }
 import ./site { Dating, Link, Site }
 
@@ -18,6 +20,10 @@ pub type Kind =
 
 // The entries are in the order of the loop, from younger deposits to older ones.
 pub data Conflict { kind: Kind, entries: List<Entry> }
+
+pub spec fn cites(conflict: Conflict, entries: [Entry]) -> Bool {
+  every entry in conflict.entries { entries.has(entry) }
+}
 
 // Dates mean nothing until there's an order, so a loop of relationships comes before them.
 pub fn through(site: Site, deposit: Deposit) -> Conflict? {
@@ -38,8 +44,8 @@ fn shortest_loop(site: Site, start: Size) -> List<Link>? {
     edges.push((2 * link.younger + 1, 2 * link.older + 1))
   }
 
-  network = network_of(2 * site.deposits.size, edges)
-  path = try network.shortest_path(2 * start, 2 * start + 1, equal_costs(network))
+  doubled = network_of(2 * site.deposits.size, edges)
+  path = try doubled.shortest_path(2 * start, 2 * start + 1, equal_costs(doubled))
   path.edges.map(edge => site.links[edge / 2])
 }
 
@@ -116,13 +122,49 @@ fn links_to(paths: ShortestPaths, dating: Dating) -> List<u32> {
 
 // The shortest chain of matches that joins two different deposits.
 pub fn matches_between(site: Site, one: Deposit, other: Deposit) -> Conflict? {
+  claim if result is some(found) {
+    found.kind == :still_matched(one, other)
+      and cites(found, site.entries)
+      and joins(found.entries, one, other)
+  }
+
+  // Whenever there's such a chain, one is found that's no longer.
+  claim every chain: Chain {
+    if one != other and is_among(chain.entries, site.entries) and joins(chain.entries, one, other) {
+      result is some(found) and found.entries.size <= chain.entries.size
+    }
+  }
+
+  prove every chain: Chain {
+    if one != other and is_among(chain.entries, site.entries) and joins(chain.entries, one, other) {
+      site.number(one) >= 0 and site.number(other) >= 0
+    }
+  } by {
+    site.has_ends(chain.entries, one)
+  }
+
   from = try site.number_of(one)
   to = try site.number_of(other)
   matches = site.links.filter(link => link.is_match)
-  network = network_of(site.deposits.size, matches.map(link => (link.younger, link.older)))
-  path = try network.shortest_path(from, to, equal_costs(network))
-  entries = path.edges.map(edge => site.entries[matches[edge].entry])
-  Conflict { kind: :still_matched(one, other), entries }
+  across = network.Network.of(site.deposits.size, matches.map(link => Edge {
+    from: link.younger,
+    to: link.older,
+  }))
+
+  reached = across.search(from)
+  prove every link in matches { network.is_followed(reached, link.younger, link.older) }
+  prove every chain: Chain {
+    if is_among(chain.entries, site.entries) and joins(chain.entries, one, other) {
+      is_within(reached, to, chain.entries.size)
+    }
+  } by {
+    is_reached_downward(site, reached, one, chain.entries)
+  }
+
+  path = try network.path_to(across.edges, from, reached, to)
+  trail = path.map(at => matches[at])
+  prove site.is_trail(trail, from, to)
+  Conflict { kind: :still_matched(one, other), entries: site.cite(trail) }
 }
 
 fn network_of(node_count: Size, edges: [(Int, Int)]) -> Network {
@@ -130,3 +172,22 @@ fn network_of(node_count: Size, edges: [(Int, Int)]) -> Network {
 }
 
 fn equal_costs(network: Network) -> List<u32> { List.filled(network.edge_count, u32(1)) }
+
+// ## Proofs
+
+// A search that followed the links, or the matches for a chain of those, is never behind the chain.
+proof fn is_reached_downward(site: Site, found: [Arrival?], start: Deposit, chain: [Entry]) {
+  require is_within(found, site.number(start), 0), is_among(chain, site.entries)
+  require every link in site.links {
+    if link.is_match or not are_matches(chain) {
+      network.is_followed(found, link.younger, link.older)
+    }
+  }
+
+  claim if end_of(chain, start) is some(end) { is_within(found, site.number(end), chain.size) }
+
+  if chain.last() is some(last) and end_of(chain[..chain.size - 1], start) is some(before) {
+    is_reached_downward(site, found, start, chain[..chain.size - 1])
+    site.has_link(last.record, before)
+  }
+}

@@ -1,6 +1,7 @@
 // A list of records, seen as a graph whose nodes are deposits. Matched deposits are never merged.
 // Each keeps its own observations, and a match is just a link in each direction.
-import ./records { AgeRange, Deposit, Entry, Record, SampleCode }
+import ./chains { end_of, step }
+import ./records { AgeRange, Deposit, Entry, is_recorded, Record, SampleCode }
 
 // Says that one deposit is no older than another. Unless it's a match, it's strictly younger.
 // `entry` is the position of the observation that says so.
@@ -124,10 +125,103 @@ fn number_for(
 }
 
 // Returns none if no record mentions the deposit.
-pub fn Site.number_of(self, deposit: Deposit) -> Size? { @numbers.get(deposit) }
+pub fn Site.number_of(self, deposit: Deposit) -> Size? {
+  claim (result else -1) == @number(deposit)
+
+  @numbers.get(deposit)
+}
 
 // What was recorded on the deposit's own sheets.
 pub fn Site.sheet(self, deposit: Size) -> List<Entry> { @sheets[deposit].map(at => @entries[at]) }
 
 // Excavators dig downward, so a deposit is often mentioned before it has a sheet.
 pub fn Site.has_sheet(self, deposit: Size) -> Bool { not @sheets[deposit].is_empty() }
+
+// The observations behind some links.
+pub fn Site.cite(self, trail: [Link]) -> List<Entry> {
+  proved require every link in trail { @links.has(link) }
+  claim result.size == trail.size and every entry in result { @entries.has(entry) }
+  claim every i, link in trail { chains.is_match(result[i].record) == link.is_match }
+  claim every from: Size {
+    every to: Size {
+      if @is_trail(trail, from, to) { end_of(result, @deposits[from]) == @deposits[to] }
+    }
+  }
+
+  cited = trail.map(link => @entries[link.entry])
+  prove every from: Size {
+    every to: Size {
+      if @is_trail(trail, from, to) { end_of(cited, @deposits[from]) == @deposits[to] }
+    }
+  } by {
+    @trail_is_chain(trail, cited, from, to)
+  }
+
+  cited
+}
+
+// ## Between links and chains of records
+
+// It's -1 if no record mentions the deposit.
+pub spec fn Site.number(self, deposit: Deposit) -> Int {
+  opaque
+
+  claim if result == -1 {
+    not @deposits.has(deposit)
+  } else {
+    0 <= result < @deposits.size and @deposits[result] == deposit
+  }
+
+  claim every at, name in @deposits {
+    if name == deposit { result == at }
+  }
+
+  @numbers.get(deposit) else -1
+}
+
+// Whether the links lead, end to end, from one deposit to the other.
+pub spec fn Site.is_trail(self, trail: [Link], from: Int, to: Int) -> Bool {
+  0 <= from < @deposits.size
+    and 0 <= to < @deposits.size
+    and (every i in 1..trail.size { trail[i - 1].older == trail[i].younger })
+    and if trail.size == 0 {
+      from == to
+    } else {
+      trail[0].younger == from and trail[trail.size - 1].older == to
+    }
+}
+
+proof fn Site.trail_is_chain(self, trail: [Link], chain: [Entry], from: Int, to: Int) {
+  require chain.size == trail.size,
+    every i, link in trail { @links.has(link) and chain[i] == @entries[link.entry] }
+  claim if @is_trail(trail, from, to) { end_of(chain, @deposits[from]) == @deposits[to] }
+
+  if trail.last() is some(last) and @is_trail(trail, from, to) {
+    @trail_is_chain(trail[..trail.size - 1], chain[..chain.size - 1], from, last.younger)
+    prove step(chain[chain.size - 1].record, @deposits[last.younger]) == @deposits[to]
+  }
+}
+
+// Each step that a record allows is a link.
+pub proof fn Site.has_link(self, record: Record, from: Deposit) {
+  require is_recorded(@entries, record)
+  claim if step(record, from) is some(to) {
+    any link in @links {
+      link.younger == @number(from)
+        and link.older == @number(to)
+        and link.is_match == chains.is_match(record)
+    }
+  }
+}
+
+pub proof fn Site.has_ends(self, chain: [Entry], from: Deposit) {
+  require chains.is_among(chain, @entries)
+  claim if chain.size > 0 and end_of(chain, from) is some(to) {
+    @number(from) >= 0 and @number(to) >= 0
+  }
+
+  if chain.last() is some(last) and end_of(chain[..chain.size - 1], from) is some(before) {
+    @has_ends(chain[..chain.size - 1], from)
+    @has_link(last.record, before)
+  }
+}

@@ -1,0 +1,42 @@
+// What records mean when they're put end to end. The claims about conflicts and the sequence are
+// in these terms, which know nothing of how the server searches.
+import ./records { Deposit, Entry, is_recorded, Record }
+
+// Any list of entries, however long.
+pub spec data Chain { entries: List<Entry> }
+
+// Where a record leads from a deposit: down to one that it lies above or cuts, or across a match,
+// whichever of the two sheets that's on.
+pub spec fn step(record: Record, from: Deposit) -> Deposit? {
+  :relationship(relation, other) = record.finding else return none
+  if record.deposit == from { return other }
+  if relation is :matches and other == from { record.deposit } else { none }
+}
+
+// Where the entries lead, in order. It's none if one doesn't go on from the one before it.
+pub spec fn end_of(chain: [Entry], from: Deposit) -> Deposit? {
+  last = chain.last() else return from
+  step(last.record, try end_of(chain[..chain.size - 1], from))
+}
+
+pub spec fn is_match(record: Record) -> Bool { record.finding is :relationship(:matches, _) }
+
+pub spec fn are_matches(chain: [Entry]) -> Bool {
+  every entry in chain { is_match(entry.record) }
+}
+
+// Labels are ignored, since a line gets a new one when it's accepted.
+pub spec fn is_among(chain: [Entry], entries: [Entry]) -> Bool {
+  every entry in chain { is_recorded(entries, entry.record) }
+}
+
+pub spec fn joins(chain: [Entry], one: Deposit, other: Deposit) -> Bool {
+  are_matches(chain) and end_of(chain, one) == other
+}
+
+// Whether the two are the same deposit, by any number of these entries' matches.
+pub spec fn are_matched(entries: [Entry], one: Deposit, other: Deposit) -> Bool {
+  any chain: Chain {
+    is_among(chain.entries, entries) and joins(chain.entries, one, other)
+  }
+}
