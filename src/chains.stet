@@ -40,3 +40,12 @@ pub spec fn are_matched(entries: [Entry], one: Deposit, other: Deposit) -> Bool 
     is_among(chain.entries, entries) and joins(chain.entries, one, other)
   }
 }
+
+// ## Proofs
+
+pub proof fn is_among_more(fewer: [Entry], more: [Entry]) {
+  require is_among(fewer, more)
+  claim every chain: Chain {
+    if is_among(chain.entries, fewer) { is_among(chain.entries, more) }
+  }
+}

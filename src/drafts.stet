@@ -1,4 +1,5 @@
 // A change that's being prepared on one connection. Nobody else sees it until it's accepted whole.
+import ./chains { are_matched, is_among }
 import ./conflicts { Conflict }
 import ./records { Deposit, Entry, Finding, is_recorded, Label, Record }
 import ./refusal { Refusal }
@@ -15,6 +16,8 @@ pub type Draft {
   pub readonly withdrawals: List<Entry> = [],  // accepted records that were dropped from a conflict
   lines_written: Int = 0,  // This counts dropped lines too, so that a label is never used twice.
 }
+  // Only a sheet has lines, and they're all about its deposit.
+  claim every line in @lines { @subject == :sheet(line.record.deposit) }
 
 // `unchanged` has the accepted records that a line only repeated.
 pub data Receipt {
@@ -69,24 +72,49 @@ pub fn submit(edit state: State, draft: Draft) -> Outcome {
       and files_as_asked(old state, state, draft, receipt)
   }
 
+  claim state.keeps_records(old state)
+
+  // **Separated.** No chain of matches that stand joins the two deposits any more.
+  claim if succeeds and result is :accepted(_) and draft.subject is :separation(one, other) {
+    one == other or not are_matched(state.accepted(), one, other)
+  }
+
+  // **Refused only for cause.**
+  claim if fails { draft.may_be_refused(old state) }
+
   standing = state.standing()
-  match draft.subject {
+  draft.subject.check(state, standing)
+  Plan { withdrawn, unchanged, added, proposed } = draft.plan(standing)
+  site = Site.of(proposed)
+  if draft.subject.conflict_in(site) is some(found) { return :conflict(found) }
+
+  filed = carry_out(edit state, withdrawn, added)
+  prove is_among(state.accepted(), site.entries)
+  proof chains.is_among_more(state.accepted(), site.entries)
+  :accepted(Receipt { filed, withdrawn, unchanged })
+}
+
+// Fails if there's nothing to separate or to withdraw.
+fn Subject.check(self, state: State, standing: [Entry]) {
+  proved require every entry: Entry { standing.has(entry) == state.stands(entry) }
+  claim if fails { @is_missing(state) }
+
+  match self {
     :sheet(_) => {}
-    :separation(one, other) => if conflicts.matches_between(Site.of(standing), one, other) is none {
-      fail Refusal.not_matched(one, other)
+    :separation(one, other) => {
+      proof chains.is_among_more(state.accepted(), standing)
+      if conflicts.matches_between(Site.of(standing), one, other) is none {
+        fail Refusal.not_matched(one, other)
+      }
     }
     :withdrawal(number) => if not state.filed.has(number) { fail Refusal.no_such_record(number) }
   }
-
-  Plan { withdrawn, unchanged, added, proposed } = draft.plan(standing)
-  if draft.subject.conflict_in(Site.of(proposed)) is some(found) { return :conflict(found) }
-
-  :accepted(Receipt { filed: carry_out(edit state, withdrawn, added), withdrawn, unchanged })
 }
 
 // Returns the added lines under their new numbers.
 fn carry_out(edit state: State, withdrawn: [Entry], added: [Entry]) -> List<Entry> {
   proved require every entry in withdrawn { state.stands(entry) }
+  claim state.keeps_records(old state)
   claim fails == (old state.filed.size() + added.size > max_records)
   claim if succeeds {
     every entry: Entry {
@@ -116,6 +144,7 @@ data Plan {
 }
 
 fn Draft.plan(self, take standing: List<Entry>) -> Plan {
+  claim result.added.size <= @lines.size
   claim every entry: Entry {
     result.withdrawn.has(entry) == ((old standing).has(entry) and @asks_to_withdraw(entry))
   }
@@ -156,6 +185,10 @@ fn Subject.withdraws(self, entry: Entry) -> Bool {
 
 // What's wrong with the site that this change would leave.
 fn Subject.conflict_in(self, site: Site) -> Conflict? {
+  claim if result is none and self is :separation(one, other) {
+    one == other or not are_matched(site.entries, one, other)
+  }
+
   match self {
     :sheet(deposit) => conflicts.through(site, deposit)
     :separation(one, other) => conflicts.matches_between(site, one, other)
@@ -214,4 +247,16 @@ pub spec fn files_as_asked(before: State, after: State, draft: Draft, receipt: R
     and every line in draft.lines {
       is_recorded(receipt.filed, line.record) != is_recorded(receipt.unchanged, line.record)
     }
+}
+
+spec fn Draft.may_be_refused(self, state: State) -> Bool {
+  @subject.is_missing(state) or state.filed.size() + @lines.size > max_records
+}
+
+spec fn Subject.is_missing(self, state: State) -> Bool {
+  match self {
+    :sheet(_) => false
+    :separation(one, other) => one == other or not are_matched(state.accepted(), one, other)
+    :withdrawal(number) => state.filed.row(number) is none
+  }
 }

@@ -49,6 +49,19 @@ pub State is saved_state.Stored {
   }
 }
 
+// What the first two rules ask of a change, for the claims of the functions that make one.
+pub spec fn State.keeps_records(self, before: State) -> Bool {
+  every number: Int {
+    match (before.filed.row(number), @filed.row(number)) {
+      (some(was), some(now)) =>
+        now.record == was.record and (now.is_withdrawn or not was.is_withdrawn)
+      (some(_), none) => false
+      (none, some(now)) => not now.is_withdrawn
+      (none, none) => true
+    }
+  }
+}
+
 // Whether this is a record on file, under its own number, that hasn't been withdrawn.
 pub spec fn State.stands(self, entry: Entry) -> Bool { @has(entry, false) }
 
@@ -57,6 +70,17 @@ spec fn State.has(self, entry: Entry, is_withdrawn: Bool) -> Bool {
     and @filed.row(number) is some(filed)
     and filed.record == entry.record
     and filed.is_withdrawn == is_withdrawn
+}
+
+// All the entries that stand, for claims.
+pub spec fn State.accepted(self) -> [Entry] {
+  opaque
+
+  claim every entry: Entry { result.has(entry) == @stands(entry) }
+
+  @filed.entries()
+    .filter(row => not row.1.is_withdrawn)
+    .map(row => Entry { label: :filed(row.0), record: row.1.record })
 }
 
 // The records that count, oldest first.
@@ -97,6 +121,7 @@ fn State.entries(self, is_withdrawn: Bool) -> List<Entry> {
 
 // Returns the records with their new numbers.
 pub fn State.file(edit self, added: [Record]) -> List<Entry> {
+  claim @keeps_records(old self)
   claim fails == (old @filed.size() + added.size > max_records)
   claim if succeeds { result.map(entry => entry.record) == added }
   claim if succeeds {
@@ -135,7 +160,7 @@ pub fn State.file(edit self, added: [Record]) -> List<Entry> {
 }
 
 pub fn State.withdraw(edit self, labels: [Label]) {
-  claim @filed.size() == old @filed.size()
+  claim @keeps_records(old self) and @filed.size() == old @filed.size()
   claim every entry: Entry {
     @stands(entry) == ((old self).stands(entry) and not labels.has(entry.label))
   }
