@@ -41,7 +41,52 @@ pub spec fn are_matched(entries: [Entry], one: Deposit, other: Deposit) -> Bool 
   }
 }
 
+// A loop comes back to where it started, and not by matches alone.
+pub spec fn is_loop(chain: [Entry], deposit: Deposit) -> Bool {
+  end_of(chain, deposit) == deposit and not are_matches(chain)
+}
+
+// Whether any of the entries is from this deposit's sheet.
+pub spec fn uses_sheet(chain: [Entry], deposit: Deposit) -> Bool {
+  any entry in chain { entry.record.deposit == deposit }
+}
+
 // ## Proofs
+
+pub proof fn end_of_both(first: [Entry], second: [Entry], from: Deposit) {
+  claim end_of(first + second, from)
+    == if end_of(first, from) is some(middle) { end_of(second, middle) } else { none }
+
+  if second.size > 0 {
+    end_of_both(first, second[..second.size - 1], from)
+    prove (first + second)[..first.size + second.size - 1] == first + second[..second.size - 1]
+  }
+}
+
+// How far along a chain it passes a deposit whose sheet it uses.
+pub spec fn passing(chain: [Entry], from: Deposit, deposit: Deposit) -> Int {
+  claim 0 <= result <= chain.size
+  claim if end_of(chain, from) is not none and uses_sheet(chain, deposit) {
+    end_of(chain[..result], from) == deposit
+  }
+
+  if chain.size == 0 or end_of(chain, from) == deposit { return chain.size }
+  passing(chain[..chain.size - 1], from, deposit)
+}
+
+// The same loop, begun at a deposit whose sheet it uses.
+pub spec fn turned(chain: [Entry], from: Deposit, deposit: Deposit) -> Chain {
+  opaque
+
+  claim result.entries.size == chain.size and every entry in result.entries { chain.has(entry) }
+  claim if is_loop(chain, from) and uses_sheet(chain, deposit) { is_loop(result.entries, deposit) }
+
+  at = passing(chain, from, deposit)
+  prove chain[..at] + chain[at..] == chain
+  proof end_of_both(chain[..at], chain[at..], from)
+  proof end_of_both(chain[at..], chain[..at], deposit)
+  Chain { entries: chain[at..] + chain[..at] }
+}
 
 pub proof fn is_among_more(fewer: [Entry], more: [Entry]) {
   require is_among(fewer, more)

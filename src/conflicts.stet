@@ -3,7 +3,7 @@
 // The accepted records never conflict, and every line of a sheet is about the sheet's deposit. So
 // any new contradiction passes through that deposit, and each search starts there.
 import graph { Network, ShortestPaths }
-import ./chains { are_matches, Chain, end_of, is_among, joins }
+import ./chains { are_matches, Chain, end_of, is_among, is_loop, joins, uses_sheet }
 import ./network { Arrival, Edge, is_within }
 import ./records { Deposit, Entry, SampleCode, Years }
 import ./site { Dating, Link, Site }
@@ -27,26 +27,85 @@ pub spec fn cites(conflict: Conflict, entries: [Entry]) -> Bool {
 
 // Dates mean nothing until there's an order, so a loop of relationships comes before them.
 pub fn through(site: Site, deposit: Deposit) -> Conflict? {
+  // **No loop is missed** that uses the deposit's sheet, and none is shorter than the one that's
+  // shown.
+  claim every chain: Chain {
+    every from: Deposit {
+      if is_among(chain.entries, site.entries)
+          and is_loop(chain.entries, from)
+          and uses_sheet(chain.entries, deposit) {
+        result is some(found)
+          and found.kind is :order(_)
+          and found.entries.size <= chain.entries.size
+      }
+    }
+  } by {
+    spec begun_there = chains.turned(chain.entries, from, deposit)
+    prove is_among(begun_there.entries, site.entries) and is_loop(begun_there.entries, deposit)
+    site.has_ends(begun_there.entries, deposit)
+  }
+
   start = try site.number_of(deposit)
-  if shortest_loop(site, start) is some(links) {
-    return Conflict { kind: :order(deposit), entries: links.map(link => site.entries[link.entry]) }
+  if shortest_loop(site, start) is some(entries) {
+    return Conflict { kind: :order(deposit), entries }
   }
 
   repeated_sample(site) else nearest_clashing_samples(site, start)
 }
 
-// A ring of matches is harmless, so each deposit has two nodes. The search crosses from the even
-// nodes to the odd ones at its first link that isn't a match, and has to end at an odd one.
-fn shortest_loop(site: Site, start: Size) -> List<Link>? {
-  var edges = List<(Int, Int)>()
-  for link in site.links {
-    edges.push((2 * link.younger, 2 * link.older + if link.is_match { 0 } else { 1 }))
-    edges.push((2 * link.younger + 1, 2 * link.older + 1))
+fn shortest_loop(site: Site, start: Size) -> List<Entry>? {
+  require start < site.deposits.size
+  claim if result is some(found) {
+    is_loop(found, site.deposits[start]) and every entry in found { site.entries.has(entry) }
   }
 
-  doubled = network_of(2 * site.deposits.size, edges)
-  path = try doubled.shortest_path(2 * start, 2 * start + 1, equal_costs(doubled))
-  path.edges.map(edge => site.links[edge / 2])
+  claim every chain: Chain {
+    if is_among(chain.entries, site.entries) and is_loop(chain.entries, site.deposits[start]) {
+      result is some(found) and found.size <= chain.entries.size
+    }
+  }
+
+  doubled = doubled_network(site)
+  reached = doubled.search(2 * start)
+  prove every at, link in site.links { is_followed_twice(reached, link) } by {
+    prove network.is_followed(reached, doubled.edges[2 * at].from, doubled.edges[2 * at].to)
+    prove network.is_followed(reached, doubled.edges[2 * at + 1].from, doubled.edges[2 * at + 1].to)
+  }
+
+  prove every chain: Chain {
+    if is_among(chain.entries, site.entries) and is_loop(chain.entries, site.deposits[start]) {
+      is_within(reached, 2 * start + 1, chain.entries.size)
+    }
+  } by {
+    is_reached_doubled(site, reached, site.deposits[start], chain.entries)
+  }
+
+  path = try network.path_to(doubled.edges, 2 * start, reached, 2 * start + 1)
+  trail = path.map(at => site.links[at / 2])
+  prove every i, at in path {
+    doubled.edges[at].from / 2 == trail[i].younger and doubled.edges[at].to / 2 == trail[i].older
+  }
+
+  prove site.is_trail(trail, start, start)
+  proof crosses_over(site, doubled.edges, path, 2 * start, 2 * start + 1)
+  prove any link in trail { not link.is_match }
+  site.cite(trail)
+}
+
+// A ring of matches is harmless, so each deposit has two nodes. A search crosses from the even
+// nodes to the odd ones at its first link that isn't a match, and a loop has to end at an odd one.
+fn doubled_network(site: Site) -> network.Network {
+  claim result.first.size == 2 * site.deposits.size and is_doubling(result.edges, site.links)
+
+  edges = List.filled_by(2 * site.links.size, at => {
+    link = site.links[at / 2]
+    Edge {
+      from: 2 * link.younger + at % 2,
+      to: 2 * link.older + if link.is_match { at % 2 } else { 1 },
+    }
+  })
+
+  network.Network.of(2 * site.deposits.size, edges)
 }
 
 fn repeated_sample(site: Site) -> Conflict? {
@@ -189,5 +248,42 @@ proof fn is_reached_downward(site: Site, found: [Arrival?], start: Deposit, chai
   if chain.last() is some(last) and end_of(chain[..chain.size - 1], start) is some(before) {
     is_reached_downward(site, found, start, chain[..chain.size - 1])
     site.has_link(last.record, before)
+  }
+}
+
+spec fn is_doubling(edges: [Edge], links: [Link]) -> Bool {
+  edges.size == 2 * links.size and every at, edge in edges {
+    edge.from == 2 * links[at / 2].younger + at % 2
+      and edge.to == 2 * links[at / 2].older + if links[at / 2].is_match { at % 2 } else { 1 }
+  }
+}
+
+spec fn is_followed_twice(found: [Arrival?], link: Link) -> Bool {
+  network.is_followed(found, 2 * link.younger, 2 * link.older + if link.is_match { 0 } else { 1 })
+    and network.is_followed(found, 2 * link.younger + 1, 2 * link.older + 1)
+}
+
+proof fn is_reached_doubled(site: Site, found: [Arrival?], start: Deposit, chain: [Entry]) {
+  require is_within(found, 2 * site.number(start), 0), is_among(chain, site.entries)
+  require every link in site.links { is_followed_twice(found, link) }
+  claim if end_of(chain, start) is some(end) {
+    is_within(found, 2 * site.number(end) + if are_matches(chain) { 0 } else { 1 }, chain.size)
+  }
+
+  if chain.last() is some(last) and end_of(chain[..chain.size - 1], start) is some(before) {
+    is_reached_doubled(site, found, start, chain[..chain.size - 1])
+    site.has_link(last.record, before)
+    prove are_matches(chain)
+      == (are_matches(chain[..chain.size - 1]) and chains.is_match(last.record))
+  }
+}
+
+// Matches alone never lead from an even node to an odd one.
+proof fn crosses_over(site: Site, edges: [Edge], path: [Size], from: Int, to: Int) {
+  require is_doubling(edges, site.links), network.is_path(edges, path, from, to)
+  claim from % 2 == to % 2 or any at in path { not site.links[at / 2].is_match }
+
+  if path.last() is some(last) {
+    crosses_over(site, edges, path[..path.size - 1], from, edges[last].from)
   }
 }
