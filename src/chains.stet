@@ -46,6 +46,30 @@ pub spec fn is_loop(chain: [Entry], deposit: Deposit) -> Bool {
   end_of(chain, deposit) == deposit and not are_matches(chain)
 }
 
+// A sample, the way down from its deposit, and a sample there that's wholly younger.
+pub spec fn is_clash(chain: [Entry]) -> Bool {
+  chain.size >= 2
+    and chain[0].record.finding is :sample(upper)
+    and chain[chain.size - 1].record.finding is :sample(lower)
+    and upper.range.youngest > lower.range.oldest
+    and end_of(chain[1..chain.size - 1], chain[0].record.deposit)
+      == chain[chain.size - 1].record.deposit
+}
+
+// One sample code, recorded in two different ways.
+pub spec fn share_a_code(one: Record, other: Record) -> Bool {
+  one != other
+    and one.finding is :sample(first)
+    and other.finding is :sample(second)
+    and first.code == second.code
+}
+
+pub spec fn has_code_twice(entries: [Entry]) -> Bool {
+  any one in entries {
+    any other in entries { share_a_code(one.record, other.record) }
+  }
+}
+
 // Whether any of the entries is from this deposit's sheet.
 pub spec fn uses_sheet(chain: [Entry], deposit: Deposit) -> Bool {
   any entry in chain { entry.record.deposit == deposit }

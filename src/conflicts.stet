@@ -2,9 +2,10 @@
 //
 // The accepted records never conflict, and every line of a sheet is about the sheet's deposit. So
 // any new contradiction passes through that deposit, and each search starts there.
-import graph { Network, ShortestPaths }
-import ./chains { are_matches, Chain, end_of, is_among, is_loop, joins, uses_sheet }
-import ./network { Arrival, Edge, is_within }
+part conflicts_proofs
+
+import ./chains { are_matches, Chain, end_of, is_among, is_clash, is_loop, joins, uses_sheet }
+import ./network { Arrival, Edge, is_within, Network }
 import ./records { Deposit, Entry, SampleCode, Years }
 import ./site { Dating, Link, Site }
 
@@ -21,12 +22,37 @@ pub type Kind =
 // The entries are in the order of the loop, from younger deposits to older ones.
 pub data Conflict { kind: Kind, entries: List<Entry> }
 
+// Whether the entries, in their order, show just what the conflict's kind says.
+pub spec fn is_real(conflict: Conflict) -> Bool {
+  shown = conflict.entries
+  match conflict.kind {
+    :order(deposit) => is_loop(shown, deposit)
+    :ages(younger, at_least, older, at_most) => is_clash(shown)
+      and shown[0].record.deposit == younger
+      and shown[0].record.finding is :sample(upper)
+      and upper.range.youngest == at_least
+      and shown[shown.size - 1].record.deposit == older
+      and shown[shown.size - 1].record.finding is :sample(lower)
+      and lower.range.oldest == at_most
+    :repeated_sample(code) => shown.size == 2
+      and chains.share_a_code(shown[0].record, shown[1].record)
+      and shown[0].record.finding is :sample(sample)
+      and sample.code == code
+    :still_matched(one, other) => joins(shown, one, other)
+  }
+}
+
 pub spec fn cites(conflict: Conflict, entries: [Entry]) -> Bool {
   every entry in conflict.entries { entries.has(entry) }
 }
 
 // Dates mean nothing until there's an order, so a loop of relationships comes before them.
 pub fn through(site: Site, deposit: Deposit) -> Conflict? {
+  // **Real.** What's shown is a contradiction, among the site's own entries.
+  claim if result is some(found) {
+    is_real(found) and cites(found, site.entries) and found.kind is not :still_matched(_, _)
+  }
+
   // **No loop is missed** that uses the deposit's sheet, and none is shorter than the one that's
   // shown.
   claim every chain: Chain {
@@ -43,6 +69,22 @@ pub fn through(site: Site, deposit: Deposit) -> Conflict? {
     spec begun_there = chains.turned(chain.entries, from, deposit)
     prove is_among(begun_there.entries, site.entries) and is_loop(begun_there.entries, deposit)
     site.has_ends(begun_there.entries, deposit)
+  }
+
+  // **Nor is a clash of dates,** though another kind of conflict may be shown first.
+  claim every chain: Chain {
+    if is_among(chain.entries, site.entries)
+        and is_clash(chain.entries)
+        and uses_sheet(chain.entries, deposit) {
+      result is some(found)
+        and (found.kind is not :ages(_, _, _, _) or found.entries.size <= chain.entries.size)
+    }
+  } by {
+    clash_is_mentioned(site, deposit, chain.entries)
+  }
+
+  claim if site.number(deposit) >= 0 and chains.has_code_twice(site.entries) {
+    result is some(found) and found.kind is :order(_) | :repeated_sample(_)
   }
 
   start = try site.number_of(deposit)
@@ -94,7 +136,7 @@ fn shortest_loop(site: Site, start: Size) -> List<Entry>? {
 
 // A ring of matches is harmless, so each deposit has two nodes. A search crosses from the even
 // nodes to the odd ones at its first link that isn't a match, and a loop has to end at an odd one.
-fn doubled_network(site: Site) -> network.Network {
+fn doubled_network(site: Site) -> Network {
   claim result.first.size == 2 * site.deposits.size and is_doubling(result.edges, site.links)
 
   edges = List.filled_by(2 * site.links.size, at => {
@@ -105,78 +147,189 @@ fn doubled_network(site: Site) -> network.Network {
     }
   })
 
-  network.Network.of(2 * site.deposits.size, edges)
+  Network.of(2 * site.deposits.size, edges)
 }
 
 fn repeated_sample(site: Site) -> Conflict? {
-  var first_entries = Map<SampleCode, Size>()
-  for dating in site.datings {
-    if first_entries.get(dating.code) is some(first) {
-      entries: List<Entry> = [site.entries[first], site.entries[dating.entry]]
-      return Conflict { kind: :repeated_sample(dating.code), entries }
+  claim if result is some(found) {
+    found.kind is :repeated_sample(_) and is_real(found) and cites(found, site.entries)
+  }
+
+  claim if result is none { not chains.has_code_twice(site.entries) }
+
+  var firsts = Map<SampleCode, Dating>()
+  for done, dating in site.datings {
+    invariant every code, it in firsts { site.datings.has(it) and it.code == code }
+    invariant every earlier in site.datings[..done] {
+      firsts.get(earlier.code) is some(it)
+        and site.entries[it.entry].record == site.entries[earlier.entry].record
     }
 
-    first_entries[dating.code] = dating.entry
+    first = firsts.get(dating.code) else {
+      firsts[dating.code] = dating
+      continue
+    }
+
+    entries: List<Entry> = [site.entries[first.entry], site.entries[dating.entry]]
+    if entries[0].record != entries[1].record {
+      return Conflict { kind: :repeated_sample(dating.code), entries }
+    }
   }
 
   none
 }
 
 // A sample, and how many links lie between it and the start of a search.
-data Reached { dating: Dating, distance: Int }
+data Reached { dating: Dating, distance: Size }
 
 // Two samples clash if the one above is wholly older than the one below. With the relationships
 // between them they make a loop, which goes down through the layers and back up by the dates.
 fn nearest_clashing_samples(site: Site, start: Size) -> Conflict? {
-  upward = paths_from(site, start, site.links.map(link => (link.older, link.younger)))
-  downward = paths_from(site, start, site.links.map(link => (link.younger, link.older)))
-
-  // A sample below only matters if its maximum is lower than that of every nearer one.
-  var lowers = List<Reached>()
-  for lower in samples_on(site, downward) {
-    if lowers.last() is some(nearer) and nearer.dating.range.oldest <= lower.dating.range.oldest {
-      continue
-    }
-
-    lowers.push(lower)
+  require start < site.deposits.size
+  claim if result is some(found) {
+    found.kind is :ages(_, _, _, _) and is_real(found) and cites(found, site.entries)
   }
 
-  pairs = samples_on(site, upward).filter_map(upper => {
-    at = lowers.partition_point(lower => lower.dating.range.oldest >= upper.dating.range.youngest)
-    (upper, try lowers.get(at))
-  })
+  claim every chain: Chain {
+    if is_among(chain.entries, site.entries)
+        and is_clash(chain.entries)
+        and uses_sheet(chain.entries, site.deposits[start]) {
+      result is some(found) and found.entries.size <= chain.entries.size
+    }
+  }
 
-  (upper, lower) = try pairs.min_by(pair => pair.0.distance + pair.1.distance)
+  up = site.upward()
+  down = site.downward()
+  above = up.search(start)
+  below = down.search(start)
+  uppers = samples_on(site, above)
+  lowers = samples_on(site, below)
+  prove every at, link in site.links {
+    network.is_followed(above, link.older, link.younger)
+      and network.is_followed(below, link.younger, link.older)
+  } by {
+    prove network.is_followed(above, up.edges[at].from, up.edges[at].to)
+    prove network.is_followed(below, down.edges[at].from, down.edges[at].to)
+  }
 
-  links = links_to(upward, upper.dating).reversed() + links_to(downward, lower.dating)
-  positions = [upper.dating.entry] + links.map(at => site.links[at].entry) + [lower.dating.entry]
+  prove every chain: Chain {
+    if is_among(chain.entries, site.entries)
+        and is_clash(chain.entries)
+        and uses_sheet(chain.entries, site.deposits[start]) {
+      has_clash_within(uppers, lowers, chain.entries.size - 2)
+    }
+  } by {
+    clash_is_reached(site, site.deposits[start], above, below, uppers, lowers, chain.entries)
+  }
+
+  (upper, lower) = try nearest_pair(uppers, lowers)
+  rising =
+    network.path_to(up.edges, start, above, upper.dating.deposit) else panic("it was reached")
+  falling =
+    network.path_to(down.edges, start, below, lower.dating.deposit) else panic("it was reached")
+  first_part = List.filled_by(rising.size, i => site.links[rising[rising.size - 1 - i]])
+  second_part = falling.map(at => site.links[at])
+  prove site.is_trail(first_part, upper.dating.deposit, start)
+  prove site.is_trail(second_part, start, lower.dating.deposit)
+  clash(site, upper.dating, first_part + second_part, lower.dating)
+}
+
+fn clash(site: Site, upper: Dating, trail: [Link], lower: Dating) -> Conflict {
+  proved require site.datings.has(upper),
+    site.datings.has(lower),
+    upper.range.youngest > lower.range.oldest
+  proved require site.is_trail(trail, upper.deposit, lower.deposit),
+    every link in trail { site.links.has(link) }
+  claim result.kind is :ages(_, _, _, _) and is_real(result) and cites(result, site.entries)
+  claim result.entries.size == trail.size + 2
+
+  between = site.cite(trail)
+  spec middle = between
+  entries = [site.entries[upper.entry]] + between + [site.entries[lower.entry]]
+  prove entries[1..entries.size - 1] == middle
   Conflict {
     kind: :ages(
-      site.deposits[upper.dating.deposit],
-      upper.dating.range.youngest,
-      site.deposits[lower.dating.deposit],
-      lower.dating.range.oldest,
+      site.deposits[upper.deposit],
+      upper.range.youngest,
+      site.deposits[lower.deposit],
+      lower.range.oldest,
     ),
-    entries: positions.map(at => site.entries[at]),
+    entries,
   }
 }
 
-fn paths_from(site: Site, start: Size, edges: [(Int, Int)]) -> ShortestPaths {
-  network = network_of(site.deposits.size, edges)
+// The samples that a search reached, nearest first.
+fn samples_on(site: Site, found: [Arrival?]) -> List<Reached> {
+  require found.size == site.deposits.size
+  claim is_nearest_first(result) and lists_samples(site, found, result)
 
-  // allow(slow-guard): the list that it checks has one item.
-  network.shortest_paths([start], equal_costs(network))
-}
-
-// The samples that the paths reach, nearest first.
-fn samples_on(site: Site, paths: ShortestPaths) -> List<Reached> {
   site.datings
-    .filter_map(dating => Reached { dating, distance: try paths.cost(dating.deposit) })
+    .filter_map(dating => Reached { dating, distance: (try found[dating.deposit]).distance })
     .sorted_by(reached => reached.distance)
 }
 
-fn links_to(paths: ShortestPaths, dating: Dating) -> List<u32> {
-  (paths.path(dating.deposit) else panic("the sample was reached")).edges
+// Of the pairs that clash, the one with the fewest links between them.
+fn nearest_pair(uppers: [Reached], lowers: [Reached]) -> (Reached, Reached)? {
+  proved require is_nearest_first(lowers)
+  claim if result is some((upper, lower)) {
+    uppers.has(upper) and lowers.has(lower) and clashes(upper, lower)
+  }
+
+  claim every one in uppers {
+    every other in lowers {
+      if clashes(one, other) {
+        result is some((upper, lower))
+          and upper.distance + lower.distance <= one.distance + other.distance
+      }
+    }
+  }
+
+  steps = ever_younger(lowers)
+  var best: (Reached, Reached)? = none
+  for done, upper in uppers {
+    invariant if best is some((one, other)) {
+      uppers.has(one) and lowers.has(other) and clashes(one, other)
+    }
+
+    invariant every one in uppers[..done] {
+      every other in steps {
+        if clashes(one, other) {
+          best is some(pair) and pair.0.distance + pair.1.distance <= one.distance + other.distance
+        }
+      }
+    }
+
+    at = steps.partition_point(lower => lower.dating.range.oldest >= upper.dating.range.youngest)
+    lower = steps.get(at) else continue
+    if best is some(pair) and pair.0.distance + pair.1.distance <= upper.distance + lower.distance {
+      continue
+    }
+
+    best = (upper, lower)
+  }
+
+  best
+}
+
+// A sample below only matters if its maximum is lower than that of every nearer one.
+fn ever_younger(lowers: [Reached]) -> List<Reached> {
+  proved require is_nearest_first(lowers)
+  claim is_staircase(result) and every step in result { lowers.has(step) }
+  claim every lower in lowers { is_covered(lower, result) }
+
+  var steps = List<Reached>()
+  for done, lower in lowers {
+    invariant is_staircase(steps) and every step in steps { lowers[..done].has(step) }
+    invariant every earlier in lowers[..done] { is_covered(earlier, steps) }
+
+    if steps.last() is some(nearer) and nearer.dating.range.oldest <= lower.dating.range.oldest {
+      continue
+    }
+
+    steps.push(lower)
+  }
+
+  steps
 }
 
 // The shortest chain of matches that joins two different deposits.
@@ -205,10 +358,8 @@ pub fn matches_between(site: Site, one: Deposit, other: Deposit) -> Conflict? {
   from = try site.number_of(one)
   to = try site.number_of(other)
   matches = site.links.filter(link => link.is_match)
-  across = network.Network.of(site.deposits.size, matches.map(link => Edge {
-    from: link.younger,
-    to: link.older,
-  }))
+  across =
+    Network.of(site.deposits.size, matches.map(link => Edge { from: link.younger, to: link.older }))
 
   reached = across.search(from)
   prove every link in matches { network.is_followed(reached, link.younger, link.older) }
@@ -224,66 +375,4 @@ pub fn matches_between(site: Site, one: Deposit, other: Deposit) -> Conflict? {
   trail = path.map(at => matches[at])
   prove site.is_trail(trail, from, to)
   Conflict { kind: :still_matched(one, other), entries: site.cite(trail) }
-}
-
-fn network_of(node_count: Size, edges: [(Int, Int)]) -> Network {
-  Network.from_edges(node_count, edges) else panic("links join the site's deposits")
-}
-
-fn equal_costs(network: Network) -> List<u32> { List.filled(network.edge_count, u32(1)) }
-
-// ## Proofs
-
-// A search that followed the links, or the matches for a chain of those, is never behind the chain.
-proof fn is_reached_downward(site: Site, found: [Arrival?], start: Deposit, chain: [Entry]) {
-  require is_within(found, site.number(start), 0), is_among(chain, site.entries)
-  require every link in site.links {
-    if link.is_match or not are_matches(chain) {
-      network.is_followed(found, link.younger, link.older)
-    }
-  }
-
-  claim if end_of(chain, start) is some(end) { is_within(found, site.number(end), chain.size) }
-
-  if chain.last() is some(last) and end_of(chain[..chain.size - 1], start) is some(before) {
-    is_reached_downward(site, found, start, chain[..chain.size - 1])
-    site.has_link(last.record, before)
-  }
-}
-
-spec fn is_doubling(edges: [Edge], links: [Link]) -> Bool {
-  edges.size == 2 * links.size and every at, edge in edges {
-    edge.from == 2 * links[at / 2].younger + at % 2
-      and edge.to == 2 * links[at / 2].older + if links[at / 2].is_match { at % 2 } else { 1 }
-  }
-}
-
-spec fn is_followed_twice(found: [Arrival?], link: Link) -> Bool {
-  network.is_followed(found, 2 * link.younger, 2 * link.older + if link.is_match { 0 } else { 1 })
-    and network.is_followed(found, 2 * link.younger + 1, 2 * link.older + 1)
-}
-
-proof fn is_reached_doubled(site: Site, found: [Arrival?], start: Deposit, chain: [Entry]) {
-  require is_within(found, 2 * site.number(start), 0), is_among(chain, site.entries)
-  require every link in site.links { is_followed_twice(found, link) }
-  claim if end_of(chain, start) is some(end) {
-    is_within(found, 2 * site.number(end) + if are_matches(chain) { 0 } else { 1 }, chain.size)
-  }
-
-  if chain.last() is some(last) and end_of(chain[..chain.size - 1], start) is some(before) {
-    is_reached_doubled(site, found, start, chain[..chain.size - 1])
-    site.has_link(last.record, before)
-    prove are_matches(chain)
-      == (are_matches(chain[..chain.size - 1]) and chains.is_match(last.record))
-  }
-}
-
-// Matches alone never lead from an even node to an odd one.
-proof fn crosses_over(site: Site, edges: [Edge], path: [Size], from: Int, to: Int) {
-  require is_doubling(edges, site.links), network.is_path(edges, path, from, to)
-  claim from % 2 == to % 2 or any at in path { not site.links[at / 2].is_match }
-
-  if path.last() is some(last) {
-    crosses_over(site, edges, path[..path.size - 1], from, edges[last].from)
-  }
 }

@@ -1,6 +1,7 @@
 // A list of records, seen as a graph whose nodes are deposits. Matched deposits are never merged.
 // Each keeps its own observations, and a match is just a link in each direction.
 import ./chains { end_of, step }
+import ./network { Edge, Network }
 import ./records { AgeRange, Deposit, Entry, is_recorded, Record, SampleCode }
 
 // Says that one deposit is no older than another. Unless it's a match, it's strictly younger.
@@ -137,6 +138,25 @@ pub fn Site.sheet(self, deposit: Size) -> List<Entry> { @sheets[deposit].map(at 
 // Excavators dig downward, so a deposit is often mentioned before it has a sheet.
 pub fn Site.has_sheet(self, deposit: Size) -> Bool { not @sheets[deposit].is_empty() }
 
+// The links as edges from younger deposits to older ones, at the same positions.
+pub fn Site.downward(self) -> Network {
+  claim result.first.size == @deposits.size and result.edges.size == @links.size
+  claim every at, link in @links {
+    result.edges[at] == Edge { from: link.younger, to: link.older }
+  }
+
+  Network.of(@deposits.size, @links.map(link => Edge { from: link.younger, to: link.older }))
+}
+
+pub fn Site.upward(self) -> Network {
+  claim result.first.size == @deposits.size and result.edges.size == @links.size
+  claim every at, link in @links {
+    result.edges[at] == Edge { from: link.older, to: link.younger }
+  }
+
+  Network.of(@deposits.size, @links.map(link => Edge { from: link.older, to: link.younger }))
+}
+
 // The observations behind some links.
 pub fn Site.cite(self, trail: [Link]) -> List<Entry> {
   proved require every link in trail { @links.has(link) }
@@ -223,5 +243,17 @@ pub proof fn Site.has_ends(self, chain: [Entry], from: Deposit) {
   if chain.last() is some(last) and end_of(chain[..chain.size - 1], from) is some(before) {
     @has_ends(chain[..chain.size - 1], from)
     @has_link(last.record, before)
+  }
+}
+
+// Each sample is a dating.
+pub proof fn Site.has_dating(self, record: Record) {
+  require is_recorded(@entries, record)
+  claim if record.finding is :sample(sample) {
+    any dating in @datings {
+      dating.deposit == @number(record.deposit)
+        and dating.code == sample.code
+        and dating.range == sample.range
+    }
   }
 }

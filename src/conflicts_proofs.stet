@@ -1,0 +1,172 @@
+// The lemmas behind the claims of conflicts.stet.
+part of conflicts
+
+// A search that followed the links, or the matches for a chain of those, is never behind the chain.
+proof fn is_reached_downward(site: Site, found: [Arrival?], start: Deposit, chain: [Entry]) {
+  require is_within(found, site.number(start), 0), is_among(chain, site.entries)
+  require every link in site.links {
+    if link.is_match or not are_matches(chain) {
+      network.is_followed(found, link.younger, link.older)
+    }
+  }
+
+  claim if end_of(chain, start) is some(end) { is_within(found, site.number(end), chain.size) }
+
+  if chain.last() is some(last) and end_of(chain[..chain.size - 1], start) is some(before) {
+    is_reached_downward(site, found, start, chain[..chain.size - 1])
+    site.has_link(last.record, before)
+  }
+}
+
+spec fn is_doubling(edges: [Edge], links: [Link]) -> Bool {
+  edges.size == 2 * links.size and every at, edge in edges {
+    edge.from == 2 * links[at / 2].younger + at % 2
+      and edge.to == 2 * links[at / 2].older + if links[at / 2].is_match { at % 2 } else { 1 }
+  }
+}
+
+spec fn is_followed_twice(found: [Arrival?], link: Link) -> Bool {
+  network.is_followed(found, 2 * link.younger, 2 * link.older + if link.is_match { 0 } else { 1 })
+    and network.is_followed(found, 2 * link.younger + 1, 2 * link.older + 1)
+}
+
+proof fn is_reached_doubled(site: Site, found: [Arrival?], start: Deposit, chain: [Entry]) {
+  require is_within(found, 2 * site.number(start), 0), is_among(chain, site.entries)
+  require every link in site.links { is_followed_twice(found, link) }
+  claim if end_of(chain, start) is some(end) {
+    is_within(found, 2 * site.number(end) + if are_matches(chain) { 0 } else { 1 }, chain.size)
+  }
+
+  if chain.last() is some(last) and end_of(chain[..chain.size - 1], start) is some(before) {
+    is_reached_doubled(site, found, start, chain[..chain.size - 1])
+    site.has_link(last.record, before)
+    prove are_matches(chain)
+      == (are_matches(chain[..chain.size - 1]) and chains.is_match(last.record))
+  }
+}
+
+// Matches alone never lead from an even node to an odd one.
+proof fn crosses_over(site: Site, edges: [Edge], path: [Size], from: Int, to: Int) {
+  require is_doubling(edges, site.links), network.is_path(edges, path, from, to)
+  claim from % 2 == to % 2 or any at in path { not site.links[at / 2].is_match }
+
+  if path.last() is some(last) {
+    crosses_over(site, edges, path[..path.size - 1], from, edges[last].from)
+  }
+}
+
+spec fn clashes(upper: Reached, lower: Reached) -> Bool {
+  upper.dating.range.youngest > lower.dating.range.oldest
+}
+
+spec fn has_clash_within(uppers: [Reached], lowers: [Reached], links: Int) -> Bool {
+  any upper in uppers {
+    any lower in lowers {
+      clashes(upper, lower) and upper.distance + lower.distance <= links
+    }
+  }
+}
+
+spec fn is_nearest_first(samples: [Reached]) -> Bool {
+  every j in 0..samples.size {
+    every i in 0..j { samples[i].distance <= samples[j].distance }
+  }
+}
+
+spec fn is_staircase(steps: [Reached]) -> Bool {
+  is_nearest_first(steps) and every j in 0..steps.size {
+    every i in 0..j { steps[i].dating.range.oldest > steps[j].dating.range.oldest }
+  }
+}
+
+spec fn is_covered(lower: Reached, steps: [Reached]) -> Bool {
+  any step in steps {
+    step.distance <= lower.distance and step.dating.range.oldest <= lower.dating.range.oldest
+  }
+}
+
+spec fn lists_samples(site: Site, found: [Arrival?], samples: [Reached]) -> Bool {
+  found.size == site.deposits.size
+    and (every it in samples {
+      site.datings.has(it.dating) and found[it.dating.deposit]?.distance == it.distance
+    })
+    and every dating in site.datings {
+      if found[dating.deposit] is some(arrival) {
+        samples.has(Reached { dating, distance: arrival.distance })
+      }
+    }
+}
+
+proof fn is_reached_upward(
+  site: Site,
+  found: [Arrival?],
+  from: Deposit,
+  chain: [Entry],
+  distance: Int,
+) {
+  require is_among(chain, site.entries),
+    end_of(chain, from) is some(end) and is_within(found, site.number(end), distance)
+  require every link in site.links { network.is_followed(found, link.older, link.younger) }
+  claim is_within(found, site.number(from), distance + chain.size)
+
+  if chain.last() is some(last) and end_of(chain[..chain.size - 1], from) is some(before) {
+    site.has_link(last.record, before)
+    is_reached_upward(site, found, from, chain[..chain.size - 1], distance + 1)
+  }
+}
+
+// The way down between a clash's samples, cut where it passes a deposit whose sheet the clash uses.
+spec fn halves(chain: [Entry], deposit: Deposit) -> (Chain, Chain) {
+  opaque
+
+  require is_clash(chain), uses_sheet(chain, deposit)
+  claim result.0.entries.size + result.1.entries.size == chain.size - 2
+  claim (every entry in result.0.entries { chain.has(entry) })
+    and every entry in result.1.entries { chain.has(entry) }
+  claim end_of(result.0.entries, chain[0].record.deposit) == deposit
+  claim end_of(result.1.entries, deposit) == chain[chain.size - 1].record.deposit
+
+  top = chain[0].record.deposit
+  between = chain[1..chain.size - 1]
+  at = if top == deposit { 0 } else { chains.passing(between, top, deposit) }
+  prove top == deposit
+    or chain[chain.size - 1].record.deposit == deposit
+    or uses_sheet(between, deposit)
+  prove between[..at] + between[at..] == between
+  proof chains.end_of_both(between[..at], between[at..], top)
+  (Chain { entries: between[..at] }, Chain { entries: between[at..] })
+}
+
+proof fn clash_is_mentioned(site: Site, deposit: Deposit, chain: [Entry]) {
+  require is_among(chain, site.entries), is_clash(chain), uses_sheet(chain, deposit)
+  claim site.number(deposit) >= 0
+
+  site.has_dating(chain[0].record)
+  site.has_ends(halves(chain, deposit).0.entries, chain[0].record.deposit)
+}
+
+proof fn clash_is_reached(
+  site: Site,
+  deposit: Deposit,
+  above: [Arrival?],
+  below: [Arrival?],
+  uppers: [Reached],
+  lowers: [Reached],
+  chain: [Entry],
+) {
+  require is_among(chain, site.entries), is_clash(chain), uses_sheet(chain, deposit)
+  require is_within(above, site.number(deposit), 0), is_within(below, site.number(deposit), 0)
+  require every link in site.links {
+    network.is_followed(above, link.older, link.younger)
+      and network.is_followed(below, link.younger, link.older)
+  }
+
+  require lists_samples(site, above, uppers), lists_samples(site, below, lowers)
+  claim has_clash_within(uppers, lowers, chain.size - 2)
+
+  (first, second) = halves(chain, deposit)
+  is_reached_upward(site, above, chain[0].record.deposit, first.entries, 0)
+  is_reached_downward(site, below, deposit, second.entries)
+  site.has_dating(chain[0].record)
+  site.has_dating(chain[chain.size - 1].record)
+}
