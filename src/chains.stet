@@ -34,16 +34,28 @@ pub spec fn joins(chain: [Entry], one: Deposit, other: Deposit) -> Bool {
   are_matches(chain) and end_of(chain, one) == other
 }
 
+// Whether some chain of these entries leads from one deposit to the other. It's all matches, or
+// else it has a step down, and then `from` is the younger.
+pub spec fn leads(entries: [Entry], from: Deposit, to: Deposit, by_matches: Bool) -> Bool {
+  any chain: Chain {
+    is_among(chain.entries, entries)
+      and end_of(chain.entries, from) == to
+      and are_matches(chain.entries) == by_matches
+  }
+}
+
 // Whether the two are the same deposit, by any number of these entries' matches.
 pub spec fn are_matched(entries: [Entry], one: Deposit, other: Deposit) -> Bool {
-  any chain: Chain {
-    is_among(chain.entries, entries) and joins(chain.entries, one, other)
-  }
+  leads(entries, one, other, true)
 }
 
 // A loop comes back to where it started, and not by matches alone.
 pub spec fn is_loop(chain: [Entry], deposit: Deposit) -> Bool {
   end_of(chain, deposit) == deposit and not are_matches(chain)
+}
+
+pub spec fn has_loop(entries: [Entry]) -> Bool {
+  any deposit: Deposit { leads(entries, deposit, deposit, false) }
 }
 
 // A sample, the way down from its deposit, and a sample there that's wholly younger.
@@ -116,5 +128,40 @@ pub proof fn is_among_more(fewer: [Entry], more: [Entry]) {
   require is_among(fewer, more)
   claim every chain: Chain {
     if is_among(chain.entries, fewer) { is_among(chain.entries, more) }
+  }
+}
+
+pub proof fn leads_by(entries: [Entry], chain: Chain, from: Deposit) {
+  require is_among(chain.entries, entries)
+  claim if end_of(chain.entries, from) is some(to) {
+    leads(entries, from, to, are_matches(chain.entries))
+  }
+}
+
+pub proof fn leads_on(
+  entries: [Entry],
+  from: Deposit,
+  middle: Deposit,
+  to: Deposit,
+  first: Bool,
+  second: Bool,
+) {
+  require leads(entries, from, middle, first), leads(entries, middle, to, second)
+  claim leads(entries, from, to, first and second)
+
+  prove every one: Chain {
+    every other: Chain {
+      if is_among(one.entries, entries)
+          and end_of(one.entries, from) == middle
+          and is_among(other.entries, entries)
+          and end_of(other.entries, middle) == to {
+        leads(entries, from, to, are_matches(one.entries) and are_matches(other.entries))
+      }
+    }
+  } by {
+    end_of_both(one.entries, other.entries, from)
+    prove are_matches(one.entries + other.entries)
+      == (are_matches(one.entries) and are_matches(other.entries))
+    leads_by(entries, Chain { entries: one.entries + other.entries }, from)
   }
 }

@@ -1,5 +1,6 @@
 // Works out the order in which deposits formed.
-import graph { Graph }
+import ./chains
+import ./walk
 import ./site { Link, Site }
 
 // Ranks the deposits from the oldest up. Two share a rank only if matches join them. Returns none
@@ -12,26 +13,18 @@ pub fn ranks(site: Site) -> List<u32>? {
     every chain: [Link] { not is_loop(chain, site.links) }
   }
 
-  edges: List<(Int, Int)> = site.links.map(link => (link.younger, link.older))
-  network = Graph.from_edges(site.deposits.size, edges) else panic("links join the site's deposits")
+  // **Only a loop stops it,** and deposits share a rank only if matches join them.
+  claim if result is none { chains.has_loop(site.entries) }
+  claim if result is some(found) {
+    found.size == site.deposits.size and walk.ties_are_matches(site, found)
+  }
 
-  // A component's number is above that of all it can reach. Matches alone may join a component.
-  found = network.strongly_connected_components().labels
-  if not site.links.all(link => follows_link(found, link)) { return none }
-
+  found = try walk.finishing_order(site)
   prove every chain: [Link] { not is_loop(chain, site.links) } by {
     ranks_rule_out_loop(found, site.links, chain)
   }
 
   found
-}
-
-fn follows_link(ranked: [u32], link: Link) -> Bool {
-  if link.is_match {
-    ranked[link.younger] == ranked[link.older]
-  } else {
-    ranked[link.younger] > ranked[link.older]
-  }
 }
 
 pub spec fn follows_links(ranked: [u32], links: [Link]) -> Bool {

@@ -1,6 +1,6 @@
 // A list of records, seen as a graph whose nodes are deposits. Matched deposits are never merged.
 // Each keeps its own observations, and a match is just a link in each direction.
-import ./chains { end_of, step }
+import ./chains { Chain, end_of, step }
 import ./network { Edge, Network }
 import ./records { AgeRange, Deposit, Entry, is_recorded, Record, SampleCode }
 
@@ -140,12 +140,17 @@ pub fn Site.has_sheet(self, deposit: Size) -> Bool { not @sheets[deposit].is_emp
 
 // The links as edges from younger deposits to older ones, at the same positions.
 pub fn Site.downward(self) -> Network {
-  claim result.first.size == @deposits.size and result.edges.size == @links.size
-  claim every at, link in @links {
-    result.edges[at] == Edge { from: link.younger, to: link.older }
-  }
+  claim @is_downward(result)
 
   Network.of(@deposits.size, @links.map(link => Edge { from: link.younger, to: link.older }))
+}
+
+pub spec fn Site.is_downward(self, down: Network) -> Bool {
+  down.first.size == @deposits.size
+    and down.edges.size == @links.size
+    and every at, link in @links {
+      down.edges[at] == Edge { from: link.younger, to: link.older }
+    }
 }
 
 pub fn Site.upward(self) -> Network {
@@ -255,5 +260,39 @@ pub proof fn Site.has_dating(self, record: Record) {
         and dating.code == sample.code
         and dating.range == sample.range
     }
+  }
+}
+
+// `chains.leads`, of deposits by their numbers.
+pub spec fn Site.leads(self, from: Int, to: Int, by_matches: Bool) -> Bool {
+  opaque
+  0 <= from < @deposits.size
+    and 0 <= to < @deposits.size
+    and chains.leads(@entries, @deposits[from], @deposits[to], by_matches)
+}
+
+pub proof fn Site.leads_to_itself(self, deposit: Int) {
+  require 0 <= deposit < @deposits.size
+  claim @leads(deposit, deposit, true)
+
+  chains.leads_by(@entries, Chain { entries: [] }, @deposits[deposit])
+}
+
+pub proof fn Site.leads_along(self, link: Link) {
+  require @links.has(link)
+  claim @leads(link.younger, link.older, link.is_match)
+
+  chain = Chain { entries: [@entries[link.entry]] }
+  @trail_is_chain([link], chain.entries, link.younger, link.older)
+  chains.leads_by(@entries, chain, @deposits[link.younger])
+}
+
+pub proof fn Site.leads_on(self, from: Int, middle: Int, to: Int, first: Bool, second: Bool) {
+  claim if @leads(from, middle, first) and @leads(middle, to, second) {
+    @leads(from, to, first and second)
+  }
+
+  if @leads(from, middle, first) and @leads(middle, to, second) {
+    chains.leads_on(@entries, @deposits[from], @deposits[middle], @deposits[to], first, second)
   }
 }
