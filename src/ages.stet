@@ -1,5 +1,6 @@
 // Carries laboratory ages through the layers.
-import ./records { Years }
+import ./chains { Chain, end_of, is_among }
+import ./records { Deposit, Entry, Years }
 import ./site { Dating, Link, Site }
 
 // A minimum age is carried down to older deposits, and a maximum age up to younger ones.
@@ -224,5 +225,112 @@ pub proof fn limit_is_sound(site: Site, side: Side, found: [Limit?], ages: [Int]
 
   if found[deposit] is some(limit) and limit.link is some(at) {
     limit_is_sound(site, side, found, ages, side.source(site.links[at]))
+  }
+}
+
+// Relationships lead between a deposit and the sample that limits it.
+proof fn limit_is_linked(site: Site, side: Side, found: [Limit?], deposit: Int) {
+  require are_explained(site, side, found), 0 <= deposit < found.size
+  claim if found[deposit] is some(limit) {
+    if side is :at_least {
+      is_no_older(site, site.datings[limit.dating].deposit, deposit)
+    } else {
+      is_no_older(site, deposit, site.datings[limit.dating].deposit)
+    }
+  }
+
+  decreases found[deposit]?.distance else 0
+
+  site.leads_to_itself(deposit)
+  if found[deposit] is some(limit) and limit.link is some(at) {
+    link = site.links[at]
+    sampled = site.datings[limit.dating].deposit
+    limit_is_linked(site, side, found, side.source(link))
+    site.leads_along(link)
+    site.leads_on(
+      sampled,
+      link.younger,
+      link.older,
+      site.leads(sampled, link.younger, true),
+      link.is_match,
+    )
+    site.leads_on(
+      link.younger,
+      link.older,
+      sampled,
+      link.is_match,
+      site.leads(link.older, sampled, true),
+    )
+  }
+}
+
+spec fn is_no_older(site: Site, one: Int, other: Int) -> Bool {
+  site.leads(one, other, true) or site.leads(one, other, false)
+}
+
+// A minimum can only pass a maximum if the two samples behind them clash.
+pub proof fn crossed_limits_clash(
+  site: Site,
+  minimums: [Limit?],
+  maximums: [Limit?],
+  deposit: Int,
+) {
+  require are_explained(site, :at_least, minimums), are_explained(site, :at_most, maximums)
+  require 0 <= deposit < site.deposits.size
+  claim if minimums[deposit] is some(low)
+      and maximums[deposit] is some(high)
+      and low.years > high.years {
+    chains.has_clash(site.entries)
+  }
+
+  if minimums[deposit] is some(low) and maximums[deposit] is some(high) and low.years > high.years {
+    upper = site.datings[low.dating]
+    lower = site.datings[high.dating]
+    limit_is_linked(site, :at_least, minimums, deposit)
+    limit_is_linked(site, :at_most, maximums, deposit)
+    first = site.leads(upper.deposit, deposit, true)
+    second = site.leads(deposit, lower.deposit, true)
+    site.leads_on(upper.deposit, deposit, lower.deposit, first, second)
+    prove chains.leads(
+      site.entries,
+      site.deposits[upper.deposit],
+      site.deposits[lower.deposit],
+      first and second,
+    )
+    chains.samples_clash(
+      site.entries,
+      site.entries[upper.entry],
+      site.entries[lower.entry],
+      first and second,
+    )
+  }
+}
+
+// No two samples clash if there are ages that fit them all.
+pub proof fn ages_rule_out_clash(site: Site, ages: [Int]) {
+  require site.allows(ages)
+  claim not chains.has_clash(site.entries)
+
+  prove every chain: Chain {
+    if is_among(chain.entries, site.entries) and chain.entries.size >= 2 {
+      not chains.is_clash(chain.entries)
+    }
+  } by {
+    last = chain.entries.size - 1
+    site.has_dating(chain.entries[0].record)
+    site.has_dating(chain.entries[last].record)
+    ages_rise_along(site, ages, chain.entries[1..last], chain.entries[0].record.deposit)
+  }
+}
+
+proof fn ages_rise_along(site: Site, ages: [Int], chain: [Entry], from: Deposit) {
+  require site.allows(ages), is_among(chain, site.entries)
+  claim if site.number(from) >= 0 and end_of(chain, from) is some(to) {
+    site.number(to) >= 0 and ages[site.number(from)] <= ages[site.number(to)]
+  }
+
+  if chain.last() is some(last) and end_of(chain[..chain.size - 1], from) is some(before) {
+    ages_rise_along(site, ages, chain[..chain.size - 1], from)
+    site.has_link(last.record, before)
   }
 }

@@ -68,6 +68,13 @@ pub spec fn is_clash(chain: [Entry]) -> Bool {
       == chain[chain.size - 1].record.deposit
 }
 
+pub spec fn has_clash(entries: [Entry]) -> Bool {
+  any chain: Chain { is_among(chain.entries, entries) and is_clash(chain.entries) }
+}
+
+// Whether some deposit would be older than itself, by its relationships or by its dates.
+pub spec fn is_contradictory(entries: [Entry]) -> Bool { has_loop(entries) or has_clash(entries) }
+
 // One sample code, recorded in two different ways.
 pub spec fn share_a_code(one: Record, other: Record) -> Bool {
   one != other
@@ -163,5 +170,25 @@ pub proof fn leads_on(
     prove are_matches(one.entries + other.entries)
       == (are_matches(one.entries) and are_matches(other.entries))
     leads_by(entries, Chain { entries: one.entries + other.entries }, from)
+  }
+}
+
+pub proof fn samples_clash(entries: [Entry], upper: Entry, lower: Entry, by_matches: Bool) {
+  require entries.has(upper), entries.has(lower)
+  require leads(entries, upper.record.deposit, lower.record.deposit, by_matches)
+  require upper.record.finding is :sample(one)
+    and lower.record.finding is :sample(other)
+    and one.range.youngest > other.range.oldest
+  claim has_clash(entries)
+
+  prove every between: Chain {
+    if is_among(between.entries, entries)
+        and end_of(between.entries, upper.record.deposit) == lower.record.deposit {
+      has_clash(entries)
+    }
+  } by {
+    whole = Chain { entries: [upper] + between.entries + [lower] }
+    prove whole.entries[1..whole.entries.size - 1] == between.entries
+    prove is_among(whole.entries, entries) and is_clash(whole.entries)
   }
 }

@@ -1,5 +1,6 @@
 // Works out the order in which deposits formed.
-import ./chains
+import ./chains { are_matches, Chain, end_of, is_among }
+import ./records { Deposit, Entry }
 import ./walk
 import ./site { Link, Site }
 
@@ -14,12 +15,13 @@ pub fn ranks(site: Site) -> List<u32>? {
   }
 
   // **Only a loop stops it,** and deposits share a rank only if matches join them.
-  claim if result is none { chains.has_loop(site.entries) }
+  claim (result is none) == chains.has_loop(site.entries)
   claim if result is some(found) {
     found.size == site.deposits.size and walk.ties_are_matches(site, found)
   }
 
   found = try walk.finishing_order(site)
+  proof ranks_agree_with_records(site, found)
   prove every chain: [Link] { not is_loop(chain, site.links) } by {
     ranks_rule_out_loop(found, site.links, chain)
   }
@@ -65,4 +67,46 @@ proof fn ranks_fall_along(ranked: [u32], links: [Link], chain: [Link], last: Int
   }
 
   if last > 0 { ranks_fall_along(ranked, links, chain, last - 1) }
+}
+
+pub proof fn ranks_agree_with_records(site: Site, ranked: [u32]) {
+  require ranked.size == site.deposits.size, follows_links(ranked, site.links)
+  claim not chains.has_loop(site.entries)
+  claim every one in 0..ranked.size {
+    every other in 0..ranked.size {
+      if site.leads(one, other, true) { ranked[one] == ranked[other] }
+    }
+  }
+
+  prove every chain: Chain {
+    every from: Deposit {
+      if is_among(chain.entries, site.entries) and chain.entries.size > 0 {
+        falls_along(site, ranked, chain.entries, from)
+      }
+    }
+  } by {
+    ranks_fall_along_records(site, ranked, chain.entries, from)
+  }
+}
+
+spec fn falls_along(site: Site, ranked: [u32], chain: [Entry], from: Deposit) -> Bool {
+  to = end_of(chain, from) else return true
+  upper = ranked.get(site.number(from)) else return false
+  lower = ranked.get(site.number(to)) else return false
+  if are_matches(chain) { upper == lower } else { upper > lower }
+}
+
+proof fn ranks_fall_along_records(site: Site, ranked: [u32], chain: [Entry], from: Deposit) {
+  require follows_links(ranked, site.links), is_among(chain, site.entries), chain.size > 0
+  claim falls_along(site, ranked, chain, from)
+
+  rest = chain[..chain.size - 1]
+  if end_of(rest, from) is some(before) {
+    if rest.size > 0 { ranks_fall_along_records(site, ranked, rest, from) }
+    site.has_link(chain[rest.size].record, before)
+    prove are_matches(chain) == (are_matches(rest) and chains.is_match(chain[rest.size].record))
+    prove every link in site.links {
+      if link.is_match { ranked[link.younger] == ranked[link.older] }
+    }
+  }
 }

@@ -1,5 +1,6 @@
 // All that follows from the records. It's worked out afresh each time, and never saved.
 import ./ages { Limit, Side }
+import ./chains
 import ./order
 import ./records
 import ./site { Link, Site }
@@ -34,12 +35,18 @@ pub type Sequence {
 pub fn Sequence.of(take site: Site) -> Sequence? {
   claim if result is some(sequence) { identical(sequence.site, old site) }
 
+  // **Just when they agree.** Records have a sequence unless they hold a loop or a clash of dates.
+  claim (result is none) == chains.is_contradictory(old site.entries)
+
   ranks = try order.ranks(site)
   minimums = ages.limits(site, :at_least)
   maximums = ages.limits(site, :at_most)
   for deposit in 0..site.deposits.size {
+    proof ages.crossed_limits_clash(site, minimums, maximums, deposit)
     if minimum(minimums[deposit]) > maximum(maximums[deposit]) { return none }
   }
+
+  proof ages.ages_rule_out_clash(site, minimums.map(limit => minimum(limit)))
 
   // Neither limit falls on the way down through the layers, so sorting by them keeps to the
   // relationships. It also orders unrelated deposits whose dates tell them apart.
