@@ -323,6 +323,24 @@ pub proof fn ages_rule_out_clash(site: Site, ages: [Int]) {
   }
 }
 
+pub proof fn matches_share_ages(site: Site, ages: [Int], one: Int, other: Int) {
+  require site.allows(ages)
+  claim if site.leads(one, other, true) and site.leads(other, one, true) {
+    ages[one] == ages[other]
+  }
+
+  prove every chain: Chain {
+    every from in 0..ages.size {
+      if is_among(chain.entries, site.entries)
+          and end_of(chain.entries, site.deposits[from]) is some(to) {
+        site.number(to) >= 0 and ages[from] <= ages[site.number(to)]
+      }
+    }
+  } by {
+    ages_rise_along(site, ages, chain.entries, site.deposits[from])
+  }
+}
+
 proof fn ages_rise_along(site: Site, ages: [Int], chain: [Entry], from: Deposit) {
   require site.allows(ages), is_among(chain, site.entries)
   claim if site.number(from) >= 0 and end_of(chain, from) is some(to) {

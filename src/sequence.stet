@@ -4,6 +4,7 @@ import ./chains
 import ./order
 import ./records
 import ./site { Link, Site }
+import ./walk
 
 pub type Sequence {
   pub readonly site: Site,
@@ -30,6 +31,13 @@ pub type Sequence {
   }
   claim @oldest_first.size == @site.deposits.size
     and every deposit in 0..@site.deposits.size { @oldest_first.has(deposit) }
+  // **One number for one deposit.** Two share a place just when matches join them.
+  claim @places.size == @site.deposits.size and every one in 0..@places.size {
+    every other in 0..@places.size {
+      (@places[one] == @places[other]) == @site.leads(one, other, true)
+    }
+  }
+  claim counts_up(@oldest_first, @places)
 
 // Returns none if the records contradict each other.
 pub fn Sequence.of(take site: Site) -> Sequence? {
@@ -55,6 +63,9 @@ pub fn Sequence.of(take site: Site) -> Sequence? {
     .sorted_by(
       deposit => (-minimum(minimums[deposit]), -maximum(maximums[deposit]), ranks[deposit])
     )
+  proof order.ranks_agree_with_records(site, ranks)
+  proof ties_have_same_limits(site, ranks, minimums, maximums)
+  prove keeps_ties_together(oldest_first, ranks)
   Sequence { site, places: places_in(oldest_first, ranks), oldest_first, minimums, maximums }
 }
 
@@ -80,11 +91,68 @@ fn minimum(limit: Limit?) -> Int { limit?.years else 0 }
 fn maximum(limit: Limit?) -> Int { limit?.years else records.max_years }
 
 fn places_in(oldest_first: [Size], ranks: [u32]) -> List<Int> {
+  proved require keeps_ties_together(oldest_first, ranks), oldest_first.all_distinct(it => it)
+  proved require every deposit in 0..ranks.size { oldest_first.has(deposit) }
+  claim result.size == ranks.size and counts_up(oldest_first, result)
+  claim every one in 0..ranks.size {
+    every other in 0..ranks.size {
+      (result[one] == result[other]) == (ranks[one] == ranks[other])
+    }
+  }
+
   var places = List.filled(ranks.size, 0), place = 0
   for at, deposit in oldest_first {
+    invariant places.size == ranks.size and counts_up(oldest_first[..at], places)
+    invariant place == if at == 0 { 0 } else { places[oldest_first[at - 1]] }
+    invariant every i in 0..at { places[oldest_first[i]] <= place }
+    invariant every j in 0..at {
+      every i in 0..j {
+        (places[oldest_first[i]] == places[oldest_first[j]])
+          == (ranks[oldest_first[i]] == ranks[oldest_first[j]])
+      }
+    }
+
     if at == 0 or ranks[deposit] != ranks[oldest_first[at - 1]] { place += 1 }
     places[deposit] = place
   }
 
   places
+}
+
+// ## Proofs
+
+// The places start at 1, and each is the same as the one before it or the next number.
+spec fn counts_up(oldest_first: [Size], places: [Int]) -> Bool {
+  (every deposit in oldest_first { deposit < places.size })
+    and (oldest_first.size == 0 or places[oldest_first[0]] == 1)
+    and every i in 1..oldest_first.size {
+      0 <= places[oldest_first[i]] - places[oldest_first[i - 1]] <= 1
+    }
+}
+
+spec fn keeps_ties_together(oldest_first: [Size], ranks: [u32]) -> Bool {
+  (every deposit in oldest_first { deposit < ranks.size }) and every j in 1..oldest_first.size {
+    every i in 0..j {
+      if ranks[oldest_first[i]] == ranks[oldest_first[j]] {
+        ranks[oldest_first[j - 1]] == ranks[oldest_first[j]]
+      }
+    }
+  }
+}
+
+proof fn ties_have_same_limits(site: Site, ranks: [u32], minimums: [Limit?], maximums: [Limit?]) {
+  require ranks.size == site.deposits.size, walk.ties_are_matches(site, ranks)
+  require site.allows(minimums.map(limit => minimum(limit))),
+    site.allows(maximums.map(limit => maximum(limit)))
+  claim every one in 0..ranks.size {
+    every other in 0..ranks.size {
+      if ranks[one] == ranks[other] {
+        minimum(minimums[one]) == minimum(minimums[other])
+          and maximum(maximums[one]) == maximum(maximums[other])
+      }
+    }
+  } by {
+    ages.matches_share_ages(site, minimums.map(limit => minimum(limit)), one, other)
+    ages.matches_share_ages(site, maximums.map(limit => maximum(limit)), one, other)
+  }
 }
