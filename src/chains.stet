@@ -89,6 +89,16 @@ pub spec fn has_code_twice(entries: [Entry]) -> Bool {
   }
 }
 
+// What holds of the records that have been accepted.
+pub spec fn agree(entries: [Entry]) -> Bool {
+  not is_contradictory(entries) and not has_code_twice(entries)
+}
+
+pub spec fn agree_apart_from(entries: [Entry], deposit: Deposit) -> Bool {
+  opaque
+  agree(entries.filter(entry => entry.record.deposit != deposit))
+}
+
 // Whether any of the entries is from this deposit's sheet.
 pub spec fn uses_sheet(chain: [Entry], deposit: Deposit) -> Bool {
   any entry in chain { entry.record.deposit == deposit }
@@ -190,5 +200,53 @@ pub proof fn samples_clash(entries: [Entry], upper: Entry, lower: Entry, by_matc
     whole = Chain { entries: [upper] + between.entries + [lower] }
     prove whole.entries[1..whole.entries.size - 1] == between.entries
     prove is_among(whole.entries, entries) and is_clash(whole.entries)
+  }
+}
+
+pub proof fn fewer_agree(fewer: [Entry], more: [Entry]) {
+  require is_among(fewer, more)
+  claim if has_loop(fewer) { has_loop(more) }
+  claim if has_clash(fewer) { has_clash(more) }
+  claim if has_code_twice(fewer) { has_code_twice(more) }
+
+  is_among_more(fewer, more)
+  prove every deposit: Deposit {
+    if leads(fewer, deposit, deposit, false) { leads(more, deposit, deposit, false) }
+  }
+}
+
+// If the other sheets agree, whatever is wrong involves this one.
+pub proof fn faults_use_sheet(entries: [Entry], deposit: Deposit) {
+  claim if agree_apart_from(entries, deposit) and has_code_twice(entries) {
+    uses_sheet(entries, deposit)
+  }
+
+  claim every chain: Chain {
+    if agree_apart_from(entries, deposit)
+        and is_among(chain.entries, entries)
+        and is_clash(chain.entries) {
+      uses_sheet(chain.entries, deposit)
+    }
+  }
+
+  claim every chain: Chain {
+    every from: Deposit {
+      if agree_apart_from(entries, deposit)
+          and is_among(chain.entries, entries)
+          and is_loop(chain.entries, from) {
+        uses_sheet(chain.entries, deposit)
+      }
+    }
+  }
+
+  others = entries.filter(entry => entry.record.deposit != deposit)
+  prove every chain: Chain {
+    if is_among(chain.entries, entries) and not uses_sheet(chain.entries, deposit) {
+      is_among(chain.entries, others)
+    }
+  }
+
+  prove if agree(others) {
+    every from: Deposit { not leads(others, from, from, false) }
   }
 }

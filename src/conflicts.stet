@@ -42,6 +42,33 @@ pub spec fn is_real(conflict: Conflict) -> Bool {
   }
 }
 
+// Whether these entries have no shorter conflict of this kind, and none of a kind that comes first.
+pub spec fn is_shortest(conflict: Conflict, entries: [Entry]) -> Bool {
+  size = conflict.entries.size
+  match conflict.kind {
+    :order(_) => every chain: Chain {
+      every from: Deposit {
+        if is_among(chain.entries, entries) and is_loop(chain.entries, from) {
+          size <= chain.entries.size
+        }
+      }
+    }
+    :repeated_sample(_) => not chains.has_loop(entries)
+    :ages(_, _, _, _) => not chains.has_loop(entries)
+      and not chains.has_code_twice(entries)
+      and every chain: Chain {
+        if is_among(chain.entries, entries) and is_clash(chain.entries) {
+          size <= chain.entries.size
+        }
+      }
+    :still_matched(one, other) => every chain: Chain {
+      if is_among(chain.entries, entries) and joins(chain.entries, one, other) {
+        size <= chain.entries.size
+      }
+    }
+  }
+}
+
 pub spec fn cites(conflict: Conflict, entries: [Entry]) -> Bool {
   every entry in conflict.entries { entries.has(entry) }
 }
@@ -338,6 +365,7 @@ pub fn matches_between(site: Site, one: Deposit, other: Deposit) -> Conflict? {
     found.kind == :still_matched(one, other)
       and cites(found, site.entries)
       and joins(found.entries, one, other)
+      and is_shortest(found, site.entries)
   }
 
   // Whenever there's such a chain, one is found that's no longer.

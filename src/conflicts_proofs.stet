@@ -170,3 +170,11 @@ proof fn clash_is_reached(
   site.has_dating(chain[0].record)
   site.has_dating(chain[chain.size - 1].record)
 }
+
+pub proof fn is_shortest_of_fewer(conflict: Conflict, fewer: [Entry], more: [Entry]) {
+  require is_among(fewer, more)
+  claim if is_shortest(conflict, more) { is_shortest(conflict, fewer) }
+
+  chains.is_among_more(fewer, more)
+  chains.fewer_agree(fewer, more)
+}

@@ -1,5 +1,5 @@
 // A change that's being prepared on one connection. Nobody else sees it until it's accepted whole.
-import ./chains { are_matched, is_among }
+import ./chains { agree, are_matched, is_among }
 import ./conflicts { Conflict }
 import ./records { Deposit, Entry, Finding, is_recorded, Label, Record }
 import ./refusal { Refusal }
@@ -79,6 +79,21 @@ pub fn submit(edit state: State, draft: Draft) -> Outcome {
     one == other or not are_matched(state.accepted(), one, other)
   }
 
+  // **A real conflict,** among the lines and the records that would still stand.
+  claim if succeeds and result is :conflict(found) {
+    conflicts.is_real(found)
+      and conflicts.cites(found, draft.proposal(old state))
+      and draft.subject.may_meet(found.kind)
+  }
+
+  // **The shortest,** and none is missed. state.stet proves that the accepted records always agree.
+  claim if succeeds and agree((old state).accepted()) {
+    match result {
+      :conflict(found) => conflicts.is_shortest(found, draft.proposal(old state))
+      :accepted(_) => agree(state.accepted())
+    }
+  }
+
   // **Refused only for cause.**
   claim if fails { draft.may_be_refused(old state) }
 
@@ -86,11 +101,16 @@ pub fn submit(edit state: State, draft: Draft) -> Outcome {
   draft.subject.check(state, standing)
   Plan { withdrawn, unchanged, added, proposed } = draft.plan(standing)
   site = Site.of(proposed)
-  if draft.subject.conflict_in(site) is some(found) { return :conflict(found) }
+  proof draft.leaves_others_agreeing(state, site.entries)
+  if draft.subject.conflict_in(site) is some(found) {
+    proof conflicts.is_shortest_of_fewer(found, draft.proposal(state), site.entries)
+    return :conflict(found)
+  }
 
   filed = carry_out(edit state, withdrawn, added)
   prove is_among(state.accepted(), site.entries)
   proof chains.is_among_more(state.accepted(), site.entries)
+  proof chains.fewer_agree(state.accepted(), site.entries)
   :accepted(Receipt { filed, withdrawn, unchanged })
 }
 
@@ -189,8 +209,24 @@ fn Subject.conflict_in(self, site: Site) -> Conflict? {
     one == other or not are_matched(site.entries, one, other)
   }
 
+  claim if result is some(found) {
+    conflicts.is_real(found) and conflicts.cites(found, site.entries) and @may_meet(found.kind)
+  }
+
+  claim if @is_the_only_risk(site.entries) {
+    if result is some(found) {
+      conflicts.is_shortest(found, site.entries)
+    } else {
+      agree(site.entries)
+    }
+  }
+
   match self {
-    :sheet(deposit) => conflicts.through(site, deposit)
+    :sheet(deposit) => {
+      proof chains.faults_use_sheet(site.entries, deposit)
+      proof site.has_number(deposit)
+      conflicts.through(site, deposit)
+    }
     :separation(one, other) => conflicts.matches_between(site, one, other)
     :withdrawal(_) => none  // Fewer records can't make a contradiction.
   }
@@ -258,5 +294,43 @@ spec fn Subject.is_missing(self, state: State) -> Bool {
     :sheet(_) => false
     :separation(one, other) => one == other or not are_matched(state.accepted(), one, other)
     :withdrawal(number) => state.filed.row(number) is none
+  }
+}
+
+// All that would stand if the draft were accepted as it is.
+spec fn Draft.proposal(self, state: State) -> [Entry] {
+  opaque
+
+  claim every entry: Entry {
+    result.has(entry)
+      == (@lines.has(entry) or (state.stands(entry) and not @asks_to_withdraw(entry)))
+  }
+
+  state.accepted().filter(entry => not @asks_to_withdraw(entry)) + @lines
+}
+
+spec fn Subject.may_meet(self, kind: conflicts.Kind) -> Bool {
+  match self {
+    :sheet(_) => kind is not :still_matched(_, _)
+    :separation(one, other) => kind == :still_matched(one, other)
+    :withdrawal(_) => false
+  }
+}
+
+// ## Proofs
+
+// Whether the entries agree, but for those of the sheet that's being submitted.
+spec fn Subject.is_the_only_risk(self, entries: [Entry]) -> Bool {
+  if self is :sheet(deposit) { chains.agree_apart_from(entries, deposit) } else { agree(entries) }
+}
+
+proof fn Draft.leaves_others_agreeing(self, state: State, proposed: [Entry]) {
+  require every entry in proposed { state.stands(entry) or @lines.has(entry) }
+  claim if agree(state.accepted()) { @subject.is_the_only_risk(proposed) }
+
+  if @subject is :sheet(deposit) {
+    chains.fewer_agree(proposed.filter(entry => entry.record.deposit != deposit), state.accepted())
+  } else {
+    chains.fewer_agree(proposed, state.accepted())
   }
 }

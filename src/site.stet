@@ -27,6 +27,7 @@ pub type Site {
   claim every dating in @datings { is_reported(dating, @entries, @deposits) }
   // **Nothing left out.** Each relationship and sample is in the graph, and a match is both ways.
   claim every at, entry in @entries { is_included(at, entry.record, @links, @datings) }
+  claim every entry in @entries { @deposits.has(entry.record.deposit) }
   claim every link in @links {
     if link.is_match {
       @links.has(Link { ..link, younger: link.older, older: link.younger })
@@ -295,4 +296,8 @@ pub proof fn Site.leads_on(self, from: Int, middle: Int, to: Int, first: Bool, s
   if @leads(from, middle, first) and @leads(middle, to, second) {
     chains.leads_on(@entries, @deposits[from], @deposits[middle], @deposits[to], first, second)
   }
+}
+
+pub proof fn Site.has_number(self, deposit: Deposit) {
+  claim if chains.uses_sheet(@entries, deposit) { @number(deposit) >= 0 }
 }

@@ -1,6 +1,7 @@
 // The saved records. Only what excavators wrote is saved, and never a conclusion drawn from it.
 import server/saved_state
 import server/store
+import ./chains
 import ./records { Deposit, Entry, is_recorded, Label, Record }
 import ./refusal { Refusal }
 import ./sequence { Sequence }
@@ -44,9 +45,26 @@ pub State is saved_state.Stored {
       tx.keeps_rule("a record is filed standing, and is withdrawn for good", are_one_way)
     proved require kept_one_way
 
-    has_sequence = Sequence.of(Site.of(after.standing())) is not none
+    has_sequence = after.has_sequence()
     tx.guard_rule("no deposit is older than itself", has_sequence)
+
+    // **The records always agree,** so the rule above never turns a submission back.
+    if not tx.skips_proof {
+      proved require if chains.agree(before.accepted()) { has_sequence }
+      proved require if chains.agree(before.accepted()) { chains.agree(after.accepted()) }
+    }
   }
+}
+
+pub proof fn new_cave_agrees() { claim chains.agree(State {}.accepted()) }
+
+fn State.has_sequence(self) -> Bool {
+  claim result == not chains.is_contradictory(@accepted())
+
+  standing = @standing()
+  proof chains.fewer_agree(standing, @accepted())
+  proof chains.fewer_agree(@accepted(), standing)
+  Sequence.of(Site.of(standing)) is not none
 }
 
 // What the first two rules ask of a change, for the claims of the functions that make one.
