@@ -71,27 +71,19 @@ fn explanations(sequence: Sequence, deposit: Size, max_links: Size) -> List<Text
   Side.all.flat_map(side => explain(sequence, deposit, side, max_links))
 }
 
-// Follows an inferred limit back to its sample. A limit from the deposit's own sample needs no
-// explaining, since that's on its sheet.
+// A limit from the deposit's own sample needs no explaining, since that's on its sheet.
 fn explain(sequence: Sequence, deposit: Size, side: Side, max_links: Size) -> List<Text> {
-  site = sequence.site
-  limit = sequence.limit(deposit, side) else return []
-  if limit.link is none { return [] }
+  reasons = sequence.reasons(deposit, side, max_links) else return []
+  if reasons.relationships.is_empty() { return [] }
 
-  var reasons = List<Text>(), reached = deposit
-  while sequence.limit(reached, side)?.link is some(at) {
-    if reasons.size == max_links {
-      reasons.push("then as explained for {site.deposits[reached]}")
-      break
-    }
-
-    reasons.push(site.entries[site.links[at].entry].text())
-    reached = side.source(site.links[at])
+  var lines = reasons.relationships.map(entry => entry.text())
+  if reasons.is_cut_short {
+    lines.push("then as explained for {sequence.site.deposits[reasons.reached]}")
   }
 
-  reasons.push(site.entries[site.datings[limit.dating].entry].text())
+  lines.push(reasons.sample.text())
   bound = if side is :at_least { "At least" } else { "At most" }
-  ["{bound} {limit.years.with_commas()} years old, because:"] + indented(reasons)
+  ["{bound} {reasons.years.with_commas()} years old, because:"] + indented(lines)
 }
 
 fn same_as(sequence: Sequence, deposit: Size) -> List<Text> {

@@ -2,7 +2,7 @@
 import ./ages { Limit, Side }
 import ./chains
 import ./order
-import ./records
+import ./records { Entry, Years }
 import ./site { Link, Site }
 import ./walk
 
@@ -70,20 +70,86 @@ pub fn Sequence.of(take site: Site) -> Sequence? {
 }
 
 pub fn Sequence.limit(self, deposit: Size, side: Side) -> Limit? {
+  claim result == @limits(side)[deposit]
+
   // **No false limit.** A limit never rules out an age that the records allow.
   claim every true_ages: [Int] {
     if @site.allows(true_ages) { ages.admits(side, result, true_ages[deposit]) }
   } by {
-    ages.limit_is_sound(
-      @site,
-      side,
-      if side is :at_least { @minimums } else { @maximums },
-      true_ages,
-      deposit,
-    )
+    ages.limit_is_sound(@site, side, @limits(side), true_ages, deposit)
   }
 
   if side is :at_least { @minimums[deposit] } else { @maximums[deposit] }
+}
+
+// Why a deposit has a limit. The relationships go from the deposit toward the sample, as far as the
+// deposit `reached`. If they were cut short, the rest are among that one's reasons.
+pub data Reasons {
+  years: Years,
+  relationships: List<Entry>,
+  reached: Size,
+  is_cut_short: Bool,
+  sample: Entry,
+}
+
+// Returns none if the deposit has no limit on this side.
+pub fn Sequence.reasons(self, deposit: Size, side: Side, max_links: Size) -> Reasons? {
+  require deposit < @site.deposits.size
+
+  // **Explained in order.** The reasons are records that lead, one after another, from the deposit
+  // to a sample that gives just this limit.
+  claim result?.years == @limits(side)[deposit]?.years
+  claim if result is some(found) { @explains(found, deposit, side) }
+  claim if result is some(found) and found.is_cut_short { found.relationships.size == max_links }
+
+  limit = try @limit(deposit, side)
+  var trail = List<Link>(), reached = deposit
+  while trail.size < max_links and @limit(reached, side)?.link is some(at) {
+    invariant trail.size <= max_links and @traces(trail, side, deposit, reached)
+    invariant @limits(side)[reached]?.dating == limit.dating
+
+    trail.push(@site.links[at])
+    reached = side.source(@site.links[at])
+  }
+
+  relationships = @site.cite(trail)
+  proof @site.trail_is_chain(trail.reversed(), relationships.reversed(), reached, deposit)
+  prove if side is :at_least {
+    @site.is_trail(trail.reversed(), reached, deposit)
+  } else {
+    @site.is_trail(trail, deposit, reached)
+  }
+
+  Reasons {
+    years: limit.years,
+    relationships,
+    reached,
+    is_cut_short: @limit(reached, side)?.link is not none,
+    sample: @site.entries[@site.datings[limit.dating].entry],
+  }
+}
+
+spec fn Sequence.explains(self, reasons: Reasons, deposit: Int, side: Side) -> Bool {
+  :sample(sample) = reasons.sample.record.finding else return false
+  own = @site.deposits.get(deposit) else return false
+  reached = @site.deposits.get(reasons.reached) else return false
+  @site.entries.has(reasons.sample)
+    and (every entry in reasons.relationships { @site.entries.has(entry) })
+    and (match side {
+      :at_least => reasons.years == sample.range.youngest
+        and chains.end_of(reasons.relationships.reversed(), reached) == own
+      :at_most => reasons.years == sample.range.oldest
+        and chains.end_of(reasons.relationships, own) == reached
+    })
+    and if reasons.is_cut_short {
+      @limits(side)[reasons.reached]?.dating == @limits(side)[deposit]?.dating
+    } else {
+      reasons.sample.record.deposit == reached
+    }
+}
+
+spec fn Sequence.limits(self, side: Side) -> [Limit?] {
+  if side is :at_least { @minimums } else { @maximums }
 }
 
 fn minimum(limit: Limit?) -> Int { limit?.years else 0 }
@@ -155,4 +221,16 @@ proof fn ties_have_same_limits(site: Site, ranks: [u32], minimums: [Limit?], max
     ages.matches_share_ages(site, minimums.map(limit => minimum(limit)), one, other)
     ages.matches_share_ages(site, maximums.map(limit => maximum(limit)), one, other)
   }
+}
+
+// Whether the links lead from one deposit to the other, against the way that limits are carried.
+spec fn Sequence.traces(self, trail: [Link], side: Side, from: Int, to: Int) -> Bool {
+  0 <= to < @site.deposits.size
+    and (every link in trail { @site.links.has(link) })
+    and (every i in 1..trail.size { side.source(trail[i - 1]) == side.target(trail[i]) })
+    and if trail.size == 0 {
+      from == to
+    } else {
+      side.target(trail[0]) == from and side.source(trail[trail.size - 1]) == to
+    }
 }

@@ -167,7 +167,10 @@ pub fn Site.upward(self) -> Network {
 pub fn Site.cite(self, trail: [Link]) -> List<Entry> {
   proved require every link in trail { @links.has(link) }
   claim result.size == trail.size and every entry in result { @entries.has(entry) }
-  claim every i, link in trail { chains.is_match(result[i].record) == link.is_match }
+  claim every i, link in trail {
+    result[i] == @entries[link.entry] and chains.is_match(result[i].record) == link.is_match
+  }
+
   claim every from: Size {
     every to: Size {
       if @is_trail(trail, from, to) { end_of(result, @deposits[from]) == @deposits[to] }
@@ -217,7 +220,7 @@ pub spec fn Site.is_trail(self, trail: [Link], from: Int, to: Int) -> Bool {
     }
 }
 
-proof fn Site.trail_is_chain(self, trail: [Link], chain: [Entry], from: Int, to: Int) {
+pub proof fn Site.trail_is_chain(self, trail: [Link], chain: [Entry], from: Int, to: Int) {
   require chain.size == trail.size,
     every i, link in trail { @links.has(link) and chain[i] == @entries[link.entry] }
   claim if @is_trail(trail, from, to) { end_of(chain, @deposits[from]) == @deposits[to] }
