@@ -146,12 +146,16 @@ fn spread(
 
   var done = 0
   while done < frontier.size {
+    decreases found.count(limit => limit is none) + frontier.size - done
+
     // Only the rest of the frontier has a limit that's still to be passed on.
     invariant is_spreading(site, side, found, frontier, done, years)
 
     deposit = frontier[done]
     limit = found[deposit] else panic("the frontier's deposits have limits")
+    spec total = found.count(it => it is none) + frontier.size
     for turn, at in leaving[deposit] {
+      invariant found.count(it => it is none) + frontier.size == total
       invariant are_explained(site, side, found), keeps(old found, found)
       invariant is_spreading(site, side, found, frontier, done, years)
       invariant done < frontier.size and frontier[done] == deposit and found[deposit] == limit

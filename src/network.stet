@@ -86,6 +86,7 @@ pub fn Network.search(self, start: Size) -> List<Arrival?> {
   found[start] = Arrival { distance: 0, edge: 0 }
   var frontier: List<Size> = [start], distance: Size = 0
   while not frontier.is_empty() {
+    decreases found.count(arrival => arrival is none) + frontier.size
     invariant found.size == @first.size
       and is_searching(@edges, start, found, distance, frontier, 0, [])
     invariant every node in 0..found.size {
@@ -93,12 +94,16 @@ pub fn Network.search(self, start: Size) -> List<Arrival?> {
     }
 
     var further = List<Size>()
+    spec unreached = found.count(arrival => arrival is none)
     for done, node in frontier {
+      invariant found.count(arrival => arrival is none) + further.size == unreached
       invariant found.size == @first.size
         and is_searching(@edges, start, found, distance, frontier, done, further)
 
       var at = @first[node]
       while at < @edges.size {
+        decreases @edges.size - at
+        invariant found.count(arrival => arrival is none) + further.size == unreached
         invariant found.size == @first.size
           and is_searching(@edges, start, found, distance, frontier, done, further)
         invariant at <= @edges.size and (at == @edges.size or @edges[at].from == node)

@@ -43,6 +43,8 @@ pub type Sequence {
 pub fn Sequence.of(take site: Site) -> Sequence? {
   claim if result is some(sequence) { identical(sequence.site, old site) }
 
+  claim terminates
+
   // **Just when they agree.** Records have a sequence unless they hold a loop or a clash of dates.
   claim (result is none) == chains.is_contradictory(old site.entries)
 

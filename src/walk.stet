@@ -42,6 +42,7 @@ pub fn finishing_order(site: Site) -> List<u32>? {
 
     if walk.leaders[start] is none { walk.begin(site, start) }
     while walk.path.last() is some(deposit) {
+      decreases walk.work_left(site)
       invariant walk.is_valid(site)
         and every earlier in 0..=start { walk.leaders[earlier] is not none }
 
@@ -77,11 +78,7 @@ fn Walk.begin(edit self, site: Site, start: Size) {
 fn Walk.follow(edit self, site: Site, down: Network) -> Bool {
   proved require @is_valid(site), site.is_downward(down)
   proved require @path.last() is some(deposit) and @cursors[deposit] < site.links.size
-  claim if result {
-    @is_valid(site) and @has_met_all(old self)
-  } else {
-    chains.has_loop(site.entries)
-  }
+  claim if result { @is_further(old self, site) } else { chains.has_loop(site.entries) }
 
   deposit = @path[@path.size - 1]
   link = site.links[@cursors[deposit]]
@@ -104,7 +101,7 @@ fn Walk.follow(edit self, site: Site, down: Network) -> Bool {
 fn Walk.enter(edit self, site: Site, link: Link, leader: Size) {
   proved require @is_valid(site), site.links.has(link), @path.last() == link.younger
   proved require @leaders[link.younger] == leader, @leaders[link.older] is none
-  claim @is_valid(site) and @has_met_all(old self)
+  claim @is_further(old self, site)
 
   proof site.leads_to_itself(link.older)
   proof site.leads_along(link)
@@ -127,7 +124,7 @@ fn Walk.enter(edit self, site: Site, link: Link, leader: Size) {
 fn Walk.pass(edit self, site: Site, down: Network, deposit: Size) {
   proved require @is_valid(site), site.is_downward(down), @path.last() == deposit
   proved require @cursors[deposit] < site.links.size and @is_settled(site.links[@cursors[deposit]])
-  claim @is_valid(site) and @has_met_all(old self)
+  claim @is_further(old self, site)
 
   @cursors[deposit] = down.next[@cursors[deposit]]
 }
@@ -136,7 +133,7 @@ fn Walk.pass(edit self, site: Site, down: Network, deposit: Size) {
 fn Walk.leave(edit self, site: Site) {
   proved require @is_valid(site),
     @path.last() is some(deposit) and @cursors[deposit] == site.links.size
-  claim @is_valid(site) and @has_met_all(old self)
+  claim @is_further(old self, site)
 
   deposit = @path.pop() else panic("the path isn't empty")
   if @leaders[deposit] == deposit {
@@ -172,6 +169,17 @@ fn Walk.ranks_of_deposits(self, site: Site) -> List<u32> {
 // ## Proofs
 
 spec fn Walk.leader(self, deposit: Int) -> Int { (@leaders.get(deposit) else none) else -1 }
+
+spec fn Walk.is_further(self, before: Walk, site: Site) -> Bool {
+  @is_valid(site) and @has_met_all(before) and @work_left(site) < before.work_left(site)
+}
+
+// Each deposit is entered and left once, and each link is passed once.
+spec fn Walk.work_left(self, site: Site) -> Int {
+  2 * @leaders.count(leader => leader is none)
+    + @path.size
+    + @cursors.sum(at => site.links.size - at)
+}
 
 spec fn Walk.has_met_all(self, before: Walk) -> Bool {
   @leaders.size == before.leaders.size
