@@ -76,6 +76,7 @@ pub spec fn cites(conflict: Conflict, entries: [Entry]) -> Bool {
 // Dates mean nothing until there's an order, so a loop of relationships comes before them.
 pub fn through(site: Site, deposit: Deposit) -> Conflict? {
   claim terminates
+  claim never panics
 
   // **Real.** What's shown is a contradiction, among the site's own entries.
   claim if result is some(found) {
@@ -364,6 +365,7 @@ fn ever_younger(lowers: [Reached]) -> List<Reached> {
 // The shortest chain of matches that joins two different deposits.
 pub fn matches_between(site: Site, one: Deposit, other: Deposit) -> Conflict? {
   claim terminates
+  claim never panics
   claim if result is some(found) {
     found.kind == :still_matched(one, other)
       and cites(found, site.entries)

@@ -87,6 +87,8 @@ pub fn Network.search(self, start: Size) -> List<Arrival?> {
   var frontier: List<Size> = [start], distance: Size = 0
   while not frontier.is_empty() {
     decreases found.count(arrival => arrival is none) + frontier.size
+    invariant distance + found.count(arrival => arrival is none) + min(frontier.size, 1)
+      <= found.size
     invariant found.size == @first.size
       and is_searching(@edges, start, found, distance, frontier, 0, [])
     invariant every node in 0..found.size {
