@@ -22,12 +22,17 @@ pub type Site {
 }
   // No deposit has two numbers.
   claim is_numbering(@deposits, @numbers)
+  // There's a deposit for each sheet, and none that no record mentions.
+  claim every entry in @entries { @deposits.has(entry.record.deposit) }
+  claim every deposit in @deposits {
+    any entry in @entries { mentions(entry.record, deposit) }
+  }
+  claim are_sheets(@sheets, @entries, @deposits, @entries.size)
   // **Nothing invented.** Each link and dating says just what its record does.
   claim every link in @links { is_stated(link, @entries, @deposits) }
   claim every dating in @datings { is_reported(dating, @entries, @deposits) }
   // **Nothing left out.** Each relationship and sample is in the graph, and a match is both ways.
   claim every at, entry in @entries { is_included(at, entry.record, @links, @datings) }
-  claim every entry in @entries { @deposits.has(entry.record.deposit) }
   claim every link in @links {
     if link.is_match {
       @links.has(Link { ..link, younger: link.older, older: link.younger })
@@ -37,6 +42,25 @@ pub type Site {
 spec fn is_numbering(deposits: [Deposit], numbers: Map<Deposit, Size>) -> Bool {
   (every number, deposit in deposits { numbers.get(deposit) == number })
     and every deposit, number in numbers { number < deposits.size and deposits[number] == deposit }
+}
+
+spec fn mentions(record: Record, deposit: Deposit) -> Bool {
+  record.deposit == deposit or (record.finding is :relationship(_, other) and other == deposit)
+}
+
+// Whether each of the first `count` entries is listed under its own deposit, and under no other.
+spec fn are_sheets(
+  sheets: [List<Size>],
+  entries: [Entry],
+  deposits: [Deposit],
+  count: Int,
+) -> Bool {
+  sheets.size == deposits.size and count <= entries.size and every own, sheet in sheets {
+    (every at in sheet { at < count and entries[at].record.deposit == deposits[own] })
+      and every at in 0..count {
+        if entries[at].record.deposit == deposits[own] { sheet.has(at) }
+      }
+  }
 }
 
 spec fn is_stated(link: Link, entries: [Entry], deposits: [Deposit]) -> Bool {
@@ -85,6 +109,10 @@ pub fn Site.of(take entries: List<Entry>) -> Site {
   var deposits = List<Deposit>(), numbers = Map<Deposit, Size>()
   var links = List<Link>(), datings = List<Dating>()
   for at, entry in entries {
+    invariant every deposit in deposits {
+      any earlier in entries { mentions(earlier.record, deposit) }
+    }
+
     own = number_for(entry.record.deposit, edit deposits, edit numbers)
     match entry.record.finding {
       :description(_) => {}
@@ -103,6 +131,8 @@ pub fn Site.of(take entries: List<Entry>) -> Site {
 
   var sheets = List.filled(deposits.size, List<Size>())
   for at, entry in entries {
+    invariant are_sheets(sheets, entries, deposits, at)
+
     sheets[numbers.get(entry.record.deposit) else panic("it was numbered above")].push(at)
   }
 
@@ -134,7 +164,14 @@ pub fn Site.number_of(self, deposit: Deposit) -> Size? {
 }
 
 // What was recorded on the deposit's own sheets.
-pub fn Site.sheet(self, deposit: Size) -> List<Entry> { @sheets[deposit].map(at => @entries[at]) }
+pub fn Site.sheet(self, deposit: Size) -> List<Entry> {
+  // **Its own observations,** whatever it's matched with or has been.
+  claim every entry: Entry {
+    result.has(entry) == (@entries.has(entry) and entry.record.deposit == @deposits[deposit])
+  }
+
+  @sheets[deposit].map(at => @entries[at])
+}
 
 // Excavators dig downward, so a deposit is often mentioned before it has a sheet.
 pub fn Site.has_sheet(self, deposit: Size) -> Bool { not @sheets[deposit].is_empty() }
