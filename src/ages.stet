@@ -295,12 +295,6 @@ pub proof fn crossed_limits_clash(
     first = site.leads(upper.deposit, deposit, true)
     second = site.leads(deposit, lower.deposit, true)
     site.leads_on(upper.deposit, deposit, lower.deposit, first, second)
-    prove chains.leads(
-      site.entries,
-      site.deposits[upper.deposit],
-      site.deposits[lower.deposit],
-      first and second,
-    )
     chains.samples_clash(
       site.entries,
       site.entries[upper.entry],
@@ -321,7 +315,6 @@ pub proof fn ages_rule_out_clash(site: Site, ages: [Int]) {
     }
   } by {
     last = chain.entries.size - 1
-    site.has_dating(chain.entries[0].record)
     site.has_dating(chain.entries[last].record)
     ages_rise_along(site, ages, chain.entries[1..last], chain.entries[0].record.deposit)
   }

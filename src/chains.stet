@@ -110,10 +110,7 @@ pub proof fn end_of_both(first: [Entry], second: [Entry], from: Deposit) {
   claim end_of(first + second, from)
     == if end_of(first, from) is some(middle) { end_of(second, middle) } else { none }
 
-  if second.size > 0 {
-    end_of_both(first, second[..second.size - 1], from)
-    prove (first + second)[..first.size + second.size - 1] == first + second[..second.size - 1]
-  }
+  if second.size > 0 { end_of_both(first, second[..second.size - 1], from) }
 }
 
 // How far along a chain it passes a deposit whose sheet it uses.
@@ -177,9 +174,6 @@ pub proof fn leads_on(
     }
   } by {
     end_of_both(one.entries, other.entries, from)
-    prove are_matches(one.entries + other.entries)
-      == (are_matches(one.entries) and are_matches(other.entries))
-    leads_by(entries, Chain { entries: one.entries + other.entries }, from)
   }
 }
 
@@ -208,11 +202,6 @@ pub proof fn fewer_agree(fewer: [Entry], more: [Entry]) {
   claim if has_loop(fewer) { has_loop(more) }
   claim if has_clash(fewer) { has_clash(more) }
   claim if has_code_twice(fewer) { has_code_twice(more) }
-
-  is_among_more(fewer, more)
-  prove every deposit: Deposit {
-    if leads(fewer, deposit, deposit, false) { leads(more, deposit, deposit, false) }
-  }
 }
 
 // If the other sheets agree, whatever is wrong involves this one.
@@ -244,9 +233,5 @@ pub proof fn faults_use_sheet(entries: [Entry], deposit: Deposit) {
     if is_among(chain.entries, entries) and not uses_sheet(chain.entries, deposit) {
       is_among(chain.entries, others)
     }
-  }
-
-  prove if agree(others) {
-    every from: Deposit { not leads(others, from, from, false) }
   }
 }

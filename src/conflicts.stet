@@ -96,9 +96,7 @@ pub fn through(site: Site, deposit: Deposit) -> Conflict? {
       }
     }
   } by {
-    spec begun_there = chains.turned(chain.entries, from, deposit)
-    prove is_among(begun_there.entries, site.entries) and is_loop(begun_there.entries, deposit)
-    site.has_ends(begun_there.entries, deposit)
+    loop_can_begin_at(site, deposit, chain.entries, from)
   }
 
   // **Nor is a clash of dates,** though another kind of conflict may be shown first.
@@ -113,6 +111,7 @@ pub fn through(site: Site, deposit: Deposit) -> Conflict? {
     clash_is_mentioned(site, deposit, chain.entries)
   }
 
+  // **Nor is a code that's used twice.**
   claim if site.number(deposit) >= 0 and chains.has_code_twice(site.entries) {
     result is some(found) and found.kind is :order(_) | :repeated_sample(_)
   }
@@ -316,17 +315,9 @@ fn nearest_pair(uppers: [Reached], lowers: [Reached]) -> (Reached, Reached)? {
 
   steps = ever_younger(lowers)
   var best: (Reached, Reached)? = none
-  for done, upper in uppers {
+  for upper in uppers {
     invariant if best is some((one, other)) {
       uppers.has(one) and lowers.has(other) and clashes(one, other)
-    }
-
-    invariant every one in uppers[..done] {
-      every other in steps {
-        if clashes(one, other) {
-          best is some(pair) and pair.0.distance + pair.1.distance <= one.distance + other.distance
-        }
-      }
     }
 
     at = steps.partition_point(lower => lower.dating.range.oldest >= upper.dating.range.youngest)
@@ -350,6 +341,8 @@ fn ever_younger(lowers: [Reached]) -> List<Reached> {
   var steps = List<Reached>()
   for done, lower in lowers {
     invariant is_staircase(steps) and every step in steps { lowers[..done].has(step) }
+
+    // Each sample so far has a step that's at least as near, and at least as young.
     invariant every earlier in lowers[..done] { is_covered(earlier, steps) }
 
     if steps.last() is some(nearer) and nearer.dating.range.oldest <= lower.dating.range.oldest {

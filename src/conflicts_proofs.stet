@@ -40,8 +40,6 @@ proof fn is_reached_doubled(site: Site, found: [Arrival?], start: Deposit, chain
   if chain.last() is some(last) and end_of(chain[..chain.size - 1], start) is some(before) {
     is_reached_doubled(site, found, start, chain[..chain.size - 1])
     site.has_link(last.record, before)
-    prove are_matches(chain)
-      == (are_matches(chain[..chain.size - 1]) and chains.is_match(last.record))
   }
 }
 
@@ -140,9 +138,6 @@ spec fn halves(chain: [Entry], deposit: Deposit) -> (Chain, Chain) {
 proof fn clash_is_mentioned(site: Site, deposit: Deposit, chain: [Entry]) {
   require is_among(chain, site.entries), is_clash(chain), uses_sheet(chain, deposit)
   claim site.number(deposit) >= 0
-
-  site.has_dating(chain[0].record)
-  site.has_ends(halves(chain, deposit).0.entries, chain[0].record.deposit)
 }
 
 proof fn clash_is_reached(
@@ -174,7 +169,18 @@ proof fn clash_is_reached(
 pub proof fn is_shortest_of_fewer(conflict: Conflict, fewer: [Entry], more: [Entry]) {
   require is_among(fewer, more)
   claim if is_shortest(conflict, more) { is_shortest(conflict, fewer) }
+}
 
-  chains.is_among_more(fewer, more)
-  chains.fewer_agree(fewer, more)
+// A loop that uses a deposit's sheet is as long as one that begins at that deposit.
+proof fn loop_can_begin_at(site: Site, deposit: Deposit, chain: [Entry], from: Deposit) {
+  require is_among(chain, site.entries), is_loop(chain, from), uses_sheet(chain, deposit)
+  claim site.number(deposit) >= 0 and any other: Chain {
+    is_among(other.entries, site.entries)
+      and is_loop(other.entries, site.deposits[site.number(deposit)])
+      and other.entries.size == chain.size
+  }
+
+  begun_there = chains.turned(chain, from, deposit)
+  prove is_among(begun_there.entries, site.entries) and is_loop(begun_there.entries, deposit)
+  site.has_ends(begun_there.entries, deposit)
 }

@@ -331,6 +331,7 @@ proof fn Draft.leaves_others_agreeing(self, state: State, proposed: [Entry]) {
   if @subject is :sheet(deposit) {
     chains.fewer_agree(proposed.filter(entry => entry.record.deposit != deposit), state.accepted())
   } else {
+    // Any other change only takes records away.
     chains.fewer_agree(proposed, state.accepted())
   }
 }

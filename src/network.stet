@@ -32,6 +32,7 @@ pub fn Network.of(node_count: Size, take edges: List<Edge>) -> Network {
 
   var first = List<Size>.filled(node_count, edges.size), next = List<Size>.filled(edges.size, 0)
   for at in reverse 0..edges.size {
+    // Each edge goes in front of the later ones from its node.
     invariant first.size == node_count and are_linked(edges, first, next, at)
 
     next[at] = first[edges[at].from]
@@ -91,14 +92,10 @@ pub fn Network.search(self, start: Size) -> List<Arrival?> {
       <= found.size
     invariant found.size == @first.size
       and is_searching(@edges, start, found, distance, frontier, 0, [])
-    invariant every node in 0..found.size {
-      found[node] is none or is_within(found, node, distance)
-    }
 
     var further = List<Size>()
     spec unreached = found.count(arrival => arrival is none)
     for done, node in frontier {
-      invariant found.count(arrival => arrival is none) + further.size == unreached
       invariant found.size == @first.size
         and is_searching(@edges, start, found, distance, frontier, done, further)
 
@@ -176,7 +173,6 @@ pub fn path_to(edges: [Edge], start: Size, found: [Arrival?], goal: Size) -> Lis
   var path = List<Size>.filled((try found[goal]).distance, 0), node = goal
   for at in reverse 0..path.size {
     invariant is_at(found, node, at) and found[goal]?.distance == path.size
-    invariant every i in at..path.size { path[i] < edges.size }
     invariant every i in at + 1..path.size { edges[path[i - 1]].to == edges[path[i]].from }
     invariant if at == path.size {
       node == goal

@@ -104,9 +104,5 @@ proof fn ranks_fall_along_records(site: Site, ranked: [u32], chain: [Entry], fro
   if end_of(rest, from) is some(before) {
     if rest.size > 0 { ranks_fall_along_records(site, ranked, rest, from) }
     site.has_link(chain[rest.size].record, before)
-    prove are_matches(chain) == (are_matches(rest) and chains.is_match(chain[rest.size].record))
-    prove every link in site.links {
-      if link.is_match { ranked[link.younger] == ranked[link.older] }
-    }
   }
 }

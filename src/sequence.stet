@@ -67,6 +67,8 @@ pub fn Sequence.of(take site: Site) -> Sequence? {
     )
   proof order.ranks_agree_with_records(site, ranks)
   proof ties_have_same_limits(site, ranks, minimums, maximums)
+
+  // Matched deposits have the same sort key, so nothing comes between them.
   prove keeps_ties_together(oldest_first, ranks)
   Sequence { site, places: places_in(oldest_first, ranks), oldest_first, minimums, maximums }
 }
@@ -220,6 +222,7 @@ proof fn ties_have_same_limits(site: Site, ranks: [u32], minimums: [Limit?], max
       }
     }
   } by {
+    // The minimums are ages that the records allow, and so are the maximums.
     ages.matches_share_ages(site, minimums.map(limit => minimum(limit)), one, other)
     ages.matches_share_ages(site, maximums.map(limit => maximum(limit)), one, other)
   }

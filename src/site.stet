@@ -264,7 +264,6 @@ pub proof fn Site.trail_is_chain(self, trail: [Link], chain: [Entry], from: Int,
 
   if trail.last() is some(last) and @is_trail(trail, from, to) {
     @trail_is_chain(trail[..trail.size - 1], chain[..chain.size - 1], from, last.younger)
-    prove step(chain[chain.size - 1].record, @deposits[last.younger]) == @deposits[to]
   }
 }
 
@@ -288,7 +287,6 @@ pub proof fn Site.has_ends(self, chain: [Entry], from: Deposit) {
 
   if chain.last() is some(last) and end_of(chain[..chain.size - 1], from) is some(before) {
     @has_ends(chain[..chain.size - 1], from)
-    @has_link(last.record, before)
   }
 }
 

@@ -161,14 +161,6 @@ pub fn State.file(edit self, added: [Record]) -> List<Entry> {
   if added.size > max_records - @filed.size() { fail Refusal.cave_is_full }
   var entries = List<Entry>()
   for record in added {
-    invariant every number: Int {
-      @filed.row(number) is not none or (old @filed).row(number) is none
-    }
-
-    invariant every entry in entries {
-      entry.label is :filed(given) and (old @filed).row(given) is none
-    }
-
     number = @filed.size() + 1
     @filed.insert(number, Filed { record })
     entries.push(Entry { label: :filed(number), record })

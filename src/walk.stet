@@ -107,7 +107,6 @@ fn Walk.enter(edit self, site: Site, link: Link, leader: Size) {
   proof site.leads_along(link)
   proof site.leads_on(leader, link.younger, link.older, true, link.is_match)
   prove if link.is_match { site.leads(link.older, leader, true) } by {
-    site.leads_along(Link { ..link, younger: link.older, older: link.younger })
     site.leads_on(link.older, link.younger, leader, true, true)
   }
 
@@ -248,17 +247,13 @@ proof fn Walk.closes_loop(self, site: Site, link: Link, leader: Size, other: Siz
   claim chains.has_loop(site.entries)
 
   // A finished group has followed all its matches, so this one's is still on the path.
-  prove @ranks[other] is none by {
-    prove if link.is_match {
-      site.links.has(Link { ..link, younger: link.older, older: link.younger })
-    }
-  }
+  prove @ranks[other] is none
 
+  // So it leads down to this group, and the link leads back to it.
   prove other == leader or site.leads(other, leader, false)
 
   site.leads_along(link)
   site.leads_on(leader, link.younger, link.older, true, link.is_match)
   site.leads_on(leader, link.older, other, link.is_match, true)
   site.leads_on(leader, other, leader, link.is_match, false)
-  prove site.leads(leader, leader, false)
 }
