@@ -12,7 +12,7 @@
 3. Every age limit names the sample and the relationships behind it, and never rules out an age that the records allow.
 4. Separating two deposits gives each its own observations back, and leaves no conclusion that depended on the match.
 5. A sheet is accepted whole or not at all. Once I'm told that it's accepted, it survives a crash.
-6. Nothing that I recorded is ever altered or erased, and it stops counting only when someone withdraws it.
+6. Nothing that I recorded is ever altered or erased, and it stops counting only when someone withdraws it. Once withdrawn, it never counts again.
 
 ## Other rules
 - Case doesn't matter in commands, deposits or sample codes, and names are printed in capitals. A trench, a name or a code has up to 32 letters, digits, dots, hyphens or underscores.

@@ -59,17 +59,36 @@ A command is one line. A reply is any number of indented lines, and then one tha
 
 ## How sure it is
 
-**Checked on every change:** that no deposit would be older than itself, and that no record is altered or erased. It's proved that records which pass the first check have no loop of relationships, and that there are ages for the deposits which satisfy all the samples and relationships at once.
+src/chains.stet says what the claims mean by a loop, a clash of dates and a chain of matches.
 
-**Proved,** of the sequence that's worked out from a list of records:
-- It uses every relationship and sample in the list, and no others.
-- It has each deposit once, after all that the deposit lies above or cuts.
-- Each age limit leads back through recorded relationships to the sample that it names.
+**Proved, of every change that's saved:**
+- No record is altered or erased, and a withdrawn one never counts again.
+- If the records agreed before, they still do: there's no loop, no clash of dates, and no sample code with two different records. An empty cave's records agree.
+- The change is a submission. If it meets a conflict, it files nothing and withdraws nothing.
+- If it's accepted, each of its lines stands afterward, and nothing else is new. It withdraws just the records that were dropped from a conflict, named in `WITHDRAW`, or direct matches of the two deposits named in `SEPARATE`. Its receipt lists just what was filed and withdrawn.
+- After an accepted `SEPARATE`, no chain of matches joins the two deposits.
+
+**Proved, of a submission that isn't accepted:**
+- A conflict is real. Its entries are the sheet's lines or records that would still stand, and in their order they make the loop, the clash, the repeated code or the chain of matches that it names.
+- It's the shortest of its kind in the whole cave, and there's none of a kind that's shown first, given that the accepted records agreed.
+- Otherwise it's refused only if the records on file and its lines come to more than 50,000, or it separates deposits that aren't joined, or withdraws a number that isn't on file.
+
+**Proved, of the sequence behind `SEQUENCE` and `SHOW`:**
+- It comes from all the records that stand, and no others, so no conclusion outlives a withdrawn match. Each deposit's sheet has just its own records.
+- Records have a sequence just when they hold no loop and no clash of dates. There are then ages for the deposits which satisfy all the samples and relationships at once.
+- It has each deposit once, after all that the deposit lies above or cuts. Two share a number just when matches join them.
 - No limit rules out an age that the records allow, and no sample gives a tighter one.
+- A limit's reasons are records that lead, in order, from the deposit to a sample that gives that limit. If they're cut short, they lead to a deposit whose limit is from the same sample.
 
-It's also proved that a submission which meets a conflict files nothing and withdraws nothing.
+**Where the proofs stop:**
+- They begin at a parsed command, and end at the values that a reply is made from.
+- In the dialogue, it's proved that only a command which names a record, or its two deposits, can ask to withdraw it, and that `CANCEL` forgets the request. That a sheet holds the lines that were typed, and reaches the store as it is, is only tested.
+- They take the store's word for its rows and for saving them, and the store can still refuse a change, as when the disk is full.
+- They're about calls that return. The searches for a conflict are proved to end without a panic. Working out the sequence is proved to end, but that it and the rest never panic is only tested.
+
+**Also checked on every change,** as the server runs: that no deposit would be older than itself, that no record is altered or erased, and that no withdrawn one comes back.
 
 **Only tested:**
-- Against a slow model, on random dialogues: that a sheet is turned back only for a real contradiction, that the loop shown is the shortest, that separating two deposits removes just what depended on the match, and that the printed limits and reasons are those that were worked out.
+- Against a slow model, on random dialogues of three excavators: the printed text of conflicts, receipts, `SHOW` and `SEQUENCE`, that a limit names the nearest of the samples that tie, and that dates order unrelated deposits. Shorter ones run on the whole server, across a power failure.
 - By examples and simulation: reading commands, the rest of the wording, excavators who submit at once, and that a change is saved whole and survives a crash or a power loss.
 - On the built server: a cave with all the 50,000 records that there's room for.
