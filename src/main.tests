@@ -91,6 +91,14 @@ test "lines meant for a second sheet never land on one that was left open" {
   })
 }
 
+test "a second SHEET closes the open sheet even if it can't be read" {
+  with_server(() => {
+    second = each("SHEET A5", "SHEET A/5 {"x".repeat(501)}", "SHEET A/5 {"x".repeat(2_000)}")
+    replies = send("ann", "SHEET A/1\nABOVE A/2\n{second}\nABOVE A/6\nSUBMIT")
+    expect replies.ends_with("first.\n  #1 A/1 lies above A/2\nOK Accepted.")
+  })
+}
+
 // A/3 can't lie above A/1, for two reasons.
 fn meet_two_loops() {
   expect submit("ann", ["SHEET A/1", "ABOVE A/2", "CUTS A/3"]) == "OK Accepted."
