@@ -99,6 +99,32 @@ test "a second SHEET closes the open sheet even if it can't be read" {
   })
 }
 
+// The refused line may be well formed, misworded, too long or not text at all.
+test "any line that begins with SHEET closes the open sheet, and other slips don't" (
+  rest: List<u8>,
+  is_long: Bool,
+) {
+  with_server(() => {
+    tail = concat([rest.filter(byte => byte != '\n'), if is_long { "x".repeat(2_000) } else { "" }])
+    for start in ["SHEET ", " \tSheet\t", "sheet A/5 "] {
+      expect after_refusal(concat([start, tail])) == "ERR SUBMIT or CANCEL the open sheet first."
+    }
+
+    for start in ["ABOVE ? ", "SHEETS "] {
+      expect after_refusal(concat([start, tail])) == "OK +1 A/1 lies above A/6"
+    }
+  })
+}
+
+// Sends a line that an open sheet has to refuse, and returns the reply to the next observation.
+fn after_refusal(line: [u8]) -> Text {
+  expect send("ann", "SHEET A/1") == "OK The sheet for A/1 is open."
+  expect write_bytes("ann", concat([line, "\n"]), 10s).bytes().starts_with("ERR ")
+  reply = send("ann", "ABOVE A/6")
+  expect send("ann", "CANCEL") == "OK Canceled."
+  reply
+}
+
 // A/3 can't lie above A/1, for two reasons.
 fn meet_two_loops() {
   expect submit("ann", ["SHEET A/1", "ABOVE A/2", "CUTS A/3"]) == "OK Accepted."
