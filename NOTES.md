@@ -26,6 +26,6 @@
 - SEQUENCE puts unrelated deposits in the order of their dates, where those decide it.
 - A limit from another deposit's sample is given even to a dated deposit, if it's tighter. Of samples that tie, the nearest is named.
 - SEQUENCE gives the nearest five relationships behind a limit and the sample, and names the deposit under which the rest are listed. SHOW gives them all.
-- A refused line leaves the sheet open without it. But once a second SHEET is refused because one is open, the open one takes no more lines, and has to be submitted or canceled.
+- A refused line leaves the sheet open without it. But after any line that begins with the word SHEET, even one that can't be read, the open sheet takes no more lines, and has to be submitted or canceled.
 - An open sheet or a resolution is lost when its connection ends. A connection is closed after an hour's silence, or if it begins with a line that isn't a command. Blank lines get no reply.
 - A line has up to 1,024 bytes, a description 500 bytes, a sheet 200 lines, and the cave 50,000 records, withdrawn ones included. An age is at most 4,600,000,000 years.

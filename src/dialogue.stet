@@ -77,6 +77,14 @@ pub fn Dialogue.answer(edit self, take command: Command) -> Action {
   }
 }
 
+// Takes a line that couldn't be read as a command. A SHEET with a slip in it still ends the lines
+// of the sheet before it.
+pub fn Dialogue.skip(edit self, line: [u8]) {
+  claim every entry: Entry { @is_withdrawing(entry) == (old self).is_withdrawing(entry) }
+
+  if protocol.begins_with_sheet(line) { @close_sheet() }
+}
+
 // Takes the outcome of a `:submit`, and returns the reply.
 pub fn Dialogue.conclude(edit self, take draft: Draft, take outcome: Outcome) -> Text {
   claim every entry: Entry {
@@ -121,12 +129,16 @@ fn Dialogue.begin(self, take subject: Subject) -> Draft {
 }
 
 fn Dialogue.open_sheet(edit self, deposit: Deposit, description: Description?) -> Text {
-  if @mode is :writing(open) { @mode = :closed(open) }
+  @close_sheet()
   var draft = @begin(:sheet(deposit))
   if description is some(words) { _ = draft.write(:description(words)) }
   opened = reply.ok("The sheet for {deposit} is open.", pending(draft))
   @mode = :writing(draft)
   opened
+}
+
+fn Dialogue.close_sheet(edit self) {
+  if @mode is :writing(open) { @mode = :closed(open) }
 }
 
 // In resolution mode, this submits the draft again without what was dropped.

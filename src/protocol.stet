@@ -64,6 +64,11 @@ pub fn parse(line: [u8]) -> Command {
   }
 }
 
+// The rest of the line may be anything, even if it isn't text.
+pub fn begins_with_sheet(line: [u8]) -> Bool {
+  line.words().first() is some(word) and word.equals_no_case_ascii(Verb.sheet.name)
+}
+
 fn parse_deposit(word: Str) -> Deposit {
   Deposit.of(word.upper_ascii()) else fail Refusal.bad_deposit
 }

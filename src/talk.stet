@@ -33,7 +33,7 @@ pub fn handle_connection(edit connection: listener.Connection) {
   loop {
     connection.mark_idle()  // A shutdown doesn't wait for a connection that is between commands.
     {
-      command = read_command(edit connection)
+      command = read_command(edit connection, edit dialogue)
       has_given_command = true
       match dialogue.answer(command) {
         :say(text) => connection.send(text)
@@ -54,15 +54,23 @@ pub fn handle_connection(edit connection: listener.Connection) {
 }
 
 // Skips blank lines, which may divide the sheets of a file.
-fn read_command(edit connection: listener.Connection) -> Command {
+fn read_command(edit connection: listener.Connection, edit dialogue: Dialogue) -> Command {
   loop {
     line = connection.read_line(max_line_size) catch :too_long {
+      dialogue.skip(connection.buffered())
       connection.skip_line()
       fail Refusal.line_too_long
     }
 
-    if not line.trim().is_empty() { return protocol.parse(line) }
-    connection.mark_idle()
+    if line.trim().is_empty() {
+      connection.mark_idle()
+      continue
+    }
+
+    return protocol.parse(line) catch reason {
+      dialogue.skip(line)
+      fail reason
+    }
   }
 }
 
