@@ -406,6 +406,24 @@ test "a sheet that can't be saved stays open, and can be submitted again" {
   })
 }
 
+test "of sheets that are sent together, each is acknowledged before the next is saved" {
+  with_server(() => {
+    expect send("ann", "SEQUENCE") == "OK Nothing is recorded yet."
+    set_disk_fault(:slow(1s))
+    sheets = List.filled_by(9, i => "SHEET A/{i} Sand\nSUBMIT\n").join("")
+    var heard = write_bytes("ann", sheets, 1s).bytes().utf8_lossy()
+    wait(3s)
+    heard += write_bytes("ann", "", 100ms).bytes().utf8_lossy()
+    power_loss()
+    set_disk_fault(:ok)
+    start([])
+
+    saved = send("bo", "SEQUENCE").count("Sand")
+    expect 2 <= saved < 9
+    expect saved - 1 <= heard.count("OK Accepted.") <= saved
+  })
+}
+
 // This runs many times, with a crash, a power loss or a bad disk at each write in turn.
 test "whatever fails, a resolution is saved whole or not at all, and a confirmed one is kept" {
   with_server(() => {
