@@ -28,4 +28,5 @@
 - SEQUENCE gives the nearest five relationships behind a limit and the sample, and names the deposit under which the rest are listed. SHOW gives them all.
 - A refused line leaves the sheet open without it. But after any line that begins with the word SHEET, even one that can't be read, the open sheet takes no more lines, and has to be submitted or canceled.
 - An open sheet or a resolution is lost when its connection ends. A connection is closed after an hour's silence, or if it begins with a line that isn't a command. Blank lines get no reply.
+- A client has to stay connected until it has its replies. Once one can't be delivered, the rest of what it sent is dropped.
 - A line has up to 1,024 bytes, a description 500 bytes, a sheet 200 lines, and the cave 50,000 records, withdrawn ones included. An age is at most 4,600,000,000 years.

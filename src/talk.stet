@@ -35,7 +35,11 @@ pub fn handle_connection(edit connection: listener.Connection) {
     {
       command = read_command(edit connection, edit dialogue)
       has_given_command = true
-      match dialogue.answer(command) {
+      action = dialogue.answer(command)
+
+      // `send` holds replies back while more input is waiting, and a save or a report may be slow.
+      if action is not :say(_) { connection.flush() }
+      match action {
         :say(text) => connection.send(text)
         :submit(draft) => connection.send(submit(edit dialogue, draft))
         :sequence => send_sequence(edit connection)
