@@ -1,0 +1,52 @@
+#!/usr/bin/env python3
+"""Follows README.md's "Running it" on the built server, and then loads a large file the same way.
+
+The test runner sets PROGRAM and PORT.
+"""
+import os
+import pathlib
+import re
+import subprocess
+import textwrap
+
+PORT = os.environ["PORT"]
+PROJECT = pathlib.Path(__file__).resolve().parent.parent
+BLOCKS = re.findall(r"(?:^    .*\n)+", (PROJECT / "README.md").read_text("utf-8"), re.MULTILINE)
+
+
+def block(words):
+    return textwrap.dedent(next(text for text in BLOCKS if words in text))
+
+
+def load(file):
+    """Runs the README's commands on a file, and returns the lines that they print."""
+    commands = block("/dev/tcp").replace("7000", PORT).replace("examples/cave.txt", '"$0"')
+    bash = subprocess.run(["bash", "-c", commands, file], stdout=subprocess.PIPE, timeout=120)
+    return bash.stdout.decode().splitlines()
+
+
+def check_loaded(lines, accepted, deposits):
+    assert lines.count("OK Accepted.") == accepted, lines[-2:]
+    assert lines[-2].startswith(f"OK {deposits} deposits, oldest first."), lines[-2:]
+    assert lines[-1] == "BYE Goodbye."
+
+
+command = [os.environ["PROGRAM"], "--listen", f"127.0.0.1:{PORT}", "--data", "data"]
+server = subprocess.Popen(command, stdout=subprocess.PIPE)
+try:
+    assert server.stdout.readline().startswith(b"listening on")
+    check_loaded(load(PROJECT / "examples/cave.txt"), accepted=4, deposits=4)
+
+    dialogue = block("> SHOW").splitlines()
+    typed = [line[2:] for line in dialogue if line.startswith("> ")]
+    expected = [line for line in dialogue if not line.startswith("> ")]
+    pathlib.Path("typed.txt").write_text("\n".join(typed) + "\n")
+    assert load("typed.txt")[1 : 1 + len(expected)] == expected
+
+    # This is the size of the largest cave's file, which is more than the sockets' buffers hold.
+    # Canceling the sheets keeps it quick.
+    canceled = f"SHEET C/1 {'x' * 500}\nCANCEL\n" * 50_000
+    pathlib.Path("large.txt").write_text(canceled + "SHEET C/1 Sand\nSUBMIT\n")
+    check_loaded(load("large.txt"), accepted=1, deposits=6)
+finally:
+    server.kill()
