@@ -10,7 +10,9 @@ A TCP dialogue that builds a cave's sequence of deposits from excavators' record
 Connect with any line client, such as netcat. There's no sign-in, so listen only where you trust everyone who can connect. This loads four sheets from bash, and prints their sequence:
 
     exec 3<> /dev/tcp/127.0.0.1/7000
-    { cat examples/cave.txt; echo SEQUENCE; echo QUIT; } >&3; cat <&3
+    { cat examples/cave.txt; echo SEQUENCE; echo QUIT; } >&3 & cat <&3
+
+Read the replies while you send, as that does, or a large file will stall. Look through them for `ERR` and `CONFLICT`, since the server carries on after both.
 
 Connect again, and a dialogue might go on like this. You type what follows `>`.
 
