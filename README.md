@@ -67,7 +67,7 @@ src/chains.stet says what the claims mean by a loop, a clash of dates and a chai
 - No record is altered or erased, and a withdrawn one never counts again.
 - If the records agreed before, they still do: there's no loop, no clash of dates, and no sample code with two different records. An empty cave's records agree.
 - The change is a submission. If it meets a conflict, it files nothing and withdraws nothing.
-- If it's accepted, each of its lines stands afterward, and nothing else is new. It withdraws just the records that were dropped from a conflict, named in `WITHDRAW`, or direct matches of the two deposits named in `SEPARATE`. Its receipt lists just what was filed and withdrawn.
+- If it's accepted, each of its lines stands afterward, and nothing else is new. A line that repeats a record which still stands isn't filed again. It withdraws just the records that were dropped from a conflict, named in `WITHDRAW`, or direct matches of the two deposits named in `SEPARATE`. Its receipt lists just what was filed and withdrawn.
 - After an accepted `SEPARATE`, no chain of matches joins the two deposits.
 
 **Proved, of a submission that isn't accepted:**

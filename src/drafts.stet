@@ -279,7 +279,10 @@ pub spec fn files_as_asked(before: State, after: State, draft: Draft, receipt: R
     receipt.filed.has(entry) == (after.stands(entry) and not before.stands(entry))
   })
     and (every entry in receipt.filed { is_recorded(draft.lines, entry.record) })
-    and (every entry in receipt.unchanged { before.stands(entry) and after.stands(entry) })
+    and (every entry: Entry {
+      receipt.unchanged.has(entry)
+        == (before.stands(entry) and after.stands(entry) and is_recorded(draft.lines, entry.record))
+    })
     and every line in draft.lines {
       is_recorded(receipt.filed, line.record) != is_recorded(receipt.unchanged, line.record)
     }
