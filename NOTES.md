@@ -5,6 +5,12 @@
 - **Does a deposit have one age?** Here it does, and a laboratory range is a firm limit on it. So two samples of one deposit whose ranges don't overlap are a contradiction. A deposit that built up slowly has to be recorded as several, and a sample that may be older or younger than its deposit has to be left out.
 - **May two layers have the same age in years?** Here they may, so ranges that only touch don't conflict.
 - **Who may withdraw an observation?** The spec has no sign-in, so anyone who can connect may. A withdrawn record stays on file.
+- **Should a full cave be able to make room?** Here it can't, since withdrawn records count toward the 50,000. Anyone who can connect can fill it for good in a few seconds. Counting only the records that stand would let the file grow without limit.
+- **Should a refused line hold up its sheet?** Here it doesn't, which suits someone who is typing. But in a file, a sheet with `SAMPLE S 1,000 2,000` is accepted without its date, and if a SUBMIT is forgotten and the next SHEET is misspelled, that sheet's lines land on the open one. SUBMIT could instead ask for confirmation after any refusal.
+- **Should a file go on after a conflict?** Here its later sheets are refused, but a `DROP +1` among them is taken as the answer to the conflict. A mode for files could stop at the first conflict.
+- **Should a drop that turns out to be needless still count?** Here it does. If I drop #1 and then my own line, #1 is withdrawn though nothing contradicts it any more. And REVIEW repeats a conflict that someone else has since removed, so I may give up a good line for it. The server could check again first, and keep what no longer conflicts.
+- **Should SHOW list withdrawn records from other sheets?** Here it doesn't. After a separation, the match is listed only under the deposit whose sheet had it, and the other may get "No record mentions" it.
+- **Does a sheet with no lines record its deposit?** Here it doesn't, and the reply is "Nothing changed". The deposit needs at least a description.
 
 ## Rules that must always hold
 1. The accepted sequence never makes a deposit older than itself, by its relationships or by its dates.

@@ -7,7 +7,9 @@ A TCP dialogue that builds a cave's sequence of deposits from excavators' record
     stet build
     tmp/main --listen 127.0.0.1:7000 --data data
 
-Connect with any line client, such as netcat. There's no sign-in, so listen only where you trust everyone who can connect. This loads four sheets from bash, and prints their sequence:
+Connect with any line client, such as netcat. There's no sign-in, so listen only where you trust everyone who can connect. If you limit its memory, allow at least 128 MB, or a full cave's reports are refused as "too busy".
+
+This loads four sheets from bash, and prints their sequence:
 
     exec 3<> /dev/tcp/127.0.0.1/7000
     { cat examples/cave.txt; echo SEQUENCE; echo QUIT; } >&3 & cat <&3
@@ -93,4 +95,4 @@ src/chains.stet says what the claims mean by a loop, a clash of dates and a chai
 **Only tested:**
 - Against a slow model, on random dialogues of three excavators: the printed text of conflicts, receipts, `SHOW` and `SEQUENCE`, that a limit names the nearest of the samples that tie, and that dates order unrelated deposits. Shorter ones run on the whole server, across a power failure.
 - By examples and simulation: reading commands, the rest of the wording, excavators who submit at once, and that a change is saved whole and survives a crash or a power loss.
-- On the built server: a cave with all the 50,000 records that there's room for.
+- On the built server: a cave with all the 50,000 records that there's room for, and the commands and dialogue under "Running it".
