@@ -1,16 +1,8 @@
 # Notes
 
 ## Open questions
-- **Does "one recording sheet at a time" lock out other excavators?** Here it doesn't. Each connection fills in one sheet at a time, and sheets are accepted whole, one after another. Resolution mode holds up only the connection that met the contradiction.
-- **Does a deposit have one age?** Here it does, and a laboratory range is a firm limit on it. So two samples of one deposit whose ranges don't overlap are a contradiction. A deposit that built up slowly has to be recorded as several, and a sample that may be older or younger than its deposit has to be left out.
-- **May two layers have the same age in years?** Here they may, so ranges that only touch don't conflict.
-- **Who may withdraw an observation?** The spec has no sign-in, so anyone who can connect may. A withdrawn record stays on file.
-- **Should a full cave be able to make room?** Here it can't, since withdrawn records count toward the 50,000. Anyone who can connect can fill it for good in a few seconds. Counting only the records that stand would let the file grow without limit.
-- **Should a refused line hold up its sheet?** Here it doesn't, which suits someone who is typing. But in a file, a sheet with `SAMPLE S 1,000 2,000` is accepted without its date, and if a SUBMIT is forgotten and the next SHEET is misspelled, that sheet's lines land on the open one. SUBMIT could instead ask for confirmation after any refusal.
-- **Should a file go on after a conflict?** Here its later sheets are refused, but a `DROP +1` among them is taken as the answer to the conflict. A mode for files could stop at the first conflict.
-- **Should a drop that turns out to be needless still count?** Here it does. If I drop #1 and then my own line, #1 is withdrawn though nothing contradicts it any more. And REVIEW repeats a conflict that someone else has since removed, so I may give up a good line for it. The server could check again first, and keep what no longer conflicts.
-- **Should SHOW list withdrawn records from other sheets?** Here it doesn't. After a separation, the match is listed only under the deposit whose sheet had it, and the other may get "No record mentions" it.
-- **Does a sheet with no lines record its deposit?** Here it doesn't, and the reply is "Nothing changed". The deposit needs at least a description.
+- **After BATCH, does a garbled SUBMIT end its sheet?** Here it doesn't. `SUBMIT now` or `SUBMT` is a refused line like any other, so the next SHEET is a second one, and both sheets are skipped at the next SUBMIT. The reply names only the first. A SHEET could instead skip the open sheet and begin its own.
+- **When a conflict is gone, should REVIEW list the accepted records that I dropped?** Here it lists only my sheet's lines, as the ticket says. The drops still count, so SUBMIT withdraws any that the sheet contradicts.
 
 ## Rules that must always hold
 1. The accepted sequence never makes a deposit older than itself, by its relationships or by its dates.
@@ -19,20 +11,29 @@
 4. Separating two deposits gives each its own observations back, and leaves no conclusion that depended on the match.
 5. A sheet is accepted whole or not at all. Once I'm told that it's accepted, it survives a crash.
 6. Nothing that I recorded is ever altered or erased, and it stops counting only when someone withdraws it. Once withdrawn, it never counts again.
+7. A conflict costs an accepted record only if someone dropped it, and putting it back would make a contradiction or rejoin the separated deposits.
+8. After BATCH, a sheet with a refused line or a conflict saves nothing, and doesn't affect the sheets after its SUBMIT.
 
 ## Other rules
+- Excavators don't lock each other out. Each connection fills in one sheet at a time, and resolution mode holds up only the connection that met the contradiction.
+- A deposit has one age, so its samples' ranges have to overlap. Ranges that only touch agree.
+- Anyone who can connect may withdraw a record.
+- A sheet with no lines records nothing, not even its deposit.
 - Case doesn't matter in commands, deposits or sample codes, and names are printed in capitals. A trench, a name or a code has up to 32 letters, digits, dots, hyphens or underscores.
 - A sheet may mention a deposit that has no sheet yet. It's in the sequence, marked so, for as long as a record mentions it.
 - ABOVE and CUTS may cross trenches. Matches may join two deposits of one trench by way of another trench.
 - A line that repeats an accepted record adds nothing, so a sheet can be sent twice. If that record is dropped in the same resolution, the line stands in for it until it's dropped too.
 - A loop's length is its number of observations, matches included. Loops of relationships are shown first, then a sample code with two different records, and then clashing dates.
-- An accepted record that's dropped in resolution mode is withdrawn when the change is accepted, even if a later DROP made that unnecessary.
+- When a change is accepted, the dropped records that still stand are tried again, lowest number first. Each is kept, under its old number, unless it contradicts the change, the other standing records and those kept so far, or rejoins the separated deposits. My own dropped lines stay dropped.
+- A receipt lists what was filed, withdrawn, kept and already recorded, in that order. A kept record that a line repeats is listed as both of the last two. Keeping isn't a change.
+- Once REVIEW has said that a conflict is gone, DROP and new lines are refused. SUBMIT or REVIEW may still show a new conflict, which DROP then answers. A separation's conflict is gone too if the deposits are no longer matched, and SUBMIT then says so.
 - SEPARATE withdraws the direct matches on both deposits' sheets. If others still join the two, it enters resolution mode with the shortest chain of them.
-- A withdrawn record is listed by SHOW. To restore it, record it again, and it gets a new number.
+- SHOW lists a deposit's own withdrawn records, and then those on other sheets that name it, each by number. A deposit that has only withdrawn records is "no longer in the sequence". To restore a record, record it again, and it gets a new number.
 - SEQUENCE puts unrelated deposits in the order of their dates, where those decide it.
 - A limit from another deposit's sample is given even to a dated deposit, if it's tighter. Of samples that tie, the nearest is named.
 - SEQUENCE gives the nearest five relationships behind a limit and the sample, and names the deposit under which the rest are listed. SHOW gives them all.
-- A refused line leaves the sheet open without it. But after any line that begins with the word SHEET, even one that can't be read, the open sheet takes no more lines, and has to be submitted or canceled.
+- Without BATCH, a refused line leaves the sheet open without it. With or without, after any line that begins with the word SHEET, even one that can't be read, the open sheet takes no more lines, and has to be submitted or canceled.
+- After BATCH, any ERR spoils the open sheet, even one for SHOW or another BATCH. Its later lines are answered as usual, and no DROP mends it. SUBMIT ends a sheet even if the cave is full or the save fails.
 - An open sheet or a resolution is lost when its connection ends. A connection is closed after an hour's silence, or if it begins with a line that isn't a command. Blank lines get no reply.
 - A client has to stay connected until it has its replies. Once one can't be delivered, the rest of what it sent is dropped.
-- A line has up to 1,024 bytes, a description 500 bytes, a sheet 200 lines, and the cave 50,000 records, withdrawn ones included. An age is at most 4,600,000,000 years.
+- A line has up to 1,024 bytes, a description 500 bytes, a sheet 200 lines, and the cave 50,000 records, withdrawn ones included, so a full cave can't make room. An age is at most 4,600,000,000 years.
