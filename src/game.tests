@@ -33,7 +33,7 @@ pub fn Game.play(edit self, turns: Int, say: fn(Int, Str) -> Text) {
     who = @rng.below(excavators)
     if not @take_turn(who, line => trimmed(say(who, line))) { continue }
     deposit = @rng.below(names.size)
-    withdrawn = @filed.filter(fact => fact.deposit == deposit and not @facts.has(fact))
+    withdrawn = @filed.filter(fact => not @facts.has(fact))
     reading.check_show(trimmed(say(who, "SHOW {names[deposit]}")), deposit, @facts, withdrawn)
     if @rng.below(4) == 0 {
       reading.check_sequence(trimmed(say(who, "SEQUENCE")), @facts)

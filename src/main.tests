@@ -244,6 +244,16 @@ test "separating two deposits leaves each with its own observations and no more"
         """,
     )
     expect send("ann", "SEQUENCE") == before
+    play(
+      "ann",
+      """
+        > SHOW B/1
+          #2 B/1 lies above B/2
+          Withdrawn: #4 B/1 matches A/2
+          Withdrawn, on another sheet: #3 A/2 matches B/1
+        OK B/1: age unknown
+        """,
+    )
 
     // Bo's loop depended on the match.
     expect send("bo", "SUBMIT") == "  #5 B/2 lies above A/1\nOK Accepted."
@@ -295,6 +305,9 @@ test "a withdrawn record stops counting, and stays on file" {
         > SHOW A/1
           Withdrawn: #1 A/1 lies above A/22
         OK A/1 is no longer in the sequence.
+        > SHOW A/22
+          Withdrawn, on another sheet: #1 A/1 lies above A/22
+        OK A/22 is no longer in the sequence.
         """,
     )
   })

@@ -5,11 +5,14 @@ import ./model { Fact, names, unreachable }
 data Explained { deposit: Int, is_minimum: Bool, sample: Fact, goes_on_under: Int? }
 
 pub fn check_show(reply: [Text], deposit: Int, facts: [Fact], withdrawn: [Fact]) {
-  ending = withdrawn.map(fact => "Withdrawn: {fact.text()}")
+  ending = sheet(withdrawn, deposit).map(line => "Withdrawn: {line}")
+    + withdrawn
+      .filter(it => it.points_to(deposit))
+      .map(it => "Withdrawn, on another sheet: {it.text()}")
   if not model.is_mentioned(facts, deposit) {
     expect reply
       == ending + [
-        if withdrawn.is_empty() {
+        if ending.is_empty() {
           "ERR No record mentions {names[deposit]}."
         } else {
           "OK {names[deposit]} is no longer in the sequence."

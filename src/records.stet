@@ -60,6 +60,11 @@ fn is_description(text: Str) -> Bool {
 
 pub fn trench(deposit: Str) -> Str { deposit.cut('/').0 }
 
+// Whether the record says that its own deposit lies above, cuts or matches this one.
+pub fn Record.points_to(self, deposit: Deposit) -> Bool {
+  @finding is :relationship(_, other) and other == deposit
+}
+
 // The match may be on either deposit's sheet.
 pub fn Record.is_match_of(self, one: Deposit, other: Deposit) -> Bool {
   :relationship(:matches, target) = @finding else return false

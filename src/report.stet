@@ -36,20 +36,27 @@ pub fn end_of_sequence(sequence: Sequence) -> Text {
 pub fn show(state: State, name: Deposit) -> Text {
   sequence = accepted_sequence(state)
   site = sequence.site
-  withdrawn = state.withdrawn_from(name).map(entry => "Withdrawn: {entry.text()}")
+  withdrawn = withdrawals(state, name)
   deposit = site.number_of(name) else {
     if withdrawn.is_empty() { fail Refusal.no_such_deposit(name) }
     return reply.ok("{name} is no longer in the sequence.", withdrawn)
   }
 
-  elsewhere =
-    site.entries.filter(entry => entry.record.finding is :relationship(_, other) and other == name)
+  elsewhere = site.entries.filter(entry => entry.record.points_to(name))
   lines = site.sheet(deposit).map(entry => entry.text())
     + elsewhere.map(entry => "On another sheet: {entry.text()}")
     + same_as(sequence, deposit)
     + explanations(sequence, deposit, site.links.size)
     + withdrawn
   reply.ok(heading(sequence, deposit), lines)
+}
+
+fn withdrawals(state: State, name: Deposit) -> List<Text> {
+  withdrawn = state.withdrawn()
+  own = withdrawn.filter(entry => entry.record.deposit == name)
+  elsewhere = withdrawn.filter(entry => entry.record.points_to(name))
+  own.map(entry => "Withdrawn: {entry.text()}")
+    + elsewhere.map(entry => "Withdrawn, on another sheet: {entry.text()}")
 }
 
 fn heading(sequence: Sequence, deposit: Size) -> Text {

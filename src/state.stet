@@ -2,7 +2,7 @@
 import server/saved_state
 import server/store
 import ./chains
-import ./records { Deposit, Entry, is_recorded, Label, Record }
+import ./records { Entry, is_recorded, Label, Record }
 import ./refusal { Refusal }
 import ./sequence { Sequence }
 import ./site { Site }
@@ -109,9 +109,8 @@ pub fn State.standing(self) -> List<Entry> {
   @entries(is_withdrawn: false)
 }
 
-pub fn State.withdrawn_from(self, deposit: Deposit) -> List<Entry> {
-  @entries(is_withdrawn: true).filter(entry => entry.record.deposit == deposit)
-}
+// The records that no longer count, oldest first.
+pub fn State.withdrawn(self) -> List<Entry> { @entries(is_withdrawn: true) }
 
 fn State.entries(self, is_withdrawn: Bool) -> List<Entry> {
   claim every entry in result { @has(entry, is_withdrawn) }
