@@ -106,37 +106,64 @@ pub spec fn Site.allows(self, ages: [Int]) -> Bool {
 pub fn Site.of(take entries: List<Entry>) -> Site {
   claim result.entries == old entries
 
-  var deposits = List<Deposit>(), numbers = Map<Deposit, Size>()
-  var links = List<Link>(), datings = List<Dating>()
-  for at, entry in entries {
-    invariant every deposit in deposits {
-      any earlier in entries { mentions(earlier.record, deposit) }
-    }
+  var site = Site { entries: [], deposits: [], links: [], datings: [], numbers: Map(), sheets: [] }
+  site.entries.reserve(entries.size)
+  for at, entry in take entries {
+    invariant site.entries == (old entries)[..at]
 
-    own = number_for(entry.record.deposit, edit deposits, edit numbers)
-    match entry.record.finding {
-      :description(_) => {}
-      :sample(sample) =>
-        datings.push(Dating { deposit: own, code: sample.code, range: sample.range, entry: at })
-      :relationship(relation, name) => {
-        other = number_for(name, edit deposits, edit numbers)
-        is_match = relation is :matches
-        links.push(Link { younger: own, older: other, is_match, entry: at })
-        if is_match {
-          links.push(Link { younger: other, older: own, is_match, entry: at })
-        }
+    site.add(entry)
+  }
+
+  site
+}
+
+pub fn Site.add(edit self, take entry: Entry) {
+  claim @entries == old @entries + [old entry]
+  claim (old @deposits).is_prefix_of(@deposits)
+
+  at = @entries.size
+  own = number_for(entry.record.deposit, edit @deposits, edit @numbers)
+  match entry.record.finding {
+    :description(_) => {}
+    :sample(sample) =>
+      @datings.push(Dating { deposit: own, code: sample.code, range: sample.range, entry: at })
+    :relationship(relation, name) => {
+      other = number_for(name, edit @deposits, edit @numbers)
+      is_match = relation is :matches
+      @links.push(Link { younger: own, older: other, is_match, entry: at })
+      if is_match {
+        @links.push(Link { younger: other, older: own, is_match, entry: at })
       }
     }
   }
 
-  var sheets = List.filled(deposits.size, List<Size>())
-  for at, entry in entries {
-    invariant are_sheets(sheets, entries, deposits, at)
+  @sheets.grow_to(@deposits.size, [])
+  @sheets[own].push(at)
+  @entries.push(entry)
+}
 
-    sheets[numbers.get(entry.record.deposit) else panic("it was numbered above")].push(at)
+// Undoes the last `add`, before which the site had this many deposits. That's far quicker than
+// building the site again.
+pub fn Site.take_back(edit self, deposit_count: Size) {
+  proved require @entries.size > 0, deposit_count <= @deposits.size
+  proved require are_deposits_of(@deposits[..deposit_count], @entries[..@entries.size - 1])
+  claim @entries == (old @entries)[..old @entries.size - 1]
+
+  last = @entries.size - 1
+  own = @numbers.get(@entries[last].record.deposit) else panic("it was numbered when it was added")
+  @sheets[own].retain(at => at != last)
+  @links.retain(link => link.entry != last)
+  @datings.retain(dating => dating.entry != last)
+  @numbers.retain((_, number) => number < deposit_count)
+  @deposits.truncate(deposit_count)
+  @sheets.truncate(deposit_count)
+  @entries.truncate(last)
+}
+
+pub spec fn are_deposits_of(deposits: [Deposit], entries: [Entry]) -> Bool {
+  every deposit: Deposit {
+    deposits.has(deposit) == any entry in entries { mentions(entry.record, deposit) }
   }
-
-  Site { entries, deposits, links, datings, numbers, sheets }
 }
 
 fn number_for(
