@@ -187,6 +187,7 @@ fn withdrawals(draft: Draft) -> List<Text> {
 fn acknowledge(receipt: Receipt) -> Text {
   changes = receipt.filed.map(entry => entry.text())
     + receipt.withdrawn.map(entry => "Withdrawn: {entry.text()}")
-  repeats = receipt.unchanged.map(entry => "Already recorded: {entry.text()}")
-  reply.ok(if changes.is_empty() { "Nothing changed." } else { "Accepted." }, changes + repeats)
+  remarks = receipt.kept.map(entry => "Kept, since nothing contradicts it now: {entry.text()}")
+    + receipt.unchanged.map(entry => "Already recorded: {entry.text()}")
+  reply.ok(if changes.is_empty() { "Nothing changed." } else { "Accepted." }, changes + remarks)
 }

@@ -19,10 +19,12 @@ pub type Draft {
   // Only a sheet has lines, and they're all about its deposit.
   claim every line in @lines { @subject == :sheet(line.record.deposit) }
 
-// `unchanged` has the accepted records that a line only repeated.
+// `kept` has the accepted records that were dropped needlessly, and `unchanged` has those that a
+// line only repeated.
 pub data Receipt {
   filed: List<Entry> = [],
   withdrawn: List<Entry> = [],
+  kept: List<Entry> = [],
   unchanged: List<Entry> = [],
 }
 
@@ -72,6 +74,11 @@ pub fn submit(edit state: State, draft: Draft) -> Outcome {
       and files_as_asked(old state, state, draft, receipt)
   }
 
+  // **No needless loss.** A dropped record is withdrawn only if it couldn't be put back.
+  claim if succeeds and result is :accepted(receipt) {
+    every entry in receipt.withdrawn { draft.subject.rules_out(entry, state.accepted()) }
+  }
+
   claim state.keeps_records(old state)
 
   // **Separated.** No chain of matches that stand joins the two deposits any more.
@@ -99,19 +106,47 @@ pub fn submit(edit state: State, draft: Draft) -> Outcome {
 
   standing = state.standing()
   draft.subject.check(state, standing)
-  Plan { withdrawn, unchanged, added, proposed } = draft.plan(standing)
-  site = Site.of(proposed)
+  Plan { set_aside, unchanged, added, proposed } = draft.plan(standing)
+  var site = Site.of(proposed)
   proof draft.leaves_others_agreeing(state, site.entries)
   if draft.subject.conflict_in(site) is some(found) {
     proof conflicts.is_shortest_of_fewer(found, draft.proposal(state), site.entries)
     return :conflict(found)
   }
 
-  filed = carry_out(edit state, withdrawn, added)
+  (kept, withdrawn) = draft.subject.put_back(edit site, set_aside)
+  filed = carry_out(edit state, withdrawn, not_among(added, kept))
   prove is_among(state.accepted(), site.entries)
   proof chains.is_among_more(state.accepted(), site.entries)
   proof chains.fewer_agree(state.accepted(), site.entries)
-  :accepted(Receipt { filed, withdrawn, unchanged })
+  repeated = (unchanged + draft.repeated(kept)).sorted_by(entry => entry.label.number())
+  :accepted(Receipt { filed, withdrawn, kept, unchanged: repeated })
+}
+
+// Puts each record back in turn, unless this change rules it out. Returns those that went back, and
+// then the rest.
+fn Subject.put_back(self, edit site: Site, set_aside: [Entry]) -> (List<Entry>, List<Entry>) {
+  var kept = List<Entry>(), withdrawn = List<Entry>()
+  for entry in set_aside {
+    if not @withdraws(entry) and @add_if_harmless(edit site, entry) {
+      kept.push(entry)
+    } else {
+      withdrawn.push(entry)
+    }
+  }
+
+  (kept, withdrawn)
+}
+
+fn Subject.add_if_harmless(self, edit site: Site, entry: Entry) -> Bool {
+  deposit_count = site.deposits.size
+  site.add(entry)
+
+  // The rest agree, so any contradiction passes through this record's own deposit.
+  search: Subject = if self is :sheet(_) { :sheet(entry.record.deposit) } else { self }
+  if search.conflict_in(site) is none { return true }
+  site.take_back(deposit_count)
+  false
 }
 
 // Fails if there's nothing to separate or to withdraw.
@@ -155,9 +190,10 @@ fn carry_out(edit state: State, withdrawn: [Entry], added: [Entry]) -> List<Entr
   state.file(added.map(line => line.record))
 }
 
-// What a draft would do. `proposed` is all that would stand afterward.
+// What a draft would do if it withdrew all that it asks to, which is `set_aside`. `proposed` is all
+// that would stand afterward.
 data Plan {
-  withdrawn: List<Entry>,
+  set_aside: List<Entry>,
   unchanged: List<Entry>,
   added: List<Entry>,
   proposed: List<Entry>,
@@ -166,7 +202,7 @@ data Plan {
 fn Draft.plan(self, take standing: List<Entry>) -> Plan {
   claim result.added.size <= @lines.size
   claim every entry: Entry {
-    result.withdrawn.has(entry) == ((old standing).has(entry) and @asks_to_withdraw(entry))
+    result.set_aside.has(entry) == ((old standing).has(entry) and @asks_to_withdraw(entry))
   }
 
   claim every entry: Entry {
@@ -187,12 +223,31 @@ fn Draft.plan(self, take standing: List<Entry>) -> Plan {
   }
 
   given_up = Set.of(@withdrawals.map(entry => entry.label))
-  (withdrawn, kept) =
+  (set_aside, others) =
     divide(standing, entry => given_up.has(entry.label) or @subject.withdraws(entry))
+  unchanged = @repeated(others)
+  added = not_among(@lines, unchanged)
+  Plan { set_aside, unchanged, proposed: others + added, added }
+}
+
+// Those of the accepted records that a line repeats.
+fn Draft.repeated(self, accepted: [Entry]) -> List<Entry> {
+  claim every entry: Entry {
+    result.has(entry) == (accepted.has(entry) and is_recorded(@lines, entry.record))
+  }
+
   written = Set.of(@lines.map(line => line.record))
-  unchanged = kept.filter(entry => written.has(entry.record))
-  added = @lines.filter(line => not unchanged.any(entry => entry.record == line.record))
-  Plan { withdrawn, unchanged, proposed: kept + added, added }
+  accepted.filter(entry => written.has(entry.record))
+}
+
+// The lines that repeat none of these records.
+fn not_among(lines: [Entry], accepted: [Entry]) -> List<Entry> {
+  claim result.size <= lines.size
+  claim every line: Entry {
+    result.has(line) == (lines.has(line) and not is_recorded(accepted, line.record))
+  }
+
+  lines.filter(line => not accepted.any(entry => entry.record == line.record))
 }
 
 fn Subject.withdraws(self, entry: Entry) -> Bool {
@@ -251,7 +306,11 @@ fn divide(take entries: List<Entry>, test: fn(Entry) -> Bool) -> (List<Entry>, L
 // that were named in SEPARATE.
 pub spec fn Draft.asks_to_withdraw(self, entry: Entry) -> Bool {
   opaque
-  (any dropped in @withdrawals { dropped.label == entry.label }) or match @subject {
+  (any dropped in @withdrawals { dropped.label == entry.label }) or @subject.names(entry)
+}
+
+spec fn Subject.names(self, entry: Entry) -> Bool {
+  match self {
     :sheet(_) => false
     :withdrawal(number) => entry.label == :filed(number)
     :separation(one, other) => entry.record.finding is :relationship(:matches, target)
@@ -260,6 +319,19 @@ pub spec fn Draft.asks_to_withdraw(self, entry: Entry) -> Bool {
   }
 }
 
+// The command names the record, or putting it back among these entries would make a contradiction
+// or rejoin the separated deposits.
+pub spec fn Subject.rules_out(self, entry: Entry, entries: [Entry]) -> Bool {
+  opaque
+  @names(entry) or match self {
+    :sheet(_) => not agree(entries + [entry])
+    :withdrawal(_) => false
+    :separation(one, other) => are_matched(entries + [entry], one, other)
+  }
+}
+
+// Each record that the draft asks to withdraw is either withdrawn or kept, and only a dropped one
+// may be kept. No other is touched.
 pub spec fn withdraws_as_asked(
   before: State,
   after: State,
@@ -267,8 +339,11 @@ pub spec fn withdraws_as_asked(
   receipt: Receipt,
 ) -> Bool {
   every entry: Entry {
-    receipt.withdrawn.has(entry) == (before.stands(entry) and draft.asks_to_withdraw(entry))
-      and (if before.stands(entry) { after.stands(entry) == not draft.asks_to_withdraw(entry) })
+    receipt.withdrawn.has(entry) == (before.stands(entry) and not after.stands(entry))
+      and receipt.kept.has(entry)
+        == (before.stands(entry) and after.stands(entry) and draft.asks_to_withdraw(entry))
+      and (if receipt.withdrawn.has(entry) { draft.asks_to_withdraw(entry) })
+      and (if receipt.kept.has(entry) { not draft.subject.names(entry) })
   }
 }
 

@@ -196,6 +196,15 @@ fn Change.withdraws(self, fact: Fact) -> Bool {
   }
 }
 
+fn Change.new_lines(self, facts: [Fact]) -> List<Fact> {
+  @lines.filter(line => not facts.any(fact => fact.repeats(line)))
+}
+
+fn Change.problem(self, facts: [Fact]) -> Problem? {
+  :separation(one, other) = @subject else return model.contradiction(facts)
+  model.matches_apart(facts, one, other).map(size => Problem.still_matched(size))
+}
+
 // Checks the reply to a submission, and returns what the excavator still has in hand.
 fn Game.submit(edit self, take change: Change, reply: [Text]) -> Change? {
   if @refusal(change.subject) is some(refusal) {
@@ -203,18 +212,9 @@ fn Game.submit(edit self, take change: Change, reply: [Text]) -> Change? {
     return none
   }
 
-  withdrawn = @facts.filter(fact => change.withdraws(fact))
-  kept = @facts.filter(fact => not change.withdraws(fact))
-  repeated = kept.filter(fact => change.lines.any(line => line.repeats(fact)))
-  var added = change.lines.filter(line => not kept.any(fact => fact.repeats(line)))
-  proposed = kept + added
-  problem = match change.subject {
-    :separation(one, other) =>
-      model.matches_apart(proposed, one, other).map(size => Problem.still_matched(size))
-    else => model.contradiction(proposed)
-  }
-
-  if problem is some(found) {
+  others = @facts.filter(fact => not change.withdraws(fact))
+  proposed = others + change.new_lines(others)
+  if change.problem(proposed) is some(found) {
     pending = change.given_up.map(it => "To be withdrawn once this is resolved: {it.text()}")
     expect reply.first_items(pending.size) == pending
     change.shown = model.cited(reply[pending.size..reply.size - 1], proposed)
@@ -223,12 +223,27 @@ fn Game.submit(edit self, take change: Change, reply: [Text]) -> Change? {
     return change
   }
 
+  var kept = List<Fact>()
+  for fact in @facts {
+    if change.given_up.has(fact) and change.problem(proposed + kept + [fact]) is none {
+      kept.push(fact)
+    }
+  }
+
+  standing = @facts.filter(fact => others.has(fact) or kept.has(fact))
+  withdrawn = @facts.filter(fact => not standing.has(fact))
+  repeated = standing.filter(fact => change.lines.any(line => line.repeats(fact)))
+  var added = change.new_lines(standing)
   for at, edit fact in added { fact.label = "#{@filed.size + at + 1}" }
   changes = added.map(it => it.text()) + withdrawn.map(it => "Withdrawn: {it.text()}")
   verdict: Text = if changes.is_empty() { "OK Nothing changed." } else { "OK Accepted." }
-  expect reply == changes + repeated.map(it => "Already recorded: {it.text()}") + [verdict]
+  expect reply
+    == changes
+      + kept.map(it => "Kept, since nothing contradicts it now: {it.text()}")
+      + repeated.map(it => "Already recorded: {it.text()}")
+      + [verdict]
   @filed += added
-  @facts = kept + added
+  @facts = standing + added
   none
 }
 

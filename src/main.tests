@@ -171,6 +171,77 @@ test "dropping the sheet's own line keeps the rest of the sheet" {
   })
 }
 
+test "a record that was dropped needlessly is kept" {
+  with_server(() => {
+    meet_two_loops()
+    expect send("bo", "DROP #2").contains("CONFLICT")
+    play(
+      "bo",
+      """
+        > DROP +1
+          #4 A/3 lies above A/4
+          Kept, since nothing contradicts it now: #2 A/1 cuts A/3
+        OK Accepted.
+        > SHOW A/1
+          #1 A/1 lies above A/2
+          #2 A/1 cuts A/3
+        OK A/1: age unknown
+        """,
+    )
+  })
+}
+
+test "of two dropped records that can't both be kept, the lower number is" {
+  with_server(() => {
+    expect submit("ann", ["SHEET A/1", "ABOVE A/2"]) == "OK Accepted."
+    expect submit("ann", ["SHEET A/2", "ABOVE A/3", "CUTS A/3"]) == "OK Accepted."
+    expect submit("bo", ["SHEET A/3", "ABOVE A/1"]).starts_with("CONFLICT")
+    expect send("bo", "DROP #2").contains("  #3 A/2 cuts A/3\nCONFLICT")
+
+    // Either of the dropped records would do, once the other route has gone.
+    expect send("ann", "WITHDRAW #3").ends_with("OK Accepted.")
+    play(
+      "bo",
+      """
+        > DROP #1
+          #4 A/3 lies above A/1
+          Withdrawn: #2 A/2 lies above A/3
+          Kept, since nothing contradicts it now: #1 A/1 lies above A/2
+        OK Accepted.
+        """,
+    )
+  })
+}
+
+test "a line that repeats a kept record adds nothing, and keeping isn't a change" {
+  with_server(() => {
+    expect submit("ann", ["SHEET A/1", "ABOVE A/2", "CUTS A/9"]) == "OK Accepted."
+    expect submit("ann", ["SHEET A/2", "SAMPLE S 10 20"]) == "OK Accepted."
+    expect submit("bo", ["SHEET A/1", "CUTS A/9", "ABOVE A/2", "SAMPLE T 30 40"])
+      .starts_with("CONFLICT")
+    expect send("bo", "DROP #1").contains("  +2 A/1 lies above A/2\n")
+    play(
+      "bo",
+      """
+        > DROP +3
+          Kept, since nothing contradicts it now: #1 A/1 lies above A/2
+          Already recorded: #1 A/1 lies above A/2
+          Already recorded: #2 A/1 cuts A/9
+        OK Nothing changed.
+        """,
+    )
+  })
+}
+
+test "a dropped record that someone else has since withdrawn isn't kept" {
+  with_server(() => {
+    meet_two_loops()
+    expect send("bo", "DROP #2").contains("CONFLICT")
+    expect send("ann", "WITHDRAW #2").ends_with("OK Accepted.")
+    expect send("bo", "DROP +1") == "  #4 A/3 lies above A/4\nOK Accepted."
+  })
+}
+
 test "a resolution that's canceled withdraws nothing" {
   with_server(() => {
     meet_two_loops()

@@ -84,6 +84,12 @@ pub fn Record.text(self) -> Text {
   }
 }
 
+pub fn Label.number(self) -> Int {
+  match self {
+    :filed(number) | :line(number) => number
+  }
+}
+
 pub fn Label.text(self) -> Text {
   match self {
     :filed(number) => "#{number}"
