@@ -56,10 +56,12 @@ A command is one line. A reply is any number of indented lines, and then one tha
 | `SEPARATE deposit deposit` | Withdraws the match between two deposits. |
 | `WITHDRAW #12` | Withdraws one accepted record. |
 | `SEQUENCE` | Prints the deposits oldest first, with their age limits explained. Matched ones share a number. |
-| `SHOW deposit` | Prints all that's known of one deposit. |
+| `SHOW deposit` | Prints all that's known of one deposit, and the withdrawn records that name it. |
 | `HELP`, `QUIT` | Lists the commands, or ends the dialogue. |
 
-`CONFLICT` begins resolution mode. `DROP` one of the records shown, whether it's your own line or an accepted one, and the server tries again. It shows the next conflict, or saves the sheet and the withdrawals together. `SUBMIT` tries again with nothing dropped, `REVIEW` repeats the conflict, and `CANCEL` leaves everything as it was.
+`CONFLICT` begins resolution mode. `DROP` one of the records shown, whether it's your own line or an accepted one, and the server tries again. It shows the next conflict, or saves the sheet and the withdrawals together. An accepted record that you dropped is kept after all if nothing contradicts it by then. `SUBMIT` tries again with nothing more dropped, and `CANCEL` leaves everything as it was.
+
+Others may change the records meanwhile. `REVIEW` saves nothing, and shows the conflict that `SUBMIT` would show now, which `DROP` then answers. If it says that the conflict is gone, `DROP` is refused until one is shown again.
 
 ## How sure it is
 

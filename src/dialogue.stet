@@ -14,8 +14,10 @@ type Mode =
   // sheet takes no more.
   | closed(Draft)
   | resolving(Draft, Conflict)
+  // REVIEW found that the conflict was gone, so there's nothing for a DROP to answer.
+  | cleared(Draft)
 
-pub type Action = say(Text) | submit(Draft) | sequence | show(Deposit) | quit
+pub type Action = say(Text) | submit(Draft) | recheck(Draft) | sequence | show(Deposit) | quit
 
 pub type Dialogue { mode: Mode = :idle }
 
@@ -26,7 +28,8 @@ pub fn Dialogue.new() -> Dialogue {
 }
 
 spec fn Dialogue.is_withdrawing(self, entry: Entry) -> Bool {
-  @mode is :writing(draft) | :closed(draft) | :resolving(draft, _) and draft.asks_to_withdraw(entry)
+  @mode is :writing(draft) | :closed(draft) | :resolving(draft, _) | :cleared(draft)
+    and draft.asks_to_withdraw(entry)
 }
 
 spec fn names(command: Command, entry: Entry) -> Bool {
@@ -57,11 +60,20 @@ pub fn Dialogue.answer(edit self, take command: Command) -> Action {
 
   claim if old command is :cancel { @mode is :idle }
 
+  // **REVIEW never saves,** and checks just the draft that SUBMIT would hand in.
+  claim if succeeds and old command is :review { result is :say(_) | :recheck(_) }
+  claim if succeeds and result is :recheck(draft) { @draft() == draft }
+
+  // **DROP answers the conflict that was last shown,** and none once that's gone.
+  claim if succeeds and old command is :drop(label) and result is :submit(_) {
+    old @mode is :resolving(_, shown) and any entry in shown.entries { entry.label == label }
+  }
+
   match take command {
     :sheet(deposit, description) => :say(@open_sheet(deposit, description))
     :write(finding) => :say(reply.ok(@sheet_to_edit().write(finding).text()))
     :drop(label) => @drop(label)
-    :review => :say(@review())
+    :review => @review()
     :submit => :submit(@draft() else fail Refusal.no_sheet)
     :cancel => {
       if @draft() is none { fail Refusal.no_sheet }
@@ -96,17 +108,38 @@ pub fn Dialogue.conclude(edit self, take draft: Draft, take outcome: Outcome) ->
       @mode = :idle
       acknowledge(receipt)
     }
-    :conflict(conflict) => {
-      @mode = :resolving(draft, conflict)
-      @review()
-    }
+    :conflict(conflict) => @show_conflict(draft, conflict)
   }
+}
+
+// Takes what a `:recheck` found, and returns the reply.
+pub fn Dialogue.conclude_review(edit self, take draft: Draft, take found: Conflict?) -> Text {
+  claim @mode
+    == if old found is some(conflict) {
+      Mode.resolving(old draft, conflict)
+    } else {
+      Mode.cleared(old draft)
+    }
+
+  if take found is some(conflict) { return @show_conflict(draft, conflict) }
+  gone = reply.ok("The conflict is gone. SUBMIT or CANCEL this.", pending(draft))
+  @mode = :cleared(draft)
+  gone
+}
+
+fn Dialogue.show_conflict(edit self, take draft: Draft, take conflict: Conflict) -> Text {
+  shown = reply.conflict(
+    "{problem(conflict.kind)} DROP one of these, or CANCEL.",
+    withdrawals(draft) + conflict.entries.map(entry => entry.text()),
+  )
+  @mode = :resolving(draft, conflict)
+  shown
 }
 
 fn Dialogue.draft(self) -> Draft? {
   match @mode {
     :idle => none
-    :writing(draft) | :closed(draft) | :resolving(draft, _) => draft
+    :writing(draft) | :closed(draft) | :resolving(draft, _) | :cleared(draft) => draft
   }
 }
 
@@ -116,6 +149,7 @@ fn Dialogue.sheet_to_edit(edit self) -> edit Draft fails Refusal {
     :writing(draft) => draft
     :closed(_) => fail Refusal.sheet_is_open
     :resolving(_, _) => fail Refusal.in_resolution
+    :cleared(_) => fail Refusal.conflict_is_gone
   }
 }
 
@@ -125,6 +159,7 @@ fn Dialogue.begin(self, take subject: Subject) -> Draft {
     :idle => Draft(subject)
     :writing(_) | :closed(_) => fail Refusal.sheet_is_open
     :resolving(_, _) => fail Refusal.in_resolution
+    :cleared(_) => fail Refusal.conflict_is_gone
   }
 }
 
@@ -153,14 +188,12 @@ fn Dialogue.drop(edit self, label: Label) -> Action {
   :submit(revised)
 }
 
-fn Dialogue.review(self) -> Text {
+// Others may have changed the records since a conflict was shown.
+fn Dialogue.review(self) -> Action {
   match @mode {
     :idle => fail Refusal.no_sheet
-    :writing(draft) | :closed(draft) => reply.ok("SUBMIT or CANCEL this.", pending(draft))
-    :resolving(draft, conflict) => reply.conflict(
-      "{problem(conflict.kind)} DROP one of these, or CANCEL.",
-      withdrawals(draft) + conflict.entries.map(entry => entry.text()),
-    )
+    :writing(draft) | :closed(draft) => :say(reply.ok("SUBMIT or CANCEL this.", pending(draft)))
+    :resolving(draft, _) | :cleared(draft) => :recheck(draft)
   }
 }
 

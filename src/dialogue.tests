@@ -18,6 +18,7 @@ fn Server.say(edit self, who: Int, line: Str) -> Text {
         outcome = @submit(draft)
         @dialogues[who].conclude(draft, outcome)
       }
+      :recheck(draft) => @dialogues[who].conclude_review(draft, drafts.conflict_now(@state, draft))
       :show(deposit) => report.show(@state, deposit)
       :sequence => {
         sequence = report.accepted_sequence(@state)
@@ -54,6 +55,7 @@ test "a stack of as many layers as there's room for is explained, and its loop i
   _ = server.state.file(List.filled_by(depth, i => helpers.record_of("A/{i} above A/{i + 1}")))
   for line in ["SHEET A/{depth}", "ABOVE A/0", "SAMPLE S 5 9"] { _ = server.say(0, line) }
   expect server.say(0, "SUBMIT").lines().size == depth + 2
+  expect server.say(0, "REVIEW").lines().size == depth + 2
   expect server.say(0, "DROP +1").lines().last() == "OK Accepted."
   expect server.say(0, "SHOW A/0").count("lies above") == 1 + depth
   expect server.say(0, "SEQUENCE").lines().size <= 10 * depth

@@ -123,6 +123,30 @@ pub fn submit(edit state: State, draft: Draft) -> Outcome {
   :accepted(Receipt { filed, withdrawn, kept, unchanged: repeated })
 }
 
+// The conflict that submitting the draft would meet.
+pub fn conflict_now(state: State, draft: Draft) -> Conflict? {
+  claim if result is some(found) {
+    conflicts.is_real(found)
+      and conflicts.cites(found, draft.proposal(state))
+      and draft.subject.may_meet(found.kind)
+  }
+
+  // **Gone only if it is.** Otherwise it's the shortest.
+  claim if agree(state.accepted()) {
+    if result is some(found) {
+      conflicts.is_shortest(found, draft.proposal(state))
+    } else {
+      agree(draft.proposal(state))
+    }
+  }
+
+  claim if result is none and draft.subject is :separation(one, other) {
+    one == other or not are_matched(draft.proposal(state), one, other)
+  }
+
+  draft.subject.conflict_in(Site.of(draft.plan(state.standing()).proposed))
+}
+
 // Puts each record back in turn, unless this change rules it out. Returns those that went back, and
 // then the rest.
 fn Subject.put_back(self, edit site: Site, set_aside: [Entry]) -> (List<Entry>, List<Entry>) {

@@ -8,13 +8,14 @@ pub const excavators = 3
 
 type Subject = sheet(Int) | separation(Int, Int) | withdrawal(Text)
 
-// What one excavator has in hand. `shown` is the conflict that they're resolving, if any.
+// What one excavator has in hand. `shown` is the conflict that a DROP would answer, if any.
 data Change {
   subject: Subject,
   lines: List<Fact> = [],
   lines_written: Int = 0,
   given_up: List<Fact> = [],
   shown: List<Fact> = [],
+  has_met_conflict: Bool = false,
 }
 
 pub type Game {
@@ -64,7 +65,7 @@ fn Game.dig_deep(edit self, say: fn(Str) -> List<Text>) {
 fn Game.take_turn(edit self, who: Int, say: fn(Str) -> List<Text>) -> Bool {
   next = match @changes[who] {
     none => @begin(say)
-    some(change) if change.shown.is_empty() => @fill_in(change, say)
+    some(change) if not change.has_met_conflict => @fill_in(change, say)
     some(change) => @resolve(change, say)
   }
 
@@ -155,12 +156,20 @@ fn command(says: Says) -> Text {
 // The conflict that was shown may be out of date by now.
 fn Game.resolve(edit self, change: Change, say: fn(Str) -> List<Text>) -> Change? {
   var revised = copy change
-  reply = match @rng.below(8) {
+  reply = match @rng.below(10) {
     0 | 1 => {
       expect say("CANCEL") == ["OK Canceled."]
       return none
     }
     2 => say("SUBMIT")
+    3 | 4 => return @review(change, say)
+    _ if change.shown.is_empty() => {
+      for fact in change.lines + @facts.last_items(1) {
+        expect say("DROP {fact.label}") == ["ERR The conflict is gone. SUBMIT or CANCEL this."]
+      }
+
+      say("SUBMIT")
+    }
     else => {
       fact = change.shown[@rng.below(change.shown.size)]
       revised.lines.retain(line => line != fact)
@@ -176,6 +185,23 @@ fn Game.resolve(edit self, change: Change, say: fn(Str) -> List<Text>) -> Change
   }
 
   @submit(revised, reply)
+}
+
+fn Game.review(self, take change: Change, say: fn(Str) -> List<Text>) -> Change {
+  reply = say("REVIEW")
+  if change.check_conflict(@proposal(change), reply) is some(shown) {
+    return Change { ..change, shown }
+  }
+
+  expect reply
+    == change.lines.map(it => it.text()) + ["OK The conflict is gone. SUBMIT or CANCEL this."]
+  Change { ..change, shown: [] }
+}
+
+// All that would stand if every dropped record were withdrawn.
+fn Game.proposal(self, change: Change) -> List<Fact> {
+  others = @facts.filter(fact => not change.withdraws(fact))
+  others + change.new_lines(others)
 }
 
 fn Game.refusal(self, subject: Subject) -> Text? {
@@ -205,6 +231,17 @@ fn Change.problem(self, facts: [Fact]) -> Problem? {
   model.matches_apart(facts, one, other).map(size => Problem.still_matched(size))
 }
 
+// If the facts have a problem, checks that the reply shows it, and returns those that it cites.
+fn Change.check_conflict(self, proposed: [Fact], reply: [Text]) -> List<Fact>? {
+  found = try @problem(proposed)
+  pending = @given_up.map(it => "To be withdrawn once this is resolved: {it.text()}")
+  expect reply.first_items(pending.size) == pending
+  shown = model.cited(reply[pending.size..reply.size - 1], proposed)
+  expect reply.last()
+    == "CONFLICT {checked_conflict(found, @subject, shown)} DROP one of these, or CANCEL."
+  shown
+}
+
 // Checks the reply to a submission, and returns what the excavator still has in hand.
 fn Game.submit(edit self, take change: Change, reply: [Text]) -> Change? {
   if @refusal(change.subject) is some(refusal) {
@@ -212,15 +249,9 @@ fn Game.submit(edit self, take change: Change, reply: [Text]) -> Change? {
     return none
   }
 
-  others = @facts.filter(fact => not change.withdraws(fact))
-  proposed = others + change.new_lines(others)
-  if change.problem(proposed) is some(found) {
-    pending = change.given_up.map(it => "To be withdrawn once this is resolved: {it.text()}")
-    expect reply.first_items(pending.size) == pending
-    change.shown = model.cited(reply[pending.size..reply.size - 1], proposed)
-    expect reply.last()
-      == "CONFLICT {checked_conflict(found, change.subject, change.shown)} DROP one of these, or CANCEL."
-    return change
+  proposed = @proposal(change)
+  if change.check_conflict(proposed, reply) is some(shown) {
+    return Change { ..change, shown, has_met_conflict: true }
   }
 
   var kept = List<Fact>()
@@ -230,7 +261,7 @@ fn Game.submit(edit self, take change: Change, reply: [Text]) -> Change? {
     }
   }
 
-  standing = @facts.filter(fact => others.has(fact) or kept.has(fact))
+  standing = @facts.filter(fact => proposed.has(fact) or kept.has(fact))
   withdrawn = @facts.filter(fact => not standing.has(fact))
   repeated = standing.filter(fact => change.lines.any(line => line.repeats(fact)))
   var added = change.new_lines(standing)

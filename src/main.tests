@@ -536,6 +536,63 @@ test "a resolution is checked against what others have recorded meanwhile" {
   })
 }
 
+test "REVIEW checks a conflict again, and DROP answers the one that it shows" {
+  with_server(() => {
+    meet_two_loops()
+    expect send("ann", "WITHDRAW #2").ends_with("OK Accepted.")
+    play(
+      "bo",
+      """
+        > REVIEW
+          +1 A/3 lies above A/1
+          #1 A/1 lies above A/2
+          #3 A/2 lies above A/3
+        CONFLICT A/3 would be older than itself. DROP one of these, or CANCEL.
+        > DROP #2
+        ERR #2 isn't part of this conflict.
+        """,
+    )
+    expect send("bo", "DROP #3").ends_with("Withdrawn: #3 A/2 lies above A/3\nOK Accepted.")
+  })
+}
+
+test "once REVIEW finds a conflict gone, nothing is saved or dropped until it's back" {
+  with_server(() => {
+    meet_two_loops()
+    expect send("bo", "DROP #2").contains("CONFLICT")
+    expect send("ann", "WITHDRAW #3").ends_with("OK Accepted.")
+    before = send("ann", "SEQUENCE")
+    play(
+      "bo",
+      """
+        > REVIEW
+          +1 A/3 lies above A/1
+          +2 A/3 lies above A/4
+        OK The conflict is gone. SUBMIT or CANCEL this.
+        """,
+    )
+    for line in ["DROP +1", "DROP +2", "DROP #1", "ABOVE A/9", "SHEET A/9", "WITHDRAW #1"] {
+      expect send("bo", line) == "ERR The conflict is gone. SUBMIT or CANCEL this."
+    }
+
+    expect send("ann", "SEQUENCE") == before
+    expect submit("ann", ["SHEET A/2", "CUTS A/3"]) == "OK Accepted."
+    expect send("bo", each("REVIEW", "SUBMIT")).contains("  #4 A/2 cuts A/3\nCONFLICT")
+    expect send("bo", "DROP +1").ends_with("now: #2 A/1 cuts A/3\nOK Accepted.")
+  })
+}
+
+test "a separation's conflict is gone if someone else has separated the deposits" {
+  with_server(() => {
+    expect submit("ann", ["SHEET B/1", "MATCHES A/1", "MATCHES C/1"]) == "OK Accepted."
+    expect send("bo", "SEPARATE A/1 C/1").contains("CONFLICT")
+    expect send("ann", "SEPARATE A/1 B/1").ends_with("OK Accepted.")
+    expect send("bo", "REVIEW") == "OK The conflict is gone. SUBMIT or CANCEL this."
+    expect send("bo", "SUBMIT") == "ERR A/1 and C/1 aren't matched."
+    expect send("bo", "CANCEL") == "OK Canceled."
+  })
+}
+
 test "a silent client is told why it's sent away, and its open sheet isn't accepted" {
   with_server(() => {
     expect send("ann", "SHEET A/1\nABOVE A/2").ends_with("OK +1 A/1 lies above A/2")

@@ -18,6 +18,7 @@ pub type Refusal =
   | not_on_sheet(Label)
   | in_resolution
   | not_in_conflict(Label)
+  | conflict_is_gone
   | match_in_one_trench
   | same_deposit
   | not_matched(Deposit, Deposit)
@@ -47,6 +48,7 @@ pub fn Refusal.explain(self) -> Text {
     :not_on_sheet(label) => "The sheet has no line {label.text()}."
     :in_resolution => "Resolve the conflict first, with DROP or CANCEL. REVIEW shows it again."
     :not_in_conflict(label) => "{label.text()} isn't part of this conflict."
+    :conflict_is_gone => "The conflict is gone. SUBMIT or CANCEL this."
     :match_in_one_trench => "A deposit can only match one in another trench."
     :same_deposit => "Name two different deposits."
     :not_matched(one, other) => "{one} and {other} aren't matched."

@@ -5,6 +5,7 @@ import error
 import net
 import server/listener
 import server/rules
+import server/saved_state
 import ./dialogue { Dialogue }
 import ./drafts { Draft }
 import ./protocol { Command }
@@ -42,6 +43,7 @@ pub fn handle_connection(edit connection: listener.Connection) {
       match action {
         :say(text) => connection.send(text)
         :submit(draft) => connection.send(submit(edit dialogue, draft))
+        :recheck(draft) => send_review(edit connection, edit dialogue, draft)
         :sequence => send_sequence(edit connection)
         :show(deposit) => send_deposit(edit connection, deposit)
         :quit => return connection.send(reply.bye("Goodbye."))
@@ -97,6 +99,13 @@ fn submit(edit dialogue: Dialogue, draft: Draft) -> Text {
   }
 
   dialogue.conclude(draft, outcome)
+}
+
+fn send_review(edit connection: listener.Connection, edit dialogue: Dialogue, draft: Draft) {
+  claim never uses saved_state.Database.change
+
+  found = work_out(edit connection, state => drafts.conflict_now(state, draft))
+  connection.send(dialogue.conclude_review(draft, found))
 }
 
 // The reply is sent a deposit at a time, since all of it may be far larger than the records.

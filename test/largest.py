@@ -14,6 +14,7 @@ try:
     assert len(loop) == DEPTH + 3
     clash = ann.expect(["DROP +1"], "CONFLICT B/0 would be at least 1,000")
     assert len(clash) == DEPTH + 4
+    assert ann.expect(["REVIEW"], "CONFLICT") == clash
     ann.expect(["CANCEL", f"SHEET A/{DEPTH}", "SAMPLE BASE 5000 9000", "SUBMIT"], "OK Accepted.")
     ann.expect(["SHEET C/1 " + "x" * 500, "SUBMIT"], "ERR The server has no room")
     ann.expect([f"ABOVE C/{n + 2}" for n in range(MAX_LINES)], "ERR A sheet holds 200 lines.")
