@@ -57,11 +57,14 @@ A command is one line. A reply is any number of indented lines, and then one tha
 | `WITHDRAW #12` | Withdraws one accepted record. |
 | `SEQUENCE` | Prints the deposits oldest first, with their age limits explained. Matched ones share a number. |
 | `SHOW deposit` | Prints all that's known of one deposit, and the withdrawn records that name it. |
+| `BATCH` | Saves each later sheet whole or skips it, for loading a file. |
 | `HELP`, `QUIT` | Lists the commands, or ends the dialogue. |
 
 `CONFLICT` begins resolution mode. `DROP` one of the records shown, whether it's your own line or an accepted one, and the server tries again. It shows the next conflict, or saves the sheet and the withdrawals together. An accepted record that you dropped is kept after all if nothing contradicts it by then. `SUBMIT` tries again with nothing more dropped, and `CANCEL` leaves everything as it was.
 
 Others may change the records meanwhile. `REVIEW` saves nothing, and shows the conflict that `SUBMIT` would show now, which `DROP` then answers. If it says that the conflict is gone, `DROP` is refused until one is shown again.
+
+`BATCH` lasts until the connection ends. After it, any line that gets `ERR` spoils the open sheet, and `SUBMIT` then saves none of it. A conflict is shown and abandoned, with no resolution mode. `SUBMIT` always ends the sheet, so the next begins clean, and `QUIT` tells you if one was left open.
 
 ## How sure it is
 

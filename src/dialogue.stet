@@ -10,27 +10,31 @@ import ./reply
 type Mode =
   | idle
   | writing(Draft)
+  // After BATCH, a line was refused. The sheet still takes lines, but will be skipped.
+  | spoiled(Draft)
   // A second SHEET was refused. The lines that follow it were meant for another deposit, so this
-  // sheet takes no more.
+  // sheet takes no more. After BATCH, it will be skipped too.
   | closed(Draft)
   | resolving(Draft, Conflict)
   // REVIEW found that the conflict was gone, so there's nothing for a DROP to answer.
   | cleared(Draft)
 
-pub type Action = say(Text) | submit(Draft) | recheck(Draft) | sequence | show(Deposit) | quit
+pub type Action = say(Text) | submit(Draft) | recheck(Draft) | sequence | show(Deposit) | quit(Text)
 
-pub type Dialogue { mode: Mode = :idle }
+// After BATCH, the lines come from a file, which can't answer a refusal or a conflict.
+pub type Dialogue { mode: Mode = :idle, is_batch: Bool = false }
 
 pub fn Dialogue.new() -> Dialogue {
-  claim result.mode is :idle
+  claim result.mode is :idle and not result.is_batch
 
   Dialogue {}
 }
 
 spec fn Dialogue.is_withdrawing(self, entry: Entry) -> Bool {
-  @mode is :writing(draft) | :closed(draft) | :resolving(draft, _) | :cleared(draft)
-    and draft.asks_to_withdraw(entry)
+  @draft() is some(draft) and draft.asks_to_withdraw(entry)
 }
+
+spec fn Dialogue.is_spoiled(self) -> Bool { @is_batch and @mode is :spoiled(_) | :closed(_) }
 
 spec fn names(command: Command, entry: Entry) -> Bool {
   match command {
@@ -42,7 +46,7 @@ spec fn names(command: Command, entry: Entry) -> Bool {
 }
 
 // After a `:submit`, the mode stays as it was until `conclude`. So if the draft can't be saved, the
-// same command can be sent again.
+// same command can be sent again. After BATCH, though, SUBMIT ends the sheet at once.
 pub fn Dialogue.answer(edit self, take command: Command) -> Action {
   // **Only when someone withdraws it.** A draft asks to withdraw a record only if this command
   // names it, or an earlier one did and that change is still being resolved.
@@ -69,12 +73,26 @@ pub fn Dialogue.answer(edit self, take command: Command) -> Action {
     old @mode is :resolving(_, shown) and any entry in shown.entries { entry.label == label }
   }
 
+  // **BATCH lasts,** and begins only with nothing open.
+  claim @is_batch == (old @is_batch or (old command is :batch and old @mode is :idle))
+
+  // **A spoiled sheet saves nothing,** and stays spoiled until it ends.
+  claim if (old self).is_spoiled() {
+    (fails or result is not :submit(_)) and (@is_spoiled() or old command is :submit | :cancel)
+  }
+
+  // **The next sheet begins clean,** and one that isn't spoiled is handed in whole.
+  claim if @is_batch and old command is :submit { @mode is :idle }
+  claim if old command is :submit and old @mode is :writing(sheet) {
+    succeeds and result == :submit(sheet)
+  }
+
   match take command {
     :sheet(deposit, description) => :say(@open_sheet(deposit, description))
     :write(finding) => :say(reply.ok(@sheet_to_edit().write(finding).text()))
     :drop(label) => @drop(label)
     :review => @review()
-    :submit => :submit(@draft() else fail Refusal.no_sheet)
+    :submit => :submit(@hand_in())
     :cancel => {
       if @draft() is none { fail Refusal.no_sheet }
       @mode = :idle
@@ -84,15 +102,32 @@ pub fn Dialogue.answer(edit self, take command: Command) -> Action {
     :withdraw(number) => :submit(@begin(:withdrawal(number)))
     :sequence => :sequence
     :show(deposit) => :show(deposit)
+    :batch => {
+      @check_idle()
+      @is_batch = true
+      :say(reply.ok("Each sheet is now saved whole or skipped."))
+    }
     :help => :say(reply.ok("Ages are in years before the present.", protocol.help()))
-    :quit => :quit
+    :quit => :quit(@farewell())
   }
+}
+
+// Takes the reason why a line was refused, and returns the reply.
+pub fn Dialogue.refuse(edit self, reason: Refusal) -> Text {
+  claim @draft() == (old self).draft() and @is_batch == old @is_batch
+
+  // **Any ERR spoils the open sheet,** after BATCH.
+  claim if @is_batch and old @mode is :writing(_) { @is_spoiled() } else { self == old self }
+
+  if @is_batch and @mode is :writing(open) { @mode = :spoiled(open) }
+  reply.refused(reason.explain())
 }
 
 // Takes a line that couldn't be read as a command. A SHEET with a slip in it still ends the lines
 // of the sheet before it.
 pub fn Dialogue.skip(edit self, line: [u8]) {
   claim every entry: Entry { @is_withdrawing(entry) == (old self).is_withdrawing(entry) }
+  claim @is_batch == old @is_batch and if (old self).is_spoiled() { @is_spoiled() }
 
   if protocol.begins_with_sheet(line) { @close_sheet() }
 }
@@ -100,13 +135,21 @@ pub fn Dialogue.skip(edit self, line: [u8]) {
 // Takes the outcome of a `:submit`, and returns the reply.
 pub fn Dialogue.conclude(edit self, take draft: Draft, take outcome: Outcome) -> Text {
   claim every entry: Entry {
-    @is_withdrawing(entry) == (old outcome is :conflict(_) and (old draft).asks_to_withdraw(entry))
+    @is_withdrawing(entry)
+      == (not @is_batch and old outcome is :conflict(_) and (old draft).asks_to_withdraw(entry))
   }
+
+  // **No resolution mode** after BATCH.
+  claim @is_batch == old @is_batch and if @is_batch { @mode is :idle }
 
   match take outcome {
     :accepted(receipt) => {
       @mode = :idle
       acknowledge(receipt)
+    }
+    :conflict(conflict) if @is_batch => {
+      @mode = :idle
+      describe(draft, conflict, "Nothing was saved.")
     }
     :conflict(conflict) => @show_conflict(draft, conflict)
   }
@@ -128,10 +171,7 @@ pub fn Dialogue.conclude_review(edit self, take draft: Draft, take found: Confli
 }
 
 fn Dialogue.show_conflict(edit self, take draft: Draft, take conflict: Conflict) -> Text {
-  shown = reply.conflict(
-    "{problem(conflict.kind)} DROP one of these, or CANCEL.",
-    withdrawals(draft) + conflict.entries.map(entry => entry.text()),
-  )
+  shown = describe(draft, conflict, "DROP one of these, or CANCEL.")
   @mode = :resolving(draft, conflict)
   shown
 }
@@ -139,25 +179,39 @@ fn Dialogue.show_conflict(edit self, take draft: Draft, take conflict: Conflict)
 fn Dialogue.draft(self) -> Draft? {
   match @mode {
     :idle => none
-    :writing(draft) | :closed(draft) | :resolving(draft, _) | :cleared(draft) => draft
+    :writing(draft) | :spoiled(draft) | :closed(draft) | :resolving(draft, _) | :cleared(draft) =>
+      draft
   }
 }
 
 fn Dialogue.sheet_to_edit(edit self) -> edit Draft fails Refusal {
   match edit @mode {
     :idle => fail Refusal.no_sheet
-    :writing(draft) => draft
+    :writing(draft) | :spoiled(draft) => draft
     :closed(_) => fail Refusal.sheet_is_open
     :resolving(_, _) => fail Refusal.in_resolution
     :cleared(_) => fail Refusal.conflict_is_gone
   }
 }
 
-// A connection prepares one change at a time.
+fn Dialogue.hand_in(edit self) -> Draft {
+  draft = @draft() else fail Refusal.no_sheet
+  if not @is_batch { return draft }
+  ended = replace(edit @mode, :idle)
+  if ended is :spoiled(_) | :closed(_) { fail Refusal.sheet_was_skipped(draft.deposit()) }
+  draft
+}
+
 fn Dialogue.begin(self, take subject: Subject) -> Draft {
+  @check_idle()
+  Draft(subject)
+}
+
+// A connection prepares one change at a time.
+fn Dialogue.check_idle(self) {
   match @mode {
-    :idle => Draft(subject)
-    :writing(_) | :closed(_) => fail Refusal.sheet_is_open
+    :idle => {}
+    :writing(_) | :spoiled(_) | :closed(_) => fail Refusal.sheet_is_open
     :resolving(_, _) => fail Refusal.in_resolution
     :cleared(_) => fail Refusal.conflict_is_gone
   }
@@ -173,7 +227,7 @@ fn Dialogue.open_sheet(edit self, deposit: Deposit, description: Description?) -
 }
 
 fn Dialogue.close_sheet(edit self) {
-  if @mode is :writing(open) { @mode = :closed(open) }
+  if @mode is :writing(open) | :spoiled(open) { @mode = :closed(open) }
 }
 
 // In resolution mode, this submits the draft again without what was dropped.
@@ -192,9 +246,25 @@ fn Dialogue.drop(edit self, label: Label) -> Action {
 fn Dialogue.review(self) -> Action {
   match @mode {
     :idle => fail Refusal.no_sheet
-    :writing(draft) | :closed(draft) => :say(reply.ok("SUBMIT or CANCEL this.", pending(draft)))
+    :writing(draft) | :spoiled(draft) | :closed(draft) =>
+      :say(reply.ok("SUBMIT or CANCEL this.", pending(draft)))
     :resolving(draft, _) | :cleared(draft) => :recheck(draft)
   }
+}
+
+fn Dialogue.farewell(self) -> Text {
+  if @is_batch and @draft() is some(sheet) {
+    return reply.bye("The sheet for {sheet.deposit()} wasn't saved.")
+  }
+
+  reply.bye("Goodbye.")
+}
+
+fn describe(draft: Draft, conflict: Conflict, last_sentence: Str) -> Text {
+  reply.conflict(
+    "{problem(conflict.kind)} {last_sentence}",
+    withdrawals(draft) + conflict.entries.map(entry => entry.text()),
+  )
 }
 
 fn problem(kind: conflicts.Kind) -> Text {

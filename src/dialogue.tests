@@ -25,10 +25,10 @@ fn Server.say(edit self, who: Int, line: Str) -> Text {
         sequence.oldest_first.map(deposit => report.in_sequence(sequence, deposit)).join("")
           + report.end_of_sequence(sequence)
       }
-      :quit => panic("a game doesn't quit")
+      :quit(_) => panic("a game doesn't quit")
     }
   } catch reason {
-    reply.refused(reason.explain())
+    @dialogues[who].refuse(reason)
   }
 }
 

@@ -32,6 +32,11 @@ pub type Outcome = accepted(Receipt) | conflict(Conflict)
 
 pub fn Draft.new(take subject: Subject) -> Draft { Draft { subject } }
 
+pub fn Draft.deposit(self) -> Deposit {
+  :sheet(deposit) = @subject else panic("only a sheet has a deposit")
+  deposit
+}
+
 // Adds a line to a sheet, and returns it. If the sheet has that line already, it's left as it is.
 pub fn Draft.write(edit self, take finding: Finding) -> Entry {
   :sheet(deposit) = @subject else panic("only a sheet is written on")

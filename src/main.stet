@@ -7,7 +7,9 @@ import system
 import tasks
 import server/listener
 import server/saved_state
+import ./dialogue
 import ./drafts
+import ./reply
 import ./state { database }
 import ./talk
 
@@ -15,6 +17,9 @@ import ./talk
 claim never uses saved_state.Database.change except [talk.submit]
 claim never uses state.State.file except [drafts.submit]
 claim never uses state.State.withdraw except [drafts.submit]
+
+// **Every ERR counts.** The dialogue hears of each refusal, which may spoil its sheet.
+claim never uses reply.refused except [dialogue.Dialogue.refuse]
 
 data Options is cli.Cli {
   listen: net.Address,  // where excavators connect

@@ -593,6 +593,108 @@ test "a separation's conflict is gone if someone else has separated the deposits
   })
 }
 
+const batch_began = "OK Each sheet is now saved whole or skipped."
+const skipped_a1 = "ERR The sheet for A/1 was skipped, since a line was refused."
+
+test "after BATCH, any refused line costs its own sheet and no other" {
+  with_server(() => {
+    expect send("file", "BATCH\nbatch") == "{batch_began}\n{batch_began}"
+    expect send("file", "SHEET A/1 Ash\nABOVE A/2").ends_with("OK +2 A/1 lies above A/2")
+    slip = each(
+      concat(["SAMPLE S 1,000 2,000"]),
+      concat(["SHET A/5"]),
+      concat(["SHEET A/5"]),
+      concat(["SHEET A5"]),
+      concat(["MATCHES A/5"]),
+      concat(["DROP +9"]),
+      concat(["SHOW A/5"]),
+      concat(["WITHDRAW #1"]),
+      concat(["SEPARATE A/1 B/1"]),
+      concat(["BATCH"]),
+      concat(["SUBMIT now"]),
+      concat(["x".repeat(2_000)]),
+      [0xff],
+    )
+    expect write_bytes("file", concat([slip, "\n"]), 10s).bytes().starts_with("ERR ")
+    expect submit("file", ["ABOVE A/3", "DROP +2", "REVIEW"]) == skipped_a1
+    expect send("file", "SEQUENCE") == "OK Nothing is recorded yet."
+    expect send("file", "SHEET A/6 Sand\nSUBMIT")
+      .ends_with("open.\n  #1 A/6 is described as: Sand\nOK Accepted.")
+  })
+}
+
+test "after BATCH, a refusal outside a sheet or in a canceled one spoils nothing" {
+  with_server(() => {
+    expect submit("file", ["BATCH", "SHEET A1", "ABOVE A/2"])
+      == "ERR No sheet is open. Begin one with SHEET."
+    expect submit("file", ["SHEET A/1", "ABOVE A/2"]) == "OK Accepted."
+    expect submit("file", ["SHEET A/2", "ABOVE ?", "CANCEL", "SHEET A/2 Sand"]) == "OK Accepted."
+  })
+}
+
+test "after BATCH, a conflict is abandoned, and no DROP answers it" {
+  with_server(() => {
+    expect submit("file", ["BATCH", "SHEET B/1", "MATCHES A/1", "MATCHES C/1"]) == "OK Accepted."
+    before = send("file", "SEQUENCE")
+    play(
+      "file",
+      """
+        > SEPARATE A/1 C/1
+          #1 B/1 matches A/1
+          #2 B/1 matches C/1
+        CONFLICT Other matches would still join A/1 and C/1. Nothing was saved.
+        > DROP #1
+        ERR No sheet is open. Begin one with SHEET.
+        """,
+    )
+    expect submit("file", ["SHEET A/1 Ash", "ABOVE B/1"])
+      == "CONFLICT A/1 would be older than itself. Nothing was saved."
+    expect send("file", "DROP +2") == "ERR No sheet is open. Begin one with SHEET."
+    expect send("file", "SEQUENCE") == before
+  })
+}
+
+test "after BATCH, SUBMIT ends a sheet that can't be saved" {
+  with_server(() => {
+    set_disk_fault(:full)
+    expect submit("file", ["BATCH", "SHEET A/1 Ash"]).starts_with("ERR The server couldn't confirm")
+    set_disk_fault(:ok)
+    expect send("file", "SHEET A/2 Sand\nSUBMIT")
+      .ends_with("open.\n  #1 A/2 is described as: Sand\nOK Accepted.")
+  })
+}
+
+test "QUIT tells of an unsaved sheet only after BATCH" {
+  with_server(() => {
+    expect send("file", "BATCH\nSHEET A/1 Ash\n{each("", "ABOVE ?", "SHEET A/2")}\nQUIT")
+      .ends_with("\nBYE The sheet for A/1 wasn't saved.")
+    expect send("empty", "BATCH\nQUIT").ends_with("\nBYE Goodbye.")
+    expect send("ann", "SHEET A/1 Ash\nQUIT").ends_with("\nBYE Goodbye.")
+    expect send("bo", "SEQUENCE") == "OK Nothing is recorded yet."
+  })
+}
+
+test "HELP lists BATCH, which is refused during a conflict" {
+  with_server(() => {
+    meet_two_loops()
+    expect send("bo", "HELP").contains("\n  BATCH ")
+    expect send("bo", "BATCH").starts_with("ERR Resolve the conflict first")
+    expect send("bo", "SUBMIT").ends_with("DROP one of these, or CANCEL.")
+  })
+}
+
+test "when three files close a loop at once, one sheet is skipped and the rest are loaded" {
+  with_server(() => {
+    replies = simulate(only: [], () => tasks.map_index(3, i => {
+      send("file-{i}", "BATCH\nSHEET A/{i}\nABOVE A/{(i + 1) % 3}\nSUBMIT\nSHEET B/{i} Ash\nSUBMIT")
+    }))
+
+    expect replies.count(reply => reply.contains("Nothing was saved.")) == 1
+    expect replies.all(reply => reply.ends_with("is described as: Ash\nOK Accepted."))
+    expect send("ann", "SEQUENCE").count("lies above") == 2
+  })
+}
+
 test "a silent client is told why it's sent away, and its open sheet isn't accepted" {
   with_server(() => {
     expect send("ann", "SHEET A/1\nABOVE A/2").ends_with("OK +1 A/1 lies above A/2")

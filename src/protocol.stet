@@ -13,6 +13,7 @@ pub type Command =
   | withdraw(Int)
   | sequence
   | show(Deposit)
+  | batch
   | help
   | quit
 
@@ -30,6 +31,7 @@ table Verb | form: Str                         | purpose: Str {
   withdraw | "WITHDRAW #number"                | "withdraws an accepted record"
   sequence | "SEQUENCE"                        | "prints the deposits, oldest first, with their ages"
   show     | "SHOW deposit"                    | "prints all that's known of a deposit"
+  batch    | "BATCH"                           | "saves each later sheet whole or skips it, for a file"
   help     | "HELP"                            | "prints this list"
   quit     | "QUIT"                            | "ends the dialogue"
 }
@@ -58,6 +60,7 @@ pub fn parse(line: [u8]) -> Command {
     (:withdraw, [label]) if parse_label(label) is some(:filed(number)) => :withdraw(number)
     (:sequence, []) => :sequence
     (:show, [deposit]) => :show(parse_deposit(deposit))
+    (:batch, []) => :batch
     (:help, []) => :help
     (:quit, []) => :quit
     else => fail Refusal.usage(verb.form)

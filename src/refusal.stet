@@ -15,6 +15,7 @@ pub type Refusal =
   | no_sheet
   | sheet_is_open
   | sheet_is_full(Int)
+  | sheet_was_skipped(Deposit)
   | not_on_sheet(Label)
   | in_resolution
   | not_in_conflict(Label)
@@ -45,6 +46,7 @@ pub fn Refusal.explain(self) -> Text {
     :no_sheet => "No sheet is open. Begin one with SHEET."
     :sheet_is_open => "SUBMIT or CANCEL the open sheet first."
     :sheet_is_full(limit) => "A sheet holds {limit} lines. Submit it, and go on with another."
+    :sheet_was_skipped(deposit) => "The sheet for {deposit} was skipped, since a line was refused."
     :not_on_sheet(label) => "The sheet has no line {label.text()}."
     :in_resolution => "Resolve the conflict first, with DROP or CANCEL. REVIEW shows it again."
     :not_in_conflict(label) => "{label.text()} isn't part of this conflict."

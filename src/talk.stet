@@ -46,10 +46,10 @@ pub fn handle_connection(edit connection: listener.Connection) {
         :recheck(draft) => send_review(edit connection, edit dialogue, draft)
         :sequence => send_sequence(edit connection)
         :show(deposit) => send_deposit(edit connection, deposit)
-        :quit => return connection.send(reply.bye("Goodbye."))
+        :quit(farewell) => return connection.send(farewell)
       }
     } catch Refusal(reason) {
-      connection.send(reply.refused(reason.explain()))
+      connection.send(dialogue.refuse(reason))
 
       // A stranger may be speaking another protocol, so its later lines mustn't run as commands.
       if not has_given_command and reason is :unknown_command | :line_too_long | :not_text {
