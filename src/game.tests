@@ -6,6 +6,12 @@ import ./reading
 
 pub const excavators = 3
 
+// Only this one ever sends BATCH, so that the others go on resolving conflicts.
+const loader = 2
+
+// Lines that are refused while a sheet is open.
+const slips: List<Str> = ["SHET A/0", "ABOVE", "DROP +0", "SHOW Z/9", "WITHDRAW #1", "BATCH"]
+
 type Subject = sheet(Int) | separation(Int, Int) | withdrawal(Text)
 
 // What one excavator has in hand. `shown` is the conflict that a DROP would answer, if any.
@@ -16,11 +22,14 @@ data Change {
   given_up: List<Fact> = [],
   shown: List<Fact> = [],
   has_met_conflict: Bool = false,
+  is_batch: Bool = false,
+  has_slip: Bool = false,
 }
 
 pub type Game {
   rng: random.Rng,
   changes: List<Change?> = List.filled(excavators, none),
+  has_sent_batch: Bool = false,
   filed: List<Fact> = [],
   facts: List<Fact> = [],  // those that stand
 }
@@ -45,7 +54,10 @@ pub fn Game.play(edit self, turns: Int, say: fn(Int, Str) -> Text) {
 }
 
 // What wasn't accepted is lost with its connection.
-pub fn Game.disconnect(edit self) { @changes = List.filled(excavators, none) }
+pub fn Game.disconnect(edit self) {
+  @changes = List.filled(excavators, none)
+  @has_sent_batch = false
+}
 
 fn trimmed(reply: Str) -> List<Text> { reply.lines().map(line => Text(line.trim())) }
 
@@ -63,8 +75,13 @@ fn Game.dig_deep(edit self, say: fn(Str) -> List<Text>) {
 
 // Returns true if the excavator has nothing in hand afterward.
 fn Game.take_turn(edit self, who: Int, say: fn(Str) -> List<Text>) -> Bool {
+  if who == loader and @changes[who] is none and @rng.below(4) == 0 {
+    expect say("BATCH") == ["OK Each sheet is now saved whole or skipped."]
+    @has_sent_batch = true
+  }
+
   next = match @changes[who] {
-    none => @begin(say)
+    none => @begin(who == loader and @has_sent_batch, say)
     some(change) if not change.has_met_conflict => @fill_in(change, say)
     some(change) => @resolve(change, say)
   }
@@ -73,12 +90,12 @@ fn Game.take_turn(edit self, who: Int, say: fn(Str) -> List<Text>) -> Bool {
   @changes[who] is none
 }
 
-fn Game.begin(edit self, say: fn(Str) -> List<Text>) -> Change? {
+fn Game.begin(edit self, is_batch: Bool, say: fn(Str) -> List<Text>) -> Change? {
   one = @rng.below(names.size)
   match @rng.below(8) {
     0 => {
       label = "#{@rng.below(@filed.size + 2)}"
-      @submit(Change { subject: :withdrawal(label) }, say("WITHDRAW {label}"))
+      @submit(Change { subject: :withdrawal(label), is_batch }, say("WITHDRAW {label}"))
     }
     1 | 2 => {
       joined = List
@@ -86,7 +103,7 @@ fn Game.begin(edit self, say: fn(Str) -> List<Text>) -> Change? {
         .filter(i => i != one and model.matches_apart(@facts, one, i) is not none)
       other = @rng.choice(joined) else (one + 1) % names.size
       @submit(
-        Change { subject: :separation(one, other) },
+        Change { subject: :separation(one, other), is_batch },
         say("SEPARATE {names[one]} {names[other]}"),
       )
     }
@@ -94,18 +111,29 @@ fn Game.begin(edit self, say: fn(Str) -> List<Text>) -> Change? {
       line = Fact { label: "+1", deposit: one, says: :described("Sand") }
       expect say("SHEET {names[one]} Sand")
         == [line.text(), "OK The sheet for {names[one]} is open."]
-      Change { subject: :sheet(one), lines: [line], lines_written: 1 }
+      Change { subject: :sheet(one), lines: [line], lines_written: 1, is_batch }
     }
     else => {
       expect say("SHEET {names[one]}") == ["OK The sheet for {names[one]} is open."]
-      Change { subject: :sheet(one) }
+      Change { subject: :sheet(one), is_batch }
     }
   }
 }
 
 fn Game.fill_in(edit self, take change: Change, say: fn(Str) -> List<Text>) -> Change? {
   :sheet(deposit) = change.subject else panic("only a sheet is filled in")
-  if @rng.below(4) < change.lines.size { return @submit(change, say("SUBMIT")) }
+  if @rng.below(4) < change.lines.size {
+    if not (change.is_batch and change.has_slip) { return @submit(change, say("SUBMIT")) }
+    expect say("SUBMIT")
+      == ["ERR The sheet for {names[deposit]} was skipped, since a line was refused."]
+    return none
+  }
+
+  if @rng.below(8) == 0 {
+    expect say(slips[@rng.below(slips.size)])[0].starts_with("ERR ")
+    change.has_slip = true
+  }
+
   if @rng.below(10) == 0 and change.lines.size > 0 {
     dropped = change.lines.remove(@rng.below(change.lines.size))
     expect say("DROP {dropped.label}") == ["OK Dropped {dropped.text()}"]
@@ -237,8 +265,8 @@ fn Change.check_conflict(self, proposed: [Fact], reply: [Text]) -> List<Fact>? {
   pending = @given_up.map(it => "To be withdrawn once this is resolved: {it.text()}")
   expect reply.first_items(pending.size) == pending
   shown = model.cited(reply[pending.size..reply.size - 1], proposed)
-  expect reply.last()
-    == "CONFLICT {checked_conflict(found, @subject, shown)} DROP one of these, or CANCEL."
+  ending = if @is_batch { "Nothing was saved." } else { "DROP one of these, or CANCEL." }
+  expect reply.last() == "CONFLICT {checked_conflict(found, @subject, shown)} {ending}"
   shown
 }
 
@@ -251,6 +279,7 @@ fn Game.submit(edit self, take change: Change, reply: [Text]) -> Change? {
 
   proposed = @proposal(change)
   if change.check_conflict(proposed, reply) is some(shown) {
+    if change.is_batch { return none }
     return Change { ..change, shown, has_met_conflict: true }
   }
 
