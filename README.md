@@ -12,9 +12,9 @@ Connect with any line client, such as netcat. There's no sign-in, so listen only
 This loads four sheets from bash, and prints their sequence:
 
     exec 3<> /dev/tcp/127.0.0.1/7000
-    { cat examples/cave.txt; echo SEQUENCE; echo QUIT; } >&3 & cat <&3
+    { echo BATCH; cat examples/cave.txt; echo SEQUENCE; echo QUIT; } >&3 & cat <&3
 
-Read the replies while you send, as that does, or a large file will stall. Look through them for `ERR` and `CONFLICT`, since the server carries on after both.
+Read the replies while you send, as that does, or a large file will stall. Look through them for `ERR` and `CONFLICT`, since the server skips such a sheet and carries on. A file without `BATCH` is treated as typing, where a refused line still leaves the sheet open without it.
 
 Connect again, and a dialogue might go on like this. You type what follows `>`.
 

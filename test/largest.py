@@ -19,6 +19,12 @@ try:
     ann.expect(["SHEET C/1 " + "x" * 500, "SUBMIT"], "ERR The server has no room")
     ann.expect([f"ABOVE C/{n + 2}" for n in range(MAX_LINES)], "ERR A sheet holds 200 lines.")
 
+    # After BATCH, a sheet ends at SUBMIT even if it's too long or there's no room for it.
+    too_many = [f"ABOVE C/{n + 2}" for n in range(MAX_LINES + 1)]
+    ann.expect(["CANCEL", "BATCH", "SHEET C/1", *too_many, "SUBMIT"], "ERR The sheet for C/1 was")
+    ann.expect(["SHEET C/1 Ash", "SUBMIT"], "ERR The server has no room")
+    ann.expect(["SHEET A/0", "ABOVE A/1", "SUBMIT"], "OK Nothing changed.")
+
     server.kill()
     server.wait()
     server = start()

@@ -18,9 +18,11 @@ def block(words):
     return textwrap.dedent(next(text for text in BLOCKS if words in text))
 
 
-def load(file):
+def load(file, is_typed=False):
     """Runs the README's commands on a file, and returns the lines that they print."""
     commands = block("/dev/tcp").replace("7000", PORT).replace("examples/cave.txt", '"$0"')
+    if is_typed:
+        commands = commands.replace("echo BATCH; ", "")
     bash = subprocess.run(["bash", "-c", commands, file], stdout=subprocess.PIPE, timeout=120)
     return bash.stdout.decode().splitlines()
 
@@ -41,12 +43,16 @@ try:
     typed = [line[2:] for line in dialogue if line.startswith("> ")]
     expected = [line for line in dialogue if not line.startswith("> ")]
     pathlib.Path("typed.txt").write_text("\n".join(typed) + "\n")
-    assert load("typed.txt")[1 : 1 + len(expected)] == expected
+    assert load("typed.txt", is_typed=True)[1 : 1 + len(expected)] == expected
 
     # This is the size of the largest cave's file, which is more than the sockets' buffers hold.
     # Canceling the sheets keeps it quick.
     canceled = f"SHEET C/1 {'x' * 500}\nCANCEL\n" * 50_000
     pathlib.Path("large.txt").write_text(canceled + "SHEET C/1 Sand\nSUBMIT\n")
     check_loaded(load("large.txt"), accepted=1, deposits=6)
+
+    flawed = "SHEET D/1 Ash\nSAMPLE S 1,000 2,000\nSUBMIT\nSHEET D/2\nABOVE D/2\nSUBMIT\n"
+    pathlib.Path("flawed.txt").write_text(flawed + "SHEET D/3 Sand\nSUBMIT\n")
+    check_loaded(load("flawed.txt"), accepted=1, deposits=7)
 finally:
     server.kill()
