@@ -184,3 +184,18 @@ proof fn loop_can_begin_at(site: Site, deposit: Deposit, chain: [Entry], from: D
   prove is_among(begun_there.entries, site.entries) and is_loop(begun_there.entries, deposit)
   site.has_ends(begun_there.entries, deposit)
 }
+
+pub proof fn is_a_fault(conflict: Conflict, entries: [Entry]) {
+  require is_real(conflict), cites(conflict, entries)
+  claim if conflict.kind is :still_matched(one, other) {
+    chains.are_matched(entries, one, other)
+  } else {
+    not chains.agree(entries)
+  }
+
+  chain = Chain { entries: conflict.entries }
+  prove is_among(chain.entries, entries)
+  if conflict.kind is :order(from) | :still_matched(from, _) {
+    chains.leads_by(entries, chain, from)
+  }
+}

@@ -31,7 +31,12 @@ pub fn Dialogue.new() -> Dialogue {
 }
 
 spec fn Dialogue.is_withdrawing(self, entry: Entry) -> Bool {
-  @draft() is some(draft) and draft.asks_to_withdraw(entry)
+  @mode is :writing(draft)
+      | :spoiled(draft)
+      | :closed(draft)
+      | :resolving(draft, _)
+      | :cleared(draft)
+    and draft.asks_to_withdraw(entry)
 }
 
 spec fn Dialogue.is_spoiled(self) -> Bool { @is_batch and @mode is :spoiled(_) | :closed(_) }
@@ -66,7 +71,9 @@ pub fn Dialogue.answer(edit self, take command: Command) -> Action {
 
   // **REVIEW never saves,** and checks just the draft that SUBMIT would hand in.
   claim if succeeds and old command is :review { result is :say(_) | :recheck(_) }
-  claim if succeeds and result is :recheck(draft) { @draft() == draft }
+  claim if succeeds and result is :recheck(draft) {
+    old @mode is :resolving(open, _) | :cleared(open) and open == draft
+  }
 
   // **DROP answers the conflict that was last shown,** and none once that's gone.
   claim if succeeds and old command is :drop(label) and result is :submit(_) {
@@ -114,10 +121,10 @@ pub fn Dialogue.answer(edit self, take command: Command) -> Action {
 
 // Takes the reason why a line was refused, and returns the reply.
 pub fn Dialogue.refuse(edit self, reason: Refusal) -> Text {
-  claim @draft() == (old self).draft() and @is_batch == old @is_batch
+  claim every entry: Entry { @is_withdrawing(entry) == (old self).is_withdrawing(entry) }
 
   // **Any ERR spoils the open sheet,** after BATCH.
-  claim if @is_batch and old @mode is :writing(_) { @is_spoiled() } else { self == old self }
+  claim if old @is_batch and old @mode is :writing(_) { @is_spoiled() } else { self == old self }
 
   if @is_batch and @mode is :writing(open) { @mode = :spoiled(open) }
   reply.refused(reason.explain())

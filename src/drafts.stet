@@ -106,26 +106,74 @@ pub fn submit(edit state: State, draft: Draft) -> Outcome {
     }
   }
 
+  // **What REVIEW shows** is the conflict that this meets.
+  claim if succeeds {
+    conflict_now(old state, draft) == if result is :conflict(found) { some(found) } else { none }
+  }
+
   // **Refused only for cause.**
   claim if fails { draft.may_be_refused(old state) }
 
   standing = state.standing()
   draft.subject.check(state, standing)
-  Plan { set_aside, unchanged, added, proposed } = draft.plan(standing)
+  Plan { set_aside, unchanged, proposed } = draft.plan(standing)
   var site = Site.of(proposed)
   proof draft.leaves_others_agreeing(state, site.entries)
+  prove is_among(draft.proposal(state), site.entries)
   if draft.subject.conflict_in(site) is some(found) {
     proof conflicts.is_shortest_of_fewer(found, draft.proposal(state), site.entries)
     return :conflict(found)
   }
 
-  (kept, withdrawn) = draft.subject.put_back(edit site, set_aside)
-  filed = carry_out(edit state, withdrawn, not_among(added, kept))
-  prove is_among(state.accepted(), site.entries)
+  spec tried = site.entries
+  kept = draft.subject.put_back(edit site, set_aside)
+  proof if draft.subject is not :sheet(_) { chains.fewer_agree(site.entries, state.accepted()) }
+  receipt = draft.accept(edit state, set_aside, kept, unchanged)
+  proof draft.leaves_standing(old state, state, receipt, tried)
   proof chains.is_among_more(state.accepted(), site.entries)
   proof chains.fewer_agree(state.accepted(), site.entries)
-  repeated = (unchanged + draft.repeated(kept)).sorted_by(entry => entry.label.number())
-  :accepted(Receipt { filed, withdrawn, kept, unchanged: repeated })
+  proof draft.subject.rules_out_among_more(site.entries, state.accepted())
+  :accepted(receipt)
+}
+
+// Withdraws the records that weren't kept, and files the lines that repeat none that will stand.
+fn Draft.accept(
+  self,
+  edit state: State,
+  set_aside: [Entry],
+  kept: [Entry],
+  repeated: [Entry],
+) -> Receipt {
+  proved require every entry: Entry {
+    set_aside.has(entry) == (state.stands(entry) and @asks_to_withdraw(entry))
+      and repeated.has(entry)
+        == (state.stands(entry)
+          and not @asks_to_withdraw(entry)
+          and is_recorded(@lines, entry.record))
+  }
+
+  proved require every entry in kept { set_aside.has(entry) and not @subject.names(entry) }
+  claim state.keeps_records(old state)
+  claim if fails { old state.filed.size() + @lines.size > max_records }
+  claim if succeeds {
+    result.kept == kept and withdraws_as_asked(old state, state, self, result)
+  }
+
+  claim if succeeds { files_as_asked(old state, state, self, result) }
+
+  withdrawn = set_aside.filter(entry => not kept.has(entry))
+  unchanged = (repeated + @repeated(kept)).sorted_by(entry => entry.label.number())
+  prove every entry: Entry {
+    unchanged.has(entry)
+      == (state.stands(entry) and not withdrawn.has(entry) and is_recorded(@lines, entry.record))
+  }
+
+  filed = carry_out(edit state, withdrawn, @new_lines(unchanged))
+  prove every line in @lines {
+    is_recorded(filed, line.record) != is_recorded(unchanged, line.record)
+  }
+
+  Receipt { filed, withdrawn, kept, unchanged }
 }
 
 // The conflict that submitting the draft would meet.
@@ -149,31 +197,59 @@ pub fn conflict_now(state: State, draft: Draft) -> Conflict? {
     one == other or not are_matched(draft.proposal(state), one, other)
   }
 
-  draft.subject.conflict_in(Site.of(draft.plan(state.standing()).proposed))
+  site = Site.of(draft.plan(state.standing()).proposed)
+  proof draft.leaves_others_agreeing(state, site.entries)
+  prove is_among(draft.proposal(state), site.entries)
+  proof chains.is_among_more(draft.proposal(state), site.entries)
+  proof chains.fewer_agree(draft.proposal(state), site.entries)
+  found = try draft.subject.conflict_in(site)
+  proof conflicts.is_shortest_of_fewer(found, draft.proposal(state), site.entries)
+  found
 }
 
-// Puts each record back in turn, unless this change rules it out. Returns those that went back, and
-// then the rest.
-fn Subject.put_back(self, edit site: Site, set_aside: [Entry]) -> (List<Entry>, List<Entry>) {
-  var kept = List<Entry>(), withdrawn = List<Entry>()
-  for entry in set_aside {
-    if not @withdraws(entry) and @add_if_harmless(edit site, entry) {
-      kept.push(entry)
-    } else {
-      withdrawn.push(entry)
-    }
+// Puts each record back in turn, unless this change rules it out. Returns those that went back.
+fn Subject.put_back(self, edit site: Site, set_aside: [Entry]) -> List<Entry> {
+  claim site.entries == old site.entries + result
+  claim every entry in result { set_aside.has(entry) and not @names(entry) }
+  claim every entry in set_aside { result.has(entry) or @rules_out(entry, site.entries) }
+  claim if @allows(old site.entries) { @allows(site.entries) }
+
+  var kept = List<Entry>()
+  for done, entry in set_aside {
+    invariant site.entries == old site.entries + kept
+    invariant every it in kept { set_aside.has(it) and not @names(it) }
+    invariant every it in set_aside[..done] { kept.has(it) or @rules_out(it, site.entries) }
+    invariant if @allows(old site.entries) { @allows(site.entries) }
+
+    proof @rules_out_among_more(site.entries, site.entries + [entry])
+    if not @withdraws(entry) and @add_if_harmless(edit site, entry) { kept.push(entry) }
   }
 
-  (kept, withdrawn)
+  kept
 }
 
 fn Subject.add_if_harmless(self, edit site: Site, entry: Entry) -> Bool {
+  claim site.entries == if result { old site.entries + [entry] } else { old site.entries }
+  claim result or @rules_out(entry, site.entries)
+  claim if @allows(old site.entries) { @allows(site.entries) }
+
+  spec before = site.entries
+  spec deposits = site.deposits
+  proof site.has_its_deposits()
   deposit_count = site.deposits.size
   site.add(entry)
+  prove site.deposits[..deposit_count] == deposits
+    and site.entries[..site.entries.size - 1] == before
 
   // The rest agree, so any contradiction passes through this record's own deposit.
   search: Subject = if self is :sheet(_) { :sheet(entry.record.deposit) } else { self }
-  if search.conflict_in(site) is none { return true }
+  proof chains.fewer_agree(
+    site.entries.filter(it => it.record.deposit != entry.record.deposit),
+    before,
+  )
+  prove if self is :sheet(_) and agree(before) { search.is_the_only_risk(site.entries) }
+  found = search.conflict_in(site) else return true
+  proof conflicts.is_a_fault(found, site.entries)
   site.take_back(deposit_count)
   false
 }
@@ -221,15 +297,9 @@ fn carry_out(edit state: State, withdrawn: [Entry], added: [Entry]) -> List<Entr
 
 // What a draft would do if it withdrew all that it asks to, which is `set_aside`. `proposed` is all
 // that would stand afterward.
-data Plan {
-  set_aside: List<Entry>,
-  unchanged: List<Entry>,
-  added: List<Entry>,
-  proposed: List<Entry>,
-}
+data Plan { set_aside: List<Entry>, unchanged: List<Entry>, proposed: List<Entry> }
 
 fn Draft.plan(self, take standing: List<Entry>) -> Plan {
-  claim result.added.size <= @lines.size
   claim every entry: Entry {
     result.set_aside.has(entry) == ((old standing).has(entry) and @asks_to_withdraw(entry))
   }
@@ -242,21 +312,16 @@ fn Draft.plan(self, take standing: List<Entry>) -> Plan {
   }
 
   claim every entry: Entry {
-    result.added.has(entry)
-      == (@lines.has(entry) and not is_recorded(result.unchanged, entry.record))
-  }
-
-  claim every entry: Entry {
     result.proposed.has(entry)
-      == (((old standing).has(entry) and not @asks_to_withdraw(entry)) or result.added.has(entry))
+      == (((old standing).has(entry) and not @asks_to_withdraw(entry))
+        or (@lines.has(entry) and not is_recorded(result.unchanged, entry.record)))
   }
 
   given_up = Set.of(@withdrawals.map(entry => entry.label))
   (set_aside, others) =
     divide(standing, entry => given_up.has(entry.label) or @subject.withdraws(entry))
   unchanged = @repeated(others)
-  added = not_among(@lines, unchanged)
-  Plan { set_aside, unchanged, proposed: others + added, added }
+  Plan { set_aside, proposed: others + @new_lines(unchanged), unchanged }
 }
 
 // Those of the accepted records that a line repeats.
@@ -270,13 +335,13 @@ fn Draft.repeated(self, accepted: [Entry]) -> List<Entry> {
 }
 
 // The lines that repeat none of these records.
-fn not_among(lines: [Entry], accepted: [Entry]) -> List<Entry> {
-  claim result.size <= lines.size
+fn Draft.new_lines(self, accepted: [Entry]) -> List<Entry> {
+  claim result.size <= @lines.size
   claim every line: Entry {
-    result.has(line) == (lines.has(line) and not is_recorded(accepted, line.record))
+    result.has(line) == (@lines.has(line) and not is_recorded(accepted, line.record))
   }
 
-  lines.filter(line => not accepted.any(entry => entry.record == line.record))
+  @lines.filter(line => not accepted.any(entry => entry.record == line.record))
 }
 
 fn Subject.withdraws(self, entry: Entry) -> Bool {
@@ -441,4 +506,50 @@ proof fn Draft.leaves_others_agreeing(self, state: State, proposed: [Entry]) {
     // Any other change only takes records away.
     chains.fewer_agree(proposed, state.accepted())
   }
+}
+
+// Whether the entries are free of the conflicts that this kind of change may meet.
+spec fn Subject.allows(self, entries: [Entry]) -> Bool {
+  match self {
+    :sheet(_) => agree(entries)
+    :separation(one, other) => one == other or not are_matched(entries, one, other)
+    :withdrawal(_) => true
+  }
+}
+
+proof fn Subject.rules_out_among_more(self, fewer: [Entry], more: [Entry]) {
+  require is_among(fewer, more)
+  claim every entry: Entry {
+    if @rules_out(entry, fewer) { @rules_out(entry, more) }
+  } by {
+    chains.is_among_more(fewer + [entry], more + [entry])
+    chains.fewer_agree(fewer + [entry], more + [entry])
+  }
+}
+
+proof fn Draft.leaves_standing(
+  self,
+  before: State,
+  after: State,
+  receipt: Receipt,
+  proposed: [Entry],
+) {
+  require withdraws_as_asked(before, after, self, receipt),
+    files_as_asked(before, after, self, receipt)
+  require is_among(@proposal(before), proposed),
+    every entry in proposed { @proposal(before).has(entry) }
+  claim is_among(after.accepted(), proposed + receipt.kept)
+  claim is_among(proposed + receipt.kept, after.accepted())
+
+  prove is_among(@lines, proposed)
+  prove every entry in after.accepted() {
+    is_recorded(proposed, entry.record) or receipt.kept.has(entry)
+  } by {
+    prove @proposal(before).has(entry) or receipt.kept.has(entry) or receipt.filed.has(entry)
+  }
+
+  prove is_among(receipt.filed, after.accepted()) and is_among(receipt.unchanged, after.accepted())
+  prove is_among(@lines, after.accepted())
+  prove every entry in proposed { @lines.has(entry) or after.accepted().has(entry) }
+  prove every entry in receipt.kept { after.accepted().has(entry) }
 }

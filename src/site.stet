@@ -150,6 +150,19 @@ pub fn Site.take_back(edit self, deposit_count: Size) {
   claim @entries == (old @entries)[..old @entries.size - 1]
 
   last = @entries.size - 1
+  prove every at in 0..last {
+    every number, deposit in @deposits {
+      if mentions(@entries[at].record, deposit) { number < deposit_count }
+    }
+  } by {
+    prove if mentions(@entries[at].record, deposit) { @deposits[..deposit_count].has(deposit) }
+  }
+
+  prove every link in @links {
+    link.entry == last or (link.younger < deposit_count and link.older < deposit_count)
+  }
+
+  prove every dating in @datings { dating.entry == last or dating.deposit < deposit_count }
   own = @numbers.get(@entries[last].record.deposit) else panic("it was numbered when it was added")
   @sheets[own].retain(at => at != last)
   @links.retain(link => link.entry != last)
@@ -366,3 +379,5 @@ pub proof fn Site.leads_on(self, from: Int, middle: Int, to: Int, first: Bool, s
 pub proof fn Site.has_number(self, deposit: Deposit) {
   claim if chains.uses_sheet(@entries, deposit) { @number(deposit) >= 0 }
 }
+
+pub proof fn Site.has_its_deposits(self) { claim are_deposits_of(@deposits, @entries) }
