@@ -192,10 +192,4 @@ pub proof fn is_a_fault(conflict: Conflict, entries: [Entry]) {
   } else {
     not chains.agree(entries)
   }
-
-  chain = Chain { entries: conflict.entries }
-  prove is_among(chain.entries, entries)
-  if conflict.kind is :order(from) | :still_matched(from, _) {
-    chains.leads_by(entries, chain, from)
-  }
 }

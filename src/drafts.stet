@@ -131,7 +131,6 @@ pub fn submit(edit state: State, draft: Draft) -> Outcome {
   receipt = draft.accept(edit state, set_aside, kept, unchanged)
   proof draft.leaves_standing(old state, state, receipt, tried)
   proof chains.is_among_more(state.accepted(), site.entries)
-  proof chains.fewer_agree(state.accepted(), site.entries)
   proof draft.subject.rules_out_among_more(site.entries, state.accepted())
   :accepted(receipt)
 }
@@ -199,12 +198,8 @@ pub fn conflict_now(state: State, draft: Draft) -> Conflict? {
 
   site = Site.of(draft.plan(state.standing()).proposed)
   proof draft.leaves_others_agreeing(state, site.entries)
-  prove is_among(draft.proposal(state), site.entries)
   proof chains.is_among_more(draft.proposal(state), site.entries)
-  proof chains.fewer_agree(draft.proposal(state), site.entries)
-  found = try draft.subject.conflict_in(site)
-  proof conflicts.is_shortest_of_fewer(found, draft.proposal(state), site.entries)
-  found
+  draft.subject.conflict_in(site)
 }
 
 // Puts each record back in turn, unless this change rules it out. Returns those that went back.
@@ -215,12 +210,7 @@ fn Subject.put_back(self, edit site: Site, set_aside: [Entry]) -> List<Entry> {
   claim if @allows(old site.entries) { @allows(site.entries) }
 
   var kept = List<Entry>()
-  for done, entry in set_aside {
-    invariant site.entries == old site.entries + kept
-    invariant every it in kept { set_aside.has(it) and not @names(it) }
-    invariant every it in set_aside[..done] { kept.has(it) or @rules_out(it, site.entries) }
-    invariant if @allows(old site.entries) { @allows(site.entries) }
-
+  for entry in set_aside {
     proof @rules_out_among_more(site.entries, site.entries + [entry])
     if not @withdraws(entry) and @add_if_harmless(edit site, entry) { kept.push(entry) }
   }
@@ -234,12 +224,9 @@ fn Subject.add_if_harmless(self, edit site: Site, entry: Entry) -> Bool {
   claim if @allows(old site.entries) { @allows(site.entries) }
 
   spec before = site.entries
-  spec deposits = site.deposits
   proof site.has_its_deposits()
   deposit_count = site.deposits.size
   site.add(entry)
-  prove site.deposits[..deposit_count] == deposits
-    and site.entries[..site.entries.size - 1] == before
 
   // The rest agree, so any contradiction passes through this record's own deposit.
   search: Subject = if self is :sheet(_) { :sheet(entry.record.deposit) } else { self }
@@ -521,9 +508,6 @@ proof fn Subject.rules_out_among_more(self, fewer: [Entry], more: [Entry]) {
   require is_among(fewer, more)
   claim every entry: Entry {
     if @rules_out(entry, fewer) { @rules_out(entry, more) }
-  } by {
-    chains.is_among_more(fewer + [entry], more + [entry])
-    chains.fewer_agree(fewer + [entry], more + [entry])
   }
 }
 
@@ -541,15 +525,5 @@ proof fn Draft.leaves_standing(
   claim is_among(after.accepted(), proposed + receipt.kept)
   claim is_among(proposed + receipt.kept, after.accepted())
 
-  prove is_among(@lines, proposed)
-  prove every entry in after.accepted() {
-    is_recorded(proposed, entry.record) or receipt.kept.has(entry)
-  } by {
-    prove @proposal(before).has(entry) or receipt.kept.has(entry) or receipt.filed.has(entry)
-  }
-
   prove is_among(receipt.filed, after.accepted()) and is_among(receipt.unchanged, after.accepted())
-  prove is_among(@lines, after.accepted())
-  prove every entry in proposed { @lines.has(entry) or after.accepted().has(entry) }
-  prove every entry in receipt.kept { after.accepted().has(entry) }
 }

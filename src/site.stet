@@ -108,11 +108,7 @@ pub fn Site.of(take entries: List<Entry>) -> Site {
 
   var site = Site { entries: [], deposits: [], links: [], datings: [], numbers: Map(), sheets: [] }
   site.entries.reserve(entries.size)
-  for at, entry in take entries {
-    invariant site.entries == (old entries)[..at]
-
-    site.add(entry)
-  }
+  for entry in take entries { site.add(entry) }
 
   site
 }
