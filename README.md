@@ -7,7 +7,7 @@ A TCP dialogue that builds a cave's sequence of deposits from excavators' record
     stet build
     tmp/main --listen 127.0.0.1:7000 --data data
 
-Connect with any line client, such as netcat. There's no sign-in, so listen only where you trust everyone who can connect. If you limit its memory, allow at least 128 MB, or a full cave's reports are refused as "too busy".
+Connect with any line client, such as netcat. There's no sign-in, so listen only where you trust everyone who can connect. If you limit its memory, allow at least 128 MB, or a full cave's reports and its `REVIEW` of a conflict are refused as "too busy".
 
 This loads four sheets from bash, and prints their sequence:
 
@@ -62,6 +62,8 @@ A command is one line. A reply is any number of indented lines, and then one tha
 
 `CONFLICT` begins resolution mode. `DROP` one of the records shown, whether it's your own line or an accepted one, and the server tries again. It shows the next conflict, or saves the sheet and the withdrawals together. An accepted record that you dropped is kept after all if nothing contradicts it by then. `SUBMIT` tries again with nothing more dropped, and `CANCEL` leaves everything as it was.
 
+Trying the dropped records again takes 2 to 7 ms each in a full cave, while other excavators wait. A change is stopped after 10 s, which ends its connection and saves nothing, so there a resolution shouldn't drop much over a thousand.
+
 Others may change the records meanwhile. `REVIEW` saves nothing, and shows the conflict that `SUBMIT` would show now, which `DROP` then answers. If it says that the conflict is gone, `DROP` is refused until one is shown again.
 
 `BATCH` lasts until the connection ends. After it, any line that gets `ERR` spoils the open sheet, and `SUBMIT` then saves none of it. A conflict is shown and abandoned, with no resolution mode. `SUBMIT` always ends the sheet, so the next begins clean, and `QUIT` tells you if one was left open.
@@ -74,13 +76,21 @@ src/chains.stet says what the claims mean by a loop, a clash of dates and a chai
 - No record is altered or erased, and a withdrawn one never counts again.
 - If the records agreed before, they still do: there's no loop, no clash of dates, and no sample code with two different records. An empty cave's records agree.
 - The change is a submission. If it meets a conflict, it files nothing and withdraws nothing.
-- If it's accepted, each of its lines stands afterward, and nothing else is new. A line that repeats a record which still stands isn't filed again. It withdraws just the records that were dropped from a conflict, named in `WITHDRAW`, or direct matches of the two deposits named in `SEPARATE`. Its receipt lists just what was filed and withdrawn.
+- If it's accepted, each of its lines stands afterward, and nothing else is new. A line that repeats a record which still stands isn't filed again. Its receipt lists just what was filed, withdrawn and kept.
+- It withdraws the record named in `WITHDRAW`, or the direct matches of the two deposits named in `SEPARATE`. Any other record is withdrawn only if it was dropped from a conflict, and putting it back would make a contradiction or rejoin the separated deposits.
 - After an accepted `SEPARATE`, no chain of matches joins the two deposits.
 
 **Proved, of a submission that isn't accepted:**
 - A conflict is real. Its entries are the sheet's lines or records that would still stand, and in their order they make the loop, the clash, the repeated code or the chain of matches that it names.
 - It's the shortest of its kind in the whole cave, and there's none of a kind that's shown first, given that the accepted records agreed.
 - Otherwise it's refused only if the records on file and its lines come to more than 50,000, or it separates deposits that aren't joined, or withdraws a number that isn't on file.
+
+**Proved, of `REVIEW` in resolution mode:**
+- It saves nothing, and finds just the conflict that a submission would meet on the same records. `DROP` then answers only that one, and submits nothing if it's gone.
+
+**Proved, of each step of the dialogue after `BATCH`:**
+- A refusal spoils the open sheet. A spoiled sheet is never submitted, and stays spoiled until `SUBMIT` or `CANCEL`. One that isn't spoiled is submitted as it is.
+- `SUBMIT` leaves nothing open, and nor does a conflict. `BATCH` is never undone.
 
 **Proved, of the sequence behind `SEQUENCE` and `SHOW`:**
 - It comes from all the records that stand, and no others, so no conclusion outlives a withdrawn match. Each deposit's sheet has just its own records.
@@ -91,13 +101,13 @@ src/chains.stet says what the claims mean by a loop, a clash of dates and a chai
 
 **Where the proofs stop:**
 - They begin at a parsed command, and end at the values that a reply is made from.
-- In the dialogue, it's proved that only a command which names a record, or its two deposits, can ask to withdraw it, and that `CANCEL` forgets the request. That a sheet holds the lines that were typed, and reaches the store as it is, is only tested.
+- In the dialogue, it's proved that only a command which names a record, or its two deposits, can ask to withdraw it, and that `CANCEL` forgets the request. That a sheet holds the lines that were typed, and reaches the store as it is, is only tested. So is the connection's loop, which passes each command, refusal and outcome to the dialogue.
 - They take the store's word for its rows and for saving them, and the store can still refuse a change, as when the disk is full.
 - They're about calls that return. The searches for a conflict are proved to end without a panic. Working out the sequence is proved to end, but that it and the rest never panic is only tested.
 
 **Also checked on every change,** as the server runs: that no deposit would be older than itself, that no record is altered or erased, and that no withdrawn one comes back.
 
 **Only tested:**
-- Against a slow model, on random dialogues of three excavators: the printed text of conflicts, receipts, `SHOW` and `SEQUENCE`, that a limit names the nearest of the samples that tie, and that dates order unrelated deposits. Shorter ones run on the whole server, across a power failure.
+- Against a slow model, on random dialogues of three excavators: the printed text of conflicts, receipts, `REVIEW`, `SHOW` and `SEQUENCE`, which withdrawn records `SHOW` lists, that dropped records are tried lowest number first, whole sheets after `BATCH`, that a limit names the nearest of the samples that tie, and that dates order unrelated deposits. Shorter ones run on the whole server, across a power failure.
 - By examples and simulation: reading commands, the rest of the wording, excavators who submit at once, and that a change is saved whole and survives a crash or a power loss.
-- On the built server: a cave with all the 50,000 records that there's room for, and the commands and dialogue under "Running it".
+- On the built server: a cave with all the 50,000 records that there's room for, a resolution of 200 drops in a nearly full one, and the commands and dialogue under "Running it".
