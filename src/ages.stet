@@ -1,7 +1,7 @@
 // Carries laboratory ages through the layers.
 import ./chains { Chain, end_of, is_among }
-import ./records { Deposit, Entry, Years }
-import ./site { Dating, Link, Site }
+import ./records { Deposit, Entry, Sample, Years }
+import ./site { Link, Site }
 
 // A minimum age is carried down to older deposits, and a maximum age up to younger ones.
 pub type Side = at_least | at_most
@@ -18,8 +18,9 @@ pub fn Side.target(self, link: Link) -> Size {
   if self is :at_least { link.older } else { link.younger }
 }
 
-fn Side.bound(self, dating: Dating) -> Years {
-  if self is :at_least { dating.range.youngest } else { dating.range.oldest }
+// Returns none if the sample gives no limit on this side.
+pub fn Side.bound(self, sample: Sample) -> Years? {
+  if self is :at_least { sample.range.youngest } else { sample.range.oldest }
 }
 
 // On either side, a tighter limit has less slack.
@@ -37,7 +38,7 @@ pub spec fn are_explained(site: Site, side: Side, found: [Limit?]) -> Bool {
 spec fn is_explained(site: Site, side: Side, found: [Limit?], deposit: Int) -> Bool {
   limit = found[deposit] else return true
   dating = site.datings.get(limit.dating) else return false
-  if limit.years != side.bound(dating) { return false }
+  if side.bound(dating.sample) != limit.years { return false }
   at = limit.link else return dating.deposit == deposit
   link = site.links.get(at) else return false
   side.target(link) == deposit
@@ -51,7 +52,7 @@ spec fn is_explained(site: Site, side: Side, found: [Limit?], deposit: Int) -> B
 pub spec fn are_tightest(site: Site, side: Side, found: [Limit?]) -> Bool {
   found.size == site.deposits.size
     and (every dating in site.datings {
-      is_within(side, found[dating.deposit], side.bound(dating))
+      if side.bound(dating.sample) is some(years) { is_within(side, found[dating.deposit], years) }
     })
     and every link in site.links { is_carried(side, found, link) }
 }
@@ -85,26 +86,22 @@ pub fn limits(site: Site, side: Side) -> List<Limit?> {
   leaving = links_leaving(site, side)
   tightest_first = List
     .filled_by(site.datings.size, at => Size(at))
-    .sorted_by(at => side.slack(side.bound(site.datings[at])))
+    .filter_map(at => (at, try side.bound(site.datings[at].sample)))
+    .sorted_by(((_, years)) => side.slack(years))
   var found = List<Limit?>.filled(site.deposits.size, none), frontier = List<Size>()
   var spreading: Years = if side is :at_least { records.max_years } else { 0 }
-  for turn, at in tightest_first {
+  for turn, (at, years) in tightest_first {
     invariant are_explained(site, side, found)
     invariant is_spreading(site, side, found, frontier, 0, spreading)
     invariant every later in turn..tightest_first.size {
-      side.slack(spreading) <= side.slack(side.bound(site.datings[tightest_first[later]]))
+      side.slack(spreading) <= side.slack(tightest_first[later].1)
     }
 
     invariant every done in 0..turn {
-      is_within(
-        side,
-        found[site.datings[tightest_first[done]].deposit],
-        side.bound(site.datings[tightest_first[done]]),
-      )
+      is_within(side, found[site.datings[tightest_first[done].0].deposit], tightest_first[done].1)
     }
 
     dating = site.datings[at]
-    years = side.bound(dating)
     if spreading != years {
       spread(site, side, leaving, spreading, edit found, edit frontier)
     }

@@ -26,3 +26,9 @@ test "of two samples that tie, the nearer one is named" {
   site = site_of(["A/1 above A/2", "A/2 above A/3", "A/1 sample S 40 50", "A/2 sample T 40 60"])
   expect limits(site, :at_least)[2] == Limit { years: 40, dating: 1, link: 1, distance: 1 }
 }
+
+test "a result beyond the method's reach gives no maximum" {
+  lines = ["A/1 above A/2", "A/2 cuts A/3", "A/2 sample S 40 more"]
+  expect years(lines, :at_least) == [none, 40, 40]
+  expect years(lines, :at_most) == [none, none, none]
+}

@@ -1,6 +1,6 @@
 // What records mean when they're put end to end. The claims about conflicts and the sequence are
 // in these terms, which know nothing of how the server searches.
-import ./records { Deposit, Entry, is_recorded, Record }
+import ./records { Deposit, Entry, is_recorded, Record, Sample }
 
 // Any list of entries, however long.
 pub spec data Chain { entries: List<Entry> }
@@ -63,9 +63,13 @@ pub spec fn is_clash(chain: [Entry]) -> Bool {
   chain.size >= 2
     and chain[0].record.finding is :sample(upper)
     and chain[chain.size - 1].record.finding is :sample(lower)
-    and upper.range.youngest > lower.range.oldest
+    and are_inverted(upper, lower)
     and end_of(chain[1..chain.size - 1], chain[0].record.deposit)
       == chain[chain.size - 1].record.deposit
+}
+
+pub spec fn are_inverted(upper: Sample, lower: Sample) -> Bool {
+  lower.range.oldest is some(oldest) and upper.range.youngest > oldest
 }
 
 pub spec fn has_clash(entries: [Entry]) -> Bool {
@@ -182,7 +186,7 @@ pub proof fn samples_clash(entries: [Entry], upper: Entry, lower: Entry, by_matc
   require leads(entries, upper.record.deposit, lower.record.deposit, by_matches)
   require upper.record.finding is :sample(one)
     and lower.record.finding is :sample(other)
-    and one.range.youngest > other.range.oldest
+    and are_inverted(one, other)
   claim has_clash(entries)
 
   prove every between: Chain {

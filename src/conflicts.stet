@@ -4,6 +4,7 @@
 // any new contradiction passes through that deposit, and each search starts there.
 part conflicts_proofs
 
+import ./ages { Side }
 import ./chains { are_matches, Chain, end_of, is_among, is_clash, is_loop, joins, uses_sheet }
 import ./network { Arrival, Edge, is_within, Network }
 import ./records { Deposit, Entry, SampleCode, Years }
@@ -188,28 +189,28 @@ fn repeated_sample(site: Site) -> Conflict? {
 
   var firsts = Map<SampleCode, Dating>()
   for done, dating in site.datings {
-    invariant every code, it in firsts { site.datings.has(it) and it.code == code }
+    invariant every code, it in firsts { site.datings.has(it) and it.sample.code == code }
     invariant every earlier in site.datings[..done] {
-      firsts.get(earlier.code) is some(it)
+      firsts.get(earlier.sample.code) is some(it)
         and site.entries[it.entry].record == site.entries[earlier.entry].record
     }
 
-    first = firsts.get(dating.code) else {
-      firsts[dating.code] = dating
+    first = firsts.get(dating.sample.code) else {
+      firsts[dating.sample.code] = dating
       continue
     }
 
     entries: List<Entry> = [site.entries[first.entry], site.entries[dating.entry]]
     if entries[0].record != entries[1].record {
-      return Conflict { kind: :repeated_sample(dating.code), entries }
+      return Conflict { kind: :repeated_sample(dating.sample.code), entries }
     }
   }
 
   none
 }
 
-// A sample, and how many links lie between it and the start of a search.
-data Reached { dating: Dating, distance: Size }
+// A sample, the limit that it gives, and how many links lie between it and the start of a search.
+data Reached { dating: Dating, years: Years, distance: Size }
 
 // Two samples clash if the one above is wholly older than the one below. With the relationships
 // between them they make a loop, which goes down through the layers and back up by the dates.
@@ -231,8 +232,8 @@ fn nearest_clashing_samples(site: Site, start: Size) -> Conflict? {
   down = site.downward()
   above = up.search(start)
   below = down.search(start)
-  uppers = samples_on(site, above)
-  lowers = samples_on(site, below)
+  uppers = samples_on(site, :at_least, above)
+  lowers = samples_on(site, :at_most, below)
   prove every at, link in site.links {
     network.is_followed(above, link.older, link.younger)
       and network.is_followed(below, link.younger, link.older)
@@ -266,7 +267,7 @@ fn nearest_clashing_samples(site: Site, start: Size) -> Conflict? {
 fn clash(site: Site, upper: Dating, trail: [Link], lower: Dating) -> Conflict {
   proved require site.datings.has(upper),
     site.datings.has(lower),
-    upper.range.youngest > lower.range.oldest
+    chains.are_inverted(upper.sample, lower.sample)
   proved require site.is_trail(trail, upper.deposit, lower.deposit),
     every link in trail { site.links.has(link) }
   claim result.kind is :ages(_, _, _, _) and is_real(result) and cites(result, site.entries)
@@ -279,21 +280,25 @@ fn clash(site: Site, upper: Dating, trail: [Link], lower: Dating) -> Conflict {
   Conflict {
     kind: :ages(
       site.deposits[upper.deposit],
-      upper.range.youngest,
+      upper.sample.range.youngest,
       site.deposits[lower.deposit],
-      lower.range.oldest,
+      lower.sample.range.oldest else panic("the lower sample of a clash gives a maximum"),
     ),
     entries,
   }
 }
 
-// The samples that a search reached, nearest first.
-fn samples_on(site: Site, found: [Arrival?]) -> List<Reached> {
+// The samples that a search reached and that give a limit on this side, nearest first.
+fn samples_on(site: Site, side: Side, found: [Arrival?]) -> List<Reached> {
   require found.size == site.deposits.size
-  claim is_nearest_first(result) and lists_samples(site, found, result)
+  claim is_nearest_first(result) and lists_samples(site, side, found, result)
 
   site.datings
-    .filter_map(dating => Reached { dating, distance: (try found[dating.deposit]).distance })
+    .filter_map(dating => Reached {
+      dating,
+      years: try side.bound(dating.sample),
+      distance: (try found[dating.deposit]).distance,
+    })
     .sorted_by(reached => reached.distance)
 }
 
@@ -320,7 +325,7 @@ fn nearest_pair(uppers: [Reached], lowers: [Reached]) -> (Reached, Reached)? {
       uppers.has(one) and lowers.has(other) and clashes(one, other)
     }
 
-    at = steps.partition_point(lower => lower.dating.range.oldest >= upper.dating.range.youngest)
+    at = steps.partition_point(lower => lower.years >= upper.years)
     lower = steps.get(at) else continue
     if best is some(pair) and pair.0.distance + pair.1.distance <= upper.distance + lower.distance {
       continue
@@ -345,9 +350,7 @@ fn ever_younger(lowers: [Reached]) -> List<Reached> {
     // Each sample so far has a step that's at least as near, and at least as young.
     invariant every earlier in lowers[..done] { is_covered(earlier, steps) }
 
-    if steps.last() is some(nearer) and nearer.dating.range.oldest <= lower.dating.range.oldest {
-      continue
-    }
+    if steps.last() is some(nearer) and nearer.years <= lower.years { continue }
 
     steps.push(lower)
   }

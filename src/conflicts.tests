@@ -51,3 +51,8 @@ test "a clash's length counts the layers both above and below the sheet's deposi
   samples = ["B/1 sample W 90 99", "A/1 sample X 40 60", "A/2 sample Y 0 30"]
   expect shown(layers[..] + samples) == "#5 #3 #6"
 }
+
+test "a result beyond the method's reach clashes only by its minimum" {
+  expect shown(["A/1 above A/2", "A/1 sample S 51 more", "A/2 sample T 40 50"]) == "#2 #1 #3"
+  expect shown(["A/1 above A/2", "A/1 sample S 51 60", "A/2 sample T 40 more"]) == ""
+}

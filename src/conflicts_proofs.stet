@@ -53,9 +53,7 @@ proof fn crosses_over(site: Site, edges: [Edge], path: [Size], from: Int, to: In
   }
 }
 
-spec fn clashes(upper: Reached, lower: Reached) -> Bool {
-  upper.dating.range.youngest > lower.dating.range.oldest
-}
+spec fn clashes(upper: Reached, lower: Reached) -> Bool { upper.years > lower.years }
 
 spec fn has_clash_within(uppers: [Reached], lowers: [Reached], links: Int) -> Bool {
   any upper in uppers {
@@ -73,24 +71,26 @@ spec fn is_nearest_first(samples: [Reached]) -> Bool {
 
 spec fn is_staircase(steps: [Reached]) -> Bool {
   is_nearest_first(steps) and every j in 0..steps.size {
-    every i in 0..j { steps[i].dating.range.oldest > steps[j].dating.range.oldest }
+    every i in 0..j { steps[i].years > steps[j].years }
   }
 }
 
 spec fn is_covered(lower: Reached, steps: [Reached]) -> Bool {
   any step in steps {
-    step.distance <= lower.distance and step.dating.range.oldest <= lower.dating.range.oldest
+    step.distance <= lower.distance and step.years <= lower.years
   }
 }
 
-spec fn lists_samples(site: Site, found: [Arrival?], samples: [Reached]) -> Bool {
+spec fn lists_samples(site: Site, side: Side, found: [Arrival?], samples: [Reached]) -> Bool {
   found.size == site.deposits.size
     and (every it in samples {
-      site.datings.has(it.dating) and found[it.dating.deposit]?.distance == it.distance
+      site.datings.has(it.dating)
+        and side.bound(it.dating.sample) == it.years
+        and found[it.dating.deposit]?.distance == it.distance
     })
     and every dating in site.datings {
-      if found[dating.deposit] is some(arrival) {
-        samples.has(Reached { dating, distance: arrival.distance })
+      if found[dating.deposit] is some(arrival) and side.bound(dating.sample) is some(years) {
+        samples.has(Reached { dating, years, distance: arrival.distance })
       }
     }
 }
@@ -156,7 +156,8 @@ proof fn clash_is_reached(
       and network.is_followed(below, link.younger, link.older)
   }
 
-  require lists_samples(site, above, uppers), lists_samples(site, below, lowers)
+  require lists_samples(site, :at_least, above, uppers),
+    lists_samples(site, :at_most, below, lowers)
   claim has_clash_within(uppers, lowers, chain.size - 2)
 
   (first, second) = halves(chain, deposit)

@@ -165,8 +165,9 @@ fn Game.fill_in(edit self, take change: Change, say: fn(Str) -> List<Text>) -> C
 fn Game.observe(edit self, deposit: Int) -> Says {
   other = @rng.below(names.size)
   youngest = @rng.below(9)
+  oldest = if @rng.below(8) == 0 { none } else { some(youngest + @rng.below(5)) }
   match @rng.below(3) {
-    0 => :dated(@rng.below(20), youngest, youngest + @rng.below(5))
+    0 => :dated(@rng.below(20), youngest, oldest)
     1 if other % 3 != deposit % 3 => :same_as(other)
     else => :younger_than(other, @rng.below(2) == 0)
   }
@@ -176,7 +177,8 @@ fn command(says: Says) -> Text {
   match says {
     :younger_than(other, is_cut) => "{if is_cut { "CUTS" } else { "ABOVE" }} {names[other]}"
     :same_as(other) => "MATCHES {names[other]}"
-    :dated(code, youngest, oldest) => "SAMPLE S{code} {youngest} {oldest}"
+    :dated(code, youngest, oldest) =>
+      "SAMPLE S{code} {youngest} {oldest.map(it => "{it}") else "MORE"}"
     :described(_) => panic("a description goes on the SHEET line")
   }
 }
@@ -323,7 +325,8 @@ fn checked_conflict(problem: Problem, subject: Subject, shown: [Fact]) -> Text {
     }
     (:clash(size), _, _) => {
       (upper, lower) = (shown[0], shown[shown.size - 1])
-      (:dated(_, least, _), :dated(_, _, most)) = (upper.says, lower.says) else panic("not samples")
+      (:dated(_, least, _), :dated(_, _, some(most))) =
+        (upper.says, lower.says) else panic("not samples")
       expect shown.size == size and least > most
       expect model.follow(shown[1..size - 1], upper.deposit) == lower.deposit
       minimum = "{names[upper.deposit]} would be at least {least} years old"

@@ -21,7 +21,10 @@ pub fn record_of(line: Str) -> Record {
       :relationship(Relation.from_name(relation) else panic("no such relation"), deposit(other))
     ["sample", code, youngest, oldest] => :sample(Sample {
       code: SampleCode(code),
-      range: AgeRange { youngest: years(youngest), oldest: years(oldest) },
+      range: AgeRange {
+        youngest: years(youngest),
+        oldest: if oldest == "more" { none } else { years(oldest) },
+      },
     })
     else => panic("can't read {line}")
   }

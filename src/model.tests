@@ -6,7 +6,7 @@ pub const unreachable = 1_000
 pub type Says =
   | younger_than(other: Int, is_cut: Bool)
   | same_as(Int)
-  | dated(code: Int, youngest: Int, oldest: Int)
+  | dated(code: Int, youngest: Int, oldest: Int?)
   | described(Text)
 
 pub data Fact { label: Text, deposit: Int, says: Says }
@@ -22,7 +22,8 @@ pub fn Fact.text(self) -> Text {
   }
 }
 
-pub fn range(youngest: Int, oldest: Int) -> Text {
+pub fn range(youngest: Int, maximum: Int?) -> Text {
+  oldest = maximum else return "at least {youngest}"
   if youngest == oldest { "{oldest}" } else { "{youngest}-{oldest}" }
 }
 
@@ -83,7 +84,7 @@ pub fn contradiction(facts: [Fact]) -> Problem? {
     for lower in facts {
       :dated(lower_code, _, oldest) = lower.says else continue
       if code == lower_code and not fact.repeats(lower) { has_code_twice = true }
-      if youngest > oldest {
+      if oldest is some(most) and youngest > most {
         shortest_clash = min(shortest_clash, far[fact.deposit][lower.deposit] + 2)
       }
     }
@@ -105,7 +106,7 @@ pub fn age_limits(facts: [Fact], deposit: Int) -> (Int?, Int?) {
   for fact in facts {
     :dated(_, youngest, oldest) = fact.says else continue
     if far[fact.deposit][deposit] < unreachable { minimums.push(youngest) }
-    if far[deposit][fact.deposit] < unreachable { maximums.push(oldest) }
+    if far[deposit][fact.deposit] < unreachable and oldest is some(most) { maximums.push(most) }
   }
 
   (minimums.max(), maximums.min())

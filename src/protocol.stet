@@ -81,13 +81,16 @@ fn parse_description(words: [Str]) -> Description {
 }
 
 fn parse_sample(code: Str, from: Str, to: Str) -> Sample {
+  range = parse_range(from, to)
+  Sample { code: SampleCode.of(code.upper_ascii()) else fail Refusal.bad_sample_code, range }
+}
+
+fn parse_range(from: Str, to: Str) -> AgeRange {
   youngest = parse_years(from) else fail Refusal.bad_years
+  if to.equals_no_case_ascii("MORE") { return AgeRange { youngest, oldest: none } }
   oldest = parse_years(to) else fail Refusal.bad_years
   if youngest > oldest { fail Refusal.ages_reversed }
-  Sample {
-    code: SampleCode.of(code.upper_ascii()) else fail Refusal.bad_sample_code,
-    range: AgeRange { youngest, oldest },
-  }
+  AgeRange { youngest, oldest }
 }
 
 fn parse_years(word: Str) -> Years? { Years.of(try word.parse_digits(10)) }

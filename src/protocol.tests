@@ -5,6 +5,12 @@ test "an age is a whole number of years, no greater than the Earth's" {
   expect parse("SAMPLE S 2 1") fails :ages_reversed
 }
 
+test "MORE stands for the oldest age, and not for the youngest" {
+  expect parse("SAMPLE S 48000 {each("MORE", "more")}")
+    == :write(:sample(Sample { code: "S", range: AgeRange { youngest: 48_000, oldest: none } }))
+  expect parse("SAMPLE S MORE {each("2000", "MORE")}") fails :bad_years
+}
+
 test "a deposit has a trench and a name" {
   expect parse("show t-1/12.b") == :show("T-1/12.B")
   name = each("A", "A/", "/1", "A/1/2", "É/1", "A/{"9".repeat(33)}")

@@ -98,7 +98,8 @@ fn check_explanation(
   years = try if is_minimum { least } else { most }
   far = model.distances(facts)
   samples = facts.filter(fact => {
-    fact.says is :dated(_, youngest, oldest) and years == if is_minimum { youngest } else { oldest }
+    fact.says is :dated(_, youngest, oldest)
+      and if is_minimum { youngest == years } else { oldest == years }
   })
 
   nearest = samples.map(it => apart(far, deposit, it, is_minimum)).min() else panic("no sample")

@@ -13,8 +13,9 @@ pub type Description = Text where is_description(it)
 // Years before the present.
 pub type Years = Int where 0 <= it <= max_years
 
-// Both ends are included.
-pub data AgeRange { youngest: Years, oldest: Years } where youngest <= oldest
+// Both ends are included. A result that's beyond the method's reach has no oldest.
+pub data AgeRange { youngest: Years, oldest: Years? }
+  where if oldest is some(years) { youngest <= years }
 
 // The laboratory's name for a sample, in capitals, as in "OXA-1234".
 pub type SampleCode = Text where is_name(it)
@@ -72,8 +73,9 @@ pub fn Record.is_match_of(self, one: Deposit, other: Deposit) -> Bool {
 }
 
 pub fn AgeRange.text(self) -> Text {
-  if @youngest == @oldest { return @oldest.with_commas() }
-  "{@youngest.with_commas()}-{@oldest.with_commas()}"
+  oldest = @oldest else return "at least {@youngest.with_commas()}"
+  if @youngest == oldest { return oldest.with_commas() }
+  "{@youngest.with_commas()}-{oldest.with_commas()}"
 }
 
 pub fn Record.text(self) -> Text {

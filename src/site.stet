@@ -2,14 +2,14 @@
 // Each keeps its own observations, and a match is just a link in each direction.
 import ./chains { Chain, end_of, step }
 import ./network { Edge, Network }
-import ./records { AgeRange, Deposit, Entry, is_recorded, Record, SampleCode }
+import ./records { Deposit, Entry, is_recorded, Record, Sample }
 
 // Says that one deposit is no older than another. Unless it's a match, it's strictly younger.
 // `entry` is the position of the observation that says so.
 pub data Link { younger: Size, older: Size, is_match: Bool, entry: Size }
 
 // A sample's result. `entry` is the position of its record.
-pub data Dating { deposit: Size, code: SampleCode, range: AgeRange, entry: Size }
+pub data Dating { deposit: Size, sample: Sample, entry: Size }
 
 // Deposits are numbered from 0, in the order in which they're first mentioned.
 pub type Site {
@@ -80,10 +80,7 @@ spec fn is_stated(link: Link, entries: [Entry], deposits: [Deposit]) -> Bool {
 spec fn is_reported(dating: Dating, entries: [Entry], deposits: [Deposit]) -> Bool {
   if dating.entry >= entries.size or dating.deposit >= deposits.size { return false }
   record = entries[dating.entry].record
-  :sample(sample) = record.finding else return false
-  deposits[dating.deposit] == record.deposit
-    and dating.code == sample.code
-    and dating.range == sample.range
+  deposits[dating.deposit] == record.deposit and record.finding == :sample(dating.sample)
 }
 
 spec fn is_included(at: Int, record: Record, links: [Link], datings: [Dating]) -> Bool {
@@ -99,7 +96,8 @@ pub spec fn Site.allows(self, ages: [Int]) -> Bool {
   ages.size == @deposits.size
     and (every link in @links { ages[link.younger] <= ages[link.older] })
     and every dating in @datings {
-      dating.range.youngest <= ages[dating.deposit] <= dating.range.oldest
+      dating.sample.range.youngest <= ages[dating.deposit]
+        and if dating.sample.range.oldest is some(oldest) { ages[dating.deposit] <= oldest }
     }
 }
 
@@ -121,8 +119,7 @@ pub fn Site.add(edit self, take entry: Entry) {
   own = number_for(entry.record.deposit, edit @deposits, edit @numbers)
   match entry.record.finding {
     :description(_) => {}
-    :sample(sample) =>
-      @datings.push(Dating { deposit: own, code: sample.code, range: sample.range, entry: at })
+    :sample(sample) => @datings.push(Dating { deposit: own, sample, entry: at })
     :relationship(relation, name) => {
       other = number_for(name, edit @deposits, edit @numbers)
       is_match = relation is :matches
@@ -331,9 +328,7 @@ pub proof fn Site.has_dating(self, record: Record) {
   require is_recorded(@entries, record)
   claim if record.finding is :sample(sample) {
     any dating in @datings {
-      dating.deposit == @number(record.deposit)
-        and dating.code == sample.code
-        and dating.range == sample.range
+      dating.deposit == @number(record.deposit) and dating.sample == sample
     }
   }
 }
