@@ -18,9 +18,19 @@ pub fn Side.target(self, link: Link) -> Size {
   if self is :at_least { link.older } else { link.younger }
 }
 
+// What a sample says of its own deposit. A minimum holds of the whole deposit if it limits the end,
+// and a maximum does if it limits the start. Otherwise it's partial, and limits just the other age.
+pub data Bound { years: Years, is_whole: Bool }
+
 // Returns none if the sample gives no limit on this side.
-pub fn Side.bound(self, sample: Sample) -> Years? {
-  if self is :at_least { sample.range.youngest } else { sample.range.oldest }
+pub fn Side.bound(self, sample: Sample) -> Bound? {
+  match (self, sample.kind) {
+    (:at_least, :plain | :intrusive) => Bound { years: sample.range.youngest, is_whole: true }
+    (:at_least, :spot) => Bound { years: sample.range.youngest, is_whole: false }
+    (:at_most, :plain) => Bound { years: try sample.range.oldest, is_whole: true }
+    (:at_most, :spot | :reworked) => Bound { years: try sample.range.oldest, is_whole: false }
+    (:at_least, :reworked) | (:at_most, :intrusive) => none
+  }
 }
 
 // On either side, a tighter limit has less slack.
@@ -38,7 +48,7 @@ pub spec fn are_explained(site: Site, side: Side, found: [Limit?]) -> Bool {
 spec fn is_explained(site: Site, side: Side, found: [Limit?], deposit: Int) -> Bool {
   limit = found[deposit] else return true
   dating = site.datings.get(limit.dating) else return false
-  if side.bound(dating.sample) != limit.years { return false }
+  if side.bound(dating.sample)?.years != limit.years { return false }
   at = limit.link else return dating.deposit == deposit
   link = site.links.get(at) else return false
   side.target(link) == deposit
@@ -52,7 +62,9 @@ spec fn is_explained(site: Site, side: Side, found: [Limit?], deposit: Int) -> B
 pub spec fn are_tightest(site: Site, side: Side, found: [Limit?]) -> Bool {
   found.size == site.deposits.size
     and (every dating in site.datings {
-      if side.bound(dating.sample) is some(years) { is_within(side, found[dating.deposit], years) }
+      if side.bound(dating.sample)?.years is some(years) {
+        is_within(side, found[dating.deposit], years)
+      }
     })
     and every link in site.links { is_carried(side, found, link) }
 }
@@ -86,7 +98,7 @@ pub fn limits(site: Site, side: Side) -> List<Limit?> {
   leaving = links_leaving(site, side)
   tightest_first = List
     .filled_by(site.datings.size, at => Size(at))
-    .filter_map(at => (at, try side.bound(site.datings[at].sample)))
+    .filter_map(at => (at, try side.bound(site.datings[at].sample)?.years))
     .sorted_by(((_, years)) => side.slack(years))
   var found = List<Limit?>.filled(site.deposits.size, none), frontier = List<Size>()
   var spreading: Years = if side is :at_least { records.max_years } else { 0 }

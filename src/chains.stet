@@ -58,18 +58,24 @@ pub spec fn has_loop(entries: [Entry]) -> Bool {
   any deposit: Deposit { leads(entries, deposit, deposit, false) }
 }
 
-// A sample, the way down from its deposit, and a sample there that's wholly younger.
+// A sample, the way down from its deposit, and a sample there that's too young for it.
 pub spec fn is_clash(chain: [Entry]) -> Bool {
   chain.size >= 2
     and chain[0].record.finding is :sample(upper)
     and chain[chain.size - 1].record.finding is :sample(lower)
-    and are_inverted(upper, lower)
+    and are_inverted(upper, lower, are_matches(chain[1..chain.size - 1]))
     and end_of(chain[1..chain.size - 1], chain[0].record.deposit)
       == chain[chain.size - 1].record.deposit
 }
 
-pub spec fn are_inverted(upper: Sample, lower: Sample) -> Bool {
-  lower.range.oldest is some(oldest) and upper.range.youngest > oldest
+// The upper sample is wholly the older, and their kinds don't account for that. If matches alone
+// join their deposits, it may be that the deposit built up slowly.
+pub spec fn are_inverted(upper: Sample, lower: Sample, by_matches: Bool) -> Bool {
+  lower.range.oldest is some(oldest)
+    and upper.range.youngest > oldest
+    and upper.kind is not :reworked
+    and lower.kind is not :intrusive
+    and not (by_matches and upper.kind is :spot and lower.kind is not :plain)
 }
 
 pub spec fn has_clash(entries: [Entry]) -> Bool {
@@ -186,7 +192,7 @@ pub proof fn samples_clash(entries: [Entry], upper: Entry, lower: Entry, by_matc
   require leads(entries, upper.record.deposit, lower.record.deposit, by_matches)
   require upper.record.finding is :sample(one)
     and lower.record.finding is :sample(other)
-    and are_inverted(one, other)
+    and are_inverted(one, other, by_matches)
   claim has_clash(entries)
 
   prove every between: Chain {

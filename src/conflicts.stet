@@ -118,15 +118,77 @@ pub fn through(site: Site, deposit: Deposit) -> Conflict? {
   }
 
   start = try site.number_of(deposit)
-  if shortest_loop(site, start) is some(entries) {
+  below = search(site, :at_most, start)
+  if shortest_loop(site, start, below) is some(entries) {
     return Conflict { kind: :order(deposit), entries }
   }
 
-  repeated_sample(site) else nearest_clashing_samples(site, start)
+  repeated_sample(site)
+    else nearest_clashing_samples(site, start, search(site, :at_least, start), below)
 }
 
-fn shortest_loop(site: Site, start: Size) -> List<Entry>? {
+data Search { doubled: Network, found: List<Arrival?> }
+
+// Searches toward the samples that limit a deposit on this side: up through the layers for a
+// minimum, and down for a maximum.
+fn search(site: Site, side: Side, start: Size) -> Search {
   require start < site.deposits.size
+  claim result.is_from(site, side, start)
+
+  doubled = doubled_network(site, side)
+  found = doubled.search(2 * start)
+  prove every at, link in site.links { is_followed_twice(found, side, link) } by {
+    prove network.is_followed(found, doubled.edges[2 * at].from, doubled.edges[2 * at].to)
+    prove network.is_followed(found, doubled.edges[2 * at + 1].from, doubled.edges[2 * at + 1].to)
+  }
+
+  Search { doubled, found }
+}
+
+// Matches alone make no loop, and no clash of two partial limits, so each deposit has two nodes. A
+// search crosses from the even nodes to the odd ones at its first link that isn't a match.
+fn doubled_network(site: Site, side: Side) -> Network {
+  claim result.first.size == 2 * site.deposits.size and is_doubling(result.edges, side, site.links)
+
+  edges = List.filled_by(2 * site.links.size, at => {
+    link = site.links[at / 2]
+    Edge {
+      from: 2 * side.target(link) + at % 2,
+      to: 2 * side.source(link) + if link.is_match { at % 2 } else { 1 },
+    }
+  })
+
+  Network.of(2 * site.deposits.size, edges)
+}
+
+// The links by which the search reached a node, from the younger end to the older.
+fn Search.trail(self, site: Site, side: Side, start: Size, node: Size) -> List<Link>? {
+  proved require @is_from(site, side, start), node < @found.size
+  claim result?.size == @found[node]?.distance
+  claim if result is some(trail) {
+    (every link in trail { site.links.has(link) })
+      and (node % 2 == 0 or any link in trail { not link.is_match })
+      and if side is :at_least {
+        site.is_trail(trail, node / 2, start)
+      } else {
+        site.is_trail(trail, start, node / 2)
+      }
+  }
+
+  path = try network.path_to(@doubled.edges, 2 * start, @found, node)
+  trail = path.map(at => site.links[at / 2])
+  prove every i, at in path {
+    @doubled.edges[at].from / 2 == side.target(trail[i])
+      and @doubled.edges[at].to / 2 == side.source(trail[i])
+  }
+
+  proof crosses_over(site, side, @doubled.edges, path, 2 * start, node)
+  prove node % 2 == 0 or any link in trail { not link.is_match }
+  if side is :at_least { trail.reversed() } else { trail }
+}
+
+fn shortest_loop(site: Site, start: Size, below: Search) -> List<Entry>? {
+  proved require below.is_from(site, :at_most, start)
   claim if result is some(found) {
     is_loop(found, site.deposits[start]) and every entry in found { site.entries.has(entry) }
   }
@@ -137,47 +199,15 @@ fn shortest_loop(site: Site, start: Size) -> List<Entry>? {
     }
   }
 
-  doubled = doubled_network(site)
-  reached = doubled.search(2 * start)
-  prove every at, link in site.links { is_followed_twice(reached, link) } by {
-    prove network.is_followed(reached, doubled.edges[2 * at].from, doubled.edges[2 * at].to)
-    prove network.is_followed(reached, doubled.edges[2 * at + 1].from, doubled.edges[2 * at + 1].to)
-  }
-
   prove every chain: Chain {
     if is_among(chain.entries, site.entries) and is_loop(chain.entries, site.deposits[start]) {
-      is_within(reached, 2 * start + 1, chain.entries.size)
+      is_within(below.found, 2 * start + 1, chain.entries.size)
     }
   } by {
-    is_reached_doubled(site, reached, site.deposits[start], chain.entries)
+    is_reached_doubled(site, below.found, site.deposits[start], chain.entries)
   }
 
-  path = try network.path_to(doubled.edges, 2 * start, reached, 2 * start + 1)
-  trail = path.map(at => site.links[at / 2])
-  prove every i, at in path {
-    doubled.edges[at].from / 2 == trail[i].younger and doubled.edges[at].to / 2 == trail[i].older
-  }
-
-  prove site.is_trail(trail, start, start)
-  proof crosses_over(site, doubled.edges, path, 2 * start, 2 * start + 1)
-  prove any link in trail { not link.is_match }
-  site.cite(trail)
-}
-
-// A ring of matches is harmless, so each deposit has two nodes. A search crosses from the even
-// nodes to the odd ones at its first link that isn't a match, and a loop has to end at an odd one.
-fn doubled_network(site: Site) -> Network {
-  claim result.first.size == 2 * site.deposits.size and is_doubling(result.edges, site.links)
-
-  edges = List.filled_by(2 * site.links.size, at => {
-    link = site.links[at / 2]
-    Edge {
-      from: 2 * link.younger + at % 2,
-      to: 2 * link.older + if link.is_match { at % 2 } else { 1 },
-    }
-  })
-
-  Network.of(2 * site.deposits.size, edges)
+  site.cite(try below.trail(site, :at_most, start, 2 * start + 1))
 }
 
 fn repeated_sample(site: Site) -> Conflict? {
@@ -210,12 +240,14 @@ fn repeated_sample(site: Site) -> Conflict? {
 }
 
 // A sample, the limit that it gives, and how many links lie between it and the start of a search.
-data Reached { dating: Dating, years: Years, distance: Size }
+// `is_whole` is of the limit on that deposit, and not on the sample's own.
+data Reached { dating: Dating, node: Size, years: Years, is_whole: Bool, distance: Size }
 
-// Two samples clash if the one above is wholly older than the one below. With the relationships
-// between them they make a loop, which goes down through the layers and back up by the dates.
-fn nearest_clashing_samples(site: Site, start: Size) -> Conflict? {
-  require start < site.deposits.size
+// Two samples clash if the one above gives a minimum that passes the maximum from the one below,
+// unless both limits are partial. With the relationships between them they make a loop, which goes
+// down through the layers and back up by the dates.
+fn nearest_clashing_samples(site: Site, start: Size, above: Search, below: Search) -> Conflict? {
+  proved require above.is_from(site, :at_least, start), below.is_from(site, :at_most, start)
   claim if result is some(found) {
     found.kind is :ages(_, _, _, _) and is_real(found) and cites(found, site.entries)
   }
@@ -228,20 +260,8 @@ fn nearest_clashing_samples(site: Site, start: Size) -> Conflict? {
     }
   }
 
-  up = site.upward()
-  down = site.downward()
-  above = up.search(start)
-  below = down.search(start)
-  uppers = samples_on(site, :at_least, above)
-  lowers = samples_on(site, :at_most, below)
-  prove every at, link in site.links {
-    network.is_followed(above, link.older, link.younger)
-      and network.is_followed(below, link.younger, link.older)
-  } by {
-    prove network.is_followed(above, up.edges[at].from, up.edges[at].to)
-    prove network.is_followed(below, down.edges[at].from, down.edges[at].to)
-  }
-
+  uppers = samples_on(site, :at_least, above.found)
+  lowers = samples_on(site, :at_most, below.found)
   prove every chain: Chain {
     if is_among(chain.entries, site.entries)
         and is_clash(chain.entries)
@@ -249,25 +269,27 @@ fn nearest_clashing_samples(site: Site, start: Size) -> Conflict? {
       has_clash_within(uppers, lowers, chain.entries.size - 2)
     }
   } by {
-    clash_is_reached(site, site.deposits[start], above, below, uppers, lowers, chain.entries)
+    clash_is_reached(
+      site,
+      site.deposits[start],
+      above.found,
+      below.found,
+      uppers,
+      lowers,
+      chain.entries,
+    )
   }
 
   (upper, lower) = try nearest_pair(uppers, lowers)
-  rising =
-    network.path_to(up.edges, start, above, upper.dating.deposit) else panic("it was reached")
-  falling =
-    network.path_to(down.edges, start, below, lower.dating.deposit) else panic("it was reached")
-  first_part = List.filled_by(rising.size, i => site.links[rising[rising.size - 1 - i]])
-  second_part = falling.map(at => site.links[at])
-  prove site.is_trail(first_part, upper.dating.deposit, start)
-  prove site.is_trail(second_part, start, lower.dating.deposit)
+  first_part = above.trail(site, :at_least, start, upper.node) else panic("it was reached")
+  second_part = below.trail(site, :at_most, start, lower.node) else panic("it was reached")
   clash(site, upper.dating, first_part + second_part, lower.dating)
 }
 
 fn clash(site: Site, upper: Dating, trail: [Link], lower: Dating) -> Conflict {
   proved require site.datings.has(upper),
     site.datings.has(lower),
-    chains.are_inverted(upper.sample, lower.sample)
+    chains.are_inverted(upper.sample, lower.sample, every link in trail { link.is_match })
   proved require site.is_trail(trail, upper.deposit, lower.deposit),
     every link in trail { site.links.has(link) }
   claim result.kind is :ages(_, _, _, _) and is_real(result) and cites(result, site.entries)
@@ -290,16 +312,24 @@ fn clash(site: Site, upper: Dating, trail: [Link], lower: Dating) -> Conflict {
 
 // The samples that a search reached and that give a limit on this side, nearest first.
 fn samples_on(site: Site, side: Side, found: [Arrival?]) -> List<Reached> {
-  require found.size == site.deposits.size
+  require found.size == 2 * site.deposits.size
   claim is_nearest_first(result) and lists_samples(site, side, found, result)
 
-  site.datings
-    .filter_map(dating => Reached {
-      dating,
-      years: try side.bound(dating.sample),
-      distance: (try found[dating.deposit]).distance,
-    })
-    .sorted_by(reached => reached.distance)
+  var samples = List<Reached>()
+  for dating in site.datings {
+    if reached_at(side, found, dating, 2 * dating.deposit) is some(it) { samples.push(it) }
+    if reached_at(side, found, dating, 2 * dating.deposit + 1) is some(it) { samples.push(it) }
+  }
+
+  samples.sort_by(reached => reached.distance)
+  samples
+}
+
+// Past any link but a match, a partial limit holds of the whole deposit.
+fn reached_at(side: Side, found: [Arrival?], dating: Dating, node: Size) -> Reached? {
+  distance = (try found[node]).distance
+  bound = try side.bound(dating.sample)
+  Reached { dating, node, years: bound.years, is_whole: bound.is_whole or node % 2 == 1, distance }
 }
 
 // Of the pairs that clash, the one with the fewest links between them.
@@ -318,13 +348,15 @@ fn nearest_pair(uppers: [Reached], lowers: [Reached]) -> (Reached, Reached)? {
     }
   }
 
-  steps = ever_younger(lowers)
+  all_steps = ever_younger(lowers, only_whole: false)
+  whole_steps = ever_younger(lowers, only_whole: true)
   var best: (Reached, Reached)? = none
   for upper in uppers {
     invariant if best is some((one, other)) {
       uppers.has(one) and lowers.has(other) and clashes(one, other)
     }
 
+    steps = if upper.is_whole { all_steps[..] } else { whole_steps[..] }
     at = steps.partition_point(lower => lower.years >= upper.years)
     lower = steps.get(at) else continue
     if best is some(pair) and pair.0.distance + pair.1.distance <= upper.distance + lower.distance {
@@ -338,18 +370,25 @@ fn nearest_pair(uppers: [Reached], lowers: [Reached]) -> (Reached, Reached)? {
 }
 
 // A sample below only matters if its maximum is lower than that of every nearer one.
-fn ever_younger(lowers: [Reached]) -> List<Reached> {
+fn ever_younger(lowers: [Reached], only_whole: Bool) -> List<Reached> {
   proved require is_nearest_first(lowers)
-  claim is_staircase(result) and every step in result { lowers.has(step) }
-  claim every lower in lowers { is_covered(lower, result) }
+  claim is_staircase(result)
+    and every step in result { lowers.has(step) and counts(step, only_whole) }
+  claim every lower in lowers {
+    if counts(lower, only_whole) { is_covered(lower, result) }
+  }
 
   var steps = List<Reached>()
   for done, lower in lowers {
-    invariant is_staircase(steps) and every step in steps { lowers[..done].has(step) }
+    invariant is_staircase(steps)
+      and every step in steps { lowers[..done].has(step) and counts(step, only_whole) }
 
     // Each sample so far has a step that's at least as near, and at least as young.
-    invariant every earlier in lowers[..done] { is_covered(earlier, steps) }
+    invariant every earlier in lowers[..done] {
+      if counts(earlier, only_whole) { is_covered(earlier, steps) }
+    }
 
+    if only_whole and not lower.is_whole { continue }
     if steps.last() is some(nearer) and nearer.years <= lower.years { continue }
 
     steps.push(lower)
@@ -397,7 +436,7 @@ pub fn matches_between(site: Site, one: Deposit, other: Deposit) -> Conflict? {
       is_within(reached, to, chain.entries.size)
     }
   } by {
-    is_reached_downward(site, reached, one, chain.entries)
+    is_reached_across(site, reached, one, chain.entries)
   }
 
   path = try network.path_to(across.edges, from, reached, to)

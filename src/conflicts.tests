@@ -56,3 +56,31 @@ test "a result beyond the method's reach clashes only by its minimum" {
   expect shown(["A/1 above A/2", "A/1 sample S 51 more", "A/2 sample T 40 50"]) == "#2 #1 #3"
   expect shown(["A/1 above A/2", "A/1 sample S 51 60", "A/2 sample T 40 more"]) == ""
 }
+
+test "within one deposit, or matched ones, the kinds decide whether an older sample clashes" {
+  (older, younger) = (each(records.SampleKind.all), each(records.SampleKind.all))
+  lines: List<Text> = [
+    "A/1 sample S 40 50 {older.name}",
+    "{each("A/1", "B/1")} sample T 10 20 {younger.name}",
+    "A/1 matches B/1",
+  ]
+  clashes = (older, younger) is (:plain | :intrusive, :plain | :spot | :reworked) | (:spot, :plain)
+  expect (shown(lines.map(line => line[..])) != "") == clashes
+}
+
+test "spot samples clash across layers, wherever the sheet's deposit is between them" {
+  samples = ["B/1 sample S 40 50 spot", "C/1 sample T 10 20 spot"]
+  expect shown(samples[..] + ["B/1 above A/1", "A/1 matches C/1"]) == "#1 #3 #4 #2"
+  expect shown(samples[..] + ["B/1 matches A/1", "A/1 cuts C/1"]) == "#1 #3 #4 #2"
+  expect shown(samples[..] + ["B/1 matches A/1", "A/1 matches C/1"]) == ""
+}
+
+test "old material may be carried in above, and young material may get in below" {
+  expect shown(["A/1 above A/2", "A/1 sample S 40 50 reworked", "A/2 sample T 10 20"]) == ""
+  expect shown(["A/1 above A/2", "A/1 sample S 40 50", "A/2 sample T 10 20 intrusive"]) == ""
+}
+
+test "a nearer and younger sample that doesn't clash hides no clash behind it" {
+  own = ["A/1 sample S 40 50 spot", "A/1 sample T 0 5 spot"]
+  expect shown(own[..] + ["A/1 above A/2", "A/2 sample U 10 20 spot"]) == "#1 #3 #4"
+}

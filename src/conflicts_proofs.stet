@@ -1,40 +1,50 @@
 // The lemmas behind the claims of conflicts.stet.
 part of conflicts
 
-// A search that followed the links, or the matches for a chain of those, is never behind the chain.
-proof fn is_reached_downward(site: Site, found: [Arrival?], start: Deposit, chain: [Entry]) {
-  require is_within(found, site.number(start), 0), is_among(chain, site.entries)
+// A search that followed the matches is never behind a chain of them.
+proof fn is_reached_across(site: Site, found: [Arrival?], start: Deposit, chain: [Entry]) {
+  require is_within(found, site.number(start), 0), is_among(chain, site.entries), are_matches(chain)
   require every link in site.links {
-    if link.is_match or not are_matches(chain) {
-      network.is_followed(found, link.younger, link.older)
-    }
+    if link.is_match { network.is_followed(found, link.younger, link.older) }
   }
 
   claim if end_of(chain, start) is some(end) { is_within(found, site.number(end), chain.size) }
 
   if chain.last() is some(last) and end_of(chain[..chain.size - 1], start) is some(before) {
-    is_reached_downward(site, found, start, chain[..chain.size - 1])
+    is_reached_across(site, found, start, chain[..chain.size - 1])
     site.has_link(last.record, before)
   }
 }
 
-spec fn is_doubling(edges: [Edge], links: [Link]) -> Bool {
+spec fn Search.is_from(self, site: Site, side: Side, start: Int) -> Bool {
+  @found.size == 2 * site.deposits.size
+    and is_doubling(@doubled.edges, side, site.links)
+    and network.are_shortest(@doubled.edges, 2 * start, @found)
+    and every link in site.links { is_followed_twice(@found, side, link) }
+}
+
+spec fn is_doubling(edges: [Edge], side: Side, links: [Link]) -> Bool {
   edges.size == 2 * links.size and every at, edge in edges {
-    edge.from == 2 * links[at / 2].younger + at % 2
-      and edge.to == 2 * links[at / 2].older + if links[at / 2].is_match { at % 2 } else { 1 }
+    edge.from == 2 * side.target(links[at / 2]) + at % 2
+      and edge.to
+        == 2 * side.source(links[at / 2]) + if links[at / 2].is_match { at % 2 } else { 1 }
   }
 }
 
-spec fn is_followed_twice(found: [Arrival?], link: Link) -> Bool {
-  network.is_followed(found, 2 * link.younger, 2 * link.older + if link.is_match { 0 } else { 1 })
-    and network.is_followed(found, 2 * link.younger + 1, 2 * link.older + 1)
+spec fn node_of(deposit: Int, by_matches: Bool) -> Int {
+  2 * deposit + if by_matches { 0 } else { 1 }
+}
+
+spec fn is_followed_twice(found: [Arrival?], side: Side, link: Link) -> Bool {
+  network.is_followed(found, 2 * side.target(link), node_of(side.source(link), link.is_match))
+    and network.is_followed(found, 2 * side.target(link) + 1, 2 * side.source(link) + 1)
 }
 
 proof fn is_reached_doubled(site: Site, found: [Arrival?], start: Deposit, chain: [Entry]) {
   require is_within(found, 2 * site.number(start), 0), is_among(chain, site.entries)
-  require every link in site.links { is_followed_twice(found, link) }
+  require every link in site.links { is_followed_twice(found, :at_most, link) }
   claim if end_of(chain, start) is some(end) {
-    is_within(found, 2 * site.number(end) + if are_matches(chain) { 0 } else { 1 }, chain.size)
+    is_within(found, node_of(site.number(end), are_matches(chain)), chain.size)
   }
 
   if chain.last() is some(last) and end_of(chain[..chain.size - 1], start) is some(before) {
@@ -44,16 +54,18 @@ proof fn is_reached_doubled(site: Site, found: [Arrival?], start: Deposit, chain
 }
 
 // Matches alone never lead from an even node to an odd one.
-proof fn crosses_over(site: Site, edges: [Edge], path: [Size], from: Int, to: Int) {
-  require is_doubling(edges, site.links), network.is_path(edges, path, from, to)
+proof fn crosses_over(site: Site, side: Side, edges: [Edge], path: [Size], from: Int, to: Int) {
+  require is_doubling(edges, side, site.links), network.is_path(edges, path, from, to)
   claim from % 2 == to % 2 or any at in path { not site.links[at / 2].is_match }
 
   if path.last() is some(last) {
-    crosses_over(site, edges, path[..path.size - 1], from, edges[last].from)
+    crosses_over(site, side, edges, path[..path.size - 1], from, edges[last].from)
   }
 }
 
-spec fn clashes(upper: Reached, lower: Reached) -> Bool { upper.years > lower.years }
+spec fn clashes(upper: Reached, lower: Reached) -> Bool {
+  upper.years > lower.years and (upper.is_whole or lower.is_whole)
+}
 
 spec fn has_clash_within(uppers: [Reached], lowers: [Reached], links: Int) -> Bool {
   any upper in uppers {
@@ -75,6 +87,8 @@ spec fn is_staircase(steps: [Reached]) -> Bool {
   }
 }
 
+spec fn counts(lower: Reached, only_whole: Bool) -> Bool { lower.is_whole or not only_whole }
+
 spec fn is_covered(lower: Reached, steps: [Reached]) -> Bool {
   any step in steps {
     step.distance <= lower.distance and step.years <= lower.years
@@ -82,16 +96,17 @@ spec fn is_covered(lower: Reached, steps: [Reached]) -> Bool {
 }
 
 spec fn lists_samples(site: Site, side: Side, found: [Arrival?], samples: [Reached]) -> Bool {
-  found.size == site.deposits.size
+  found.size == 2 * site.deposits.size
     and (every it in samples {
       site.datings.has(it.dating)
-        and side.bound(it.dating.sample) == it.years
-        and found[it.dating.deposit]?.distance == it.distance
+        and it.node / 2 == it.dating.deposit
+        and reached_at(side, found, it.dating, it.node) == it
     })
     and every dating in site.datings {
-      if found[dating.deposit] is some(arrival) and side.bound(dating.sample) is some(years) {
-        samples.has(Reached { dating, years, distance: arrival.distance })
-      }
+      (if reached_at(side, found, dating, 2 * dating.deposit) is some(it) { samples.has(it) })
+        and if reached_at(side, found, dating, 2 * dating.deposit + 1) is some(it) {
+          samples.has(it)
+        }
     }
 }
 
@@ -100,16 +115,23 @@ proof fn is_reached_upward(
   found: [Arrival?],
   from: Deposit,
   chain: [Entry],
+  by_matches: Bool,
   distance: Int,
 ) {
   require is_among(chain, site.entries),
-    end_of(chain, from) is some(end) and is_within(found, site.number(end), distance)
-  require every link in site.links { network.is_followed(found, link.older, link.younger) }
-  claim is_within(found, site.number(from), distance + chain.size)
+    end_of(chain, from) is some(end)
+      and is_within(found, node_of(site.number(end), by_matches), distance)
+  require every link in site.links { is_followed_twice(found, :at_least, link) }
+  claim is_within(
+    found,
+    node_of(site.number(from), by_matches and are_matches(chain)),
+    distance + chain.size,
+  )
 
   if chain.last() is some(last) and end_of(chain[..chain.size - 1], from) is some(before) {
     site.has_link(last.record, before)
-    is_reached_upward(site, found, from, chain[..chain.size - 1], distance + 1)
+    is_across = by_matches and chains.is_match(last.record)
+    is_reached_upward(site, found, from, chain[..chain.size - 1], is_across, distance + 1)
   }
 }
 
@@ -150,10 +172,10 @@ proof fn clash_is_reached(
   chain: [Entry],
 ) {
   require is_among(chain, site.entries), is_clash(chain), uses_sheet(chain, deposit)
-  require is_within(above, site.number(deposit), 0), is_within(below, site.number(deposit), 0)
+  require is_within(above, 2 * site.number(deposit), 0),
+    is_within(below, 2 * site.number(deposit), 0)
   require every link in site.links {
-    network.is_followed(above, link.older, link.younger)
-      and network.is_followed(below, link.younger, link.older)
+    is_followed_twice(above, :at_least, link) and is_followed_twice(below, :at_most, link)
   }
 
   require lists_samples(site, :at_least, above, uppers),
@@ -161,8 +183,8 @@ proof fn clash_is_reached(
   claim has_clash_within(uppers, lowers, chain.size - 2)
 
   (first, second) = halves(chain, deposit)
-  is_reached_upward(site, above, chain[0].record.deposit, first.entries, 0)
-  is_reached_downward(site, below, deposit, second.entries)
+  is_reached_upward(site, above, chain[0].record.deposit, first.entries, true, 0)
+  is_reached_doubled(site, below, deposit, second.entries)
   site.has_dating(chain[0].record)
   site.has_dating(chain[chain.size - 1].record)
 }

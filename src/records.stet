@@ -20,7 +20,13 @@ pub data AgeRange { youngest: Years, oldest: Years? }
 // The laboratory's name for a sample, in capitals, as in "OXA-1234".
 pub type SampleCode = Text where is_name(it)
 
-pub data Sample { code: SampleCode, range: AgeRange }
+pub type SampleKind =
+  | plain      // It dates the whole deposit.
+  | spot       // It was laid down while the deposit built up.
+  | reworked   // It's older material that was carried in.
+  | intrusive  // It got in afterward.
+
+pub data Sample { code: SampleCode, range: AgeRange, kind: SampleKind = :plain }
 
 // A deposit is younger than one that it lies above or cuts, and is the same as one that it matches.
 pub table Relation | phrase: Str {
@@ -82,7 +88,10 @@ pub fn Record.text(self) -> Text {
   match @finding {
     :description(words) => "{@deposit} is described as: {words}"
     :relationship(relation, other) => "{@deposit} {relation.phrase} {other}"
-    :sample(sample) => "{@deposit} is dated to {sample.range.text()} years by sample {sample.code}"
+    :sample(Sample { code, range, kind: :plain }) =>
+      "{@deposit} is dated to {range.text()} years by sample {code}"
+    :sample(Sample { code, range, kind }) =>
+      "{@deposit} holds {kind.name} sample {code}, dated to {range.text()} years"
   }
 }
 

@@ -224,15 +224,6 @@ pub spec fn Site.is_downward(self, down: Network) -> Bool {
     }
 }
 
-pub fn Site.upward(self) -> Network {
-  claim result.first.size == @deposits.size and result.edges.size == @links.size
-  claim every at, link in @links {
-    result.edges[at] == Edge { from: link.older, to: link.younger }
-  }
-
-  Network.of(@deposits.size, @links.map(link => Edge { from: link.older, to: link.younger }))
-}
-
 // The observations behind some links.
 pub fn Site.cite(self, trail: [Link]) -> List<Entry> {
   proved require every link in trail { @links.has(link) }
