@@ -1,14 +1,21 @@
 // Carries laboratory ages through the layers.
-import ./chains { Chain, end_of, is_among }
-import ./records { Deposit, Entry, Sample, Years }
-import ./site { Link, Site }
+import ./chains { are_matches, Chain, end_of, is_among }
+import ./records { Deposit, Entry, Sample, Span, Years }
+import ./site { Dating, Link, Site }
 
 // A minimum age is carried down to older deposits, and a maximum age up to younger ones.
 pub type Side = at_least | at_most
 
-// The tightest limit on one side of a deposit's age. It comes from the sample at `dating`, which is
-// `distance` links away, and it arrived by `link`. That's none for the deposit's own sample.
-pub data Limit { years: Years, dating: Size, link: Size?, distance: Size }
+// A deposit's two ages.
+pub type Age = start | end
+
+// A limit comes from the sample at `dating`, which is `distance` links away. It arrived by `link`,
+// which is none for the deposit's own sample. `was_whole` is of the limit at that link's other end.
+pub data Limit { years: Years, dating: Size, link: Size?, was_whole: Bool, distance: Size }
+
+// The limits on one side of a deposit. A whole one holds of both its ages. A partial one is a
+// minimum for just its start, or a maximum for just its end.
+pub data Limits { whole: Limit? = none, partial: Limit? = none }
 
 pub fn Side.source(self, link: Link) -> Size {
   if self is :at_least { link.younger } else { link.older }
@@ -18,8 +25,7 @@ pub fn Side.target(self, link: Link) -> Size {
   if self is :at_least { link.older } else { link.younger }
 }
 
-// What a sample says of its own deposit. A minimum holds of the whole deposit if it limits the end,
-// and a maximum does if it limits the start. Otherwise it's partial, and limits just the other age.
+// The limit that a sample puts on its own deposit.
 pub data Bound { years: Years, is_whole: Bool }
 
 // Returns none if the sample gives no limit on this side.
@@ -38,40 +44,87 @@ fn Side.slack(self, years: Years) -> Int {
   if self is :at_least { -years } else { years }
 }
 
-// Each limit is a sample's own, or came along one link from a deposit that's nearer to that sample.
-// So following the links back always ends at the sample that's named.
-pub spec fn are_explained(site: Site, side: Side, found: [Limit?]) -> Bool {
-  found.size == site.deposits.size
-    and every deposit in 0..found.size { is_explained(site, side, found, deposit) }
+pub fn Limits.get(self, is_whole: Bool) -> Limit? {
+  if is_whole { @whole } else { @partial }
 }
 
-spec fn is_explained(site: Site, side: Side, found: [Limit?], deposit: Int) -> Bool {
-  limit = found[deposit] else return true
+fn Limits.set(edit self, is_whole: Bool, limit: Limit) {
+  if is_whole { @whole = limit } else { @partial = limit }
+}
+
+// A partial limit counts only if it's tighter than the whole one, or ties from a nearer sample.
+pub fn Limits.counted(self, side: Side, is_whole: Bool) -> Limit? {
+  if is_whole { return @whole }
+  partial = try @partial
+  whole = @whole else return partial
+  is_better =
+    (side.slack(partial.years), partial.distance) < (side.slack(whole.years), whole.distance)
+  if is_better { partial } else { none }
+}
+
+// The tightest limit on one of the two ages.
+pub fn Limits.on(self, side: Side, age: Age) -> Limit? {
+  match (side, age) {
+    (:at_least, :end) | (:at_most, :start) => @whole
+    (:at_least, :start) | (:at_most, :end) => @counted(side, is_whole: false) else @whole
+  }
+}
+
+// The youngest start and end that these minimums allow, or the oldest that these maximums do.
+pub fn Limits.extreme(self, side: Side) -> Span {
+  unlimited = if side is :at_least { 0 } else { records.max_years }
+  Span {
+    start: @on(side, :start)?.years else unlimited,
+    end: @on(side, :end)?.years else unlimited,
+  }
+}
+
+// Each limit is a sample's own, or came along one link from a limit that counts and is nearer to
+// that sample. So following the links back always ends at the sample that's named.
+pub spec fn are_explained(site: Site, side: Side, found: [Limits]) -> Bool {
+  found.size == site.deposits.size and every deposit in 0..found.size {
+    is_explained(site, side, found, deposit, true)
+      and is_explained(site, side, found, deposit, false)
+  }
+}
+
+spec fn is_explained(
+  site: Site,
+  side: Side,
+  found: [Limits],
+  deposit: Int,
+  is_whole: Bool,
+) -> Bool {
+  limit = found[deposit].get(is_whole) else return true
   dating = site.datings.get(limit.dating) else return false
-  if side.bound(dating.sample)?.years != limit.years { return false }
-  at = limit.link else return dating.deposit == deposit
+  bound = side.bound(dating.sample) else return false
+  if limit.years != bound.years { return false }
+  at = limit.link else return dating.deposit == deposit and is_whole == bound.is_whole
   link = site.links.get(at) else return false
   side.target(link) == deposit
-    and found[side.source(link)] is some(nearer)
+    and is_whole == (limit.was_whole or not link.is_match)
+    and found[side.source(link)].counted(side, limit.was_whole) is some(nearer)
     and nearer.dating == limit.dating
     and nearer.years == limit.years
     and nearer.distance < limit.distance
 }
 
 // No sample or link gives a tighter limit than the one that was found.
-pub spec fn are_tightest(site: Site, side: Side, found: [Limit?]) -> Bool {
+pub spec fn are_tightest(site: Site, side: Side, found: [Limits]) -> Bool {
   found.size == site.deposits.size
     and (every dating in site.datings {
-      if side.bound(dating.sample)?.years is some(years) {
-        is_within(side, found[dating.deposit], years)
+      if side.bound(dating.sample) is some(bound) {
+        is_within(side, found[dating.deposit].get(bound.is_whole), bound.years)
       }
     })
-    and every link in site.links { is_carried(side, found, link) }
+    and every link in site.links {
+      is_carried(side, found, link, true) and is_carried(side, found, link, false)
+    }
 }
 
-spec fn is_carried(side: Side, found: [Limit?], link: Link) -> Bool {
-  limit = found[side.source(link)] else return true
-  is_within(side, found[side.target(link)], limit.years)
+spec fn is_carried(side: Side, found: [Limits], link: Link, is_whole: Bool) -> Bool {
+  limit = found[side.source(link)].counted(side, is_whole) else return true
+  is_within(side, found[side.target(link)].get(is_whole or not link.is_match), limit.years)
 }
 
 // Whether there's a limit, and it's at least as tight as `years`.
@@ -84,11 +137,14 @@ pub spec fn admits(side: Side, limit: Limit?, age: Int) -> Bool {
   if side is :at_least { age >= it.years } else { age <= it.years }
 }
 
-// Returns each deposit's limit, or none where no sample limits it.
+// Where a limit is kept.
+data Slot { deposit: Size, is_whole: Bool }
+
+// Returns each deposit's limits.
 //
-// The tightest samples go first, so the first limit to reach a deposit is final. Samples that tie
-// spread together, so each deposit is explained by the nearest of them.
-pub fn limits(site: Site, side: Side) -> List<Limit?> {
+// The tightest samples go first, so the first limit to reach a slot is final. Samples that tie
+// spread together, so each limit is explained by the nearest of them.
+pub fn limits(site: Site, side: Side) -> List<Limits> {
   // **Explained.** Every limit leads back through recorded relationships to a sample.
   claim are_explained(site, side, result)
 
@@ -98,30 +154,37 @@ pub fn limits(site: Site, side: Side) -> List<Limit?> {
   leaving = links_leaving(site, side)
   tightest_first = List
     .filled_by(site.datings.size, at => Size(at))
-    .filter_map(at => (at, try side.bound(site.datings[at].sample)?.years))
-    .sorted_by(((_, years)) => side.slack(years))
-  var found = List<Limit?>.filled(site.deposits.size, none), frontier = List<Size>()
+    .filter_map(at => (at, try side.bound(site.datings[at].sample)))
+    .sorted_by(((_, bound)) => side.slack(bound.years))
+  var found = List.filled(site.deposits.size, Limits {}), frontier = List<Slot>()
   var spreading: Years = if side is :at_least { records.max_years } else { 0 }
-  for turn, (at, years) in tightest_first {
+  for turn, (at, bound) in tightest_first {
     invariant are_explained(site, side, found)
-    invariant is_spreading(site, side, found, frontier, 0, spreading)
+    invariant is_spreading(site, side, found, frontier, 0, [], spreading, 0)
+    invariant are_no_further(side, found, spreading, 0)
     invariant every later in turn..tightest_first.size {
-      side.slack(spreading) <= side.slack(tightest_first[later].1)
+      side.slack(spreading) <= side.slack(tightest_first[later].1.years)
     }
 
     invariant every done in 0..turn {
-      is_within(side, found[site.datings[tightest_first[done].0].deposit], tightest_first[done].1)
+      is_within(
+        side,
+        found[site.datings[tightest_first[done].0].deposit].get(tightest_first[done].1.is_whole),
+        tightest_first[done].1.years,
+      )
     }
 
-    dating = site.datings[at]
+    Bound { years, is_whole } = bound
+    deposit = site.datings[at].deposit
     if spreading != years {
       spread(site, side, leaving, spreading, edit found, edit frontier)
     }
 
     spreading = years
-    if found[dating.deposit] is none {
-      found[dating.deposit] = Limit { years, dating: at, link: none, distance: 0 }
-      frontier.push(dating.deposit)
+    if found[deposit].get(is_whole) is none {
+      own = Limit { years, dating: at, link: none, was_whole: is_whole, distance: 0 }
+      found[deposit].set(is_whole, own)
+      frontier.push(Slot { deposit, is_whole })
     }
   }
 
@@ -139,56 +202,66 @@ fn links_leaving(site: Site, side: Side) -> List<List<Size>> {
   leaving
 }
 
-// Carries the frontier's limits, breadth first, to all the deposits they reach that have none yet.
+// Carries the frontier's limits, breadth first, to all the slots they reach that have none yet.
 fn spread(
   site: Site,
   side: Side,
   leaving: [List<Size>],
   years: Years,
-  edit found: List<Limit?>,
-  edit frontier: List<Size>,
+  edit found: List<Limits>,
+  edit frontier: List<Slot>,
 ) {
   proved require is_index(site, side, leaving), are_explained(site, side, found)
-  proved require is_spreading(site, side, found, frontier, 0, years)
+  proved require is_spreading(site, side, found, frontier, 0, [], years, 0)
   claim are_explained(site, side, found), keeps(old found, found)
-  claim frontier.size == 0 and is_spreading(site, side, found, frontier, 0, years)
+  claim frontier.size == 0 and has_spread(site, side, found, years)
 
-  var done = 0
-  while done < frontier.size {
-    decreases found.count(limit => limit is none) + frontier.size - done
+  var distance: Size = 0, further = List<Slot>()
+  while not frontier.is_empty() {
+    decreases vacancies(found) + frontier.size
+    invariant are_explained(site, side, found), keeps(old found, found)
+    invariant further.size == 0
+      and is_spreading(site, side, found, frontier, 0, further, years, distance)
 
-    // Only the rest of the frontier has a limit that's still to be passed on.
-    invariant is_spreading(site, side, found, frontier, done, years)
-
-    deposit = frontier[done]
-    limit = found[deposit] else panic("the frontier's deposits have limits")
-    spec total = found.count(it => it is none) + frontier.size
-    for turn, at in leaving[deposit] {
-      invariant found.count(it => it is none) + frontier.size == total
+    spec total = vacancies(found)
+    for done, Slot { deposit, is_whole: was_whole } in frontier {
+      invariant vacancies(found) + further.size == total
       invariant are_explained(site, side, found), keeps(old found, found)
-      invariant is_spreading(site, side, found, frontier, done, years)
-      invariant done < frontier.size and frontier[done] == deposit and found[deposit] == limit
-      invariant every earlier in 0..turn {
-        found[side.target(site.links[leaving[deposit][earlier]])] is not none
-      }
+      invariant is_spreading(site, side, found, frontier, done, further, years, distance)
 
-      target = side.target(site.links[at])
-      if found[target] is none {
-        found[target] = Limit {
-          years,
-          dating: limit.dating,
-          link: at,
-          distance: limit.distance + 1,
+      // A limit that doesn't count is never explained, so no other may be explained by way of it.
+      limit = found[deposit].counted(side, was_whole) else continue
+      for turn, at in leaving[deposit] {
+        invariant vacancies(found) + further.size == total
+        invariant are_explained(site, side, found), keeps(old found, found)
+        invariant is_spreading(site, side, found, frontier, done, further, years, distance)
+        invariant found[deposit].counted(side, was_whole) == limit
+        invariant every earlier in 0..turn {
+          is_carried(side, found, site.links[leaving[deposit][earlier]], was_whole)
         }
 
-        frontier.push(target)
+        // All of a deposit is no older than any part of one that it lies above or cuts.
+        is_whole = was_whole or not site.links[at].is_match
+        target = side.target(site.links[at])
+        if found[target].get(is_whole) is none {
+          carried = Limit {
+            years,
+            dating: limit.dating,
+            link: at,
+            was_whole,
+            distance: distance + 1,
+          }
+
+          found[target].set(is_whole, carried)
+          further.push(Slot { deposit: target, is_whole })
+        }
       }
     }
 
-    done += 1
+    swap(edit frontier, edit further)
+    further.clear()
+    distance += 1
   }
-
-  frontier.clear()
 }
 
 // ## Proofs
@@ -203,68 +276,128 @@ spec fn is_index(site: Site, side: Side, leaving: [List<Size>]) -> Bool {
     }
 }
 
-// No limit so far is looser than `years`, which is that of the frontier. Every deposit has passed
-// its limit on, apart from those of the frontier from `done` on.
+spec fn vacancies(found: [Limits]) -> Int {
+  found.count(it => it.whole is none) + found.count(it => it.partial is none)
+}
+
+// The frontier's limits are of `years`, at this distance. Every limit has been passed on, apart
+// from those of the frontier from `done` on, and those that are one link further.
 spec fn is_spreading(
   site: Site,
   side: Side,
-  found: [Limit?],
-  frontier: [Size],
+  found: [Limits],
+  frontier: [Slot],
   done: Int,
+  further: [Slot],
   years: Int,
+  distance: Int,
 ) -> Bool {
   found.size == site.deposits.size
     and 0 <= done <= frontier.size
-    and (every limit in found { limit is none or is_within(side, limit, years) })
-    and (every deposit in frontier {
-      deposit < found.size and found[deposit] is some(it) and it.years == years
+    and are_no_further(side, found, years, distance + 1)
+    and (every slot in frontier { is_at(found, slot, years, distance) })
+    and (every slot in further { is_at(found, slot, years, distance + 1) })
+    and every link in site.links {
+      (is_carried(side, found, link, true)
+          or is_waiting(side.source(link), true, frontier, done, further))
+        and (is_carried(side, found, link, false)
+          or is_waiting(side.source(link), false, frontier, done, further))
+    }
+}
+
+spec fn is_waiting(
+  deposit: Size,
+  is_whole: Bool,
+  frontier: [Slot],
+  done: Int,
+  further: [Slot],
+) -> Bool {
+  slot = Slot { deposit, is_whole }
+  further.has(slot) or any at in done..frontier.size { frontier[at] == slot }
+}
+
+spec fn is_at(found: [Limits], slot: Slot, years: Int, distance: Int) -> Bool {
+  slot.deposit < found.size
+    and found[slot.deposit].get(slot.is_whole) is some(it)
+    and it.years == years
+    and it.distance == distance
+}
+
+// Each limit so far is tighter than `years`, or ties from within this distance.
+spec fn are_no_further(side: Side, found: [Limits], years: Int, distance: Int) -> Bool {
+  every it in found {
+    is_no_further(side, it.whole, years, distance)
+      and is_no_further(side, it.partial, years, distance)
+  }
+}
+
+spec fn is_no_further(side: Side, limit: Limit?, years: Int, distance: Int) -> Bool {
+  it = limit else return true
+  is_within(side, limit, years) and (it.years != years or it.distance <= distance)
+}
+
+// No limit so far is looser than `years`, and all have been passed on.
+spec fn has_spread(site: Site, side: Side, found: [Limits], years: Int) -> Bool {
+  found.size == site.deposits.size
+    and (every it in found {
+      (it.whole is none or is_within(side, it.whole, years))
+        and (it.partial is none or is_within(side, it.partial, years))
     })
     and every link in site.links {
-      is_carried(side, found, link)
-        or any at in done..frontier.size { frontier[at] == side.source(link) }
+      is_carried(side, found, link, true) and is_carried(side, found, link, false)
     }
 }
 
 // A limit is never replaced.
-spec fn keeps(before: [Limit?], after: [Limit?]) -> Bool {
-  before.size == after.size
-    and every deposit, limit in before { limit is none or after[deposit] == limit }
-}
-
-pub proof fn limit_is_sound(site: Site, side: Side, found: [Limit?], ages: [Int], deposit: Int) {
-  require are_explained(site, side, found), site.allows(ages), 0 <= deposit < found.size
-  claim admits(side, found[deposit], ages[deposit])
-  decreases found[deposit]?.distance else 0
-
-  if found[deposit] is some(limit) and limit.link is some(at) {
-    limit_is_sound(site, side, found, ages, side.source(site.links[at]))
+spec fn keeps(before: [Limits], after: [Limits]) -> Bool {
+  before.size == after.size and every deposit, it in before {
+    (it.whole is none or after[deposit].whole == it.whole)
+      and (it.partial is none or after[deposit].partial == it.partial)
   }
 }
 
-// Relationships lead between a deposit and the sample that limits it.
-proof fn limit_is_linked(site: Site, side: Side, found: [Limit?], deposit: Int) {
+pub proof fn limit_is_sound(
+  site: Site,
+  side: Side,
+  found: [Limits],
+  spans: [Span],
+  deposit: Int,
+  is_whole: Bool,
+) {
+  require are_explained(site, side, found), site.allows(spans), 0 <= deposit < found.size
+  claim admits(
+    side,
+    found[deposit].get(is_whole),
+    if is_whole == (side is :at_least) { spans[deposit].end } else { spans[deposit].start },
+  )
+  decreases found[deposit].get(is_whole)?.distance else 0
+
+  if found[deposit].get(is_whole) is some(limit) and limit.link is some(at) {
+    limit_is_sound(site, side, found, spans, side.source(site.links[at]), limit.was_whole)
+  }
+}
+
+// Relationships lead between a deposit and the sample that limits it. They make a partial limit
+// whole just if they aren't all matches.
+proof fn limit_is_linked(site: Site, side: Side, found: [Limits], deposit: Int, is_whole: Bool) {
   require are_explained(site, side, found), 0 <= deposit < found.size
-  claim if found[deposit] is some(limit) {
-    if side is :at_least {
-      is_no_older(site, site.datings[limit.dating].deposit, deposit)
-    } else {
-      is_no_older(site, deposit, site.datings[limit.dating].deposit)
-    }
+  claim if found[deposit].get(is_whole) is some(limit) {
+    is_linked(site, side, site.datings[limit.dating], deposit, is_whole)
   }
 
-  decreases found[deposit]?.distance else 0
+  decreases found[deposit].get(is_whole)?.distance else 0
 
   site.leads_to_itself(deposit)
-  if found[deposit] is some(limit) and limit.link is some(at) {
+  if found[deposit].get(is_whole) is some(limit) and limit.link is some(at) {
     link = site.links[at]
     sampled = site.datings[limit.dating].deposit
-    limit_is_linked(site, side, found, side.source(link))
+    limit_is_linked(site, side, found, side.source(link), limit.was_whole)
     site.leads_along(link)
     site.leads_on(
       sampled,
       link.younger,
       link.older,
-      site.leads(sampled, link.younger, true),
+      not site.leads(sampled, link.younger, false),
       link.is_match,
     )
     site.leads_on(
@@ -272,37 +405,44 @@ proof fn limit_is_linked(site: Site, side: Side, found: [Limit?], deposit: Int) 
       link.older,
       sampled,
       link.is_match,
-      site.leads(link.older, sampled, true),
+      not site.leads(link.older, sampled, false),
     )
   }
 }
 
-spec fn is_no_older(site: Site, one: Int, other: Int) -> Bool {
-  site.leads(one, other, true) or site.leads(one, other, false)
+spec fn is_linked(site: Site, side: Side, dating: Dating, deposit: Int, is_whole: Bool) -> Bool {
+  upper = if side is :at_least { dating.deposit } else { deposit }
+  lower = if side is :at_least { deposit } else { dating.deposit }
+  site.leads(upper, lower, false)
+    or (site.leads(upper, lower, true) and side.bound(dating.sample)?.is_whole == is_whole)
 }
 
-// A minimum can only pass a maximum if the two samples behind them clash.
-pub proof fn crossed_limits_clash(
+// A minimum can only pass a maximum if both are partial, or the two samples behind them clash.
+proof fn crossed_limits_clash(
   site: Site,
-  minimums: [Limit?],
-  maximums: [Limit?],
+  minimums: [Limits],
+  maximums: [Limits],
   deposit: Int,
+  is_low_whole: Bool,
+  is_high_whole: Bool,
 ) {
   require are_explained(site, :at_least, minimums), are_explained(site, :at_most, maximums)
-  require 0 <= deposit < site.deposits.size
-  claim if minimums[deposit] is some(low)
-      and maximums[deposit] is some(high)
+  require 0 <= deposit < site.deposits.size, is_low_whole or is_high_whole
+  claim if minimums[deposit].get(is_low_whole) is some(low)
+      and maximums[deposit].get(is_high_whole) is some(high)
       and low.years > high.years {
     chains.has_clash(site.entries)
   }
 
-  if minimums[deposit] is some(low) and maximums[deposit] is some(high) and low.years > high.years {
+  if minimums[deposit].get(is_low_whole) is some(low)
+      and maximums[deposit].get(is_high_whole) is some(high)
+      and low.years > high.years {
     upper = site.datings[low.dating]
     lower = site.datings[high.dating]
-    limit_is_linked(site, :at_least, minimums, deposit)
-    limit_is_linked(site, :at_most, maximums, deposit)
-    first = site.leads(upper.deposit, deposit, true)
-    second = site.leads(deposit, lower.deposit, true)
+    limit_is_linked(site, :at_least, minimums, deposit, is_low_whole)
+    limit_is_linked(site, :at_most, maximums, deposit, is_high_whole)
+    first = not site.leads(upper.deposit, deposit, false)
+    second = not site.leads(deposit, lower.deposit, false)
     site.leads_on(upper.deposit, deposit, lower.deposit, first, second)
     chains.samples_clash(
       site.entries,
@@ -313,9 +453,31 @@ pub proof fn crossed_limits_clash(
   }
 }
 
-// No two samples clash if there are ages that fit them all.
-pub proof fn ages_rule_out_clash(site: Site, ages: [Int]) {
-  require site.allows(ages)
+pub proof fn crossed_extremes_clash(
+  site: Site,
+  minimums: [Limits],
+  maximums: [Limits],
+  deposit: Int,
+) {
+  require are_explained(site, :at_least, minimums), are_explained(site, :at_most, maximums)
+  require 0 <= deposit < site.deposits.size
+  claim chains.has_clash(site.entries)
+    or is_no_older(minimums[deposit].extreme(:at_least), maximums[deposit].extreme(:at_most))
+
+  crossed_limits_clash(site, minimums, maximums, deposit, true, true)
+  crossed_limits_clash(site, minimums, maximums, deposit, true, false)
+  crossed_limits_clash(site, minimums, maximums, deposit, false, true)
+}
+
+pub spec fn is_no_older(one: Span, other: Span) -> Bool {
+  one.start <= other.start and one.end <= other.end
+}
+
+pub spec fn extremes(side: Side, found: [Limits]) -> [Span] { found.map(it => it.extreme(side)) }
+
+// No two samples clash if there are starts and ends that fit them all.
+pub proof fn ages_rule_out_clash(site: Site, spans: [Span]) {
+  require site.allows(spans)
   claim not chains.has_clash(site.entries)
 
   prove every chain: Chain {
@@ -324,37 +486,42 @@ pub proof fn ages_rule_out_clash(site: Site, ages: [Int]) {
     }
   } by {
     last = chain.entries.size - 1
+    site.has_dating(chain.entries[0].record)
     site.has_dating(chain.entries[last].record)
-    ages_rise_along(site, ages, chain.entries[1..last], chain.entries[0].record.deposit)
+    ages_rise_along(site, spans, chain.entries[1..last], chain.entries[0].record.deposit)
   }
 }
 
-pub proof fn matches_share_ages(site: Site, ages: [Int], one: Int, other: Int) {
-  require site.allows(ages)
-  claim if site.leads(one, other, true) and site.leads(other, one, true) {
-    ages[one] == ages[other]
-  }
+pub proof fn matches_share_ages(site: Site, spans: [Span], one: Int, other: Int) {
+  require site.allows(spans)
+  claim if site.leads(one, other, true) { spans[one] == spans[other] }
 
   prove every chain: Chain {
-    every from in 0..ages.size {
+    every from in 0..spans.size {
       if is_among(chain.entries, site.entries)
+          and are_matches(chain.entries)
           and end_of(chain.entries, site.deposits[from]) is some(to) {
-        site.number(to) >= 0 and ages[from] <= ages[site.number(to)]
+        site.number(to) >= 0 and spans[from] == spans[site.number(to)]
       }
     }
   } by {
-    ages_rise_along(site, ages, chain.entries, site.deposits[from])
+    ages_rise_along(site, spans, chain.entries, site.deposits[from])
   }
 }
 
-proof fn ages_rise_along(site: Site, ages: [Int], chain: [Entry], from: Deposit) {
-  require site.allows(ages), is_among(chain, site.entries)
+proof fn ages_rise_along(site: Site, spans: [Span], chain: [Entry], from: Deposit) {
+  require site.allows(spans), is_among(chain, site.entries)
   claim if site.number(from) >= 0 and end_of(chain, from) is some(to) {
-    site.number(to) >= 0 and ages[site.number(from)] <= ages[site.number(to)]
+    site.number(to) >= 0
+      and if are_matches(chain) {
+        spans[site.number(from)] == spans[site.number(to)]
+      } else {
+        spans[site.number(from)].start <= spans[site.number(to)].end
+      }
   }
 
   if chain.last() is some(last) and end_of(chain[..chain.size - 1], from) is some(before) {
-    ages_rise_along(site, ages, chain[..chain.size - 1], from)
+    ages_rise_along(site, spans, chain[..chain.size - 1], from)
     site.has_link(last.record, before)
   }
 }

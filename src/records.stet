@@ -28,6 +28,26 @@ pub type SampleKind =
 
 pub data Sample { code: SampleCode, range: AgeRange, kind: SampleKind = :plain }
 
+// When a deposit's forming started and ended, in years before the present.
+pub data Span { start: Int, end: Int }
+
+// What each kind of sample means, for the claims.
+pub spec fn Sample.allows(self, span: Span) -> Bool {
+  match @kind {
+    :plain => @range.has(span.start) and @range.has(span.end)
+    :spot => span.start >= @range.youngest and @range.reaches(span.end)
+    :reworked => @range.reaches(span.end)
+    :intrusive => span.end >= @range.youngest
+  }
+}
+
+spec fn AgeRange.has(self, years: Int) -> Bool { years >= @youngest and @reaches(years) }
+
+spec fn AgeRange.reaches(self, years: Int) -> Bool {
+  oldest = @oldest else return true
+  years <= oldest
+}
+
 // A deposit is younger than one that it lies above or cuts, and is the same as one that it matches.
 pub table Relation | phrase: Str {
   above            | "lies above"

@@ -65,7 +65,7 @@ fn heading(sequence: Sequence, deposit: Size) -> Text {
 }
 
 fn age(sequence: Sequence, deposit: Size) -> Text {
-  match (sequence.limit(deposit, :at_least), sequence.limit(deposit, :at_most)) {
+  match (sequence.limit(deposit, :at_least, :end), sequence.limit(deposit, :at_most, :start)) {
     (some(low), some(high)) =>
       "{AgeRange { youngest: low.years, oldest: high.years }.text()} years old"
     (some(low), none) => "at least {low.years.with_commas()} years old"
@@ -80,7 +80,7 @@ fn explanations(sequence: Sequence, deposit: Size, max_links: Size) -> List<Text
 
 // A limit from the deposit's own sample needs no explaining, since that's on its sheet.
 fn explain(sequence: Sequence, deposit: Size, side: Side, max_links: Size) -> List<Text> {
-  reasons = sequence.reasons(deposit, side, max_links) else return []
+  reasons = sequence.reasons(deposit, side, true, max_links) else return []
   if reasons.relationships.is_empty() { return [] }
 
   var lines = reasons.relationships.map(entry => entry.text())

@@ -1,8 +1,8 @@
 // All that follows from the records. It's worked out afresh each time, and never saved.
-import ./ages { Limit, Side }
+import ./ages { Age, Limit, Limits, Side }
 import ./chains
 import ./order
-import ./records { Entry, Years }
+import ./records { Entry, Span, Years }
 import ./site { Link, Site }
 import ./walk
 
@@ -11,8 +11,8 @@ pub type Sequence {
   pub readonly oldest_first: List<Size>,
   // Each deposit's place in that order, from 1. Matched deposits share one.
   pub readonly places: List<Int>,
-  minimums: List<Limit?>,
-  maximums: List<Limit?>,
+  minimums: List<Limits>,
+  maximums: List<Limits>,
 }
   // **Never older than itself,** by its relationships or by its dates.
   claim every chain: [Link] { not order.is_loop(chain, @site.links) }
@@ -20,7 +20,10 @@ pub type Sequence {
     and ages.are_tightest(@site, :at_least, @minimums)
   claim ages.are_explained(@site, :at_most, @maximums)
     and ages.are_tightest(@site, :at_most, @maximums)
-  claim @site.allows(@minimums.map(limit => minimum(limit)))
+  // **No limit could be tighter.** The records allow every start and end to be at its minimum, and
+  // also at its maximum.
+  claim @site.allows(ages.extremes(:at_least, @minimums))
+    and @site.allows(ages.extremes(:at_most, @maximums))
   // **In order.** A deposit is listed after all that it lies above or cuts.
   claim every i in 0..@oldest_first.size {
     every j in i..@oldest_first.size {
@@ -28,6 +31,10 @@ pub type Sequence {
         not link.is_match and link.younger == @oldest_first[i] and link.older == @oldest_first[j]
       }
     }
+  }
+  // The deposit whose start has the greater minimum comes first, counting none as 0.
+  claim every i in 1..@oldest_first.size {
+    least_start(@minimums, @oldest_first[i - 1]) >= least_start(@minimums, @oldest_first[i])
   }
   claim @oldest_first.size == @site.deposits.size
     and every deposit in 0..@site.deposits.size { @oldest_first.has(deposit) }
@@ -48,42 +55,67 @@ pub fn Sequence.of(take site: Site) -> Sequence? {
   // **Just when they agree.** Records have a sequence unless they hold a loop or a clash of dates.
   claim (result is none) == chains.is_contradictory(old site.entries)
 
+  // **No true result is turned back.** Dates stop it only if no starts and ends fit them.
+  claim every spans: [Span] {
+    if (old site).allows(spans) { result is not none or chains.has_loop(old site.entries) }
+  } by {
+    ages.ages_rule_out_clash(old site, spans)
+  }
+
   ranks = try order.ranks(site)
   minimums = ages.limits(site, :at_least)
   maximums = ages.limits(site, :at_most)
   for deposit in 0..site.deposits.size {
-    proof ages.crossed_limits_clash(site, minimums, maximums, deposit)
-    if minimum(minimums[deposit]) > maximum(maximums[deposit]) { return none }
+    proof ages.crossed_extremes_clash(site, minimums, maximums, deposit)
+    low = minimums[deposit].extreme(:at_least)
+    high = maximums[deposit].extreme(:at_most)
+    if low.start > high.start or low.end > high.end { return none }
   }
 
-  proof ages.ages_rule_out_clash(site, minimums.map(limit => minimum(limit)))
+  proof ages.ages_rule_out_clash(site, ages.extremes(:at_least, minimums))
 
-  // Neither limit falls on the way down through the layers, so sorting by them keeps to the
+  // No limit falls on the way down through the layers, so sorting by them keeps to the
   // relationships. It also orders unrelated deposits whose dates tell them apart.
   oldest_first = List
     .filled_by(site.deposits.size, deposit => Size(deposit))
     .sorted_by(
-      deposit => (-minimum(minimums[deposit]), -maximum(maximums[deposit]), ranks[deposit])
+      deposit => sort_key(
+        minimums[deposit].extreme(:at_least),
+        maximums[deposit].extreme(:at_most),
+        ranks[deposit],
+      )
     )
   proof order.ranks_agree_with_records(site, ranks)
-  proof ties_have_same_limits(site, ranks, minimums, maximums)
+  proof ties_have_same_ages(site, ranks, ages.extremes(:at_least, minimums))
+  proof ties_have_same_ages(site, ranks, ages.extremes(:at_most, maximums))
 
   // Matched deposits have the same sort key, so nothing comes between them.
   prove keeps_ties_together(oldest_first, ranks)
   Sequence { site, places: places_in(oldest_first, ranks), oldest_first, minimums, maximums }
 }
 
-pub fn Sequence.limit(self, deposit: Size, side: Side) -> Limit? {
-  claim result == @limits(side)[deposit]
+fn sort_key(low: Span, high: Span, rank: u32) -> (Int, Int, Int, Int, u32) {
+  (-low.start, -high.start, -low.end, -high.end, rank)
+}
 
-  // **No false limit.** A limit never rules out an age that the records allow.
-  claim every true_ages: [Int] {
-    if @site.allows(true_ages) { ages.admits(side, result, true_ages[deposit]) }
+pub fn Sequence.limit(self, deposit: Size, side: Side, age: Age) -> Limit? {
+  claim result == @limits(side)[deposit].on(side, age)
+
+  // **No false limit.** A limit never rules out a start or an end that the records allow.
+  claim every spans: [Span] {
+    if @site.allows(spans) {
+      ages.admits(
+        side,
+        result,
+        if age is :start { spans[deposit].start } else { spans[deposit].end },
+      )
+    }
   } by {
-    ages.limit_is_sound(@site, side, @limits(side), true_ages, deposit)
+    ages.limit_is_sound(@site, side, @limits(side), spans, deposit, true)
+    ages.limit_is_sound(@site, side, @limits(side), spans, deposit, false)
   }
 
-  if side is :at_least { @minimums[deposit] } else { @maximums[deposit] }
+  @limits(side)[deposit].on(side, age)
 }
 
 // Why a deposit has a limit. The relationships go from the deposit toward the sample, as far as the
@@ -96,24 +128,33 @@ pub data Reasons {
   sample: Entry,
 }
 
-// Returns none if the deposit has no limit on this side.
-pub fn Sequence.reasons(self, deposit: Size, side: Side, max_links: Size) -> Reasons? {
+// Returns none if the deposit has no such limit, or it's a partial one that doesn't count.
+pub fn Sequence.reasons(
+  self,
+  deposit: Size,
+  side: Side,
+  is_whole: Bool,
+  max_links: Size,
+) -> Reasons? {
   require deposit < @site.deposits.size
 
   // **Explained in order.** The reasons are records that lead, one after another, from the deposit
   // to a sample that gives just this limit.
-  claim result?.years == @limits(side)[deposit]?.years
-  claim if result is some(found) { @explains(found, deposit, side) }
+  claim result?.years == @limits(side)[deposit].counted(side, is_whole)?.years
+  claim if result is some(found) { @explains(found, deposit, side, is_whole) }
   claim if result is some(found) and found.is_cut_short { found.relationships.size == max_links }
 
-  limit = try @limit(deposit, side)
-  var trail = List<Link>(), reached = deposit
-  while trail.size < max_links and @limit(reached, side)?.link is some(at) {
+  limit = try @limits(side)[deposit].counted(side, is_whole)
+  var trail = List<Link>(), reached = deposit, rest = limit
+  while trail.size < max_links and rest.link is some(at) {
     invariant trail.size <= max_links and @traces(trail, side, deposit, reached)
-    invariant @limits(side)[reached]?.dating == limit.dating
+    invariant @limits(side)[reached].counted(side, true) == rest
+      or @limits(side)[reached].counted(side, false) == rest
+    invariant rest.dating == limit.dating and rest.distance + trail.size <= limit.distance
 
     trail.push(@site.links[at])
     reached = side.source(@site.links[at])
+    rest = @limits(side)[reached].get(rest.was_whole) else panic("the limit came from there")
   }
 
   relationships = @site.cite(trail)
@@ -128,37 +169,51 @@ pub fn Sequence.reasons(self, deposit: Size, side: Side, max_links: Size) -> Rea
     years: limit.years,
     relationships,
     reached,
-    is_cut_short: @limit(reached, side)?.link is not none,
+    is_cut_short: rest.link is not none,
     sample: @site.entries[@site.datings[limit.dating].entry],
   }
 }
 
-spec fn Sequence.explains(self, reasons: Reasons, deposit: Int, side: Side) -> Bool {
+spec fn Sequence.explains(
+  self,
+  reasons: Reasons,
+  deposit: Int,
+  side: Side,
+  is_whole: Bool,
+) -> Bool {
   :sample(sample) = reasons.sample.record.finding else return false
   own = @site.deposits.get(deposit) else return false
   reached = @site.deposits.get(reasons.reached) else return false
+  limit = @limits(side)[deposit].get(is_whole) else return false
+  there = @limits(side)[reasons.reached]
   @site.entries.has(reasons.sample)
+    and reasons.sample == @site.entries[@site.datings[limit.dating].entry]
     and (every entry in reasons.relationships { @site.entries.has(entry) })
     and (match side {
       :at_least => reasons.years == sample.range.youngest
         and chains.end_of(reasons.relationships.reversed(), reached) == own
-      :at_most => reasons.years == sample.range.oldest
+      :at_most => sample.range.oldest == reasons.years
         and chains.end_of(reasons.relationships, own) == reached
     })
     and if reasons.is_cut_short {
-      @limits(side)[reasons.reached]?.dating == @limits(side)[deposit]?.dating
+      goes_on(limit, reasons.relationships.size, there.counted(side, true))
+        or goes_on(limit, reasons.relationships.size, there.counted(side, false))
     } else {
       reasons.sample.record.deposit == reached
     }
 }
 
-spec fn Sequence.limits(self, side: Side) -> [Limit?] {
-  if side is :at_least { @minimums } else { @maximums }
+// Whether `rest` has relationships of its own, which lead to the same sample from this much nearer.
+spec fn goes_on(limit: Limit, links: Int, rest: Limit?) -> Bool {
+  rest is some(it)
+    and it.link is not none
+    and it.dating == limit.dating
+    and it.distance + links <= limit.distance
 }
 
-fn minimum(limit: Limit?) -> Int { limit?.years else 0 }
-
-fn maximum(limit: Limit?) -> Int { limit?.years else records.max_years }
+fn Sequence.limits(self, side: Side) -> [Limits] {
+  if side is :at_least { @minimums } else { @maximums }
+}
 
 fn places_in(oldest_first: [Size], ranks: [u32]) -> List<Int> {
   proved require keeps_ties_together(oldest_first, ranks), oldest_first.all_distinct(it => it)
@@ -191,6 +246,11 @@ fn places_in(oldest_first: [Size], ranks: [u32]) -> List<Int> {
 
 // ## Proofs
 
+spec fn least_start(minimums: [Limits], deposit: Int) -> Int {
+  limits = minimums.get(deposit) else return 0
+  limits.on(:at_least, :start)?.years else 0
+}
+
 // The places start at 1, and each is the same as the one before it or the next number.
 spec fn counts_up(oldest_first: [Size], places: [Int]) -> Bool {
   (every deposit in oldest_first { deposit < places.size })
@@ -210,21 +270,14 @@ spec fn keeps_ties_together(oldest_first: [Size], ranks: [u32]) -> Bool {
   }
 }
 
-proof fn ties_have_same_limits(site: Site, ranks: [u32], minimums: [Limit?], maximums: [Limit?]) {
-  require ranks.size == site.deposits.size, walk.ties_are_matches(site, ranks)
-  require site.allows(minimums.map(limit => minimum(limit))),
-    site.allows(maximums.map(limit => maximum(limit)))
+proof fn ties_have_same_ages(site: Site, ranks: [u32], spans: [Span]) {
+  require ranks.size == site.deposits.size, walk.ties_are_matches(site, ranks), site.allows(spans)
   claim every one in 0..ranks.size {
     every other in 0..ranks.size {
-      if ranks[one] == ranks[other] {
-        minimum(minimums[one]) == minimum(minimums[other])
-          and maximum(maximums[one]) == maximum(maximums[other])
-      }
+      if ranks[one] == ranks[other] { spans[one] == spans[other] }
     }
   } by {
-    // The minimums are ages that the records allow, and so are the maximums.
-    ages.matches_share_ages(site, minimums.map(limit => minimum(limit)), one, other)
-    ages.matches_share_ages(site, maximums.map(limit => maximum(limit)), one, other)
+    ages.matches_share_ages(site, spans, one, other)
   }
 }
 

@@ -2,7 +2,7 @@
 // Each keeps its own observations, and a match is just a link in each direction.
 import ./chains { Chain, end_of, step }
 import ./network { Edge, Network }
-import ./records { Deposit, Entry, is_recorded, Record, Sample }
+import ./records { Deposit, Entry, is_recorded, Record, Sample, Span }
 
 // Says that one deposit is no older than another. Unless it's a match, it's strictly younger.
 // `entry` is the position of the observation that says so.
@@ -91,14 +91,18 @@ spec fn is_included(at: Int, record: Record, links: [Link], datings: [Dating]) -
   }
 }
 
-// Whether the deposits could have these ages, in years, with every record true.
-pub spec fn Site.allows(self, ages: [Int]) -> Bool {
-  ages.size == @deposits.size
-    and (every link in @links { ages[link.younger] <= ages[link.older] })
-    and every dating in @datings {
-      dating.sample.range.youngest <= ages[dating.deposit]
-        and if dating.sample.range.oldest is some(oldest) { ages[dating.deposit] <= oldest }
-    }
+// Whether the deposits could have these starts and ends, with every record true.
+pub spec fn Site.allows(self, spans: [Span]) -> Bool {
+  spans.size == @deposits.size
+    and (every span in spans { span.start >= span.end })
+    and (every link in @links {
+      if link.is_match {
+        spans[link.younger] == spans[link.older]
+      } else {
+        spans[link.younger].start <= spans[link.older].end
+      }
+    })
+    and every dating in @datings { dating.sample.allows(spans[dating.deposit]) }
 }
 
 pub fn Site.of(take entries: List<Entry>) -> Site {
