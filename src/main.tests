@@ -683,6 +683,14 @@ test "HELP lists BATCH, which is refused during a conflict" {
   })
 }
 
+test "HELP names the kinds of sample, and MORE" {
+  with_server(() => {
+    help = send("ann", "HELP")
+    expect help.contains("\n  SAMPLE code youngest oldest [kind]  adds ")
+    expect ["SPOT", "REWORKED", "INTRUSIVE", "MORE"].all(word => help.contains(word))
+  })
+}
+
 test "when three files close a loop at once, one sheet is skipped and the rest are loaded" {
   with_server(() => {
     replies = simulate(only: [], () => tasks.map_index(3, i => {

@@ -1,5 +1,7 @@
 // Parses a line into a command.
-import ./records { AgeRange, Deposit, Description, Finding, Label, Sample, SampleCode, Years }
+import ./records {
+  AgeRange, Deposit, Description, Finding, Label, Sample, SampleCode, SampleKind, Years,
+}
 import ./refusal { Refusal }
 
 pub type Command =
@@ -17,27 +19,31 @@ pub type Command =
   | help
   | quit
 
-table Verb | form: Str                         | purpose: Str {
-  sheet    | "SHEET trench/name [description]" | "opens a deposit's recording sheet"
-  above    | "ABOVE deposit"                   | "adds that it lies above another"
-  cuts     | "CUTS deposit"                    | "adds that it cuts through another"
-  matches  | "MATCHES deposit"                 | "adds that it's the same as one in another trench"
-  sample   | "SAMPLE code youngest oldest"     | "adds a laboratory's age range for it"
-  review   | "REVIEW"                          | "lists what you haven't yet had accepted"
-  drop     | "DROP label"                      | "takes a line off the sheet, or a record out of a conflict"
-  submit   | "SUBMIT"                          | "hands in the sheet"
-  cancel   | "CANCEL"                          | "abandons the sheet or the conflict"
-  separate | "SEPARATE deposit deposit"        | "undoes the match between two deposits"
-  withdraw | "WITHDRAW #number"                | "withdraws an accepted record"
-  sequence | "SEQUENCE"                        | "prints the deposits, oldest first, with their ages"
-  show     | "SHOW deposit"                    | "prints all that's known of a deposit"
-  batch    | "BATCH"                           | "saves each later sheet whole or skips it, for a file"
-  help     | "HELP"                            | "prints this list"
-  quit     | "QUIT"                            | "ends the dialogue"
+table Verb | form: Str                            | purpose: Str {
+  sheet    | "SHEET trench/name [description]"    | "opens a deposit's recording sheet"
+  above    | "ABOVE deposit"                      | "adds that it lies above another"
+  cuts     | "CUTS deposit"                       | "adds that it cuts through another"
+  matches  | "MATCHES deposit"                    | "adds that it's the same as one in another trench"
+  sample   | "SAMPLE code youngest oldest [kind]" | "adds a laboratory's age range for it"
+  review   | "REVIEW"                             | "lists what you haven't yet had accepted"
+  drop     | "DROP label"                         | "takes a line off the sheet, or a record out of a conflict"
+  submit   | "SUBMIT"                             | "hands in the sheet"
+  cancel   | "CANCEL"                             | "abandons the sheet or the conflict"
+  separate | "SEPARATE deposit deposit"           | "undoes the match between two deposits"
+  withdraw | "WITHDRAW #number"                   | "withdraws an accepted record"
+  sequence | "SEQUENCE"                           | "prints the deposits, oldest first, with their ages"
+  show     | "SHOW deposit"                       | "prints all that's known of a deposit"
+  batch    | "BATCH"                              | "saves each later sheet whole or skips it, for a file"
+  help     | "HELP"                               | "prints this list"
+  quit     | "QUIT"                               | "ends the dialogue"
 }
 
 pub fn help() -> List<Text> {
-  Verb.all.map(verb => "{verb.form.pad_end(33)}{verb.purpose}")
+  Verb.all.map(verb => "{verb.form.pad_end(36)}{verb.purpose}") + [
+    "A sample dates its whole deposit, unless its kind is SPOT (laid down as the deposit built up),",
+    "REWORKED (older material, carried in) or INTRUSIVE (got in afterward).",
+    "For a result beyond the method's reach, write MORE in place of oldest.",
+  ]
 }
 
 pub fn parse(line: [u8]) -> Command {
@@ -52,6 +58,10 @@ pub fn parse(line: [u8]) -> Command {
     (:cuts, [other]) => :write(:relationship(:cuts, parse_deposit(other)))
     (:matches, [other]) => :write(:relationship(:matches, parse_deposit(other)))
     (:sample, [code, youngest, oldest]) => :write(:sample(parse_sample(code, youngest, oldest)))
+    (:sample, [code, youngest, oldest, kind]) => {
+      sample = parse_sample(code, youngest, oldest)
+      :write(:sample(Sample { ..sample, kind: parse_kind(kind) }))
+    }
     (:review, []) => :review
     (:drop, [label]) => :drop(parse_label(label) else fail Refusal.bad_label)
     (:submit, []) => :submit
@@ -91,6 +101,14 @@ fn parse_range(from: Str, to: Str) -> AgeRange {
   oldest = parse_years(to) else fail Refusal.bad_years
   if youngest > oldest { fail Refusal.ages_reversed }
   AgeRange { youngest, oldest }
+}
+
+// A plain sample is written with no kind.
+fn parse_kind(word: Str) -> SampleKind {
+  match SampleKind.from_name(word.lower_ascii()) {
+    none | some(:plain) => fail Refusal.bad_sample_kind
+    some(kind) => kind
+  }
 }
 
 fn parse_years(word: Str) -> Years? { Years.of(try word.parse_digits(10)) }

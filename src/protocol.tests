@@ -11,6 +11,21 @@ test "MORE stands for the oldest age, and not for the youngest" {
   expect parse("SAMPLE S MORE {each("2000", "MORE")}") fails :bad_years
 }
 
+fn kind_in(line: Str) -> SampleKind {
+  :write(:sample(sample)) = parse(line) else panic("{line} isn't a sample")
+  sample.kind
+}
+
+test "a sample may have one of three kinds" {
+  line = "SAMPLE S 1 {each("2", "MORE")}"
+  expect kind_in(line) == :plain
+  expect kind_in("{line} SPOT") == :spot
+  expect kind_in("{line} reworked") == :reworked
+  expect kind_in("{line} Intrusive") == :intrusive
+  expect parse("{line} {each("OLD", "PLAIN", "MORE", "3")}") fails :bad_sample_kind
+  expect parse("{line} SPOT SPOT") fails :usage("SAMPLE code youngest oldest [kind]")
+}
+
 test "a deposit has a trench and a name" {
   expect parse("show t-1/12.b") == :show("T-1/12.B")
   name = each("A", "A/", "/1", "A/1/2", "É/1", "A/{"9".repeat(33)}")

@@ -9,6 +9,7 @@ pub type Refusal =
   | bad_deposit
   | bad_description
   | bad_sample_code
+  | bad_sample_kind
   | bad_years
   | ages_reversed
   | bad_label
@@ -40,6 +41,7 @@ pub fn Refusal.explain(self) -> Text {
     :bad_description =>
       "A description has up to {records.max_description_size} bytes, and no control characters."
     :bad_sample_code => "A sample's code has up to {records.max_name_size} letters, digits, dots, hyphens or underscores."
+    :bad_sample_kind => "A sample's kind is SPOT, REWORKED or INTRUSIVE."
     :bad_years => "Give an age in whole years, from 0 to {records.max_years}, with no commas."
     :ages_reversed => "Give the youngest age first, and then the oldest."
     :bad_label => "Give a label, such as #12 for an accepted record or +2 for a line of your sheet."
