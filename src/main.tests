@@ -450,6 +450,58 @@ test "a long explanation is whole in SHOW, and goes on under another deposit in 
   })
 }
 
+// The first line of each explanation in a reply.
+fn topics(reply: Str) -> List<Text> {
+  reply.lines().filter_map(line => Text(try line.trim().strip_suffix(" years old, because:")))
+}
+
+test "a deposit may have four explanations, with those of the whole deposit first" {
+  with_server(() => {
+    sheet = ["SHEET B/1", "MATCHES A/1", "SAMPLE S 40 50 SPOT", "SAMPLE T 10 90"]
+    expect submit("ann", sheet) == "OK Accepted."
+    reply = send("ann", "SHOW A/1")
+    expect topics(reply) == ["At least 10", "At most 90", "Start at least 40", "End at most 50"]
+    expect reply.ends_with("(no sheet yet): start 40-90 years old, end 10-50 years old")
+  })
+}
+
+test "a limit on one age that ties with the other's is explained only if its sample is nearer" {
+  with_server(() => {
+    expect submit("ann", ["SHEET B/1", "MATCHES A/1", "SAMPLE S 40 50 SPOT"]) == "OK Accepted."
+    expect submit("ann", ["SHEET C/1", "MATCHES B/1", "SAMPLE T 40 50"]) == "OK Accepted."
+    reply = send("ann", "SHOW A/1")
+    expect topics(reply) == ["At least 40", "At most 50", "Start at least 40", "End at most 50"]
+    expect reply.ends_with("(no sheet yet): 40-50 years old")
+    expect submit("ann", ["SHEET C/1", "MATCHES A/1"]) == "OK Accepted."
+    expect topics(send("ann", "SHOW A/1")) == ["At least 40", "At most 50"]
+  })
+}
+
+test "even the loosest limit is tighter than none" {
+  with_server(() => {
+    expect submit("ann", ["SHEET B/1", "MATCHES A/1", "SAMPLE S 0 4600000000 SPOT"])
+      == "OK Accepted."
+    reply = send("ann", "SHOW A/1")
+    expect topics(reply) == ["Start at least 0", "End at most 4,600,000,000"]
+    expect reply.ends_with("start at least 0 years old, end at most 4,600,000,000 years old")
+  })
+}
+
+// Both samples give A/1's start the same minimum from as near, so only T is explained there.
+test "an explanation that's cut short names a sample that's explained where it goes on" {
+  with_server(() => {
+    sheet = ["SHEET B/1", "MATCHES A/1", "SAMPLE S 40 MORE SPOT", "SAMPLE T 40 50 INTRUSIVE"]
+    expect submit("ann", sheet) == "OK Accepted."
+    for i in 1..=5 {
+      expect submit("ann", ["SHEET A/{i}", "ABOVE A/{i + 1}"]) == "OK Accepted."
+    }
+
+    printed = send("ann", "SEQUENCE")
+    expect printed.contains("then as explained for A/1\n          #3 B/1 holds intrusive sample T,")
+    expect printed.count("spot sample S") == 1
+  })
+}
+
 test "dates that contradict the layers or each other are resolved like any loop" {
   with_server(() => {
     expect submit("ann", ["SHEET A/1", "ABOVE A/2", "SAMPLE S 70 80"]) == "OK Accepted."

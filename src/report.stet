@@ -1,6 +1,6 @@
 // Words the replies to SEQUENCE and SHOW.
-import ./ages { Side }
-import ./records { AgeRange, Deposit, Entry }
+import ./ages { Age, Side }
+import ./records { AgeRange, Deposit, Entry, Years }
 import ./refusal { Refusal }
 import ./reply
 import ./sequence { Sequence }
@@ -61,26 +61,43 @@ fn withdrawals(state: State, name: Deposit) -> List<Text> {
 
 fn heading(sequence: Sequence, deposit: Size) -> Text {
   remark = if sequence.site.has_sheet(deposit) { "" } else { " (no sheet yet)" }
-  "{sequence.site.deposits[deposit]}{remark}: {age(sequence, deposit)}"
+  "{sequence.site.deposits[deposit]}{remark}: {ages_of(sequence, deposit)}"
 }
 
-fn age(sequence: Sequence, deposit: Size) -> Text {
-  match (sequence.limit(deposit, :at_least, :end), sequence.limit(deposit, :at_most, :start)) {
-    (some(low), some(high)) =>
-      "{AgeRange { youngest: low.years, oldest: high.years }.text()} years old"
-    (some(low), none) => "at least {low.years.with_commas()} years old"
-    (none, some(high)) => "at most {high.years.with_commas()} years old"
+fn ages_of(sequence: Sequence, deposit: Size) -> Text {
+  start = limits_on(sequence, deposit, :start)
+  end = limits_on(sequence, deposit, :end)
+  if start == end { in_words(start) } else { "start {in_words(start)}, end {in_words(end)}" }
+}
+
+fn limits_on(sequence: Sequence, deposit: Size, age: Age) -> (Years?, Years?) {
+  (sequence.limit(deposit, :at_least, age)?.years, sequence.limit(deposit, :at_most, age)?.years)
+}
+
+fn in_words(limits: (Years?, Years?)) -> Text {
+  match limits {
+    (some(low), some(high)) => "{AgeRange { youngest: low, oldest: high }.text()} years old"
+    (some(low), none) => "at least {low.with_commas()} years old"
+    (none, some(high)) => "at most {high.with_commas()} years old"
     (none, none) => "age unknown"
   }
 }
 
+// The limits that are explained, in order.
+table Topic     | side: Side | is_whole: Bool | phrase: Str {
+  end_minimum   | :at_least  | true           | "At least"
+  start_maximum | :at_most   | true           | "At most"
+  start_minimum | :at_least  | false          | "Start at least"
+  end_maximum   | :at_most   | false          | "End at most"
+}
+
 fn explanations(sequence: Sequence, deposit: Size, max_links: Size) -> List<Text> {
-  Side.all.flat_map(side => explain(sequence, deposit, side, max_links))
+  Topic.all.flat_map(topic => explain(sequence, deposit, topic, max_links))
 }
 
 // A limit from the deposit's own sample needs no explaining, since that's on its sheet.
-fn explain(sequence: Sequence, deposit: Size, side: Side, max_links: Size) -> List<Text> {
-  reasons = sequence.reasons(deposit, side, true, max_links) else return []
+fn explain(sequence: Sequence, deposit: Size, topic: Topic, max_links: Size) -> List<Text> {
+  reasons = sequence.reasons(deposit, topic.side, topic.is_whole, max_links) else return []
   if reasons.relationships.is_empty() { return [] }
 
   var lines = reasons.relationships.map(entry => entry.text())
@@ -89,8 +106,7 @@ fn explain(sequence: Sequence, deposit: Size, side: Side, max_links: Size) -> Li
   }
 
   lines.push(reasons.sample.text())
-  bound = if side is :at_least { "At least" } else { "At most" }
-  ["{bound} {reasons.years.with_commas()} years old, because:"] + indented(lines)
+  ["{topic.phrase} {reasons.years.with_commas()} years old, because:"] + indented(lines)
 }
 
 fn same_as(sequence: Sequence, deposit: Size) -> List<Text> {
