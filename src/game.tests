@@ -1,7 +1,7 @@
 // Three excavators take turns at random, a command at a time, and each reply is compared with the
 // model. A game knows the server only by the lines that it sends and receives.
 import random
-import ./model { Fact, names, Problem, Says }
+import ./model { Fact, Kind, names, Problem, Says }
 import ./reading
 
 pub const excavators = 3
@@ -62,9 +62,17 @@ pub fn Game.disconnect(edit self) {
 fn trimmed(reply: Str) -> List<Text> { reply.lines().map(line => Text(line.trim())) }
 
 // Stacks all the deposits and dates one end, since chance seldom makes an explanation that long.
+// The samples there all tie.
 fn Game.dig_deep(edit self, say: fn(Str) -> List<Text>) {
-  var stack = List.filled_by(names.size - 1, i => (Int(i), Says.younger_than(i + 1, false)))
-  stack.push((@rng.below(2) * (names.size - 1), :dated(0, 4, 5)))
+  var stack = List.filled_by(names.size - 1, i => {
+    (Int(i), if @rng.below(3) == 0 { Says.same_as(i + 1) } else { Says.younger_than(i + 1, false) })
+  })
+
+  first_dated = @rng.below(2) * (names.size - 2)
+  for code in 0..=@rng.below(4) {
+    stack.push((first_dated + @rng.below(2), :dated(code, 4, 5, @any_kind())))
+  }
+
   for (deposit, says) in stack {
     _ = say("SHEET {names[deposit]}")
     _ = say(command(says))
@@ -167,18 +175,25 @@ fn Game.observe(edit self, deposit: Int) -> Says {
   youngest = @rng.below(9)
   oldest = if @rng.below(8) == 0 { none } else { some(youngest + @rng.below(5)) }
   match @rng.below(3) {
-    0 => :dated(@rng.below(20), youngest, oldest)
+    0 => :dated(@rng.below(20), youngest, oldest, @any_kind())
     1 if other % 3 != deposit % 3 => :same_as(other)
     else => :younger_than(other, @rng.below(2) == 0)
   }
+}
+
+fn Game.any_kind(edit self) -> Kind {
+  kinds: List<Kind> = [:plain, :plain, :spot, :spot, :reworked, :intrusive]
+  kinds[@rng.below(kinds.size)]
 }
 
 fn command(says: Says) -> Text {
   match says {
     :younger_than(other, is_cut) => "{if is_cut { "CUTS" } else { "ABOVE" }} {names[other]}"
     :same_as(other) => "MATCHES {names[other]}"
-    :dated(code, youngest, oldest) =>
-      "SAMPLE S{code} {youngest} {oldest.map(it => "{it}") else "MORE"}"
+    :dated(
+      code, youngest, oldest, kind,
+    ) => "SAMPLE S{code} {youngest} {oldest.map(it => "{it}") else "MORE"}"
+      + if kind is :plain { "" } else { " {kind.name}" }
     :described(_) => panic("a description goes on the SHEET line")
   }
 }
@@ -318,16 +333,16 @@ fn checked_conflict(problem: Problem, subject: Subject, shown: [Fact]) -> Text {
       "{names[deposit]} would be older than itself."
     }
     (:code_twice, _, [first, second]) => {
-      (:dated(code, _, _), :dated(other_code, _, _)) =
+      (:dated(code, _, _, _), :dated(other_code, _, _, _)) =
         (first.says, second.says) else panic("not samples")
       expect code == other_code and not first.repeats(second)
       "Sample S{code} would be recorded in two different ways."
     }
     (:clash(size), _, _) => {
       (upper, lower) = (shown[0], shown[shown.size - 1])
-      (:dated(_, least, _), :dated(_, _, some(most))) =
+      (:dated(_, least, _, _), :dated(_, _, some(most), _)) =
         (upper.says, lower.says) else panic("not samples")
-      expect shown.size == size and least > most
+      expect shown.size == size and least > most and model.contradiction(shown) == problem
       expect model.follow(shown[1..size - 1], upper.deposit) == lower.deposit
       minimum = "{names[upper.deposit]} would be at least {least} years old"
       if upper.deposit == lower.deposit { return "{minimum}, and at most {most}." }

@@ -3,10 +3,12 @@
 pub const names: List<Text> = ["A/0", "B/1", "C/2", "A/3", "B/4", "C/5", "A/6", "B/7"]
 pub const unreachable = 1_000
 
+pub type Kind = plain | spot | reworked | intrusive
+
 pub type Says =
   | younger_than(other: Int, is_cut: Bool)
   | same_as(Int)
-  | dated(code: Int, youngest: Int, oldest: Int?)
+  | dated(code: Int, youngest: Int, oldest: Int?, kind: Kind)
   | described(Text)
 
 pub data Fact { label: Text, deposit: Int, says: Says }
@@ -16,8 +18,10 @@ pub fn Fact.text(self) -> Text {
   "{@label} {names[@deposit]} " + match @says {
     :younger_than(other, is_cut) => "{if is_cut { "cuts" } else { "lies above" }} {names[other]}"
     :same_as(other) => "matches {names[other]}"
-    :dated(code, youngest, oldest) =>
+    :dated(code, youngest, oldest, :plain) =>
       "is dated to {range(youngest, oldest)} years by sample S{code}"
+    :dated(code, youngest, oldest, kind) =>
+      "holds {kind.name} sample S{code}, dated to {range(youngest, oldest)} years"
     :described(words) => "is described as: {words}"
   }
 }
@@ -58,14 +62,86 @@ pub fn distances(facts: [Fact]) -> List<List<Int>> {
     if fact.says is :same_as(other) { far[other][fact.deposit] = 1 }
   }
 
-  for i in 0..names.size { far[i][i] = 0 }
-  for via in 0..names.size {
-    for i in 0..names.size {
-      for j in 0..names.size { far[i][j] = min(far[i][j], far[i][via] + far[via][j]) }
+  shortest(far)
+}
+
+fn shortest(take far: List<List<Int>>) -> List<List<Int>> {
+  for i in 0..far.size { far[i][i] = 0 }
+  for via in 0..far.size {
+    for i in 0..far.size {
+      for j in 0..far.size { far[i][j] = min(far[i][j], far[i][via] + far[via][j]) }
     }
   }
 
   far
+}
+
+// Each deposit has two events.
+pub fn start(deposit: Int) -> Int { deposit }
+
+pub fn end(deposit: Int) -> Int { names.size + deposit }
+
+// A sample's minimum or maximum for an event, which is this many relationships away from it.
+pub data Limit { sample: Fact, event: Int, is_minimum: Bool, years: Int, distance: Int = 0 }
+
+// What a fact says of its own deposit's events.
+fn stated_limits(sample: Fact) -> List<Limit> {
+  :dated(_, youngest, oldest, kind) = sample.says else return []
+  (first, last) = (start(sample.deposit), end(sample.deposit))
+  events: (List<Int>, List<Int>) = match kind {
+    :plain => ([first, last], [first, last])
+    :spot => ([first], [last])
+    :reworked => ([], [last])
+    :intrusive => ([last], [])
+  }
+
+  events.0.map(event => Limit { sample, event, is_minimum: true, years: youngest })
+    + events.1.filter_map(event => Limit { sample, event, is_minimum: false, years: try oldest })
+}
+
+// `far` has the fewest observations which show that one event is no older than another.
+pub type Timeline { far: List<List<Int>>, stated: List<Limit> }
+
+pub fn Timeline.new(facts: [Fact]) -> Timeline {
+  var far = List.filled(2 * names.size, List.filled(2 * names.size, unreachable))
+  for fact in facts {
+    own = fact.deposit
+    if fact.says is :younger_than(other, _) { far[start(own)][end(other)] = 1 }
+    :same_as(other) = fact.says else continue
+    for (one, same) in [(start(own), start(other)), (end(own), end(other))] {
+      far[one][same] = 1
+      far[same][one] = 1
+    }
+  }
+
+  for i in 0..names.size { far[end(i)][start(i)] = 0 }
+  Timeline { far: shortest(far), stated: facts.flat_map(fact => stated_limits(fact)) }
+}
+
+fn Timeline.limits(self, event: Int, is_minimum: Bool) -> List<Limit> {
+  @stated.filter_map(it => {
+    distance = if is_minimum { @far[it.event][event] } else { @far[event][it.event] }
+    if it.is_minimum != is_minimum or distance >= unreachable { return none }
+    Limit { ..it, event, distance }
+  })
+}
+
+// The tightest limit on an event, from each of the nearest samples that give it.
+pub fn Timeline.best(self, event: Int, is_minimum: Bool) -> List<Limit> {
+  all = @limits(event, is_minimum)
+  all.filter(it => not all.any(other => other.beats(it)))
+}
+
+pub fn Limit.beats(self, other: Limit) -> Bool {
+  if @years == other.years {
+    @distance < other.distance
+  } else {
+    (@years > other.years) == @is_minimum
+  }
+}
+
+pub fn Timeline.age_limits(self, event: Int) -> (Int?, Int?) {
+  (@limits(event, true).map(it => it.years).max(), @limits(event, false).map(it => it.years).min())
 }
 
 // Each size is a number of facts.
@@ -80,13 +156,17 @@ pub fn contradiction(facts: [Fact]) -> Problem? {
       shortest_loop = min(shortest_loop, far[other][fact.deposit] + 1)
     }
 
-    :dated(code, youngest, _) = fact.says else continue
-    for lower in facts {
-      :dated(lower_code, _, oldest) = lower.says else continue
-      if code == lower_code and not fact.repeats(lower) { has_code_twice = true }
-      if oldest is some(most) and youngest > most {
-        shortest_clash = min(shortest_clash, far[fact.deposit][lower.deposit] + 2)
-      }
+    :dated(code, _, _, _) = fact.says else continue
+    for other in facts {
+      :dated(other_code, _, _, _) = other.says else continue
+      if code == other_code and not fact.repeats(other) { has_code_twice = true }
+    }
+  }
+
+  timeline = Timeline(facts)
+  for low in timeline.stated.filter(it => it.is_minimum) {
+    for high in timeline.limits(low.event, false) {
+      if low.years > high.years { shortest_clash = min(shortest_clash, high.distance + 2) }
     }
   }
 
@@ -98,18 +178,6 @@ pub fn contradiction(facts: [Fact]) -> Problem? {
 pub fn matches_apart(facts: [Fact], one: Int, other: Int) -> Int? {
   far = distances(facts.filter(fact => fact.says is :same_as(_)))[one][other]
   if far < unreachable { far } else { none }
-}
-
-pub fn age_limits(facts: [Fact], deposit: Int) -> (Int?, Int?) {
-  far = distances(facts)
-  var minimums = List<Int>(), maximums = List<Int>()
-  for fact in facts {
-    :dated(_, youngest, oldest) = fact.says else continue
-    if far[fact.deposit][deposit] < unreachable { minimums.push(youngest) }
-    if far[deposit][fact.deposit] < unreachable and oldest is some(most) { maximums.push(most) }
-  }
-
-  (minimums.max(), maximums.min())
 }
 
 pub fn Fact.points_to(self, deposit: Int) -> Bool {

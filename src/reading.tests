@@ -1,8 +1,8 @@
 // Checks every line of a reply to SHOW or SEQUENCE against the model. The lines are trimmed.
-import ./model { Fact, names, unreachable }
+import ./model { end, Fact, Limit, names, start, Timeline, unreachable }
 
 // An explanation of a limit on `deposit`, which may go on under another deposit.
-data Explained { deposit: Int, is_minimum: Bool, sample: Fact, goes_on_under: Int? }
+data Explained { deposit: Int, is_minimum: Bool, sample: Fact, distance: Int, goes_on_under: Int? }
 
 pub fn check_show(reply: [Text], deposit: Int, facts: [Fact], withdrawn: [Fact]) {
   ending = sheet(withdrawn, deposit).map(line => "Withdrawn: {line}")
@@ -32,57 +32,83 @@ pub fn check_show(reply: [Text], deposit: Int, facts: [Fact], withdrawn: [Fact])
     .filter(i => i != deposit and model.matches_apart(facts, deposit, i) is not none)
     .map(i => "The same deposit as {names[i]}")
   expect next(edit rest, same.size).sorted() == same.sorted()
-  for is_minimum in [true, false] {
-    _ = check_explanation(edit rest, facts, deposit, is_minimum, unreachable)
-  }
-
-  expect rest == ending + ["OK {heading(facts, deposit)}"]
+  timeline = Timeline(facts)
+  _ = check_explanations(edit rest, facts, timeline, deposit, unreachable)
+  expect rest == ending + ["OK {heading(facts, timeline, deposit)}"]
 }
 
 pub fn check_sequence(reply: [Text], facts: [Fact]) {
   var rest = copy reply, places = List<Int?>.filled(names.size, none), count = 0
   var explained = List<Explained>()
+  timeline = Timeline(facts)
   while rest.size > 1 {
     line = rest.remove(0)
     deposit = names.find_where(name => line.contains(". {name}")) else panic("{line} is no heading")
     if not line.starts_with("{count}. ") { count += 1 }
-    expect line == "{count}. {heading(facts, deposit)}" and count > 0 and places[deposit] is none
+    expect line == "{count}. {heading(facts, timeline, deposit)}"
+      and count > 0
+      and places[deposit] is none
     places[deposit] = count
     skip(edit rest, sheet(facts, deposit))
-    for is_minimum in [true, false] {
-      if check_explanation(edit rest, facts, deposit, is_minimum, 5) is some(it) {
-        explained.push(it)
-      }
-    }
+    explained += check_explanations(edit rest, facts, timeline, deposit, 5)
   }
 
   for first in explained {
     other = first.goes_on_under else continue
     expect explained.any(
       it => (it.deposit, it.is_minimum, it.sample) == (other, first.is_minimum, first.sample)
+        and it.distance == first.distance - 5
     )
   }
 
   expect rest[0].starts_with(
     if count == 0 { "OK Nothing is recorded" } else { "OK {count} deposit" }
   )
-  check_places(places, facts)
+  check_places(places, facts, timeline)
 }
 
-fn check_places(places: [Int?], facts: [Fact]) {
+fn check_places(places: [Int?], facts: [Fact], timeline: Timeline) {
   far = model.distances(facts)
-  limits = List.filled_by(names.size, i => model.age_limits(facts, i))
+  keys =
+    List.filled_by(names.size, i => (order_key(timeline, start(i)), order_key(timeline, end(i))))
   for i in 0..names.size {
     expect (places[i] is not none) == model.is_mentioned(facts, i)
     for j in 0..names.size {
       (some(one), some(other)) = (places[i], places[j]) else continue
       expect (one == other) == (model.matches_apart(facts, i, j) is not none)
       if far[i][j] < unreachable { expect one >= other }
-      if limits[i].1 is some(most) and limits[j].0 is some(least) and most < least {
-        expect one > other
-      }
+      if keys[i] < keys[j] { expect one > other }
     }
   }
+}
+
+fn order_key(timeline: Timeline, event: Int) -> (Int, Int) {
+  (least, most) = timeline.age_limits(event)
+  (least else 0, most else Int.max_value())
+}
+
+fn check_explanations(
+  edit rest: List<Text>,
+  facts: [Fact],
+  timeline: Timeline,
+  deposit: Int,
+  max_links: Int,
+) -> List<Explained> {
+  end_minimum = timeline.best(end(deposit), true)
+  start_maximum = timeline.best(start(deposit), false)
+  topics = [
+    ("At least", end_minimum),
+    ("At most", start_maximum),
+    ("Start at least", beating(timeline.best(start(deposit), true), end_minimum)),
+    ("End at most", beating(timeline.best(end(deposit), false), start_maximum)),
+  ]
+  topics.filter_map(
+    ((topic, best)) => check_explanation(edit rest, facts, deposit, topic, best, max_links)
+  )
+}
+
+fn beating(limits: [Limit], others: [Limit]) -> List<Limit> {
+  limits.filter(limit => others.all(other => limit.beats(other)))
 }
 
 // The reasons have to lead, in order and by a shortest way, from the deposit to the nearest sample
@@ -91,28 +117,21 @@ fn check_explanation(
   edit rest: List<Text>,
   facts: [Fact],
   deposit: Int,
-  is_minimum: Bool,
+  topic: Str,
+  best: [Limit],
   max_links: Int,
 ) -> Explained? {
-  (least, most) = model.age_limits(facts, deposit)
-  years = try if is_minimum { least } else { most }
-  far = model.distances(facts)
-  samples = facts.filter(fact => {
-    fact.says is :dated(_, youngest, oldest)
-      and if is_minimum { youngest == years } else { oldest == years }
-  })
+  Limit { is_minimum, years, distance, .. } = try best.first()
+  if distance == 0 { return none }
 
-  nearest = samples.map(it => apart(far, deposit, it, is_minimum)).min() else panic("no sample")
-  if nearest == 0 { return none }
-
-  skip(edit rest, ["{if is_minimum { "At least" } else { "At most" }} {years} years old, because:"])
-  links = model.cited(next(edit rest, min(nearest, max_links)), facts)
+  skip(edit rest, ["{topic} {years} years old, because:"])
+  links = model.cited(next(edit rest, min(distance, max_links)), facts)
   reached = model.follow(links, deposit, not is_minimum) else panic("the reasons aren't in order")
-  goes_on_under = if nearest > max_links { some(reached) } else { none }
+  goes_on_under = if distance > max_links { some(reached) } else { none }
   if goes_on_under is not none { skip(edit rest, ["then as explained for {names[reached]}"]) }
-  sample = model.cited(next(edit rest, 1), samples)[0]
-  expect apart(far, reached, sample, is_minimum) == nearest - links.size
-  Explained { deposit, is_minimum, sample, goes_on_under }
+  sample = model.cited(next(edit rest, 1), best.map(it => it.sample))[0]
+  expect apart(model.distances(facts), reached, sample, is_minimum) == distance - links.size
+  Explained { deposit, is_minimum, sample, distance, goes_on_under }
 }
 
 // A minimum comes from a sample above the deposit, and a maximum from one below it.
@@ -120,9 +139,14 @@ fn apart(far: [List<Int>], deposit: Int, sample: Fact, is_minimum: Bool) -> Int 
   if is_minimum { far[sample.deposit][deposit] } else { far[deposit][sample.deposit] }
 }
 
-fn heading(facts: [Fact], deposit: Int) -> Text {
+fn heading(facts: [Fact], timeline: Timeline, deposit: Int) -> Text {
   remark = if sheet(facts, deposit).is_empty() { " (no sheet yet)" } else { "" }
-  "{names[deposit]}{remark}: " + match model.age_limits(facts, deposit) {
+  (first, last) = (age(timeline, start(deposit)), age(timeline, end(deposit)))
+  "{names[deposit]}{remark}: " + if first == last { first } else { "start {first}, end {last}" }
+}
+
+fn age(timeline: Timeline, event: Int) -> Text {
+  match timeline.age_limits(event) {
     (some(low), some(high)) => "{model.range(low, high)} years old"
     (some(low), none) => "at least {low} years old"
     (none, some(high)) => "at most {high} years old"
