@@ -197,6 +197,7 @@ pub proof fn samples_clash(entries: [Entry], upper: Entry, lower: Entry, by_matc
 
   prove every between: Chain {
     if is_among(between.entries, entries)
+        and are_matches(between.entries) == by_matches
         and end_of(between.entries, upper.record.deposit) == lower.record.deposit {
       has_clash(entries)
     }

@@ -317,8 +317,9 @@ fn samples_on(site: Site, side: Side, found: [Arrival?]) -> List<Reached> {
 
   var samples = List<Reached>()
   for dating in site.datings {
-    if reached_at(side, found, dating, 2 * dating.deposit) is some(it) { samples.push(it) }
-    if reached_at(side, found, dating, 2 * dating.deposit + 1) is some(it) { samples.push(it) }
+    even = 2 * dating.deposit
+    if reached_at(side, dating, even, found[even]) is some(it) { samples.push(it) }
+    if reached_at(side, dating, even + 1, found[even + 1]) is some(it) { samples.push(it) }
   }
 
   samples.sort_by(reached => reached.distance)
@@ -326,8 +327,8 @@ fn samples_on(site: Site, side: Side, found: [Arrival?]) -> List<Reached> {
 }
 
 // Past any link but a match, a partial limit holds of the whole deposit.
-fn reached_at(side: Side, found: [Arrival?], dating: Dating, node: Size) -> Reached? {
-  distance = (try found[node]).distance
+fn reached_at(side: Side, dating: Dating, node: Size, arrival: Arrival?) -> Reached? {
+  distance = try arrival?.distance
   bound = try side.bound(dating.sample)
   Reached { dating, node, years: bound.years, is_whole: bound.is_whole or node % 2 == 1, distance }
 }

@@ -100,14 +100,24 @@ spec fn lists_samples(site: Site, side: Side, found: [Arrival?], samples: [Reach
     and (every it in samples {
       site.datings.has(it.dating)
         and it.node / 2 == it.dating.deposit
-        and reached_at(side, found, it.dating, it.node) == it
+        and reached_at(side, it.dating, it.node, found[it.node]) == it
     })
     and every dating in site.datings {
-      (if reached_at(side, found, dating, 2 * dating.deposit) is some(it) { samples.has(it) })
-        and if reached_at(side, found, dating, 2 * dating.deposit + 1) is some(it) {
-          samples.has(it)
-        }
+      is_listed(side, found, samples, dating, true)
+        and is_listed(side, found, samples, dating, false)
     }
+}
+
+spec fn is_listed(
+  side: Side,
+  found: [Arrival?],
+  samples: [Reached],
+  dating: Dating,
+  by_matches: Bool,
+) -> Bool {
+  node = Size.of(node_of(dating.deposit, by_matches)) else return false
+  node < found.size
+    and if reached_at(side, dating, node, found[node]) is some(it) { samples.has(it) }
 }
 
 proof fn is_reached_upward(

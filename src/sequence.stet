@@ -76,15 +76,10 @@ pub fn Sequence.of(take site: Site) -> Sequence? {
 
   // No limit falls on the way down through the layers, so sorting by them keeps to the
   // relationships. It also orders unrelated deposits whose dates tell them apart.
-  oldest_first = List
-    .filled_by(site.deposits.size, deposit => Size(deposit))
-    .sorted_by(
-      deposit => sort_key(
-        minimums[deposit].extreme(:at_least),
-        maximums[deposit].extreme(:at_most),
-        ranks[deposit],
-      )
-    )
+  keys = List.filled_by(site.deposits.size, at => sort_key(minimums[at], maximums[at], ranks[at]))
+  prove every link in site.links { link.is_match or keys[link.older] < keys[link.younger] }
+  oldest_first =
+    List.filled_by(site.deposits.size, deposit => Size(deposit)).sorted_by(deposit => keys[deposit])
   proof order.ranks_agree_with_records(site, ranks)
   proof ties_have_same_ages(site, ranks, ages.extremes(:at_least, minimums))
   proof ties_have_same_ages(site, ranks, ages.extremes(:at_most, maximums))
@@ -94,7 +89,9 @@ pub fn Sequence.of(take site: Site) -> Sequence? {
   Sequence { site, places: places_in(oldest_first, ranks), oldest_first, minimums, maximums }
 }
 
-fn sort_key(low: Span, high: Span, rank: u32) -> (Int, Int, Int, Int, u32) {
+fn sort_key(minimums: Limits, maximums: Limits, rank: u32) -> (Int, Int, Int, Int, u32) {
+  low = minimums.extreme(:at_least)
+  high = maximums.extreme(:at_most)
   (-low.start, -high.start, -low.end, -high.end, rank)
 }
 
@@ -115,7 +112,11 @@ pub fn Sequence.limit(self, deposit: Size, side: Side, age: Age) -> Limit? {
     ages.limit_is_sound(@site, side, @limits(side), spans, deposit, false)
   }
 
-  @limits(side)[deposit].on(side, age)
+  @limits_of(deposit, side).on(side, age)
+}
+
+fn Sequence.limits_of(self, deposit: Size, side: Side) -> Limits {
+  if side is :at_least { @minimums[deposit] } else { @maximums[deposit] }
 }
 
 // Why a deposit has a limit. The relationships go from the deposit toward the sample, as far as the
@@ -144,7 +145,7 @@ pub fn Sequence.reasons(
   claim if result is some(found) { @explains(found, deposit, side, is_whole) }
   claim if result is some(found) and found.is_cut_short { found.relationships.size == max_links }
 
-  limit = try @limits(side)[deposit].counted(side, is_whole)
+  limit = try @limits_of(deposit, side).counted(side, is_whole)
   var trail = List<Link>(), reached = deposit, rest = limit
   while trail.size < max_links and rest.link is some(at) {
     invariant trail.size <= max_links and @traces(trail, side, deposit, reached)
@@ -154,7 +155,7 @@ pub fn Sequence.reasons(
 
     trail.push(@site.links[at])
     reached = side.source(@site.links[at])
-    rest = @limits(side)[reached].get(rest.was_whole) else panic("the limit came from there")
+    rest = @limits_of(reached, side).get(rest.was_whole) else panic("the limit came from there")
   }
 
   relationships = @site.cite(trail)
@@ -211,7 +212,7 @@ spec fn goes_on(limit: Limit, links: Int, rest: Limit?) -> Bool {
     and it.distance + links <= limit.distance
 }
 
-fn Sequence.limits(self, side: Side) -> [Limits] {
+spec fn Sequence.limits(self, side: Side) -> [Limits] {
   if side is :at_least { @minimums } else { @maximums }
 }
 
