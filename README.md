@@ -41,6 +41,42 @@ Connect again, and a dialogue might go on like this. You type what follows `>`.
       Withdrawn: #7 B/1 matches A/2
     OK Accepted.
 
+## Which kind of sample?
+
+A deposit has two ages: when its forming started, and when it ended. It started no earlier than the end of any that it lies above or cuts, and matched deposits share both ages. Choose a sample's kind by how the dated material came to be there.
+
+| Kind | Choose it if the sample | For example | What follows |
+|-|-|-|-|
+| none (plain) | dates the whole deposit | charcoal from a single fire | The start and the end are both within the range. |
+| `SPOT` | was laid down while the deposit built up | one shell from a thick midden | The start is at least `youngest`, and the end at most `oldest`. |
+| `REWORKED` | is older material, carried in | bone that washed in | The end is at most `oldest`. |
+| `INTRUSIVE` | got in afterward | a root | The end is at least `youngest`. |
+
+If a result is beyond the method's reach, write `MORE` for `oldest`, with any kind or none, as in `SAMPLE P5 48000 MORE`. It gives no maximum.
+
+This layer took millennia to build up, and holds an older bone. As plain samples, any two of these would clash.
+
+    > SHEET J/2
+    OK The sheet for J/2 is open.
+    > SAMPLE P1 12000 12400 SPOT
+    OK +1 J/2 holds spot sample P1, dated to 12,000-12,400 years
+    > SAMPLE P2 18000 18600 SPOT
+    OK +2 J/2 holds spot sample P2, dated to 18,000-18,600 years
+    > SAMPLE P3 30000 31000 REWORKED
+    OK +3 J/2 holds reworked sample P3, dated to 30,000-31,000 years
+    > SUBMIT
+      #11 J/2 holds spot sample P1, dated to 12,000-12,400 years
+      #12 J/2 holds spot sample P2, dated to 18,000-18,600 years
+      #13 J/2 holds reworked sample P3, dated to 30,000-31,000 years
+    OK Accepted.
+    > SHOW J/2
+      #11 J/2 holds spot sample P1, dated to 12,000-12,400 years
+      #12 J/2 holds spot sample P2, dated to 18,000-18,600 years
+      #13 J/2 holds reworked sample P3, dated to 30,000-31,000 years
+    OK J/2: start at least 18,000 years old, end at most 12,400 years old
+
+To change a sample's kind, record it again under the same code, and `DROP` the old record from the conflict that follows. Samples that were saved before there were kinds are plain.
+
 ## The protocol
 
 A command is one line. A reply is any number of indented lines, and then one that begins with `OK`, `CONFLICT`, `ERR` or `BYE`. The server speaks first. A deposit is named `TRENCH/NAME`, an accepted record `#12`, and a line of your open sheet `+2`.
@@ -50,7 +86,7 @@ A command is one line. A reply is any number of indented lines, and then one tha
 | `SHEET deposit [description]` | Opens a sheet. A later sheet for the same deposit adds to it. |
 | `ABOVE deposit`, `CUTS deposit` | Adds that the sheet's deposit is younger than another. |
 | `MATCHES deposit` | Adds that it's the same as one in another trench. |
-| `SAMPLE code youngest oldest` | Adds a laboratory range, in whole years before the present. |
+| `SAMPLE code youngest oldest [kind]` | Adds a laboratory range, in whole years before the present. `oldest` may be `MORE`, and the kind is `SPOT`, `REWORKED` or `INTRUSIVE`. |
 | `REVIEW`, `DROP +2` | Lists the sheet, or takes a line off it. |
 | `SUBMIT`, `CANCEL` | Hands the sheet in, or abandons it. |
 | `SEPARATE deposit deposit` | Withdraws the match between two deposits. |
@@ -70,7 +106,7 @@ Others may change the records meanwhile. `REVIEW` saves nothing, and shows the c
 
 ## How sure it is
 
-src/chains.stet says what the claims mean by a loop, a clash of dates and a chain of matches.
+src/chains.stet says what the claims mean by a loop, a clash of dates and a chain of matches. `Sample.allows` and `Site.allows` say which starts and ends fit the records.
 
 **Proved, of every change that's saved:**
 - No record is altered or erased, and a withdrawn one never counts again.
@@ -94,10 +130,10 @@ src/chains.stet says what the claims mean by a loop, a clash of dates and a chai
 
 **Proved, of the sequence behind `SEQUENCE` and `SHOW`:**
 - It comes from all the records that stand, and no others, so no conclusion outlives a withdrawn match. Each deposit's sheet has just its own records.
-- Records have a sequence just when they hold no loop and no clash of dates. There are then ages for the deposits which satisfy all the samples and relationships at once.
-- It has each deposit once, after all that the deposit lies above or cuts. Two share a number just when matches join them.
-- No limit rules out an age that the records allow, and no sample gives a tighter one.
-- A limit's reasons are records that lead, in order, from the deposit to a sample that gives that limit. If they're cut short, they lead to a deposit whose limit is from the same sample.
+- Records have a sequence just when they hold no loop and no clash of dates. Dates clash only if no starts and ends fit all the samples and relationships at once, and if there's a sequence, some do.
+- It has each deposit once, after all that the deposit lies above or cuts. Two share a number just when matches join them. One whose start has the greater minimum comes first.
+- No limit rules out a start or an end that the records allow. None could be tighter, since the records allow all the ages to be at their minimums, and also at their maximums.
+- A limit's reasons are records that lead, in order, from the deposit to a sample that gives that limit. If they're cut short, they lead to a nearer deposit that has reasons of its own for the same sample.
 
 **Where the proofs stop:**
 - They begin at a parsed command, and end at the values that a reply is made from.
@@ -108,6 +144,6 @@ src/chains.stet says what the claims mean by a loop, a clash of dates and a chai
 **Also checked on every change,** as the server runs: that no deposit would be older than itself, that no record is altered or erased, and that no withdrawn one comes back.
 
 **Only tested:**
-- Against a slow model, on random dialogues of three excavators: the printed text of conflicts, receipts, `REVIEW`, `SHOW` and `SEQUENCE`, which withdrawn records `SHOW` lists, that dropped records are tried lowest number first, whole sheets after `BATCH`, that a limit names the nearest of the samples that tie, and that dates order unrelated deposits. Shorter ones run on the whole server, across a power failure.
+- Against a slow model, on random dialogues of three excavators: the printed text of conflicts, receipts, `REVIEW`, `SHOW` and `SEQUENCE`, which withdrawn records `SHOW` lists, that dropped records are tried lowest number first, whole sheets after `BATCH`, which explanations are printed and in what order, that a limit names the nearest of the samples that tie, and how dates order unrelated deposits whose starts have the same minimum. Shorter ones run on the whole server, across a power failure.
 - By examples and simulation: reading commands, the rest of the wording, excavators who submit at once, and that a change is saved whole and survives a crash or a power loss.
-- On the built server: a cave with all the 50,000 records that there's room for, a resolution of 200 drops in a nearly full one, and the commands and dialogue under "Running it".
+- On the built server: a cave with all the 50,000 records that there's room for, a resolution of 200 drops in a nearly full one, another of slow layers with 25,000 spot samples, and this page's commands and dialogues.

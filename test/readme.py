@@ -1,5 +1,5 @@
 #!/usr/bin/env python3
-"""Follows README.md's "Running it" on the built server, and then loads a large file the same way.
+"""Follows README.md's commands and dialogues on the built server, and then loads a large file.
 
 The test runner sets PROGRAM and PORT.
 """
@@ -33,26 +33,31 @@ def check_loaded(lines, accepted, deposits):
     assert lines[-1] == "BYE Goodbye."
 
 
+def check_dialogue(words):
+    dialogue = block(words).splitlines()
+    typed = [line[2:] for line in dialogue if line.startswith("> ")]
+    expected = [line for line in dialogue if not line.startswith("> ")]
+    pathlib.Path("typed.txt").write_text("\n".join(typed) + "\n")
+    assert load("typed.txt", is_typed=True)[1 : 1 + len(expected)] == expected
+
+
 command = [os.environ["PROGRAM"], "--listen", f"127.0.0.1:{PORT}", "--data", "data"]
 server = subprocess.Popen(command, stdout=subprocess.PIPE)
 try:
     assert server.stdout.readline().startswith(b"listening on")
     check_loaded(load(PROJECT / "examples/cave.txt"), accepted=4, deposits=4)
 
-    dialogue = block("> SHOW").splitlines()
-    typed = [line[2:] for line in dialogue if line.startswith("> ")]
-    expected = [line for line in dialogue if not line.startswith("> ")]
-    pathlib.Path("typed.txt").write_text("\n".join(typed) + "\n")
-    assert load("typed.txt", is_typed=True)[1 : 1 + len(expected)] == expected
+    check_dialogue("> SHOW A/3")
+    check_dialogue("> SHOW J/2")
 
     # This is the size of the largest cave's file, which is more than the sockets' buffers hold.
     # Canceling the sheets keeps it quick.
     canceled = f"SHEET C/1 {'x' * 500}\nCANCEL\n" * 50_000
     pathlib.Path("large.txt").write_text(canceled + "SHEET C/1 Sand\nSUBMIT\n")
-    check_loaded(load("large.txt"), accepted=1, deposits=6)
+    check_loaded(load("large.txt"), accepted=1, deposits=7)
 
     flawed = "SHEET D/1 Ash\nSAMPLE S 1,000 2,000\nSUBMIT\nSHEET D/2\nABOVE D/2\nSUBMIT\n"
     pathlib.Path("flawed.txt").write_text(flawed + "SHEET D/3 Sand\nSUBMIT\n")
-    check_loaded(load("flawed.txt"), accepted=1, deposits=7)
+    check_loaded(load("flawed.txt"), accepted=1, deposits=8)
 finally:
     server.kill()
