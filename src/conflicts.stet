@@ -108,8 +108,6 @@ pub fn through(site: Site, deposit: Deposit) -> Conflict? {
       result is some(found)
         and (found.kind is not :ages(_, _, _, _) or found.entries.size <= chain.entries.size)
     }
-  } by {
-    clash_is_mentioned(site, deposit, chain.entries)
   }
 
   // **Nor is a code that's used twice.**

@@ -167,11 +167,6 @@ spec fn halves(chain: [Entry], deposit: Deposit) -> (Chain, Chain) {
   (Chain { entries: between[..at] }, Chain { entries: between[at..] })
 }
 
-proof fn clash_is_mentioned(site: Site, deposit: Deposit, chain: [Entry]) {
-  require is_among(chain, site.entries), is_clash(chain), uses_sheet(chain, deposit)
-  claim site.number(deposit) >= 0
-}
-
 proof fn clash_is_reached(
   site: Site,
   deposit: Deposit,

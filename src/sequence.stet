@@ -81,10 +81,10 @@ pub fn Sequence.of(take site: Site) -> Sequence? {
   oldest_first =
     List.filled_by(site.deposits.size, deposit => Size(deposit)).sorted_by(deposit => keys[deposit])
   proof order.ranks_agree_with_records(site, ranks)
-  proof ties_have_same_ages(site, ranks, ages.extremes(:at_least, minimums))
-  proof ties_have_same_ages(site, ranks, ages.extremes(:at_most, maximums))
 
   // Matched deposits have the same sort key, so nothing comes between them.
+  proof ties_have_same_ages(site, ranks, ages.extremes(:at_least, minimums))
+  proof ties_have_same_ages(site, ranks, ages.extremes(:at_most, maximums))
   prove keeps_ties_together(oldest_first, ranks)
   Sequence { site, places: places_in(oldest_first, ranks), oldest_first, minimums, maximums }
 }
