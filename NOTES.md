@@ -1,7 +1,7 @@
 # Notes
 
 ## Open questions
-- **In SEQUENCE, which comes first of two unrelated deposits whose starts have the same minimum?** The ticket doesn't say. Here it's the one with the greater maximum for its start, then the greater minimum for its end, and then the greater maximum for its end. No maximum counts as the greatest. With only plain samples, that's the order that it always was.
+- **What should RENAME do when giving one deposit the records of both would make a contradiction?** If N/1 lies above N/11, `RENAME N/11 N/1` would put N/1 above itself, and two deposits' dates may clash too. The ticket lists no refusal for that, but rule 1 forbids it. Here RENAME shows the shortest conflict, ending "Nothing was saved.", if none of the ticket's four refusals applies. There's no resolution mode, since a DROP could withdraw a record that never named the old deposit, against rule 10. WITHDRAW one of the records shown, and RENAME again.
 
 ## Rules that must always hold
 1. The accepted sequence never makes a deposit older than itself, by its relationships or by its dates.
@@ -13,6 +13,8 @@
 7. A conflict costs an accepted record only if someone dropped it, and putting it back would make a contradiction or rejoin the separated deposits.
 8. After BATCH, a sheet with a refused line or a conflict saves nothing, and doesn't affect the sheets after its SUBMIT.
 9. A sample limits only what its kind allows. No limit rules out a start or an end that the records permit, and no sample gives a tighter one.
+10. After a rename is accepted, no standing record names the old deposit, and those that never named it are untouched.
+11. Renaming a deposit to an unused name changes no age limit, of that deposit or any other.
 
 ## Other rules
 - Excavators don't lock each other out. Each connection fills in one sheet at a time, and resolution mode holds up only the connection that met the contradiction.
@@ -32,8 +34,11 @@
 - When a conflict is gone, REVIEW lists only my lines, though my earlier drops still count at SUBMIT.
 - Once REVIEW has said that a conflict is gone, DROP and new lines are refused. SUBMIT or REVIEW may still show a new conflict, which DROP then answers. A separation's conflict is gone too if the deposits are no longer matched, and SUBMIT then says so.
 - SEPARATE withdraws the direct matches on both deposits' sheets. If others still join the two, it enters resolution mode with the shortest chain of them.
+- RENAME withdraws each standing record that names the old deposit, on any sheet, and files it again with the new name, in the order of the old numbers. There may be more than a sheet holds. One that would repeat a standing record isn't filed, and needs no room. A description's words, withdrawn records and other people's open sheets stay as they are.
+- RENAME is refused for the first of these: what SEPARATE would be refused for in its wording or with a change open, an old name that no standing record has, a direct match that would be left within one trench, and a full cave. A deposit may otherwise move to another trench.
+- In a rename's conflict, a record that names the old deposit is shown under its present number as it would read, and marked "(once renamed)".
 - SHOW lists a deposit's own withdrawn records, and then those on other sheets that name it, each by number. A deposit that has only withdrawn records is "no longer in the sequence". To restore a record, record it again, and it gets a new number.
-- SEQUENCE puts first the deposit whose start has the greater minimum, counting none as 0.
+- SEQUENCE puts first the deposit whose start has the greater minimum, counting none as 0. Ties go to the greater maximum for the start, then the greater minimum for the end, and then the greater maximum for the end. No maximum counts as the greatest.
 - A heading gives the start and the end apart unless their limits are the same in years. A minimum of 0 is a limit, and isn't the same as none.
 - The end's minimum is explained first, and then the start's maximum. The start's minimum and the end's maximum follow, each only if it's tighter than the other age's, or ties from a nearer sample. Any limit is tighter than none.
 - A limit from another deposit's sample is given even to a dated deposit, if it's tighter. Of samples that tie, the nearest is named.
