@@ -46,6 +46,7 @@ spec fn names(command: Command, entry: Entry) -> Bool {
     :drop(label) => entry.label == label
     :withdraw(number) => entry.label == :filed(number)
     :separate(one, other) => entry.record.is_match_of(one, other)
+    :rename(from, _) => entry.record.mentions(from)
     else => false
   }
 }
@@ -107,6 +108,7 @@ pub fn Dialogue.answer(edit self, take command: Command) -> Action {
     }
     :separate(one, other) => :submit(@begin(:separation(one, other)))
     :withdraw(number) => :submit(@begin(:withdrawal(number)))
+    :rename(from, to) => :submit(@begin(:renaming(from, to)))
     :sequence => :sequence
     :show(deposit) => :show(deposit)
     :batch => {

@@ -8,7 +8,11 @@ import ./state { max_records, State }
 
 pub const max_lines = 200
 
-pub type Subject = sheet(Deposit) | separation(Deposit, Deposit) | withdrawal(Int)
+pub type Subject =
+  | sheet(Deposit)
+  | separation(Deposit, Deposit)
+  | withdrawal(Int)
+  | renaming(from: Deposit, to: Deposit)
 
 pub type Draft {
   pub readonly subject: Subject,
@@ -40,12 +44,8 @@ pub fn Draft.deposit(self) -> Deposit {
 // Adds a line to a sheet, and returns it. If the sheet has that line already, it's left as it is.
 pub fn Draft.write(edit self, take finding: Finding) -> Entry {
   :sheet(deposit) = @subject else panic("only a sheet is written on")
-  if finding is :relationship(:matches, other)
-      and records.trench(other) == records.trench(deposit) {
-    fail Refusal.match_in_one_trench
-  }
-
   record = Record { deposit, finding }
+  if record.is_match_in_one_trench() { fail Refusal.match_in_one_trench }
   if @lines.first_where(line => line.record == record) is some(line) { return line }
   if @lines.size >= max_lines { fail Refusal.sheet_is_full(max_lines) }
   @lines_written += 1
@@ -62,7 +62,7 @@ pub fn Draft.drop(edit self, label: Label) -> Entry {
 // Gives up one entry of a conflict, which is either a line or an accepted record.
 pub fn Draft.give_up(edit self, take entry: Entry) {
   match entry.label {
-    :line(_) => _ = @drop(entry.label)
+    :line(_) | :renamed(_) => _ = @drop(entry.label)
     :filed(_) => @withdrawals.push(entry)
   }
 }
@@ -115,8 +115,9 @@ pub fn submit(edit state: State, draft: Draft) -> Outcome {
   claim if fails { draft.may_be_refused(old state) }
 
   standing = state.standing()
-  draft.subject.check(state, standing)
-  Plan { set_aside, unchanged, proposed } = draft.plan(standing)
+  whole = draft.filled_in(standing)
+  whole.check(state, standing)
+  Plan { set_aside, unchanged, proposed } = whole.plan(standing)
   var site = Site.of(proposed)
   proof draft.leaves_others_agreeing(state, site.entries)
   prove is_among(draft.proposal(state), site.entries)
@@ -128,11 +129,22 @@ pub fn submit(edit state: State, draft: Draft) -> Outcome {
   spec tried = site.entries
   kept = draft.subject.put_back(edit site, set_aside)
   proof if draft.subject is not :sheet(_) { chains.fewer_agree(site.entries, state.accepted()) }
-  receipt = draft.accept(edit state, set_aside, kept, unchanged)
+  receipt = whole.accept(edit state, set_aside, kept, unchanged)
   proof draft.leaves_standing(old state, state, receipt, tried)
   proof chains.is_among_more(state.accepted(), site.entries)
   proof draft.subject.rules_out_among_more(site.entries, state.accepted())
   :accepted(receipt)
+}
+
+// A renaming gets its lines only as it's submitted, so that it misses no record that others filed.
+fn Draft.filled_in(self, standing: [Entry]) -> Draft {
+  :renaming(from, to) = @subject else return self
+  lines = standing.filter(entry => entry.record.mentions(from)).map(entry => Entry {
+    label: :renamed(entry.label.number()),
+    record: entry.record.renamed(from, to),
+  })
+
+  Draft { ..self, lines }
 }
 
 // Withdraws the records that weren't kept, and files the lines that repeat none that will stand.
@@ -196,7 +208,8 @@ pub fn conflict_now(state: State, draft: Draft) -> Conflict? {
     one == other or not are_matched(draft.proposal(state), one, other)
   }
 
-  site = Site.of(draft.plan(state.standing()).proposed)
+  standing = state.standing()
+  site = Site.of(draft.filled_in(standing).plan(standing).proposed)
   proof draft.leaves_others_agreeing(state, site.entries)
   proof chains.is_among_more(draft.proposal(state), site.entries)
   draft.subject.conflict_in(site)
@@ -241,12 +254,12 @@ fn Subject.add_if_harmless(self, edit site: Site, entry: Entry) -> Bool {
   false
 }
 
-// Fails if there's nothing to separate or to withdraw.
-fn Subject.check(self, state: State, standing: [Entry]) {
+// Fails if there's nothing to separate, withdraw or rename, or the new name can't be used.
+fn Draft.check(self, state: State, standing: [Entry]) {
   proved require every entry: Entry { standing.has(entry) == state.stands(entry) }
-  claim if fails { @is_missing(state) }
+  claim if fails { @may_be_refused(state) }
 
-  match self {
+  match @subject {
     :sheet(_) => {}
     :separation(one, other) => {
       proof chains.is_among_more(state.accepted(), standing)
@@ -255,6 +268,12 @@ fn Subject.check(self, state: State, standing: [Entry]) {
       }
     }
     :withdrawal(number) => if not state.filed.has(number) { fail Refusal.no_such_record(number) }
+    :renaming(from, _) => {
+      if @lines.is_empty() { fail Refusal.not_in_sequence(from) }
+      if @lines.any(line => line.record.is_match_in_one_trench()) {
+        fail Refusal.match_in_one_trench
+      }
+    }
   }
 }
 
@@ -336,6 +355,7 @@ fn Subject.withdraws(self, entry: Entry) -> Bool {
     :sheet(_) => false
     :separation(one, other) => entry.record.is_match_of(one, other)
     :withdrawal(number) => entry.label == :filed(number)
+    :renaming(from, _) => entry.record.mentions(from)
   }
 }
 
@@ -364,7 +384,8 @@ fn Subject.conflict_in(self, site: Site) -> Conflict? {
       conflicts.through(site, deposit)
     }
     :separation(one, other) => conflicts.matches_between(site, one, other)
-    :withdrawal(_) => none  // Fewer records can't make a contradiction.
+    :withdrawal(_) => none   // Fewer records can't make a contradiction.
+    :renaming(_, _) => none  // The store's rules turn a contradiction back.
   }
 }
 
@@ -384,7 +405,7 @@ fn divide(take entries: List<Entry>, test: fn(Entry) -> Bool) -> (List<Entry>, L
 // ## What the claims mean
 
 // The record was dropped from a conflict, or named in WITHDRAW, or is a match of the two deposits
-// that were named in SEPARATE.
+// that were named in SEPARATE, or mentions the deposit that's renamed.
 pub spec fn Draft.asks_to_withdraw(self, entry: Entry) -> Bool {
   opaque
   (any dropped in @withdrawals { dropped.label == entry.label }) or @subject.names(entry)
@@ -394,6 +415,8 @@ spec fn Subject.names(self, entry: Entry) -> Bool {
   match self {
     :sheet(_) => false
     :withdrawal(number) => entry.label == :filed(number)
+    :renaming(from, _) => entry.record.deposit == from
+      or (entry.record.finding is :relationship(_, target) and target == from)
     :separation(one, other) => entry.record.finding is :relationship(:matches, target)
       and ((entry.record.deposit == one and target == other)
         or (entry.record.deposit == other and target == one))
@@ -405,7 +428,7 @@ spec fn Subject.names(self, entry: Entry) -> Bool {
 pub spec fn Subject.rules_out(self, entry: Entry, entries: [Entry]) -> Bool {
   opaque
   @names(entry) or match self {
-    :sheet(_) => not agree(entries + [entry])
+    :sheet(_) | :renaming(_, _) => not agree(entries + [entry])
     :withdrawal(_) => false
     :separation(one, other) => are_matched(entries + [entry], one, other)
   }
@@ -453,6 +476,7 @@ spec fn Subject.is_missing(self, state: State) -> Bool {
     :sheet(_) => false
     :separation(one, other) => one == other or not are_matched(state.accepted(), one, other)
     :withdrawal(number) => state.filed.row(number) is none
+    :renaming(_, _) => not any entry in state.accepted() { @names(entry) }
   }
 }
 
@@ -470,7 +494,7 @@ spec fn Draft.proposal(self, state: State) -> [Entry] {
 
 spec fn Subject.may_meet(self, kind: conflicts.Kind) -> Bool {
   match self {
-    :sheet(_) => kind is not :still_matched(_, _)
+    :sheet(_) | :renaming(_, _) => kind is not :still_matched(_, _)
     :separation(one, other) => kind == :still_matched(one, other)
     :withdrawal(_) => false
   }
@@ -498,7 +522,7 @@ proof fn Draft.leaves_others_agreeing(self, state: State, proposed: [Entry]) {
 // Whether the entries are free of the conflicts that this kind of change may meet.
 spec fn Subject.allows(self, entries: [Entry]) -> Bool {
   match self {
-    :sheet(_) => agree(entries)
+    :sheet(_) | :renaming(_, _) => agree(entries)
     :separation(one, other) => one == other or not are_matched(entries, one, other)
     :withdrawal(_) => true
   }

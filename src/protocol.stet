@@ -13,6 +13,7 @@ pub type Command =
   | cancel
   | separate(Deposit, Deposit)
   | withdraw(Int)
+  | rename(Deposit, Deposit)
   | sequence
   | show(Deposit)
   | batch
@@ -31,6 +32,7 @@ table Verb | form: Str                            | purpose: Str {
   cancel   | "CANCEL"                             | "abandons the sheet or the conflict"
   separate | "SEPARATE deposit deposit"           | "undoes the match between two deposits"
   withdraw | "WITHDRAW #number"                   | "withdraws an accepted record"
+  rename   | "RENAME old new"                     | "gives a deposit another name, in every standing record"
   sequence | "SEQUENCE"                           | "prints the deposits, oldest first, with their ages"
   show     | "SHOW deposit"                       | "prints all that's known of a deposit"
   batch    | "BATCH"                              | "saves each later sheet whole or skips it, for a file"
@@ -66,8 +68,15 @@ pub fn parse(line: [u8]) -> Command {
     (:drop, [label]) => :drop(parse_label(label) else fail Refusal.bad_label)
     (:submit, []) => :submit
     (:cancel, []) => :cancel
-    (:separate, [one, other]) => parse_separation(parse_deposit(one), parse_deposit(other))
+    (:separate, [name, other_name]) => {
+      (one, other) = parse_two_deposits(name, other_name)
+      :separate(one, other)
+    }
     (:withdraw, [label]) if parse_label(label) is some(:filed(number)) => :withdraw(number)
+    (:rename, [name, other_name]) => {
+      (from, to) = parse_two_deposits(name, other_name)
+      :rename(from, to)
+    }
     (:sequence, []) => :sequence
     (:show, [deposit]) => :show(parse_deposit(deposit))
     (:batch, []) => :batch
@@ -113,9 +122,10 @@ fn parse_kind(word: Str) -> SampleKind {
 
 fn parse_years(word: Str) -> Years? { Years.of(try word.parse_digits(10)) }
 
-fn parse_separation(take one: Deposit, take other: Deposit) -> Command {
+fn parse_two_deposits(first: Str, second: Str) -> (Deposit, Deposit) {
+  (one, other) = (parse_deposit(first), parse_deposit(second))
   if one == other { fail Refusal.same_deposit }
-  :separate(one, other)
+  (one, other)
 }
 
 fn parse_label(word: Str) -> Label? {

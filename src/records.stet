@@ -61,8 +61,8 @@ pub type Finding = description(Description) | relationship(Relation, Deposit) | 
 pub data Record { deposit: Deposit, finding: Finding }
 
 // An accepted record is known by its number, as "#12", and one that's still on a sheet by its line,
-// as "+2".
-pub type Label = filed(Int) | line(Int)
+// as "+2". One that's to be filed again under a new name goes by its old number until then.
+pub type Label = filed(Int) | line(Int) | renamed(Int)
 
 pub data Entry { label: Label, record: Record }
 
@@ -85,11 +85,30 @@ fn is_description(text: Str) -> Bool {
   1 <= text.size <= max_description_size and not text.chars.any(c => c.is_unsafe_to_print())
 }
 
-pub fn trench(deposit: Str) -> Str { deposit.cut('/').0 }
+fn trench(deposit: Str) -> Str { deposit.cut('/').0 }
 
 // Whether the record says that its own deposit lies above, cuts or matches this one.
 pub fn Record.points_to(self, deposit: Deposit) -> Bool {
   @finding is :relationship(_, other) and other == deposit
+}
+
+// A description's words aren't searched.
+pub fn Record.mentions(self, deposit: Deposit) -> Bool {
+  @deposit == deposit or @points_to(deposit)
+}
+
+pub fn Record.renamed(self, from: Deposit, to: Deposit) -> Record {
+  var record = copy self
+  if @deposit == from { record.deposit = to }
+  if @finding is :relationship(relation, other) and other == from {
+    record.finding = :relationship(relation, to)
+  }
+
+  record
+}
+
+pub fn Record.is_match_in_one_trench(self) -> Bool {
+  @finding is :relationship(:matches, other) and trench(other) == trench(@deposit)
 }
 
 // The match may be on either deposit's sheet.
@@ -117,13 +136,13 @@ pub fn Record.text(self) -> Text {
 
 pub fn Label.number(self) -> Int {
   match self {
-    :filed(number) | :line(number) => number
+    :filed(number) | :line(number) | :renamed(number) => number
   }
 }
 
 pub fn Label.text(self) -> Text {
   match self {
-    :filed(number) => "#{number}"
+    :filed(number) | :renamed(number) => "#{number}"
     :line(number) => "+{number}"
   }
 }

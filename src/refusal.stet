@@ -26,6 +26,7 @@ pub type Refusal =
   | not_matched(Deposit, Deposit)
   | no_such_record(Int)
   | no_such_deposit(Deposit)
+  | not_in_sequence(Deposit)
   | cave_is_full
   | not_saved
 
@@ -58,6 +59,7 @@ pub fn Refusal.explain(self) -> Text {
     :not_matched(one, other) => "{one} and {other} aren't matched."
     :no_such_record(number) => "There's no record #{number}."
     :no_such_deposit(deposit) => "No record mentions {deposit}."
+    :not_in_sequence(deposit) => "{deposit} isn't in the sequence."
     :cave_is_full => "The server has no room for that many more records."
     :not_saved => "The server couldn't confirm that this was saved. It's safe to send it again."
   }
