@@ -1,7 +1,8 @@
 // Finds the fewest observations that contradict each other.
 //
-// The accepted records never conflict, and every line of a sheet is about the sheet's deposit. So
-// any new contradiction passes through that deposit, and each search starts there.
+// The accepted records never conflict, and every new one mentions the sheet's deposit, or the new
+// name in a renaming. So any new contradiction passes through that deposit, and each search starts
+// there.
 part conflicts_proofs
 
 import ./ages { Side }

@@ -156,7 +156,7 @@ pub fn Dialogue.conclude(edit self, take draft: Draft, take outcome: Outcome) ->
       @mode = :idle
       acknowledge(receipt)
     }
-    :conflict(conflict) if @is_batch => {
+    :conflict(conflict) if @is_batch or not draft.subject.has_resolution() => {
       @mode = :idle
       describe(draft, conflict, "Nothing was saved.")
     }

@@ -48,6 +48,22 @@ test "random dialogues agree with a plain model" (seed: u64) {
   played.play(120, (who, line) => server.say(who, line))
 }
 
+test "a rename needs room just for what it files, and hears of a full cave before a conflict" {
+  var server = Server {}
+  lines = ["A/1 above A/2", "A/11 above A/2", "B/1 above A/2", "C/1 matches A/1"]
+  _ = server.state.file(lines.map(line => helpers.record_of(line)))
+  filler = List.filled_by(state.max_records - 5, i => helpers.record_of("Z/0 above Y/{i}"))
+  _ = server.state.file(filler)
+
+  no_room = "ERR The server has no room for that many more records.\n"
+  expect server.say(0, "RENAME A/1 C/2") == "ERR A deposit can only match one in another trench.\n"
+  expect server.say(0, "RENAME A/1 A/5") == no_room
+  expect server.say(0, "RENAME B/1 A/2").ends_with("Nothing was saved.\n")
+  expect server.say(0, "RENAME B/1 B/2").starts_with("  #50000 B/2 lies above A/2\n")
+  expect server.say(0, "RENAME B/2 A/2") == no_room
+  expect server.say(0, "RENAME A/11 A/1").ends_with("#1 A/1 lies above A/2\nOK Accepted.\n")
+}
+
 test "a stack of as many layers as there's room for is explained, and its loop is shown" {
   set_time_limit(120s)
   depth = state.max_records - 1

@@ -34,6 +34,9 @@ pub data Receipt {
 
 pub type Outcome = accepted(Receipt) | conflict(Conflict)
 
+// A renaming has no resolution mode, where a DROP could cost a record that never named the deposit.
+pub fn Subject.has_resolution(self) -> Bool { self is not :renaming(_, _) }
+
 pub fn Draft.new(take subject: Subject) -> Draft { Draft { subject } }
 
 pub fn Draft.deposit(self) -> Deposit {
@@ -61,6 +64,8 @@ pub fn Draft.drop(edit self, label: Label) -> Entry {
 
 // Gives up one entry of a conflict, which is either a line or an accepted record.
 pub fn Draft.give_up(edit self, take entry: Entry) {
+  require @subject.has_resolution()
+
   match entry.label {
     :line(_) | :renamed(_) => _ = @drop(entry.label)
     :filed(_) => @withdrawals.push(entry)
@@ -273,6 +278,9 @@ fn Draft.check(self, state: State, standing: [Entry]) {
       if @lines.any(line => line.record.is_match_in_one_trench()) {
         fail Refusal.match_in_one_trench
       }
+
+      // Unlike a sheet, a renaming hears of a full cave before any conflict.
+      state.check_room(@new_lines(@repeated(standing)).size)
     }
   }
 }
@@ -378,14 +386,13 @@ fn Subject.conflict_in(self, site: Site) -> Conflict? {
   }
 
   match self {
-    :sheet(deposit) => {
+    :sheet(deposit) | :renaming(_, deposit) => {
       proof chains.faults_use_sheet(site.entries, deposit)
       proof site.has_number(deposit)
       conflicts.through(site, deposit)
     }
     :separation(one, other) => conflicts.matches_between(site, one, other)
-    :withdrawal(_) => none   // Fewer records can't make a contradiction.
-    :renaming(_, _) => none  // The store's rules turn a contradiction back.
+    :withdrawal(_) => none  // Fewer records can't make a contradiction.
   }
 }
 

@@ -452,6 +452,44 @@ test "a rename that's refused changes nothing, and gets the first refusal that a
   })
 }
 
+test "a rename that would make a contradiction shows it, and leaves nothing to resolve" {
+  with_server(() => {
+    _ = send("ann", each("REVIEW", "BATCH"))
+    expect submit("ann", ["SHEET A/1", "ABOVE A/2", "SAMPLE S 10 20"]) == "OK Accepted."
+    expect submit("ann", ["SHEET A/2", "CUTS A/11"]) == "OK Accepted."
+    expect submit("ann", ["SHEET A/22", "SAMPLE T 1 5"]) == "OK Accepted."
+    before = send("ann", "SEQUENCE")
+    play(
+      "ann",
+      """
+        > RENAME A/11 A/1
+          #1 A/1 lies above A/2
+          #3 A/2 cuts A/1 (once renamed)
+        CONFLICT A/1 would be older than itself. Nothing was saved.
+        > DROP #1
+        ERR No sheet is open. Begin one with SHEET.
+        > RENAME A/1 A/2
+          #1 A/2 lies above A/2 (once renamed)
+        CONFLICT A/2 would be older than itself. Nothing was saved.
+        > RENAME A/22 A/2
+          #2 A/1 is dated to 10-20 years by sample S
+          #1 A/1 lies above A/2
+          #4 A/2 is dated to 1-5 years by sample T (once renamed)
+        CONFLICT A/1 would be at least 10 years old, but is no older than A/2, which is at most 5. Nothing was saved.
+        """,
+    )
+    expect send("ann", "SEQUENCE") == before
+    expect send("ann", "WITHDRAW #1\nRENAME A/11 A/1").ends_with("cuts A/11\nOK Accepted.")
+  })
+}
+
+test "a rename finds a loop that's all on other deposits' sheets" {
+  with_server(() => {
+    expect submit("ann", ["SHEET B/1", "MATCHES A/1", "ABOVE A/11"]) == "OK Accepted."
+    expect shown("ann", "RENAME A/11 A/1") == "#1 #2"
+  })
+}
+
 test "when a rename and a sheet come at once, the rename misses no record that's filed before it" {
   with_server(() => {
     expect submit("ann", ["SHEET A/1", "ABOVE A/22"]) == "OK Accepted."

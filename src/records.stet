@@ -147,4 +147,7 @@ pub fn Label.text(self) -> Text {
   }
 }
 
-pub fn Entry.text(self) -> Text { "{@label.text()} {@record.text()}" }
+pub fn Entry.text(self) -> Text {
+  remark = if @label is :renamed(_) { " (once renamed)" } else { "" }
+  "{@label.text()} {@record.text()}{remark}"
+}

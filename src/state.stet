@@ -136,6 +136,10 @@ fn State.entries(self, is_withdrawn: Bool) -> List<Entry> {
   entries
 }
 
+pub fn State.check_room(self, count: Size) {
+  if count > max_records - @filed.size() { fail Refusal.cave_is_full }
+}
+
 // Returns the records with their new numbers.
 pub fn State.file(edit self, added: [Record]) -> List<Entry> {
   claim @keeps_records(old self)
@@ -157,7 +161,7 @@ pub fn State.file(edit self, added: [Record]) -> List<Entry> {
     }
   }
 
-  if added.size > max_records - @filed.size() { fail Refusal.cave_is_full }
+  @check_room(added.size)
   var entries = List<Entry>()
   for record in added {
     number = @filed.size() + 1
