@@ -10,9 +10,11 @@ pub const excavators = 3
 const loader = 2
 
 // Lines that are refused while a sheet is open.
-const slips: List<Str> = ["SHET A/0", "ABOVE", "DROP +0", "SHOW Z/9", "WITHDRAW #1", "BATCH"]
+const slips: List<Str> = [
+  "SHET A/0", "ABOVE", "DROP +0", "SHOW Z/9", "WITHDRAW #1", "RENAME A/0 A/3", "BATCH",
+]
 
-type Subject = sheet(Int) | separation(Int, Int) | withdrawal(Text)
+type Subject = sheet(Int) | separation(Int, Int) | withdrawal(Text) | renaming(Int, Int)
 
 // What one excavator has in hand. `shown` is the conflict that a DROP would answer, if any.
 data Change {
@@ -100,7 +102,7 @@ fn Game.take_turn(edit self, who: Int, say: fn(Str) -> List<Text>) -> Bool {
 
 fn Game.begin(edit self, is_batch: Bool, say: fn(Str) -> List<Text>) -> Change? {
   one = @rng.below(names.size)
-  match @rng.below(8) {
+  match @rng.below(10) {
     0 => {
       label = "#{@rng.below(@filed.size + 2)}"
       @submit(Change { subject: :withdrawal(label), is_batch }, say("WITHDRAW {label}"))
@@ -121,11 +123,35 @@ fn Game.begin(edit self, is_batch: Bool, say: fn(Str) -> List<Text>) -> Change? 
         == [line.text(), "OK The sheet for {names[one]} is open."]
       Change { subject: :sheet(one), lines: [line], lines_written: 1, is_batch }
     }
+    4 | 5 => {
+      @rename(one, say)
+      none
+    }
     else => {
       expect say("SHEET {names[one]}") == ["OK The sheet for {names[one]} is open."]
       Change { subject: :sheet(one), is_batch }
     }
   }
+}
+
+fn Game.rename(edit self, from: Int, say: fn(Str) -> List<Text>) {
+  others = List.filled_by(names.size, i => Int(i)).filter(i => i != from)
+  unused = others.filter(i => not model.is_mentioned(@facts, i))
+  to = @rng.choice(if @rng.below(3) == 0 and unused.size > 0 { unused[..] } else { others[..] })
+    else panic("there are other names")
+  lines = @facts.filter(fact => model.is_mentioned([fact], from)).map(it => it.renamed(from, to))
+  limits_before = if unused.has(to) { some(age_limits(say("SEQUENCE"))) } else { none }
+  reply = say("RENAME {names[from]} {names[to]}")
+  expect @submit(Change { subject: :renaming(from, to), lines }, reply) is none
+  if limits_before is some(before) and reply.last() == "OK Accepted." {
+    expect age_limits(say("SEQUENCE")).sorted()
+      == before.map(line => line.replace(names[from], names[to])).sorted()
+  }
+}
+
+// The headings of a reply to SEQUENCE, without their places.
+fn age_limits(reply: [Text]) -> List<Text> {
+  reply.filter(line => line[0].is_digit()).filter_map(line => Text(try line.cut(' ').1))
 }
 
 fn Game.fill_in(edit self, take change: Change, say: fn(Str) -> List<Text>) -> Change? {
@@ -255,15 +281,27 @@ fn Game.refusal(self, subject: Subject) -> Text? {
       "ERR {names[one]} and {names[other]} aren't matched."
     :withdrawal(label) if not @filed.any(it => it.label == label) =>
       "ERR There's no record {label}."
+    :renaming(from, _) if not model.is_mentioned(@facts, from) =>
+      "ERR {names[from]} isn't in the sequence."
+    :renaming(from, to) if @facts.any(it => is_match_in_one_trench(it.renamed(from, to))) =>
+      "ERR A deposit can only match one in another trench."
     else => none
   }
 }
+
+fn is_match_in_one_trench(fact: Fact) -> Bool {
+  fact.says is :same_as(other) and names[other][0] == names[fact.deposit][0]
+}
+
+// Whether a conflict ends the change, with nothing to resolve.
+fn Change.is_one_try(self) -> Bool { @is_batch or @subject is :renaming(_, _) }
 
 fn Change.withdraws(self, fact: Fact) -> Bool {
   @given_up.has(fact) or match @subject {
     :sheet(_) => false
     :separation(one, other) => fact.says is :same_as(_) and fact.leads(one, other)
     :withdrawal(label) => fact.label == label
+    :renaming(from, _) => model.is_mentioned([fact], from)
   }
 }
 
@@ -281,8 +319,11 @@ fn Change.check_conflict(self, proposed: [Fact], reply: [Text]) -> List<Fact>? {
   found = try @problem(proposed)
   pending = @given_up.map(it => "To be withdrawn once this is resolved: {it.text()}")
   expect reply.first_items(pending.size) == pending
-  shown = model.cited(reply[pending.size..reply.size - 1], proposed)
-  ending = if @is_batch { "Nothing was saved." } else { "DROP one of these, or CANCEL." }
+  listed = reply[pending.size..reply.size - 1]
+  shown = model.cited(listed.map(line => Text(line.trim_suffix(" (once renamed)"))), proposed)
+  expect listed.map(line => line.ends_with(" (once renamed)"))
+    == shown.map(fact => @subject is :renaming(_, _) and @lines.has(fact))
+  ending = if @is_one_try() { "Nothing was saved." } else { "DROP one of these, or CANCEL." }
   expect reply.last() == "CONFLICT {checked_conflict(found, @subject, shown)} {ending}"
   shown
 }
@@ -296,7 +337,7 @@ fn Game.submit(edit self, take change: Change, reply: [Text]) -> Change? {
 
   proposed = @proposal(change)
   if change.check_conflict(proposed, reply) is some(shown) {
-    if change.is_batch { return none }
+    if change.is_one_try() { return none }
     return Change { ..change, shown, has_met_conflict: true }
   }
 
@@ -327,7 +368,7 @@ fn Game.submit(edit self, take change: Change, reply: [Text]) -> Change? {
 // Checks that the facts shown make the problem, in order and with none to spare, and words it.
 fn checked_conflict(problem: Problem, subject: Subject, shown: [Fact]) -> Text {
   match (problem, subject, shown) {
-    (:ring(size), :sheet(deposit), _) => {
+    (:ring(size), :sheet(deposit) | :renaming(_, deposit), _) => {
       expect shown.size == size and model.follow(shown, deposit) == deposit
       expect shown.any(fact => fact.says is :younger_than(_, _))
       "{names[deposit]} would be older than itself."

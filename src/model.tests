@@ -188,6 +188,19 @@ pub fn is_mentioned(facts: [Fact], deposit: Int) -> Bool {
   facts.any(fact => fact.deposit == deposit or fact.points_to(deposit))
 }
 
+// The fact with one deposit in another's place.
+pub fn Fact.renamed(self, from: Int, to: Int) -> Fact {
+  var now = List.filled_by(names.size, i => Int(i))
+  now[from] = to
+  says: Says = match @says {
+    :younger_than(other, is_cut) => :younger_than(now[other], is_cut)
+    :same_as(other) => :same_as(now[other])
+    else => @says
+  }
+
+  Fact { ..self, deposit: now[@deposit], says }
+}
+
 // The facts that these lines cite. Each has to be among those given, word for word.
 pub fn cited(lines: [Text], facts: [Fact]) -> List<Fact> {
   lines.map(
