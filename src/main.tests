@@ -1071,29 +1071,31 @@ fn type_without_batch() {
 
 // The owner's cases of dating, which go on from those above.
 test "deposits that built up slowly are dated, and so are those whose samples moved" {
-  with_server(() => {
-    keep_good_observations()
-    date_a_slow_layer()
-    add_samples_that_moved()
-    go_beyond_the_method()
-    match_a_slow_layer()
-    clash_with_spot_samples()
-    touch_a_limit()
-    change_a_kind()
-    list_by_start()
-  })
+  with_server(date_deposits)
+}
+
+fn date_deposits() {
+  keep_good_observations()
+  date_a_slow_layer()
+  add_samples_that_moved()
+  go_beyond_the_method()
+  match_a_slow_layer()
+  clash_with_spot_samples()
+  touch_a_limit()
+  change_a_kind()
+  list_by_start()
 }
 
 // Submits a sheet that has to be accepted, and returns the numbers of its records.
-fn filed(lines: Str) -> Text {
-  _ = send("di", lines)
-  receipt = send("di", "SUBMIT")
+fn filed(lines: Str, connection: Str = "di") -> Text {
+  _ = send(connection, lines)
+  receipt = send(connection, "SUBMIT")
   expect receipt.ends_with("\nOK Accepted.")
   receipt.words().filter(word => word.starts_with("#")).join(" ")
 }
 
-fn heading(deposit: Str) -> Text {
-  reply = send("di", "SHOW {deposit}")
+fn heading(deposit: Str, connection: Str = "di") -> Text {
+  reply = send(connection, "SHOW {deposit}")
   reply.lines().last() else ""
 }
 
@@ -1258,4 +1260,139 @@ fn list_by_start() {
   wait(10s)
   start([])
   expect send("ed", "SEQUENCE") == printed
+}
+
+// The owner's cases of renaming, which go on from those above.
+test "a deposit's name is put right" {
+  set_time_limit(120s)
+  with_server(() => {
+    date_deposits()
+    rename_to_an_unused_name()
+    show_what_was_renamed()
+    rename_to_a_deposit_in_the_sequence()
+    rename_across_trenches()
+    refuse_bad_renames()
+    rename_more_than_a_sheet_holds()
+  })
+}
+
+fn rename_to_an_unused_name() {
+  expect filed("SHEET N/1 Ash\nABOVE N/22", "fay") == "#30 #31"
+  expect filed("SHEET N/22 Sand bagged as N/22\nSAMPLE R1 7000 7400 SPOT", "fay") == "#32 #33"
+  play(
+    "fay",
+    """
+      > rename n/22 n/2
+        #34 N/1 lies above N/2
+        #35 N/2 is described as: Sand bagged as N/22
+        #36 N/2 holds spot sample R1, dated to 7,000-7,400 years
+        Withdrawn: #31 N/1 lies above N/22
+        Withdrawn: #32 N/22 is described as: Sand bagged as N/22
+        Withdrawn: #33 N/22 holds spot sample R1, dated to 7,000-7,400 years
+      OK Accepted.
+      """,
+  )
+}
+
+fn show_what_was_renamed() {
+  play(
+    "fay",
+    """
+      > SHOW N/22
+        Withdrawn: #32 N/22 is described as: Sand bagged as N/22
+        Withdrawn: #33 N/22 holds spot sample R1, dated to 7,000-7,400 years
+        Withdrawn, on another sheet: #31 N/1 lies above N/22
+      OK N/22 is no longer in the sequence.
+      > RENAME N/22 N/2
+      ERR N/22 isn't in the sequence.
+      > SHOW N/1
+        #30 N/1 is described as: Ash
+        #34 N/1 lies above N/2
+        At most 7,400 years old, because:
+            #34 N/1 lies above N/2
+            #36 N/2 holds spot sample R1, dated to 7,000-7,400 years
+        Withdrawn: #31 N/1 lies above N/22
+      OK N/1: at most 7,400 years old
+      """,
+  )
+}
+
+fn rename_to_a_deposit_in_the_sequence() {
+  expect filed("SHEET N/3 Clay", "fay") == "#37"
+  expect filed("SHEET N/2\nABOVE N/33", "fay") == "#38"
+  expect send("fay", "RENAME N/33 N/3")
+    == "  #39 N/2 lies above N/3\n  Withdrawn: #38 N/2 lies above N/33\nOK Accepted."
+  expect send("fay", "SHOW N/3").starts_with("  #37 N/3 is described as: Clay\n")
+  expect heading("N/3", "fay") == "OK N/3: at least 7,000 years old"
+
+  expect filed("SHEET N/11\nABOVE N/2", "fay") == "#40"
+  play(
+    "fay",
+    """
+      > RENAME N/11 N/1
+        Withdrawn: #40 N/11 lies above N/2
+        Already recorded: #34 N/1 lies above N/2
+      OK Accepted.
+      """,
+  )
+}
+
+fn rename_across_trenches() {
+  expect filed("SHEET P/1\nMATCHES N/2", "fay") == "#41"
+  play(
+    "fay",
+    """
+      > RENAME P/1 N/7
+      ERR A deposit can only match one in another trench.
+      > RENAME N/2 P/2
+      ERR A deposit can only match one in another trench.
+      > RENAME P/1 Q/1
+        #42 Q/1 matches N/2
+        Withdrawn: #41 P/1 matches N/2
+      OK Accepted.
+      """,
+  )
+  expect heading("Q/1", "fay")
+    == "OK Q/1: start at least 7,000 years old, end at most 7,400 years old"
+  expect send("fay", "SEPARATE N/2 Q/1") == "  Withdrawn: #42 Q/1 matches N/2\nOK Accepted."
+}
+
+fn refuse_bad_renames() {
+  play(
+    "fay",
+    """
+      > RENAME N/1
+      ERR Write it as: RENAME old new
+      > RENAME N/1 n/1
+      ERR Name two different deposits.
+      > RENAME N/1 N5
+      ERR Name a deposit as TRENCH/NAME, such as A/101. Each part has up to 32 letters, digits, dots, hyphens or underscores.
+      > SHEET N/4
+      OK The sheet for N/4 is open.
+      > RENAME N/1 N/5
+      ERR SUBMIT or CANCEL the open sheet first.
+      > CANCEL
+      OK Canceled.
+      """,
+  )
+}
+
+fn rename_more_than_a_sheet_holds() {
+  expect send("fay", "BATCH") == batch_began
+  var added = "", withdrawn = ""
+  for n in 1..=250 {
+    expect filed("SHEET R/{n}\nABOVE R/0", "fay") == "#{42 + n}"
+    added += "  #{292 + n} R/{n} lies above R/ROCK\n"
+    withdrawn += "  Withdrawn: #{42 + n} R/{n} lies above R/0\n"
+  }
+
+  expect send("fay", "RENAME R/0 R/ROCK") == "{added}{withdrawn}OK Accepted."
+  printed = send("fay", "SEQUENCE")
+  listed = printed.lines().filter(line => not line.starts_with("   ")).join("\n")
+  expect listed.contains(". R/ROCK ")
+  expect not ["R/0", "N/22", "N/33", "N/11"].any(name => listed.contains(name))
+  send_sigterm()
+  wait(10s)
+  start([])
+  expect send("gus", "SEQUENCE") == printed
 }
