@@ -355,7 +355,8 @@ fn Draft.new_lines(self, accepted: [Entry]) -> List<Entry> {
     result.has(line) == (@lines.has(line) and not is_recorded(accepted, line.record))
   }
 
-  @lines.filter(line => not accepted.any(entry => entry.record == line.record))
+  recorded = Set.of(accepted.map(entry => entry.record))
+  @lines.filter(line => not recorded.has(line.record))
 }
 
 fn Subject.withdraws(self, entry: Entry) -> Bool {
