@@ -104,14 +104,39 @@ pub spec fn agree(entries: [Entry]) -> Bool {
   not is_contradictory(entries) and not has_code_twice(entries)
 }
 
-pub spec fn agree_apart_from(entries: [Entry], deposit: Deposit) -> Bool {
-  opaque
-  agree(entries.filter(entry => entry.record.deposit != deposit))
+pub spec fn mentions(record: Record, deposit: Deposit) -> Bool {
+  record.deposit == deposit or (record.finding is :relationship(_, other) and other == deposit)
 }
 
-// Whether any of the entries is from this deposit's sheet.
-pub spec fn uses_sheet(chain: [Entry], deposit: Deposit) -> Bool {
-  any entry in chain { entry.record.deposit == deposit }
+pub spec fn new_name(deposit: Deposit, from: Deposit, to: Deposit) -> Deposit {
+  if deposit == from { to } else { deposit }
+}
+
+// The record with one deposit in another's place, and all else the same.
+pub spec fn renamed(record: Record, from: Deposit, to: Deposit) -> Record {
+  Record {
+    deposit: new_name(record.deposit, from, to),
+    finding: match record.finding {
+      :relationship(relation, other) => :relationship(relation, new_name(other, from, to))
+      :description(_) | :sample(_) => record.finding
+    },
+  }
+}
+
+pub spec fn are_renamed(before: [Entry], after: [Entry], from: Deposit, to: Deposit) -> Bool {
+  (every entry in before { is_recorded(after, renamed(entry.record, from, to)) })
+    and every entry in after {
+      any was in before { renamed(was.record, from, to) == entry.record }
+    }
+}
+
+pub spec fn agree_apart_from(entries: [Entry], deposit: Deposit) -> Bool {
+  opaque
+  agree(entries.filter(entry => not mentions(entry.record, deposit)))
+}
+
+pub spec fn is_mentioned(chain: [Entry], deposit: Deposit) -> Bool {
+  any entry in chain { mentions(entry.record, deposit) }
 }
 
 // ## Proofs
@@ -123,10 +148,10 @@ pub proof fn end_of_both(first: [Entry], second: [Entry], from: Deposit) {
   if second.size > 0 { end_of_both(first, second[..second.size - 1], from) }
 }
 
-// How far along a chain it passes a deposit whose sheet it uses.
+// How far along a chain it passes a deposit that it mentions.
 pub spec fn passing(chain: [Entry], from: Deposit, deposit: Deposit) -> Int {
   claim 0 <= result <= chain.size
-  claim if end_of(chain, from) is not none and uses_sheet(chain, deposit) {
+  claim if end_of(chain, from) is not none and is_mentioned(chain, deposit) {
     end_of(chain[..result], from) == deposit
   }
 
@@ -134,12 +159,14 @@ pub spec fn passing(chain: [Entry], from: Deposit, deposit: Deposit) -> Int {
   passing(chain[..chain.size - 1], from, deposit)
 }
 
-// The same loop, begun at a deposit whose sheet it uses.
+// The same loop, begun at a deposit that it mentions.
 pub spec fn turned(chain: [Entry], from: Deposit, deposit: Deposit) -> Chain {
   opaque
 
   claim result.entries.size == chain.size and every entry in result.entries { chain.has(entry) }
-  claim if is_loop(chain, from) and uses_sheet(chain, deposit) { is_loop(result.entries, deposit) }
+  claim if is_loop(chain, from) and is_mentioned(chain, deposit) {
+    is_loop(result.entries, deposit)
+  }
 
   at = passing(chain, from, deposit)
   prove chain[..at] + chain[at..] == chain
@@ -215,17 +242,17 @@ pub proof fn fewer_agree(fewer: [Entry], more: [Entry]) {
   claim if has_code_twice(fewer) { has_code_twice(more) }
 }
 
-// If the other sheets agree, whatever is wrong involves this one.
-pub proof fn faults_use_sheet(entries: [Entry], deposit: Deposit) {
+// If the records that don't mention a deposit agree, whatever is wrong involves it.
+pub proof fn faults_mention(entries: [Entry], deposit: Deposit) {
   claim if agree_apart_from(entries, deposit) and has_code_twice(entries) {
-    uses_sheet(entries, deposit)
+    is_mentioned(entries, deposit)
   }
 
   claim every chain: Chain {
     if agree_apart_from(entries, deposit)
         and is_among(chain.entries, entries)
         and is_clash(chain.entries) {
-      uses_sheet(chain.entries, deposit)
+      is_mentioned(chain.entries, deposit)
     }
   }
 
@@ -234,14 +261,14 @@ pub proof fn faults_use_sheet(entries: [Entry], deposit: Deposit) {
       if agree_apart_from(entries, deposit)
           and is_among(chain.entries, entries)
           and is_loop(chain.entries, from) {
-        uses_sheet(chain.entries, deposit)
+        is_mentioned(chain.entries, deposit)
       }
     }
   }
 
-  others = entries.filter(entry => entry.record.deposit != deposit)
+  others = entries.filter(entry => not mentions(entry.record, deposit))
   prove every chain: Chain {
-    if is_among(chain.entries, entries) and not uses_sheet(chain.entries, deposit) {
+    if is_among(chain.entries, entries) and not is_mentioned(chain.entries, deposit) {
       is_among(chain.entries, others)
     }
   }

@@ -6,7 +6,7 @@
 part conflicts_proofs
 
 import ./ages { Side }
-import ./chains { are_matches, Chain, end_of, is_among, is_clash, is_loop, joins, uses_sheet }
+import ./chains { are_matches, Chain, end_of, is_among, is_clash, is_loop, joins, is_mentioned }
 import ./network { Arrival, Edge, is_within, Network }
 import ./records { Deposit, Entry, SampleCode, Years }
 import ./site { Dating, Link, Site }
@@ -85,13 +85,12 @@ pub fn through(site: Site, deposit: Deposit) -> Conflict? {
     is_real(found) and cites(found, site.entries) and found.kind is not :still_matched(_, _)
   }
 
-  // **No loop is missed** that uses the deposit's sheet, and none is shorter than the one that's
-  // shown.
+  // **No loop is missed** that mentions the deposit, and none is shorter than the one that's shown.
   claim every chain: Chain {
     every from: Deposit {
       if is_among(chain.entries, site.entries)
           and is_loop(chain.entries, from)
-          and uses_sheet(chain.entries, deposit) {
+          and is_mentioned(chain.entries, deposit) {
         result is some(found)
           and found.kind is :order(_)
           and found.entries.size <= chain.entries.size
@@ -105,7 +104,7 @@ pub fn through(site: Site, deposit: Deposit) -> Conflict? {
   claim every chain: Chain {
     if is_among(chain.entries, site.entries)
         and is_clash(chain.entries)
-        and uses_sheet(chain.entries, deposit) {
+        and is_mentioned(chain.entries, deposit) {
       result is some(found)
         and (found.kind is not :ages(_, _, _, _) or found.entries.size <= chain.entries.size)
     }
@@ -254,7 +253,7 @@ fn nearest_clashing_samples(site: Site, start: Size, above: Search, below: Searc
   claim every chain: Chain {
     if is_among(chain.entries, site.entries)
         and is_clash(chain.entries)
-        and uses_sheet(chain.entries, site.deposits[start]) {
+        and is_mentioned(chain.entries, site.deposits[start]) {
       result is some(found) and found.entries.size <= chain.entries.size
     }
   }
@@ -264,7 +263,7 @@ fn nearest_clashing_samples(site: Site, start: Size, above: Search, below: Searc
   prove every chain: Chain {
     if is_among(chain.entries, site.entries)
         and is_clash(chain.entries)
-        and uses_sheet(chain.entries, site.deposits[start]) {
+        and is_mentioned(chain.entries, site.deposits[start]) {
       has_clash_within(uppers, lowers, chain.entries.size - 2)
     }
   } by {

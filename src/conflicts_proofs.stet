@@ -145,11 +145,11 @@ proof fn is_reached_upward(
   }
 }
 
-// The way down between a clash's samples, cut where it passes a deposit whose sheet the clash uses.
+// The way down between a clash's samples, cut where it passes a deposit that the clash mentions.
 spec fn halves(chain: [Entry], deposit: Deposit) -> (Chain, Chain) {
   opaque
 
-  require is_clash(chain), uses_sheet(chain, deposit)
+  require is_clash(chain), is_mentioned(chain, deposit)
   claim result.0.entries.size + result.1.entries.size == chain.size - 2
   claim (every entry in result.0.entries { chain.has(entry) })
     and every entry in result.1.entries { chain.has(entry) }
@@ -161,7 +161,7 @@ spec fn halves(chain: [Entry], deposit: Deposit) -> (Chain, Chain) {
   at = if top == deposit { 0 } else { chains.passing(between, top, deposit) }
   prove top == deposit
     or chain[chain.size - 1].record.deposit == deposit
-    or uses_sheet(between, deposit)
+    or is_mentioned(between, deposit)
   prove between[..at] + between[at..] == between
   proof chains.end_of_both(between[..at], between[at..], top)
   (Chain { entries: between[..at] }, Chain { entries: between[at..] })
@@ -176,7 +176,7 @@ proof fn clash_is_reached(
   lowers: [Reached],
   chain: [Entry],
 ) {
-  require is_among(chain, site.entries), is_clash(chain), uses_sheet(chain, deposit)
+  require is_among(chain, site.entries), is_clash(chain), is_mentioned(chain, deposit)
   require is_within(above, 2 * site.number(deposit), 0),
     is_within(below, 2 * site.number(deposit), 0)
   require every link in site.links {
@@ -199,9 +199,9 @@ pub proof fn is_shortest_of_fewer(conflict: Conflict, fewer: [Entry], more: [Ent
   claim if is_shortest(conflict, more) { is_shortest(conflict, fewer) }
 }
 
-// A loop that uses a deposit's sheet is as long as one that begins at that deposit.
+// A loop that mentions a deposit is as long as one that begins at that deposit.
 proof fn loop_can_begin_at(site: Site, deposit: Deposit, chain: [Entry], from: Deposit) {
-  require is_among(chain, site.entries), is_loop(chain, from), uses_sheet(chain, deposit)
+  require is_among(chain, site.entries), is_loop(chain, from), is_mentioned(chain, deposit)
   claim site.number(deposit) >= 0 and any other: Chain {
     is_among(other.entries, site.entries)
       and is_loop(other.entries, site.deposits[site.number(deposit)])

@@ -145,11 +145,15 @@ pub fn Dialogue.skip(edit self, line: [u8]) {
 pub fn Dialogue.conclude(edit self, take draft: Draft, take outcome: Outcome) -> Text {
   claim every entry: Entry {
     @is_withdrawing(entry)
-      == (not @is_batch and old outcome is :conflict(_) and (old draft).asks_to_withdraw(entry))
+      == (not @is_batch
+        and old draft.subject is not :renaming(_, _)
+        and old outcome is :conflict(_)
+        and (old draft).asks_to_withdraw(entry))
   }
 
-  // **No resolution mode** after BATCH.
-  claim @is_batch == old @is_batch and if @is_batch { @mode is :idle }
+  // **No resolution mode** after BATCH, or for a renaming.
+  claim @is_batch == old @is_batch
+    and if @is_batch or old draft.subject is :renaming(_, _) { @mode is :idle }
 
   match take outcome {
     :accepted(receipt) => {

@@ -1,5 +1,5 @@
 // A change that's being prepared on one connection. Nobody else sees it until it's accepted whole.
-import ./chains { agree, are_matched, is_among }
+import ./chains { agree, are_matched, is_among, mentions }
 import ./conflicts { Conflict }
 import ./records { Deposit, Entry, Finding, is_recorded, Label, Record }
 import ./refusal { Refusal }
@@ -20,8 +20,13 @@ pub type Draft {
   pub readonly withdrawals: List<Entry> = [],  // accepted records that were dropped from a conflict
   lines_written: Int = 0,  // This counts dropped lines too, so that a label is never used twice.
 }
-  // Only a sheet has lines, and they're all about its deposit.
-  claim every line in @lines { @subject == :sheet(line.record.deposit) }
+  // A sheet's lines are all about its deposit, and a renaming's all mention the new name. No other
+  // draft has any.
+  claim every line in @lines {
+    @subject == :sheet(line.record.deposit)
+      or (@subject is :renaming(_, to) and mentions(line.record, to))
+  }
+  claim if @subject is :renaming(_, _) { @withdrawals.is_empty() }
 
 // `kept` has the accepted records that were dropped needlessly, and `unchanged` has those that a
 // line only repeated.
@@ -81,7 +86,7 @@ pub fn submit(edit state: State, draft: Draft) -> Outcome {
   // **Just what was asked for,** and the receipt tells of all of it.
   claim if succeeds and result is :accepted(receipt) {
     withdraws_as_asked(old state, state, draft, receipt)
-      and files_as_asked(old state, state, draft, receipt)
+      and files_as_asked(old state, state, draft.filled_in(old state), receipt)
   }
 
   // **No needless loss.** A dropped record is withdrawn only if it couldn't be put back.
@@ -96,17 +101,35 @@ pub fn submit(edit state: State, draft: Draft) -> Outcome {
     one == other or not are_matched(state.accepted(), one, other)
   }
 
+  // **Renamed.** No record that stands mentions the old name, and no other was touched.
+  claim if succeeds and result is :accepted(_) and draft.subject is :renaming(from, to) {
+    (from == to or not chains.is_mentioned(state.accepted(), from))
+      and every entry in (old state).accepted() {
+        state.stands(entry) or mentions(entry.record, from)
+      }
+  }
+
+  // What stands is all that stood, with the new name, and nothing else.
+  claim if succeeds and result is :accepted(_) and draft.subject is :renaming(from, to) {
+    chains.are_renamed((old state).accepted(), state.accepted(), from, to)
+  }
+
+  claim if succeeds and result is :accepted(receipt) and draft.subject is :renaming(_, _) {
+    every entry in receipt.filed { not entry.record.is_match_in_one_trench() }
+  }
+
   // **A real conflict,** among the lines and the records that would still stand.
   claim if succeeds and result is :conflict(found) {
     conflicts.is_real(found)
-      and conflicts.cites(found, draft.proposal(old state))
+      and conflicts.cites(found, draft.filled_in(old state).proposal(old state))
       and draft.subject.may_meet(found.kind)
   }
 
   // **The shortest,** and none is missed. state.stet proves that the accepted records always agree.
   claim if succeeds and agree((old state).accepted()) {
     match result {
-      :conflict(found) => conflicts.is_shortest(found, draft.proposal(old state))
+      :conflict(found) =>
+        conflicts.is_shortest(found, draft.filled_in(old state).proposal(old state))
       :accepted(_) => agree(state.accepted())
     }
   }
@@ -117,34 +140,41 @@ pub fn submit(edit state: State, draft: Draft) -> Outcome {
   }
 
   // **Refused only for cause.**
-  claim if fails { draft.may_be_refused(old state) }
+  claim if fails { draft.filled_in(old state).may_be_refused(old state) }
 
   standing = state.standing()
-  whole = draft.filled_in(standing)
+  whole = draft.filled_in(state)
   whole.check(state, standing)
   Plan { set_aside, unchanged, proposed } = whole.plan(standing)
   var site = Site.of(proposed)
-  proof draft.leaves_others_agreeing(state, site.entries)
-  prove is_among(draft.proposal(state), site.entries)
+  proof whole.leaves_others_agreeing(state, site.entries)
+  prove is_among(whole.proposal(state), site.entries)
   if draft.subject.conflict_in(site) is some(found) {
-    proof conflicts.is_shortest_of_fewer(found, draft.proposal(state), site.entries)
+    proof conflicts.is_shortest_of_fewer(found, whole.proposal(state), site.entries)
     return :conflict(found)
   }
 
   spec tried = site.entries
   kept = draft.subject.put_back(edit site, set_aside)
-  proof if draft.subject is not :sheet(_) { chains.fewer_agree(site.entries, state.accepted()) }
+  proof if draft.subject is :separation(_, _) | :withdrawal(_) {
+    chains.fewer_agree(site.entries, state.accepted())
+  }
+
   receipt = whole.accept(edit state, set_aside, kept, unchanged)
-  proof draft.leaves_standing(old state, state, receipt, tried)
+  proof whole.leaves_standing(old state, state, receipt, tried)
+  proof whole.leaves_renamed(old state, state, receipt)
   proof chains.is_among_more(state.accepted(), site.entries)
   proof draft.subject.rules_out_among_more(site.entries, state.accepted())
   :accepted(receipt)
 }
 
 // A renaming gets its lines only as it's submitted, so that it misses no record that others filed.
-fn Draft.filled_in(self, standing: [Entry]) -> Draft {
+pub fn Draft.filled_in(self, state: State) -> Draft {
+  claim result.subject == @subject and result.withdrawals == @withdrawals
+  claim if @subject is :renaming(_, _) { result.is_filled_in(state) } else { result == self }
+
   :renaming(from, to) = @subject else return self
-  lines = standing.filter(entry => entry.record.mentions(from)).map(entry => Entry {
+  lines = state.standing().filter(entry => entry.record.mentions(from)).map(entry => Entry {
     label: :renamed(entry.label.number()),
     record: entry.record.renamed(from, to),
   })
@@ -196,16 +226,16 @@ fn Draft.accept(
 pub fn conflict_now(state: State, draft: Draft) -> Conflict? {
   claim if result is some(found) {
     conflicts.is_real(found)
-      and conflicts.cites(found, draft.proposal(state))
+      and conflicts.cites(found, draft.filled_in(state).proposal(state))
       and draft.subject.may_meet(found.kind)
   }
 
   // **Gone only if it is.** Otherwise it's the shortest.
   claim if agree(state.accepted()) {
     if result is some(found) {
-      conflicts.is_shortest(found, draft.proposal(state))
+      conflicts.is_shortest(found, draft.filled_in(state).proposal(state))
     } else {
-      agree(draft.proposal(state))
+      agree(draft.filled_in(state).proposal(state))
     }
   }
 
@@ -213,10 +243,10 @@ pub fn conflict_now(state: State, draft: Draft) -> Conflict? {
     one == other or not are_matched(draft.proposal(state), one, other)
   }
 
-  standing = state.standing()
-  site = Site.of(draft.filled_in(standing).plan(standing).proposed)
-  proof draft.leaves_others_agreeing(state, site.entries)
-  proof chains.is_among_more(draft.proposal(state), site.entries)
+  whole = draft.filled_in(state)
+  site = Site.of(whole.plan(state.standing()).proposed)
+  proof whole.leaves_others_agreeing(state, site.entries)
+  proof chains.is_among_more(whole.proposal(state), site.entries)
   draft.subject.conflict_in(site)
 }
 
@@ -247,12 +277,20 @@ fn Subject.add_if_harmless(self, edit site: Site, entry: Entry) -> Bool {
   site.add(entry)
 
   // The rest agree, so any contradiction passes through this record's own deposit.
-  search: Subject = if self is :sheet(_) { :sheet(entry.record.deposit) } else { self }
+  search: Subject = if self is :sheet(_) | :renaming(_, _) {
+    :sheet(entry.record.deposit)
+  } else {
+    self
+  }
+
   proof chains.fewer_agree(
-    site.entries.filter(it => it.record.deposit != entry.record.deposit),
+    site.entries.filter(it => not mentions(it.record, entry.record.deposit)),
     before,
   )
-  prove if self is :sheet(_) and agree(before) { search.is_the_only_risk(site.entries) }
+  prove if self is :sheet(_) | :renaming(_, _) and agree(before) {
+    search.is_the_only_risk(site.entries)
+  }
+
   found = search.conflict_in(site) else return true
   proof conflicts.is_a_fault(found, site.entries)
   site.take_back(deposit_count)
@@ -263,6 +301,9 @@ fn Subject.add_if_harmless(self, edit site: Site, entry: Entry) -> Bool {
 fn Draft.check(self, state: State, standing: [Entry]) {
   proved require every entry: Entry { standing.has(entry) == state.stands(entry) }
   claim if fails { @may_be_refused(state) }
+  claim if succeeds and @subject is :renaming(_, _) {
+    every line in @lines { not line.record.is_match_in_one_trench() }
+  }
 
   match @subject {
     :sheet(_) => {}
@@ -388,7 +429,7 @@ fn Subject.conflict_in(self, site: Site) -> Conflict? {
 
   match self {
     :sheet(deposit) | :renaming(_, deposit) => {
-      proof chains.faults_use_sheet(site.entries, deposit)
+      proof chains.faults_mention(site.entries, deposit)
       proof site.has_number(deposit)
       conflicts.through(site, deposit)
     }
@@ -423,8 +464,7 @@ spec fn Subject.names(self, entry: Entry) -> Bool {
   match self {
     :sheet(_) => false
     :withdrawal(number) => entry.label == :filed(number)
-    :renaming(from, _) => entry.record.deposit == from
-      or (entry.record.finding is :relationship(_, target) and target == from)
+    :renaming(from, _) => mentions(entry.record, from)
     :separation(one, other) => entry.record.finding is :relationship(:matches, target)
       and ((entry.record.deposit == one and target == other)
         or (entry.record.deposit == other and target == one))
@@ -475,16 +515,28 @@ pub spec fn files_as_asked(before: State, after: State, draft: Draft, receipt: R
     }
 }
 
-spec fn Draft.may_be_refused(self, state: State) -> Bool {
-  @subject.is_missing(state) or state.filed.size() + @lines.size > max_records
+// A renaming's lines are just the standing records that mention the old name, with the new one.
+spec fn Draft.is_filled_in(self, state: State) -> Bool {
+  :renaming(from, to) = @subject else return true
+  every record: Record {
+    is_recorded(@lines, record) == any entry in state.accepted() {
+      mentions(entry.record, from) and chains.renamed(entry.record, from, to) == record
+    }
+  }
 }
 
-spec fn Subject.is_missing(self, state: State) -> Bool {
-  match self {
+spec fn Draft.may_be_refused(self, state: State) -> Bool {
+  @is_missing(state)
+    or state.filed.size() + @lines.size > max_records
+    or (@subject is :renaming(_, _) and any line in @lines { line.record.is_match_in_one_trench() })
+}
+
+spec fn Draft.is_missing(self, state: State) -> Bool {
+  match @subject {
     :sheet(_) => false
     :separation(one, other) => one == other or not are_matched(state.accepted(), one, other)
     :withdrawal(number) => state.filed.row(number) is none
-    :renaming(_, _) => not any entry in state.accepted() { @names(entry) }
+    :renaming(_, _) => @lines.is_empty()
   }
 }
 
@@ -510,17 +562,24 @@ spec fn Subject.may_meet(self, kind: conflicts.Kind) -> Bool {
 
 // ## Proofs
 
-// Whether the entries agree, but for those of the sheet that's being submitted.
+// Whether the entries agree, but for those that mention the sheet's deposit or the new name.
 spec fn Subject.is_the_only_risk(self, entries: [Entry]) -> Bool {
-  if self is :sheet(deposit) { chains.agree_apart_from(entries, deposit) } else { agree(entries) }
+  if self is :sheet(deposit) | :renaming(_, deposit) {
+    chains.agree_apart_from(entries, deposit)
+  } else {
+    agree(entries)
+  }
 }
 
 proof fn Draft.leaves_others_agreeing(self, state: State, proposed: [Entry]) {
   require every entry in proposed { state.stands(entry) or @lines.has(entry) }
   claim if agree(state.accepted()) { @subject.is_the_only_risk(proposed) }
 
-  if @subject is :sheet(deposit) {
-    chains.fewer_agree(proposed.filter(entry => entry.record.deposit != deposit), state.accepted())
+  if @subject is :sheet(deposit) | :renaming(_, deposit) {
+    chains.fewer_agree(
+      proposed.filter(entry => not mentions(entry.record, deposit)),
+      state.accepted(),
+    )
   } else {
     // Any other change only takes records away.
     chains.fewer_agree(proposed, state.accepted())
@@ -558,4 +617,26 @@ proof fn Draft.leaves_standing(
   claim is_among(proposed + receipt.kept, after.accepted())
 
   prove is_among(receipt.filed, after.accepted()) and is_among(receipt.unchanged, after.accepted())
+}
+
+proof fn Draft.leaves_renamed(self, before: State, after: State, receipt: Receipt) {
+  require withdraws_as_asked(before, after, self, receipt),
+    files_as_asked(before, after, self, receipt)
+  require @is_filled_in(before)
+  claim if @subject is :renaming(from, to) {
+    chains.are_renamed(before.accepted(), after.accepted(), from, to)
+  }
+
+  if @subject is :renaming(from, to) {
+    prove is_among(receipt.filed, after.accepted())
+      and is_among(receipt.unchanged, after.accepted())
+    prove is_among(@lines, after.accepted())
+    prove every entry in before.accepted() {
+      if mentions(entry.record, from) {
+        is_recorded(@lines, chains.renamed(entry.record, from, to))
+      } else {
+        after.accepted().has(entry) and chains.renamed(entry.record, from, to) == entry.record
+      }
+    }
+  }
 }

@@ -1,6 +1,6 @@
 // A list of records, seen as a graph whose nodes are deposits. Matched deposits are never merged.
 // Each keeps its own observations, and a match is just a link in each direction.
-import ./chains { Chain, end_of, step }
+import ./chains { Chain, end_of, mentions, step }
 import ./network { Edge, Network }
 import ./records { Deposit, Entry, is_recorded, Record, Sample, Span }
 
@@ -42,10 +42,6 @@ pub type Site {
 spec fn is_numbering(deposits: [Deposit], numbers: Map<Deposit, Size>) -> Bool {
   (every number, deposit in deposits { numbers.get(deposit) == number })
     and every deposit, number in numbers { number < deposits.size and deposits[number] == deposit }
-}
-
-spec fn mentions(record: Record, deposit: Deposit) -> Bool {
-  record.deposit == deposit or (record.finding is :relationship(_, other) and other == deposit)
 }
 
 // Whether each of the first `count` entries is listed under its own deposit, and under no other.
@@ -363,7 +359,7 @@ pub proof fn Site.leads_on(self, from: Int, middle: Int, to: Int, first: Bool, s
 }
 
 pub proof fn Site.has_number(self, deposit: Deposit) {
-  claim if chains.uses_sheet(@entries, deposit) { @number(deposit) >= 0 }
+  claim if chains.is_mentioned(@entries, deposit) { @number(deposit) >= 0 }
 }
 
 pub proof fn Site.has_its_deposits(self) { claim are_deposits_of(@deposits, @entries) }

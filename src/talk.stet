@@ -87,7 +87,7 @@ fn submit(edit dialogue: Dialogue, draft: Draft) -> Text {
       match result {
         :conflict(_) => identical(state, old state)
         :accepted(receipt) => drafts.withdraws_as_asked(old state, state, draft, receipt)
-          and drafts.files_as_asked(old state, state, draft, receipt)
+          and drafts.files_as_asked(old state, state, draft.filled_in(old state), receipt)
           and every entry in receipt.withdrawn { draft.subject.rules_out(entry, state.accepted()) }
       }
     }
