@@ -128,7 +128,7 @@ spec fn is_carried(side: Side, found: [Limits], link: Link, is_whole: Bool) -> B
 }
 
 // Whether there's a limit, and it's at least as tight as `years`.
-spec fn is_within(side: Side, limit: Limit?, years: Int) -> Bool {
+pub spec fn is_within(side: Side, limit: Limit?, years: Int) -> Bool {
   limit is some(it) and if side is :at_least { it.years >= years } else { it.years <= years }
 }
 
@@ -374,6 +374,44 @@ pub proof fn limit_is_sound(
 
   if found[deposit].get(is_whole) is some(limit) and limit.link is some(at) {
     limit_is_sound(site, side, found, spans, side.source(site.links[at]), limit.was_whole)
+  }
+}
+
+// Whatever limits a deposit still does once the records have another name in them.
+pub proof fn limit_outlasts_renaming(
+  before: Site,
+  after: Site,
+  from: Deposit,
+  to: Deposit,
+  side: Side,
+  was: [Limits],
+  now: [Limits],
+  deposit: Int,
+  is_whole: Bool,
+) {
+  require chains.has_renamed(before.entries, after.entries, from, to)
+  require are_explained(before, side, was), are_tightest(after, side, now), 0 <= deposit < was.size
+  claim if was[deposit].get(is_whole) is some(limit) {
+    now.get(after.number(chains.new_name(before.deposits[deposit], from, to))) is some(it)
+      and (is_within(side, it.whole, limit.years)
+        or (not is_whole and is_within(side, it.partial, limit.years)))
+  }
+
+  decreases was[deposit].get(is_whole)?.distance else 0
+
+  if was[deposit].get(is_whole) is some(limit) {
+    if limit.link is some(at) {
+      link = before.links[at]
+      source = side.source(link)
+      limit_outlasts_renaming(before, after, from, to, side, was, now, source, limit.was_whole)
+      record = chains.renamed(before.entries[link.entry].record, from, to)
+      younger = chains.new_name(before.deposits[link.younger], from, to)
+      prove chains.step(record, younger) == chains.new_name(before.deposits[link.older], from, to)
+      after.has_link(record, younger)
+    } else {
+      record = before.entries[before.datings[limit.dating].entry].record
+      after.has_dating(chains.renamed(record, from, to))
+    }
   }
 }
 

@@ -123,11 +123,15 @@ pub spec fn renamed(record: Record, from: Deposit, to: Deposit) -> Record {
   }
 }
 
+pub spec fn has_renamed(before: [Entry], after: [Entry], from: Deposit, to: Deposit) -> Bool {
+  every entry in before { is_recorded(after, renamed(entry.record, from, to)) }
+}
+
+// `after` has each of the records with the new name, and no others.
 pub spec fn are_renamed(before: [Entry], after: [Entry], from: Deposit, to: Deposit) -> Bool {
-  (every entry in before { is_recorded(after, renamed(entry.record, from, to)) })
-    and every entry in after {
-      any was in before { renamed(was.record, from, to) == entry.record }
-    }
+  has_renamed(before, after, from, to) and every entry in after {
+    any was in before { renamed(was.record, from, to) == entry.record }
+  }
 }
 
 pub spec fn agree_apart_from(entries: [Entry], deposit: Deposit) -> Bool {

@@ -2,7 +2,7 @@
 import ./ages { Age, Limit, Limits, Side }
 import ./chains
 import ./order
-import ./records { Entry, Span, Years }
+import ./records { Deposit, Entry, Span, Years }
 import ./site { Link, Site }
 import ./walk
 
@@ -246,6 +246,72 @@ fn places_in(oldest_first: [Size], ranks: [u32]) -> List<Int> {
 }
 
 // ## Proofs
+
+// A renaming to an unused name can be undone, and neither that nor its undoing loosens a limit.
+pub proof fn Sequence.keeps_limits(
+  self,
+  after: Sequence,
+  from: Deposit,
+  to: Deposit,
+  deposit: Size,
+  side: Side,
+  age: Age,
+) {
+  require chains.are_renamed(@site.entries, after.site.entries, from, to)
+  require not chains.is_mentioned(@site.entries, to), deposit < @site.deposits.size
+  claim after.site.number_of(chains.new_name(@site.deposits[deposit], from, to)) is some(now)
+    and after.limit(now, side, age)?.years == @limit(deposit, side, age)?.years
+
+  name = chains.new_name(@site.deposits[deposit], from, to)
+  @site.has_its_deposits()
+  after.site.has_its_deposits()
+  prove chains.is_mentioned(after.site.entries, name)
+  prove chains.new_name(name, to, from) == @site.deposits[deposit]
+  prove chains.has_renamed(after.site.entries, @site.entries, to, from)
+  @is_no_tighter(after, from, to, deposit, side, age)
+  after.is_no_tighter(self, to, from, after.site.number(name), side, age)
+}
+
+proof fn Sequence.is_no_tighter(
+  self,
+  after: Sequence,
+  from: Deposit,
+  to: Deposit,
+  deposit: Int,
+  side: Side,
+  age: Age,
+) {
+  require chains.has_renamed(@site.entries, after.site.entries, from, to)
+  require 0 <= deposit < @site.deposits.size
+  claim if @limits(side)[deposit].on(side, age) is some(limit) {
+    after.limits(side).get(after.site.number(chains.new_name(@site.deposits[deposit], from, to)))
+        is some(it)
+      and ages.is_within(side, it.on(side, age), limit.years)
+  }
+
+  ages.limit_outlasts_renaming(
+    @site,
+    after.site,
+    from,
+    to,
+    side,
+    @limits(side),
+    after.limits(side),
+    deposit,
+    true,
+  )
+  ages.limit_outlasts_renaming(
+    @site,
+    after.site,
+    from,
+    to,
+    side,
+    @limits(side),
+    after.limits(side),
+    deposit,
+    false,
+  )
+}
 
 spec fn least_start(minimums: [Limits], deposit: Int) -> Int {
   limits = minimums.get(deposit) else return 0
