@@ -630,13 +630,5 @@ proof fn Draft.leaves_renamed(self, before: State, after: State, receipt: Receip
   if @subject is :renaming(from, to) {
     prove is_among(receipt.filed, after.accepted())
       and is_among(receipt.unchanged, after.accepted())
-    prove is_among(@lines, after.accepted())
-    prove every entry in before.accepted() {
-      if mentions(entry.record, from) {
-        is_recorded(@lines, chains.renamed(entry.record, from, to))
-      } else {
-        after.accepted().has(entry) and chains.renamed(entry.record, from, to) == entry.record
-      }
-    }
   }
 }

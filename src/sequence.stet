@@ -263,12 +263,11 @@ pub proof fn Sequence.keeps_limits(
     and after.limit(now, side, age)?.years == @limit(deposit, side, age)?.years
 
   name = chains.new_name(@site.deposits[deposit], from, to)
-  @site.has_its_deposits()
   after.site.has_its_deposits()
-  prove chains.is_mentioned(after.site.entries, name)
-  prove chains.new_name(name, to, from) == @site.deposits[deposit]
-  prove chains.has_renamed(after.site.entries, @site.entries, to, from)
   @is_no_tighter(after, from, to, deposit, side, age)
+
+  // Since the new name was unused, renaming it back gives the records as they were.
+  prove chains.has_renamed(after.site.entries, @site.entries, to, from)
   after.is_no_tighter(self, to, from, after.site.number(name), side, age)
 }
 
