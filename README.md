@@ -7,7 +7,7 @@ A TCP dialogue that builds a cave's sequence of deposits from excavators' record
     stet build
     tmp/main --listen 127.0.0.1:7000 --data data
 
-Connect with any line client, such as netcat. There's no sign-in, so listen only where you trust everyone who can connect. If you limit its memory, allow at least 128 MB, or a full cave's reports and its `REVIEW` of a conflict are refused as "too busy".
+Connect with any line client, such as netcat. There's no sign-in, so listen only where you trust everyone who can connect. If you limit its memory, allow at least 128 MB, or a full cave's reports and its `REVIEW` of a conflict are refused as "too busy". That's enough to rename 25,000 relationships, but 25,000 of the longest descriptions need 512 MB. A rename that runs out of memory ends its connection, and is saved whole or not at all.
 
 This loads four sheets from bash, and prints their sequence:
 
@@ -77,6 +77,24 @@ This layer took millennia to build up, and holds an older bone. As plain samples
 
 To change a sample's kind, record it again under the same code, and `DROP` the old record from the conflict that follows. Samples that were saved before there were kinds are plain.
 
+## Putting a name right
+
+`RENAME old new` withdraws each standing record that names `old`, on any sheet, and records it again with `new`, under a new number. A description's words stay as they are, and so do withdrawn records and other people's open sheets.
+
+    > RENAME A/3 A/30
+      #14 A/2 lies above A/30
+      Withdrawn: #5 A/2 lies above A/3
+    OK Accepted.
+
+If `new` is already in the sequence, it gets the records of both, and none is filed twice. Should they contradict each other, you're shown the shortest conflict and nothing is saved. There's no resolution mode, so `WITHDRAW` the record that's wrong, and `RENAME` again.
+
+    > RENAME A/30 A/1
+      #2 A/1 lies above A/2
+      #14 A/2 lies above A/1 (once renamed)
+    CONFLICT A/1 would be older than itself. Nothing was saved.
+
+A deposit may move to another trench, unless that would leave a match within one trench.
+
 ## The protocol
 
 A command is one line. A reply is any number of indented lines, and then one that begins with `OK`, `CONFLICT`, `ERR` or `BYE`. The server speaks first. A deposit is named `TRENCH/NAME`, an accepted record `#12`, and a line of your open sheet `+2`.
@@ -91,12 +109,13 @@ A command is one line. A reply is any number of indented lines, and then one tha
 | `SUBMIT`, `CANCEL` | Hands the sheet in, or abandons it. |
 | `SEPARATE deposit deposit` | Withdraws the match between two deposits. |
 | `WITHDRAW #12` | Withdraws one accepted record. |
+| `RENAME old new` | Gives a deposit another name, in every standing record. |
 | `SEQUENCE` | Prints the deposits oldest first, with their age limits explained. Matched ones share a number. |
 | `SHOW deposit` | Prints all that's known of one deposit, and the withdrawn records that name it. |
 | `BATCH` | Saves each later sheet whole or skips it, for loading a file. |
 | `HELP`, `QUIT` | Lists the commands, or ends the dialogue. |
 
-`CONFLICT` begins resolution mode. `DROP` one of the records shown, whether it's your own line or an accepted one, and the server tries again. It shows the next conflict, or saves the sheet and the withdrawals together. An accepted record that you dropped is kept after all if nothing contradicts it by then. `SUBMIT` tries again with nothing more dropped, and `CANCEL` leaves everything as it was.
+`CONFLICT` begins resolution mode, unless it answers `RENAME`. `DROP` one of the records shown, whether it's your own line or an accepted one, and the server tries again. It shows the next conflict, or saves the sheet and the withdrawals together. An accepted record that you dropped is kept after all if nothing contradicts it by then. `SUBMIT` tries again with nothing more dropped, and `CANCEL` leaves everything as it was.
 
 Trying the dropped records again takes 2 to 7 ms each in a full cave, while other excavators wait. A change is stopped after 10 s, which ends its connection and saves nothing, so there a resolution shouldn't drop much over a thousand.
 
@@ -113,13 +132,14 @@ src/chains.stet says what the claims mean by a loop, a clash of dates and a chai
 - If the records agreed before, they still do: there's no loop, no clash of dates, and no sample code with two different records. An empty cave's records agree.
 - The change is a submission. If it meets a conflict, it files nothing and withdraws nothing.
 - If it's accepted, each of its lines stands afterward, and nothing else is new. A line that repeats a record which still stands isn't filed again. Its receipt lists just what was filed, withdrawn and kept.
-- It withdraws the record named in `WITHDRAW`, or the direct matches of the two deposits named in `SEPARATE`. Any other record is withdrawn only if it was dropped from a conflict, and putting it back would make a contradiction or rejoin the separated deposits.
+- It withdraws the record named in `WITHDRAW`, the direct matches of the two deposits named in `SEPARATE`, or the records that name the old deposit in `RENAME`. Any other record is withdrawn only if it was dropped from a conflict, and putting it back would make a contradiction or rejoin the separated deposits.
 - After an accepted `SEPARATE`, no chain of matches joins the two deposits.
+- A rename's lines are the standing records that name the old deposit, with the new name. Once it's accepted, no standing record names the old one, and those that never named it still stand under their numbers. It files no match within one trench, though telling a name's trench is only tested.
 
 **Proved, of a submission that isn't accepted:**
-- A conflict is real. Its entries are the sheet's lines or records that would still stand, and in their order they make the loop, the clash, the repeated code or the chain of matches that it names.
+- A conflict is real. Its entries are the change's lines or records that would still stand, and in their order they make the loop, the clash, the repeated code or the chain of matches that it names.
 - It's the shortest of its kind in the whole cave, and there's none of a kind that's shown first, given that the accepted records agreed.
-- Otherwise it's refused only if the records on file and its lines come to more than 50,000, or it separates deposits that aren't joined, or withdraws a number that isn't on file.
+- Otherwise it's refused only if the records on file and its lines come to more than 50,000, or it separates deposits that aren't joined, or withdraws a number that isn't on file, or renames a deposit that no standing record names, or would leave a match within one trench.
 
 **Proved, of `REVIEW` in resolution mode:**
 - It saves nothing, and finds just the conflict that a submission would meet on the same records. `DROP` then answers only that one, and submits nothing if it's gone.
@@ -133,17 +153,18 @@ src/chains.stet says what the claims mean by a loop, a clash of dates and a chai
 - Records have a sequence just when they hold no loop and no clash of dates. Dates clash only if no starts and ends fit all the samples and relationships at once, and if there's a sequence, some do.
 - It has each deposit once, after all that the deposit lies above or cuts. Two share a number just when matches join them. One whose start has the greater minimum comes first.
 - No limit rules out a start or an end that the records allow. None could be tighter, since the records allow all the ages to be at their minimums, and also at their maximums.
+- Renaming a deposit to a name that no standing record has changes no limit, of that deposit or any other.
 - A limit's reasons are records that lead, in order, from the deposit to a sample that gives that limit. If they're cut short, they lead to a nearer deposit that has reasons of its own for the same sample.
 
 **Where the proofs stop:**
 - They begin at a parsed command, and end at the values that a reply is made from.
-- In the dialogue, it's proved that only a command which names a record, or its two deposits, can ask to withdraw it, and that `CANCEL` forgets the request. That a sheet holds the lines that were typed, and reaches the store as it is, is only tested. So is the connection's loop, which passes each command, refusal and outcome to the dialogue.
+- In the dialogue, it's proved that only a command which names a record, separates its two deposits or renames one of them can ask to withdraw it, that `CANCEL` forgets the request, and that a rename leaves nothing to resolve. That a sheet holds the lines that were typed, and reaches the store as it is, is only tested. So is the connection's loop, which passes each command, refusal and outcome to the dialogue.
 - They take the store's word for its rows and for saving them, and the store can still refuse a change, as when the disk is full.
 - They're about calls that return. The searches for a conflict are proved to end without a panic. Working out the sequence is proved to end, but that it and the rest never panic is only tested.
 
 **Also checked on every change,** as the server runs: that no deposit would be older than itself, that no record is altered or erased, and that no withdrawn one comes back.
 
 **Only tested:**
-- Against a slow model, on random dialogues of three excavators: the printed text of conflicts, receipts, `REVIEW`, `SHOW` and `SEQUENCE`, which withdrawn records `SHOW` lists, that dropped records are tried lowest number first, whole sheets after `BATCH`, which explanations are printed and in what order, that a limit names the nearest of the samples that tie, and how dates order unrelated deposits whose starts have the same minimum. Shorter ones run on the whole server, across a power failure.
-- By examples and simulation: reading commands, the rest of the wording, excavators who submit at once, and that a change is saved whole and survives a crash or a power loss.
-- On the built server: a cave with all the 50,000 records that there's room for, a resolution of 200 drops in a nearly full one, another of slow layers with 25,000 spot samples, and this page's commands and dialogues.
+- Against a slow model, on random dialogues of three excavators: the printed text of conflicts, receipts, `REVIEW`, `SHOW` and `SEQUENCE`, which withdrawn records `SHOW` lists, that dropped records are tried lowest number first, that renamed ones are filed in their old order, whole sheets after `BATCH`, which explanations are printed and in what order, that a limit names the nearest of the samples that tie, and how dates order unrelated deposits whose starts have the same minimum. Shorter ones run on the whole server, across a power failure.
+- By examples and simulation: reading commands, which refusal `RENAME` gives first, that its repeats need no room, the rest of the wording, excavators who submit at once, and that a change is saved whole and survives a crash or a power loss.
+- On the built server: a cave with all the 50,000 records that there's room for, a resolution of 200 drops in a nearly full one, another of slow layers with 25,000 spot samples, renames of 25,000 records, and this page's commands and dialogues.

@@ -49,6 +49,8 @@ try:
 
     check_dialogue("> SHOW A/3")
     check_dialogue("> SHOW J/2")
+    check_dialogue("> RENAME A/3 ")
+    check_dialogue("> RENAME A/30 ")
 
     # This is the size of the largest cave's file, which is more than the sockets' buffers hold.
     # Canceling the sheets keeps it quick.
