@@ -134,7 +134,7 @@ src/chains.stet says what the claims mean by a loop, a clash of dates and a chai
 - If it's accepted, each of its lines stands afterward, and nothing else is new. A line that repeats a record which still stands isn't filed again. Its receipt lists just what was filed, withdrawn and kept.
 - It withdraws the record named in `WITHDRAW`, the direct matches of the two deposits named in `SEPARATE`, or the records that name the old deposit in `RENAME`. Any other record is withdrawn only if it was dropped from a conflict, and putting it back would make a contradiction or rejoin the separated deposits.
 - After an accepted `SEPARATE`, no chain of matches joins the two deposits.
-- A rename's lines are the standing records that name the old deposit, with the new name. Once it's accepted, no standing record names the old one, and those that never named it still stand under their numbers. It files no match within one trench, though telling a name's trench is only tested.
+- A rename's lines are the standing records that name the old deposit, with the new name. Once it's accepted, no standing record names the old one, and those that never named it still stand under their numbers. It files no match within one trench, though telling a name's trench is only tested, as is refusing the same name twice.
 
 **Proved, of a submission that isn't accepted:**
 - A conflict is real. Its entries are the change's lines or records that would still stand, and in their order they make the loop, the clash, the repeated code or the chain of matches that it names.
