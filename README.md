@@ -125,24 +125,25 @@ Others may change the records meanwhile. `REVIEW` saves nothing, and shows the c
 
 ## How sure it is
 
-src/chains.stet says what the claims mean by a loop, a clash of dates and a chain of matches. `Sample.allows` and `Site.allows` say which starts and ends fit the records.
+A *change* is what you hand in: a sheet, or a `WITHDRAW`, `SEPARATE` or `RENAME`. A record *stands* from when it's accepted until it's withdrawn. src/chains.stet says what the claims mean by a loop, a clash of dates and a chain of matches. `Sample.allows` and `Site.allows` say which starts and ends fit the records.
 
-**Proved, of every change that's saved:**
+**Proved, of every change:**
+- Only a change can file or withdraw a record, and one that meets a conflict does neither.
 - No record is altered or erased, and a withdrawn one never counts again.
 - If the records agreed before, they still do: there's no loop, no clash of dates, and no sample code with two different records. An empty cave's records agree.
-- The change is a submission. If it meets a conflict, it files nothing and withdraws nothing.
-- If it's accepted, each of its lines stands afterward, and nothing else is new. A line that repeats a record which still stands isn't filed again. Its receipt lists just what was filed, withdrawn and kept.
-- It withdraws the record named in `WITHDRAW`, the direct matches of the two deposits named in `SEPARATE`, or the records that name the old deposit in `RENAME`. Any other record is withdrawn only if it was dropped from a conflict, and putting it back would make a contradiction or rejoin the separated deposits.
+- If a change is accepted, each of its lines stands afterward, and nothing else is new. Its receipt lists just what was filed, withdrawn and kept.
+- A line that repeats a record which still stands isn't filed again. That a new line is filed just once, even if you typed it twice, is only tested.
+- An accepted change withdraws the record named in `WITHDRAW`, the direct matches of the two deposits named in `SEPARATE`, or the records that name the old deposit in `RENAME`. Any other record is withdrawn only if it was dropped from a conflict, and putting it back would make a contradiction or rejoin the separated deposits.
 - After an accepted `SEPARATE`, no chain of matches joins the two deposits.
 - A rename's lines are the standing records that name the old deposit, with the new name. Once it's accepted, no standing record names the old one, and those that never named it still stand under their numbers. It files no match within one trench, though telling a name's trench is only tested, as is refusing the same name twice.
 
-**Proved, of a submission that isn't accepted:**
+**Proved, of a change that isn't accepted:**
 - A conflict is real. Its entries are the change's lines or records that would still stand, and in their order they make the loop, the clash, the repeated code or the chain of matches that it names.
-- It's the shortest of its kind in the whole cave, and there's none of a kind that's shown first, given that the accepted records agreed.
-- Otherwise it's refused only if the records on file and its lines come to more than 50,000, or it separates deposits that aren't joined, or withdraws a number that isn't on file, or renames a deposit that no standing record names, or would leave a match within one trench.
+- It's the shortest of its kind in the whole cave. A repeated code is shown only if there's no loop, and a clash of dates only if there's neither.
+- A change with no conflict is refused only if the records on file and its lines come to more than 50,000, or it separates deposits that aren't joined, or withdraws a number that isn't on file, or renames a deposit that no standing record names, or would leave a match within one trench.
 
 **Proved, of `REVIEW` in resolution mode:**
-- It saves nothing, and finds just the conflict that a submission would meet on the same records. `DROP` then answers only that one, and submits nothing if it's gone.
+- It saves nothing, and finds just the conflict that `SUBMIT` would meet on the same records. `DROP` then answers only that one, and submits nothing if it's gone.
 
 **Proved, of each step of the dialogue after `BATCH`:**
 - A refusal spoils the open sheet. A spoiled sheet is never submitted, and stays spoiled until `SUBMIT` or `CANCEL`. One that isn't spoiled is submitted as it is.
@@ -157,9 +158,10 @@ src/chains.stet says what the claims mean by a loop, a clash of dates and a chai
 - A limit's reasons are records that lead, in order, from the deposit to a sample that gives that limit. If they're cut short, they lead to a nearer deposit that has reasons of its own for the same sample.
 
 **Where the proofs stop:**
-- They begin at a parsed command, and end at the values that a reply is made from.
-- In the dialogue, it's proved that only a command which names a record, separates its two deposits or renames one of them can ask to withdraw it, that `CANCEL` forgets the request, and that a rename leaves nothing to resolve. That a sheet holds the lines that were typed, and reaches the store as it is, is only tested. So is the connection's loop, which passes each command, refusal and outcome to the dialogue.
-- They take the store's word for its rows and for saving them, and the store can still refuse a change, as when the disk is full.
+- That the change handed in is the one you typed is only tested. That includes a sheet's lines, the new name in `RENAME`, and that `WITHDRAW`, `SEPARATE`, `RENAME` and `DROP` are acted on at all.
+- One part of that is proved: a change asks to withdraw a record only if your `WITHDRAW`, `SEPARATE`, `RENAME` or `DROP` named it or its deposits. `CANCEL` forgets the request, and a rename leaves nothing to resolve.
+- Reading a command and wording its reply are only tested. So is the connection's loop, which passes each command, refusal and outcome to the dialogue.
+- The proofs take the store's word for its rows and for saving them, and the store can still refuse a change, as when the disk is full.
 - They're about calls that return. The searches for a conflict are proved to end without a panic. Working out the sequence is proved to end, but that it and the rest never panic is only tested.
 
 **Also checked on every change,** as the server runs: that no deposit would be older than itself, that no record is altered or erased, and that no withdrawn one comes back.
