@@ -36,3 +36,35 @@ Each of these follows the written rules, but could hurt an excavator.
 - The edges of ages, labels, lines and descriptions. Click letters, control characters, CRLF, a byte-order mark, half a line, an HTTP request, and the server's own output sent back to it.
 - 25 kills and stops while six clients submitted and renamed. Each data file emptied, cut, altered and removed, the folder reached by a link and replaced in use, and a second server on it.
 - In a nearly full cave: 600 reports and 600 conflicts sent without waiting, resolutions of 3,000 and 4,000 drops, and twelve clients at once. Under 128 MB, one of those twelve was reset during its `SUBMIT`.
+
+## 2027-01-09, a second review, of 24caec3
+
+The code is the same as in the review above, so its two bugs are still open. I looked where it didn't, and found two more minor ones. Both need a nearly full cave of long names and a memory limit. I found no wrong order, age or conflict, and no accepted record lost.
+
+### Bugs, worst first
+
+**3. With 128 MB, one excavator's `SEQUENCE` can cost another their sheet.**
+- Input: for each n from 0 to 244, submit `SHEET A/n` with `ABOVE A/n+1` and 199 `CUTS` of new deposits whose trench and name have 32 characters each. That's 49,000 records. Restart with `STET_MEMORY=128M`. One client sends `SEQUENCE` over and over, and reads each reply. Another sends `SHEET Q/n x` and `SUBMIT` for 60 values of n.
+- Right answer: each sheet is accepted, or at worst gets the `ERR` that says to send it again. README.md gives 128 MB as enough, and warns of a lost connection only for a rename or a change that takes 10 s.
+- What it did: in three runs, 7, 7 and 4 of the 60 ended in a reset, with no `ERR` or `BYE`. In the run that I checked, none of those was saved. The review above saw one reset among twelve clients, but two are enough. It didn't happen with 160 MB, or with short names.
+
+**4. `SHOW` of a very long explanation resets the connection, even with the 160 MB that's enough for bug 2.**
+- Input: with every trench and name padded to 32 characters, for each n from 0 to 24,989 submit `SHEET A/n`, `MATCHES B/n`, `MATCHES B/n+1`. Then submit `SHEET B/0`, `SAMPLE P 1000 9000`, `SAMPLE Q 5000 6000 SPOT`. Restart with `STET_MEMORY=128M` or `160M`, and as the only client send `SHOW B/24990`.
+- Right answer: the report, since README.md gives 128 MB as enough for "a full cave's reports and its `REVIEW`".
+- What it did: it reset the connection with no reply. 192 MB works. With 128 MB, `SHEET B/24990`, `SAMPLE Z 5 6`, `SUBMIT` shows its conflict, but `REVIEW` then waits 30 s and gets `BYE The server is too busy.` So bug 2 isn't only about long descriptions.
+
+### For the owner to decide
+
+- **`SEPARATE` doesn't bring back a record that was dropped to make room for the match.** B/1 has `SAMPLE S2 5000 6000`. Submit `SHEET A/1`, `SAMPLE S1 1000 2000`, `MATCHES B/1`, and `DROP` B/1's sample from the conflict. After `SEPARATE A/1 B/1`, B/1 is "no longer in the sequence", and the receipt doesn't mention its sample. That follows rule 6, but SPEC.md says that separating "restores their own observations". Should the receipt at least point to it?
+- **`WITHDRAW` of a match may leave the deposits matched, with no warning.** If C/1 has `MATCHES D/1` and D/1 has `MATCHES C/1`, both are filed. Withdrawing one gets "OK Accepted.", and D/1 keeps C/1's dates. `SEPARATE` withdraws both.
+- **An open sheet is lost after five minutes, and not an hour, if half a line has been sent.** Send `SHEET Z/3 x`, and then `ABO` or one space with no newline. By 330 s later the reply is `BYE The connection was silent for too long.` A client that sends each key as it's typed would do this. NOTES.md gives only the hour.
+- **Pausing in a long `SEQUENCE`, as in a pager, cuts it short.** In a cave of 40,000 records, a pause of 45 s was fine, and one of 90 s ended in a reset. With 128 MB and 49,000 records, the pause also made another excavator's `SHOW` wait 30 s and get "too busy", which lost their open sheet. These are the server library's ways of holding off callers, but README.md doesn't warn of the pause.
+- **A bare carriage return turns lines into a description.** After `BATCH`, `SHEET G/1 Ash`, `ABOVE G/2` and `SAMPLE Q 100 200`, with only a CR between them, are accepted as "G/1 is described as: Ash ABOVE G/2 SAMPLE Q 100 200". There's no `ERR` to look for.
+- Two quibbles with NOTES.md. In `SEQUENCE`, a maximum of 4,600,000,000 ties with no maximum, and may come before it. And a connection whose first line is a slip such as `SHEET A1` is closed if its second is `SHET A/1`.
+
+### What I tried
+- 60 random caves saved by the builds of 8102baa, 3b3a62c and ce5a892, half stopped and half killed, and then opened, renamed in and restarted by today's. All their records were there. Going back to an older build did the data no harm.
+- A data file that can't grow, at five sizes, and then can again. Six handovers by `STET_TAKE_OVER` while three clients submitted, and 15 copies of the folder made while it was written to.
+- Real waits of up to 700 s: before the first line, in an open sheet, and after a blank line, an overlong one and a report. I didn't wait out the hour.
+- Huge and odd labels and ages, lines that resemble HTTP, telnet's opening bytes, and an overlong `SHEET` sent in pieces.
+- Nearly full caves of samples, of one deposit's matches and of a single chain. Renames of 25,000 long names with 48 to 512 MB, resolutions of 1,000 drops (under 4 s to save), 300 clients submitting at once, and 1,500 reports in a row with no growth in memory.
