@@ -356,6 +356,24 @@ test "deposits that other matches still join aren't separated until one of those
   })
 }
 
+test "a separation tells of an earlier record whose repeat it withdraws itself" {
+  with_server(() => {
+    expect submit("ann", ["SHEET C/1", "MATCHES A/1"]) == "OK Accepted."
+    expect send("ann", "WITHDRAW #1").ends_with("OK Accepted.")
+    expect submit("ann", ["SHEET C/1", "MATCHES A/1", "MATCHES B/1"]) == "OK Accepted."
+    expect shown("ann", "SEPARATE A/1 B/1") == "#2 #3"
+    play(
+      "ann",
+      """
+        > DROP #2
+          Withdrawn: #2 C/1 matches A/1
+          Withdrawn earlier, and not restored: #1 C/1 matches A/1
+        OK Accepted.
+        """,
+    )
+  })
+}
+
 test "a withdrawn record stops counting, and stays on file" {
   with_server(() => {
     expect submit("ann", ["SHEET A/1", "ABOVE A/22"]) == "OK Accepted."
@@ -1265,15 +1283,17 @@ fn list_by_start() {
 // The owner's cases of renaming, which go on from those above.
 test "a deposit's name is put right" {
   set_time_limit(120s)
-  with_server(() => {
-    date_deposits()
-    rename_to_an_unused_name()
-    show_what_was_renamed()
-    rename_to_a_deposit_in_the_sequence()
-    rename_across_trenches()
-    refuse_bad_renames()
-    rename_more_than_a_sheet_holds()
-  })
+  with_server(put_names_right)
+}
+
+fn put_names_right() {
+  date_deposits()
+  rename_to_an_unused_name()
+  show_what_was_renamed()
+  rename_to_a_deposit_in_the_sequence()
+  rename_across_trenches()
+  refuse_bad_renames()
+  rename_more_than_a_sheet_holds()
 }
 
 fn rename_to_an_unused_name() {
@@ -1354,7 +1374,17 @@ fn rename_across_trenches() {
   )
   expect heading("Q/1", "fay")
     == "OK Q/1: start at least 7,000 years old, end at most 7,400 years old"
-  expect send("fay", "SEPARATE N/2 Q/1") == "  Withdrawn: #42 Q/1 matches N/2\nOK Accepted."
+  play(
+    "fay",
+    """
+      > SEPARATE N/2 Q/1
+        Withdrawn: #42 Q/1 matches N/2
+        Withdrawn earlier, and not restored: #38 N/2 lies above N/33
+        Withdrawn earlier, and not restored: #40 N/11 lies above N/2
+        Withdrawn earlier, and not restored: #41 P/1 matches N/2
+      OK Accepted.
+      """,
+  )
 }
 
 fn refuse_bad_renames() {
@@ -1395,4 +1425,49 @@ fn rename_more_than_a_sheet_holds() {
   wait(10s)
   start([])
   expect send("gus", "SEQUENCE") == printed
+}
+
+// The owner's cases of losses that went untold, which go on from those above.
+test "an excavator is told of what a match or a file cost" {
+  set_time_limit(120s)
+  with_server(() => {
+    put_names_right()
+    tell_what_a_match_cost()
+    leave_out_what_was_recorded_again()
+  })
+}
+
+fn tell_what_a_match_cost() {
+  expect filed("SHEET T/1\nSAMPLE T1 5000 6000", "hal") == "#543"
+  expect shown("hal", "SHEET U/1\nSAMPLE U1 1000 2000\nMATCHES T/1\nSUBMIT").contains("#543")
+  play(
+    "hal",
+    """
+      > DROP #543
+        #544 U/1 is dated to 1,000-2,000 years by sample U1
+        #545 U/1 matches T/1
+        Withdrawn: #543 T/1 is dated to 5,000-6,000 years by sample T1
+      OK Accepted.
+      > SEPARATE U/1 T/1
+        Withdrawn: #545 U/1 matches T/1
+        Withdrawn earlier, and not restored: #543 T/1 is dated to 5,000-6,000 years by sample T1
+      OK Accepted.
+      """,
+  )
+  expect heading("T/1", "hal") == "OK T/1 is no longer in the sequence."
+}
+
+fn leave_out_what_was_recorded_again() {
+  expect filed("SHEET T/1\nSAMPLE T1 5000 6000", "ida") == "#546"
+  expect shown("ida", "SHEET U/1\nMATCHES T/1\nSUBMIT") == "#546 +1 #544"
+  expect send("ida", "DROP #544").starts_with("  #547 U/1 matches T/1\n")
+  play(
+    "ida",
+    """
+      > SEPARATE T/1 U/1
+        Withdrawn: #547 U/1 matches T/1
+        Withdrawn earlier, and not restored: #544 U/1 is dated to 1,000-2,000 years by sample U1
+      OK Accepted.
+      """,
+  )
 }
