@@ -359,10 +359,22 @@ fn Game.submit(edit self, take change: Change, reply: [Text]) -> Change? {
     == changes
       + kept.map(it => "Kept, since nothing contradicts it now: {it.text()}")
       + repeated.map(it => "Already recorded: {it.text()}")
+      + @lost(change.subject, standing)
+        .map(it => "Withdrawn earlier, and not restored: {it.text()}")
       + [verdict]
   @filed += added
   @facts = standing + added
   none
+}
+
+// What two deposits had lost before they were separated, apart from their own match, and still
+// lack.
+fn Game.lost(self, subject: Subject, standing: [Fact]) -> List<Fact> {
+  :separation(one, other) = subject else return []
+  @filed
+    .filter(fact => not @facts.has(fact) and not standing.any(it => it.repeats(fact)))
+    .filter(fact => model.is_mentioned([fact], one) or model.is_mentioned([fact], other))
+    .filter(fact => not (fact.says is :same_as(_) and fact.leads(one, other)))
 }
 
 // Checks that the facts shown make the problem, in order and with none to spare, and words it.
