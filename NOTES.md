@@ -7,7 +7,7 @@
 1. The accepted sequence never makes a deposit older than itself, by its relationships or by its dates.
 2. A sheet is turned back only for a real contradiction, and I'm shown the shortest loop of observations that makes it. Dates are turned back just when no starts and ends fit them.
 3. Every age limit names the sample and the relationships behind it. Every explanation leads to the sample that it names, even by way of "then as explained for".
-4. Separating two deposits gives each its own observations back, and leaves no conclusion that depended on the match.
+4. Separating two deposits leaves each with its own standing observations, and no conclusion that depended on the match. It tells me of each withdrawn observation of theirs that no longer counts, apart from their own match, and restores none by itself.
 5. A sheet is accepted whole or not at all. Once I'm told that it's accepted, it survives a crash.
 6. Nothing that I recorded is ever altered or erased, and it stops counting only when someone withdraws it. Once withdrawn, it never counts again.
 7. A conflict costs an accepted record only if someone dropped it, and putting it back would make a contradiction or rejoin the separated deposits.
@@ -34,6 +34,7 @@
 - When a conflict is gone, REVIEW lists only my lines, though my earlier drops still count at SUBMIT.
 - Once REVIEW has said that a conflict is gone, DROP and new lines are refused. SUBMIT or REVIEW may still show a new conflict, which DROP then answers. A separation's conflict is gone too if the deposits are no longer matched, and SUBMIT then says so.
 - SEPARATE withdraws the direct matches on both deposits' sheets. If others still join the two, it enters resolution mode with the shortest chain of them.
+- A separation's receipt ends with the records that were withdrawn before it and name either deposit, lowest number first. It leaves out direct matches of the two, and any record that's repeated by one which stands after the separation.
 - RENAME withdraws each standing record that names the old deposit, on any sheet, and files it again with the new name, in the order of the old numbers. There may be more than a sheet holds. One that would repeat a standing record isn't filed, and needs no room. A description's words, withdrawn records and other people's open sheets stay as they are.
 - RENAME is refused for the first of these: what SEPARATE would be refused for in its wording or with a change open, an old name that no standing record has, a direct match that would be left within one trench, and a full cave. A deposit may otherwise move to another trench.
 - In a rename's conflict, a record that names the old deposit is shown under its present number as it would read, and marked "(once renamed)".

@@ -107,7 +107,7 @@ A command is one line. A reply is any number of indented lines, and then one tha
 | `SAMPLE code youngest oldest [kind]` | Adds a laboratory range, in whole years before the present. `oldest` may be `MORE`, and the kind is `SPOT`, `REWORKED` or `INTRUSIVE`. |
 | `REVIEW`, `DROP +2` | Lists the sheet, or takes a line off it. |
 | `SUBMIT`, `CANCEL` | Hands the sheet in, or abandons it. |
-| `SEPARATE deposit deposit` | Withdraws the match between two deposits. |
+| `SEPARATE deposit deposit` | Withdraws the match between two deposits. It also lists their records that were withdrawn earlier, which you may want to record again. |
 | `WITHDRAW #12` | Withdraws one accepted record. |
 | `RENAME old new` | Gives a deposit another name, in every standing record. |
 | `SEQUENCE` | Prints the deposits oldest first, with their age limits explained. Matched ones share a number. |
@@ -134,7 +134,7 @@ A *change* is what you hand in: a sheet, or a `WITHDRAW`, `SEPARATE` or `RENAME`
 - If a change is accepted, each of its lines stands afterward, and nothing else is new. Its receipt lists just what was filed, withdrawn and kept.
 - A line that repeats a record which still stands isn't filed again. That a new line is filed just once, even if you typed it twice, is only tested.
 - An accepted change withdraws the record named in `WITHDRAW`, the direct matches of the two deposits named in `SEPARATE`, or the records that name the old deposit in `RENAME`. Any other record is withdrawn only if it was dropped from a conflict, and putting it back would make a contradiction or rejoin the separated deposits.
-- After an accepted `SEPARATE`, no chain of matches joins the two deposits.
+- After an accepted `SEPARATE`, no chain of matches joins the two deposits. Its receipt tells of just the records that were withdrawn earlier and name either one, apart from their own match and those that a standing record repeats.
 - A rename's lines are the standing records that name the old deposit, with the new name. Once it's accepted, no standing record names the old one, and those that never named it still stand under their numbers. It files no match within one trench, though telling a name's trench is only tested, as is refusing the same name twice.
 
 **Proved, of a change that isn't accepted:**

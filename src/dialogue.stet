@@ -305,5 +305,6 @@ fn acknowledge(receipt: Receipt) -> Text {
     + receipt.withdrawn.map(entry => "Withdrawn: {entry.text()}")
   remarks = receipt.kept.map(entry => "Kept, since nothing contradicts it now: {entry.text()}")
     + receipt.unchanged.map(entry => "Already recorded: {entry.text()}")
+    + receipt.not_restored.map(entry => "Withdrawn earlier, and not restored: {entry.text()}")
   reply.ok(if changes.is_empty() { "Nothing changed." } else { "Accepted." }, changes + remarks)
 }

@@ -29,12 +29,13 @@ pub type Draft {
   claim if @subject is :renaming(_, _) { @withdrawals.is_empty() }
 
 // `kept` has the accepted records that were dropped needlessly, and `unchanged` has those that a
-// line only repeated.
+// line only repeated. `not_restored` has those that two separated deposits had lost already.
 pub data Receipt {
   filed: List<Entry> = [],
   withdrawn: List<Entry> = [],
   kept: List<Entry> = [],
   unchanged: List<Entry> = [],
+  not_restored: List<Entry> = [],
 }
 
 pub type Outcome = accepted(Receipt) | conflict(Conflict)
@@ -101,6 +102,14 @@ pub fn submit(edit state: State, draft: Draft) -> Outcome {
     one == other or not are_matched(state.accepted(), one, other)
   }
 
+  // **No loss goes untold,** and none is made up.
+  claim if succeeds and result is :accepted(receipt) and draft.subject is :separation(_, _) {
+    every entry: Entry {
+      receipt.not_restored.has(entry)
+        == ((old state).has_withdrawn(entry) and draft.subject.has_lost(entry, state.accepted()))
+    }
+  }
+
   // **Renamed.** No record that stands mentions the old name, and no other was touched.
   claim if succeeds and result is :accepted(_) and draft.subject is :renaming(from, to) {
     (from == to or not chains.is_mentioned(state.accepted(), from))
@@ -160,7 +169,8 @@ pub fn submit(edit state: State, draft: Draft) -> Outcome {
     chains.fewer_agree(site.entries, state.accepted())
   }
 
-  receipt = whole.accept(edit state, set_aside, kept, unchanged)
+  not_restored = draft.subject.losses(state, site.entries)
+  receipt = Receipt { ..whole.accept(edit state, set_aside, kept, unchanged), not_restored }
   proof whole.leaves_standing(old state, state, receipt, tried)
   proof whole.leaves_renamed(old state, state, receipt)
   proof chains.is_among_more(state.accepted(), site.entries)
@@ -295,6 +305,21 @@ fn Subject.add_if_harmless(self, edit site: Site, entry: Entry) -> Bool {
   proof conflicts.is_a_fault(found, site.entries)
   site.take_back(deposit_count)
   false
+}
+
+// The withdrawn records that a separation tells of, given those that will stand after it.
+fn Subject.losses(self, state: State, standing: [Entry]) -> List<Entry> {
+  claim every entry: Entry {
+    result.has(entry) == (state.has_withdrawn(entry) and @has_lost(entry, standing))
+  }
+
+  :separation(one, other) = self else return []
+  recorded = Set.of(standing.map(entry => entry.record))
+  state.withdrawn().filter(entry => {
+    (entry.record.mentions(one) or entry.record.mentions(other))
+      and not entry.record.is_match_of(one, other)
+      and not recorded.has(entry.record)
+  })
 }
 
 // Fails if there's nothing to separate, withdraw or rename, or the new name can't be used.
@@ -480,6 +505,14 @@ pub spec fn Subject.rules_out(self, entry: Entry, entries: [Entry]) -> Bool {
     :withdrawal(_) => false
     :separation(one, other) => are_matched(entries + [entry], one, other)
   }
+}
+
+// The record is about a separated deposit, isn't their own match, and no longer counts.
+spec fn Subject.has_lost(self, entry: Entry, standing: [Entry]) -> Bool {
+  self is :separation(one, other)
+    and (mentions(entry.record, one) or mentions(entry.record, other))
+    and not @names(entry)
+    and not is_recorded(standing, entry.record)
 }
 
 // Each record that the draft asks to withdraw is either withdrawn or kept, and only a dropped one

@@ -83,6 +83,8 @@ pub spec fn State.keeps_records(self, before: State) -> Bool {
 // Whether this is a record on file, under its own number, that hasn't been withdrawn.
 pub spec fn State.stands(self, entry: Entry) -> Bool { @has(entry, false) }
 
+pub spec fn State.has_withdrawn(self, entry: Entry) -> Bool { @has(entry, true) }
+
 spec fn State.has(self, entry: Entry, is_withdrawn: Bool) -> Bool {
   entry.label is :filed(number)
     and @filed.row(number) is some(filed)
@@ -110,7 +112,11 @@ pub fn State.standing(self) -> List<Entry> {
 }
 
 // The records that no longer count, oldest first.
-pub fn State.withdrawn(self) -> List<Entry> { @entries(is_withdrawn: true) }
+pub fn State.withdrawn(self) -> List<Entry> {
+  claim every entry: Entry { result.has(entry) == @has_withdrawn(entry) }
+
+  @entries(is_withdrawn: true)
+}
 
 fn State.entries(self, is_withdrawn: Bool) -> List<Entry> {
   claim every entry in result { @has(entry, is_withdrawn) }
