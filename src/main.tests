@@ -94,7 +94,7 @@ test "lines meant for a second sheet never land on one that was left open" {
 test "a second SHEET closes the open sheet even if it can't be read" {
   with_server(() => {
     second = each("SHEET A5", "SHEET A/5 {"x".repeat(501)}", "SHEET A/5 {"x".repeat(2_000)}")
-    replies = send("ann", "SHEET A/1\nABOVE A/2\n{second}\nABOVE A/6\nSUBMIT")
+    replies = send("ann", "SHEET A/1\nABOVE A/2\n{each("", "\u{feff}")}{second}\nABOVE A/6\nSUBMIT")
     expect replies.ends_with("first.\n  #1 A/1 lies above A/2\nOK Accepted.")
   })
 }
@@ -683,6 +683,22 @@ test "a stranger's first line has to be a command, but an excavator's slip is fo
   })
 }
 
+test "a first line with a carriage return inside it ends the connection, as one that isn't text does" {
+  with_server(() => {
+    reply = write_bytes("file", "BATCH\rSHEET A/1\nSHOW A/1\n", 1s)
+    expect reply.bytes() == "{greeting}ERR That line has a carriage return inside it.\n"
+    expect reply.is_closed()
+  })
+}
+
+test "a byte order mark counts toward a line's length, and is otherwise as if it weren't there" {
+  with_server(() => {
+    expect send("ann", "\u{feff}\n\u{feff}{"SHOW A/1".pad_end(1_021)}")
+      == "ERR No record mentions A/1."
+    expect send("ann", "\u{feff}{"SHOW\rA/1".pad_end(1_022)}") == "ERR That line is too long."
+  })
+}
+
 test "a sheet that can't be saved stays open, and can be submitted again" {
   with_server(() => {
     set_disk_fault(:full)
@@ -817,6 +833,7 @@ test "after BATCH, any refused line costs its own sheet and no other" {
       concat(["BATCH"]),
       concat(["SUBMIT now"]),
       concat(["x".repeat(2_000)]),
+      concat(["ABOVE\rA/5"]),
       [0xff],
     )
     expect write_bytes("file", concat([slip, "\n"]), 10s).bytes().starts_with("ERR ")
@@ -1434,6 +1451,8 @@ test "an excavator is told of what a match or a file cost" {
     put_names_right()
     tell_what_a_match_cost()
     leave_out_what_was_recorded_again()
+    refuse_bare_carriage_returns()
+    ignore_byte_order_marks()
   })
 }
 
@@ -1470,4 +1489,28 @@ fn leave_out_what_was_recorded_again() {
       OK Accepted.
       """,
   )
+}
+
+fn refuse_bare_carriage_returns() {
+  lines = ["SHEET V/2 Ash", "ABOVE V/3", "SAMPLE V2 100 200"]
+  expect send("jo", "BATCH") == batch_began
+  expect send("jo", lines.join("\r")) == "ERR That line has a carriage return inside it."
+  expect send("jo", "SUBMIT") == "ERR No sheet is open. Begin one with SHEET."
+  expect send("jo", "{lines.join("\r\n")}\r\nSUBMIT\r").lines().last_items(4) == [
+    "  #548 V/2 is described as: Ash",
+    "  #549 V/2 lies above V/3",
+    "  #550 V/2 is dated to 100-200 years by sample V2",
+    "OK Accepted.",
+  ]
+}
+
+fn ignore_byte_order_marks() {
+  replies = send("kim", "\u{feff}BATCH\n\u{feff}SHEET V/4 Sand\nABOVE V/2\nSUBMIT")
+  expect replies.starts_with(batch_began) and not replies.contains("ERR")
+  expect replies.ends_with(
+    "  #551 V/4 is described as: Sand\n  #552 V/4 lies above V/2\nOK Accepted."
+  )
+  expect send("lu", "SHEET V/5") == "OK The sheet for V/5 is open."
+  expect send("lu", "\u{feff}SHEET V6").starts_with("ERR Name a deposit as TRENCH/NAME")
+  expect send("lu", "ABOVE V/2") == "ERR SUBMIT or CANCEL the open sheet first."
 }

@@ -2,6 +2,7 @@
 import os
 import socket
 import subprocess
+import threading
 import time
 
 MAX_RECORDS, MAX_LINES = 50_000, 200
@@ -32,6 +33,18 @@ class Client:
         assert reply[-1].startswith(last_line), (commands[0], reply[-1])
         print(f"{commands[0][:24]}: {len(reply)} lines in {time.monotonic() - began:.2f} s")
         return reply
+
+
+def load(file):
+    """Sends the bytes and closes the sending side. Returns every line after the greeting."""
+    client = Client()
+
+    def send():
+        client.socket.sendall(file)
+        client.socket.shutdown(socket.SHUT_WR)
+
+    threading.Thread(target=send, daemon=True).start()
+    return client.lines.read().splitlines()
 
 
 def start():

@@ -61,5 +61,9 @@ try:
     flawed = "SHEET D/1 Ash\nSAMPLE S 1,000 2,000\nSUBMIT\nSHEET D/2\nABOVE D/2\nSUBMIT\n"
     pathlib.Path("flawed.txt").write_text(flawed + "SHEET D/3 Sand\nSUBMIT\n")
     check_loaded(load("flawed.txt"), accepted=1, deposits=8)
+
+    # This has a byte order mark, and no last newline.
+    pathlib.Path("exported.txt").write_bytes(b"\xef\xbb\xbfSHEET E/1 Ash\r\nSUBMIT")
+    check_loaded(load("exported.txt"), accepted=1, deposits=9)
 finally:
     server.kill()
