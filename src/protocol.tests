@@ -42,3 +42,33 @@ test "a description may be in any language, but can't steer a terminal" {
 test "no line crashes the parser" (verb: Verb, rest: List<u8>) {
   _ = parse(concat(["{verb.name} ", rest])) catch _ { return }
 }
+
+type Blank = space | tab | form_feed | carriage_return
+
+fn spelled(blanks: [Blank]) -> Text {
+  blanks.map(blank => Text([" ", "\t", "\u{c}", "\r"][Int(blank)])).join("")
+}
+
+test "whatever can't be seen in a line, it means what it seems to or is refused" (
+  has_mark: Bool,
+  gaps: [List<Blank>; 5],
+) {
+  words = each(["SHEET", "A/1", "Brown", "sand"], ["SAMPLE", "S", "10", "20"])
+  var line: Text = if has_mark { "\u{feff}" } else { "" }
+  for at, word in words {
+    line += "{spelled(gaps[at])}{if gaps[at].is_empty() and at > 0 { " " } else { "" }}{word}"
+  }
+
+  line += spelled(gaps[4])
+
+  expect begins_with_sheet(line) == (words[0] == "SHEET")
+  expect parse(concat([line, [0xff]])) fails :not_text
+  command = parse(line) catch reason {
+    expect reason.explain() == "That line has a carriage return inside it."
+    expect gaps[1..4].any(gap => gap.has(:carriage_return))
+    return
+  }
+
+  expect command == parse(words.join(" "))
+  expect not gaps[1..4].any(gap => gap.has(:carriage_return))
+}

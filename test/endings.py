@@ -4,6 +4,19 @@ from cave import Client, load, start
 
 NO_NEWLINE = "ERR The last line had no newline, so it was ignored."
 OPENED, UNSAVED = "OK The sheet for V/1 is open.", "BYE The sheet for V/1 wasn't saved."
+BOM = b"\xef\xbb\xbf"
+
+
+def check_every_ending(file):
+    """Wherever a file is cut off, the replies tell of each line and sheet that it loses."""
+    for size in range(len(file) + 1):
+        *lines, rest = (line.removeprefix(BOM).strip() for line in file[:size].split(b"\n"))
+        whole = file[:size].rpartition(b"\n")[0]
+        *expected, farewell = load(whole + b"\nQUIT\n")
+        assert sum(not reply.startswith(" ") for reply in expected) == sum(map(bool, lines))
+        expected += [NO_NEWLINE] * bool(rest) + [farewell] * (farewell != "BYE Goodbye.")
+        assert load(file[:size]) == expected, file[:size]
+
 
 server = start()
 try:
@@ -16,6 +29,14 @@ try:
     assert load(b"SHEET V/1\nSUBMIT") == [OPENED, NO_NEWLINE]
     assert ann.send("SHOW T/1")[0] == "#1 T/1 is described as: Sand"
     assert ann.send("SHOW V/1") == ["ERR No record mentions V/1."]
+
+    # These save nothing, so each gets the same replies whenever it's sent.
+    sheets = b"SHEET T/1 Sand\r\n \t\r\nSUBMIT\r\nSHEET V/1\nABOVE ?\nSHEET V/2\nSUBMIT\n"
+    check_every_ending(BOM + b"BATCH\n" + BOM + sheets)
+    check_every_ending(b"SHEET T/1\nABOVE T/1\nSUBMIT\nCANCEL\nSHEET V/1\rSUBMIT\n")
+    check_every_ending(b"BATCH\nSHEET V/1\n" + BOM + b" " * 1_030 + b"x  ")
+    assert load(b"BATCH\nSHEET V/1\nx" + b" " * 1_000_000)[-2:] == [NO_NEWLINE, UNSAVED]
+    assert load(b"BATCH\nSHEET V/1\n" + b" " * 1_000_000)[-2:] == [OPENED, UNSAVED]
 
     # A browser's request still gets no reply.
     assert load(b"POST / HTTP/1.1\r\n\r\nWITHDRAW #1") == []
