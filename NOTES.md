@@ -15,6 +15,7 @@
 9. A sample limits only what its kind allows. No limit rules out a start or an end that the records permit, and no sample gives a tighter one.
 10. After a rename is accepted, no standing record names the old deposit, and those that never named it are untouched.
 11. Renaming a deposit to an unused name changes no age limit, of that deposit or any other.
+12. After BATCH, if I read the replies to the end, no sheet or line is lost without a reply that says so.
 
 ## Other rules
 - Excavators don't lock each other out. Each connection fills in one sheet at a time, and resolution mode holds up only the connection that met the contradiction.
@@ -47,5 +48,6 @@
 - Without BATCH, a refused line leaves the sheet open without it. With or without, after any line that begins with the word SHEET, even one that can't be read, the open sheet takes no more lines, and has to be submitted or canceled.
 - After BATCH, any ERR spoils the open sheet, even one for SHOW or another BATCH. Its later lines are answered as usual, and no DROP mends it. SUBMIT ends a sheet even if the cave is full or the save fails. A garbled one, such as `SUBMIT now`, doesn't, so the next sheet is skipped with it.
 - An open sheet or a resolution is lost when its connection ends. A connection is closed after an hour's silence, or if it begins with a line that isn't a command. Blank lines get no reply.
+- A line is refused first for having no newline, then for its length, which counts a byte order mark, then for not being UTF-8, and then for a carriage return between two words. A blank last line with no newline gets no reply, however long it is.
 - A client has to stay connected until it has its replies. Once one can't be delivered, the rest of what it sent is dropped.
 - A line has up to 1,024 bytes, a description 500 bytes, a sheet 200 lines, and the cave 50,000 records, withdrawn ones included, so a full cave can't make room. An age is at most 4,600,000,000 years.

@@ -12,9 +12,9 @@ Connect with any line client, such as netcat. There's no sign-in, so listen only
 This loads four sheets from bash, and prints their sequence:
 
     exec 3<> /dev/tcp/127.0.0.1/7000
-    { echo BATCH; cat examples/cave.txt; echo SEQUENCE; echo QUIT; } >&3 & cat <&3
+    { echo BATCH; cat examples/cave.txt; echo; echo SEQUENCE; echo QUIT; } >&3 & cat <&3
 
-Read the replies while you send, as that does, or a large file will stall. Look through them for `ERR` and `CONFLICT`, since the server skips such a sheet and carries on. A file without `BATCH` is treated as typing, where a refused line still leaves the sheet open without it.
+Read the replies while you send, as that does, or a large file will stall. The bare `echo` ends the file's last line, in case nothing does. Look through them for `ERR` and `CONFLICT`, since the server skips such a sheet and carries on. A file without `BATCH` is treated as typing, where a refused line still leaves the sheet open without it.
 
 Connect again, and a dialogue might go on like this. You type what follows `>`.
 
@@ -97,7 +97,9 @@ A deposit may move to another trench, unless that would leave a match within one
 
 ## The protocol
 
-A command is one line. A reply is any number of indented lines, and then one that begins with `OK`, `CONFLICT`, `ERR` or `BYE`. The server speaks first. A deposit is named `TRENCH/NAME`, an accepted record `#12`, and a line of your open sheet `+2`.
+A command is one line, which ends in a newline, with or without a carriage return. A line with a carriage return between two words is refused, and a byte order mark at the start of a line is ignored. If you close your sending side partway through a line, it gets an `ERR`, and isn't acted on.
+
+A reply is any number of indented lines, and then one that begins with `OK`, `CONFLICT`, `ERR` or `BYE`. The server speaks first. A deposit is named `TRENCH/NAME`, an accepted record `#12`, and a line of your open sheet `+2`.
 
 | Command | What it does |
 |-|-|
@@ -121,7 +123,7 @@ Trying the dropped records again takes 2 to 7 ms each in a full cave, while othe
 
 Others may change the records meanwhile. `REVIEW` saves nothing, and shows the conflict that `SUBMIT` would show now, which `DROP` then answers. If it says that the conflict is gone, `DROP` is refused until one is shown again.
 
-`BATCH` lasts until the connection ends. After it, any line that gets `ERR` spoils the open sheet, and `SUBMIT` then saves none of it. A conflict is shown and abandoned, with no resolution mode. `SUBMIT` always ends the sheet, so the next begins clean, and `QUIT` tells you if one was left open.
+`BATCH` lasts until the connection ends. After it, any line that gets `ERR` spoils the open sheet, and `SUBMIT` then saves none of it. A conflict is shown and abandoned, with no resolution mode. `SUBMIT` always ends the sheet, so the next begins clean, and you're told if one is left open when you `QUIT` or close your sending side.
 
 ## How sure it is
 

@@ -117,7 +117,7 @@ pub fn Dialogue.answer(edit self, take command: Command) -> Action {
       :say(reply.ok("Each sheet is now saved whole or skipped."))
     }
     :help => :say(reply.ok("Ages are in years before the present.", protocol.help()))
-    :quit => :quit(@farewell())
+    :quit => :quit(@unsaved_sheet() else reply.bye("Goodbye."))
   }
 }
 
@@ -265,12 +265,12 @@ fn Dialogue.review(self) -> Action {
   }
 }
 
-fn Dialogue.farewell(self) -> Text {
-  if @is_batch and @draft() is some(sheet) {
-    return reply.bye("The sheet for {sheet.deposit()} wasn't saved.")
-  }
+// The last reply to a file that ends with a sheet open.
+pub fn Dialogue.unsaved_sheet(self) -> Text? {
+  claim (result is not none) == (@is_batch and @mode is not :idle)
 
-  reply.bye("Goodbye.")
+  if not @is_batch { return none }
+  reply.bye("The sheet for {(try @draft()).deposit()} wasn't saved.")
 }
 
 fn describe(draft: Draft, conflict: Conflict, last_sentence: Str) -> Text {

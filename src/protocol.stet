@@ -49,7 +49,8 @@ pub fn help() -> List<Text> {
 }
 
 pub fn parse(line: [u8]) -> Command {
-  text = line.utf8() else fail Refusal.not_text
+  text = content(line).utf8() else fail Refusal.not_text
+  if text.has('\r') { fail Refusal.carriage_return }
   words = text.words().list()
   first = words.first() else fail Refusal.unknown_command
   verb = Verb.from_name(first.lower_ascii()) else fail Refusal.unknown_command
@@ -88,8 +89,13 @@ pub fn parse(line: [u8]) -> Command {
 
 // The rest of the line may be anything, even if it isn't text.
 pub fn begins_with_sheet(line: [u8]) -> Bool {
-  line.words().first() is some(word) and word.equals_no_case_ascii(Verb.sheet.name)
+  content(line).words().first() is some(word) and word.equals_no_case_ascii(Verb.sheet.name)
 }
+
+pub fn is_blank(line: [u8]) -> Bool { content(line).is_empty() }
+
+// Some editors begin a file with a byte order mark, and a file may begin at any line.
+fn content(line: [u8]) -> [u8] { (line.strip_prefix("\u{feff}") else line).trim() }
 
 fn parse_deposit(word: Str) -> Deposit {
   Deposit.of(word.upper_ascii()) else fail Refusal.bad_deposit

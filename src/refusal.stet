@@ -5,6 +5,8 @@ pub type Refusal =
   | unknown_command
   | line_too_long
   | not_text
+  | carriage_return
+  | no_newline
   | usage(Text)
   | bad_deposit
   | bad_description
@@ -35,6 +37,8 @@ pub fn Refusal.explain(self) -> Text {
     :unknown_command => "That isn't a command. HELP lists them."
     :line_too_long => "That line is too long."
     :not_text => "That line isn't UTF-8 text."
+    :carriage_return => "That line has a carriage return inside it."
+    :no_newline => "The last line had no newline, so it was ignored."
     :usage(form) => "Write it as: {form}"
     :bad_deposit =>
       "Name a deposit as TRENCH/NAME, such as A/101. Each part has up to {records.max_name_size} "

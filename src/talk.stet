@@ -34,7 +34,11 @@ pub fn handle_connection(edit connection: listener.Connection) {
   loop {
     connection.mark_idle()  // A shutdown doesn't wait for a connection that is between commands.
     {
-      command = read_command(edit connection, edit dialogue)
+      command = read_command(edit connection, edit dialogue) catch listener.EndReason.closed {
+        if dialogue.unsaved_sheet() is some(farewell) { connection.send(farewell) }
+        return
+      }
+
       has_given_command = true
       action = dialogue.answer(command)
 
@@ -52,7 +56,8 @@ pub fn handle_connection(edit connection: listener.Connection) {
       connection.send(dialogue.refuse(reason))
 
       // A stranger may be speaking another protocol, so its later lines mustn't run as commands.
-      if not has_given_command and reason is :unknown_command | :line_too_long | :not_text {
+      if not has_given_command
+          and reason is :unknown_command | :line_too_long | :not_text | :carriage_return {
         return
       }
     }
@@ -62,13 +67,13 @@ pub fn handle_connection(edit connection: listener.Connection) {
 // Skips blank lines, which may divide the sheets of a file.
 fn read_command(edit connection: listener.Connection, edit dialogue: Dialogue) -> Command {
   loop {
-    line = connection.read_line(max_line_size) catch :too_long {
+    line = connection.read_line(max_line_size) catch :too_long | :closed {
       dialogue.skip(connection.buffered())
-      connection.skip_line()
+      skip_line(edit connection)
       fail Refusal.line_too_long
     }
 
-    if line.trim().is_empty() {
+    if protocol.is_blank(line) {
       connection.mark_idle()
       continue
     }
@@ -78,6 +83,23 @@ fn read_command(edit connection: listener.Connection, edit dialogue: Dialogue) -
       fail reason
     }
   }
+}
+
+// Drops a line, however long it is. If the client closes before its newline, that's refused, unless
+// the line is blank.
+fn skip_line(edit connection: listener.Connection) {
+  var is_blank = protocol.is_blank(connection.buffered())
+  while not connection.buffered().has('\n') {
+    connection.skip(connection.buffered_size())
+    connection.fill_buffer() catch :closed {
+      if is_blank { fail listener.EndReason.closed }
+      fail Refusal.no_newline
+    }
+
+    is_blank = is_blank and connection.buffered().trim().is_empty()
+  }
+
+  connection.skip_line()
 }
 
 fn submit(edit dialogue: Dialogue, draft: Draft) -> Text {

@@ -40,5 +40,6 @@ try:
 
     # A browser's request still gets no reply.
     assert load(b"POST / HTTP/1.1\r\n\r\nWITHDRAW #1") == []
+    assert load(b"\x16\x03\x01\x02\x00\x01\x00\x01\xfc\x03\x03" + bytes(32)) == []
 finally:
     server.kill()
