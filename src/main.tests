@@ -1453,6 +1453,7 @@ test "an excavator is told of what a match or a file cost" {
     leave_out_what_was_recorded_again()
     refuse_bare_carriage_returns()
     ignore_byte_order_marks()
+    say_one_year()
   })
 }
 
@@ -1513,4 +1514,26 @@ fn ignore_byte_order_marks() {
   expect send("lu", "SHEET V/5") == "OK The sheet for V/5 is open."
   expect send("lu", "\u{feff}SHEET V6").starts_with("ERR Name a deposit as TRENCH/NAME")
   expect send("lu", "ABOVE V/2") == "ERR SUBMIT or CANCEL the open sheet first."
+}
+
+fn say_one_year() {
+  expect filed("SHEET Y/1\nSAMPLE Y1 1 1\nABOVE Y/2", "mo") == "#553 #554"
+  expect heading("Y/1", "mo") == "OK Y/1: 1 year old"
+  play(
+    "mo",
+    """
+      > SHOW Y/2
+        On another sheet: #554 Y/1 lies above Y/2
+        At least 1 year old, because:
+            #554 Y/1 lies above Y/2
+            #553 Y/1 is dated to 1 year by sample Y1
+      OK Y/2 (no sheet yet): at least 1 year old
+      """,
+  )
+  expect submit("mo", ["SHEET Y/2", "SAMPLE Y2 0 0"])
+    == "CONFLICT Y/1 would be at least 1 year old, but is no older than Y/2, which is at most 0. "
+      + "DROP one of these, or CANCEL."
+  _ = send("mo", "CANCEL\nSHEET Y/3")
+  expect send("mo", "SAMPLE Y3 1 MORE") == "OK +1 Y/3 is dated to at least 1 year by sample Y3"
+  expect send("mo", "SAMPLE Y4 0 1") == "OK +2 Y/3 is dated to 0-1 years by sample Y4"
 }
