@@ -397,7 +397,7 @@ fn checked_conflict(problem: Problem, subject: Subject, shown: [Fact]) -> Text {
         (upper.says, lower.says) else panic("not samples")
       expect shown.size == size and least > most and model.contradiction(shown) == problem
       expect model.follow(shown[1..size - 1], upper.deposit) == lower.deposit
-      minimum = "{names[upper.deposit]} would be at least {least} years old"
+      minimum = "{names[upper.deposit]} would be at least {model.in_years(least)} old"
       if upper.deposit == lower.deposit { return "{minimum}, and at most {most}." }
       "{minimum}, but is no older than {names[lower.deposit]}, which is at most {most}."
     }

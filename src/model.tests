@@ -19,16 +19,20 @@ pub fn Fact.text(self) -> Text {
     :younger_than(other, is_cut) => "{if is_cut { "cuts" } else { "lies above" }} {names[other]}"
     :same_as(other) => "matches {names[other]}"
     :dated(code, youngest, oldest, :plain) =>
-      "is dated to {range(youngest, oldest)} years by sample S{code}"
+      "is dated to {range(youngest, oldest)} by sample S{code}"
     :dated(code, youngest, oldest, kind) =>
-      "holds {kind.name} sample S{code}, dated to {range(youngest, oldest)} years"
+      "holds {kind.name} sample S{code}, dated to {range(youngest, oldest)}"
     :described(words) => "is described as: {words}"
   }
 }
 
 pub fn range(youngest: Int, maximum: Int?) -> Text {
-  oldest = maximum else return "at least {youngest}"
-  if youngest == oldest { "{oldest}" } else { "{youngest}-{oldest}" }
+  oldest = maximum else return "at least {in_years(youngest)}"
+  if youngest == oldest { in_years(oldest) } else { "{youngest}-{oldest} years" }
+}
+
+pub fn in_years(age: Int) -> Text {
+  if age == 1 { "1 year" } else { "{age} years" }
 }
 
 pub fn Fact.repeats(self, other: Fact) -> Bool { @deposit == other.deposit and @says == other.says }

@@ -124,7 +124,7 @@ fn check_explanation(
   Limit { is_minimum, years, distance, .. } = try best.first()
   if distance == 0 { return none }
 
-  skip(edit rest, ["{topic} {years} years old, because:"])
+  skip(edit rest, ["{topic} {model.in_years(years)} old, because:"])
   links = model.cited(next(edit rest, min(distance, max_links)), facts)
   reached = model.follow(links, deposit, not is_minimum) else panic("the reasons aren't in order")
   goes_on_under = if distance > max_links { some(reached) } else { none }
@@ -147,9 +147,9 @@ fn heading(facts: [Fact], timeline: Timeline, deposit: Int) -> Text {
 
 fn age(timeline: Timeline, event: Int) -> Text {
   match timeline.age_limits(event) {
-    (some(low), some(high)) => "{model.range(low, high)} years old"
-    (some(low), none) => "at least {low} years old"
-    (none, some(high)) => "at most {high} years old"
+    (some(low), some(high)) => "{model.range(low, high)} old"
+    (some(low), none) => "at least {model.in_years(low)} old"
+    (none, some(high)) => "at most {model.in_years(high)} old"
     (none, none) => "age unknown"
   }
 }
