@@ -3,7 +3,7 @@
 import ./conflicts { Conflict }
 import ./drafts { Draft, Outcome, Receipt, Subject }
 import ./protocol { Command }
-import ./records { Deposit, Description, Entry, Label }
+import ./records { Deposit, Description, Entry, in_years, Label }
 import ./refusal { Refusal }
 import ./reply
 
@@ -284,7 +284,7 @@ fn problem(kind: conflicts.Kind) -> Text {
   match kind {
     :order(deposit) => "{deposit} would be older than itself."
     :ages(younger, at_least, older, at_most) => {
-      minimum = "{younger} would be at least {at_least.with_commas()} years old"
+      minimum = "{younger} would be at least {in_years(at_least)} old"
       maximum = "at most {at_most.with_commas()}"
       if younger == older { return "{minimum}, and {maximum}." }
       "{minimum}, but is no older than {older}, which is {maximum}."

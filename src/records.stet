@@ -117,10 +117,12 @@ pub fn Record.is_match_of(self, one: Deposit, other: Deposit) -> Bool {
   (@deposit == one and target == other) or (@deposit == other and target == one)
 }
 
+pub fn in_years(age: Years) -> Text { age.with_noun("year") }
+
 pub fn AgeRange.text(self) -> Text {
-  oldest = @oldest else return "at least {@youngest.with_commas()}"
-  if @youngest == oldest { return oldest.with_commas() }
-  "{@youngest.with_commas()}-{oldest.with_commas()}"
+  oldest = @oldest else return "at least {in_years(@youngest)}"
+  if @youngest == oldest { return in_years(oldest) }
+  "{@youngest.with_commas()}-{oldest.with_commas()} years"
 }
 
 pub fn Record.text(self) -> Text {
@@ -128,9 +130,9 @@ pub fn Record.text(self) -> Text {
     :description(words) => "{@deposit} is described as: {words}"
     :relationship(relation, other) => "{@deposit} {relation.phrase} {other}"
     :sample(Sample { code, range, kind: :plain }) =>
-      "{@deposit} is dated to {range.text()} years by sample {code}"
+      "{@deposit} is dated to {range.text()} by sample {code}"
     :sample(Sample { code, range, kind }) =>
-      "{@deposit} holds {kind.name} sample {code}, dated to {range.text()} years"
+      "{@deposit} holds {kind.name} sample {code}, dated to {range.text()}"
   }
 }
 

@@ -1,7 +1,7 @@
 // Words the replies to SEQUENCE and SHOW.
 import ./ages { Age, Side }
 import ./chains
-import ./records { AgeRange, Deposit, Entry, Years }
+import ./records { AgeRange, Deposit, Entry, in_years, Years }
 import ./refusal { Refusal }
 import ./reply
 import ./sequence { Sequence }
@@ -110,9 +110,9 @@ fn limits_on(sequence: Sequence, deposit: Size, age: Age) -> (Years?, Years?) {
 
 fn in_words(limits: (Years?, Years?)) -> Text {
   match limits {
-    (some(low), some(high)) => "{AgeRange { youngest: low, oldest: high }.text()} years old"
-    (some(low), none) => "at least {low.with_commas()} years old"
-    (none, some(high)) => "at most {high.with_commas()} years old"
+    (some(low), some(high)) => "{AgeRange { youngest: low, oldest: high }.text()} old"
+    (some(low), none) => "at least {in_years(low)} old"
+    (none, some(high)) => "at most {in_years(high)} old"
     (none, none) => "age unknown"
   }
 }
@@ -140,7 +140,7 @@ fn explain(sequence: Sequence, deposit: Size, topic: Topic, max_links: Size) -> 
   }
 
   lines.push(reasons.sample.text())
-  ["{topic.phrase} {reasons.years.with_commas()} years old, because:"] + indented(lines)
+  ["{topic.phrase} {in_years(reasons.years)} old, because:"] + indented(lines)
 }
 
 fn same_as(sequence: Sequence, deposit: Size) -> List<Text> {
