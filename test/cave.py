@@ -1,5 +1,6 @@
 """Starts the built server and fills it, for the scripts that need a large cave."""
 import os
+import pathlib
 import socket
 import subprocess
 import threading
@@ -52,6 +53,12 @@ def start():
     server = subprocess.Popen(command, stdout=subprocess.PIPE)
     assert server.stdout.readline().startswith(b"listening on")
     return server
+
+
+def processor_time(server):
+    """In seconds. Unlike the time that passes, a slow disk or a busy machine hardly changes it."""
+    threads = pathlib.Path(f"/proc/{server.pid}/task").glob("*/schedstat")
+    return sum(int(thread.read_text().split()[0]) for thread in threads) / 1e9
 
 
 def fill(client, depth=DEPTH):
