@@ -1,0 +1,71 @@
+#!/usr/bin/env python3
+"""Loads files of many shapes, in which a late sheet has to cost about as much as an early one."""
+import shutil
+
+from cave import load, processor_time, start
+
+SHEETS = 4_000
+
+
+def sample(n, kind=""):
+    return f"SAMPLE S{n}{kind} {10 * n} {10 * n + 50} {kind}"
+
+
+def layer(n, *lines, trench="A"):
+    return [f"SHEET {trench}/{n} Ash", f"ABOVE {trench}/{n + 1}", *lines]
+
+
+def dated_now_and_then(n):
+    return layer(n, sample(n)) if n % 10 == 0 else layer(n)
+
+
+def slow_layer(n):
+    return layer(n, *(f"SAMPLE S{age} {age} {age} SPOT" for age in (10 * n, 10 * n + 5)))
+
+
+def matched_layer(n):
+    return layer(n, f"MATCHES A/{n}", trench="B") if n % 3 == 0 else layer(n, trench="B")
+
+
+ALL, HALF = range(SHEETS), range(SHEETS // 2)
+FILES = {
+    "from the top down": [layer(n, f"CUTS B/{n}", sample(n)) for n in ALL],
+    "from the bottom up": [layer(n, f"CUTS B/{n}", sample(n)) for n in reversed(ALL)],
+    "undated": [layer(n) for n in ALL],
+    "dated now and then": [dated_now_and_then(n) for n in ALL],
+    "of spot samples": [slow_layer(n) for n in ALL],
+    "all on bedrock": [[f"SHEET A/{n}", "ABOVE A/ROCK", sample(n)] for n in ALL],
+    "of matches": [[f"SHEET A/{n}", f"MATCHES B/{n}", f"MATCHES B/{n + 1}"] for n in ALL],
+    "of two trenches at once": [
+        sheet for n in HALF for sheet in (layer(n, f"MATCHES B/{n}", sample(n)), matched_layer(n))
+    ],
+    "of one trench and then another": [*map(dated_now_and_then, HALF), *map(matched_layer, HALF)],
+    "sent twice": 2 * [layer(n, sample(n)) for n in HALF],
+}
+
+
+def seconds_to_load(server, sheets):
+    before = processor_time(server)
+    lines = ["BATCH", *(line for sheet in sheets for line in (*sheet, "SUBMIT")), ""]
+    replies = load("\n".join(lines).encode())
+    assert replies.count("OK Accepted.") + replies.count("OK Nothing changed.") == len(sheets)
+    return processor_time(server) - before
+
+
+too_slow = []
+for name, sheets in FILES.items():
+    server = start()
+    try:
+        quarters = [sheets[at : at + SHEETS // 4] for at in range(0, SHEETS, SHEETS // 4)]
+        first, _, _, last = [seconds_to_load(server, quarter) for quarter in quarters]
+    finally:
+        server.kill()
+        server.wait()
+        shutil.rmtree("data")
+
+    # If a sheet's cost grew with the cave, the last quarter would take seven times the first.
+    print(f"{name}: {first:.2f} s at first, and {last:.2f} s at last")
+    if last > 3 * first:
+        too_slow.append(name)
+
+assert not too_slow, too_slow
