@@ -246,6 +246,28 @@ pub proof fn fewer_agree(fewer: [Entry], more: [Entry]) {
   claim if has_code_twice(fewer) { has_code_twice(more) }
 }
 
+pub proof fn only_relationships_lead(entries: [Entry], added: Entry) {
+  claim every chain: Chain {
+    every from: Deposit {
+      if added.record.finding is not :relationship(_, _)
+          and is_among(chain.entries, entries + [added])
+          and end_of(chain.entries, from) is not none {
+        is_among(chain.entries, entries)
+      }
+    }
+  } by {
+    has_only_relationships(chain.entries, from)
+  }
+}
+
+proof fn has_only_relationships(chain: [Entry], from: Deposit) {
+  claim if end_of(chain, from) is not none {
+    every entry in chain { entry.record.finding is :relationship(_, _) }
+  }
+
+  if chain.size > 0 { has_only_relationships(chain[..chain.size - 1], from) }
+}
+
 // If the records that don't mention a deposit agree, whatever is wrong involves it.
 pub proof fn faults_mention(entries: [Entry], deposit: Deposit) {
   claim if agree_apart_from(entries, deposit) and has_code_twice(entries) {

@@ -1,6 +1,7 @@
 // A change that's being prepared on one connection. Nobody else sees it until it's accepted whole.
 import ./chains { agree, are_matched, is_among, mentions }
 import ./conflicts { Conflict }
+import ./nearby
 import ./records { Deposit, Entry, Finding, is_recorded, Label, Record }
 import ./refusal { Refusal }
 import ./site { Site }
@@ -151,6 +152,13 @@ pub fn submit(edit state: State, draft: Draft) -> Outcome {
   // **Refused only for cause.**
   claim if fails { draft.filled_in(old state).may_be_refused(old state) }
 
+  if draft.repeats_if_harmless(state) is some(repeated) {
+    receipt = draft.accept(edit state, [], [], repeated)
+    proof draft.leaves_standing(old state, state, receipt, draft.proposal(old state))
+    proof chains.fewer_agree(state.accepted(), draft.proposal(old state))
+    return :accepted(receipt)
+  }
+
   standing = state.standing()
   whole = draft.filled_in(state)
   whole.check(state, standing)
@@ -176,6 +184,31 @@ pub fn submit(edit state: State, draft: Draft) -> Outcome {
   proof chains.is_among_more(state.accepted(), site.entries)
   proof draft.subject.rules_out_among_more(site.entries, state.accepted())
   :accepted(receipt)
+}
+
+// Most sheets can be accepted without a look at the whole cave. For those, this returns the records
+// that their lines repeat.
+fn Draft.repeats_if_harmless(self, state: State) -> List<Entry>? {
+  claim if result is some(repeated) {
+    @subject is :sheet(_) and every entry: Entry {
+      not @asks_to_withdraw(entry)
+        and repeated.has(entry) == (state.stands(entry) and is_recorded(@lines, entry.record))
+    }
+  }
+
+  claim if result is not none and agree(state.accepted()) { agree(@proposal(state)) }
+
+  :sheet(deposit) = @subject else return none
+  if not @withdrawals.is_empty() { return none }
+  repeated = @repeated(
+    state.with_role(deposit, :described)
+      + state.with_role(deposit, :sampled)
+      + state.with_role(deposit, :matched)
+      + state.with_role(deposit, :younger)
+  )
+  added = @new_lines(repeated)
+  proof chains.fewer_agree(@proposal(state), state.accepted() + added)
+  if nearby.surely_agree(state, added) { repeated } else { none }
 }
 
 // A renaming gets its lines only as it's submitted, so that it misses no record that others filed.
@@ -253,6 +286,7 @@ pub fn conflict_now(state: State, draft: Draft) -> Conflict? {
     one == other or not are_matched(draft.proposal(state), one, other)
   }
 
+  if draft.repeats_if_harmless(state) is not none { return none }
   whole = draft.filled_in(state)
   site = Site.of(whole.plan(state.standing()).proposed)
   proof whole.leaves_others_agreeing(state, site.entries)

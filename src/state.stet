@@ -2,7 +2,8 @@
 import server/saved_state
 import server/store
 import ./chains
-import ./records { Entry, is_recorded, Label, Record }
+import ./nearby
+import ./records { Deposit, Entry, is_recorded, Label, Record, Role }
 import ./refusal { Refusal }
 import ./sequence { Sequence }
 import ./site { Site }
@@ -12,8 +13,35 @@ pub const max_records = 50_000
 // A withdrawn record stays on file, but no longer counts.
 pub data Filed { record: Record, is_withdrawn: Bool = false }
 
+// These find the records that stand. They aren't saved, but built at each start.
+pub data Indexes { role: store.Index<(Text, Int)> }
+
+pub Indexes is store.Indexes<Int, Filed> {
+  fn add_keys(edit self, _number: Int, filed: Filed) {
+    if filed.is_withdrawn { return }
+    own = filed.record.deposit
+    match filed.record.finding {
+      :description(_) => @role.add(key(own, :described))
+      :sample(_) => @role.add(key(own, :sampled))
+      :relationship(:matches, other) => {
+        @role.add(key(own, :matched))
+        @role.add(key(other, :matched))
+      }
+      :relationship(_, other) => {
+        @role.add(key(own, :younger))
+        @role.add(key(other, :older))
+      }
+    }
+  }
+}
+
+fn key(deposit: Deposit, role: Role) -> (Text, Int) { (deposit, Int(role)) }
+
 // Records are numbered from 1, in the order in which they were accepted.
-pub type State { pub readonly filed: store.Table<Int, Filed> = store.Table(max_rows: max_records) }
+pub type State {
+  pub readonly filed: store.Table<Int, Filed, store.InMemory, Indexes> =
+    store.Table(max_rows: max_records),
+}
 
 pub State is store.Tables
 
@@ -45,7 +73,11 @@ pub State is saved_state.Stored {
       tx.keeps_rule("a record is filed standing, and is withdrawn for good", are_one_way)
     proved require kept_one_way
 
-    has_sequence = after.has_sequence()
+    has_only_grown = after.filed.all_changes(before.filed, (number, _, now) => {
+      number > before.filed.size() or now?.is_withdrawn != false
+    })
+
+    has_sequence = (has_only_grown and after.surely_agrees(before)) or after.has_sequence()
     tx.guard_rule("no deposit is older than itself", has_sequence)
 
     // **The records always agree,** so the rule above never turns a submission back.
@@ -65,6 +97,33 @@ fn State.has_sequence(self) -> Bool {
   proof chains.fewer_agree(standing, @accepted())
   proof chains.fewer_agree(@accepted(), standing)
   Sequence.of(Site.of(standing)) is not none
+}
+
+// Looks only near the records that come after those of `before`, and returns false if it can't
+// tell.
+fn State.surely_agrees(self, before: State) -> Bool {
+  spec has_only_grown = every entry in @accepted() {
+    before.stands(entry) or entry.label.number() > before.filed.size()
+  }
+
+  claim if result and has_only_grown and chains.agree(before.accepted()) {
+    chains.agree(@accepted())
+  }
+
+  added = @filed_after(before.filed.size())
+  proof if has_only_grown { chains.fewer_agree(@accepted(), before.accepted() + added) }
+  nearby.surely_agree(before, added)
+}
+
+fn State.filed_after(self, last: Int) -> List<Entry> {
+  claim every entry: Entry {
+    if @stands(entry) and entry.label.number() > last { result.has(entry) }
+  }
+
+  @filed.all()
+    .after(last)
+    .to_list()
+    .map(row => Entry { label: :filed(row.0), record: row.1.record })
 }
 
 // What the first two rules ask of a change, for the claims of the functions that make one.
@@ -140,6 +199,18 @@ fn State.entries(self, is_withdrawn: Bool) -> List<Entry> {
   }
 
   entries
+}
+
+// The standing records that give a deposit this role.
+pub fn State.with_role(self, deposit: Deposit, role: Role) -> List<Entry> {
+  claim every entry: Entry {
+    result.has(entry) == (@stands(entry) and entry.record.gives_role(deposit, role))
+  }
+
+  @filed
+    .all_with_key(it => it.role, key(deposit, role))
+    .to_list()
+    .map(row => Entry { label: :filed(row.0), record: row.1.record })
 }
 
 pub fn State.check_room(self, count: Size) {

@@ -26,6 +26,11 @@ test "a contradiction can't be saved, even if no search finds it" {
   expect not may_file("A/2 above A/1") and not may_file("A/2 sample T 0 39")
 }
 
+test "a contradiction can't be saved under a number that's out of turn" {
+  loop_back = Filed { record: record_of("A/2 above A/1") }
+  expect not is_allowed(state => state.filed.put(each(0, 9), loop_back))
+}
+
 test "a record can be withdrawn, but not altered or erased" {
   expect is_allowed(state => state.withdraw([:filed(1)]))
   expect not is_allowed(state => state.filed.remove(2))
