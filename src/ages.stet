@@ -17,6 +17,10 @@ pub data Limit { years: Years, dating: Size, link: Size?, was_whole: Bool, dista
 // minimum for just its start, or a maximum for just its end.
 pub data Limits { whole: Limit? = none, partial: Limit? = none }
 
+pub fn Side.opposite(self) -> Side {
+  if self is :at_least { :at_most } else { :at_least }
+}
+
 pub fn Side.source(self, link: Link) -> Size {
   if self is :at_least { link.younger } else { link.older }
 }
@@ -40,7 +44,7 @@ pub fn Side.bound(self, sample: Sample) -> Bound? {
 }
 
 // On either side, a tighter limit has less slack.
-fn Side.slack(self, years: Years) -> Int {
+pub fn Side.slack(self, years: Years) -> Int {
   if self is :at_least { -years } else { years }
 }
 

@@ -1,31 +1,229 @@
 // Checks new records against just those that are near them, so that a sheet costs no more in a
 // large cave than in a small one. It can only say that they agree. If it can't tell, the caller
 // checks the whole cave, which is also where every conflict is found.
-import ./chains { agree }
-import ./records { Entry }
+part nearby_proofs
+
+import ./ages { Side }
+import ./chains { agree, are_matches, Chain, end_of, is_among, leads, step }
+import ./records { Deposit, Entry, Role, Sample, SampleCode, Years }
 import ./state { State }
+
+// A search takes a step for each lookup, and for each record that it reads. It begins with this
+// many, which is enough for most.
+const first_limit = 32
 
 // The records that stand, and some that are about to.
 data Cave { state: read State, added: [Entry] }
-
-spec fn Cave.entries(self) -> [Entry] { @state.accepted() + @added }
 
 // Returns false if it can't tell.
 pub fn surely_agree(state: State, added: [Entry]) -> Bool {
   claim if result and agree(state.accepted()) { agree(state.accepted() + added) }
 
+  // It gives up while it has still cost much less than checking the whole cave will.
+  var spare_steps = 4 * first_limit + state.filed.size() / 16
   for done, entry in added {
     invariant if agree(state.accepted()) { agree(state.accepted() + added[..done]) }
 
-    if not Cave { state, added: added[..done] }.admits(entry) { return false }
+    cave = Cave { state, added: added[..done] }
+    var limit = first_limit
+    while not cave.admits(entry, limit) {
+      limit *= 2
+      if limit > spare_steps { return false }
+      spare_steps -= limit
+    }
   }
 
   true
 }
 
-fn Cave.admits(self, entry: Entry) -> Bool {
+fn Cave.admits(self, entry: Entry, limit: Int) -> Bool {
   claim if result and agree(@entries()) { agree(@entries() + [entry]) }
 
   proof chains.only_relationships_lead(@entries(), entry)
-  entry.record.finding is :description(_)
+  match entry.record.finding {
+    :description(_) => true
+    :sample(sample) => {
+      own = Place { deposit: entry.record.deposit, by_matches: true }
+      var steps = limit
+      proof sample_agrees(@entries(), entry, sample)
+      not @has_code(sample.code)
+        and @can_carry(:at_least, sample, own, edit steps)
+        and @can_carry(:at_most, sample, own, edit steps)
+    }
+    :relationship(_, _) => false
+  }
+}
+
+// Whether the sample's limit on this side can be carried on from a place, and meet no clash.
+fn Cave.can_carry(self, side: Side, sample: Sample, from: Place, edit steps: Int) -> Bool {
+  claim if result and agree(@entries()) { meets_no_clash(@entries(), side, sample, from) }
+
+  bound = side.bound(sample) else return true
+
+  // What's beyond a limit that's as tight already agrees with that one.
+  search = @search(side, from.deposit, edit steps, it => @has_limit(it, side, bound.years))
+  if not search.is_complete { return false }
+  for place in search.places {
+    invariant every seen in search.places {
+      _rest.has(seen) or has_no_clash_at(@entries(), side, sample, from, seen)
+    }
+
+    others = @samples(place.deposit, edit steps) else return false
+    if others.any(it => clashes(side, sample, it, from.by_matches and place.by_matches)) {
+      return false
+    }
+  }
+
+  proof search.finds_every_clash(@entries(), side, sample, from)
+  true
+}
+
+// The first sample's limit is carried to the other's deposit.
+fn clashes(side: Side, sample: Sample, other: Sample, by_matches: Bool) -> Bool {
+  claim result == are_inverted(side, sample, other, by_matches)
+
+  (upper, lower) = if side is :at_least { (sample, other) } else { (other, sample) }
+  minimum = Side.at_least.bound(upper) else return false
+  maximum = Side.at_most.bound(lower) else return false
+  minimum.years > maximum.years and (minimum.is_whole or maximum.is_whole or not by_matches)
+}
+
+// Whether it finds a sample of this deposit, or of a matched one, whose limit is at least as tight.
+fn Cave.has_limit(self, deposit: Deposit, side: Side, years: Years) -> Bool {
+  claim if result { is_limited(@entries(), deposit, side, years) }
+
+  var steps = first_limit
+  for place in @search(side.opposite(), deposit, edit steps, _ => true).places {
+    for sample in @samples(place.deposit, edit steps) else return false {
+      if side.bound(sample) is some(bound) and side.slack(bound.years) <= side.slack(years) {
+        return true
+      }
+    }
+  }
+
+  false
+}
+
+// A deposit, and whether matches alone led to it.
+data Place { deposit: Deposit, by_matches: Bool }
+
+// It isn't complete if it ran out of steps. From its `stops` it followed only matches.
+data Search { places: Set<Place>, stops: Set<Deposit> = Set(), is_complete: Bool = false }
+
+// Goes breadth first, the way that this side's limits are carried.
+fn Cave.search(
+  self,
+  side: Side,
+  from: Deposit,
+  edit steps: Int,
+  is_stop: fn(Deposit) -> Bool,
+) -> Search {
+  // **Nothing invented.**
+  claim every place in result.places {
+    flows(@entries(), side, from, place.deposit, place.by_matches)
+  }
+
+  claim every stop in result.stops { is_stop(stop) }
+
+  // **Nothing missed,** but what's beyond a stop.
+  claim if result.is_complete { result.covers_all(@entries(), side, from) }
+
+  var queue: List<Place> = [Place { deposit: from, by_matches: true }], done = 0
+  var search = Search { places: Set.of(queue) }
+  proof flows_to_itself(@entries(), side, from)
+  while done < queue.size {
+    invariant 0 <= done <= queue.size
+      and search.places.has(Place { deposit: from, by_matches: true })
+    invariant every place: Place { search.places.has(place) == queue.has(place) }
+    invariant every place in search.places {
+      flows(@entries(), side, from, place.deposit, place.by_matches)
+    }
+
+    invariant every stop in search.stops { is_stop(stop) }
+    invariant every at in 0..done { search.goes_on_from(@entries(), side, queue[at]) }
+    invariant not search.is_complete
+
+    here = queue[done]
+    has_stopped = is_stop(here.deposit)
+    if has_stopped { search.stops.add(here.deposit) }
+    onward = @onward(side, here, has_stopped, edit steps) else return search
+    proof flows_onward(@entries(), side, from, here)
+    for place in onward {
+      if search.places.add(place) { queue.push(place) }
+    }
+
+    done += 1
+  }
+
+  proof search.misses_nothing(@entries(), side, from)
+  Search { ..search, is_complete: true }
+}
+
+// The places that are one relationship further on.
+fn Cave.onward(self, side: Side, from: Place, only_matches: Bool, edit steps: Int) -> List<Place>? {
+  claim if result is some(places) {
+    every place in places { is_onward(@entries(), side, from, place) }
+  }
+
+  claim if result is some(places) {
+    every entry in @entries() {
+      every to: Deposit {
+        if passes(entry, side, from.deposit, to)
+            and (chains.is_match(entry.record) or not only_matches) {
+          places.has(Place {
+            deposit: to,
+            by_matches: from.by_matches and chains.is_match(entry.record),
+          })
+        }
+      }
+    }
+  }
+
+  var entries = try @with_role(from.deposit, :matched, edit steps)
+  if not only_matches {
+    entries += try @with_role(
+      from.deposit,
+      if side is :at_least { :younger } else { :older },
+      edit steps,
+    )
+  }
+
+  entries.filter_map(entry => {
+    :relationship(relation, other) = entry.record.finding else return none
+    Place {
+      deposit: if other == from.deposit { entry.record.deposit } else { other },
+      by_matches: from.by_matches and relation is :matches,
+    }
+  })
+}
+
+fn Cave.samples(self, deposit: Deposit, edit steps: Int) -> List<Sample>? {
+  claim if result is some(samples) {
+    every sample: Sample {
+      samples.has(sample) == has_sample(@entries(), deposit, sample)
+    }
+  }
+
+  (try @with_role(deposit, :sampled, edit steps)).filter_map(entry => entry.record.sample())
+}
+
+// Returns none if there are too many for the steps that are left.
+fn Cave.with_role(self, deposit: Deposit, role: Role, edit steps: Int) -> List<Entry>? {
+  claim if result is some(found) {
+    every entry: Entry {
+      found.has(entry) == (@entries().has(entry) and entry.record.gives_role(deposit, role))
+    }
+  }
+
+  added = @added.filter(entry => entry.record.gives_role(deposit, role))
+  cost = 1 + added.size + @state.count_with_role(deposit, role)
+  if cost > steps { return none }
+  steps -= cost
+  @state.with_role(deposit, role) + added
+}
+
+fn Cave.has_code(self, code: SampleCode) -> Bool {
+  claim result or every entry in @entries() { entry.record.sample()?.code != code }
+
+  @state.has_code(code) or @added.any(entry => entry.record.sample()?.code == code)
 }

@@ -110,6 +110,10 @@ pub fn Record.gives_role(self, deposit: Deposit, role: Role) -> Bool {
   }
 }
 
+pub fn Record.sample(self) -> Sample? {
+  if @finding is :sample(sample) { sample } else { none }
+}
+
 pub fn Record.renamed(self, from: Deposit, to: Deposit) -> Record {
   var record = copy self
   if @deposit == from { record.deposit = to }

@@ -3,7 +3,7 @@ import server/saved_state
 import server/store
 import ./chains
 import ./nearby
-import ./records { Deposit, Entry, is_recorded, Label, Record, Role }
+import ./records { Deposit, Entry, is_recorded, Label, Record, Role, SampleCode }
 import ./refusal { Refusal }
 import ./sequence { Sequence }
 import ./site { Site }
@@ -14,7 +14,7 @@ pub const max_records = 50_000
 pub data Filed { record: Record, is_withdrawn: Bool = false }
 
 // These find the records that stand. They aren't saved, but built at each start.
-pub data Indexes { role: store.Index<(Text, Int)> }
+pub data Indexes { role: store.Index<(Text, Int)>, code: store.Index<Text> }
 
 pub Indexes is store.Indexes<Int, Filed> {
   fn add_keys(edit self, _number: Int, filed: Filed) {
@@ -22,7 +22,10 @@ pub Indexes is store.Indexes<Int, Filed> {
     own = filed.record.deposit
     match filed.record.finding {
       :description(_) => @role.add(key(own, :described))
-      :sample(_) => @role.add(key(own, :sampled))
+      :sample(sample) => {
+        @role.add(key(own, :sampled))
+        @code.add(sample.code)
+      }
       :relationship(:matches, other) => {
         @role.add(key(own, :matched))
         @role.add(key(other, :matched))
@@ -211,6 +214,17 @@ pub fn State.with_role(self, deposit: Deposit, role: Role) -> List<Entry> {
     .all_with_key(it => it.role, key(deposit, role))
     .to_list()
     .map(row => Entry { label: :filed(row.0), record: row.1.record })
+}
+
+pub fn State.count_with_role(self, deposit: Deposit, role: Role) -> Int {
+  @filed.count_by(it => it.role, key(deposit, role))
+}
+
+// Whether a sample that stands has this code.
+pub fn State.has_code(self, code: SampleCode) -> Bool {
+  claim result or every entry in @accepted() { entry.record.sample()?.code != code }
+
+  not @filed.all_with_key(it => it.code, code).keys().is_empty()
 }
 
 pub fn State.check_room(self, count: Size) {
