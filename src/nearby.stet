@@ -5,7 +5,7 @@ part nearby_proofs
 
 import ./ages { Side }
 import ./chains { agree, are_matches, Chain, end_of, is_among, leads, step }
-import ./records { Deposit, Entry, Role, Sample, SampleCode, Years }
+import ./records { Deposit, Entry, Record, Role, Sample, SampleCode, Years }
 import ./state { State }
 
 // A search takes a step for each lookup, and for each record that it reads. It begins with this
@@ -17,6 +17,7 @@ data Cave { state: read State, added: [Entry] }
 
 // Returns false if it can't tell.
 pub fn surely_agree(state: State, added: [Entry]) -> Bool {
+  claim terminates
   claim if result and agree(state.accepted()) { agree(state.accepted() + added) }
 
   // It gives up while it has still cost much less than checking the whole cave will.
@@ -27,6 +28,9 @@ pub fn surely_agree(state: State, added: [Entry]) -> Bool {
     cave = Cave { state, added: added[..done] }
     var limit = first_limit
     while not cave.admits(entry, limit) {
+      decreases spare_steps
+      invariant limit >= first_limit and spare_steps >= 0
+
       limit *= 2
       if limit > spare_steps { return false }
       spare_steps -= limit
@@ -50,8 +54,62 @@ fn Cave.admits(self, entry: Entry, limit: Int) -> Bool {
         and @can_carry(:at_least, sample, own, edit steps)
         and @can_carry(:at_most, sample, own, edit steps)
     }
-    :relationship(_, _) => false
+    :relationship(relation, other) => {
+      own = entry.record.deposit
+      is_match = relation is :matches
+      proof relationship_agrees(@entries(), entry, other)
+      @can_link(own, other, is_match, limit)
+        and (not is_match or @can_link(other, own, true, limit))
+    }
   }
+}
+
+// Either end will do, so it's quick if little is new above the younger or below the older.
+fn Cave.can_link(self, younger: Deposit, older: Deposit, is_match: Bool, limit: Int) -> Bool {
+  claim if result and agree(@entries()) {
+    is_safe_link(@entries(), :at_least, younger, older, is_match)
+  }
+
+  proof link_is_safe_both_ways(@entries(), younger, older, is_match)
+  @can_link_from(:at_least, younger, older, is_match, limit)
+    or @can_link_from(:at_most, older, younger, is_match, limit)
+}
+
+// Looks at all that a link from `near` to `far` would newly put beyond `near`.
+fn Cave.can_link_from(
+  self,
+  side: Side,
+  near: Deposit,
+  far: Deposit,
+  is_match: Bool,
+  limit: Int,
+) -> Bool {
+  claim if result and agree(@entries()) { is_safe_link(@entries(), side, near, far, is_match) }
+
+  var steps = limit
+  known = @search(side, near, edit steps, _ => false)
+  steps = limit
+  search = @search(side, far, edit steps, it => known.has_reached(it))
+  if not search.is_complete { return false }
+  for place in search.places {
+    invariant every seen in search.places {
+      _rest.has(seen) or not agree(@entries()) or is_safe_at(@entries(), side, near, is_match, seen)
+    }
+
+    back = Place { deposit: near, by_matches: is_match and place.by_matches }
+    if place.deposit == near and not back.by_matches { return false }
+    samples = @samples(place.deposit, edit steps) else return false
+    for done, sample in samples {
+      invariant every earlier in samples[..done] {
+        not agree(@entries()) or meets_no_clash(@entries(), side.opposite(), earlier, back)
+      }
+
+      if not @can_carry(side.opposite(), sample, back, edit steps) { return false }
+    }
+  }
+
+  proof search.finds_every_risk(@entries(), side, near, far, is_match)
+  true
 }
 
 // Whether the sample's limit on this side can be carried on from a place, and meet no clash.
@@ -110,6 +168,11 @@ data Place { deposit: Deposit, by_matches: Bool }
 // It isn't complete if it ran out of steps. From its `stops` it followed only matches.
 data Search { places: Set<Place>, stops: Set<Deposit> = Set(), is_complete: Bool = false }
 
+fn Search.has_reached(self, deposit: Deposit) -> Bool {
+  @places.has(Place { deposit, by_matches: true })
+    or @places.has(Place { deposit, by_matches: false })
+}
+
 // Goes breadth first, the way that this side's limits are carried.
 fn Cave.search(
   self,
@@ -132,6 +195,7 @@ fn Cave.search(
   var search = Search { places: Set.of(queue) }
   proof flows_to_itself(@entries(), side, from)
   while done < queue.size {
+    decreases steps
     invariant 0 <= done <= queue.size
       and search.places.has(Place { deposit: from, by_matches: true })
     invariant every place: Place { search.places.has(place) == queue.has(place) }
@@ -161,6 +225,7 @@ fn Cave.search(
 
 // The places that are one relationship further on.
 fn Cave.onward(self, side: Side, from: Place, only_matches: Bool, edit steps: Int) -> List<Place>? {
+  claim result is none or 0 <= steps < old steps
   claim if result is some(places) {
     every place in places { is_onward(@entries(), side, from, place) }
   }
@@ -209,6 +274,7 @@ fn Cave.samples(self, deposit: Deposit, edit steps: Int) -> List<Sample>? {
 
 // Returns none if there are too many for the steps that are left.
 fn Cave.with_role(self, deposit: Deposit, role: Role, edit steps: Int) -> List<Entry>? {
+  claim result is none or 0 <= steps < old steps
   claim if result is some(found) {
     every entry: Entry {
       found.has(entry) == (@entries().has(entry) and entry.record.gives_role(deposit, role))

@@ -70,6 +70,30 @@ spec fn is_limited(entries: [Entry], deposit: Deposit, side: Side, years: Years)
   }
 }
 
+// The link would close no loop, and would bring no sample beyond it into a clash.
+spec fn is_safe_link(
+  entries: [Entry],
+  side: Side,
+  near: Deposit,
+  far: Deposit,
+  is_match: Bool,
+) -> Bool {
+  every place: Place {
+    if flows(entries, side, far, place.deposit, place.by_matches) {
+      is_safe_at(entries, side, near, is_match, place)
+    }
+  }
+}
+
+spec fn is_safe_at(entries: [Entry], side: Side, near: Deposit, is_match: Bool, at: Place) -> Bool {
+  back = Place { deposit: near, by_matches: is_match and at.by_matches }
+  (at.deposit != near or back.by_matches) and every entry in entries {
+    if entry.record.deposit == at.deposit and entry.record.finding is :sample(sample) {
+      meets_no_clash(entries, side.opposite(), sample, back)
+    }
+  }
+}
+
 spec fn is_onward(entries: [Entry], side: Side, from: Place, to: Place) -> Bool {
   any entry in entries {
     passes(entry, side, from.deposit, to.deposit)
@@ -332,5 +356,338 @@ proof fn sample_agrees(entries: [Entry], added: Entry, sample: Sample) {
     chains.leads_by(entries, between, upper.deposit)
     prove flows(entries, :at_least, upper.deposit, lower.deposit, are_matches(between.entries))
     prove flows(entries, :at_most, lower.deposit, upper.deposit, are_matches(between.entries))
+  }
+}
+
+proof fn Search.finds_every_risk(
+  self,
+  entries: [Entry],
+  side: Side,
+  near: Deposit,
+  far: Deposit,
+  is_match: Bool,
+) {
+  require @covers_all(entries, side, far)
+  require every place in @places {
+    not agree(entries) or is_safe_at(entries, side, near, is_match, place)
+  }
+
+  require every stop in @stops {
+    flows(entries, side, near, stop, true) or flows(entries, side, near, stop, false)
+  }
+
+  claim if agree(entries) { is_safe_link(entries, side, near, far, is_match) }
+
+  prove every stop in @stops {
+    every place: Place {
+      if agree(entries) and flows(entries, side, stop, place.deposit, false) {
+        is_safe_at(entries, side, near, is_match, place)
+      }
+    }
+  } by {
+    flows_on(
+      entries,
+      side,
+      near,
+      stop,
+      place.deposit,
+      flows(entries, side, near, stop, true),
+      false,
+    )
+    is_safe_if_known(entries, side, near, is_match, place)
+  }
+}
+
+// A link changes nothing for a deposit that's beyond `near` already.
+proof fn is_safe_if_known(entries: [Entry], side: Side, near: Deposit, is_match: Bool, at: Place) {
+  require agree(entries), flows(entries, side, near, at.deposit, false)
+  claim is_safe_at(entries, side, near, is_match, at)
+
+  prove at.deposit != near
+  prove every beyond in entries {
+    every behind in entries {
+      every by_matches: Bool {
+        if beyond.record.deposit == at.deposit
+            and beyond.record.finding is :sample(one)
+            and behind.record.finding is :sample(other)
+            and flows(entries, side.opposite(), near, behind.record.deposit, by_matches) {
+          not are_inverted(side.opposite(), one, other, false)
+        }
+      }
+    }
+  } by {
+    prove flows(entries, side, behind.record.deposit, near, by_matches)
+    flows_on(entries, side, behind.record.deposit, near, at.deposit, by_matches, false)
+    agreeing_samples(entries, side, behind, beyond, false)
+  }
+}
+
+proof fn link_is_safe_both_ways(
+  entries: [Entry],
+  younger: Deposit,
+  older: Deposit,
+  is_match: Bool,
+) {
+  claim if is_safe_link(entries, :at_most, older, younger, is_match) {
+    is_safe_link(entries, :at_least, younger, older, is_match)
+  }
+
+  if is_safe_link(entries, :at_most, older, younger, is_match) {
+    prove every by_matches: Bool {
+      if flows(entries, :at_least, older, younger, by_matches) { is_match and by_matches }
+    } by {
+      prove flows(entries, :at_most, younger, older, by_matches)
+      prove is_safe_at(entries, :at_most, older, is_match, Place { deposit: older, by_matches })
+    }
+
+    prove every upper in entries {
+      every by_matches: Bool {
+        if flows(entries, :at_most, younger, upper.record.deposit, by_matches) {
+          is_safe_at(entries, :at_most, older, is_match, Place {
+            deposit: upper.record.deposit,
+            by_matches,
+          })
+        }
+      }
+    }
+  }
+}
+
+// One deposit would lead to the other by way of a new link.
+spec fn leads_across(
+  entries: [Entry],
+  from: Deposit,
+  younger: Deposit,
+  older: Deposit,
+  to: Deposit,
+  is_match: Bool,
+  by_matches: Bool,
+) -> Bool {
+  any first: Bool {
+    any second: Bool {
+      flows(entries, :at_least, from, younger, first)
+        and flows(entries, :at_least, older, to, second)
+        and by_matches == (first and is_match and second)
+    }
+  }
+}
+
+// Whether it leads there without the new relationship, or by taking it just once.
+spec fn leads_with(
+  entries: [Entry],
+  added: Record,
+  other: Deposit,
+  from: Deposit,
+  to: Deposit,
+  by_matches: Bool,
+) -> Bool {
+  is_match = chains.is_match(added)
+  flows(entries, :at_least, from, to, by_matches)
+    or leads_across(entries, from, added.deposit, other, to, is_match, by_matches)
+    or (is_match and leads_across(entries, from, other, added.deposit, to, true, by_matches))
+}
+
+spec fn closes_no_loop(entries: [Entry], added: Record, other: Deposit) -> Bool {
+  not chains.has_loop(entries)
+    and not flows(entries, :at_least, other, added.deposit, false)
+    and if chains.is_match(added) {
+      not flows(entries, :at_least, added.deposit, other, false)
+    } else {
+      not flows(entries, :at_least, other, added.deposit, true)
+    }
+}
+
+proof fn takes_it_once(
+  entries: [Entry],
+  added: Entry,
+  other: Deposit,
+  chain: [Entry],
+  from: Deposit,
+) {
+  require added.record.points_to(other), closes_no_loop(entries, added.record, other)
+  require is_among(chain, entries + [added])
+  claim if end_of(chain, from) is some(to) {
+    leads_with(entries, added.record, other, from, to, are_matches(chain))
+  }
+
+  flows_to_itself(entries, :at_least, from)
+  if chain.last() is some(last)
+      and end_of(chain[..chain.size - 1], from) is some(before)
+      and end_of(chain, from) is some(to) {
+    rest = chain[..chain.size - 1]
+    takes_it_once(entries, added, other, rest, from)
+    prove are_matches(chain) == (are_matches(rest) and chains.is_match(last.record))
+    if last.record == added.record {
+      goes_on_by_new(entries, added, other, from, before, to, are_matches(rest))
+    } else {
+      flows_along(entries, :at_least, last, before, to)
+      goes_on_by_old(
+        entries,
+        added.record,
+        other,
+        from,
+        before,
+        to,
+        are_matches(rest),
+        chains.is_match(last.record),
+      )
+    }
+  }
+}
+
+proof fn goes_on_by_new(
+  entries: [Entry],
+  added: Entry,
+  other: Deposit,
+  from: Deposit,
+  before: Deposit,
+  to: Deposit,
+  by_matches: Bool,
+) {
+  require added.record.points_to(other), closes_no_loop(entries, added.record, other)
+  require leads_with(entries, added.record, other, from, before, by_matches),
+    step(added.record, before) == to
+  claim leads_with(
+    entries,
+    added.record,
+    other,
+    from,
+    to,
+    by_matches and chains.is_match(added.record),
+  )
+
+  flows_to_itself(entries, :at_least, to)
+  prove not flows(entries, :at_least, before, before, false)
+}
+
+proof fn goes_on_by_old(
+  entries: [Entry],
+  added: Record,
+  other: Deposit,
+  from: Deposit,
+  before: Deposit,
+  to: Deposit,
+  first: Bool,
+  second: Bool,
+) {
+  require leads_with(entries, added, other, from, before, first),
+    flows(entries, :at_least, before, to, second)
+  claim leads_with(entries, added, other, from, to, first and second)
+
+  prove every start: Deposit {
+    every by_matches: Bool {
+      if flows(entries, :at_least, start, before, by_matches) {
+        flows(entries, :at_least, start, to, by_matches and second)
+      }
+    }
+  } by {
+    flows_on(entries, :at_least, start, before, to, by_matches, second)
+  }
+}
+
+// No loop or clash goes across a safe link.
+proof fn nothing_crosses(
+  entries: [Entry],
+  younger: Deposit,
+  older: Deposit,
+  is_match: Bool,
+  top: Record,
+  bottom: Record,
+  by_matches: Bool,
+) {
+  require is_safe_link(entries, :at_least, younger, older, is_match)
+  require records.is_recorded(entries, top), records.is_recorded(entries, bottom)
+  claim if leads_across(entries, top.deposit, younger, older, bottom.deposit, is_match, by_matches)
+      and top.finding is :sample(upper)
+      and bottom.finding is :sample(lower) {
+    not chains.are_inverted(upper, lower, by_matches)
+  }
+
+  prove every first: Bool {
+    flows(entries, :at_least, top.deposit, younger, first)
+      == flows(entries, :at_most, younger, top.deposit, first)
+  }
+
+  prove every second: Bool {
+    if flows(entries, :at_least, older, bottom.deposit, second) {
+      is_safe_at(entries, :at_least, younger, is_match, Place {
+        deposit: bottom.deposit,
+        by_matches: second,
+      })
+    }
+  }
+}
+
+proof fn no_loop_crosses(entries: [Entry], younger: Deposit, older: Deposit, is_match: Bool) {
+  require is_safe_link(entries, :at_least, younger, older, is_match)
+  claim every by_matches: Bool {
+    if flows(entries, :at_least, older, younger, by_matches) { is_match and by_matches }
+  } by {
+    prove is_safe_at(entries, :at_least, younger, is_match, Place { deposit: younger, by_matches })
+  }
+
+  claim every from: Deposit {
+    not leads_across(entries, from, younger, older, from, is_match, false)
+  } by {
+    prove every first: Bool {
+      every second: Bool {
+        if flows(entries, :at_least, from, younger, first)
+            and flows(entries, :at_least, older, from, second) {
+          first and is_match and second
+        }
+      }
+    } by {
+      flows_on(entries, :at_least, older, from, younger, second, first)
+      prove is_safe_at(entries, :at_least, younger, is_match, Place {
+        deposit: younger,
+        by_matches: second and first,
+      })
+    }
+  }
+}
+
+proof fn relationship_agrees(entries: [Entry], added: Entry, other: Deposit) {
+  require added.record.points_to(other)
+
+  spec own = added.record.deposit
+  spec is_match = chains.is_match(added.record)
+  spec is_safe = agree(entries)
+    and is_safe_link(entries, :at_least, own, other, is_match)
+    and (not is_match or is_safe_link(entries, :at_least, other, own, true))
+  claim if is_safe { agree(entries + [added]) }
+
+  if is_safe {
+    no_loop_crosses(entries, own, other, is_match)
+    if is_match { no_loop_crosses(entries, other, own, true) }
+    prove every chain: Chain {
+      every from: Deposit {
+        if is_among(chain.entries, entries + [added]) { not chains.is_loop(chain.entries, from) }
+      }
+    } by {
+      takes_it_once(entries, added, other, chain.entries, from)
+    }
+
+    prove every chain: Chain {
+      if is_among(chain.entries, entries + [added]) and chains.is_clash(chain.entries) { false }
+    } by {
+      top = chain.entries[0].record
+      bottom = chain.entries[chain.entries.size - 1].record
+      between = chain.entries[1..chain.entries.size - 1]
+      takes_it_once(entries, added, other, between, top.deposit)
+      nothing_crosses(entries, own, other, is_match, top, bottom, are_matches(between))
+      if is_match {
+        nothing_crosses(entries, other, own, true, top, bottom, are_matches(between))
+      }
+
+      prove every upper in entries {
+        every lower in entries {
+          if upper.record == top and lower.record == bottom {
+            not flows(entries, :at_least, top.deposit, bottom.deposit, are_matches(between))
+          }
+        }
+      } by {
+        agreeing_samples(entries, :at_least, upper, lower, are_matches(between))
+      }
+    }
   }
 }
