@@ -198,15 +198,13 @@ fn Draft.repeats_if_harmless(self, state: State) -> List<Entry>? {
 
   claim if result is not none and agree(state.accepted()) { agree(@proposal(state)) }
 
-  :sheet(deposit) = @subject else return none
-  if not @withdrawals.is_empty() { return none }
-  repeated = @repeated(
-    state.with_role(deposit, :described)
-      + state.with_role(deposit, :sampled)
-      + state.with_role(deposit, :matched)
-      + state.with_role(deposit, :younger)
-  )
+  if @subject is not :sheet(_) or not @withdrawals.is_empty() { return none }
+  repeated = @lines.flat_map(line => state.with_record(line.record))
   added = @new_lines(repeated)
+  prove every line in @lines {
+    added.has(line) or is_recorded(state.accepted(), line.record)
+  }
+
   proof chains.fewer_agree(@proposal(state), state.accepted() + added)
   if nearby.surely_agree(state, added) { repeated } else { none }
 }

@@ -97,12 +97,12 @@ pub fn Record.mentions(self, deposit: Deposit) -> Bool {
   @deposit == deposit or @points_to(deposit)
 }
 
-// What a record may say of a deposit. The younger of two lies above or cuts the older.
-pub type Role = described | sampled | matched | younger | older
+// What a record may say of a deposit's age. The younger of two lies above or cuts the older.
+pub type Role = sampled | matched | younger | older
 
 pub fn Record.gives_role(self, deposit: Deposit, role: Role) -> Bool {
   match @finding {
-    :description(_) => role is :described and deposit == @deposit
+    :description(_) => false
     :sample(_) => role is :sampled and deposit == @deposit
     :relationship(:matches, other) => role is :matched and (deposit == @deposit or deposit == other)
     :relationship(_, other) =>

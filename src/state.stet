@@ -14,14 +14,19 @@ pub const max_records = 50_000
 pub data Filed { record: Record, is_withdrawn: Bool = false }
 
 // These find the records that stand. They aren't saved, but built at each start.
-pub data Indexes { role: store.Index<(Text, Int)>, code: store.Index<Text> }
+pub data Indexes {
+  role: store.Index<(Text, Int)>,
+  code: store.Index<Text>,
+  gist: store.Index<(Text, Text)>,
+}
 
 pub Indexes is store.Indexes<Int, Filed> {
   fn add_keys(edit self, _number: Int, filed: Filed) {
     if filed.is_withdrawn { return }
+    @gist.add(gist(filed.record))
     own = filed.record.deposit
     match filed.record.finding {
-      :description(_) => @role.add(key(own, :described))
+      :description(_) => {}
       :sample(sample) => {
         @role.add(key(own, :sampled))
         @code.add(sample.code)
@@ -39,6 +44,15 @@ pub Indexes is store.Indexes<Int, Filed> {
 }
 
 fn key(deposit: Deposit, role: Role) -> (Text, Int) { (deposit, Int(role)) }
+
+// Enough of a record to tell it from nearly all others.
+fn gist(record: Record) -> (Text, Text) {
+  match record.finding {
+    :description(words) => (record.deposit, words.first_bytes(records.max_name_size))
+    :relationship(_, other) => (record.deposit, other)
+    :sample(sample) => (record.deposit, sample.code)
+  }
+}
 
 // Records are numbered from 1, in the order in which they were accepted.
 pub type State {
@@ -123,10 +137,7 @@ fn State.filed_after(self, last: Int) -> List<Entry> {
     if @stands(entry) and entry.label.number() > last { result.has(entry) }
   }
 
-  @filed.all()
-    .after(last)
-    .to_list()
-    .map(row => Entry { label: :filed(row.0), record: row.1.record })
+  as_entries(@filed.all().after(last).to_list())
 }
 
 // What the first two rules ask of a change, for the claims of the functions that make one.
@@ -210,10 +221,28 @@ pub fn State.with_role(self, deposit: Deposit, role: Role) -> List<Entry> {
     result.has(entry) == (@stands(entry) and entry.record.gives_role(deposit, role))
   }
 
-  @filed
-    .all_with_key(it => it.role, key(deposit, role))
-    .to_list()
-    .map(row => Entry { label: :filed(row.0), record: row.1.record })
+  as_entries(@filed.all_with_key(it => it.role, key(deposit, role)).to_list())
+}
+
+// The standing records that say just this.
+pub fn State.with_record(self, record: Record) -> List<Entry> {
+  claim every entry: Entry {
+    result.has(entry) == (@stands(entry) and entry.record == record)
+  }
+
+  @with_gist(gist(record)).filter(entry => entry.record == record)
+}
+
+fn State.with_gist(self, wanted: (Text, Text)) -> List<Entry> {
+  claim every entry: Entry {
+    result.has(entry) == (@stands(entry) and gist(entry.record) == wanted)
+  }
+
+  as_entries(@filed.all_with_key(it => it.gist, wanted).to_list())
+}
+
+fn as_entries(rows: [(Int, Filed)]) -> List<Entry> {
+  rows.map(row => Entry { label: :filed(row.0), record: row.1.record })
 }
 
 pub fn State.count_with_role(self, deposit: Deposit, role: Role) -> Int {

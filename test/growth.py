@@ -40,6 +40,7 @@ FILES = {
         sheet for n in HALF for sheet in (layer(n, f"MATCHES B/{n}", sample(n)), matched_layer(n))
     ],
     "of one trench and then another": [*map(dated_now_and_then, HALF), *map(matched_layer, HALF)],
+    "all for one deposit": [[f"SHEET A/1 Lens {n}", f"CUTS B/{n}"] for n in ALL],
     "sent twice": 2 * [layer(n, sample(n)) for n in HALF],
 }
 
