@@ -5,6 +5,7 @@ part nearby_proofs
 
 import ./ages { Side }
 import ./chains { agree, are_matches, Chain, end_of, is_among, leads, step }
+import ./drafts
 import ./records { Deposit, Entry, Record, Role, Sample, SampleCode, Years }
 import ./state { State }
 
@@ -19,6 +20,9 @@ data Cave { state: read State, added: [Entry] }
 pub fn surely_agree(state: State, added: [Entry]) -> Bool {
   claim terminates
   claim if result and agree(state.accepted()) { agree(state.accepted() + added) }
+
+  // Each lookup reads all that's been added, and a renaming may add half a cave.
+  if added.size > drafts.max_lines { return false }
 
   // It gives up while it has still cost much less than checking the whole cave will.
   var spare_steps = 4 * first_limit + state.filed.size() / 16

@@ -5,7 +5,7 @@ One files half a cave again. In the other, half a cave repeats the rest.
 """
 import shutil
 
-from cave import MAX_LINES, MAX_RECORDS, Client, start
+from cave import MAX_LINES, MAX_RECORDS, Client, processor_time, start
 
 HALF = MAX_RECORDS // 2
 OLD, NEW = f"{'T' * 32}/{'1' * 32}", f"{'T' * 32}/{'2' * 32}"
@@ -23,7 +23,9 @@ try:
     cut_half_a_cave(ann, OLD)
     loop = ann.expect([f"RENAME {OLD} {'U' * 32}/{HALF - 1:032}"], "CONFLICT")
     assert len(loop) == 2 and loop[0].startswith(f"#{HALF} ")
+    before = processor_time(server)
     receipt = ann.expect([f"RENAME {OLD} {NEW}"], "OK Accepted.")
+    assert processor_time(server) - before < 10
     assert len(receipt) == MAX_RECORDS + 1
     assert receipt[HALF - 1] == f"#{MAX_RECORDS} {NEW} cuts {'U' * 32}/{HALF - 1:032}"
     ann.expect([f"RENAME {NEW} {OLD}"], "ERR The server has no room")
