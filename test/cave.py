@@ -1,10 +1,14 @@
 """Starts the built server and fills it, for the scripts that need a large cave."""
+import contextlib
 import os
 import pathlib
+import re
+import shutil
 import socket
 import subprocess
 import threading
 import time
+from concurrent.futures import ThreadPoolExecutor
 
 MAX_RECORDS, MAX_LINES = 50_000, 200
 DEPTH = 250
@@ -48,9 +52,9 @@ def load(file):
     return client.lines.read().splitlines()
 
 
-def start():
+def start(**settings):
     command = [os.environ["PROGRAM"], "--listen", f"127.0.0.1:{PORT}", "--data", "data"]
-    server = subprocess.Popen(command, stdout=subprocess.PIPE)
+    server = subprocess.Popen(command, stdout=subprocess.PIPE, env=os.environ | settings)
     assert server.stdout.readline().startswith(b"listening on")
     return server
 
@@ -68,3 +72,36 @@ def fill(client, depth=DEPTH):
         cuts = [f"CUTS {'T' * 32}/{layer:016}{n:016}" for n in range(count)]
         reply = client.send(f"SHEET A/{layer}", f"ABOVE A/{layer + 1}", *cuts, "SUBMIT")
         assert reply[-1] == "OK Accepted.", reply[-1]
+
+
+def padded(trench, name):
+    return f"{trench:_<32}/{name:032}"
+
+
+@contextlib.contextmanager
+def with_least_memory(commands):
+    """Fills an empty cave, and restarts it with the memory that README.md asks for."""
+    readme = (pathlib.Path(__file__).resolve().parent.parent / "README.md").read_text("utf-8")
+    megabytes = re.search(r"allow at least (\d+) MB", readme)[1]
+    server = start()
+    try:
+        replies = load("\n".join(["BATCH", *commands, ""]).encode())
+        assert not any(reply.startswith(("ERR", "CONFLICT", "BYE")) for reply in replies)
+        server.kill()
+        server.wait()
+        server = start(STET_MEMORY=f"{megabytes}M")
+        yield
+    finally:
+        server.kill()
+        server.wait()
+        shutil.rmtree("data")
+
+
+def read_while(read, work):
+    """Calls `read` over and over until `work` is done. Each gets a connection of its own."""
+    with ThreadPoolExecutor() as pool:
+        reader, working = Client(), pool.submit(work, Client())
+        while True:
+            read(reader)
+            if working.done():
+                return working.result()
