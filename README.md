@@ -7,7 +7,9 @@ A TCP dialogue that builds a cave's sequence of deposits from excavators' record
     stet build
     tmp/main --listen 127.0.0.1:7000 --data data
 
-Connect with any line client, such as netcat. There's no sign-in, so listen only where you trust everyone who can connect. If you limit its memory, allow at least 128 MB, or a full cave's reports and its `REVIEW` of a conflict are refused as "too busy". That's enough to rename 25,000 relationships, but 25,000 of the longest descriptions need 512 MB. A rename that runs out of memory ends its connection, and is saved whole or not at all.
+Connect with any line client, such as netcat. There's no sign-in, so listen only where you trust everyone who can connect.
+
+If you limit its memory, allow at least 512 MB. With that, one excavator can read while another submits, in a full cave of the longest names and descriptions. In our runs that sometimes failed with 320 MB, and with 384 MB if the change was a rename of 25,000 descriptions. More excavators at once may need more. With too little, a report waits and then gets `BYE The server is too busy.`, or a connection is reset with no reply, even one that's only submitting. Either loses the open sheet. A change that's cut off is saved whole or not at all, so check it and send it again.
 
 This loads four sheets from bash, and prints their sequence:
 
@@ -171,4 +173,4 @@ A *change* is what you hand in: a sheet, or a `WITHDRAW`, `SEPARATE` or `RENAME`
 **Only tested:**
 - Against a slow model, on random dialogues of three excavators: the printed text of conflicts, receipts, `REVIEW`, `SHOW` and `SEQUENCE`, which withdrawn records `SHOW` lists, that dropped records are tried lowest number first, that renamed ones are filed in their old order, whole sheets after `BATCH`, which explanations are printed and in what order, that a limit names the nearest of the samples that tie, and how dates order unrelated deposits whose starts have the same minimum. Shorter ones run on the whole server, across a power failure.
 - By examples and simulation: reading commands, which refusal `RENAME` gives first, that its repeats need no room, the rest of the wording, excavators who submit at once, and that a change is saved whole and survives a crash or a power loss.
-- On the built server: a cave with all the 50,000 records that there's room for, a resolution of 200 drops in a nearly full one, another of slow layers with 25,000 spot samples, renames of 25,000 records, and this page's commands and dialogues.
+- On the built server: a cave with all the 50,000 records that there's room for, a resolution of 200 drops in a nearly full one, another of slow layers with 25,000 spot samples, renames of 25,000 records, full caves with just the memory that this page asks for, and this page's commands and dialogues.
