@@ -8,7 +8,7 @@
 2. A sheet is turned back only for a real contradiction, and I'm shown the shortest loop of observations that makes it. Dates are turned back just when no starts and ends fit them.
 3. Every age limit names the sample and the relationships behind it. Every explanation leads to the sample that it names, even by way of "then as explained for".
 4. Separating two deposits leaves each with its own standing observations, and no conclusion that depended on the match. It tells me of each withdrawn observation of theirs that no longer counts, apart from their own match, and restores none by itself.
-5. A sheet is accepted whole or not at all. Once I'm told that it's accepted, it survives a crash.
+5. However fast a file loads, a sheet is accepted whole or not at all. Once I'm told that it's accepted, it survives a crash.
 6. Nothing that I recorded is ever altered or erased, and it stops counting only when someone withdraws it. Once withdrawn, it never counts again.
 7. A conflict costs an accepted record only if someone dropped it, and putting it back would make a contradiction or rejoin the separated deposits.
 8. After BATCH, a sheet with a refused line or a conflict saves nothing, and doesn't affect the sheets after its SUBMIT.

@@ -18,6 +18,14 @@ This loads four sheets from bash, and prints their sequence:
 
 Read the replies while you send, as that does, or a large file will stall. The bare `echo` ends the file's last line, in case nothing does. Look through them for `ERR` and `CONFLICT`, since the server skips such a sheet and carries on. A file without `BATCH` is treated as typing, where a refused line still leaves the sheet open without it.
 
+A file that fills the cave with 12,500 sheets, each with a description, two relationships and a sample, loads in about 2.5 s, and half of it in 1.2 s. It's as quick from the bottom layer up, and takes 6 s shuffled. Each sheet is synced to disk, so a slow disk adds to that.
+
+A sheet is checked against just the records near it, where that settles it. Otherwise the whole cave is read, which takes up to 50 ms. So a file that has thousands of these can still take minutes:
+- sheets that meet a conflict, and `SEPARATE`, `WITHDRAW` and `RENAME`
+- samples with many layers between them and the next that's as tight, as when the laboratory's results come after thousands of undated layers
+- relationships that join two deep stacks of layers, with nothing near them yet to say how the two lie
+- samples of a deposit that has hundreds already, or that's matched with hundreds of others
+
 Connect again, and a dialogue might go on like this. You type what follows `>`.
 
     > SHOW A/3
@@ -165,12 +173,12 @@ A *change* is what you hand in: a sheet, or a `WITHDRAW`, `SEPARATE` or `RENAME`
 - That the change handed in is the one you typed is only tested. That includes a sheet's lines, the new name in `RENAME`, and that `WITHDRAW`, `SEPARATE`, `RENAME` and `DROP` are acted on at all.
 - One part of that is proved: a change asks to withdraw a record only if your `WITHDRAW`, `SEPARATE`, `RENAME` or `DROP` named it or its deposits. `CANCEL` forgets the request, and a rename leaves nothing to resolve.
 - Reading a command and wording its reply are only tested. So is the connection's loop, which passes each command, refusal and outcome to the dialogue.
-- The proofs take the store's word for its rows and for saving them, and the store can still refuse a change, as when the disk is full.
-- They're about calls that return. The searches for a conflict are proved to end without a panic. Working out the sequence is proved to end, but that it and the rest never panic is only tested.
+- The proofs take the store's word for its rows, for its indexes and for saving them, and the store can still refuse a change, as when the disk is full.
+- They're about calls that return. The searches for a conflict are proved to end without a panic. Working out the sequence is proved to end, and so is the check of a sheet against the records near it, but that they and the rest never panic is only tested. How long anything takes is only tested.
 
-**Also checked on every change,** as the server runs: that no deposit would be older than itself, that no record is altered or erased, and that no withdrawn one comes back.
+**Also checked on every change,** as the server runs: that no deposit would be older than itself, that no record is altered or erased, and that no withdrawn one comes back. Where it can, the first of those looks only near the new records, and relies on the rest having agreed.
 
 **Only tested:**
 - Against a slow model, on random dialogues of three excavators: the printed text of conflicts, receipts, `REVIEW`, `SHOW` and `SEQUENCE`, which withdrawn records `SHOW` lists, that dropped records are tried lowest number first, that renamed ones are filed in their old order, whole sheets after `BATCH`, which explanations are printed and in what order, that a limit names the nearest of the samples that tie, and how dates order unrelated deposits whose starts have the same minimum. Shorter ones run on the whole server, across a power failure.
 - By examples and simulation: reading commands, which refusal `RENAME` gives first, that its repeats need no room, the rest of the wording, excavators who submit at once, and that a change is saved whole and survives a crash or a power loss.
-- On the built server: a cave with all the 50,000 records that there's room for, a resolution of 200 drops in a nearly full one, another of slow layers with 25,000 spot samples, renames of 25,000 records, full caves with just the memory that this page asks for, and this page's commands and dialogues.
+- On the built server: a cave with all the 50,000 records that there's room for, a resolution of 200 drops in a nearly full one, another of slow layers with 25,000 spot samples, renames of 25,000 records, files of eleven shapes whose last sheets have to load about as fast as their first, files that are cut off at each byte, full caves with just the memory that this page asks for, and this page's commands and dialogues.

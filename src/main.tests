@@ -885,6 +885,18 @@ test "after BATCH, SUBMIT ends a sheet that can't be saved" {
   })
 }
 
+test "whatever fails, each sheet of a file is saved whole or not at all, and a confirmed one is kept" {
+  with_server(() => {
+    sheets = List.filled_by(3, n => "SHEET A/{n} Ash\nABOVE A/{n + 1}\nSAMPLE S{n} {n} 9\nSUBMIT")
+    replies = simulate(() => send("file", "BATCH\n{sheets.join("\n")}"))
+
+    for n in 0..sheets.size {
+      saved = send("reader", "SHOW A/{n}").lines().count(line => line.starts_with("  #"))
+      expect saved == 3 or (saved == 0 and not replies.contains("sample S{n}\nOK Accepted."))
+    }
+  })
+}
+
 test "QUIT tells of an unsaved sheet only after BATCH" {
   with_server(() => {
     expect send("file", "BATCH\nSHEET A/1 Ash\n{each("", "ABOVE ?", "SHEET A/2")}\nQUIT")
