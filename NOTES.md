@@ -1,7 +1,7 @@
 # Notes
 
 ## Open questions
-- **What should RENAME do when giving one deposit the records of both would make a contradiction?** If N/1 lies above N/11, `RENAME N/11 N/1` would put N/1 above itself, and two deposits' dates may clash too. The ticket lists no refusal for that, but rule 1 forbids it. Here RENAME shows the shortest conflict, ending "Nothing was saved.", if none of the ticket's four refusals applies. There's no resolution mode, since a DROP could withdraw a record that never named the old deposit, against rule 10. WITHDRAW one of the records shown, and RENAME again.
+None.
 
 ## Rules that must always hold
 1. The accepted sequence never makes a deposit older than itself, by its relationships or by its dates.
@@ -23,7 +23,7 @@
 - A plain sample puts both ages within its range. With SPOT, the start is at least `youngest` and the end at most `oldest`. With REWORKED, the end is at most `oldest`, and with INTRUSIVE it's at least `youngest`. MORE gives no maximum, and a sample that gives no limit is still recorded.
 - PLAIN isn't a kind that can be typed. A line with a bad kind and another slip is refused for the other.
 - A code with another kind is a sample recorded in two different ways.
-- Anyone who can connect may withdraw a record.
+- Anyone who can connect may withdraw a record. A match that's on both deposits' sheets is two records, and WITHDRAW takes just one.
 - A sheet with no lines records nothing, not even its deposit.
 - Case doesn't matter in commands, kinds, MORE, deposits or sample codes, and names are printed in capitals. A trench, a name or a code has up to 32 letters, digits, dots, hyphens or underscores.
 - A sheet may mention a deposit that has no sheet yet. It's in the sequence, marked so, for as long as a record mentions it.
@@ -38,16 +38,17 @@
 - A separation's receipt ends with the records that were withdrawn before it and name either deposit, lowest number first. It leaves out direct matches of the two, and any record that's repeated by one which stands after the separation.
 - RENAME withdraws each standing record that names the old deposit, on any sheet, and files it again with the new name, in the order of the old numbers. There may be more than a sheet holds. One that would repeat a standing record isn't filed, and needs no room. A description's words, withdrawn records and other people's open sheets stay as they are.
 - RENAME is refused for the first of these: what SEPARATE would be refused for in its wording or with a change open, an old name that no standing record has, a direct match that would be left within one trench, and a full cave. A deposit may otherwise move to another trench.
+- If none of those refusals applies, a rename that would make a contradiction shows its shortest conflict and saves nothing, with no resolution mode.
 - In a rename's conflict, a record that names the old deposit is shown under its present number as it would read, and marked "(once renamed)".
 - SHOW lists a deposit's own withdrawn records, and then those on other sheets that name it, each by number. A deposit that has only withdrawn records is "no longer in the sequence". To restore a record, record it again, and it gets a new number.
-- SEQUENCE puts first the deposit whose start has the greater minimum, counting none as 0. Ties go to the greater maximum for the start, then the greater minimum for the end, and then the greater maximum for the end. No maximum counts as the greatest.
+- SEQUENCE puts first the deposit whose start has the greater minimum, counting none as 0. Ties go to the greater maximum for the start, then the greater minimum for the end, and then the greater maximum for the end. No maximum counts as 4,600,000,000, and ties with a maximum of that.
 - A heading gives the start and the end apart unless their limits are the same in years. A minimum of 0 is a limit, and isn't the same as none.
 - The end's minimum is explained first, and then the start's maximum. The start's minimum and the end's maximum follow, each only if it's tighter than the other age's, or ties from a nearer sample. Any limit is tighter than none.
 - A limit from another deposit's sample is given even to a dated deposit, if it's tighter. Of samples that tie, the nearest is named.
 - SEQUENCE gives the nearest five relationships behind a limit and the sample, and names the deposit under which the rest are listed. SHOW gives them all.
 - Without BATCH, a refused line leaves the sheet open without it. With or without, after any line that begins with the word SHEET, even one that can't be read, the open sheet takes no more lines, and has to be submitted or canceled.
 - After BATCH, any ERR spoils the open sheet, even one for SHOW or another BATCH. Its later lines are answered as usual, and no DROP mends it. SUBMIT ends a sheet even if the cave is full or the save fails. A garbled one, such as `SUBMIT now`, doesn't, so the next sheet is skipped with it.
-- An open sheet or a resolution is lost when its connection ends. A connection is closed after an hour's silence, or if it begins with a line that isn't a command. Blank lines get no reply.
+- An open sheet or a resolution is lost when its connection ends. A connection is closed after an hour's silence, or five minutes after a line was begun and not finished. Until it has given a well-formed command, it's also closed by a line that's too long, isn't UTF-8, has a carriage return inside it, or begins with a word that isn't a command. Blank lines get no reply.
 - A line is refused first for having no newline, then for its length, which counts a byte order mark, then for not being UTF-8, and then for a carriage return between two words. A blank last line with no newline gets no reply, however long it is.
-- A client has to stay connected until it has its replies. Once one can't be delivered, the rest of what it sent is dropped.
+- A client has to stay connected until it has its replies. Once one can't be delivered, the rest of what it sent is dropped. That includes a client that reads nothing of a long reply for a minute, or for a few seconds if memory is short.
 - A line has up to 1,024 bytes, a description 500 bytes, a sheet 200 lines, and the cave 50,000 records, withdrawn ones included, so a full cave can't make room. An age is at most 4,600,000,000 years.

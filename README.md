@@ -105,6 +105,17 @@ If `new` is already in the sequence, it gets the records of both, and none is fi
 
 A deposit may move to another trench, unless that would leave a match within one trench.
 
+## What can cost you work
+
+- Loading a file again records anew whatever was withdrawn from it since, so it undoes a `WITHDRAW`, a `SEPARATE` or a `RENAME`. Send just the sheets that were skipped.
+- `SEPARATE` doesn't bring back a record that you dropped to make room for the match. It lists it, and you can record it again.
+- If a match is on both deposits' sheets, withdrawing one leaves them matched. `SEPARATE` withdraws both.
+- A `RENAME` onto a name that's in use merges the two deposits, and renaming back doesn't part them. A sheet that was open meanwhile still files the old name.
+- Without `BATCH`, the lines after a misspelled `SHEET` go on the sheet that was already open.
+- A cave holds 50,000 records, withdrawn ones included. Once it's full, nothing can be renamed or recorded again.
+- An open sheet is lost with its connection. That ends after an hour's silence, five minutes after you begin a line and don't finish it, or if you stop reading a long reply for a minute, as in a pager.
+- A copy of the data that was taken after a crash, and cut short, may open with fewer records and no clear warning. Check that a copy is whole.
+
 ## The protocol
 
 A command is one line, which ends in a newline, with or without a carriage return. A line with a carriage return between two words is refused, and a byte order mark at the start of a line is ignored. If you close your sending side partway through a line, it gets an `ERR`, and isn't acted on.
