@@ -255,17 +255,7 @@ pub proof fn only_relationships_lead(entries: [Entry], added: Entry) {
         is_among(chain.entries, entries)
       }
     }
-  } by {
-    has_only_relationships(chain.entries, from)
   }
-}
-
-proof fn has_only_relationships(chain: [Entry], from: Deposit) {
-  claim if end_of(chain, from) is not none {
-    every entry in chain { entry.record.finding is :relationship(_, _) }
-  }
-
-  if chain.size > 0 { has_only_relationships(chain[..chain.size - 1], from) }
 }
 
 // If the records that don't mention a deposit agree, whatever is wrong involves it.

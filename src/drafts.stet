@@ -154,7 +154,6 @@ pub fn submit(edit state: State, draft: Draft) -> Outcome {
 
   if draft.repeats_if_harmless(state) is some(repeated) {
     receipt = draft.accept(edit state, [], [], repeated)
-    proof draft.leaves_standing(old state, state, receipt, draft.proposal(old state))
     proof chains.fewer_agree(state.accepted(), draft.proposal(old state))
     return :accepted(receipt)
   }

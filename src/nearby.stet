@@ -33,7 +33,6 @@ pub fn surely_agree(state: State, added: [Entry]) -> Bool {
     var limit = first_limit
     while not cave.admits(entry, limit) {
       decreases spare_steps
-      invariant limit >= first_limit and spare_steps >= 0
 
       limit *= 2
       if limit > spare_steps { return false }

@@ -286,6 +286,7 @@ proof fn agreeing_samples(
       and are_inverted(side, first, second, by_matches) {
     not agree(entries)
   } by {
+    // The upper sample goes first.
     if side is :at_least {
       chains.samples_clash(entries, one, other, by_matches)
     } else {
@@ -342,21 +343,6 @@ proof fn sample_agrees(entries: [Entry], added: Entry, sample: Sample) {
   }
 
   chains.only_relationships_lead(entries, added)
-  prove every chain: Chain {
-    if is_among(chain.entries, entries + [added]) and chains.is_clash(chain.entries) {
-      chains.has_clash(entries)
-        or not meets_no_clash(entries, :at_least, sample, own)
-        or not meets_no_clash(entries, :at_most, sample, own)
-    }
-  } by {
-    upper = chain.entries[0].record
-    lower = chain.entries[chain.entries.size - 1].record
-    between = Chain { entries: chain.entries[1..chain.entries.size - 1] }
-    prove is_among(between.entries, entries + [added])
-    chains.leads_by(entries, between, upper.deposit)
-    prove flows(entries, :at_least, upper.deposit, lower.deposit, are_matches(between.entries))
-    prove flows(entries, :at_most, lower.deposit, upper.deposit, are_matches(between.entries))
-  }
 }
 
 proof fn Search.finds_every_risk(
@@ -403,7 +389,6 @@ proof fn is_safe_if_known(entries: [Entry], side: Side, near: Deposit, is_match:
   require agree(entries), flows(entries, side, near, at.deposit, false)
   claim is_safe_at(entries, side, near, is_match, at)
 
-  prove at.deposit != near
   prove every beyond in entries {
     every behind in entries {
       every by_matches: Bool {
@@ -416,7 +401,6 @@ proof fn is_safe_if_known(entries: [Entry], side: Side, near: Deposit, is_match:
       }
     }
   } by {
-    prove flows(entries, side, behind.record.deposit, near, by_matches)
     flows_on(entries, side, behind.record.deposit, near, at.deposit, by_matches, false)
     agreeing_samples(entries, side, behind, beyond, false)
   }
@@ -435,9 +419,6 @@ proof fn link_is_safe_both_ways(
   if is_safe_link(entries, :at_most, older, younger, is_match) {
     prove every by_matches: Bool {
       if flows(entries, :at_least, older, younger, by_matches) { is_match and by_matches }
-    } by {
-      prove flows(entries, :at_most, younger, older, by_matches)
-      prove is_safe_at(entries, :at_most, older, is_match, Place { deposit: older, by_matches })
     }
 
     prove every upper in entries {
@@ -510,13 +491,11 @@ proof fn takes_it_once(
     leads_with(entries, added.record, other, from, to, are_matches(chain))
   }
 
-  flows_to_itself(entries, :at_least, from)
   if chain.last() is some(last)
       and end_of(chain[..chain.size - 1], from) is some(before)
       and end_of(chain, from) is some(to) {
     rest = chain[..chain.size - 1]
     takes_it_once(entries, added, other, rest, from)
-    prove are_matches(chain) == (are_matches(rest) and chains.is_match(last.record))
     if last.record == added.record {
       goes_on_by_new(entries, added, other, from, before, to, are_matches(rest))
     } else {
@@ -602,28 +581,12 @@ proof fn nothing_crosses(
       and bottom.finding is :sample(lower) {
     not chains.are_inverted(upper, lower, by_matches)
   }
-
-  prove every first: Bool {
-    flows(entries, :at_least, top.deposit, younger, first)
-      == flows(entries, :at_most, younger, top.deposit, first)
-  }
-
-  prove every second: Bool {
-    if flows(entries, :at_least, older, bottom.deposit, second) {
-      is_safe_at(entries, :at_least, younger, is_match, Place {
-        deposit: bottom.deposit,
-        by_matches: second,
-      })
-    }
-  }
 }
 
 proof fn no_loop_crosses(entries: [Entry], younger: Deposit, older: Deposit, is_match: Bool) {
   require is_safe_link(entries, :at_least, younger, older, is_match)
   claim every by_matches: Bool {
     if flows(entries, :at_least, older, younger, by_matches) { is_match and by_matches }
-  } by {
-    prove is_safe_at(entries, :at_least, younger, is_match, Place { deposit: younger, by_matches })
   }
 
   claim every from: Deposit {
@@ -638,10 +601,6 @@ proof fn no_loop_crosses(entries: [Entry], younger: Deposit, older: Deposit, is_
       }
     } by {
       flows_on(entries, :at_least, older, from, younger, second, first)
-      prove is_safe_at(entries, :at_least, younger, is_match, Place {
-        deposit: younger,
-        by_matches: second and first,
-      })
     }
   }
 }
@@ -659,6 +618,8 @@ proof fn relationship_agrees(entries: [Entry], added: Entry, other: Deposit) {
   if is_safe {
     no_loop_crosses(entries, own, other, is_match)
     if is_match { no_loop_crosses(entries, other, own, true) }
+
+    // A new loop would have to cross the link, and so would a new clash.
     prove every chain: Chain {
       every from: Deposit {
         if is_among(chain.entries, entries + [added]) { not chains.is_loop(chain.entries, from) }
