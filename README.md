@@ -18,9 +18,9 @@ This loads four sheets from bash, and prints their sequence:
 
 Read the replies while you send, as that does, or a large file will stall. The bare `echo` ends the file's last line, in case nothing does. Look through them for `ERR` and `CONFLICT`, since the server skips such a sheet and carries on. A file without `BATCH` is treated as typing, where a refused line still leaves the sheet open without it.
 
-A file that fills the cave with 12,500 sheets, each with a description, two relationships and a sample, loads in about 2.5 s, and half of it in 1.2 s. It's as quick from the bottom layer up, and takes 6 s shuffled. Each sheet is synced to disk, so a slow disk adds to that.
+A file that fills the cave with 12,500 sheets, each with a description, two relationships and a sample, loads in about 2.5 s, and half of it in 1.2 s. From the bottom layer up it takes up to twice as long, and shuffled it takes 6 s. Each sheet is synced to disk, so a slow disk adds to that.
 
-A sheet is checked against just the records near it, where that settles it. Otherwise the whole cave is read, which takes up to 50 ms. So a file that has thousands of these can still take minutes:
+A sheet is checked against just the records near it, where that settles it. Otherwise the whole cave is read, which takes about 50 ms if it's full. So a file that has thousands of these can still take minutes:
 - sheets that meet a conflict, and `SEPARATE`, `WITHDRAW` and `RENAME`
 - samples with many layers between them and the next that's as tight, as when the laboratory's results come after thousands of undated layers
 - relationships that join two deep stacks of layers, with nothing near them yet to say how the two lie
