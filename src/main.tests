@@ -6,6 +6,7 @@ import ./game { Game }
 with scenarios
 
 const greeting = "OK Cave layer recording. HELP lists the commands.\n"
+const batch_began = "OK Each sheet is now saved whole or skipped."
 
 fn with_server(scenario: fn()) {
   scenarios.run(main, settings: ["--listen", "127.0.0.1:8090"], scenario)
@@ -17,10 +18,28 @@ fn send(connection: Str, lines: Str) -> Text {
   write_bytes(connection, "{lines}\n", 10s).bytes().utf8_lossy().trim_prefix(greeting).trim_end()
 }
 
-// Submits a sheet, and returns the last line of the reply.
-fn submit(connection: Str, lines: [Str]) -> Text {
-  replies = send(connection, "{lines.join("\n")}\nSUBMIT")
+// Sends lines, and returns the last line of the replies.
+fn last_line(connection: Str, lines: Str) -> Text {
+  replies = send(connection, lines)
   replies.lines().last() else ""
+}
+
+// Sends a sheet and SUBMIT, which has to be accepted. Returns the numbers in the receipt.
+fn filed(connection: Str, sheet: Str) -> Text {
+  _ = send(connection, sheet)
+  receipt = send(connection, "SUBMIT")
+  expect receipt.ends_with("\nOK Accepted.")
+  receipt.words().filter(word => word.starts_with("#")).join(" ")
+}
+
+// Sends lines that end in a conflict, and returns the labels that it shows.
+fn shown(connection: Str, lines: Str) -> Text {
+  reply = send(connection, lines).lines().map(line => Text(line))
+  expect reply[reply.size - 1].starts_with("CONFLICT")
+  reply
+    .filter(line => line.starts_with("  +") or line.starts_with("  #"))
+    .map(line => line.trim().cut(' ').0)
+    .join(" ")
 }
 
 // Plays a transcript, in which a line that begins with "> " is sent and the rest are expected.
@@ -32,6 +51,18 @@ fn play(connection: Str, transcript: Str) {
   }
 
   expect heard.join("\n") == transcript
+}
+
+// The first line of each explanation in a reply.
+fn topics(reply: Str) -> List<Text> {
+  reply.lines().filter_map(line => Text(try line.trim().strip_suffix(" years old, because:")))
+}
+
+// A/3 can't lie above A/1, for two reasons.
+fn meet_two_loops() {
+  expect filed("ann", "SHEET A/1\nABOVE A/2\nCUTS A/3") == "#1 #2"
+  expect filed("ann", "SHEET A/2\nABOVE A/3") == "#3"
+  expect last_line("bo", "SHEET A/3\nABOVE A/1\nABOVE A/4\nSUBMIT").starts_with("CONFLICT")
 }
 
 test "a sheet is written, corrected and accepted" {
@@ -75,7 +106,7 @@ test "a sheet is written, corrected and accepted" {
 
 test "an accepted sheet survives a power failure, and sending it again adds nothing" {
   with_server(() => {
-    expect submit("ann", ["SHEET A/1", "ABOVE A/2"]) == "OK Accepted."
+    expect filed("ann", "SHEET A/1\nABOVE A/2") == "#1"
     power_loss()
     start([])
     expect send("bo", "SHEET A/1\n\nABOVE A/2\r\nSUBMIT")
@@ -123,13 +154,6 @@ fn after_refusal(line: [u8]) -> Text {
   reply = send("ann", "ABOVE A/6")
   expect send("ann", "CANCEL") == "OK Canceled."
   reply
-}
-
-// A/3 can't lie above A/1, for two reasons.
-fn meet_two_loops() {
-  expect submit("ann", ["SHEET A/1", "ABOVE A/2", "CUTS A/3"]) == "OK Accepted."
-  expect submit("ann", ["SHEET A/2", "ABOVE A/3"]) == "OK Accepted."
-  expect submit("bo", ["SHEET A/3", "ABOVE A/1", "ABOVE A/4"]).starts_with("CONFLICT")
 }
 
 test "resolution mode shows one loop after another, shortest first" {
@@ -193,9 +217,9 @@ test "a record that was dropped needlessly is kept" {
 
 test "of two dropped records that can't both be kept, the lower number is" {
   with_server(() => {
-    expect submit("ann", ["SHEET A/1", "ABOVE A/2"]) == "OK Accepted."
-    expect submit("ann", ["SHEET A/2", "ABOVE A/3", "CUTS A/3"]) == "OK Accepted."
-    expect submit("bo", ["SHEET A/3", "ABOVE A/1"]).starts_with("CONFLICT")
+    expect filed("ann", "SHEET A/1\nABOVE A/2") == "#1"
+    expect filed("ann", "SHEET A/2\nABOVE A/3\nCUTS A/3") == "#2 #3"
+    expect last_line("bo", "SHEET A/3\nABOVE A/1\nSUBMIT").starts_with("CONFLICT")
     expect send("bo", "DROP #2").contains("  #3 A/2 cuts A/3\nCONFLICT")
 
     // Either of the dropped records would do, once the other route has gone.
@@ -215,9 +239,9 @@ test "of two dropped records that can't both be kept, the lower number is" {
 
 test "a line that repeats a kept record adds nothing, and keeping isn't a change" {
   with_server(() => {
-    expect submit("ann", ["SHEET A/1", "ABOVE A/2", "CUTS A/9"]) == "OK Accepted."
-    expect submit("ann", ["SHEET A/2", "SAMPLE S 10 20"]) == "OK Accepted."
-    expect submit("bo", ["SHEET A/1", "CUTS A/9", "ABOVE A/2", "SAMPLE T 30 40"])
+    expect filed("ann", "SHEET A/1\nABOVE A/2\nCUTS A/9") == "#1 #2"
+    expect filed("ann", "SHEET A/2\nSAMPLE S 10 20") == "#3"
+    expect last_line("bo", "SHEET A/1\nCUTS A/9\nABOVE A/2\nSAMPLE T 30 40\nSUBMIT")
       .starts_with("CONFLICT")
     expect send("bo", "DROP #1").contains("  +2 A/1 lies above A/2\n")
     play(
@@ -249,7 +273,7 @@ test "a resolution that's canceled withdraws nothing" {
     expect send("bo", "DROP #2").contains("CONFLICT")
     expect send("ann", "SHOW A/1") == before
     expect send("bo", "CANCEL") == "OK Canceled."
-    expect submit("bo", ["SHEET A/3", "ABOVE A/4"]) == "OK Accepted."
+    expect filed("bo", "SHEET A/3\nABOVE A/4") == "#4"
     expect send("ann", "SHOW A/1") == before
   })
 }
@@ -257,7 +281,7 @@ test "a resolution that's canceled withdraws nothing" {
 test "when three excavators close a loop at once, exactly one is turned back" {
   with_server(() => {
     verdicts = simulate(only: [], () => tasks.map_index(3, i => {
-      submit("digger-{i}", ["SHEET A/{i}", "ABOVE A/{(i + 1) % 3}"])
+      last_line("digger-{i}", "SHEET A/{i}\nABOVE A/{(i + 1) % 3}\nSUBMIT")
     }))
 
     expect verdicts.count(verdict => verdict == "OK Accepted.") == 2
@@ -268,8 +292,8 @@ test "when three excavators close a loop at once, exactly one is turned back" {
 test "the sequence lists deposits oldest first, and matched ones under one number" {
   with_server(() => {
     expect send("ann", "SEQUENCE") == "OK Nothing is recorded yet."
-    expect submit("ann", ["SHEET A/1 Pit", "CUTS A/2"]) == "OK Accepted."
-    expect submit("bo", ["SHEET B/1", "MATCHES A/2", "ABOVE B/2"]) == "OK Accepted."
+    expect filed("ann", "SHEET A/1 Pit\nCUTS A/2") == "#1 #2"
+    expect filed("bo", "SHEET B/1\nMATCHES A/2\nABOVE B/2") == "#3 #4"
     play(
       "ann",
       """
@@ -295,12 +319,12 @@ test "the sequence lists deposits oldest first, and matched ones under one numbe
 
 test "separating two deposits leaves each with its own observations and no more" {
   with_server(() => {
-    expect submit("ann", ["SHEET A/1", "ABOVE A/2"]) == "OK Accepted."
-    expect submit("bo", ["SHEET B/1", "ABOVE B/2"]) == "OK Accepted."
+    expect filed("ann", "SHEET A/1\nABOVE A/2") == "#1"
+    expect filed("bo", "SHEET B/1\nABOVE B/2") == "#2"
     before = send("ann", "SEQUENCE")
-    expect submit("ann", ["SHEET A/2", "MATCHES B/1"]) == "OK Accepted."
-    expect submit("bo", ["SHEET B/1", "MATCHES A/2"]) == "OK Accepted."
-    expect submit("bo", ["SHEET B/2", "ABOVE A/1"]).starts_with("CONFLICT")
+    expect filed("ann", "SHEET A/2\nMATCHES B/1") == "#3"
+    expect filed("bo", "SHEET B/1\nMATCHES A/2") == "#4"
+    expect last_line("bo", "SHEET B/2\nABOVE A/1\nSUBMIT").starts_with("CONFLICT")
     play(
       "ann",
       """
@@ -333,8 +357,8 @@ test "separating two deposits leaves each with its own observations and no more"
 
 test "deposits that other matches still join aren't separated until one of those is dropped" {
   with_server(() => {
-    expect submit("ann", ["SHEET A/1", "MATCHES B/1", "MATCHES C/1"]) == "OK Accepted."
-    expect submit("ann", ["SHEET B/1", "MATCHES C/1"]) == "OK Accepted."
+    expect filed("ann", "SHEET A/1\nMATCHES B/1\nMATCHES C/1") == "#1 #2"
+    expect filed("ann", "SHEET B/1\nMATCHES C/1") == "#3"
     play(
       "ann",
       """
@@ -358,9 +382,9 @@ test "deposits that other matches still join aren't separated until one of those
 
 test "a separation tells of an earlier record whose repeat it withdraws itself" {
   with_server(() => {
-    expect submit("ann", ["SHEET C/1", "MATCHES A/1"]) == "OK Accepted."
+    expect filed("ann", "SHEET C/1\nMATCHES A/1") == "#1"
     expect send("ann", "WITHDRAW #1").ends_with("OK Accepted.")
-    expect submit("ann", ["SHEET C/1", "MATCHES A/1", "MATCHES B/1"]) == "OK Accepted."
+    expect filed("ann", "SHEET C/1\nMATCHES A/1\nMATCHES B/1") == "#2 #3"
     expect shown("ann", "SEPARATE A/1 B/1") == "#2 #3"
     play(
       "ann",
@@ -376,7 +400,7 @@ test "a separation tells of an earlier record whose repeat it withdraws itself" 
 
 test "a withdrawn record stops counting, and stays on file" {
   with_server(() => {
-    expect submit("ann", ["SHEET A/1", "ABOVE A/22"]) == "OK Accepted."
+    expect filed("ann", "SHEET A/1\nABOVE A/22") == "#1"
     play(
       "ann",
       """
@@ -404,8 +428,8 @@ test "a withdrawn record stops counting, and stays on file" {
 
 test "a rename files the records again on every sheet, and leaves the rest as they are" {
   with_server(() => {
-    expect submit("ann", ["SHEET A/1 Over A/22", "CUTS A/22", "ABOVE A/22"]) == "OK Accepted."
-    expect submit("ann", ["SHEET A/22 Sand of A/22", "MATCHES B/1", "ABOVE A/3"]) == "OK Accepted."
+    expect filed("ann", "SHEET A/1 Over A/22\nCUTS A/22\nABOVE A/22") == "#1 #2 #3"
+    expect filed("ann", "SHEET A/22 Sand of A/22\nMATCHES B/1\nABOVE A/3") == "#4 #5 #6"
     expect send("ann", "WITHDRAW #2").ends_with("OK Accepted.")
     _ = send("bo", "SHEET A/0\nABOVE A/22")
     play(
@@ -435,8 +459,8 @@ test "a rename files the records again on every sheet, and leaves the rest as th
 
 test "a rename to a deposit in the sequence gives it the records of both, and none twice" {
   with_server(() => {
-    expect submit("ann", ["SHEET A/1 Ash", "ABOVE A/2"]) == "OK Accepted."
-    expect submit("ann", ["SHEET A/11", "ABOVE A/2", "CUTS A/2"]) == "OK Accepted."
+    expect filed("ann", "SHEET A/1 Ash\nABOVE A/2") == "#1 #2"
+    expect filed("ann", "SHEET A/11\nABOVE A/2\nCUTS A/2") == "#3 #4"
     play(
       "ann",
       """
@@ -453,9 +477,9 @@ test "a rename to a deposit in the sequence gives it the records of both, and no
 
 test "a rename that's refused changes nothing, and gets the first refusal that applies" {
   with_server(() => {
-    expect submit("ann", ["SHEET A/1", "MATCHES B/1", "ABOVE A/2"]) == "OK Accepted."
+    expect filed("ann", "SHEET A/1\nMATCHES B/1\nABOVE A/2") == "#1 #2"
     before = send("ann", "SEQUENCE")
-    expect submit("bo", ["SHEET A/2", "ABOVE A/1"]).starts_with("CONFLICT")
+    expect last_line("bo", "SHEET A/2\nABOVE A/1\nSUBMIT").starts_with("CONFLICT")
     expect send("bo", "RENAME A/9") == "ERR Write it as: RENAME old new"
     expect send("bo", "RENAME A/9 A9") == send("bo", "SEPARATE A/9 A9")
     expect send("bo", "RENAME A/9 a/9") == "ERR Name two different deposits."
@@ -473,9 +497,9 @@ test "a rename that's refused changes nothing, and gets the first refusal that a
 test "a rename that would make a contradiction shows it, and leaves nothing to resolve" {
   with_server(() => {
     _ = send("ann", each("REVIEW", "BATCH"))
-    expect submit("ann", ["SHEET A/1", "ABOVE A/2", "SAMPLE S 10 20"]) == "OK Accepted."
-    expect submit("ann", ["SHEET A/2", "CUTS A/11"]) == "OK Accepted."
-    expect submit("ann", ["SHEET A/22", "SAMPLE T 1 5"]) == "OK Accepted."
+    expect filed("ann", "SHEET A/1\nABOVE A/2\nSAMPLE S 10 20") == "#1 #2"
+    expect filed("ann", "SHEET A/2\nCUTS A/11") == "#3"
+    expect filed("ann", "SHEET A/22\nSAMPLE T 1 5") == "#4"
     before = send("ann", "SEQUENCE")
     play(
       "ann",
@@ -503,14 +527,14 @@ test "a rename that would make a contradiction shows it, and leaves nothing to r
 
 test "a rename finds a loop that's all on other deposits' sheets" {
   with_server(() => {
-    expect submit("ann", ["SHEET B/1", "MATCHES A/1", "ABOVE A/11"]) == "OK Accepted."
+    expect filed("ann", "SHEET B/1\nMATCHES A/1\nABOVE A/11") == "#1 #2"
     expect shown("ann", "RENAME A/11 A/1") == "#1 #2"
   })
 }
 
 test "when a rename and a sheet come at once, the rename misses no record that's filed before it" {
   with_server(() => {
-    expect submit("ann", ["SHEET A/1", "ABOVE A/22"]) == "OK Accepted."
+    expect filed("ann", "SHEET A/1\nABOVE A/22") == "#1"
     lines = ["RENAME A/22 A/2", "RENAME A/22 A/2", "SHEET A/0\nABOVE A/22\nSUBMIT"]
     replies = simulate(only: [], () => tasks.map_index(3, i => send("digger-{i}", lines[i])))
     renames = replies[..2].join("\n")
@@ -524,8 +548,8 @@ test "when a rename and a sheet come at once, the rename misses no record that's
 
 test "whatever fails, a rename is saved whole or not at all, and a confirmed one is kept" {
   with_server(() => {
-    expect submit("ann", ["SHEET A/1", "ABOVE A/22"]) == "OK Accepted."
-    expect submit("ann", ["SHEET A/22 Sand"]) == "OK Accepted."
+    expect filed("ann", "SHEET A/1\nABOVE A/22") == "#1"
+    expect filed("ann", "SHEET A/22 Sand") == "#2"
     before = send("ann", "SEQUENCE")
     reply = simulate(() => send("ann", "RENAME A/22 A/2"))
 
@@ -537,9 +561,9 @@ test "whatever fails, a rename is saved whole or not at all, and a confirmed one
 
 test "each inferred limit is explained, and goes when the match behind it does" {
   with_server(() => {
-    expect submit("ann", ["SHEET A/1", "ABOVE A/2", "SAMPLE OxA-1 12000 12400"]) == "OK Accepted."
-    expect submit("bo", ["SHEET B/2", "SAMPLE UP-7 58000 62000"]) == "OK Accepted."
-    expect submit("bo", ["SHEET B/1", "CUTS B/2", "MATCHES A/2"]) == "OK Accepted."
+    expect filed("ann", "SHEET A/1\nABOVE A/2\nSAMPLE OxA-1 12000 12400") == "#1 #2"
+    expect filed("bo", "SHEET B/2\nSAMPLE UP-7 58000 62000") == "#3"
+    expect filed("bo", "SHEET B/1\nCUTS B/2\nMATCHES A/2") == "#4 #5"
     play(
       "ann",
       """
@@ -582,10 +606,10 @@ test "each inferred limit is explained, and goes when the match behind it does" 
 test "a long explanation is whole in SHOW, and goes on under another deposit in SEQUENCE" {
   with_server(() => {
     for i in 1..=6 {
-      expect submit("ann", ["SHEET A/{i}", "ABOVE A/{i + 1}"]) == "OK Accepted."
+      expect filed("ann", "SHEET A/{i}\nABOVE A/{i + 1}") == "#{i}"
     }
 
-    expect submit("ann", ["SHEET A/7", "SAMPLE S 5 9"]) == "OK Accepted."
+    expect filed("ann", "SHEET A/7\nSAMPLE S 5 9") == "#7"
     expect send("ann", "SHOW A/1").lines().last_items(3).map(line => line.trim()) == [
       "#6 A/6 lies above A/7",
       "#7 A/7 is dated to 5-9 years by sample S",
@@ -601,15 +625,9 @@ test "a long explanation is whole in SHOW, and goes on under another deposit in 
   })
 }
 
-// The first line of each explanation in a reply.
-fn topics(reply: Str) -> List<Text> {
-  reply.lines().filter_map(line => Text(try line.trim().strip_suffix(" years old, because:")))
-}
-
 test "a deposit may have four explanations, with those of the whole deposit first" {
   with_server(() => {
-    sheet = ["SHEET B/1", "MATCHES A/1", "SAMPLE S 40 50 SPOT", "SAMPLE T 10 90"]
-    expect submit("ann", sheet) == "OK Accepted."
+    expect filed("ann", "SHEET B/1\nMATCHES A/1\nSAMPLE S 40 50 SPOT\nSAMPLE T 10 90") == "#1 #2 #3"
     reply = send("ann", "SHOW A/1")
     expect topics(reply) == ["At least 10", "At most 90", "Start at least 40", "End at most 50"]
     expect reply.ends_with("(no sheet yet): start 40-90 years old, end 10-50 years old")
@@ -618,20 +636,19 @@ test "a deposit may have four explanations, with those of the whole deposit firs
 
 test "a limit on one age that ties with the other's is explained only if its sample is nearer" {
   with_server(() => {
-    expect submit("ann", ["SHEET B/1", "MATCHES A/1", "SAMPLE S 40 50 SPOT"]) == "OK Accepted."
-    expect submit("ann", ["SHEET C/1", "MATCHES B/1", "SAMPLE T 40 50"]) == "OK Accepted."
+    expect filed("ann", "SHEET B/1\nMATCHES A/1\nSAMPLE S 40 50 SPOT") == "#1 #2"
+    expect filed("ann", "SHEET C/1\nMATCHES B/1\nSAMPLE T 40 50") == "#3 #4"
     reply = send("ann", "SHOW A/1")
     expect topics(reply) == ["At least 40", "At most 50", "Start at least 40", "End at most 50"]
     expect reply.ends_with("(no sheet yet): 40-50 years old")
-    expect submit("ann", ["SHEET C/1", "MATCHES A/1"]) == "OK Accepted."
+    expect filed("ann", "SHEET C/1\nMATCHES A/1") == "#5"
     expect topics(send("ann", "SHOW A/1")) == ["At least 40", "At most 50"]
   })
 }
 
 test "even the loosest limit is tighter than none" {
   with_server(() => {
-    expect submit("ann", ["SHEET B/1", "MATCHES A/1", "SAMPLE S 0 4600000000 SPOT"])
-      == "OK Accepted."
+    expect filed("ann", "SHEET B/1\nMATCHES A/1\nSAMPLE S 0 4600000000 SPOT") == "#1 #2"
     reply = send("ann", "SHOW A/1")
     expect topics(reply) == ["Start at least 0", "End at most 4,600,000,000"]
     expect reply.ends_with("start at least 0 years old, end at most 4,600,000,000 years old")
@@ -641,10 +658,10 @@ test "even the loosest limit is tighter than none" {
 // Both samples give A/1's start the same minimum from as near, so only T is explained there.
 test "an explanation that's cut short names a sample that's explained where it goes on" {
   with_server(() => {
-    sheet = ["SHEET B/1", "MATCHES A/1", "SAMPLE S 40 MORE SPOT", "SAMPLE T 40 50 INTRUSIVE"]
-    expect submit("ann", sheet) == "OK Accepted."
+    expect filed("ann", "SHEET B/1\nMATCHES A/1\nSAMPLE S 40 MORE SPOT\nSAMPLE T 40 50 INTRUSIVE")
+      == "#1 #2 #3"
     for i in 1..=5 {
-      expect submit("ann", ["SHEET A/{i}", "ABOVE A/{i + 1}"]) == "OK Accepted."
+      expect filed("ann", "SHEET A/{i}\nABOVE A/{i + 1}") == "#{3 + i}"
     }
 
     printed = send("ann", "SEQUENCE")
@@ -655,15 +672,15 @@ test "an explanation that's cut short names a sample that's explained where it g
 
 test "dates that contradict the layers or each other are resolved like any loop" {
   with_server(() => {
-    expect submit("ann", ["SHEET A/1", "ABOVE A/2", "SAMPLE S 70 80"]) == "OK Accepted."
-    expect submit("ann", ["SHEET A/2", "SAMPLE T 40 50"])
+    expect filed("ann", "SHEET A/1\nABOVE A/2\nSAMPLE S 70 80") == "#1 #2"
+    expect last_line("ann", "SHEET A/2\nSAMPLE T 40 50\nSUBMIT")
       == "CONFLICT A/1 would be at least 70 years old, but is no older than A/2, which is at most 50. "
         + "DROP one of these, or CANCEL."
     expect send("ann", "DROP #2").ends_with("by sample S\nOK Accepted.")
-    expect submit("ann", ["SHEET A/2", "SAMPLE U 51 52"])
+    expect last_line("ann", "SHEET A/2\nSAMPLE U 51 52\nSUBMIT")
       .starts_with("CONFLICT A/2 would be at least 51 years old, and at most 50.")
     expect send("ann", "DROP +1") == "OK Nothing changed."
-    expect submit("ann", ["SHEET A/2", "SAMPLE t 41 49"])
+    expect last_line("ann", "SHEET A/2\nSAMPLE t 41 49\nSUBMIT")
       .starts_with("CONFLICT Sample T would be recorded in two different ways.")
     expect send("ann", "DROP #3").ends_with("OK Accepted.")
     expect send("ann", "SHOW A/1").ends_with("OK A/1: at most 49 years old")
@@ -702,7 +719,8 @@ test "a byte order mark counts toward a line's length, and is otherwise as if it
 test "a sheet that can't be saved stays open, and can be submitted again" {
   with_server(() => {
     set_disk_fault(:full)
-    expect submit("ann", ["SHEET A/1", "ABOVE A/2"]).starts_with("ERR The server couldn't confirm")
+    expect last_line("ann", "SHEET A/1\nABOVE A/2\nSUBMIT")
+      .starts_with("ERR The server couldn't confirm")
     expect send("bo", "SEQUENCE") == "OK Nothing is recorded yet."
     set_disk_fault(:ok)
     expect send("ann", "SUBMIT") == "  #1 A/1 lies above A/2\nOK Accepted."
@@ -730,9 +748,9 @@ test "of sheets that are sent together, each is acknowledged before the next is 
 // This runs many times, with a crash, a power loss or a bad disk at each write in turn.
 test "whatever fails, a resolution is saved whole or not at all, and a confirmed one is kept" {
   with_server(() => {
-    expect submit("ann", ["SHEET A/1", "ABOVE A/2"]) == "OK Accepted."
+    expect filed("ann", "SHEET A/1\nABOVE A/2") == "#1"
     before = send("ann", "SHOW A/1")
-    expect submit("ann", ["SHEET A/2", "ABOVE A/1", "CUTS A/1"]).starts_with("CONFLICT")
+    expect last_line("ann", "SHEET A/2\nABOVE A/1\nCUTS A/1\nSUBMIT").starts_with("CONFLICT")
     reply = simulate(() => send("ann", "DROP #1"))
 
     after = send("reader", "SHOW A/1")
@@ -748,9 +766,9 @@ test "whatever fails, a resolution is saved whole or not at all, and a confirmed
 
 test "a resolution is checked against what others have recorded meanwhile" {
   with_server(() => {
-    expect submit("ann", ["SHEET A/1", "ABOVE A/2"]) == "OK Accepted."
-    expect submit("bo", ["SHEET A/2", "ABOVE A/1"]).starts_with("CONFLICT")
-    expect submit("ann", ["SHEET A/1", "CUTS A/2"]) == "OK Accepted."
+    expect filed("ann", "SHEET A/1\nABOVE A/2") == "#1"
+    expect last_line("bo", "SHEET A/2\nABOVE A/1\nSUBMIT").starts_with("CONFLICT")
+    expect filed("ann", "SHEET A/1\nCUTS A/2") == "#2"
     expect send("bo", "DROP #1").contains("  #2 A/1 cuts A/2\nCONFLICT")
   })
 }
@@ -795,7 +813,7 @@ test "once REVIEW finds a conflict gone, nothing is saved or dropped until it's 
     }
 
     expect send("ann", "SEQUENCE") == before
-    expect submit("ann", ["SHEET A/2", "CUTS A/3"]) == "OK Accepted."
+    expect filed("ann", "SHEET A/2\nCUTS A/3") == "#4"
     expect send("bo", each("REVIEW", "SUBMIT")).contains("  #4 A/2 cuts A/3\nCONFLICT")
     expect send("bo", "DROP +1").ends_with("now: #2 A/1 cuts A/3\nOK Accepted.")
   })
@@ -803,7 +821,7 @@ test "once REVIEW finds a conflict gone, nothing is saved or dropped until it's 
 
 test "a separation's conflict is gone if someone else has separated the deposits" {
   with_server(() => {
-    expect submit("ann", ["SHEET B/1", "MATCHES A/1", "MATCHES C/1"]) == "OK Accepted."
+    expect filed("ann", "SHEET B/1\nMATCHES A/1\nMATCHES C/1") == "#1 #2"
     expect send("bo", "SEPARATE A/1 C/1").contains("CONFLICT")
     expect send("ann", "SEPARATE A/1 B/1").ends_with("OK Accepted.")
     expect send("bo", "REVIEW") == "OK The conflict is gone. SUBMIT or CANCEL this."
@@ -812,7 +830,6 @@ test "a separation's conflict is gone if someone else has separated the deposits
   })
 }
 
-const batch_began = "OK Each sheet is now saved whole or skipped."
 const skipped_a1 = "ERR The sheet for A/1 was skipped, since a line was refused."
 
 test "after BATCH, any refused line costs its own sheet and no other" {
@@ -837,7 +854,7 @@ test "after BATCH, any refused line costs its own sheet and no other" {
       [0xff],
     )
     expect write_bytes("file", concat([slip, "\n"]), 10s).bytes().starts_with("ERR ")
-    expect submit("file", ["ABOVE A/3", "DROP +2", "REVIEW"]) == skipped_a1
+    expect last_line("file", "ABOVE A/3\nDROP +2\nREVIEW\nSUBMIT") == skipped_a1
     expect send("file", "SEQUENCE") == "OK Nothing is recorded yet."
     expect send("file", "SHEET A/6 Sand\nSUBMIT")
       .ends_with("open.\n  #1 A/6 is described as: Sand\nOK Accepted.")
@@ -846,16 +863,16 @@ test "after BATCH, any refused line costs its own sheet and no other" {
 
 test "after BATCH, a refusal outside a sheet or in a canceled one spoils nothing" {
   with_server(() => {
-    expect submit("file", ["BATCH", "SHEET A1", "ABOVE A/2"])
+    expect last_line("file", "BATCH\nSHEET A1\nABOVE A/2\nSUBMIT")
       == "ERR No sheet is open. Begin one with SHEET."
-    expect submit("file", ["SHEET A/1", "ABOVE A/2"]) == "OK Accepted."
-    expect submit("file", ["SHEET A/2", "ABOVE ?", "CANCEL", "SHEET A/2 Sand"]) == "OK Accepted."
+    expect filed("file", "SHEET A/1\nABOVE A/2") == "#1"
+    expect filed("file", "SHEET A/2\nABOVE ?\nCANCEL\nSHEET A/2 Sand") == "#2"
   })
 }
 
 test "after BATCH, a conflict is abandoned, and no DROP answers it" {
   with_server(() => {
-    expect submit("file", ["BATCH", "SHEET B/1", "MATCHES A/1", "MATCHES C/1"]) == "OK Accepted."
+    expect filed("file", "BATCH\nSHEET B/1\nMATCHES A/1\nMATCHES C/1") == "#1 #2"
     before = send("file", "SEQUENCE")
     play(
       "file",
@@ -868,7 +885,7 @@ test "after BATCH, a conflict is abandoned, and no DROP answers it" {
         ERR No sheet is open. Begin one with SHEET.
         """,
     )
-    expect submit("file", ["SHEET A/1 Ash", "ABOVE B/1"])
+    expect last_line("file", "SHEET A/1 Ash\nABOVE B/1\nSUBMIT")
       == "CONFLICT A/1 would be older than itself. Nothing was saved."
     expect send("file", "DROP +2") == "ERR No sheet is open. Begin one with SHEET."
     expect send("file", "SEQUENCE") == before
@@ -878,7 +895,8 @@ test "after BATCH, a conflict is abandoned, and no DROP answers it" {
 test "after BATCH, SUBMIT ends a sheet that can't be saved" {
   with_server(() => {
     set_disk_fault(:full)
-    expect submit("file", ["BATCH", "SHEET A/1 Ash"]).starts_with("ERR The server couldn't confirm")
+    expect last_line("file", "BATCH\nSHEET A/1 Ash\nSUBMIT")
+      .starts_with("ERR The server couldn't confirm")
     set_disk_fault(:ok)
     expect send("file", "SHEET A/2 Sand\nSUBMIT")
       .ends_with("open.\n  #1 A/2 is described as: Sand\nOK Accepted.")
@@ -976,19 +994,9 @@ fn keep_good_observations() {
   type_without_batch()
 }
 
-// Sends lines that end in a conflict, and returns the labels that it shows.
-fn shown(connection: Str, lines: Str) -> Text {
-  reply = send(connection, lines).lines().map(line => Text(line))
-  expect reply[reply.size - 1].starts_with("CONFLICT")
-  reply
-    .filter(line => line.starts_with("  +") or line.starts_with("  #"))
-    .map(line => line.trim().cut(' ').0)
-    .join(" ")
-}
-
 fn keep_a_needless_drop() {
-  expect submit("ann", ["SHEET A/1", "ABOVE A/2", "ABOVE A/3"]) == "OK Accepted."
-  expect submit("ann", ["SHEET A/3", "ABOVE A/2"]) == "OK Accepted."
+  expect filed("ann", "SHEET A/1\nABOVE A/2\nABOVE A/3") == "#1 #2"
+  expect filed("ann", "SHEET A/3\nABOVE A/2") == "#3"
   _ = send("ann", "SHEET A/2 Silt\nABOVE A/1")
   expect shown("ann", "SUBMIT") == "+2 #1"
   expect shown("ann", "DROP #1") == "+2 #2 #3"
@@ -1025,8 +1033,8 @@ fn withdraw_drops_that_are_needed() {
 }
 
 fn keep_a_sample() {
-  expect submit("ann", ["SHEET B/1", "SAMPLE S1 1000 2000", "ABOVE B/2"]) == "OK Accepted."
-  expect submit("ann", ["SHEET B/2", "SAMPLE S2 3000 4000"]) == "OK Accepted."
+  expect filed("ann", "SHEET B/1\nSAMPLE S1 1000 2000\nABOVE B/2") == "#6 #7"
+  expect filed("ann", "SHEET B/2\nSAMPLE S2 3000 4000") == "#8"
   expect shown("ann", "SHEET B/1\nSAMPLE S1 5000 6000\nSUBMIT") == "#6 +1"
   expect shown("ann", "DROP #6") == "+1 #7 #8"
   play(
@@ -1040,8 +1048,8 @@ fn keep_a_sample() {
 }
 
 fn keep_a_match() {
-  expect submit("ann", ["SHEET C/1", "MATCHES D/1", "MATCHES E/1"]) == "OK Accepted."
-  expect submit("ann", ["SHEET D/1", "MATCHES E/1", "MATCHES F/1"]) == "OK Accepted."
+  expect filed("ann", "SHEET C/1\nMATCHES D/1\nMATCHES E/1") == "#9 #10"
+  expect filed("ann", "SHEET D/1\nMATCHES E/1\nMATCHES F/1") == "#11 #12"
   expect shown("ann", "SEPARATE C/1 F/1") == "#9 #12"
   expect shown("ann", "DROP #9") == "#10 #11 #12"
   play(
@@ -1080,9 +1088,9 @@ fn review_a_stale_conflict() {
 
 fn skip_sheets_with_refused_lines() {
   expect send("file", "BATCH") == batch_began
-  expect submit("file", ["SHEET G/1 Ash", "SAMPLE S3 1,000 2,000"])
+  expect last_line("file", "SHEET G/1 Ash\nSAMPLE S3 1,000 2,000\nSUBMIT")
     == "ERR The sheet for G/1 was skipped, since a line was refused."
-  expect submit("file", ["SHEET G/2", "ABOVE G/3", "SHET G/4", "ABOVE G/5"])
+  expect last_line("file", "SHEET G/2\nABOVE G/3\nSHET G/4\nABOVE G/5\nSUBMIT")
     == "ERR The sheet for G/2 was skipped, since a line was refused."
   expect send("file", "SHEET G/6 Sand\nSUBMIT")
     .ends_with("open.\n  #14 G/6 is described as: Sand\nOK Accepted.")
@@ -1133,26 +1141,14 @@ fn date_deposits() {
   list_by_start()
 }
 
-// Submits a sheet that has to be accepted, and returns the numbers of its records.
-fn filed(lines: Str, connection: Str = "di") -> Text {
-  _ = send(connection, lines)
-  receipt = send(connection, "SUBMIT")
-  expect receipt.ends_with("\nOK Accepted.")
-  receipt.words().filter(word => word.starts_with("#")).join(" ")
-}
-
-fn heading(deposit: Str, connection: Str = "di") -> Text {
-  reply = send(connection, "SHOW {deposit}")
-  reply.lines().last() else ""
-}
-
 fn date_a_slow_layer() {
-  expect filed("SHEET J/2\nABOVE J/3\nSAMPLE P1 12000 12400 SPOT\nSAMPLE P2 18000 18600 spot")
+  expect filed("di", "SHEET J/2\nABOVE J/3\nSAMPLE P1 12000 12400 SPOT\nSAMPLE P2 18000 18600 spot")
     == "#17 #18 #19"
-  expect filed("SHEET J/1\nABOVE J/2") == "#20"
-  expect heading("J/1") == "OK J/1: at most 12,400 years old"
+  expect filed("di", "SHEET J/1\nABOVE J/2") == "#20"
+  expect last_line("di", "SHOW J/1") == "OK J/1: at most 12,400 years old"
   expect topics(send("di", "SHOW J/2")).is_empty()
-  expect heading("J/2") == "OK J/2: start at least 18,000 years old, end at most 12,400 years old"
+  expect last_line("di", "SHOW J/2")
+    == "OK J/2: start at least 18,000 years old, end at most 12,400 years old"
   play(
     "di",
     """
@@ -1167,7 +1163,7 @@ fn date_a_slow_layer() {
 }
 
 fn add_samples_that_moved() {
-  expect filed("SHEET J/1\nSAMPLE P3 30000 31000 REWORKED\nSAMPLE P4 2000 2200 INTRUSIVE")
+  expect filed("di", "SHEET J/1\nSAMPLE P3 30000 31000 REWORKED\nSAMPLE P4 2000 2200 INTRUSIVE")
     == "#21 #22"
   play(
     "di",
@@ -1187,7 +1183,7 @@ fn add_samples_that_moved() {
 fn go_beyond_the_method() {
   expect send("di", "SHEET J/3\nSAMPLE P5 48000 MORE\nSUBMIT")
     .ends_with("\n  #23 J/3 is dated to at least 48,000 years by sample P5\nOK Accepted.")
-  expect heading("J/3") == "OK J/3: at least 48,000 years old"
+  expect last_line("di", "SHOW J/3") == "OK J/3: at least 48,000 years old"
   play(
     "di",
     """
@@ -1210,8 +1206,8 @@ fn go_beyond_the_method() {
 }
 
 fn match_a_slow_layer() {
-  expect filed("SHEET K/1\nMATCHES J/2\nSAMPLE P7 9000 9500 SPOT") == "#25 #26"
-  expect heading("J/1") == "OK J/1: 2,000-9,500 years old"
+  expect filed("di", "SHEET K/1\nMATCHES J/2\nSAMPLE P7 9000 9500 SPOT") == "#25 #26"
+  expect last_line("di", "SHOW J/1") == "OK J/1: 2,000-9,500 years old"
   expect send("di", "SHOW J/2").contains("""
       End at most 9,500 years old, because:
           #25 K/1 matches J/2
@@ -1238,8 +1234,9 @@ fn match_a_slow_layer() {
       OK Accepted.
       """,
   )
-  expect heading("J/1") == "OK J/1: 2,000-12,400 years old"
-  expect heading("K/1") == "OK K/1: start at least 9,000 years old, end at most 9,500 years old"
+  expect last_line("di", "SHOW J/1") == "OK J/1: 2,000-12,400 years old"
+  expect last_line("di", "SHOW K/1")
+    == "OK K/1: start at least 9,000 years old, end at most 9,500 years old"
 }
 
 fn clash_with_spot_samples() {
@@ -1270,12 +1267,13 @@ fn clash_with_spot_samples() {
 
 fn touch_a_limit() {
   expect shown("di", "SHEET J/2\nSAMPLE P8 12401 13000 INTRUSIVE\nSUBMIT") == "+1 #18"
-  expect filed("CANCEL\nSHEET J/2\nSAMPLE P8 12400 13000 INTRUSIVE") == "#27"
-  expect heading("J/2") == "OK J/2: start at least 18,000 years old, end 12,400 years old"
+  expect filed("di", "CANCEL\nSHEET J/2\nSAMPLE P8 12400 13000 INTRUSIVE") == "#27"
+  expect last_line("di", "SHOW J/2")
+    == "OK J/2: start at least 18,000 years old, end 12,400 years old"
 }
 
 fn change_a_kind() {
-  expect filed("SHEET M/1\nSAMPLE P9 5000 6000") == "#28"
+  expect filed("di", "SHEET M/1\nSAMPLE P9 5000 6000") == "#28"
   _ = send("di", "SHEET M/1\nSAMPLE P9 5000 6000 REWORKED")
   play(
     "di",
@@ -1326,8 +1324,8 @@ fn put_names_right() {
 }
 
 fn rename_to_an_unused_name() {
-  expect filed("SHEET N/1 Ash\nABOVE N/22", "fay") == "#30 #31"
-  expect filed("SHEET N/22 Sand bagged as N/22\nSAMPLE R1 7000 7400 SPOT", "fay") == "#32 #33"
+  expect filed("fay", "SHEET N/1 Ash\nABOVE N/22") == "#30 #31"
+  expect filed("fay", "SHEET N/22 Sand bagged as N/22\nSAMPLE R1 7000 7400 SPOT") == "#32 #33"
   play(
     "fay",
     """
@@ -1367,14 +1365,14 @@ fn show_what_was_renamed() {
 }
 
 fn rename_to_a_deposit_in_the_sequence() {
-  expect filed("SHEET N/3 Clay", "fay") == "#37"
-  expect filed("SHEET N/2\nABOVE N/33", "fay") == "#38"
+  expect filed("fay", "SHEET N/3 Clay") == "#37"
+  expect filed("fay", "SHEET N/2\nABOVE N/33") == "#38"
   expect send("fay", "RENAME N/33 N/3")
     == "  #39 N/2 lies above N/3\n  Withdrawn: #38 N/2 lies above N/33\nOK Accepted."
   expect send("fay", "SHOW N/3").starts_with("  #37 N/3 is described as: Clay\n")
-  expect heading("N/3", "fay") == "OK N/3: at least 7,000 years old"
+  expect last_line("fay", "SHOW N/3") == "OK N/3: at least 7,000 years old"
 
-  expect filed("SHEET N/11\nABOVE N/2", "fay") == "#40"
+  expect filed("fay", "SHEET N/11\nABOVE N/2") == "#40"
   play(
     "fay",
     """
@@ -1387,7 +1385,7 @@ fn rename_to_a_deposit_in_the_sequence() {
 }
 
 fn rename_across_trenches() {
-  expect filed("SHEET P/1\nMATCHES N/2", "fay") == "#41"
+  expect filed("fay", "SHEET P/1\nMATCHES N/2") == "#41"
   play(
     "fay",
     """
@@ -1401,7 +1399,7 @@ fn rename_across_trenches() {
       OK Accepted.
       """,
   )
-  expect heading("Q/1", "fay")
+  expect last_line("fay", "SHOW Q/1")
     == "OK Q/1: start at least 7,000 years old, end at most 7,400 years old"
   play(
     "fay",
@@ -1440,7 +1438,7 @@ fn rename_more_than_a_sheet_holds() {
   expect send("fay", "BATCH") == batch_began
   var added = "", withdrawn = ""
   for n in 1..=250 {
-    expect filed("SHEET R/{n}\nABOVE R/0", "fay") == "#{42 + n}"
+    expect filed("fay", "SHEET R/{n}\nABOVE R/0") == "#{42 + n}"
     added += "  #{292 + n} R/{n} lies above R/ROCK\n"
     withdrawn += "  Withdrawn: #{42 + n} R/{n} lies above R/0\n"
   }
@@ -1470,7 +1468,7 @@ test "an excavator is told of what a match or a file cost" {
 }
 
 fn tell_what_a_match_cost() {
-  expect filed("SHEET T/1\nSAMPLE T1 5000 6000", "hal") == "#543"
+  expect filed("hal", "SHEET T/1\nSAMPLE T1 5000 6000") == "#543"
   expect shown("hal", "SHEET U/1\nSAMPLE U1 1000 2000\nMATCHES T/1\nSUBMIT").contains("#543")
   play(
     "hal",
@@ -1486,11 +1484,11 @@ fn tell_what_a_match_cost() {
       OK Accepted.
       """,
   )
-  expect heading("T/1", "hal") == "OK T/1 is no longer in the sequence."
+  expect last_line("hal", "SHOW T/1") == "OK T/1 is no longer in the sequence."
 }
 
 fn leave_out_what_was_recorded_again() {
-  expect filed("SHEET T/1\nSAMPLE T1 5000 6000", "ida") == "#546"
+  expect filed("ida", "SHEET T/1\nSAMPLE T1 5000 6000") == "#546"
   expect shown("ida", "SHEET U/1\nMATCHES T/1\nSUBMIT") == "#546 +1 #544"
   expect send("ida", "DROP #544").starts_with("  #547 U/1 matches T/1\n")
   play(
@@ -1529,8 +1527,8 @@ fn ignore_byte_order_marks() {
 }
 
 fn say_one_year() {
-  expect filed("SHEET Y/1\nSAMPLE Y1 1 1\nABOVE Y/2", "mo") == "#553 #554"
-  expect heading("Y/1", "mo") == "OK Y/1: 1 year old"
+  expect filed("mo", "SHEET Y/1\nSAMPLE Y1 1 1\nABOVE Y/2") == "#553 #554"
+  expect last_line("mo", "SHOW Y/1") == "OK Y/1: 1 year old"
   play(
     "mo",
     """
@@ -1542,7 +1540,7 @@ fn say_one_year() {
       OK Y/2 (no sheet yet): at least 1 year old
       """,
   )
-  expect submit("mo", ["SHEET Y/2", "SAMPLE Y2 0 0"])
+  expect last_line("mo", "SHEET Y/2\nSAMPLE Y2 0 0\nSUBMIT")
     == "CONFLICT Y/1 would be at least 1 year old, but is no older than Y/2, which is at most 0. "
       + "DROP one of these, or CANCEL."
   _ = send("mo", "CANCEL\nSHEET Y/3")
