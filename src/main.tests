@@ -1,31 +1,33 @@
-// These tests run the real main on a simulated network, disk and clock.
+// A scene runs the real main on a simulated network, disk and clock, and begins with an empty cave.
+// scenes/ has a file of them for each subject. This one has the helpers that they share, and the
+// random dialogues, which mix the subjects.
 import tasks
 import server/scenarios { power_loss, send_sigterm, set_disk_fault, start, wait, write_bytes }
 import ./game { Game }
 
 with scenarios
 
-const greeting = "OK Cave layer recording. HELP lists the commands.\n"
-const batch_began = "OK Each sheet is now saved whole or skipped."
+pub const greeting = "OK Cave layer recording. HELP lists the commands.\n"
+pub const batch_began = "OK Each sheet is now saved whole or skipped."
 
-fn with_server(scenario: fn()) {
+pub fn with_server(scenario: fn()) {
   scenarios.run(main, settings: ["--listen", "127.0.0.1:8090"], scenario)
 }
 
 // Sends lines on the named connection, which stays open, and returns the replies without the
 // greeting.
-fn send(connection: Str, lines: Str) -> Text {
+pub fn send(connection: Str, lines: Str) -> Text {
   write_bytes(connection, "{lines}\n", 10s).bytes().utf8_lossy().trim_prefix(greeting).trim_end()
 }
 
 // Sends lines, and returns the last line of the replies.
-fn last_line(connection: Str, lines: Str) -> Text {
+pub fn last_line(connection: Str, lines: Str) -> Text {
   replies = send(connection, lines)
   replies.lines().last() else ""
 }
 
 // Sends a sheet and SUBMIT, which has to be accepted. Returns the numbers in the receipt.
-fn filed(connection: Str, sheet: Str) -> Text {
+pub fn filed(connection: Str, sheet: Str) -> Text {
   _ = send(connection, sheet)
   receipt = send(connection, "SUBMIT")
   expect receipt.ends_with("\nOK Accepted.")
@@ -33,7 +35,7 @@ fn filed(connection: Str, sheet: Str) -> Text {
 }
 
 // Sends lines that end in a conflict, and returns the labels that it shows.
-fn shown(connection: Str, lines: Str) -> Text {
+pub fn shown(connection: Str, lines: Str) -> Text {
   reply = send(connection, lines).lines().map(line => Text(line))
   expect reply[reply.size - 1].starts_with("CONFLICT")
   reply
@@ -43,7 +45,7 @@ fn shown(connection: Str, lines: Str) -> Text {
 }
 
 // Plays a transcript, in which a line that begins with "> " is sent and the rest are expected.
-fn play(connection: Str, transcript: Str) {
+pub fn play(connection: Str, transcript: Str) {
   var heard = List<Text>()
   for line in transcript.lines() {
     command = line.strip_prefix("> ") else continue
@@ -54,106 +56,15 @@ fn play(connection: Str, transcript: Str) {
 }
 
 // The first line of each explanation in a reply.
-fn topics(reply: Str) -> List<Text> {
+pub fn topics(reply: Str) -> List<Text> {
   reply.lines().filter_map(line => Text(try line.trim().strip_suffix(" years old, because:")))
 }
 
 // A/3 can't lie above A/1, for two reasons.
-fn meet_two_loops() {
+pub fn meet_two_loops() {
   expect filed("ann", "SHEET A/1\nABOVE A/2\nCUTS A/3") == "#1 #2"
   expect filed("ann", "SHEET A/2\nABOVE A/3") == "#3"
   expect last_line("bo", "SHEET A/3\nABOVE A/1\nABOVE A/4\nSUBMIT").starts_with("CONFLICT")
-}
-
-test "a sheet is written, corrected and accepted" {
-  with_server(
-    () => play(
-      "ann",
-      """
-        > sheet a/1 Brown   sand
-          +1 A/1 is described as: Brown sand
-        OK The sheet for A/1 is open.
-        > ABOVE A/22
-        OK +2 A/1 lies above A/22
-        > DROP +2
-        OK Dropped +2 A/1 lies above A/22
-        > DROP +2
-        ERR The sheet has no line +2.
-        > CUTS A/2
-        OK +3 A/1 cuts A/2
-        > CUTS A/2
-        OK +3 A/1 cuts A/2
-        > MATCHES A/3
-        ERR A deposit can only match one in another trench.
-        > REVIEW
-          +1 A/1 is described as: Brown sand
-          +3 A/1 cuts A/2
-        OK SUBMIT or CANCEL this.
-        > SHOW A/1
-        ERR No record mentions A/1.
-        > SUBMIT
-          #1 A/1 is described as: Brown sand
-          #2 A/1 cuts A/2
-        OK Accepted.
-        > SUBMIT
-        ERR No sheet is open. Begin one with SHEET.
-        > QUIT
-        BYE Goodbye.
-        """,
-    )
-  )
-}
-
-test "an accepted sheet survives a power failure, and sending it again adds nothing" {
-  with_server(() => {
-    expect filed("ann", "SHEET A/1\nABOVE A/2") == "#1"
-    power_loss()
-    start([])
-    expect send("bo", "SHEET A/1\n\nABOVE A/2\r\nSUBMIT")
-      .ends_with("  Already recorded: #1 A/1 lies above A/2\nOK Nothing changed.")
-  })
-}
-
-test "lines meant for a second sheet never land on one that was left open" {
-  with_server(() => {
-    replies = send("ann", "SHEET A/1\nABOVE A/2\nSHEET A/5\nABOVE A/6\nSUBMIT")
-    expect replies.count("ERR SUBMIT or CANCEL the open sheet first.") == 2
-    expect replies.ends_with("first.\n  #1 A/1 lies above A/2\nOK Accepted.")
-  })
-}
-
-test "a second SHEET closes the open sheet even if it can't be read" {
-  with_server(() => {
-    second = each("SHEET A5", "SHEET A/5 {"x".repeat(501)}", "SHEET A/5 {"x".repeat(2_000)}")
-    replies = send("ann", "SHEET A/1\nABOVE A/2\n{each("", "\u{feff}")}{second}\nABOVE A/6\nSUBMIT")
-    expect replies.ends_with("first.\n  #1 A/1 lies above A/2\nOK Accepted.")
-  })
-}
-
-// The refused line may be well formed, misworded, too long or not text at all.
-test "any line that begins with SHEET closes the open sheet, and other slips don't" (
-  rest: List<u8>,
-  is_long: Bool,
-) {
-  with_server(() => {
-    tail = concat([rest.filter(byte => byte != '\n'), if is_long { "x".repeat(2_000) } else { "" }])
-    for start in ["SHEET ", " \tSheet\t", "sheet A/5 "] {
-      expect after_refusal(concat([start, tail])) == "ERR SUBMIT or CANCEL the open sheet first."
-    }
-
-    for start in ["ABOVE ? ", "SHEETS "] {
-      expect after_refusal(concat([start, tail])) == "OK +1 A/1 lies above A/6"
-    }
-  })
-}
-
-// Sends a line that an open sheet has to refuse, and returns the reply to the next observation.
-fn after_refusal(line: [u8]) -> Text {
-  expect send("ann", "SHEET A/1") == "OK The sheet for A/1 is open."
-  expect write_bytes("ann", concat([line, "\n"]), 10s).bytes().starts_with("ERR ")
-  reply = send("ann", "ABOVE A/6")
-  expect send("ann", "CANCEL") == "OK Canceled."
-  reply
 }
 
 test "resolution mode shows one loop after another, shortest first" {
@@ -687,64 +598,6 @@ test "dates that contradict the layers or each other are resolved like any loop"
   })
 }
 
-test "a stranger's first line has to be a command, but an excavator's slip is forgiven" {
-  with_server(() => {
-    reply = write_bytes("stranger", "EHLO cave\nSHOW A/1\n", 1s)
-    expect reply.bytes() == "{greeting}ERR That isn't a command. HELP lists them.\n"
-    expect reply.is_closed()
-
-    expect send("ann", "SHOW A/1") == "ERR No record mentions A/1."
-    expect send("ann", "SHWO A/1") == "ERR That isn't a command. HELP lists them."
-    expect send("ann", "x".repeat(2_000)) == "ERR That line is too long."
-    expect send("ann", "SHOW") == "ERR Write it as: SHOW deposit"
-  })
-}
-
-test "a first line with a carriage return inside it ends the connection, as one that isn't text does" {
-  with_server(() => {
-    reply = write_bytes("file", "BATCH\rSHEET A/1\nSHOW A/1\n", 1s)
-    expect reply.bytes() == "{greeting}ERR That line has a carriage return inside it.\n"
-    expect reply.is_closed()
-  })
-}
-
-test "a byte order mark counts toward a line's length, and is otherwise as if it weren't there" {
-  with_server(() => {
-    expect send("ann", "\u{feff}\n\u{feff}{"SHOW A/1".pad_end(1_021)}")
-      == "ERR No record mentions A/1."
-    expect send("ann", "\u{feff}{"SHOW\rA/1".pad_end(1_022)}") == "ERR That line is too long."
-  })
-}
-
-test "a sheet that can't be saved stays open, and can be submitted again" {
-  with_server(() => {
-    set_disk_fault(:full)
-    expect last_line("ann", "SHEET A/1\nABOVE A/2\nSUBMIT")
-      .starts_with("ERR The server couldn't confirm")
-    expect send("bo", "SEQUENCE") == "OK Nothing is recorded yet."
-    set_disk_fault(:ok)
-    expect send("ann", "SUBMIT") == "  #1 A/1 lies above A/2\nOK Accepted."
-  })
-}
-
-test "of sheets that are sent together, each is acknowledged before the next is saved" {
-  with_server(() => {
-    expect send("ann", "SEQUENCE") == "OK Nothing is recorded yet."
-    set_disk_fault(:slow(1s))
-    sheets = List.filled_by(9, i => "SHEET A/{i} Sand\nSUBMIT\n").join("")
-    var heard = write_bytes("ann", sheets, 1s).bytes().utf8_lossy()
-    wait(3s)
-    heard += write_bytes("ann", "", 100ms).bytes().utf8_lossy()
-    power_loss()
-    set_disk_fault(:ok)
-    start([])
-
-    saved = send("bo", "SEQUENCE").count("Sand")
-    expect 2 <= saved < 9
-    expect saved - 1 <= heard.count("OK Accepted.") <= saved
-  })
-}
-
 // This runs many times, with a crash, a power loss or a bad disk at each write in turn.
 test "whatever fails, a resolution is saved whole or not at all, and a confirmed one is kept" {
   with_server(() => {
@@ -951,18 +804,6 @@ test "when three files close a loop at once, one sheet is skipped and the rest a
     expect replies.count(reply => reply.contains("Nothing was saved.")) == 1
     expect replies.all(reply => reply.ends_with("is described as: Ash\nOK Accepted."))
     expect send("ann", "SEQUENCE").count("lies above") == 2
-  })
-}
-
-test "a silent client is told why it's sent away, and its open sheet isn't accepted" {
-  with_server(() => {
-    expect send("ann", "SHEET A/1\nABOVE A/2").ends_with("OK +1 A/1 lies above A/2")
-    wait(61m, jumps: 10)
-    expect write_bytes("ann", "", 1s).bytes() == "BYE The connection was silent for too long.\n"
-
-    expect send("bo", "SEQUENCE") == "OK Nothing is recorded yet."
-    send_sigterm()
-    expect write_bytes("bo", "", 1s).bytes() == "BYE The server is shutting down.\n"
   })
 }
 

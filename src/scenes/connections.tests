@@ -1,0 +1,46 @@
+// How lines are read, and how a connection ends.
+import server/scenarios { send_sigterm, wait, write_bytes }
+import ../main { greeting, send, with_server }
+
+with scenarios
+
+test "a stranger's first line has to be a command, but an excavator's slip is forgiven" {
+  with_server(() => {
+    reply = write_bytes("stranger", "EHLO cave\nSHOW A/1\n", 1s)
+    expect reply.bytes() == "{greeting}ERR That isn't a command. HELP lists them.\n"
+    expect reply.is_closed()
+
+    expect send("ann", "SHOW A/1") == "ERR No record mentions A/1."
+    expect send("ann", "SHWO A/1") == "ERR That isn't a command. HELP lists them."
+    expect send("ann", "x".repeat(2_000)) == "ERR That line is too long."
+    expect send("ann", "SHOW") == "ERR Write it as: SHOW deposit"
+  })
+}
+
+test "a first line with a carriage return inside it ends the connection, as one that isn't text does" {
+  with_server(() => {
+    reply = write_bytes("file", "BATCH\rSHEET A/1\nSHOW A/1\n", 1s)
+    expect reply.bytes() == "{greeting}ERR That line has a carriage return inside it.\n"
+    expect reply.is_closed()
+  })
+}
+
+test "a byte order mark counts toward a line's length, and is otherwise as if it weren't there" {
+  with_server(() => {
+    expect send("ann", "\u{feff}\n\u{feff}{"SHOW A/1".pad_end(1_021)}")
+      == "ERR No record mentions A/1."
+    expect send("ann", "\u{feff}{"SHOW\rA/1".pad_end(1_022)}") == "ERR That line is too long."
+  })
+}
+
+test "a silent client is told why it's sent away, and its open sheet isn't accepted" {
+  with_server(() => {
+    expect send("ann", "SHEET A/1\nABOVE A/2").ends_with("OK +1 A/1 lies above A/2")
+    wait(61m, jumps: 10)
+    expect write_bytes("ann", "", 1s).bytes() == "BYE The connection was silent for too long.\n"
+
+    expect send("bo", "SEQUENCE") == "OK Nothing is recorded yet."
+    send_sigterm()
+    expect write_bytes("bo", "", 1s).bytes() == "BYE The server is shutting down.\n"
+  })
+}
