@@ -1,0 +1,125 @@
+// WITHDRAW and SEPARATE.
+import server/scenarios
+import ../main { filed, last_line, play, send, shown, with_server }
+
+with scenarios
+
+test "a withdrawn record stops counting, and stays on file" {
+  with_server(() => {
+    expect filed("ann", "SHEET A/1\nABOVE A/22") == "#1"
+    play(
+      "ann",
+      """
+        > WITHDRAW #1
+          Withdrawn: #1 A/1 lies above A/22
+        OK Accepted.
+        > WITHDRAW #1
+        OK Nothing changed.
+        > WITHDRAW #2
+        ERR There's no record #2.
+        > WITHDRAW +1
+        ERR Write it as: WITHDRAW #number
+        > SEQUENCE
+        OK Nothing is recorded yet.
+        > SHOW A/1
+          Withdrawn: #1 A/1 lies above A/22
+        OK A/1 is no longer in the sequence.
+        > SHOW A/22
+          Withdrawn, on another sheet: #1 A/1 lies above A/22
+        OK A/22 is no longer in the sequence.
+        """,
+    )
+  })
+}
+
+test "separating two deposits leaves each with its own observations and no more" {
+  with_server(() => {
+    expect filed("ann", "SHEET A/1\nABOVE A/2") == "#1"
+    expect filed("bo", "SHEET B/1\nABOVE B/2") == "#2"
+    before = send("ann", "SEQUENCE")
+    expect filed("ann", "SHEET A/2\nMATCHES B/1") == "#3"
+    expect filed("bo", "SHEET B/1\nMATCHES A/2") == "#4"
+    expect last_line("bo", "SHEET B/2\nABOVE A/1\nSUBMIT").starts_with("CONFLICT")
+    play(
+      "ann",
+      """
+        > SEPARATE B/1 A/2
+          Withdrawn: #3 A/2 matches B/1
+          Withdrawn: #4 B/1 matches A/2
+        OK Accepted.
+        > SEPARATE B/1 A/2
+        ERR B/1 and A/2 aren't matched.
+        > SEPARATE B/1 b/1
+        ERR Name two different deposits.
+        """,
+    )
+    expect send("ann", "SEQUENCE") == before
+    play(
+      "ann",
+      """
+        > SHOW B/1
+          #2 B/1 lies above B/2
+          Withdrawn: #4 B/1 matches A/2
+          Withdrawn, on another sheet: #3 A/2 matches B/1
+        OK B/1: age unknown
+        """,
+    )
+
+    // Bo's loop depended on the match.
+    expect send("bo", "SUBMIT") == "  #5 B/2 lies above A/1\nOK Accepted."
+  })
+}
+
+test "deposits that other matches still join aren't separated until one of those is dropped" {
+  with_server(() => {
+    expect filed("ann", "SHEET A/1\nMATCHES B/1\nMATCHES C/1") == "#1 #2"
+    expect filed("ann", "SHEET B/1\nMATCHES C/1") == "#3"
+    play(
+      "ann",
+      """
+        > SEPARATE A/1 B/1
+          #2 A/1 matches C/1
+          #3 B/1 matches C/1
+        CONFLICT Other matches would still join A/1 and B/1. DROP one of these, or CANCEL.
+        > DROP #3
+          Withdrawn: #1 A/1 matches B/1
+          Withdrawn: #3 B/1 matches C/1
+        OK Accepted.
+        > SHOW A/1
+          #2 A/1 matches C/1
+          The same deposit as C/1
+          Withdrawn: #1 A/1 matches B/1
+        OK A/1: age unknown
+        """,
+    )
+  })
+}
+
+test "a separation's conflict is gone if someone else has separated the deposits" {
+  with_server(() => {
+    expect filed("ann", "SHEET B/1\nMATCHES A/1\nMATCHES C/1") == "#1 #2"
+    expect send("bo", "SEPARATE A/1 C/1").contains("CONFLICT")
+    expect send("ann", "SEPARATE A/1 B/1").ends_with("OK Accepted.")
+    expect send("bo", "REVIEW") == "OK The conflict is gone. SUBMIT or CANCEL this."
+    expect send("bo", "SUBMIT") == "ERR A/1 and C/1 aren't matched."
+    expect send("bo", "CANCEL") == "OK Canceled."
+  })
+}
+
+test "a separation tells of an earlier record whose repeat it withdraws itself" {
+  with_server(() => {
+    expect filed("ann", "SHEET C/1\nMATCHES A/1") == "#1"
+    expect send("ann", "WITHDRAW #1").ends_with("OK Accepted.")
+    expect filed("ann", "SHEET C/1\nMATCHES A/1\nMATCHES B/1") == "#2 #3"
+    expect shown("ann", "SEPARATE A/1 B/1") == "#2 #3"
+    play(
+      "ann",
+      """
+        > DROP #2
+          Withdrawn: #2 C/1 matches A/1
+          Withdrawn earlier, and not restored: #1 C/1 matches A/1
+        OK Accepted.
+        """,
+    )
+  })
+}
