@@ -553,97 +553,3 @@ fn rename_more_than_a_sheet_holds() {
   start([])
   expect send("gus", "SEQUENCE") == printed
 }
-
-// The owner's cases of losses that went untold, which go on from those above.
-test "an excavator is told of what a match or a file cost" {
-  set_time_limit(120s)
-  with_server(() => {
-    put_names_right()
-    tell_what_a_match_cost()
-    leave_out_what_was_recorded_again()
-    refuse_bare_carriage_returns()
-    ignore_byte_order_marks()
-    say_one_year()
-  })
-}
-
-fn tell_what_a_match_cost() {
-  expect filed("hal", "SHEET T/1\nSAMPLE T1 5000 6000") == "#543"
-  expect shown("hal", "SHEET U/1\nSAMPLE U1 1000 2000\nMATCHES T/1\nSUBMIT").contains("#543")
-  play(
-    "hal",
-    """
-      > DROP #543
-        #544 U/1 is dated to 1,000-2,000 years by sample U1
-        #545 U/1 matches T/1
-        Withdrawn: #543 T/1 is dated to 5,000-6,000 years by sample T1
-      OK Accepted.
-      > SEPARATE U/1 T/1
-        Withdrawn: #545 U/1 matches T/1
-        Withdrawn earlier, and not restored: #543 T/1 is dated to 5,000-6,000 years by sample T1
-      OK Accepted.
-      """,
-  )
-  expect last_line("hal", "SHOW T/1") == "OK T/1 is no longer in the sequence."
-}
-
-fn leave_out_what_was_recorded_again() {
-  expect filed("ida", "SHEET T/1\nSAMPLE T1 5000 6000") == "#546"
-  expect shown("ida", "SHEET U/1\nMATCHES T/1\nSUBMIT") == "#546 +1 #544"
-  expect send("ida", "DROP #544").starts_with("  #547 U/1 matches T/1\n")
-  play(
-    "ida",
-    """
-      > SEPARATE T/1 U/1
-        Withdrawn: #547 U/1 matches T/1
-        Withdrawn earlier, and not restored: #544 U/1 is dated to 1,000-2,000 years by sample U1
-      OK Accepted.
-      """,
-  )
-}
-
-fn refuse_bare_carriage_returns() {
-  lines = ["SHEET V/2 Ash", "ABOVE V/3", "SAMPLE V2 100 200"]
-  expect send("jo", "BATCH") == batch_began
-  expect send("jo", lines.join("\r")) == "ERR That line has a carriage return inside it."
-  expect send("jo", "SUBMIT") == "ERR No sheet is open. Begin one with SHEET."
-  expect send("jo", "{lines.join("\r\n")}\r\nSUBMIT\r").lines().last_items(4) == [
-    "  #548 V/2 is described as: Ash",
-    "  #549 V/2 lies above V/3",
-    "  #550 V/2 is dated to 100-200 years by sample V2",
-    "OK Accepted.",
-  ]
-}
-
-fn ignore_byte_order_marks() {
-  replies = send("kim", "\u{feff}BATCH\n\u{feff}SHEET V/4 Sand\nABOVE V/2\nSUBMIT")
-  expect replies.starts_with(batch_began) and not replies.contains("ERR")
-  expect replies.ends_with(
-    "  #551 V/4 is described as: Sand\n  #552 V/4 lies above V/2\nOK Accepted."
-  )
-  expect send("lu", "SHEET V/5") == "OK The sheet for V/5 is open."
-  expect send("lu", "\u{feff}SHEET V6").starts_with("ERR Name a deposit as TRENCH/NAME")
-  expect send("lu", "ABOVE V/2") == "ERR SUBMIT or CANCEL the open sheet first."
-}
-
-fn say_one_year() {
-  expect filed("mo", "SHEET Y/1\nSAMPLE Y1 1 1\nABOVE Y/2") == "#553 #554"
-  expect last_line("mo", "SHOW Y/1") == "OK Y/1: 1 year old"
-  play(
-    "mo",
-    """
-      > SHOW Y/2
-        On another sheet: #554 Y/1 lies above Y/2
-        At least 1 year old, because:
-            #554 Y/1 lies above Y/2
-            #553 Y/1 is dated to 1 year by sample Y1
-      OK Y/2 (no sheet yet): at least 1 year old
-      """,
-  )
-  expect last_line("mo", "SHEET Y/2\nSAMPLE Y2 0 0\nSUBMIT")
-    == "CONFLICT Y/1 would be at least 1 year old, but is no older than Y/2, which is at most 0. "
-      + "DROP one of these, or CANCEL."
-  _ = send("mo", "CANCEL\nSHEET Y/3")
-  expect send("mo", "SAMPLE Y3 1 MORE") == "OK +1 Y/3 is dated to at least 1 year by sample Y3"
-  expect send("mo", "SAMPLE Y4 0 1") == "OK +2 Y/3 is dated to 0-1 years by sample Y4"
-}

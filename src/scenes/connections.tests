@@ -1,6 +1,6 @@
 // How lines are read, and how a connection ends.
 import server/scenarios { send_sigterm, wait, write_bytes }
-import ../main { greeting, send, with_server }
+import ../main { batch_began, greeting, send, with_server }
 
 with scenarios
 
@@ -22,6 +22,34 @@ test "a first line with a carriage return inside it ends the connection, as one 
     reply = write_bytes("file", "BATCH\rSHEET A/1\nSHOW A/1\n", 1s)
     expect reply.bytes() == "{greeting}ERR That line has a carriage return inside it.\n"
     expect reply.is_closed()
+  })
+}
+
+test "a line may end in a carriage return and a newline, but not in a carriage return alone" {
+  with_server(() => {
+    lines = ["SHEET V/2 Ash", "ABOVE V/3", "SAMPLE V2 100 200"]
+    expect send("file", "BATCH") == batch_began
+    expect send("file", lines.join("\r")) == "ERR That line has a carriage return inside it."
+    expect send("file", "SUBMIT") == "ERR No sheet is open. Begin one with SHEET."
+    expect send("file", "{lines.join("\r\n")}\r\nSUBMIT\r").lines().last_items(4) == [
+      "  #1 V/2 is described as: Ash",
+      "  #2 V/2 lies above V/3",
+      "  #3 V/2 is dated to 100-200 years by sample V2",
+      "OK Accepted.",
+    ]
+  })
+}
+
+test "a byte order mark is ignored at the start of any line" {
+  with_server(() => {
+    replies = send("file", "\u{feff}BATCH\n\u{feff}SHEET V/4 Sand\nABOVE V/2\nSUBMIT")
+    expect replies.starts_with(batch_began) and not replies.contains("ERR")
+    expect replies.ends_with(
+      "  #1 V/4 is described as: Sand\n  #2 V/4 lies above V/2\nOK Accepted."
+    )
+    expect send("ann", "SHEET V/5") == "OK The sheet for V/5 is open."
+    expect send("ann", "\u{feff}SHEET V6").starts_with("ERR Name a deposit as TRENCH/NAME")
+    expect send("ann", "ABOVE V/2") == "ERR SUBMIT or CANCEL the open sheet first."
   })
 }
 

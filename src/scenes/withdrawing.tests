@@ -106,6 +106,41 @@ test "a separation's conflict is gone if someone else has separated the deposits
   })
 }
 
+test "a separation tells of what the match cost, unless that's been recorded again" {
+  with_server(() => {
+    expect filed("ann", "SHEET T/1\nSAMPLE T1 5000 6000") == "#1"
+    expect shown("ann", "SHEET U/1\nSAMPLE U1 1000 2000\nMATCHES T/1\nSUBMIT").contains("#1")
+    play(
+      "ann",
+      """
+        > DROP #1
+          #2 U/1 is dated to 1,000-2,000 years by sample U1
+          #3 U/1 matches T/1
+          Withdrawn: #1 T/1 is dated to 5,000-6,000 years by sample T1
+        OK Accepted.
+        > SEPARATE U/1 T/1
+          Withdrawn: #3 U/1 matches T/1
+          Withdrawn earlier, and not restored: #1 T/1 is dated to 5,000-6,000 years by sample T1
+        OK Accepted.
+        """,
+    )
+    expect last_line("ann", "SHOW T/1") == "OK T/1 is no longer in the sequence."
+
+    expect filed("ann", "SHEET T/1\nSAMPLE T1 5000 6000") == "#4"
+    expect shown("ann", "SHEET U/1\nMATCHES T/1\nSUBMIT") == "#4 +1 #2"
+    expect send("ann", "DROP #2").starts_with("  #5 U/1 matches T/1\n")
+    play(
+      "ann",
+      """
+        > SEPARATE T/1 U/1
+          Withdrawn: #5 U/1 matches T/1
+          Withdrawn earlier, and not restored: #2 U/1 is dated to 1,000-2,000 years by sample U1
+        OK Accepted.
+        """,
+    )
+  })
+}
+
 test "a separation tells of an earlier record whose repeat it withdraws itself" {
   with_server(() => {
     expect filed("ann", "SHEET C/1\nMATCHES A/1") == "#1"
