@@ -59,6 +59,13 @@ pub fn topics(reply: Str) -> List<Text> {
   reply.lines().filter_map(line => Text(try line.trim().strip_suffix(" years old, because:")))
 }
 
+// Stops the server cleanly, and starts it again on the same disk.
+pub fn restart() {
+  send_sigterm()
+  wait(10s)
+  start([])
+}
+
 // A/3 can't lie above A/1, for two reasons.
 pub fn meet_two_loops() {
   expect filed("ann", "SHEET A/1\nABOVE A/2\nCUTS A/3") == "#1 #2"
@@ -401,155 +408,6 @@ fn list_by_start() {
   expect listed[..3] == ["1. J/3", "2. J/2", "3. K/1"]
   later = listed.filter_map(line => line.cut(' ').1).filter(name => name is "J/1" | "L/1" | "M/1")
   expect later == ["J/1", "L/1", "M/1"]
-  send_sigterm()
-  wait(10s)
-  start([])
-  expect send("ed", "SEQUENCE") == printed
-}
-
-// The owner's cases of renaming, which go on from those above.
-test "a deposit's name is put right" {
-  set_time_limit(120s)
-  with_server(put_names_right)
-}
-
-fn put_names_right() {
-  date_deposits()
-  rename_to_an_unused_name()
-  show_what_was_renamed()
-  rename_to_a_deposit_in_the_sequence()
-  rename_across_trenches()
-  refuse_bad_renames()
-  rename_more_than_a_sheet_holds()
-}
-
-fn rename_to_an_unused_name() {
-  expect filed("fay", "SHEET N/1 Ash\nABOVE N/22") == "#30 #31"
-  expect filed("fay", "SHEET N/22 Sand bagged as N/22\nSAMPLE R1 7000 7400 SPOT") == "#32 #33"
-  play(
-    "fay",
-    """
-      > rename n/22 n/2
-        #34 N/1 lies above N/2
-        #35 N/2 is described as: Sand bagged as N/22
-        #36 N/2 holds spot sample R1, dated to 7,000-7,400 years
-        Withdrawn: #31 N/1 lies above N/22
-        Withdrawn: #32 N/22 is described as: Sand bagged as N/22
-        Withdrawn: #33 N/22 holds spot sample R1, dated to 7,000-7,400 years
-      OK Accepted.
-      """,
-  )
-}
-
-fn show_what_was_renamed() {
-  play(
-    "fay",
-    """
-      > SHOW N/22
-        Withdrawn: #32 N/22 is described as: Sand bagged as N/22
-        Withdrawn: #33 N/22 holds spot sample R1, dated to 7,000-7,400 years
-        Withdrawn, on another sheet: #31 N/1 lies above N/22
-      OK N/22 is no longer in the sequence.
-      > RENAME N/22 N/2
-      ERR N/22 isn't in the sequence.
-      > SHOW N/1
-        #30 N/1 is described as: Ash
-        #34 N/1 lies above N/2
-        At most 7,400 years old, because:
-            #34 N/1 lies above N/2
-            #36 N/2 holds spot sample R1, dated to 7,000-7,400 years
-        Withdrawn: #31 N/1 lies above N/22
-      OK N/1: at most 7,400 years old
-      """,
-  )
-}
-
-fn rename_to_a_deposit_in_the_sequence() {
-  expect filed("fay", "SHEET N/3 Clay") == "#37"
-  expect filed("fay", "SHEET N/2\nABOVE N/33") == "#38"
-  expect send("fay", "RENAME N/33 N/3")
-    == "  #39 N/2 lies above N/3\n  Withdrawn: #38 N/2 lies above N/33\nOK Accepted."
-  expect send("fay", "SHOW N/3").starts_with("  #37 N/3 is described as: Clay\n")
-  expect last_line("fay", "SHOW N/3") == "OK N/3: at least 7,000 years old"
-
-  expect filed("fay", "SHEET N/11\nABOVE N/2") == "#40"
-  play(
-    "fay",
-    """
-      > RENAME N/11 N/1
-        Withdrawn: #40 N/11 lies above N/2
-        Already recorded: #34 N/1 lies above N/2
-      OK Accepted.
-      """,
-  )
-}
-
-fn rename_across_trenches() {
-  expect filed("fay", "SHEET P/1\nMATCHES N/2") == "#41"
-  play(
-    "fay",
-    """
-      > RENAME P/1 N/7
-      ERR A deposit can only match one in another trench.
-      > RENAME N/2 P/2
-      ERR A deposit can only match one in another trench.
-      > RENAME P/1 Q/1
-        #42 Q/1 matches N/2
-        Withdrawn: #41 P/1 matches N/2
-      OK Accepted.
-      """,
-  )
-  expect last_line("fay", "SHOW Q/1")
-    == "OK Q/1: start at least 7,000 years old, end at most 7,400 years old"
-  play(
-    "fay",
-    """
-      > SEPARATE N/2 Q/1
-        Withdrawn: #42 Q/1 matches N/2
-        Withdrawn earlier, and not restored: #38 N/2 lies above N/33
-        Withdrawn earlier, and not restored: #40 N/11 lies above N/2
-        Withdrawn earlier, and not restored: #41 P/1 matches N/2
-      OK Accepted.
-      """,
-  )
-}
-
-fn refuse_bad_renames() {
-  play(
-    "fay",
-    """
-      > RENAME N/1
-      ERR Write it as: RENAME old new
-      > RENAME N/1 n/1
-      ERR Name two different deposits.
-      > RENAME N/1 N5
-      ERR Name a deposit as TRENCH/NAME, such as A/101. Each part has up to 32 letters, digits, dots, hyphens or underscores.
-      > SHEET N/4
-      OK The sheet for N/4 is open.
-      > RENAME N/1 N/5
-      ERR SUBMIT or CANCEL the open sheet first.
-      > CANCEL
-      OK Canceled.
-      """,
-  )
-}
-
-fn rename_more_than_a_sheet_holds() {
-  expect send("fay", "BATCH") == batch_began
-  var added = "", withdrawn = ""
-  for n in 1..=250 {
-    expect filed("fay", "SHEET R/{n}\nABOVE R/0") == "#{42 + n}"
-    added += "  #{292 + n} R/{n} lies above R/ROCK\n"
-    withdrawn += "  Withdrawn: #{42 + n} R/{n} lies above R/0\n"
-  }
-
-  expect send("fay", "RENAME R/0 R/ROCK") == "{added}{withdrawn}OK Accepted."
-  printed = send("fay", "SEQUENCE")
-  listed = printed.lines().filter(line => not line.starts_with("   ")).join("\n")
-  expect listed.contains(". R/ROCK ")
-  expect not ["R/0", "N/22", "N/33", "N/11"].any(name => listed.contains(name))
-  send_sigterm()
-  wait(10s)
-  start([])
-  expect send("gus", "SEQUENCE") == printed
+  restart()
+  expect send("reader", "SEQUENCE") == printed
 }

@@ -1,9 +1,60 @@
 // RENAME.
 import tasks
 import server/scenarios
-import ../main { filed, last_line, play, send, shown, with_server }
+import ../main { batch_began, filed, last_line, play, restart, send, shown, with_server }
 
 with scenarios
+
+// Files #1 to #6. What stands is that N/2 is dated, and lies between N/1 and N/3.
+fn rename_three_deposits() {
+  expect filed("ann", "SHEET N/22\nSAMPLE R1 7000 7400 SPOT") == "#1"
+  expect last_line("ann", "RENAME N/22 N/2") == "OK Accepted."
+  expect filed("ann", "SHEET N/2\nABOVE N/33") == "#3"
+  expect last_line("ann", "RENAME N/33 N/3") == "OK Accepted."
+  expect filed("ann", "SHEET N/11\nABOVE N/2") == "#5"
+  expect last_line("ann", "RENAME N/11 N/1") == "OK Accepted."
+}
+
+test "a deposit's dates follow it to an unused name, and the old name leaves the sequence" {
+  with_server(() => {
+    expect filed("ann", "SHEET N/1 Ash\nABOVE N/22") == "#1 #2"
+    expect filed("ann", "SHEET N/22 Sand bagged as N/22\nSAMPLE R1 7000 7400 SPOT") == "#3 #4"
+    play(
+      "ann",
+      """
+        > rename n/22 n/2
+          #5 N/1 lies above N/2
+          #6 N/2 is described as: Sand bagged as N/22
+          #7 N/2 holds spot sample R1, dated to 7,000-7,400 years
+          Withdrawn: #2 N/1 lies above N/22
+          Withdrawn: #3 N/22 is described as: Sand bagged as N/22
+          Withdrawn: #4 N/22 holds spot sample R1, dated to 7,000-7,400 years
+        OK Accepted.
+        """,
+    )
+
+    play(
+      "ann",
+      """
+        > SHOW N/22
+          Withdrawn: #3 N/22 is described as: Sand bagged as N/22
+          Withdrawn: #4 N/22 holds spot sample R1, dated to 7,000-7,400 years
+          Withdrawn, on another sheet: #2 N/1 lies above N/22
+        OK N/22 is no longer in the sequence.
+        > RENAME N/22 N/2
+        ERR N/22 isn't in the sequence.
+        > SHOW N/1
+          #1 N/1 is described as: Ash
+          #5 N/1 lies above N/2
+          At most 7,400 years old, because:
+              #5 N/1 lies above N/2
+              #7 N/2 holds spot sample R1, dated to 7,000-7,400 years
+          Withdrawn: #2 N/1 lies above N/22
+        OK N/1: at most 7,400 years old
+        """,
+    )
+  })
+}
 
 test "a rename files the records again on every sheet, and leaves the rest as they are" {
   with_server(() => {
@@ -49,6 +100,108 @@ test "a rename to a deposit in the sequence gives it the records of both, and no
           Withdrawn: #4 A/11 cuts A/2
           Already recorded: #2 A/1 lies above A/2
         OK Accepted.
+        """,
+    )
+  })
+}
+
+test "a misspelled name joins the deposit that was meant" {
+  with_server(() => {
+    expect filed("ann", "SHEET N/1\nABOVE N/2") == "#1"
+    expect filed("ann", "SHEET N/2\nSAMPLE R1 7000 7400 SPOT") == "#2"
+    expect filed("ann", "SHEET N/3 Clay") == "#3"
+    expect filed("ann", "SHEET N/2\nABOVE N/33") == "#4"
+    expect send("ann", "RENAME N/33 N/3")
+      == "  #5 N/2 lies above N/3\n  Withdrawn: #4 N/2 lies above N/33\nOK Accepted."
+    expect send("ann", "SHOW N/3").starts_with("  #3 N/3 is described as: Clay\n")
+    expect last_line("ann", "SHOW N/3") == "OK N/3: at least 7,000 years old"
+
+    expect filed("ann", "SHEET N/11\nABOVE N/2") == "#6"
+    play(
+      "ann",
+      """
+        > RENAME N/11 N/1
+          Withdrawn: #6 N/11 lies above N/2
+          Already recorded: #1 N/1 lies above N/2
+        OK Accepted.
+        """,
+    )
+  })
+}
+
+test "a deposit may move to another trench, unless that leaves a match within one" {
+  with_server(() => {
+    rename_three_deposits()
+    expect filed("ann", "SHEET P/1\nMATCHES N/2") == "#7"
+    play(
+      "ann",
+      """
+        > RENAME P/1 N/7
+        ERR A deposit can only match one in another trench.
+        > RENAME N/2 P/2
+        ERR A deposit can only match one in another trench.
+        > RENAME P/1 Q/1
+          #8 Q/1 matches N/2
+          Withdrawn: #7 P/1 matches N/2
+        OK Accepted.
+        """,
+    )
+    expect last_line("ann", "SHOW Q/1")
+      == "OK Q/1: start at least 7,000 years old, end at most 7,400 years old"
+    play(
+      "ann",
+      """
+        > SEPARATE N/2 Q/1
+          Withdrawn: #8 Q/1 matches N/2
+          Withdrawn earlier, and not restored: #3 N/2 lies above N/33
+          Withdrawn earlier, and not restored: #5 N/11 lies above N/2
+          Withdrawn earlier, and not restored: #7 P/1 matches N/2
+        OK Accepted.
+        """,
+    )
+  })
+}
+
+test "a rename may file more records than a sheet holds, and they outlast a restart" {
+  set_time_limit(120s)
+  with_server(() => {
+    rename_three_deposits()
+    expect send("ann", "BATCH") == batch_began
+    var added = "", withdrawn = ""
+    for n in 1..=250 {
+      expect filed("ann", "SHEET R/{n}\nABOVE R/0") == "#{6 + n}"
+      added += "  #{256 + n} R/{n} lies above R/ROCK\n"
+      withdrawn += "  Withdrawn: #{6 + n} R/{n} lies above R/0\n"
+    }
+
+    expect send("ann", "RENAME R/0 R/ROCK") == "{added}{withdrawn}OK Accepted."
+    printed = send("ann", "SEQUENCE")
+    listed = printed.lines().filter(line => not line.starts_with("   ")).join("\n")
+    expect listed.contains(". R/ROCK ")
+    expect not ["R/0", "N/22", "N/33", "N/11"].any(name => listed.contains(name))
+    restart()
+    expect send("reader", "SEQUENCE") == printed
+  })
+}
+
+test "a rename is refused for its wording, or while a sheet is open" {
+  with_server(() => {
+    expect filed("ann", "SHEET N/1 Ash") == "#1"
+    play(
+      "ann",
+      """
+        > RENAME N/1
+        ERR Write it as: RENAME old new
+        > RENAME N/1 n/1
+        ERR Name two different deposits.
+        > RENAME N/1 N5
+        ERR Name a deposit as TRENCH/NAME, such as A/101. Each part has up to 32 letters, digits, dots, hyphens or underscores.
+        > SHEET N/4
+        OK The sheet for N/4 is open.
+        > RENAME N/1 N/5
+        ERR SUBMIT or CANCEL the open sheet first.
+        > CANCEL
+        OK Canceled.
         """,
     )
   })
