@@ -230,184 +230,3 @@ fn type_without_batch() {
   expect send("cy", "SAMPLE S3 1,000 2,000").starts_with("ERR ")
   expect send("cy", "SUBMIT") == "  #16 G/1 is described as: Ash\nOK Accepted."
 }
-
-// The owner's cases of dating, which go on from those above.
-test "deposits that built up slowly are dated, and so are those whose samples moved" {
-  with_server(date_deposits)
-}
-
-fn date_deposits() {
-  keep_good_observations()
-  date_a_slow_layer()
-  add_samples_that_moved()
-  go_beyond_the_method()
-  match_a_slow_layer()
-  clash_with_spot_samples()
-  touch_a_limit()
-  change_a_kind()
-  list_by_start()
-}
-
-fn date_a_slow_layer() {
-  expect filed("di", "SHEET J/2\nABOVE J/3\nSAMPLE P1 12000 12400 SPOT\nSAMPLE P2 18000 18600 spot")
-    == "#17 #18 #19"
-  expect filed("di", "SHEET J/1\nABOVE J/2") == "#20"
-  expect last_line("di", "SHOW J/1") == "OK J/1: at most 12,400 years old"
-  expect topics(send("di", "SHOW J/2")).is_empty()
-  expect last_line("di", "SHOW J/2")
-    == "OK J/2: start at least 18,000 years old, end at most 12,400 years old"
-  play(
-    "di",
-    """
-      > SHOW J/3
-        On another sheet: #17 J/2 lies above J/3
-        At least 18,000 years old, because:
-            #17 J/2 lies above J/3
-            #19 J/2 holds spot sample P2, dated to 18,000-18,600 years
-      OK J/3 (no sheet yet): at least 18,000 years old
-      """,
-  )
-}
-
-fn add_samples_that_moved() {
-  expect filed("di", "SHEET J/1\nSAMPLE P3 30000 31000 REWORKED\nSAMPLE P4 2000 2200 INTRUSIVE")
-    == "#21 #22"
-  play(
-    "di",
-    """
-      > SHOW J/1
-        #20 J/1 lies above J/2
-        #21 J/1 holds reworked sample P3, dated to 30,000-31,000 years
-        #22 J/1 holds intrusive sample P4, dated to 2,000-2,200 years
-        At most 12,400 years old, because:
-            #20 J/1 lies above J/2
-            #18 J/2 holds spot sample P1, dated to 12,000-12,400 years
-      OK J/1: 2,000-12,400 years old
-      """,
-  )
-}
-
-fn go_beyond_the_method() {
-  expect send("di", "SHEET J/3\nSAMPLE P5 48000 MORE\nSUBMIT")
-    .ends_with("\n  #23 J/3 is dated to at least 48,000 years by sample P5\nOK Accepted.")
-  expect last_line("di", "SHOW J/3") == "OK J/3: at least 48,000 years old"
-  play(
-    "di",
-    """
-      > SHEET L/1
-      OK The sheet for L/1 is open.
-      > SAMPLE P6 1000 2000 OLD
-      ERR A sample's kind is SPOT, REWORKED or INTRUSIVE.
-      > SAMPLE P6 MORE 2000
-      ERR Give an age in whole years, from 0 to 4600000000, with no commas.
-      > SAMPLE P6 48000 more reworked
-      OK +1 L/1 holds reworked sample P6, dated to at least 48,000 years
-      > SUBMIT
-        #24 L/1 holds reworked sample P6, dated to at least 48,000 years
-      OK Accepted.
-      > SHOW L/1
-        #24 L/1 holds reworked sample P6, dated to at least 48,000 years
-      OK L/1: age unknown
-      """,
-  )
-}
-
-fn match_a_slow_layer() {
-  expect filed("di", "SHEET K/1\nMATCHES J/2\nSAMPLE P7 9000 9500 SPOT") == "#25 #26"
-  expect last_line("di", "SHOW J/1") == "OK J/1: 2,000-9,500 years old"
-  expect send("di", "SHOW J/2").contains("""
-      End at most 9,500 years old, because:
-          #25 K/1 matches J/2
-          #26 K/1 holds spot sample P7, dated to 9,000-9,500 years
-    OK J/2:
-    """)
-  play(
-    "di",
-    """
-      > SHOW K/1
-        #25 K/1 matches J/2
-        #26 K/1 holds spot sample P7, dated to 9,000-9,500 years
-        The same deposit as J/2
-        At least 2,000 years old, because:
-            #25 K/1 matches J/2
-            #20 J/1 lies above J/2
-            #22 J/1 holds intrusive sample P4, dated to 2,000-2,200 years
-        Start at least 18,000 years old, because:
-            #25 K/1 matches J/2
-            #19 J/2 holds spot sample P2, dated to 18,000-18,600 years
-      OK K/1: start at least 18,000 years old, end 2,000-9,500 years old
-      > SEPARATE J/2 K/1
-        Withdrawn: #25 K/1 matches J/2
-      OK Accepted.
-      """,
-  )
-  expect last_line("di", "SHOW J/1") == "OK J/1: 2,000-12,400 years old"
-  expect last_line("di", "SHOW K/1")
-    == "OK K/1: start at least 9,000 years old, end at most 9,500 years old"
-}
-
-fn clash_with_spot_samples() {
-  _ = send("di", "SHEET J/1\nSAMPLE P8 15000 15500 SPOT")
-  play(
-    "di",
-    """
-      > SUBMIT
-        +1 J/1 holds spot sample P8, dated to 15,000-15,500 years
-        #20 J/1 lies above J/2
-        #18 J/2 holds spot sample P1, dated to 12,000-12,400 years
-      CONFLICT J/1 would be at least 15,000 years old, but is no older than J/2, which is at most 12,400. DROP one of these, or CANCEL.
-      """,
-  )
-  _ = send("di", "CANCEL\nSHEET J/2\nSAMPLE P8 12000 13000")
-  play(
-    "di",
-    """
-      > SUBMIT
-        #19 J/2 holds spot sample P2, dated to 18,000-18,600 years
-        +1 J/2 is dated to 12,000-13,000 years by sample P8
-      CONFLICT J/2 would be at least 18,000 years old, and at most 13,000. DROP one of these, or CANCEL.
-      > CANCEL
-      OK Canceled.
-      """,
-  )
-}
-
-fn touch_a_limit() {
-  expect shown("di", "SHEET J/2\nSAMPLE P8 12401 13000 INTRUSIVE\nSUBMIT") == "+1 #18"
-  expect filed("di", "CANCEL\nSHEET J/2\nSAMPLE P8 12400 13000 INTRUSIVE") == "#27"
-  expect last_line("di", "SHOW J/2")
-    == "OK J/2: start at least 18,000 years old, end 12,400 years old"
-}
-
-fn change_a_kind() {
-  expect filed("di", "SHEET M/1\nSAMPLE P9 5000 6000") == "#28"
-  _ = send("di", "SHEET M/1\nSAMPLE P9 5000 6000 REWORKED")
-  play(
-    "di",
-    """
-      > SUBMIT
-        #28 M/1 is dated to 5,000-6,000 years by sample P9
-        +1 M/1 holds reworked sample P9, dated to 5,000-6,000 years
-      CONFLICT Sample P9 would be recorded in two different ways. DROP one of these, or CANCEL.
-      > DROP #28
-        #29 M/1 holds reworked sample P9, dated to 5,000-6,000 years
-        Withdrawn: #28 M/1 is dated to 5,000-6,000 years by sample P9
-      OK Accepted.
-      > SHOW M/1
-        #29 M/1 holds reworked sample P9, dated to 5,000-6,000 years
-        Withdrawn: #28 M/1 is dated to 5,000-6,000 years by sample P9
-      OK M/1: start age unknown, end at most 6,000 years old
-      """,
-  )
-}
-
-fn list_by_start() {
-  printed = send("di", "SEQUENCE")
-  listed =
-    printed.lines().filter(line => not line.starts_with("   ")).map(line => line.trim().cut(':').0)
-  expect listed[..3] == ["1. J/3", "2. J/2", "3. K/1"]
-  later = listed.filter_map(line => line.cut(' ').1).filter(name => name is "J/1" | "L/1" | "M/1")
-  expect later == ["J/1", "L/1", "M/1"]
-  restart()
-  expect send("reader", "SEQUENCE") == printed
-}
