@@ -7,6 +7,21 @@ with scenarios
 
 const skipped_a1 = "ERR The sheet for A/1 was skipped, since a line was refused."
 
+test "after BATCH, a sheet with a slip is skipped whole, and the next is saved" {
+  with_server(() => {
+    expect send("file", "BATCH") == batch_began
+    expect last_line("file", "SHEET G/1 Ash\nSAMPLE S3 1,000 2,000\nSUBMIT")
+      == "ERR The sheet for G/1 was skipped, since a line was refused."
+    expect last_line("file", "SHEET G/2\nABOVE G/3\nSHET G/4\nABOVE G/5\nSUBMIT")
+      == "ERR The sheet for G/2 was skipped, since a line was refused."
+    expect send("file", "SHEET G/6 Sand\nSUBMIT")
+      .ends_with("open.\n  #1 G/6 is described as: Sand\nOK Accepted.")
+    for i in 1..=5 {
+      expect send("file", "SHOW G/{i}") == "ERR No record mentions G/{i}."
+    }
+  })
+}
+
 test "after BATCH, any refused line costs its own sheet and no other" {
   with_server(() => {
     expect send("file", "BATCH\nbatch") == "{batch_began}\n{batch_began}"
@@ -67,6 +82,27 @@ test "after BATCH, a conflict is abandoned, and no DROP answers it" {
   })
 }
 
+test "after BATCH, a file carries on past a conflict, and may drop its own lines" {
+  with_server(() => {
+    expect filed("file", "BATCH\nSHEET A/2\nABOVE A/1") == "#1"
+    _ = send("file", "SHEET A/1\nABOVE A/2")
+    play(
+      "file",
+      """
+        > SUBMIT
+          +1 A/1 lies above A/2
+          #1 A/2 lies above A/1
+        CONFLICT A/1 would be older than itself. Nothing was saved.
+        > DROP #1
+        ERR No sheet is open. Begin one with SHEET.
+        """,
+    )
+    _ = send("file", "SHEET H/1\nABOVE H/2\nDROP +1\nABOVE H/3")
+    expect send("file", "SUBMIT") == "  #2 H/1 lies above H/3\nOK Accepted."
+    expect send("file", "SHEET H/4 Clay\nQUIT").ends_with("\nBYE The sheet for H/4 wasn't saved.")
+  })
+}
+
 test "after BATCH, SUBMIT ends a sheet that can't be saved" {
   with_server(() => {
     set_disk_fault(:full)
@@ -85,6 +121,16 @@ test "QUIT tells of an unsaved sheet only after BATCH" {
     expect send("empty", "BATCH\nQUIT").ends_with("\nBYE Goodbye.")
     expect send("ann", "SHEET A/1 Ash\nQUIT").ends_with("\nBYE Goodbye.")
     expect send("bo", "SEQUENCE") == "OK Nothing is recorded yet."
+  })
+}
+
+test "BATCH is refused while a sheet is open, and another connection's doesn't count" {
+  with_server(() => {
+    expect send("file", "BATCH") == batch_began
+    expect send("ann", "SHEET G/1 Ash\nBATCH")
+      .ends_with("\nERR SUBMIT or CANCEL the open sheet first.")
+    expect send("ann", "SAMPLE S3 1,000 2,000").starts_with("ERR ")
+    expect send("ann", "SUBMIT") == "  #1 G/1 is described as: Ash\nOK Accepted."
   })
 }
 

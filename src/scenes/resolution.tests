@@ -1,7 +1,7 @@
 // Meeting a conflict, and resolving it by DROP, REVIEW or CANCEL.
 import tasks
 import server/scenarios
-import ../main { filed, last_line, meet_two_loops, play, send, with_server }
+import ../main { filed, last_line, meet_two_loops, play, send, shown, with_server }
 
 with scenarios
 
@@ -59,6 +59,61 @@ test "a record that was dropped needlessly is kept" {
           #1 A/1 lies above A/2
           #2 A/1 cuts A/3
         OK A/1: age unknown
+        """,
+    )
+  })
+}
+
+test "a record that was kept in one resolution can be withdrawn in the next" {
+  with_server(() => {
+    expect filed("ann", "SHEET A/1\nABOVE A/2\nABOVE A/3") == "#1 #2"
+    expect filed("ann", "SHEET A/3\nABOVE A/2") == "#3"
+    _ = send("ann", "SHEET A/2 Silt\nABOVE A/1")
+    expect shown("ann", "SUBMIT") == "+2 #1"
+    expect shown("ann", "DROP #1") == "+2 #2 #3"
+    play(
+      "ann",
+      """
+        > DROP +2
+          #4 A/2 is described as: Silt
+          Kept, since nothing contradicts it now: #1 A/1 lies above A/2
+        OK Accepted.
+        """,
+    )
+
+    expect shown("ann", "SHEET A/2\nABOVE A/1\nSUBMIT") == "+1 #1"
+    expect shown("ann", "DROP #1") == "+1 #2 #3"
+    play(
+      "ann",
+      """
+        > DROP #3
+          #5 A/2 lies above A/1
+          Withdrawn: #1 A/1 lies above A/2
+          Withdrawn: #3 A/3 lies above A/2
+        OK Accepted.
+        > SHOW A/2
+          #4 A/2 is described as: Silt
+          #5 A/2 lies above A/1
+          Withdrawn, on another sheet: #1 A/1 lies above A/2
+          Withdrawn, on another sheet: #3 A/3 lies above A/2
+        OK A/2: age unknown
+        """,
+    )
+  })
+}
+
+test "a dropped sample is kept if the line that took its code is dropped too" {
+  with_server(() => {
+    expect filed("ann", "SHEET B/1\nSAMPLE S1 1000 2000\nABOVE B/2") == "#1 #2"
+    expect filed("ann", "SHEET B/2\nSAMPLE S2 3000 4000") == "#3"
+    expect shown("ann", "SHEET B/1\nSAMPLE S1 5000 6000\nSUBMIT") == "#1 +1"
+    expect shown("ann", "DROP #1") == "+1 #2 #3"
+    play(
+      "ann",
+      """
+        > DROP +1
+          Kept, since nothing contradicts it now: #1 B/1 is dated to 1,000-2,000 years by sample S1
+        OK Nothing changed.
         """,
     )
   })
@@ -153,6 +208,30 @@ test "REVIEW checks a conflict again, and DROP answers the one that it shows" {
         """,
     )
     expect send("bo", "DROP #3").ends_with("Withdrawn: #3 A/2 lies above A/3\nOK Accepted.")
+  })
+}
+
+test "REVIEW follows a conflict as others withdraw its records, until it's gone" {
+  with_server(() => {
+    expect filed("ann", "SHEET B/1\nSAMPLE S1 1000 2000\nABOVE B/2") == "#1 #2"
+    expect filed("ann", "SHEET B/2\nSAMPLE S2 3000 4000") == "#3"
+    expect shown("ann", "SHEET B/2\nABOVE B/1\nSUBMIT") == "+1 #2"
+    expect send("bo", "WITHDRAW #2").ends_with("OK Accepted.")
+    expect shown("ann", "REVIEW") == "#3 +1 #1"
+    expect send("bo", "WITHDRAW #3").ends_with("OK Accepted.")
+    play(
+      "ann",
+      """
+        > REVIEW
+          +1 B/2 lies above B/1
+        OK The conflict is gone. SUBMIT or CANCEL this.
+        > DROP +1
+        ERR The conflict is gone. SUBMIT or CANCEL this.
+        > SUBMIT
+          #4 B/2 lies above B/1
+        OK Accepted.
+        """,
+    )
   })
 }
 

@@ -95,6 +95,27 @@ test "deposits that other matches still join aren't separated until one of those
   })
 }
 
+test "a dropped match is kept if it doesn't rejoin the separated deposits" {
+  with_server(() => {
+    expect filed("ann", "SHEET C/1\nMATCHES D/1\nMATCHES E/1") == "#1 #2"
+    expect filed("ann", "SHEET D/1\nMATCHES E/1\nMATCHES F/1") == "#3 #4"
+    expect shown("ann", "SEPARATE C/1 F/1") == "#1 #4"
+    expect shown("ann", "DROP #1") == "#2 #3 #4"
+    play(
+      "ann",
+      """
+        > DROP #4
+          Withdrawn: #4 D/1 matches F/1
+          Kept, since nothing contradicts it now: #1 C/1 matches D/1
+        OK Accepted.
+        > SHOW F/1
+          Withdrawn, on another sheet: #4 D/1 matches F/1
+        OK F/1 is no longer in the sequence.
+        """,
+    )
+  })
+}
+
 test "a separation's conflict is gone if someone else has separated the deposits" {
   with_server(() => {
     expect filed("ann", "SHEET B/1\nMATCHES A/1\nMATCHES C/1") == "#1 #2"
