@@ -38,6 +38,13 @@ try:
     assert load(b"BATCH\nSHEET V/1\nx" + b" " * 1_000_000)[-2:] == [NO_NEWLINE, UNSAVED]
     assert load(b"BATCH\nSHEET V/1\n" + b" " * 1_000_000)[-2:] == [OPENED, UNSAVED]
 
+    # A DROP that's cut off doesn't answer the conflict.
+    sample = "#2 W/5 is dated to 300-400 years by sample W4"
+    assert ann.send("SHEET W/5", "SAMPLE W4 300 400", "SUBMIT") == [sample, "OK Accepted."]
+    *_, conflict, last = load(b"SHEET W/2\nSAMPLE W4 300 400\nSUBMIT\nDROP #2")
+    assert conflict.startswith("CONFLICT Sample W4 would be recorded in two") and last == NO_NEWLINE
+    assert ann.send("SHOW W/5") == [sample, "OK W/5: 300-400 years old"]
+
     # A browser's request still gets no reply.
     assert load(b"POST / HTTP/1.1\r\n\r\nWITHDRAW #1") == []
     assert load(b"\x16\x03\x01\x02\x00\x01\x00\x01\xfc\x03\x03" + bytes(32)) == []

@@ -17,6 +17,20 @@ test "a stranger's first line has to be a command, but an excavator's slip is fo
   })
 }
 
+test "a misspelled command is forgiven only after one that was well formed" {
+  with_server(() => {
+    not_a_command = "ERR That isn't a command. HELP lists them.\n"
+    expect send("ann", "SHEET W6").starts_with("ERR Name a deposit as TRENCH/NAME")
+    reply = write_bytes("ann", "SHET W/6\n", 1s)
+    expect reply.bytes() == not_a_command
+    expect reply.is_closed()
+
+    replies = send("bo", "SHEET W/6\nSHET W/7\nABOVE W/8\nSUBMIT")
+    expect replies.count("ERR") == 1 and replies.contains(not_a_command)
+    expect replies.ends_with("\n  #1 W/6 lies above W/8\nOK Accepted.")
+  })
+}
+
 test "a first line with a carriage return inside it ends the connection, as one that isn't text does" {
   with_server(() => {
     reply = write_bytes("file", "BATCH\rSHEET A/1\nSHOW A/1\n", 1s)

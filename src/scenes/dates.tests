@@ -227,6 +227,28 @@ test "dates that contradict the layers or each other are resolved like any loop"
   })
 }
 
+test "dates clash across more layers than the check of nearby records can reach" {
+  set_time_limit(120s)
+  with_server(() => {
+    var layers = ""
+    for n in 0..300 {
+      expect filed("ann", "SHEET Z/{n}\nABOVE Z/{n + 1}") == "#{n + 1}"
+      layers += "  #{n + 1} Z/{n} lies above Z/{n + 1}\n"
+    }
+
+    expect filed("ann", "SHEET Z/0\nSAMPLE Z1 5000 6000") == "#301"
+    _ = send("ann", "SHEET Z/300\nSAMPLE Z2 100 4999")
+    expect send("ann", "SUBMIT")
+      == "  #301 Z/0 is dated to 5,000-6,000 years by sample Z1\n"
+        + layers
+        + "  +1 Z/300 is dated to 100-4,999 years by sample Z2\n"
+        + "CONFLICT Z/0 would be at least 5,000 years old, but is no older than Z/300, "
+        + "which is at most 4,999. DROP one of these, or CANCEL."
+    expect filed("ann", "CANCEL\nSHEET Z/300\nSAMPLE Z2 100 5000") == "#302"
+    expect last_line("ann", "SHOW Z/150") == "OK Z/150: 5,000 years old"
+  })
+}
+
 test "an age of 1 is worded as one year" {
   with_server(() => {
     expect filed("ann", "SHEET Y/1\nSAMPLE Y1 1 1\nABOVE Y/2") == "#1 #2"

@@ -43,6 +43,28 @@ test "a sheet is written, corrected and accepted" {
   )
 }
 
+test "a sheet with no lines records nothing, not even its deposit" {
+  with_server(() => {
+    expect last_line("ann", "SHEET W/1\nSUBMIT") == "OK Nothing changed."
+    expect send("ann", "SHOW W/1") == "ERR No record mentions W/1."
+  })
+}
+
+test "records that are nearly alike aren't repeats" {
+  with_server(() => {
+    sand = "Rooibruin sand met skulpe en geërodeerde"
+    expect filed("ann", "SHEET W/1 {sand} been") == "#1"
+    expect filed("ann", "SHEET W/1 {sand} kalk") == "#2"
+    _ = send("ann", "SHEET W/1 {sand} been")
+    expect send("ann", "SUBMIT")
+      == "  Already recorded: #1 W/1 is described as: {sand} been\nOK Nothing changed."
+
+    expect filed("ann", "SHEET W/2 W/3") == "#3"
+    expect filed("ann", "SHEET W/2\nABOVE W/3") == "#4"
+    expect filed("ann", "SHEET W/2\nCUTS W/3") == "#5"
+  })
+}
+
 test "lines meant for a second sheet never land on one that was left open" {
   with_server(() => {
     replies = send("ann", "SHEET A/1\nABOVE A/2\nSHEET A/5\nABOVE A/6\nSUBMIT")

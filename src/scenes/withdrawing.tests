@@ -32,6 +32,49 @@ test "a withdrawn record stops counting, and stays on file" {
   })
 }
 
+test "a match that's on both sheets holds until both are withdrawn, and can be recorded again" {
+  with_server(() => {
+    sheet = "SHEET W/4\nMATCHES X/4\nSAMPLE W4 1000 2000"
+    expect filed("ann", sheet) == "#1 #2"
+    expect filed("ann", "SHEET X/4\nMATCHES W/4") == "#3"
+    expect last_line("ann", "WITHDRAW #1") == "OK Accepted."
+    expect last_line("ann", "SHOW X/4") == "OK X/4: 1,000-2,000 years old"
+    expect send("ann", "SEPARATE W/4 X/4") == "  Withdrawn: #3 X/4 matches W/4\nOK Accepted."
+    _ = send("ann", sheet)
+    play(
+      "ann",
+      """
+        > SUBMIT
+          #4 W/4 matches X/4
+          Already recorded: #2 W/4 is dated to 1,000-2,000 years by sample W4
+        OK Accepted.
+        """,
+    )
+  })
+}
+
+test "a withdrawn sample's code is free" {
+  with_server(() => {
+    sheet = "SHEET W/4\nMATCHES X/4\nSAMPLE W4 1000 2000"
+    expect filed("ann", sheet) == "#1 #2"
+    expect last_line("ann", "WITHDRAW #2") == "OK Accepted."
+    expect filed("ann", "SHEET W/5\nSAMPLE W4 300 400") == "#3"
+    _ = send("ann", sheet)
+    play(
+      "ann",
+      """
+        > SUBMIT
+          #3 W/5 is dated to 300-400 years by sample W4
+          +2 W/4 is dated to 1,000-2,000 years by sample W4
+        CONFLICT Sample W4 would be recorded in two different ways. DROP one of these, or CANCEL.
+        > DROP +2
+          Already recorded: #1 W/4 matches X/4
+        OK Nothing changed.
+        """,
+    )
+  })
+}
+
 test "separating two deposits leaves each with its own observations and no more" {
   with_server(() => {
     expect filed("ann", "SHEET A/1\nABOVE A/2") == "#1"
