@@ -1,4 +1,7 @@
-"""Starts the built server and fills it, for the scripts that need a large cave."""
+"""What the scripts share: the built server, its clients, and the caves that fill it.
+
+The test runner sets PROGRAM and PORT.
+"""
 import contextlib
 import os
 import pathlib
@@ -13,6 +16,45 @@ from concurrent.futures import ThreadPoolExecutor
 MAX_RECORDS, MAX_LINES = 50_000, 200
 DEPTH = 250
 PORT = int(os.environ["PORT"])
+PROJECT = pathlib.Path(__file__).resolve().parent.parent
+README = (PROJECT / "README.md").read_text("utf-8")
+
+
+class Server:
+    """Runs for the length of a `with` block, and begins with an empty cave."""
+
+    def __enter__(self):
+        self._start()
+        return self
+
+    def __exit__(self, *_):
+        self._kill()
+        shutil.rmtree("data")
+
+    def crash_and_restart(self, **settings):
+        self._kill()
+        self._start(**settings)
+
+    def stop(self):
+        """Asks it to shut down, and returns its exit code."""
+        self.process.terminate()
+        return self.process.wait(20)
+
+    def processor_time(self):
+        """In seconds. Unlike the time that passes, a slow disk or a busy machine hardly changes it."""
+        threads = pathlib.Path(f"/proc/{self.process.pid}/task").glob("*/schedstat")
+        return sum(int(thread.read_text().split()[0]) for thread in threads) / 1e9
+
+    def _start(self, **settings):
+        command = [os.environ["PROGRAM"], "--listen", f"127.0.0.1:{PORT}", "--data", "data"]
+        self.process = subprocess.Popen(command, stdout=subprocess.PIPE, env=os.environ | settings)
+        if not self.process.stdout.readline().startswith(b"listening on"):
+            self._kill()
+            raise AssertionError("the server didn't start")
+
+    def _kill(self):
+        self.process.kill()
+        self.process.wait()
 
 
 class Client:
@@ -52,19 +94,6 @@ def load(file):
     return client.lines.read().splitlines()
 
 
-def start(**settings):
-    command = [os.environ["PROGRAM"], "--listen", f"127.0.0.1:{PORT}", "--data", "data"]
-    server = subprocess.Popen(command, stdout=subprocess.PIPE, env=os.environ | settings)
-    assert server.stdout.readline().startswith(b"listening on")
-    return server
-
-
-def processor_time(server):
-    """In seconds. Unlike the time that passes, a slow disk or a busy machine hardly changes it."""
-    threads = pathlib.Path(f"/proc/{server.pid}/task").glob("*/schedstat")
-    return sum(int(thread.read_text().split()[0]) for thread in threads) / 1e9
-
-
 def fill(client, depth=DEPTH):
     """Each layer lies on the next and cuts many others. DEPTH leaves room for three records."""
     for layer in range(depth):
@@ -81,20 +110,12 @@ def padded(trench, name):
 @contextlib.contextmanager
 def with_least_memory(commands):
     """Fills an empty cave, and restarts it with the memory that README.md asks for."""
-    readme = (pathlib.Path(__file__).resolve().parent.parent / "README.md").read_text("utf-8")
-    megabytes = re.search(r"allow at least (\d+) MB", readme)[1]
-    server = start()
-    try:
+    megabytes = re.search(r"allow at least (\d+) MB", README)[1]
+    with Server() as server:
         replies = load("\n".join(["BATCH", *commands, ""]).encode())
         assert not any(reply.startswith(("ERR", "CONFLICT", "BYE")) for reply in replies)
-        server.kill()
-        server.wait()
-        server = start(STET_MEMORY=f"{megabytes}M")
+        server.crash_and_restart(STET_MEMORY=f"{megabytes}M")
         yield
-    finally:
-        server.kill()
-        server.wait()
-        shutil.rmtree("data")
 
 
 def read_while(read, work):

@@ -3,10 +3,9 @@
 
 The last DROP tries all the dropped records again, within one change's limit on processor time.
 """
-from cave import DEPTH, MAX_LINES, Client, fill, start
+from cave import DEPTH, MAX_LINES, Client, Server, fill
 
-server = start()
-try:
+with Server():
     ann = Client()
     for n in range(MAX_LINES):
         ann.send(f"SHEET B/{n}", "ABOVE A/0", "SUBMIT")
@@ -16,5 +15,3 @@ try:
     ann.expect([f"DROP #{n}" for n in range(1, MAX_LINES)], "CONFLICT")
     receipt = ann.expect([f"DROP +{MAX_LINES}"], "OK Accepted.")
     assert sum(line.startswith("Withdrawn: ") for line in receipt) == MAX_LINES - 1
-finally:
-    server.kill()

@@ -1,6 +1,6 @@
 #!/usr/bin/env python3
 """Sends files to the built server and closes the sending side, which a scene can't do."""
-from cave import Client, load, start
+from cave import Client, Server, load
 
 NO_NEWLINE = "ERR The last line had no newline, so it was ignored."
 OPENED, UNSAVED = "OK The sheet for V/1 is open.", "BYE The sheet for V/1 wasn't saved."
@@ -18,8 +18,7 @@ def check_every_ending(file):
         assert load(file[:size]) == expected, file[:size]
 
 
-server = start()
-try:
+with Server():
     ann = Client()
     assert ann.send("SHEET T/1 Sand", "SUBMIT")[-1] == "OK Accepted."
 
@@ -48,5 +47,3 @@ try:
     # A browser's request still gets no reply.
     assert load(b"POST / HTTP/1.1\r\n\r\nWITHDRAW #1") == []
     assert load(b"\x16\x03\x01\x02\x00\x01\x00\x01\xfc\x03\x03" + bytes(32)) == []
-finally:
-    server.kill()

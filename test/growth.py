@@ -1,8 +1,6 @@
 #!/usr/bin/env python3
 """Loads files of many shapes, in which a late sheet has to cost about as much as an early one."""
-import shutil
-
-from cave import load, processor_time, start
+from cave import Server, load
 
 SHEETS = 4_000
 
@@ -46,23 +44,18 @@ FILES = {
 
 
 def seconds_to_load(server, sheets):
-    before = processor_time(server)
+    before = server.processor_time()
     lines = ["BATCH", *(line for sheet in sheets for line in (*sheet, "SUBMIT")), ""]
     replies = load("\n".join(lines).encode())
     assert replies.count("OK Accepted.") + replies.count("OK Nothing changed.") == len(sheets)
-    return processor_time(server) - before
+    return server.processor_time() - before
 
 
 too_slow = []
 for name, sheets in FILES.items():
-    server = start()
-    try:
+    with Server() as server:
         quarters = [sheets[at : at + SHEETS // 4] for at in range(0, SHEETS, SHEETS // 4)]
         first, _, _, last = [seconds_to_load(server, quarter) for quarter in quarters]
-    finally:
-        server.kill()
-        server.wait()
-        shutil.rmtree("data")
 
     # If a sheet's cost grew with the cave, the last quarter would take seven times the first.
     print(f"{name}: {first:.2f} s at first, and {last:.2f} s at last")

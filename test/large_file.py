@@ -2,7 +2,7 @@
 """Fills the built server from one file of ordinary sheets, and kills it."""
 import time
 
-from cave import Client, load, processor_time, start
+from cave import Client, Server, load
 
 SHEETS = 12_500
 FILE = "BATCH\n" + "".join(
@@ -11,17 +11,12 @@ FILE = "BATCH\n" + "".join(
 )
 LAST = "#50000 A/12499 is dated to 124,990-125,040 years by sample S12499"
 
-server = start()
-try:
+with Server() as server:
     began = time.monotonic()
     replies = load(FILE.encode())
     print(f"{SHEETS} sheets in {time.monotonic() - began:.1f} s")
     assert replies.count("OK Accepted.") == SHEETS and replies[-2] == f"  {LAST}"
-    assert processor_time(server) < 60
+    assert server.processor_time() < 60
 
-    server.kill()
-    server.wait()
-    server = start()
+    server.crash_and_restart()
     assert LAST in Client().send("SHOW A/12499")
-finally:
-    server.kill()

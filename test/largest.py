@@ -1,12 +1,8 @@
 #!/usr/bin/env python3
-"""Fills the built server with one deep stack of layers, and runs each command on it.
+"""Fills the built server with one deep stack of layers, and runs each command on it."""
+from cave import DEPTH, MAX_LINES, MAX_RECORDS, Client, Server, fill
 
-The test runner sets PROGRAM and PORT.
-"""
-from cave import DEPTH, MAX_LINES, MAX_RECORDS, Client, fill, start
-
-server = start()
-try:
+with Server() as server:
     ann = Client()
     fill(ann)
     ann.expect(["SHEET B/0", "MATCHES A/0", "SAMPLE TOP 1000 2000", "SUBMIT"], "OK Accepted.")
@@ -25,9 +21,7 @@ try:
     ann.expect(["SHEET C/1 Ash", "SUBMIT"], "ERR The server has no room")
     ann.expect(["SHEET A/0", "ABOVE A/1", "SUBMIT"], "OK Nothing changed.")
 
-    server.kill()
-    server.wait()
-    server = start()
+    server.crash_and_restart()
 
     # Clients that ask for the sequence and never read it don't hold up the rest.
     stalled = [Client() for _ in range(10)]
@@ -42,7 +36,4 @@ try:
     bo.expect([f"WITHDRAW #{MAX_RECORDS}"], "OK Accepted.")
     bo.expect(["SHOW A/1"], "OK A/1: age unknown")
 
-    server.terminate()
-    assert server.wait(20) == 0
-finally:
-    server.kill()
+    assert server.stop() == 0

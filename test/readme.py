@@ -1,17 +1,13 @@
 #!/usr/bin/env python3
-"""Follows README.md's commands and dialogues on the built server, and then loads a large file.
-
-The test runner sets PROGRAM and PORT.
-"""
-import os
+"""Follows README.md's commands and dialogues on the built server, and then loads a large file."""
 import pathlib
 import re
 import subprocess
 import textwrap
 
-PORT = os.environ["PORT"]
-PROJECT = pathlib.Path(__file__).resolve().parent.parent
-BLOCKS = re.findall(r"(?:^    .*\n)+", (PROJECT / "README.md").read_text("utf-8"), re.MULTILINE)
+from cave import PORT, PROJECT, README, Server
+
+BLOCKS = re.findall(r"(?:^    .*\n)+", README, re.MULTILINE)
 
 
 def block(words):
@@ -20,7 +16,7 @@ def block(words):
 
 def load(file, is_typed=False):
     """Runs the README's commands on a file, and returns the lines that they print."""
-    commands = block("/dev/tcp").replace("7000", PORT).replace("examples/cave.txt", '"$0"')
+    commands = block("/dev/tcp").replace("7000", str(PORT)).replace("examples/cave.txt", '"$0"')
     if is_typed:
         commands = commands.replace("echo BATCH; ", "")
     bash = subprocess.run(["bash", "-c", commands, file], stdout=subprocess.PIPE, timeout=120)
@@ -41,10 +37,7 @@ def check_dialogue(words):
     assert load("typed.txt", is_typed=True)[1 : 1 + len(expected)] == expected
 
 
-command = [os.environ["PROGRAM"], "--listen", f"127.0.0.1:{PORT}", "--data", "data"]
-server = subprocess.Popen(command, stdout=subprocess.PIPE)
-try:
-    assert server.stdout.readline().startswith(b"listening on")
+with Server():
     check_loaded(load(PROJECT / "examples/cave.txt"), accepted=4, deposits=4)
 
     check_dialogue("> SHOW A/3")
@@ -65,5 +58,3 @@ try:
     # This has a byte order mark, and no last newline.
     pathlib.Path("exported.txt").write_bytes(b"\xef\xbb\xbfSHEET E/1 Ash\r\nSUBMIT")
     check_loaded(load("exported.txt"), accepted=1, deposits=9)
-finally:
-    server.kill()

@@ -3,9 +3,7 @@
 
 One files half a cave again. In the other, half a cave repeats the rest.
 """
-import shutil
-
-from cave import MAX_LINES, MAX_RECORDS, Client, processor_time, start
+from cave import MAX_LINES, MAX_RECORDS, Client, Server
 
 HALF = MAX_RECORDS // 2
 OLD, NEW = f"{'T' * 32}/{'1' * 32}", f"{'T' * 32}/{'2' * 32}"
@@ -17,32 +15,24 @@ def cut_half_a_cave(client, deposit):
         assert client.send(f"SHEET {deposit}", *cuts, "SUBMIT")[-1] == "OK Accepted."
 
 
-server = start()
-try:
+with Server() as server:
     ann = Client()
     cut_half_a_cave(ann, OLD)
     loop = ann.expect([f"RENAME {OLD} {'U' * 32}/{HALF - 1:032}"], "CONFLICT")
     assert len(loop) == 2 and loop[0].startswith(f"#{HALF} ")
-    before = processor_time(server)
+    before = server.processor_time()
     receipt = ann.expect([f"RENAME {OLD} {NEW}"], "OK Accepted.")
-    assert processor_time(server) - before < 10
+    assert server.processor_time() - before < 10
     assert len(receipt) == MAX_RECORDS + 1
     assert receipt[HALF - 1] == f"#{MAX_RECORDS} {NEW} cuts {'U' * 32}/{HALF - 1:032}"
     ann.expect([f"RENAME {NEW} {OLD}"], "ERR The server has no room")
 
-    server.kill()
-    server.wait()
-    server = start()
+    server.crash_and_restart()
     Client().expect([f"SHOW {OLD}"], f"OK {OLD} is no longer in the sequence.")
 
-    server.kill()
-    server.wait()
-    shutil.rmtree("data")
-    server = start()
+with Server():
     bo = Client()
     cut_half_a_cave(bo, OLD)
     cut_half_a_cave(bo, NEW)
     receipt = bo.expect([f"RENAME {OLD} {NEW}"], "OK Accepted.")
     assert sum(line.startswith("Already recorded: ") for line in receipt) == HALF
-finally:
-    server.kill()

@@ -2,10 +2,9 @@
 """Nearly fills the built server with layers that built up slowly, each with many spot samples and
 many matches, and runs on it each command that works with dates.
 """
-from cave import DEPTH, Client, start
+from cave import DEPTH, Client, Server
 
-server = start()
-try:
+with Server():
     ann = Client()
     for layer in range(DEPTH):
         matches = [f"MATCHES T/{layer}-{n}" for n in range(98)]
@@ -20,5 +19,3 @@ try:
     ann.expect(["SEQUENCE"], f"OK {DEPTH + 1} deposits, oldest first.")
     ann.expect(["SEPARATE A/5 T/5-0"], "OK Accepted.")
     ann.expect(["SHOW T/5-0"], "OK T/5-0: start age unknown, end at most 9,500 years old")
-finally:
-    server.kill()
