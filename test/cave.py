@@ -14,7 +14,7 @@ import time
 from concurrent.futures import ThreadPoolExecutor
 
 MAX_RECORDS, MAX_LINES = 50_000, 200
-DEPTH = 250
+DEPTH = MAX_RECORDS // MAX_LINES  # the number of full sheets that fill a cave
 PORT = int(os.environ["PORT"])
 PROJECT = pathlib.Path(__file__).resolve().parent.parent
 README = (PROJECT / "README.md").read_text("utf-8")
@@ -94,26 +94,49 @@ def load(file):
     return client.lines.read().splitlines()
 
 
-def fill(client, depth=DEPTH):
-    """Each layer lies on the next and cuts many others. DEPTH leaves room for three records."""
-    for layer in range(depth):
-        count = MAX_LINES - 1 - (3 if layer == 0 else 0)
-        cuts = [f"CUTS {'T' * 32}/{layer:016}{n:016}" for n in range(count)]
-        reply = client.send(f"SHEET A/{layer}", f"ABOVE A/{layer + 1}", *cuts, "SUBMIT")
-        assert reply[-1] == "OK Accepted.", reply[-1]
+def batch(changes):
+    """Makes a file that begins with BATCH. Each change is a list of lines."""
+    return "\n".join(["BATCH", *(line for change in changes for line in change), ""]).encode()
+
+
+def fill(changes):
+    """Loads changes that all have to be accepted, and returns the replies."""
+    changes = list(changes)
+    replies = load(batch(changes))
+    problems = [reply for reply in replies if reply.startswith(("ERR", "CONFLICT", "BYE"))]
+    assert not problems and replies.count("OK Accepted.") == len(changes), problems[:1]
+    return replies
+
+
+def sheet(heading, *lines):
+    return [f"SHEET {heading}", *lines, "SUBMIT"]
 
 
 def padded(trench, name):
+    """A deposit's name, made as long as one can be."""
     return f"{trench:_<32}/{name:032}"
 
 
+def wide_layers(records):
+    """Each layer lies on the next, from A/0 down, and cuts as many others as its sheet holds."""
+    for layer, first in enumerate(range(0, records, MAX_LINES)):
+        cuts = [f"CUTS {padded('T', n)}" for n in range(first + 1, min(first + MAX_LINES, records))]
+        yield sheet(f"A/{layer}", f"ABOVE A/{layer + 1}", *cuts)
+
+
+def chain_of_matches(last, *samples):
+    """The samples are of B/0, and each B is two matches from the next, as far as B/last."""
+    for n in range(last):
+        yield sheet(padded("A", n), f"MATCHES {padded('B', n)}", f"MATCHES {padded('B', n + 1)}")
+    yield sheet(padded("B", 0), *samples)
+
+
 @contextlib.contextmanager
-def with_least_memory(commands):
+def with_least_memory(changes):
     """Fills an empty cave, and restarts it with the memory that README.md asks for."""
     megabytes = re.search(r"allow at least (\d+) MB", README)[1]
     with Server() as server:
-        replies = load("\n".join(["BATCH", *commands, ""]).encode())
-        assert not any(reply.startswith(("ERR", "CONFLICT", "BYE")) for reply in replies)
+        fill(changes)
         server.crash_and_restart(STET_MEMORY=f"{megabytes}M")
         yield
 

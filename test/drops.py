@@ -3,15 +3,14 @@
 
 The last DROP tries all the dropped records again, within one change's limit on processor time.
 """
-from cave import DEPTH, MAX_LINES, Client, Server, fill
+from cave import MAX_LINES, MAX_RECORDS, Client, Server, fill, sheet, wide_layers
 
 with Server():
-    ann = Client()
-    for n in range(MAX_LINES):
-        ann.send(f"SHEET B/{n}", "ABOVE A/0", "SUBMIT")
-    fill(ann, DEPTH - 2)
+    fill(sheet(f"B/{n}", "ABOVE A/0") for n in range(MAX_LINES))
+    fill(wide_layers(MAX_RECORDS - 2 * MAX_LINES))
 
-    ann.expect(["SHEET A/0", *[f"ABOVE B/{n}" for n in range(MAX_LINES)], "SUBMIT"], "CONFLICT")
+    ann = Client()
+    ann.expect(sheet("A/0", *[f"ABOVE B/{n}" for n in range(MAX_LINES)]), "CONFLICT")
     ann.expect([f"DROP #{n}" for n in range(1, MAX_LINES)], "CONFLICT")
     receipt = ann.expect([f"DROP +{MAX_LINES}"], "OK Accepted.")
     assert sum(line.startswith("Withdrawn: ") for line in receipt) == MAX_LINES - 1

@@ -1,6 +1,6 @@
 #!/usr/bin/env python3
 """Loads files of many shapes, in which a late sheet has to cost about as much as an early one."""
-from cave import Server, load
+from cave import Server, batch, load, sheet
 
 SHEETS = 4_000
 
@@ -10,7 +10,7 @@ def sample(n, kind=""):
 
 
 def layer(n, *lines, trench="A"):
-    return [f"SHEET {trench}/{n} Ash", f"ABOVE {trench}/{n + 1}", *lines]
+    return sheet(f"{trench}/{n} Ash", f"ABOVE {trench}/{n + 1}", *lines)
 
 
 def dated_now_and_then(n):
@@ -32,21 +32,20 @@ FILES = {
     "undated": [layer(n) for n in ALL],
     "dated now and then": [dated_now_and_then(n) for n in ALL],
     "of spot samples": [slow_layer(n) for n in ALL],
-    "all on bedrock": [[f"SHEET A/{n}", "ABOVE A/ROCK", sample(n)] for n in ALL],
-    "of matches": [[f"SHEET A/{n}", f"MATCHES B/{n}", f"MATCHES B/{n + 1}"] for n in ALL],
+    "all on bedrock": [sheet(f"A/{n}", "ABOVE A/ROCK", sample(n)) for n in ALL],
+    "of matches": [sheet(f"A/{n}", f"MATCHES B/{n}", f"MATCHES B/{n + 1}") for n in ALL],
     "of two trenches at once": [
-        sheet for n in HALF for sheet in (layer(n, f"MATCHES B/{n}", sample(n)), matched_layer(n))
+        each for n in HALF for each in (layer(n, f"MATCHES B/{n}", sample(n)), matched_layer(n))
     ],
     "of one trench and then another": [*map(dated_now_and_then, HALF), *map(matched_layer, HALF)],
-    "all for one deposit": [[f"SHEET A/1 Lens {n}", f"CUTS B/{n}"] for n in ALL],
+    "all for one deposit": [sheet(f"A/1 Lens {n}", f"CUTS B/{n}") for n in ALL],
     "sent twice": 2 * [layer(n, sample(n)) for n in HALF],
 }
 
 
 def seconds_to_load(server, sheets):
     before = server.processor_time()
-    lines = ["BATCH", *(line for sheet in sheets for line in (*sheet, "SUBMIT")), ""]
-    replies = load("\n".join(lines).encode())
+    replies = load(batch(sheets))
     assert replies.count("OK Accepted.") + replies.count("OK Nothing changed.") == len(sheets)
     return server.processor_time() - before
 

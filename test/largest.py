@@ -1,10 +1,10 @@
 #!/usr/bin/env python3
 """Fills the built server with one deep stack of layers, and runs each command on it."""
-from cave import DEPTH, MAX_LINES, MAX_RECORDS, Client, Server, fill
+from cave import DEPTH, MAX_LINES, MAX_RECORDS, Client, Server, fill, wide_layers
 
 with Server() as server:
+    fill(wide_layers(MAX_RECORDS - 3))
     ann = Client()
-    fill(ann)
     ann.expect(["SHEET B/0", "MATCHES A/0", "SAMPLE TOP 1000 2000", "SUBMIT"], "OK Accepted.")
     loop = ann.expect([f"SHEET A/{DEPTH}", "ABOVE B/0", "SAMPLE BASE 5 9", "SUBMIT"], "CONFLICT")
     assert len(loop) == DEPTH + 3

@@ -4,35 +4,25 @@
 The caves are as full as leaves room for that, of whatever is longest. Each kind of report is read,
 and each kind of change is made.
 """
-from cave import MAX_RECORDS, padded, read_while, with_least_memory
+from cave import MAX_RECORDS, chain_of_matches, padded, read_while, sheet, with_least_memory
 
 COUNT = MAX_RECORDS - 20
-FIRST = padded("A", 0)
+CHAIN_END = COUNT // 2 - 1
+SHOWN = padded("B", CHAIN_END)  # Each of the caves has this deposit.
 
-
-def descriptions():
-    for n in range(COUNT):
-        yield from [f"SHEET {padded('A', n)} {n:x<500}", "SUBMIT"]
-
-
-def most_deposits():
-    for n in range(COUNT):
-        yield from [f"SHEET {padded('A', n)}", f"MATCHES {padded('B', n)}", "SUBMIT"]
-
-
-def longest_explanations():
-    for n in range(COUNT // 2 - 1):
-        yield f"SHEET {padded('B', n)}"
-        yield from [f"MATCHES {padded('A', n)}", f"MATCHES {padded('A', n + 1)}", "SUBMIT"]
-    yield f"SHEET {padded('A', COUNT // 2 - 1)}"
-    yield f"SAMPLE {'P' * 32} 1000000000 4000000000"
-    yield from [f"SAMPLE {'Q' * 32} 2000000000 3000000000 SPOT", "SUBMIT"]
+descriptions = (sheet(f"{padded('B', n)} {n:x<500}") for n in range(COUNT))
+most_deposits = (sheet(padded("B", n), f"MATCHES {padded('A', n)}") for n in range(COUNT))
+longest_explanations = chain_of_matches(
+    CHAIN_END,
+    f"SAMPLE {'P' * 32} 1000000000 4000000000",
+    f"SAMPLE {'Q' * 32} 2000000000 3000000000 SPOT",
+)
 
 
 def read(client):
     client.expect(["SEQUENCE"], "OK ")
-    client.expect([f"SHOW {FIRST}"], f"OK {FIRST}")
-    clash = [f"SHEET {FIRST}", "SAMPLE Y 5 6", "SAMPLE Y 5 7", "SUBMIT"]
+    client.expect([f"SHOW {SHOWN}"], f"OK {SHOWN}")
+    clash = [f"SHEET {SHOWN}", "SAMPLE Y 5 6", "SAMPLE Y 5 7", "SUBMIT"]
     client.expect([*clash, "REVIEW"], "CONFLICT")
     client.send("CANCEL")
 
@@ -47,5 +37,5 @@ def submit(client):
 
 
 for cave in descriptions, most_deposits, longest_explanations:
-    with with_least_memory(cave()):
+    with with_least_memory(cave):
         read_while(read, submit)
