@@ -134,7 +134,7 @@ pub fn Dialogue.refuse(edit self, reason: Refusal) -> Text {
 
 // Takes a line that couldn't be read as a command. A SHEET with a slip in it still ends the lines
 // of the sheet before it.
-pub fn Dialogue.skip(edit self, line: [u8]) {
+pub fn Dialogue.note_unread_line(edit self, line: [u8]) {
   claim every entry: Entry { @is_withdrawing(entry) == (old self).is_withdrawing(entry) }
   claim @is_batch == old @is_batch and if (old self).is_spoiled() { @is_spoiled() }
 

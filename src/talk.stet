@@ -34,7 +34,7 @@ pub fn handle_connection(edit connection: listener.Connection) {
   loop {
     connection.mark_idle()  // A shutdown doesn't wait for a connection that is between commands.
     {
-      command = read_command(edit connection, edit dialogue) catch listener.EndReason.closed {
+      command = read_command(edit connection, edit dialogue) else {
         if dialogue.unsaved_sheet() is some(farewell) { connection.send(farewell) }
         return
       }
@@ -64,13 +64,18 @@ pub fn handle_connection(edit connection: listener.Connection) {
   }
 }
 
-// Skips blank lines, which may divide the sheets of a file.
-fn read_command(edit connection: listener.Connection, edit dialogue: Dialogue) -> Command {
+// Returns none once the client has closed its sending side, and has no line left to answer. Blank
+// lines are passed over, since they may divide the sheets of a file.
+fn read_command(edit connection: listener.Connection, edit dialogue: Dialogue) -> Command? {
   loop {
+    // An overlong line may be cut off too, so the reply depends on how the line turns out to end.
     line = connection.read_line(max_line_size) catch :too_long | :closed {
-      dialogue.skip(connection.buffered())
-      skip_line(edit connection)
-      fail Refusal.line_too_long
+      dialogue.note_unread_line(connection.buffered())
+      match discard_to_ending(edit connection) {
+        :newline => fail Refusal.line_too_long
+        :closed_after_text => fail Refusal.no_newline
+        :closed_after_blank => return none
+      }
     }
 
     if protocol.is_blank(line) {
@@ -79,27 +84,32 @@ fn read_command(edit connection: listener.Connection, edit dialogue: Dialogue) -
     }
 
     return protocol.parse(line) catch reason {
-      dialogue.skip(line)
+      dialogue.note_unread_line(line)
       fail reason
     }
   }
 }
 
-// Drops a line, however long it is. If the client closes before its newline, that's refused, unless
-// the line is blank.
-fn skip_line(edit connection: listener.Connection) {
+// How a line that couldn't be read came to an end.
+type Ending =
+  | newline             // It was whole, so it must have been too long.
+  | closed_after_text   // The client closed partway through it.
+  | closed_after_blank  // The client closed between lines, or after nothing but spaces.
+
+// Throws the line away, however long it is, without keeping it all in memory.
+fn discard_to_ending(edit connection: listener.Connection) -> Ending {
   var is_blank = protocol.is_blank(connection.buffered())
   while not connection.buffered().has('\n') {
     connection.skip(connection.buffered_size())
     connection.fill_buffer() catch :closed {
-      if is_blank { fail listener.EndReason.closed }
-      fail Refusal.no_newline
+      return if is_blank { :closed_after_blank } else { :closed_after_text }
     }
 
     is_blank = is_blank and connection.buffered().trim().is_empty()
   }
 
   connection.skip_line()
+  :newline
 }
 
 fn submit(edit dialogue: Dialogue, draft: Draft) -> Text {
