@@ -15,7 +15,7 @@ pub type Sequence {
   maximums: List<Limits>,
 }
   // **Never older than itself,** by its relationships or by its dates.
-  claim every chain: [Link] { not order.is_loop(chain, @site.links) }
+  claim not chains.is_contradictory(@site.entries)
   claim ages.are_explained(@site, :at_least, @minimums)
     and ages.are_tightest(@site, :at_least, @minimums)
   claim ages.are_explained(@site, :at_most, @maximums)

@@ -18,14 +18,8 @@ pub fn finishing_order(site: Site) -> List<u32>? {
   claim if result is none { chains.has_loop(site.entries) }
   claim if result is some(found) {
     found.size == site.deposits.size
+      and follows_links(found, site.links)
       and ties_are_matches(site, found)
-      and every link in site.links {
-        if link.is_match {
-          found[link.younger] == found[link.older]
-        } else {
-          found[link.younger] > found[link.older]
-        }
-      }
   }
 
   down = site.downward()
@@ -55,6 +49,19 @@ pub fn finishing_order(site: Site) -> List<u32>? {
   }
 
   walk.ranks_of_deposits(site)
+}
+
+// A deposit ranks above those that it lies on or cuts, and level with those that it matches.
+pub spec fn follows_links(ranked: [u32], links: [Link]) -> Bool {
+  every link in links {
+    link.younger < ranked.size
+      and link.older < ranked.size
+      and if link.is_match {
+        ranked[link.younger] == ranked[link.older]
+      } else {
+        ranked[link.younger] > ranked[link.older]
+      }
+  }
 }
 
 pub spec fn ties_are_matches(site: Site, ranked: [u32]) -> Bool {
@@ -144,13 +151,7 @@ fn Walk.leave(edit self, site: Site) {
 fn Walk.ranks_of_deposits(self, site: Site) -> List<u32> {
   proved require @is_valid(site), @path.size == 0, every leader in @leaders { leader is not none }
   claim result.size == site.deposits.size and ties_are_matches(site, result)
-  claim every link in site.links {
-    if link.is_match {
-      result[link.younger] == result[link.older]
-    } else {
-      result[link.younger] > result[link.older]
-    }
-  }
+  claim follows_links(result, site.links)
 
   prove every one in 0..@leaders.size {
     every other in 0..@leaders.size {
