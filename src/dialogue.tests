@@ -1,5 +1,6 @@
 // Plays dialogues with no network or disk, which makes them quick.
 import server/saved_state
+import ./conclusions
 import ./game { Game }
 import ./helpers
 import ./report
@@ -21,7 +22,7 @@ fn Server.say(edit self, who: Int, line: Str) -> Text {
       :recheck(draft) => @dialogues[who].conclude_review(draft, drafts.conflict_now(@state, draft))
       :show(deposit) => report.show(@state, deposit)
       :sequence => {
-        sequence = report.accepted_sequence(@state)
+        sequence = conclusions.accepted_sequence(@state)
         sequence.oldest_first.map(deposit => report.in_sequence(sequence, deposit)).join("")
           + report.end_of_sequence(sequence)
       }

@@ -1,6 +1,7 @@
 // Words the replies to SEQUENCE and SHOW.
 import ./ages { Age, Side }
 import ./chains
+import ./conclusions
 import ./records { AgeRange, Deposit, Entry, in_years, Years }
 import ./refusal { Refusal }
 import ./reply
@@ -11,47 +12,6 @@ import ./state { State }
 // In SEQUENCE, a longer explanation ends by naming the deposit where it goes on. Otherwise the
 // reply would grow with the square of the number of layers.
 const max_links_in_sequence = 5
-
-pub fn accepted_sequence(state: State) -> Sequence {
-  // **Nothing outlives a withdrawal.** The sequence comes from the records that stand, and no
-  // others.
-  claim every entry: Entry { result.site.entries.has(entry) == state.stands(entry) }
-
-  Sequence.of(Site.of(state.standing())) else panic("the store refuses contradictory records")
-}
-
-// **A rename to an unused name changes no limit,** of that deposit or any other. The first
-// `require` is what `drafts.submit` claims of a rename, and the last is what `accepted_sequence`
-// does.
-pub proof fn renaming_changes_no_limit(
-  before: State,
-  after: State,
-  from: Deposit,
-  to: Deposit,
-  was: Sequence,
-  now: Sequence,
-  side: Side,
-  age: Age,
-) {
-  require chains.are_renamed(before.accepted(), after.accepted(), from, to)
-  require not chains.is_mentioned(before.accepted(), to)
-  require every entry: Entry {
-    was.site.entries.has(entry) == before.stands(entry)
-      and now.site.entries.has(entry) == after.stands(entry)
-  }
-
-  claim every deposit, name in was.site.deposits {
-    now.site.number_of(chains.new_name(name, from, to)) is some(renamed)
-      and now.limit(renamed, side, age)?.years == was.limit(deposit, side, age)?.years
-  } by {
-    prove every entry in was.site.entries { before.accepted().has(entry) }
-    prove every entry in now.site.entries { after.accepted().has(entry) }
-    prove every entry in before.accepted() { was.site.entries.has(entry) }
-    prove every entry in after.accepted() { now.site.entries.has(entry) }
-    prove chains.are_renamed(was.site.entries, now.site.entries, from, to)
-    was.keeps_limits(now, from, to, deposit, side, age)
-  }
-}
 
 // One deposit's part of the reply to SEQUENCE.
 pub fn in_sequence(sequence: Sequence, deposit: Size) -> Text {
@@ -68,7 +28,7 @@ pub fn end_of_sequence(sequence: Sequence) -> Text {
 }
 
 pub fn show(state: State, name: Deposit) -> Text {
-  sequence = accepted_sequence(state)
+  sequence = conclusions.accepted_sequence(state)
   site = sequence.site
   withdrawn = withdrawals(state, name)
   deposit = site.number_of(name) else {

@@ -6,6 +6,7 @@ import net
 import server/listener
 import server/rules
 import server/saved_state
+import ./conclusions
 import ./dialogue { Dialogue }
 import ./drafts { Draft }
 import ./protocol { Command }
@@ -142,7 +143,7 @@ fn send_review(edit connection: listener.Connection, edit dialogue: Dialogue, dr
 
 // The reply is sent a deposit at a time, since all of it may be far larger than the records.
 fn send_sequence(edit connection: listener.Connection) {
-  sequence = work_out(edit connection, state => Frozen.of(report.accepted_sequence(state)))
+  sequence = work_out(edit connection, state => Frozen.of(conclusions.accepted_sequence(state)))
   for deposit in sequence.oldest_first { connection.send(report.in_sequence(sequence, deposit)) }
   connection.send(report.end_of_sequence(sequence))
 }

@@ -1,0 +1,49 @@
+// What follows from the saved records. It's worked out afresh for each report.
+import ./ages
+import ./chains
+import ./records
+import ./sequence
+import ./site
+import ./state
+
+pub fn accepted_sequence(state: state.State) -> sequence.Sequence {
+  // **Nothing outlives a withdrawal.** The sequence comes from the records that stand, and no
+  // others.
+  claim every entry: records.Entry { result.site.entries.has(entry) == state.stands(entry) }
+
+  sequence.Sequence.of(site.Site.of(state.standing()))
+    else panic("the store refuses contradictory records")
+}
+
+// **A rename to an unused name changes no limit,** of that deposit or any other. The first
+// `require` is what `drafts.submit` claims of a rename, and the last is what `accepted_sequence`
+// does.
+pub proof fn renaming_changes_no_limit(
+  before: state.State,
+  after: state.State,
+  from: records.Deposit,
+  to: records.Deposit,
+  was: sequence.Sequence,
+  now: sequence.Sequence,
+  side: ages.Side,
+  age: ages.Age,
+) {
+  require chains.are_renamed(before.accepted(), after.accepted(), from, to)
+  require not chains.is_mentioned(before.accepted(), to)
+  require every entry: records.Entry {
+    was.site.entries.has(entry) == before.stands(entry)
+      and now.site.entries.has(entry) == after.stands(entry)
+  }
+
+  claim every deposit, name in was.site.deposits {
+    now.site.number_of(chains.new_name(name, from, to)) is some(renamed)
+      and now.limit(renamed, side, age)?.years == was.limit(deposit, side, age)?.years
+  } by {
+    prove every entry in was.site.entries { before.accepted().has(entry) }
+    prove every entry in now.site.entries { after.accepted().has(entry) }
+    prove every entry in before.accepted() { was.site.entries.has(entry) }
+    prove every entry in after.accepted() { now.site.entries.has(entry) }
+    prove chains.are_renamed(was.site.entries, now.site.entries, from, to)
+    was.keeps_limits(now, from, to, deposit, side, age)
+  }
+}
