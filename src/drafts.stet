@@ -7,8 +7,6 @@ import ./refusal { Refusal }
 import ./site { Site }
 import ./state { max_records, State }
 
-pub const max_lines = 200
-
 pub type Subject =
   | sheet(Deposit)
   | separation(Deposit, Deposit)
@@ -57,7 +55,7 @@ pub fn Draft.write(edit self, take finding: Finding) -> Entry {
   record = Record { deposit, finding }
   if record.is_match_in_one_trench() { fail Refusal.match_in_one_trench }
   if @lines.first_where(line => line.record == record) is some(line) { return line }
-  if @lines.size >= max_lines { fail Refusal.sheet_is_full(max_lines) }
+  if @lines.size >= records.max_lines { fail Refusal.sheet_is_full(records.max_lines) }
   @lines_written += 1
   line = Entry { label: :line(@lines_written), record }
   @lines.push(line)

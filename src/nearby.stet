@@ -5,13 +5,12 @@ part nearby_proofs
 
 import ./ages { Side }
 import ./chains { agree, are_matches, Chain, end_of, is_among, leads, step }
-import ./drafts
 import ./records { Deposit, Entry, Record, Role, Sample, SampleCode, Years }
 import ./state { State }
 
-// A search takes a step for each lookup, and for each record that it reads. It begins with this
-// many, which is enough for most.
-const first_limit = 32
+// A search takes a step for each lookup, and for each record that it reads. Its budget begins at
+// this many steps, which is enough for most. A "limit" in this module is always an age limit.
+const first_budget = 32
 
 // The records that stand, and some that are about to.
 data Cave { state: read State, added: [Entry] }
@@ -22,28 +21,28 @@ pub fn surely_agree(state: State, added: [Entry]) -> Bool {
   claim if result and agree(state.accepted()) { agree(state.accepted() + added) }
 
   // Each lookup reads all that's been added, and a renaming may add half a cave.
-  if added.size > drafts.max_lines { return false }
+  if added.size > records.max_lines { return false }
 
   // It gives up while it has still cost much less than checking the whole cave will.
-  var spare_steps = 4 * first_limit + state.filed.size() / 16
+  var spare_steps = 4 * first_budget + state.filed.size() / 16
   for done, entry in added {
     invariant if agree(state.accepted()) { agree(state.accepted() + added[..done]) }
 
     cave = Cave { state, added: added[..done] }
-    var limit = first_limit
-    while not cave.admits(entry, limit) {
+    var budget = first_budget
+    while not cave.admits(entry, budget) {
       decreases spare_steps
 
-      limit *= 2
-      if limit > spare_steps { return false }
-      spare_steps -= limit
+      budget *= 2
+      if budget > spare_steps { return false }
+      spare_steps -= budget
     }
   }
 
   true
 }
 
-fn Cave.admits(self, entry: Entry, limit: Int) -> Bool {
+fn Cave.admits(self, entry: Entry, budget: Int) -> Bool {
   claim if result and agree(@entries()) { agree(@entries() + [entry]) }
 
   proof chains.only_relationships_lead(@entries(), entry)
@@ -51,7 +50,7 @@ fn Cave.admits(self, entry: Entry, limit: Int) -> Bool {
     :description(_) => true
     :sample(sample) => {
       own = Place { deposit: entry.record.deposit, by_matches: true }
-      var steps = limit
+      var steps = budget
       proof sample_agrees(@entries(), entry, sample)
       not @has_code(sample.code)
         and @can_carry(:at_least, sample, own, edit steps)
@@ -61,21 +60,21 @@ fn Cave.admits(self, entry: Entry, limit: Int) -> Bool {
       own = entry.record.deposit
       is_match = relation is :matches
       proof relationship_agrees(@entries(), entry, other)
-      @can_link(own, other, is_match, limit)
-        and (not is_match or @can_link(other, own, true, limit))
+      @can_link(own, other, is_match, budget)
+        and (not is_match or @can_link(other, own, true, budget))
     }
   }
 }
 
 // Either end will do, so it's quick if little is new above the younger or below the older.
-fn Cave.can_link(self, younger: Deposit, older: Deposit, is_match: Bool, limit: Int) -> Bool {
+fn Cave.can_link(self, younger: Deposit, older: Deposit, is_match: Bool, budget: Int) -> Bool {
   claim if result and agree(@entries()) {
     is_safe_link(@entries(), :at_least, younger, older, is_match)
   }
 
   proof link_is_safe_both_ways(@entries(), younger, older, is_match)
-  @can_link_from(:at_least, younger, older, is_match, limit)
-    or @can_link_from(:at_most, older, younger, is_match, limit)
+  @can_link_from(:at_least, younger, older, is_match, budget)
+    or @can_link_from(:at_most, older, younger, is_match, budget)
 }
 
 // Looks at all that a link from `near` to `far` would newly put beyond `near`.
@@ -85,13 +84,13 @@ fn Cave.can_link_from(
   near: Deposit,
   far: Deposit,
   is_match: Bool,
-  limit: Int,
+  budget: Int,
 ) -> Bool {
   claim if result and agree(@entries()) { is_safe_link(@entries(), side, near, far, is_match) }
 
-  var steps = limit
-  known = @search(side, near, edit steps, _ => false)
-  steps = limit
+  // The link changes nothing for what's beyond `near` already, so the search can stop there.
+  known = @known_beyond(side, near, budget)
+  var steps = budget
   search = @search(side, far, edit steps, it => known.has_reached(it))
   if not search.is_complete { return false }
   for place in search.places {
@@ -150,11 +149,12 @@ fn clashes(side: Side, sample: Sample, other: Sample, by_matches: Bool) -> Bool 
 }
 
 // Whether it finds a sample of this deposit, or of a matched one, whose limit is at least as tight.
+// It has a small budget of its own, since missing one only makes the caller look further.
 fn Cave.has_limit(self, deposit: Deposit, side: Side, years: Years) -> Bool {
   claim if result { is_limited(@entries(), deposit, side, years) }
 
-  var steps = first_limit
-  for place in @search(side.opposite(), deposit, edit steps, _ => true).places {
+  var steps = first_budget
+  for place in @matched_with(deposit, side, edit steps) {
     for sample in @samples(place.deposit, edit steps) else return false {
       if side.bound(sample) is some(bound) and side.slack(bound.years) <= side.slack(years) {
         return true
@@ -176,7 +176,31 @@ fn Search.has_reached(self, deposit: Deposit) -> Bool {
     or @places.has(Place { deposit, by_matches: false })
 }
 
-// Goes breadth first, the way that this side's limits are carried.
+// As much of what's beyond a deposit as the budget reaches. It needn't be complete, so nothing else
+// stops it.
+fn Cave.known_beyond(self, side: Side, from: Deposit, budget: Int) -> Search {
+  claim every place in result.places {
+    flows(@entries(), side, from, place.deposit, place.by_matches)
+  }
+
+  var steps = budget
+  @search(side, from, edit steps, _ => false)
+}
+
+// The deposit and those that matches join it to, as far as the steps reach.
+fn Cave.matched_with(self, deposit: Deposit, side: Side, edit steps: Int) -> Set<Place> {
+  // Their limits on this side are carried to the deposit.
+  claim every place in result {
+    flows(@entries(), side, place.deposit, deposit, place.by_matches)
+  }
+
+  // Every deposit is a stop, so only matches are followed, and either side would find the same
+  // ones. The opposite side goes back to where limits come from, which is what the claim needs.
+  @search(side.opposite(), deposit, edit steps, _ => true).places
+}
+
+// Goes breadth first, the way that this side's limits are carried: down for minimums, and up for
+// maximums. From a deposit that's a stop, it follows only matches.
 fn Cave.search(
   self,
   side: Side,

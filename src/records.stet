@@ -3,6 +3,7 @@
 
 pub const max_name_size = 32
 pub const max_description_size = 500
+pub const max_lines = 200            // on one sheet
 pub const max_years = 4_600_000_000  // the age of the Earth
 
 // A trench and a name within it, in capitals, as in "A/101".
