@@ -45,10 +45,15 @@ pub Indexes is store.Indexes<Int, Filed> {
 
 fn key(deposit: Deposit, role: Role) -> (Text, Int) { (deposit, Int(role)) }
 
+// How many bytes of a description the index keeps. Any number gives the same answers, since
+// `with_record` goes on to compare whole records. More would cost memory, and fewer would cost
+// time.
+const gist_size = 32
+
 // Enough of a record to tell it from nearly all others.
 fn gist(record: Record) -> (Text, Text) {
   match record.finding {
-    :description(words) => (record.deposit, words.first_bytes(records.max_name_size))
+    :description(words) => (record.deposit, words.first_bytes(gist_size))
     :relationship(_, other) => (record.deposit, other)
     :sample(sample) => (record.deposit, sample.code)
   }
@@ -90,11 +95,15 @@ pub State is saved_state.Stored {
       tx.keeps_rule("a record is filed standing, and is withdrawn for good", are_one_way)
     proved require kept_one_way
 
-    has_only_grown = after.filed.all_changes(before.filed, (number, _, now) => {
-      number > before.filed.size() or now?.is_withdrawn != false
+    // `surely_agrees` looks only at records that are numbered after the old ones, which is how
+    // every command files them. An edit that made one stand under any other number needs the whole
+    // cave.
+    are_numbered_last = after.filed.all_changes(before.filed, (number, _, now) => {
+      stands = now is some(filed) and not filed.is_withdrawn
+      not stands or number > before.filed.size()
     })
 
-    has_sequence = (has_only_grown and after.surely_agrees(before)) or after.has_sequence()
+    has_sequence = (are_numbered_last and after.surely_agrees(before)) or after.has_sequence()
     tx.guard_rule("no deposit is older than itself", has_sequence)
 
     // **The records always agree,** so the rule above never turns a submission back.
@@ -117,19 +126,26 @@ fn State.has_sequence(self) -> Bool {
 }
 
 // Looks only near the records that come after those of `before`, and returns false if it can't
-// tell.
+// tell. Any that were withdrawn need no look, since fewer records can't make a contradiction.
 fn State.surely_agrees(self, before: State) -> Bool {
-  spec has_only_grown = every entry in @accepted() {
-    before.stands(entry) or entry.label.number() > before.filed.size()
-  }
-
-  claim if result and has_only_grown and chains.agree(before.accepted()) {
+  claim if result and @has_new_records_last(before) and chains.agree(before.accepted()) {
     chains.agree(@accepted())
   }
 
   added = @filed_after(before.filed.size())
-  proof if has_only_grown { chains.fewer_agree(@accepted(), before.accepted() + added) }
+  proof if @has_new_records_last(before) {
+    chains.fewer_agree(@accepted(), before.accepted() + added)
+  }
+
   nearby.surely_agree(before, added)
+}
+
+// Each record that stands either stood before, or is numbered after all that were then on file. The
+// store's rule tests that as `are_numbered_last`, from just the rows that changed.
+spec fn State.has_new_records_last(self, before: State) -> Bool {
+  every entry in @accepted() {
+    before.stands(entry) or entry.label.number() > before.filed.size()
+  }
 }
 
 fn State.filed_after(self, last: Int) -> List<Entry> {
