@@ -1,36 +1,35 @@
 // What follows from the saved records. It's worked out afresh for each report.
-import ./ages
+import ./ages { Age, Side }
 import ./chains
-import ./records
-import ./sequence
-import ./site
-import ./state
+import ./records { Deposit, Entry }
+import ./sequence { Sequence }
+import ./site { Site }
+import ./state { State }
 
-pub fn accepted_sequence(state: state.State) -> sequence.Sequence {
+pub fn accepted_sequence(state: State) -> Sequence {
   // **Nothing outlives a withdrawal.** The sequence comes from the records that stand, and no
   // others.
-  claim every entry: records.Entry { result.site.entries.has(entry) == state.stands(entry) }
+  claim every entry: Entry { result.site.entries.has(entry) == state.stands(entry) }
 
-  sequence.Sequence.of(site.Site.of(state.standing()))
-    else panic("the store refuses contradictory records")
+  Sequence.of(Site.of(state.standing())) else panic("the store refuses contradictory records")
 }
 
 // **A rename to an unused name changes no limit,** of that deposit or any other. The first
 // `require` is what `drafts.submit` claims of a rename, and the last is what `accepted_sequence`
 // does.
 pub proof fn renaming_changes_no_limit(
-  before: state.State,
-  after: state.State,
-  from: records.Deposit,
-  to: records.Deposit,
-  was: sequence.Sequence,
-  now: sequence.Sequence,
-  side: ages.Side,
-  age: ages.Age,
+  before: State,
+  after: State,
+  from: Deposit,
+  to: Deposit,
+  was: Sequence,
+  now: Sequence,
+  side: Side,
+  age: Age,
 ) {
   require chains.are_renamed(before.accepted(), after.accepted(), from, to)
   require not chains.is_mentioned(before.accepted(), to)
-  require every entry: records.Entry {
+  require every entry: Entry {
     was.site.entries.has(entry) == before.stands(entry)
       and now.site.entries.has(entry) == after.stands(entry)
   }
