@@ -19,12 +19,8 @@ pub type Draft {
   pub readonly withdrawals: List<Entry> = [],  // accepted records that were dropped from a conflict
   lines_written: Int = 0,  // This counts dropped lines too, so that a label is never used twice.
 }
-  // A sheet's lines are all about its deposit, and a renaming's all mention the new name. No other
-  // draft has any.
-  claim every line in @lines {
-    @subject == :sheet(line.record.deposit)
-      or (@subject is :renaming(_, to) and mentions(line.record, to))
-  }
+  // A sheet's lines are all about its deposit. No other draft has any.
+  claim every line in @lines { @subject == :sheet(line.record.deposit) }
   claim if @subject is :renaming(_, _) { @withdrawals.is_empty() }
 
 // `kept` has the accepted records that were dropped needlessly, and `unchanged` has those that a
@@ -77,16 +73,74 @@ pub fn Draft.give_up(edit self, take entry: Entry) {
   }
 }
 
+// A draft as it bears on the records that stand now. Others may file or withdraw some while a draft
+// is open, so this is worked out each time that it's handed in.
+pub type Change {
+  pub readonly subject: Subject,
+  lines: List<Entry>,     // a sheet's own, or the records that a renaming files again
+  dropped: Set<Label>,    // the accepted records that were dropped from a conflict
+  repeated: List<Entry>,  // the standing records that a line repeats
+}
+  // A sheet's lines are all about its deposit, and a renaming's all mention the new name. No other
+  // change has any.
+  claim every line in @lines {
+    @subject == :sheet(line.record.deposit)
+      or (@subject is :renaming(_, to) and mentions(line.record, to))
+  }
+
+pub fn Change.of(draft: Draft, state: State) -> Change {
+  // **Just what the draft asks for.**
+  claim result.subject == draft.subject
+  claim every entry: Entry {
+    result.asks_to_withdraw(entry) == draft.asks_to_withdraw(entry)
+  }
+
+  claim if draft.subject is :renaming(_, _) {
+    result.has_renamed_lines(state) and result.dropped.is_empty()
+  } else {
+    result.lines == draft.lines
+  }
+
+  claim result.knows_repeats(state)
+
+  if draft.subject is :renaming(from, to) { return Change.renaming(state, from, to) }
+  Change {
+    subject: draft.subject,
+    lines: draft.lines,
+    dropped: Set.of(draft.withdrawals.map(entry => entry.label)),
+    repeated: draft.lines.flat_map(line => state.with_record(line.record)),
+  }
+}
+
+// It may have half a cave of lines, so its repeats are found in one pass, and not by the index.
+fn Change.renaming(state: State, from: Deposit, to: Deposit) -> Change {
+  claim result.subject == :renaming(from, to) and result.dropped.is_empty()
+  claim result.has_renamed_lines(state)
+  claim result.knows_repeats(state)
+
+  standing = state.standing()
+  lines = standing.filter(entry => entry.record.mentions(from)).map(entry => Entry {
+    label: :renamed(entry.label.number()),
+    record: entry.record.renamed(from, to),
+  })
+
+  written = Set.of(lines.map(line => line.record))
+  repeated = standing.filter(entry => written.has(entry.record))
+  Change { subject: :renaming(from, to), lines, dropped: Set(), repeated }
+}
+
 // Applies the draft, unless it contradicts the accepted records or itself. A line that repeats an
 // accepted record adds nothing, so it's safe to submit a draft again after a lost reply.
 pub fn submit(edit state: State, draft: Draft) -> Outcome {
+  spec asked = Change.of(draft, old state)
+
   // **All or nothing.** A draft that meets a conflict files nothing and withdraws nothing.
   claim if succeeds and result is :conflict(_) { identical(state, old state) }
 
   // **Just what was asked for,** and the receipt tells of all of it.
   claim if succeeds and result is :accepted(receipt) {
-    withdraws_as_asked(old state, state, draft, receipt)
-      and files_as_asked(old state, state, draft.filled_in(old state), receipt)
+    withdraws_as_asked(old state, state, asked, receipt)
+      and files_as_asked(old state, state, asked, receipt)
   }
 
   // **No needless loss.** A dropped record is withdrawn only if it couldn't be put back.
@@ -129,15 +183,14 @@ pub fn submit(edit state: State, draft: Draft) -> Outcome {
   // **A real conflict,** among the lines and the records that would still stand.
   claim if succeeds and result is :conflict(found) {
     conflicts.is_real(found)
-      and conflicts.cites(found, draft.filled_in(old state).proposal(old state))
+      and conflicts.cites(found, asked.proposal(old state))
       and draft.subject.may_meet(found.kind)
   }
 
   // **The shortest,** and none is missed. state.stet proves that the accepted records always agree.
   claim if succeeds and agree((old state).accepted()) {
     match result {
-      :conflict(found) =>
-        conflicts.is_shortest(found, draft.filled_in(old state).proposal(old state))
+      :conflict(found) => conflicts.is_shortest(found, asked.proposal(old state))
       :accepted(_) => agree(state.accepted())
     }
   }
@@ -148,92 +201,60 @@ pub fn submit(edit state: State, draft: Draft) -> Outcome {
   }
 
   // **Refused only for cause.**
-  claim if fails { draft.filled_in(old state).may_be_refused(old state) }
+  claim if fails { asked.may_be_refused(old state) }
 
-  if draft.repeats_if_harmless(state) is some(repeated) {
-    receipt = draft.accept(edit state, [], [], repeated)
-    proof chains.fewer_agree(state.accepted(), draft.proposal(old state))
-    return :accepted(receipt)
-  }
+  change = Change.of(draft, state)
+  change.check(state)
+  if change.surely_agrees(state) { return :accepted(change.accept(edit state, [], [])) }
 
-  standing = state.standing()
-  whole = draft.filled_in(state)
-  whole.check(state, standing)
-  Plan { set_aside, unchanged, proposed } = whole.plan(standing)
+  (set_aside, proposed) = change.plan(state)
   var site = Site.of(proposed)
-  proof whole.leaves_others_agreeing(state, site.entries)
-  prove is_among(whole.proposal(state), site.entries)
-  if draft.subject.conflict_in(site) is some(found) {
-    proof conflicts.is_shortest_of_fewer(found, whole.proposal(state), site.entries)
+  proof change.leaves_others_agreeing(state, site.entries)
+  prove is_among(change.proposal(state), site.entries)
+  if change.subject.conflict_in(site) is some(found) {
+    proof conflicts.is_shortest_of_fewer(found, change.proposal(state), site.entries)
     return :conflict(found)
   }
 
   spec tried = site.entries
-  kept = draft.subject.put_back(edit site, set_aside)
-  proof if draft.subject is :separation(_, _) | :withdrawal(_) {
+  kept = change.subject.put_back(edit site, set_aside)
+  proof if change.subject is :separation(_, _) | :withdrawal(_) {
     chains.fewer_agree(site.entries, state.accepted())
   }
 
-  not_restored = draft.subject.losses(state, site.entries)
-  receipt = Receipt { ..whole.accept(edit state, set_aside, kept, unchanged), not_restored }
-  proof whole.leaves_standing(old state, state, receipt, tried)
-  proof whole.leaves_renamed(old state, state, receipt)
+  not_restored = change.subject.losses(state, site.entries)
+  receipt = Receipt { ..change.accept(edit state, set_aside, kept), not_restored }
+  proof change.leaves_standing(old state, state, receipt, tried)
+  proof change.leaves_renamed(old state, state, receipt)
   proof chains.is_among_more(state.accepted(), site.entries)
-  proof draft.subject.rules_out_among_more(site.entries, state.accepted())
+  proof change.subject.rules_out_among_more(site.entries, state.accepted())
   :accepted(receipt)
 }
 
-// Most sheets can be accepted without a look at the whole cave. For those, this returns the records
-// that their lines repeat.
-fn Draft.repeats_if_harmless(self, state: State) -> List<Entry>? {
-  claim if result is some(repeated) {
-    @subject is :sheet(_) and every entry: Entry {
-      not @asks_to_withdraw(entry)
-        and repeated.has(entry) == (state.stands(entry) and is_recorded(@lines, entry.record))
-    }
+// Whether the records near it show that it contradicts nothing, as they do for most sheets.
+fn Change.surely_agrees(self, state: State) -> Bool {
+  proved require @knows_repeats(state)
+  claim if result {
+    @subject is :sheet(_) and every entry: Entry { not @asks_to_withdraw(entry) }
   }
 
-  claim if result is not none and agree(state.accepted()) { agree(@proposal(state)) }
+  claim if result and agree(state.accepted()) { agree(@proposal(state)) }
 
-  if @subject is not :sheet(_) or not @withdrawals.is_empty() { return none }
-  repeated = @lines.flat_map(line => state.with_record(line.record))
-  added = @new_lines(repeated)
+  if @subject is not :sheet(_) or not @dropped.is_empty() { return false }
+  added = @new_lines(@repeated)
   prove every line in @lines {
     added.has(line) or is_recorded(state.accepted(), line.record)
   }
 
   proof chains.fewer_agree(@proposal(state), state.accepted() + added)
-  if nearby.surely_agree(state, added) { repeated } else { none }
-}
-
-// A renaming gets its lines only as it's submitted, so that it misses no record that others filed.
-pub fn Draft.filled_in(self, state: State) -> Draft {
-  claim result.subject == @subject and result.withdrawals == @withdrawals
-  claim if @subject is :renaming(_, _) { result.is_filled_in(state) } else { result == self }
-
-  :renaming(from, to) = @subject else return self
-  lines = state.standing().filter(entry => entry.record.mentions(from)).map(entry => Entry {
-    label: :renamed(entry.label.number()),
-    record: entry.record.renamed(from, to),
-  })
-
-  Draft { ..self, lines }
+  nearby.surely_agree(state, added)
 }
 
 // Withdraws the records that weren't kept, and files the lines that repeat none that will stand.
-fn Draft.accept(
-  self,
-  edit state: State,
-  set_aside: [Entry],
-  kept: [Entry],
-  repeated: [Entry],
-) -> Receipt {
+fn Change.accept(self, edit state: State, set_aside: [Entry], kept: [Entry]) -> Receipt {
+  proved require @knows_repeats(state)
   proved require every entry: Entry {
     set_aside.has(entry) == (state.stands(entry) and @asks_to_withdraw(entry))
-      and repeated.has(entry)
-        == (state.stands(entry)
-          and not @asks_to_withdraw(entry)
-          and is_recorded(@lines, entry.record))
   }
 
   proved require every entry in kept { set_aside.has(entry) and not @subject.names(entry) }
@@ -246,7 +267,9 @@ fn Draft.accept(
   claim if succeeds { files_as_asked(old state, state, self, result) }
 
   withdrawn = set_aside.filter(entry => not kept.has(entry))
-  unchanged = (repeated + @repeated(kept)).sorted_by(entry => entry.label.number())
+  unchanged = @repeated
+    .filter(entry => not @sets_aside(entry) or kept.has(entry))
+    .sorted_by(entry => entry.label.number())
   prove every entry: Entry {
     unchanged.has(entry)
       == (state.stands(entry) and not withdrawn.has(entry) and is_recorded(@lines, entry.record))
@@ -262,31 +285,32 @@ fn Draft.accept(
 
 // The conflict that submitting the draft would meet.
 pub fn conflict_now(state: State, draft: Draft) -> Conflict? {
+  spec asked = Change.of(draft, state)
   claim if result is some(found) {
     conflicts.is_real(found)
-      and conflicts.cites(found, draft.filled_in(state).proposal(state))
+      and conflicts.cites(found, asked.proposal(state))
       and draft.subject.may_meet(found.kind)
   }
 
   // **Gone only if it is.** Otherwise it's the shortest.
   claim if agree(state.accepted()) {
     if result is some(found) {
-      conflicts.is_shortest(found, draft.filled_in(state).proposal(state))
+      conflicts.is_shortest(found, asked.proposal(state))
     } else {
-      agree(draft.filled_in(state).proposal(state))
+      agree(asked.proposal(state))
     }
   }
 
   claim if result is none and draft.subject is :separation(one, other) {
-    one == other or not are_matched(draft.proposal(state), one, other)
+    one == other or not are_matched(asked.proposal(state), one, other)
   }
 
-  if draft.repeats_if_harmless(state) is not none { return none }
-  whole = draft.filled_in(state)
-  site = Site.of(whole.plan(state.standing()).proposed)
-  proof whole.leaves_others_agreeing(state, site.entries)
-  proof chains.is_among_more(whole.proposal(state), site.entries)
-  draft.subject.conflict_in(site)
+  change = Change.of(draft, state)
+  if change.surely_agrees(state) { return none }
+  site = Site.of(change.plan(state).1)
+  proof change.leaves_others_agreeing(state, site.entries)
+  proof chains.is_among_more(change.proposal(state), site.entries)
+  change.subject.conflict_in(site)
 }
 
 // Puts each record back in turn, unless this change rules it out. Returns those that went back.
@@ -352,8 +376,7 @@ fn Subject.losses(self, state: State, standing: [Entry]) -> List<Entry> {
 }
 
 // Fails if there's nothing to separate, withdraw or rename, or the new name can't be used.
-fn Draft.check(self, state: State, standing: [Entry]) {
-  proved require every entry: Entry { standing.has(entry) == state.stands(entry) }
+fn Change.check(self, state: State) {
   claim if fails { @may_be_refused(state) }
   claim if succeeds and @subject is :renaming(_, _) {
     every line in @lines { not line.record.is_match_in_one_trench() }
@@ -362,6 +385,7 @@ fn Draft.check(self, state: State, standing: [Entry]) {
   match @subject {
     :sheet(_) => {}
     :separation(one, other) => {
+      standing = state.standing()
       proof chains.is_among_more(state.accepted(), standing)
       if conflicts.matches_between(Site.of(standing), one, other) is none {
         fail Refusal.not_matched(one, other)
@@ -375,7 +399,7 @@ fn Draft.check(self, state: State, standing: [Entry]) {
       }
 
       // Unlike a sheet, a renaming hears of a full cave before any conflict.
-      state.check_room(@new_lines(@repeated(standing)).size)
+      state.check_room(@new_lines(@repeated).size)
     }
   }
 }
@@ -404,47 +428,28 @@ fn carry_out(edit state: State, withdrawn: [Entry], added: [Entry]) -> List<Entr
   state.file(added.map(line => line.record))
 }
 
-// What a draft would do if it withdrew all that it asks to, which is `set_aside`. `proposed` is all
-// that would stand afterward.
-data Plan { set_aside: List<Entry>, unchanged: List<Entry>, proposed: List<Entry> }
-
-fn Draft.plan(self, take standing: List<Entry>) -> Plan {
+// Returns the standing records that it asks to withdraw, and all that would stand without them.
+fn Change.plan(self, state: State) -> (List<Entry>, List<Entry>) {
+  proved require @knows_repeats(state)
   claim every entry: Entry {
-    result.set_aside.has(entry) == ((old standing).has(entry) and @asks_to_withdraw(entry))
+    result.0.has(entry) == (state.stands(entry) and @asks_to_withdraw(entry))
   }
 
-  claim every entry: Entry {
-    result.unchanged.has(entry)
-      == ((old standing).has(entry)
-        and not @asks_to_withdraw(entry)
-        and is_recorded(@lines, entry.record))
-  }
+  claim every entry in result.1 { @proposal(state).has(entry) }
+  claim is_among(@proposal(state), result.1)
 
-  claim every entry: Entry {
-    result.proposed.has(entry)
-      == (((old standing).has(entry) and not @asks_to_withdraw(entry))
-        or (@lines.has(entry) and not is_recorded(result.unchanged, entry.record)))
-  }
-
-  given_up = Set.of(@withdrawals.map(entry => entry.label))
-  (set_aside, others) =
-    divide(standing, entry => given_up.has(entry.label) or @subject.withdraws(entry))
-  unchanged = @repeated(others)
-  Plan { set_aside, proposed: others + @new_lines(unchanged), unchanged }
+  (set_aside, others) = divide(state.standing(), entry => @sets_aside(entry))
+  (set_aside, others + @new_lines(@repeated.filter(entry => not @sets_aside(entry))))
 }
 
-// Those of the accepted records that a line repeats.
-fn Draft.repeated(self, accepted: [Entry]) -> List<Entry> {
-  claim every entry: Entry {
-    result.has(entry) == (accepted.has(entry) and is_recorded(@lines, entry.record))
-  }
+fn Change.sets_aside(self, entry: Entry) -> Bool {
+  claim result == @asks_to_withdraw(entry)
 
-  written = Set.of(@lines.map(line => line.record))
-  accepted.filter(entry => written.has(entry.record))
+  @dropped.has(entry.label) or @subject.withdraws(entry)
 }
 
 // The lines that repeat none of these records.
-fn Draft.new_lines(self, accepted: [Entry]) -> List<Entry> {
+fn Change.new_lines(self, accepted: [Entry]) -> List<Entry> {
   claim result.size <= @lines.size
   claim every line: Entry {
     result.has(line) == (@lines.has(line) and not is_recorded(accepted, line.record))
@@ -514,6 +519,18 @@ pub spec fn Draft.asks_to_withdraw(self, entry: Entry) -> Bool {
   (any dropped in @withdrawals { dropped.label == entry.label }) or @subject.names(entry)
 }
 
+// The same, of the change that a draft comes to.
+spec fn Change.asks_to_withdraw(self, entry: Entry) -> Bool {
+  opaque
+  @dropped.has(entry.label) or @subject.names(entry)
+}
+
+spec fn Change.knows_repeats(self, state: State) -> Bool {
+  every entry: Entry {
+    @repeated.has(entry) == (state.stands(entry) and is_recorded(@lines, entry.record))
+  }
+}
+
 spec fn Subject.names(self, entry: Entry) -> Bool {
   match self {
     :sheet(_) => false
@@ -544,41 +561,43 @@ spec fn Subject.has_lost(self, entry: Entry, standing: [Entry]) -> Bool {
     and not is_recorded(standing, entry.record)
 }
 
-// Each record that the draft asks to withdraw is either withdrawn or kept, and only a dropped one
+// Each record that the change asks to withdraw is either withdrawn or kept, and only a dropped one
 // may be kept. No other is touched.
 pub spec fn withdraws_as_asked(
   before: State,
   after: State,
-  draft: Draft,
+  change: Change,
   receipt: Receipt,
 ) -> Bool {
   every entry: Entry {
     receipt.withdrawn.has(entry) == (before.stands(entry) and not after.stands(entry))
       and receipt.kept.has(entry)
-        == (before.stands(entry) and after.stands(entry) and draft.asks_to_withdraw(entry))
-      and (if receipt.withdrawn.has(entry) { draft.asks_to_withdraw(entry) })
-      and (if receipt.kept.has(entry) { not draft.subject.names(entry) })
+        == (before.stands(entry) and after.stands(entry) and change.asks_to_withdraw(entry))
+      and (if receipt.withdrawn.has(entry) { change.asks_to_withdraw(entry) })
+      and (if receipt.kept.has(entry) { not change.subject.names(entry) })
   }
 }
 
 // Each line stands afterward, as a new record unless one said the same already. Nothing else is
 // new.
-pub spec fn files_as_asked(before: State, after: State, draft: Draft, receipt: Receipt) -> Bool {
+pub spec fn files_as_asked(before: State, after: State, change: Change, receipt: Receipt) -> Bool {
   (every entry: Entry {
     receipt.filed.has(entry) == (after.stands(entry) and not before.stands(entry))
   })
-    and (every entry in receipt.filed { is_recorded(draft.lines, entry.record) })
+    and (every entry in receipt.filed { is_recorded(change.lines, entry.record) })
     and (every entry: Entry {
       receipt.unchanged.has(entry)
-        == (before.stands(entry) and after.stands(entry) and is_recorded(draft.lines, entry.record))
+        == (before.stands(entry)
+          and after.stands(entry)
+          and is_recorded(change.lines, entry.record))
     })
-    and every line in draft.lines {
+    and every line in change.lines {
       is_recorded(receipt.filed, line.record) != is_recorded(receipt.unchanged, line.record)
     }
 }
 
 // A renaming's lines are just the standing records that mention the old name, with the new one.
-spec fn Draft.is_filled_in(self, state: State) -> Bool {
+spec fn Change.has_renamed_lines(self, state: State) -> Bool {
   :renaming(from, to) = @subject else return true
   every record: Record {
     is_recorded(@lines, record) == any entry in state.accepted() {
@@ -587,13 +606,13 @@ spec fn Draft.is_filled_in(self, state: State) -> Bool {
   }
 }
 
-spec fn Draft.may_be_refused(self, state: State) -> Bool {
+spec fn Change.may_be_refused(self, state: State) -> Bool {
   @is_missing(state)
     or state.filed.size() + @lines.size > max_records
     or (@subject is :renaming(_, _) and any line in @lines { line.record.is_match_in_one_trench() })
 }
 
-spec fn Draft.is_missing(self, state: State) -> Bool {
+spec fn Change.is_missing(self, state: State) -> Bool {
   match @subject {
     :sheet(_) => false
     :separation(one, other) => one == other or not are_matched(state.accepted(), one, other)
@@ -602,8 +621,8 @@ spec fn Draft.is_missing(self, state: State) -> Bool {
   }
 }
 
-// All that would stand if the draft were accepted as it is.
-spec fn Draft.proposal(self, state: State) -> [Entry] {
+// All that would stand if the change were accepted as it is.
+spec fn Change.proposal(self, state: State) -> [Entry] {
   opaque
 
   claim every entry: Entry {
@@ -633,7 +652,7 @@ spec fn Subject.is_the_only_risk(self, entries: [Entry]) -> Bool {
   }
 }
 
-proof fn Draft.leaves_others_agreeing(self, state: State, proposed: [Entry]) {
+proof fn Change.leaves_others_agreeing(self, state: State, proposed: [Entry]) {
   require every entry in proposed { state.stands(entry) or @lines.has(entry) }
   claim if agree(state.accepted()) { @subject.is_the_only_risk(proposed) }
 
@@ -664,7 +683,7 @@ proof fn Subject.rules_out_among_more(self, fewer: [Entry], more: [Entry]) {
   }
 }
 
-proof fn Draft.leaves_standing(
+proof fn Change.leaves_standing(
   self,
   before: State,
   after: State,
@@ -681,10 +700,10 @@ proof fn Draft.leaves_standing(
   prove is_among(receipt.filed, after.accepted()) and is_among(receipt.unchanged, after.accepted())
 }
 
-proof fn Draft.leaves_renamed(self, before: State, after: State, receipt: Receipt) {
+proof fn Change.leaves_renamed(self, before: State, after: State, receipt: Receipt) {
   require withdraws_as_asked(before, after, self, receipt),
     files_as_asked(before, after, self, receipt)
-  require @is_filled_in(before)
+  require @has_renamed_lines(before)
   claim if @subject is :renaming(from, to) {
     chains.are_renamed(before.accepted(), after.accepted(), from, to)
   }

@@ -8,7 +8,7 @@ import server/rules
 import server/saved_state
 import ./conclusions
 import ./dialogue { Dialogue }
-import ./drafts { Draft }
+import ./drafts { Change, Draft }
 import ./protocol { Command }
 import ./records { Deposit }
 import ./refusal { Refusal }
@@ -119,8 +119,13 @@ fn submit(edit dialogue: Dialogue, draft: Draft) -> Text {
     claim if succeeds {
       match result {
         :conflict(_) => identical(state, old state)
-        :accepted(receipt) => drafts.withdraws_as_asked(old state, state, draft, receipt)
-          and drafts.files_as_asked(old state, state, draft.filled_in(old state), receipt)
+        :accepted(receipt) => drafts.withdraws_as_asked(
+          old state,
+          state,
+          Change.of(draft, old state),
+          receipt,
+        )
+          and drafts.files_as_asked(old state, state, Change.of(draft, old state), receipt)
           and every entry in receipt.withdrawn { draft.subject.rules_out(entry, state.accepted()) }
       }
     }
