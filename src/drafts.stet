@@ -26,11 +26,11 @@ pub type Draft {
 // `kept` has the accepted records that were dropped needlessly, and `unchanged` has those that a
 // line only repeated. `not_restored` has those that two separated deposits had lost already.
 pub data Receipt {
-  filed: List<Entry> = [],
-  withdrawn: List<Entry> = [],
-  kept: List<Entry> = [],
-  unchanged: List<Entry> = [],
-  not_restored: List<Entry> = [],
+  filed: List<Entry>,
+  withdrawn: List<Entry>,
+  kept: List<Entry>,
+  unchanged: List<Entry>,
+  not_restored: List<Entry>,
 }
 
 pub type Outcome = accepted(Receipt) | conflict(Conflict)
@@ -205,82 +205,16 @@ pub fn submit(edit state: State, draft: Draft) -> Outcome {
 
   change = Change.of(draft, state)
   change.check(state)
-  if change.surely_agrees(state) { return :accepted(change.accept(edit state, [], [])) }
-
-  (set_aside, proposed) = change.plan(state)
-  var site = Site.of(proposed)
-  proof change.leaves_others_agreeing(state, site.entries)
-  prove is_among(change.proposal(state), site.entries)
-  if change.subject.conflict_in(site) is some(found) {
-    proof conflicts.is_shortest_of_fewer(found, change.proposal(state), site.entries)
-    return :conflict(found)
+  losses = match change.try_out(state) {
+    :conflict(found) => return :conflict(found)
+    :only_adds => Losses {}
+    :fits(site, set_aside) => change.losses(state, site, set_aside)
   }
 
-  spec tried = site.entries
-  kept = change.subject.put_back(edit site, set_aside)
-  proof if change.subject is :separation(_, _) | :withdrawal(_) {
-    chains.fewer_agree(site.entries, state.accepted())
-  }
-
-  not_restored = change.subject.losses(state, site.entries)
-  receipt = Receipt { ..change.accept(edit state, set_aside, kept), not_restored }
-  proof change.leaves_standing(old state, state, receipt, tried)
+  receipt = change.accept(edit state, losses)
+  proof change.leaves_standing(old state, state, receipt)
   proof change.leaves_renamed(old state, state, receipt)
-  proof chains.is_among_more(state.accepted(), site.entries)
-  proof change.subject.rules_out_among_more(site.entries, state.accepted())
   :accepted(receipt)
-}
-
-// Whether the records near it show that it contradicts nothing, as they do for most sheets.
-fn Change.surely_agrees(self, state: State) -> Bool {
-  proved require @knows_repeats(state)
-  claim if result {
-    @subject is :sheet(_) and every entry: Entry { not @asks_to_withdraw(entry) }
-  }
-
-  claim if result and agree(state.accepted()) { agree(@proposal(state)) }
-
-  if @subject is not :sheet(_) or not @dropped.is_empty() { return false }
-  added = @new_lines(@repeated)
-  prove every line in @lines {
-    added.has(line) or is_recorded(state.accepted(), line.record)
-  }
-
-  proof chains.fewer_agree(@proposal(state), state.accepted() + added)
-  nearby.surely_agree(state, added)
-}
-
-// Withdraws the records that weren't kept, and files the lines that repeat none that will stand.
-fn Change.accept(self, edit state: State, set_aside: [Entry], kept: [Entry]) -> Receipt {
-  proved require @knows_repeats(state)
-  proved require every entry: Entry {
-    set_aside.has(entry) == (state.stands(entry) and @asks_to_withdraw(entry))
-  }
-
-  proved require every entry in kept { set_aside.has(entry) and not @subject.names(entry) }
-  claim state.keeps_records(old state)
-  claim if fails { old state.filed.size() + @lines.size > max_records }
-  claim if succeeds {
-    result.kept == kept and withdraws_as_asked(old state, state, self, result)
-  }
-
-  claim if succeeds { files_as_asked(old state, state, self, result) }
-
-  withdrawn = set_aside.filter(entry => not kept.has(entry))
-  unchanged = @repeated
-    .filter(entry => not @sets_aside(entry) or kept.has(entry))
-    .sorted_by(entry => entry.label.number())
-  prove every entry: Entry {
-    unchanged.has(entry)
-      == (state.stands(entry) and not withdrawn.has(entry) and is_recorded(@lines, entry.record))
-  }
-
-  filed = carry_out(edit state, withdrawn, @new_lines(unchanged))
-  prove every line in @lines {
-    is_recorded(filed, line.record) != is_recorded(unchanged, line.record)
-  }
-
-  Receipt { filed, withdrawn, kept, unchanged }
 }
 
 // The conflict that submitting the draft would meet.
@@ -305,12 +239,126 @@ pub fn conflict_now(state: State, draft: Draft) -> Conflict? {
     one == other or not are_matched(asked.proposal(state), one, other)
   }
 
-  change = Change.of(draft, state)
-  if change.surely_agrees(state) { return none }
-  site = Site.of(change.plan(state).1)
-  proof change.leaves_others_agreeing(state, site.entries)
-  proof chains.is_among_more(change.proposal(state), site.entries)
-  change.subject.conflict_in(site)
+  if Change.of(draft, state).try_out(state) is :conflict(found) { found } else { none }
+}
+
+type Trial =
+  | conflict(Conflict)
+  // The records near it show that it contradicts nothing, and it withdraws none.
+  | only_adds
+  // The whole cave shows that. `site` is what would stand, and `set_aside` is what wouldn't.
+  | fits(site: Site, set_aside: List<Entry>)
+
+// Finds what would come of the change if it withdrew all that it asks to.
+fn Change.try_out(self, state: State) -> Trial {
+  proved require @knows_repeats(state)
+  claim if result is :conflict(found) {
+    conflicts.is_real(found)
+      and conflicts.cites(found, @proposal(state))
+      and @subject.may_meet(found.kind)
+  }
+
+  claim if agree(state.accepted()) {
+    if result is :conflict(found) {
+      conflicts.is_shortest(found, @proposal(state))
+    } else {
+      agree(@proposal(state))
+    }
+  }
+
+  claim if result is not :conflict(_) and @subject is :separation(one, other) {
+    one == other or not are_matched(@proposal(state), one, other)
+  }
+
+  claim if result is :only_adds { @only_adds() }
+  claim if result is :fits(site, set_aside) { @is_tried_on(state, site.entries, set_aside) }
+
+  if @surely_agrees(state) { return :only_adds }
+  (set_aside, others) = divide(state.standing(), entry => @sets_aside(entry))
+  site = Site.of(others + @new_lines(@repeated.filter(entry => not @sets_aside(entry))))
+  prove @is_tried_on(state, site.entries, set_aside)
+  proof @leaves_others_agreeing(state, site.entries)
+  proof chains.is_among_more(@proposal(state), site.entries)
+  found = @subject.conflict_in(site) else return :fits(site, set_aside)
+  proof conflicts.is_shortest_of_fewer(found, @proposal(state), site.entries)
+  :conflict(found)
+}
+
+// Whether the records near it show that it contradicts nothing, as they do for most sheets.
+fn Change.surely_agrees(self, state: State) -> Bool {
+  proved require @knows_repeats(state)
+  claim if result { @only_adds() }
+  claim if result and agree(state.accepted()) { agree(@proposal(state)) }
+
+  if @subject is not :sheet(_) or not @dropped.is_empty() { return false }
+  added = @new_lines(@repeated)
+  prove every line in @lines {
+    added.has(line) or is_recorded(state.accepted(), line.record)
+  }
+
+  proof chains.fewer_agree(@proposal(state), state.accepted() + added)
+  nearby.surely_agree(state, added)
+}
+
+// What a change costs the accepted records. Its fields are those of the receipt.
+data Losses { withdrawn: List<Entry> = [], kept: List<Entry> = [], not_restored: List<Entry> = [] }
+
+// Keeps what it can of the records that were set aside. The rest have to be withdrawn.
+fn Change.losses(self, state: State, take site: Site, set_aside: [Entry]) -> Losses {
+  proved require @is_tried_on(state, site.entries, set_aside)
+  proved require if @subject is :separation(one, other) {
+    one == other or not are_matched(@proposal(state), one, other)
+  }
+
+  claim @accounts_for(state, result)
+  claim if agree(state.accepted()) and agree(@proposal(state)) {
+    agree(@proposal(state) + result.kept)
+  }
+
+  claim @is_justified(state, result.withdrawn, result.not_restored, @proposal(state) + result.kept)
+
+  proof chains.fewer_agree(site.entries, @proposal(state))
+  proof chains.is_among_more(site.entries, @proposal(state))
+  kept = @subject.put_back(edit site, set_aside)
+  proof if @subject is :separation(_, _) | :withdrawal(_) {
+    chains.fewer_agree(site.entries, state.accepted())
+  }
+
+  withdrawn = set_aside.filter(entry => not kept.has(entry))
+  not_restored = @subject.not_restored(state, site.entries)
+  proof @stays_justified(state, withdrawn, not_restored, site.entries, @proposal(state) + kept)
+  Losses { withdrawn, kept, not_restored }
+}
+
+// Withdraws the records that weren't kept, and files the lines that repeat none that will stand.
+fn Change.accept(self, edit state: State, take losses: Losses) -> Receipt {
+  proved require @knows_repeats(state), @accounts_for(state, losses)
+  claim state.keeps_records(old state)
+  claim if fails { old state.filed.size() + @lines.size > max_records }
+  claim if succeeds {
+    result.withdrawn == old losses.withdrawn
+      and result.kept == old losses.kept
+      and result.not_restored == old losses.not_restored
+  }
+
+  claim if succeeds { withdraws_as_asked(old state, state, self, result) }
+  claim if succeeds { files_as_asked(old state, state, self, result) }
+
+  Losses { withdrawn, kept, not_restored } = take losses
+  unchanged = @repeated
+    .filter(entry => not @sets_aside(entry) or kept.has(entry))
+    .sorted_by(entry => entry.label.number())
+  prove every entry: Entry {
+    unchanged.has(entry)
+      == (state.stands(entry) and not withdrawn.has(entry) and is_recorded(@lines, entry.record))
+  }
+
+  filed = carry_out(edit state, withdrawn, @new_lines(unchanged))
+  prove every line in @lines {
+    is_recorded(filed, line.record) != is_recorded(unchanged, line.record)
+  }
+
+  Receipt { filed, withdrawn, kept, unchanged, not_restored }
 }
 
 // Puts each record back in turn, unless this change rules it out. Returns those that went back.
@@ -361,7 +409,7 @@ fn Subject.add_if_harmless(self, edit site: Site, entry: Entry) -> Bool {
 }
 
 // The withdrawn records that a separation tells of, given those that will stand after it.
-fn Subject.losses(self, state: State, standing: [Entry]) -> List<Entry> {
+fn Subject.not_restored(self, state: State, standing: [Entry]) -> List<Entry> {
   claim every entry: Entry {
     result.has(entry) == (state.has_withdrawn(entry) and @has_lost(entry, standing))
   }
@@ -426,20 +474,6 @@ fn carry_out(edit state: State, withdrawn: [Entry], added: [Entry]) -> List<Entr
 
   state.withdraw(withdrawn.map(entry => entry.label))
   state.file(added.map(line => line.record))
-}
-
-// Returns the standing records that it asks to withdraw, and all that would stand without them.
-fn Change.plan(self, state: State) -> (List<Entry>, List<Entry>) {
-  proved require @knows_repeats(state)
-  claim every entry: Entry {
-    result.0.has(entry) == (state.stands(entry) and @asks_to_withdraw(entry))
-  }
-
-  claim every entry in result.1 { @proposal(state).has(entry) }
-  claim is_among(@proposal(state), result.1)
-
-  (set_aside, others) = divide(state.standing(), entry => @sets_aside(entry))
-  (set_aside, others + @new_lines(@repeated.filter(entry => not @sets_aside(entry))))
 }
 
 fn Change.sets_aside(self, entry: Entry) -> Bool {
@@ -683,21 +717,82 @@ proof fn Subject.rules_out_among_more(self, fewer: [Entry], more: [Entry]) {
   }
 }
 
-proof fn Change.leaves_standing(
+spec fn Change.only_adds(self) -> Bool {
+  @subject is :sheet(_) and every entry: Entry { not @asks_to_withdraw(entry) }
+}
+
+// `proposed` is the proposal, but for lines that repeat a record in it.
+spec fn Change.is_tried_on(self, state: State, proposed: [Entry], set_aside: [Entry]) -> Bool {
+  is_among(@proposal(state), proposed)
+    and (every entry in proposed { @proposal(state).has(entry) })
+    and every entry: Entry {
+      set_aside.has(entry) == (state.stands(entry) and @asks_to_withdraw(entry))
+    }
+}
+
+// Each record that it asks to withdraw is either withdrawn or kept, and only a dropped one is kept.
+spec fn Change.accounts_for(self, state: State, losses: Losses) -> Bool {
+  (every entry: Entry {
+    losses.withdrawn.has(entry)
+      == (state.stands(entry) and @asks_to_withdraw(entry) and not losses.kept.has(entry))
+  })
+    and every entry in losses.kept {
+      state.stands(entry) and @asks_to_withdraw(entry) and not @subject.names(entry)
+    }
+}
+
+// With `standing` left, no withdrawn record could go back, any separated deposits are apart, and
+// `not_restored` is what they had lost.
+spec fn Change.is_justified(
   self,
   before: State,
-  after: State,
-  receipt: Receipt,
-  proposed: [Entry],
+  withdrawn: [Entry],
+  not_restored: [Entry],
+  standing: [Entry],
+) -> Bool {
+  (every entry in withdrawn { @subject.rules_out(entry, standing) })
+    and (if @subject is :separation(one, other) {
+      one == other or not are_matched(standing, one, other)
+    })
+    and every entry: Entry {
+      not_restored.has(entry)
+        == (before.has_withdrawn(entry) and @subject.has_lost(entry, standing))
+    }
+}
+
+// Nothing depends on the labels of what stands, or on its order.
+proof fn Change.stays_justified(
+  self,
+  before: State,
+  withdrawn: [Entry],
+  not_restored: [Entry],
+  standing: [Entry],
+  same: [Entry],
 ) {
+  require is_among(standing, same), is_among(same, standing)
+  claim if @is_justified(before, withdrawn, not_restored, standing) {
+    @is_justified(before, withdrawn, not_restored, same)
+  }
+
+  claim if agree(standing) { agree(same) }
+
+  chains.fewer_agree(same, standing)
+  chains.is_among_more(same, standing)
+  @subject.rules_out_among_more(standing, same)
+}
+
+proof fn Change.leaves_standing(self, before: State, after: State, receipt: Receipt) {
   require withdraws_as_asked(before, after, self, receipt),
     files_as_asked(before, after, self, receipt)
-  require is_among(@proposal(before), proposed),
-    every entry in proposed { @proposal(before).has(entry) }
-  claim is_among(after.accepted(), proposed + receipt.kept)
-  claim is_among(proposed + receipt.kept, after.accepted())
+
+  spec planned = @proposal(before) + receipt.kept
+  claim if agree(planned) { agree(after.accepted()) }
+  claim if @is_justified(before, receipt.withdrawn, receipt.not_restored, planned) {
+    @is_justified(before, receipt.withdrawn, receipt.not_restored, after.accepted())
+  }
 
   prove is_among(receipt.filed, after.accepted()) and is_among(receipt.unchanged, after.accepted())
+  @stays_justified(before, receipt.withdrawn, receipt.not_restored, planned, after.accepted())
 }
 
 proof fn Change.leaves_renamed(self, before: State, after: State, receipt: Receipt) {
