@@ -371,13 +371,14 @@ fn Subject.put_back(self, edit site: Site, set_aside: [Entry]) -> List<Entry> {
   var kept = List<Entry>()
   for entry in set_aside {
     proof @rules_out_among_more(site.entries, site.entries + [entry])
-    if not @withdraws(entry) and @add_if_harmless(edit site, entry) { kept.push(entry) }
+    if not @withdraws(entry) and @try_to_put_back(edit site, entry) { kept.push(entry) }
   }
 
   kept
 }
 
-fn Subject.add_if_harmless(self, edit site: Site, entry: Entry) -> Bool {
+// Returns false, and leaves the site as it was, if the record would bring a conflict back.
+fn Subject.try_to_put_back(self, edit site: Site, entry: Entry) -> Bool {
   claim site.entries == if result { old site.entries + [entry] } else { old site.entries }
   claim result or @rules_out(entry, site.entries)
   claim if @allows(old site.entries) { @allows(site.entries) }
@@ -387,22 +388,17 @@ fn Subject.add_if_harmless(self, edit site: Site, entry: Entry) -> Bool {
   deposit_count = site.deposits.size
   site.add(entry)
 
-  // The rest agree, so any contradiction passes through this record's own deposit.
-  search: Subject = if self is :sheet(_) | :renaming(_, _) {
-    :sheet(entry.record.deposit)
-  } else {
-    self
-  }
-
   proof chains.fewer_agree(
     site.entries.filter(it => not mentions(it.record, entry.record.deposit)),
     before,
   )
-  prove if self is :sheet(_) | :renaming(_, _) and agree(before) {
-    search.is_the_only_risk(site.entries)
+  conflict = match self {
+    // The rest agree, so any contradiction passes through this record's own deposit.
+    :sheet(_) | :renaming(_, _) => contradiction_through(site, entry.record.deposit)
+    :separation(_, _) | :withdrawal(_) => @conflict_in(site)
   }
 
-  found = search.conflict_in(site) else return true
+  found = conflict else return true
   proof conflicts.is_a_fault(found, site.entries)
   site.take_back(deposit_count)
   false
@@ -521,14 +517,31 @@ fn Subject.conflict_in(self, site: Site) -> Conflict? {
   }
 
   match self {
-    :sheet(deposit) | :renaming(_, deposit) => {
-      proof chains.faults_mention(site.entries, deposit)
-      proof site.has_number(deposit)
-      conflicts.through(site, deposit)
-    }
+    :sheet(deposit) | :renaming(_, deposit) => contradiction_through(site, deposit)
     :separation(one, other) => conflicts.matches_between(site, one, other)
     :withdrawal(_) => none  // Fewer records can't make a contradiction.
   }
+}
+
+// If the records that don't mention the deposit agree, this misses no contradiction.
+fn contradiction_through(site: Site, deposit: Deposit) -> Conflict? {
+  claim if result is some(found) {
+    conflicts.is_real(found)
+      and conflicts.cites(found, site.entries)
+      and found.kind is not :still_matched(_, _)
+  }
+
+  claim if chains.agree_apart_from(site.entries, deposit) {
+    if result is some(found) {
+      conflicts.is_shortest(found, site.entries)
+    } else {
+      agree(site.entries)
+    }
+  }
+
+  proof chains.faults_mention(site.entries, deposit)
+  proof site.has_number(deposit)
+  conflicts.through(site, deposit)
 }
 
 // Returns the entries that pass the test, and then the rest.
