@@ -1,11 +1,12 @@
 // The modes of one connection's dialogue. Nothing here waits or saves: a command turns into an
 // Action, which talk.stet carries out.
 import ./conflicts { Conflict }
-import ./drafts { Draft, Outcome, Receipt, Subject }
+import ./drafts { Draft, Outcome, Receipt }
 import ./protocol { Command }
 import ./records { Deposit, Description, Entry, in_years, Label }
 import ./refusal { Refusal }
 import ./reply
+import ./subjects { Subject }
 
 type Mode =
   | idle
