@@ -15,7 +15,7 @@ pub fn accepted_sequence(state: State) -> Sequence {
 }
 
 // **A rename to an unused name changes no limit,** of that deposit or any other. The first
-// `require` is what `drafts.submit` claims of a rename, and the last is what `accepted_sequence`
+// `require` is what `changes.submit` claims of a rename, and the last is what `accepted_sequence`
 // does.
 pub proof fn renaming_changes_no_limit(
   before: State,

@@ -1,7 +1,8 @@
 // The modes of one connection's dialogue. Nothing here waits or saves: a command turns into an
 // Action, which talk.stet carries out.
+import ./changes { Outcome, Receipt }
 import ./conflicts { Conflict }
-import ./drafts { Draft, Outcome, Receipt }
+import ./drafts { Draft }
 import ./protocol { Command }
 import ./records { Deposit, Description, Entry, in_years, Label }
 import ./refusal { Refusal }

@@ -19,7 +19,7 @@ fn Server.say(edit self, who: Int, line: Str) -> Text {
         outcome = @submit(draft)
         @dialogues[who].conclude(draft, outcome)
       }
-      :recheck(draft) => @dialogues[who].conclude_review(draft, drafts.conflict_now(@state, draft))
+      :recheck(draft) => @dialogues[who].conclude_review(draft, changes.conflict_now(@state, draft))
       :show(deposit) => report.show(@state, deposit)
       :sequence => {
         sequence = conclusions.accepted_sequence(@state)
@@ -36,7 +36,7 @@ fn Server.say(edit self, who: Int, line: Str) -> Text {
 // The store's rules have to let every submission through.
 fn Server.submit(edit self, draft: Draft) -> Outcome {
   before = copy @state
-  outcome = drafts.submit(edit @state, draft)
+  outcome = changes.submit(edit @state, draft)
   var tx = saved_state.fake_tx("", Moment.epoch())
   saved_state.run_rules(before, @state, edit tx)
   expect tx.broken_rule is none

@@ -7,16 +7,16 @@ import system
 import tasks
 import server/listener
 import server/saved_state
+import ./changes
 import ./dialogue
-import ./drafts
 import ./reply
 import ./state { database }
 import ./talk
 
 // **One way in.** The records change only when an excavator submits something.
 claim never uses saved_state.Database.change except [talk.submit]
-claim never uses state.State.file except [drafts.submit]
-claim never uses state.State.withdraw except [drafts.submit]
+claim never uses state.State.file except [changes.submit]
+claim never uses state.State.withdraw except [changes.submit]
 
 // **Every ERR counts.** The dialogue hears of each refusal, which may spoil its sheet.
 claim never uses reply.refused except [dialogue.Dialogue.refuse]

@@ -6,9 +6,10 @@ import net
 import server/listener
 import server/rules
 import server/saved_state
+import ./changes { Change, files_as_asked, withdraws_as_asked }
 import ./conclusions
 import ./dialogue { Dialogue }
-import ./drafts { Change, Draft }
+import ./drafts { Draft }
 import ./protocol { Command }
 import ./records { Deposit }
 import ./refusal { Refusal }
@@ -119,18 +120,18 @@ fn submit(edit dialogue: Dialogue, draft: Draft) -> Text {
     claim if succeeds {
       match result {
         :conflict(_) => identical(state, old state)
-        :accepted(receipt) => drafts.withdraws_as_asked(
+        :accepted(receipt) => withdraws_as_asked(
           old state,
           state,
           Change.of(draft, old state),
           receipt,
         )
-          and drafts.files_as_asked(old state, state, Change.of(draft, old state), receipt)
+          and files_as_asked(old state, state, Change.of(draft, old state), receipt)
           and every entry in receipt.withdrawn { draft.subject.rules_out(entry, state.accepted()) }
       }
     }
 
-    drafts.submit(edit state, draft)
+    changes.submit(edit state, draft)
   }) catch error.Error(failure) {
     Log.line("can't save a change: {failure}")
     fail Refusal.not_saved
@@ -142,7 +143,7 @@ fn submit(edit dialogue: Dialogue, draft: Draft) -> Text {
 fn send_review(edit connection: listener.Connection, edit dialogue: Dialogue, draft: Draft) {
   claim never uses saved_state.Database.change
 
-  found = work_out(edit connection, state => drafts.conflict_now(state, draft))
+  found = work_out(edit connection, state => changes.conflict_now(state, draft))
   connection.send(dialogue.conclude_review(draft, found))
 }
 
