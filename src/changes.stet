@@ -183,14 +183,28 @@ fn Change.renaming(state: State, from: Deposit, to: Deposit) -> Change {
   claim result.knows_repeats(state)
 
   standing = state.standing()
-  lines = standing.filter(entry => entry.record.mentions(from)).map(entry => Entry {
-    label: :renamed(entry.label.number()),
-    record: entry.record.renamed(from, to),
-  })
-
+  lines = renamed_lines(standing, from, to)
+  prove every entry: Entry { standing.has(entry) == state.accepted().has(entry) }
   written = Set.of(lines.map(line => line.record))
   repeated = standing.filter(entry => written.has(entry.record))
   Change { subject: :renaming(from, to), lines, dropped: Set(), repeated }
+}
+
+fn renamed_lines(standing: [Entry], from: Deposit, to: Deposit) -> List<Entry> {
+  claim every line in result {
+    any entry in standing {
+      mentions(entry.record, from) and chains.renamed(entry.record, from, to) == line.record
+    }
+  }
+
+  claim every entry in standing {
+    if mentions(entry.record, from) { is_recorded(result, chains.renamed(entry.record, from, to)) }
+  }
+
+  standing.filter(entry => entry.record.mentions(from)).map(entry => Entry {
+    label: :renamed(entry.label.number()),
+    record: entry.record.renamed(from, to),
+  })
 }
 
 // Fails if there's nothing to separate, withdraw or rename, or the new name can't be used.
@@ -254,9 +268,8 @@ fn Change.try_out(self, state: State) -> Trial {
   claim if result is :fits(site, set_aside) { @is_tried_on(state, site.entries, set_aside) }
 
   if @surely_agrees(state) { return :only_adds }
-  (set_aside, others) = divide(state.standing(), entry => @sets_aside(entry))
-  site = Site.of(others + @new_lines(@repeated.filter(entry => not @sets_aside(entry))))
-  prove @is_tried_on(state, site.entries, set_aside)
+  (set_aside, proposed) = @plan(state)
+  site = Site.of(proposed)
   proof @leaves_others_agreeing(state, site.entries)
   proof chains.is_among_more(@proposal(state), site.entries)
   found = @subject.conflict_in(site) else return :fits(site, set_aside)
@@ -278,6 +291,19 @@ fn Change.surely_agrees(self, state: State) -> Bool {
 
   proof chains.fewer_agree(@proposal(state), state.accepted() + added)
   nearby.surely_agree(state, added)
+}
+
+// Returns the records that it asks to withdraw, and all that would stand if it were accepted.
+fn Change.plan(self, state: State) -> (List<Entry>, List<Entry>) {
+  proved require @knows_repeats(state)
+  claim @is_tried_on(state, result.1, result.0)
+
+  (set_aside, others) = divide(state.standing(), entry => @sets_aside(entry))
+  unchanged = @repeated.filter(entry => not @sets_aside(entry))
+  prove every entry in unchanged { others.has(entry) }
+  proposed = others + @new_lines(unchanged)
+  prove every line in @lines { is_recorded(proposed, line.record) }
+  (set_aside, proposed)
 }
 
 // What becomes of the accepted records. The receipt has the same fields.

@@ -183,7 +183,7 @@ proof fn Change.leaves_standing(self, before: State, after: State, receipt: Rece
 proof fn Change.leaves_renamed(self, before: State, after: State, receipt: Receipt) {
   require withdraws_as_asked(before, after, self, receipt),
     files_as_asked(before, after, self, receipt)
-  require @has_renamed_lines(before)
+  require @has_renamed_lines(before), if @subject is :renaming(_, _) { @dropped.is_empty() }
   claim if @subject is :renaming(from, to) {
     chains.are_renamed(before.accepted(), after.accepted(), from, to)
   }
@@ -191,5 +191,13 @@ proof fn Change.leaves_renamed(self, before: State, after: State, receipt: Recei
   if @subject is :renaming(from, to) {
     prove is_among(receipt.filed, after.accepted())
       and is_among(receipt.unchanged, after.accepted())
+    prove is_among(@lines, after.accepted())
+    prove every entry in before.accepted() {
+      if mentions(entry.record, from) {
+        is_recorded(@lines, chains.renamed(entry.record, from, to))
+      } else {
+        after.accepted().has(entry)
+      }
+    }
   }
 }
