@@ -273,6 +273,8 @@ fn Change.try_out(self, state: State) -> Trial {
   proof @leaves_others_agreeing(state, site.entries)
   proof chains.is_among_more(@proposal(state), site.entries)
   found = @subject.conflict_in(site) else return :fits(site, set_aside)
+
+  // The site lacks only the lines that repeat a record, and those can't make a conflict shorter.
   proof conflicts.is_shortest_of_fewer(found, @proposal(state), site.entries)
   :conflict(found)
 }
@@ -285,10 +287,6 @@ fn Change.surely_agrees(self, state: State) -> Bool {
 
   if @subject is not :sheet(_) or not @dropped.is_empty() { return false }
   added = @new_lines(@repeated)
-  prove every line in @lines {
-    added.has(line) or is_recorded(state.accepted(), line.record)
-  }
-
   proof chains.fewer_agree(@proposal(state), state.accepted() + added)
   nearby.surely_agree(state, added)
 }

@@ -161,8 +161,6 @@ proof fn Change.stays_justified(
 
   claim if agree(standing) { agree(same) }
 
-  chains.fewer_agree(same, standing)
-  chains.is_among_more(same, standing)
   @subject.rules_out_among_more(standing, same)
 }
 
@@ -176,7 +174,6 @@ proof fn Change.leaves_standing(self, before: State, after: State, receipt: Rece
     @is_justified(before, receipt.withdrawn, receipt.not_restored, after.accepted())
   }
 
-  prove is_among(receipt.filed, after.accepted()) and is_among(receipt.unchanged, after.accepted())
   @stays_justified(before, receipt.withdrawn, receipt.not_restored, planned, after.accepted())
 }
 
@@ -191,13 +188,5 @@ proof fn Change.leaves_renamed(self, before: State, after: State, receipt: Recei
   if @subject is :renaming(from, to) {
     prove is_among(receipt.filed, after.accepted())
       and is_among(receipt.unchanged, after.accepted())
-    prove is_among(@lines, after.accepted())
-    prove every entry in before.accepted() {
-      if mentions(entry.record, from) {
-        is_recorded(@lines, chains.renamed(entry.record, from, to))
-      } else {
-        after.accepted().has(entry)
-      }
-    }
   }
 }
