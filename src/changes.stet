@@ -207,7 +207,7 @@ fn renamed_lines(standing: [Entry], from: Deposit, to: Deposit) -> List<Entry> {
   })
 }
 
-// Fails if there's nothing to separate, withdraw or rename, or the new name can't be used.
+// Fails if there's nothing to withdraw or rename, or the new name can't be used.
 fn Change.check(self, state: State) {
   claim if fails { @may_be_refused(state) }
   claim if succeeds and @subject is :renaming(_, _) {
@@ -216,13 +216,7 @@ fn Change.check(self, state: State) {
 
   match @subject {
     :sheet(_) => {}
-    :separation(one, other) => {
-      standing = state.standing()
-      proof chains.is_among_more(state.accepted(), standing)
-      if conflicts.matches_between(Site.of(standing), one, other) is none {
-        fail Refusal.not_matched(one, other)
-      }
-    }
+    :separation(_, _) => {}  // `settle` finds out whether there's anything to separate.
     :withdrawal(number) => if not state.filed.has(number) { fail Refusal.no_such_record(number) }
     :renaming(from, _) => {
       if @lines.is_empty() { fail Refusal.not_in_sequence(from) }
@@ -318,12 +312,15 @@ fn Change.settle(self, state: State, take site: Site, set_aside: [Entry]) -> Set
     one == other or not are_matched(@proposal(state), one, other)
   }
 
-  claim @accounts_for(state, result)
-  claim if agree(state.accepted()) and agree(@proposal(state)) {
+  claim if fails { @is_missing(state) }
+  claim if succeeds { @accounts_for(state, result) }
+  claim if succeeds and agree(state.accepted()) and agree(@proposal(state)) {
     agree(@proposal(state) + result.kept)
   }
 
-  claim @is_justified(state, result.withdrawn, result.not_restored, @proposal(state) + result.kept)
+  claim if succeeds {
+    @is_justified(state, result.withdrawn, result.not_restored, @proposal(state) + result.kept)
+  }
 
   proof chains.fewer_agree(site.entries, @proposal(state))
   proof chains.is_among_more(site.entries, @proposal(state))
@@ -333,6 +330,13 @@ fn Change.settle(self, state: State, take site: Site, set_aside: [Entry]) -> Set
   }
 
   withdrawn = set_aside.filter(entry => not kept.has(entry))
+
+  // Separated deposits are apart by now, so if nothing has to go, they weren't matched.
+  if @subject is :separation(one, other) and withdrawn.is_empty() {
+    proof chains.is_among_more(state.accepted(), site.entries)
+    fail Refusal.not_matched(one, other)
+  }
+
   not_restored = @subject.not_restored(state, site.entries)
   proof @stays_justified(state, withdrawn, not_restored, site.entries, @proposal(state) + kept)
   Settlement { withdrawn, kept, not_restored }

@@ -170,6 +170,19 @@ test "a separation's conflict is gone if someone else has separated the deposits
   })
 }
 
+test "a separation that someone else has made needless withdraws none of its drops" {
+  with_server(() => {
+    expect filed("ann", "SHEET B/1\nMATCHES A/1\nMATCHES C/1") == "#1 #2"
+    expect filed("ann", "SHEET D/1\nMATCHES A/1\nMATCHES C/1") == "#3 #4"
+    expect shown("bo", "SEPARATE A/1 C/1") == "#1 #2"
+    expect shown("bo", "DROP #1") == "#3 #4"
+    expect last_line("ann", "WITHDRAW #2\nWITHDRAW #4") == "OK Accepted."
+    before = send("ann", "SEQUENCE")
+    expect send("bo", each("SUBMIT", "DROP #3")) == "ERR A/1 and C/1 aren't matched."
+    expect send("ann", "SEQUENCE") == before
+  })
+}
+
 test "a separation tells of what the match cost, unless that's been recorded again" {
   with_server(() => {
     expect filed("ann", "SHEET T/1\nSAMPLE T1 5000 6000") == "#1"
