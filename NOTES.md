@@ -28,7 +28,8 @@ These are the ones that neither SPEC.md nor README.md gives.
 - PLAIN isn't a kind that can be typed. A line with a bad kind and another slip is refused for the other.
 - A sample that gives no limit is still recorded. Limits that only touch agree.
 - A line that repeats a standing record adds nothing, so a sheet can be sent twice. If that record is dropped in the same resolution, the line stands in for it until it's dropped too.
-- A receipt lists what was filed, withdrawn, kept and already recorded, in that order, and then what a separation doesn't restore, lowest number first. A kept record that a line repeats is listed as both kept and already recorded. Keeping isn't a change.
+- A receipt lists what was filed, withdrawn, kept and already recorded, in that order, and a kept record that a line repeats is listed as both of the last two. Keeping isn't a change.
+- A separation's receipt ends with the records that it doesn't restore, lowest number first. Whether a standing record repeats one is judged after the separation.
 
 ### Conflicts and corrections
 - Excavators don't lock each other out, and any of them may withdraw any record. Resolution mode holds up only the connection that met the conflict, and ends with it.

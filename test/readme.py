@@ -38,8 +38,13 @@ def check_dialogue(words):
 
 
 with Server():
-    check_loaded(load(PROJECT / "examples/cave.txt"), accepted=4, deposits=4)
+    example = PROJECT / "examples/cave.txt"
+    assert textwrap.indent(example.read_text("utf-8"), "    ") in README
+    printed, sequence = load(example), block("1. B/2").splitlines()
+    check_loaded(printed, accepted=4, deposits=4)
+    assert printed[-len(sequence) - 1 :] == ["OK Accepted.", *sequence]
 
+    check_dialogue("> CUTS A/1")
     check_dialogue("> SHOW A/3")
     check_dialogue("> SHOW J/2")
     check_dialogue("> RENAME A/3 ")
