@@ -34,8 +34,7 @@ pub fn submit(edit state: State, draft: Draft) -> Outcome {
 
   // **Just what was asked for,** and the receipt tells of all of it.
   claim if succeeds and result is :accepted(receipt) {
-    withdraws_as_asked(old state, state, asked, receipt)
-      and files_as_asked(old state, state, asked, receipt)
+    does_as_asked(old state, state, asked, receipt)
   }
 
   // **No needless loss.** A dropped record is withdrawn only if it couldn't be put back.

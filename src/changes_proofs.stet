@@ -13,14 +13,14 @@ spec fn Change.knows_repeats(self, state: State) -> Bool {
   }
 }
 
+pub spec fn does_as_asked(before: State, after: State, change: Change, receipt: Receipt) -> Bool {
+  withdraws_as_asked(before, after, change, receipt)
+    and files_as_asked(before, after, change, receipt)
+}
+
 // Each record that the change asks to withdraw is either withdrawn or kept, and only a dropped one
 // may be kept. No other is touched.
-pub spec fn withdraws_as_asked(
-  before: State,
-  after: State,
-  change: Change,
-  receipt: Receipt,
-) -> Bool {
+spec fn withdraws_as_asked(before: State, after: State, change: Change, receipt: Receipt) -> Bool {
   every entry: Entry {
     receipt.withdrawn.has(entry) == (before.stands(entry) and not after.stands(entry))
       and receipt.kept.has(entry)
@@ -32,7 +32,7 @@ pub spec fn withdraws_as_asked(
 
 // Each line stands afterward, as a new record unless one said the same already. Nothing else is
 // new.
-pub spec fn files_as_asked(before: State, after: State, change: Change, receipt: Receipt) -> Bool {
+spec fn files_as_asked(before: State, after: State, change: Change, receipt: Receipt) -> Bool {
   (every entry: Entry {
     receipt.filed.has(entry) == (after.stands(entry) and not before.stands(entry))
   })
@@ -165,8 +165,7 @@ proof fn Change.stays_justified(
 }
 
 proof fn Change.leaves_standing(self, before: State, after: State, receipt: Receipt) {
-  require withdraws_as_asked(before, after, self, receipt),
-    files_as_asked(before, after, self, receipt)
+  require does_as_asked(before, after, self, receipt)
 
   spec planned = @proposal(before) + receipt.kept
   claim if agree(planned) { agree(after.accepted()) }
@@ -178,8 +177,7 @@ proof fn Change.leaves_standing(self, before: State, after: State, receipt: Rece
 }
 
 proof fn Change.leaves_renamed(self, before: State, after: State, receipt: Receipt) {
-  require withdraws_as_asked(before, after, self, receipt),
-    files_as_asked(before, after, self, receipt)
+  require does_as_asked(before, after, self, receipt)
   require @has_renamed_lines(before), if @subject is :renaming(_, _) { @dropped.is_empty() }
   claim if @subject is :renaming(from, to) {
     chains.are_renamed(before.accepted(), after.accepted(), from, to)

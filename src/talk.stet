@@ -6,7 +6,7 @@ import net
 import server/listener
 import server/rules
 import server/saved_state
-import ./changes { Change, files_as_asked, withdraws_as_asked }
+import ./changes { Change, does_as_asked }
 import ./conclusions
 import ./dialogue { Dialogue }
 import ./drafts { Draft }
@@ -120,13 +120,7 @@ fn submit(edit dialogue: Dialogue, draft: Draft) -> Text {
     claim if succeeds {
       match result {
         :conflict(_) => identical(state, old state)
-        :accepted(receipt) => withdraws_as_asked(
-          old state,
-          state,
-          Change.of(draft, old state),
-          receipt,
-        )
-          and files_as_asked(old state, state, Change.of(draft, old state), receipt)
+        :accepted(receipt) => does_as_asked(old state, state, Change.of(draft, old state), receipt)
           and every entry in receipt.withdrawn { draft.subject.rules_out(entry, state.accepted()) }
       }
     }
