@@ -161,6 +161,7 @@ proof fn Change.stays_justified(
 
   claim if agree(standing) { agree(same) }
 
+  // A record that couldn't go back among the one list can't among the other.
   @subject.rules_out_among_more(standing, same)
 }
 
